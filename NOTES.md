@@ -1,0 +1,19 @@
+# Notes
+
+## Open questions
+- **Should a picture be scaled before it's carved?** SPEC.md speaks only of seams, and scaling would
+  resample protected pixels, so nothing is scaled. A size far below the original's therefore loses
+  most of the background.
+- **How hard must the command try before it blames protection?** Each seam has to be the cheapest,
+  so it doesn't search for dearer seams that would have left more room later. It tries the width
+  first and then the height first, and gives up when both run out of seams.
+- **Which file formats?** SPEC.md names none. Only PNG is read and written.
+
+## Rules that must always hold
+1. A pixel that I protected is never removed, and my protected subject is never stretched or bent.
+2. Each seam that's removed is the cheapest one that avoids protected pixels.
+3. I get the same picture at any thread count, whichever other sizes I ask for with it.
+4. Every size that I ask for is written with exactly those dimensions, or I'm told that protection
+   prevents it. One size that's prevented doesn't cost me the others.
+5. My original and my mask are never overwritten, and no picture is left half written.
+6. A damaged file is refused with a reason, and never becomes a wrong picture.
