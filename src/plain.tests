@@ -2,6 +2,7 @@
 // It's written from README.md, and shares no logic with the program.
 import random
 import ./grid { Grid }
+import ./tiling { Tiling }
 import ./wallpaper { Wallpaper }
 
 pub data Pixel { color: u32, is_protected: Bool = false }
@@ -18,6 +19,47 @@ pub fn detail(rows: Rows, x: Int, y: Int) -> Int {
   }
 
   total
+}
+
+// Returns the cheapest path's cost for each pixel, or none if every path to it is blocked.
+pub fn costs(rows: Rows) -> List<List<Int?>> {
+  var all = List<List<Int?>>()
+  for y, row in rows {
+    next = List<Int?>.filled_by(row.size, x => {
+      if row[x].is_protected { return none }
+      if y == 0 { return detail(rows, x, y) }
+      above = try [x - 1, x, x + 1].filter_map(near => all[y - 1].get(near) else none).min()
+      above + detail(rows, x, y)
+    })
+
+    all.push(next)
+  }
+
+  all
+}
+
+pub fn cheapest_seam(rows: Rows) -> List<Int>? {
+  all = costs(rows)
+  width = rows[0].size
+  var seam = List<Int>()
+  for row in reverse all {
+    open = List
+      .filled_by(width, x => x)
+      .filter(x => row[x] is not none and (seam.is_empty() or (x - seam[0]).abs() <= 1))
+    best = try open.min_by(x => (row[x] else 0, if width % 2 == 0 { x } else { -x }))
+    seam.insert(0, best)
+  }
+
+  seam
+}
+
+// Tries every seam that goes on from a pixel, and returns the lowest cost.
+pub fn lowest_cost_from(rows: Rows, x: Int, y: Int) -> Int? {
+  if y == rows.size { return 0 }
+  pixel = try rows[y].get(x)
+  if pixel.is_protected { return none }
+  rest = try [x - 1, x, x + 1].filter_map(next => lowest_cost_from(rows, next, y + 1)).min()
+  detail(rows, x, y) + rest
 }
 
 pub fn to_wallpaper(rows: Rows) -> Wallpaper {
@@ -48,3 +90,13 @@ pub fn Sample.rows(self, width: Int, height: Int) -> Rows {
     },
   }))
 }
+
+// Tiny trapezoids put many edges in a small picture.
+pub table TestTiling | band_rows: Int | pitch: Int {
+  tiny               | 2              | 5
+  small              | 4              | 9
+  blocks             | 4              | 24
+  one_strip          | 32             | 100
+}
+
+pub fn TestTiling.tiling(self) -> Tiling { Tiling { band_rows: @band_rows, pitch: @pitch } }

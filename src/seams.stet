@@ -1,0 +1,70 @@
+// What a seam costs, and which one wins a tie.
+import ./grid { max_side }
+import ./wallpaper { max_detail, off_limits }
+
+// The column of a seam's pixel in each row. It moves by at most one from a row to the next.
+pub type Seam = List<Int>
+
+// The cost of a cell that no allowed path reaches.
+pub const blocked: u32 = 1 << 31
+
+// Even the dearest seam of the tallest picture isn't mistaken for a blocked one.
+claim max_side * max_detail < blocked
+
+// Returns the cost of the cheapest path from the top row to a cell, given those of the three cells
+// above it.
+pub inline fn path_cost(detail: u16, left: u32, middle: u32, right: u32) -> u32 {
+  claim if detail == off_limits { result == blocked }
+  claim if detail != off_limits {
+    result == min(min(left, min(middle, right)) + detail, blocked)
+  }
+
+  above = min(min(left, middle), min(right, blocked))
+  if detail == off_limits { blocked } else { min(above + detail, blocked) }
+}
+
+pub type Lean = left | right
+
+// Ties go left and right in turn, so that a plain background is trimmed evenly on both sides.
+pub fn lean_for(width: Int) -> Lean {
+  if width % 2 == 0 { :left } else { :right }
+}
+
+// Returns the position of the lowest cost, or none if they're all blocked.
+pub inline fn cheapest(costs: [u32], lean: Lean) -> Int? {
+  claim (result is none) == every cost in costs { cost >= blocked }
+  claim if result is some(at) {
+    0 <= at < costs.size and costs[at] < blocked and every cost in costs { costs[at] <= cost }
+  }
+
+  claim if result is some(at) {
+    every other in 0..costs.size {
+      if costs[other] == costs[at] {
+        if lean is :left { at <= other } else { at >= other }
+      }
+    }
+  }
+
+  var best = 0, lowest = blocked
+  for at, cost in costs {
+    invariant lowest <= blocked and every other in 0..at { lowest <= costs[other] }
+    invariant if lowest < blocked { 0 <= best < at and costs[best] == lowest }
+    invariant every other in 0..at {
+      if costs[other] == lowest < blocked {
+        if lean is :left { best <= other } else { best >= other }
+      }
+    }
+
+    wins = if lean is :left { cost < lowest } else { cost <= lowest }
+    best = if wins { at } else { best }
+    lowest = min(lowest, cost)
+  }
+
+  if lowest < blocked { best } else { none }
+}
+
+test cheapest {
+  [5, 3, 3, 4], :left        => 1
+  [5, 3, 3, 4], :right       => 2
+  [blocked, blocked], :right => none
+}
