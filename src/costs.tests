@@ -1,3 +1,4 @@
+import arrays
 import ./plain { Sample, TestTiling }
 
 type Width = Int where 1 <= it <= 40
@@ -53,4 +54,49 @@ test "ties go left at an even width, and right at an odd one" {
     flat = List.filled(3, List.filled(width, plain.Pixel { color: 9 }))
     expect table_for(flat, :tiny).cheapest_seam() == [x, x, x]
   }
+}
+
+fn remove_from_both(edit costs: CostTable, edit rows: plain.Rows, seam: Seam) {
+  plain.remove_seam(edit rows, seam)
+  beside = List.filled_by(rows.size, y => arrays.map([seam[y] - 1, seam[y]], x => {
+    if 0 <= x < rows[y].size { u16(plain.detail(rows, x, y)) } else { 0 }
+  }))
+
+  costs.remove(seam, beside)
+}
+
+test "after each seam, the table is what a whole new one would be" (
+  sample: Sample,
+  width: Width,
+  height: Height,
+  tiling: TestTiling,
+) {
+  var rows = sample.rows(width, height), costs = table_for(rows, tiling)
+  while costs.cheapest_seam() is some(seam) {
+    remove_from_both(edit costs, edit rows, seam)
+    expect_plain_costs(costs, rows)
+  }
+
+  expect plain.cheapest_seam(rows) is none
+}
+
+test "the same holds in a tall picture, whose seams wander across strips" {
+  var rows = Sample { seed: 1, texture: each(:noise, :specks), protection: :nothing }.rows(30, 150)
+  var costs = table_for(rows, each(:tiny, :blocks))
+  while costs.cheapest_seam() is some(seam) {
+    remove_from_both(edit costs, edit rows, seam)
+    expect_plain_costs(costs, rows)
+  }
+
+  expect costs.width == 0
+}
+
+test "cells that a seam doesn't affect aren't recomputed" {
+  var rows = List.filled(9, List.filled(40, plain.Pixel { color: 9 }))
+  var costs = table_for(rows, :blocks)
+
+  // This would show in the costs if its cell were recomputed.
+  costs.strip(costs.strip_at(10, 4, 0)).refresh_detail(10, 4, 1000)
+  remove_from_both(edit costs, edit rows, List.filled(9, 0))
+  expect costs.row(4) == List.filled(39, u32(0))
 }

@@ -62,6 +62,10 @@ pub fn lowest_cost_from(rows: Rows, x: Int, y: Int) -> Int? {
   detail(rows, x, y) + rest
 }
 
+pub fn remove_seam(edit rows: Rows, seam: [Int]) {
+  for y, x in seam { rows[y].remove(x) }
+}
+
 pub fn to_wallpaper(rows: Rows) -> Wallpaper {
   pixels = rows.flatten()
   Wallpaper {
