@@ -66,6 +66,28 @@ pub fn remove_seam(edit rows: Rows, seam: [Int]) {
   for y, x in seam { rows[y].remove(x) }
 }
 
+// Returns the picture at a width, or at the width where protection stopped it.
+pub fn toward_width(take rows: Rows, width: Int) -> Rows {
+  while rows[0].size > width { remove_seam(edit rows, cheapest_seam(rows) else return rows) }
+  while rows[0].size < width {
+    var left = copy rows, columns = rows.map(row => List.filled_by(row.size, x => x))
+    for _ in 0..min(width - rows[0].size, max(rows[0].size / 2, 1)) {
+      seam = cheapest_seam(left) else break
+      remove_seam(edit left, seam)
+      for y, x in seam { columns[y].remove(x) }
+    }
+
+    if left == rows { return rows }
+    for y, edit row in rows {
+      for x in reverse 0..row.size {
+        if not columns[y].has(x) { row.insert(x, row[x]) }
+      }
+    }
+  }
+
+  rows
+}
+
 pub fn to_wallpaper(rows: Rows) -> Wallpaper {
   pixels = rows.flatten()
   Wallpaper {
