@@ -88,6 +88,21 @@ pub fn toward_width(take rows: Rows, width: Int) -> Rows {
   rows
 }
 
+fn transposed(rows: Rows) -> Rows { List.filled_by(rows[0].size, x => rows.map(row => row[x])) }
+
+fn width_then_height(rows: Rows, width: Int, height: Int) -> Rows? {
+  resized = toward_width(rows, width)
+  if resized[0].size != width { return none }
+  result = transposed(toward_width(transposed(resized), height))
+  if result.size == height { result } else { none }
+}
+
+// Returns none if protection prevents the size.
+pub fn reshape(rows: Rows, width: Int, height: Int) -> Rows? {
+  width_then_height(rows, width, height)
+    else width_then_height(transposed(rows), height, width).map(result => transposed(result))
+}
+
 pub fn to_wallpaper(rows: Rows) -> Wallpaper {
   pixels = rows.flatten()
   Wallpaper {

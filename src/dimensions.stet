@@ -1,0 +1,29 @@
+// A picture's width and height, written as in 1920x1080.
+import ./grid { Side }
+
+pub data Dimensions { width: Side, height: Side }
+
+pub fn Dimensions.transposed(self) -> Dimensions { Dimensions { width: @height, height: @width } }
+
+pub Dimensions is Shown {
+  fn text(self) -> Text { "{@width}x{@height}" }
+}
+
+pub Dimensions is FromText {
+  misfit = "must be WIDTHxHEIGHT, with each from 1 to 500000"
+
+  fn read(text: Str) -> Dimensions? {
+    (width, height) = text.cut('x')
+    Dimensions { width: try read_side(width), height: try read_side(try height) }
+  }
+}
+
+fn read_side(digits: Str) -> Side? { Side.of(try digits.parse_digits(10)) }
+
+test "sizes are read strictly" {
+  expect Dimensions.read("1920x1080") == Dimensions { width: 1920, height: 1080 }
+  expect Dimensions.read("1x500000") == Dimensions { width: 1, height: 500_000 }
+  expect Dimensions.read(
+    each("", "5", "x5", "5x", "0x5", "5x500001", "+5x5", "5x5x5", "99999999999999999999x1")
+  ) is none
+}
