@@ -1,0 +1,42 @@
+// These streams were made by zlib itself.
+import codec
+
+fn from_hex(digits: Str) -> List<u8> { codec.from_hex(digits) else panic("that isn't hex") }
+
+const stored = from_hex("7801010400fbff7365616d042e01a7")
+const fixed = from_hex("78da4b4c4a1c858308020059119859")
+
+const dynamic = from_hex(
+  "78dacd8b010900000cc2b23ab57f851be320c3814ab22820dc621493a9bb249e"
+    + "76dcaed3285dd1b7db0157c24d4e"
+)
+
+const letters = List.filled_by(200, i => u8(97 + i * i * i / 11 % 5))
+
+test "it reads each kind of block" {
+  expect inflate(stored, 4) == "seam".bytes
+  expect inflate(fixed, 400) == "ab".repeat(200).bytes
+  expect inflate(dynamic, 200) == letters
+}
+
+test "the size has to be exact" {
+  expect inflate(stored, each(3, 5)) fails Corrupt {}
+  expect inflate(dynamic, each(0, 199, 201, 1 << 50)) fails Corrupt {}
+}
+
+test "a stream that's cut short is refused" {
+  expect inflate(dynamic[..each(0..dynamic.size)], 200) fails Corrupt {}
+}
+
+test "no flipped bit gives other bytes" {
+  for bit in 0..8 * dynamic.size {
+    var damaged = copy dynamic
+    damaged[bit / 8] ^= u8(1) << (bit % 8)
+    bytes = inflate(damaged, 200) catch _ { continue }
+    expect bytes == letters
+  }
+}
+
+test "junk after a header is refused" (junk: List<u8>) {
+  expect inflate(concat([[u8(0x78), 1], junk]), 300) fails Corrupt {}
+}

@@ -1,0 +1,69 @@
+// What reading and writing a zlib stream have in common (RFC 1950 and RFC 1951).
+
+pub const longest_code = 15
+pub const end_of_block = 256
+pub const first_length_symbol = 257
+pub const literal_symbols = 286
+pub const distance_symbols = 30
+
+// A symbol stands for the numbers from `base` up, and `extra_bits` more bits say which.
+pub data Range { base: u16, extra_bits: u8 }
+
+pub const length_ranges: List<Range> = ranges(3, 28, 4) + [Range { base: 258, extra_bits: 0 }]
+pub const distance_ranges: List<Range> = ranges(1, distance_symbols, 2)
+
+// After two groups of symbols with no extra bits, each group has one more.
+fn ranges(first_base: Int, count: Int, group: Int) -> List<Range> {
+  var all = List<Range>(), base = first_base
+  for symbol in 0..count {
+    extra_bits = max(symbol / group - 1, 0)
+    all.push(Range { base: u16(base), extra_bits: u8(extra_bits) })
+    base += 1 << extra_bits
+  }
+
+  all
+}
+
+// The order in which a block's header lists the lengths of the code for its code lengths.
+pub const header_order = [16, 17, 18, 0, 8, 7, 9, 6, 10, 5, 11, 4, 12, 3, 13, 2, 14, 1, 15]
+
+// Returns each symbol's Huffman code, with its first bit lowest. A length of 0 is an unused symbol.
+// Returns none if there aren't enough codes of those lengths.
+pub fn codes_for(lengths: [u8]) -> List<u16>? {
+  var codes = List.filled(lengths.size, u16(0)), next = 0
+  for length in 1..=longest_code {
+    for symbol, wanted in lengths {
+      if wanted != length { continue }
+      if next >= 1 << length { return none }
+      codes[symbol] = u16(next).reverse_bits() >> (16 - length)
+      next += 1
+    }
+
+    next *= 2
+  }
+
+  codes
+}
+
+pub fn adler32(bytes: [u8]) -> u32 {
+  var low: u32 = 1, high: u32 = 0
+
+  // This is the most bytes whose sums fit in 32 bits.
+  for run in bytes.chunks(5552) {
+    for byte in run {
+      low += byte
+      high += low
+    }
+
+    (low, high) = (low % 65_521, high % 65_521)
+  }
+
+  (high << 16) | low
+}
+
+expect adler32("Wikipedia") == 0x11e6_0398
+expect adler32(List.filled(20_000, u8(255))) == 0x9f51_d664
+expect length_ranges[27] == Range { base: 227, extra_bits: 5 }
+expect distance_ranges[29] == Range { base: 24_577, extra_bits: 13 }
+expect codes_for([2, 1, 3, 3]) == [0b01, 0b0, 0b011, 0b111]
+expect codes_for([1, 1, 1]) is none
