@@ -1,0 +1,105 @@
+// The samples were written by another encoder. They're 11 by 9, their rows use each filter in turn,
+// and they store the numbers that `stored` returns.
+const gray_1: [u8] = embed "samples/gray-1-interlaced.png"
+const gray_4: [u8] = embed "samples/gray-4-keyed.png"
+const gray_alpha_16: [u8] = embed "samples/gray-alpha-16.png"
+const indexed_2: [u8] = embed "samples/indexed-2.png"
+const rgb_8: [u8] = embed "samples/rgb-8.png"
+const rgb_16: [u8] = embed "samples/rgb-16-keyed.png"
+const rgb_alpha_8: [u8] = embed "samples/rgb-alpha-8-interlaced.png"
+
+fn stored(x: Int, y: Int, channel: Int, depth: Int) -> Int {
+  (x * 7919 + y * 104_729 + channel * 1_299_709 + x * y * 613) / 4 % (1 << depth)
+}
+
+fn rounded(x: Int, y: Int, channel: Int) -> Int { (stored(x, y, channel, 16) + 128) / 257 }
+
+fn expect_channels(file: [u8], expected: fn(Int, Int, Int) -> Int) {
+  colors = decode(file).colors
+  expect (colors.width, colors.height) == (11, 9)
+  for y in 0..9 {
+    for x in 0..11 {
+      for channel, level in colors.at(x, y).le_bytes() { expect level == expected(x, y, channel) }
+    }
+  }
+}
+
+test "it reads every layout" {
+  expect_channels(gray_1, (x, y, c) => if c < 3 { 255 * stored(x, y, 0, 1) } else { 255 })
+  expect_channels(gray_4, (x, y, c) => {
+    gray = stored(x, y, 0, 4)
+    if c < 3 { 17 * gray } else if gray == 3 { 0 } else { 255 }
+  })
+
+  expect_channels(gray_alpha_16, (x, y, c) => rounded(x, y, c / 3))
+  expect_channels(indexed_2, (x, y, c) => {
+    index = stored(x, y, 0, 2)
+    if c < 3 { 1 + 3 * index + c } else { [0, 128, 255, 255][index] }
+  })
+
+  expect_channels(rgb_8, (x, y, c) => if c < 3 { stored(x, y, c, 8) } else { 255 })
+  expect_channels(rgb_16, (x, y, c) => if c < 3 {
+    rounded(x, y, c)
+  } else if (x, y) == (2, 1) {
+    0
+  } else {
+    255
+  })
+
+  expect_channels(rgb_alpha_8, (x, y, c) => stored(x, y, c, 8))
+}
+
+test "it keeps the color space, and no other chunk" {
+  var expected = List<u8>()
+  chunks.put(edit expected, "sRGB", [0])
+  expect decode(rgb_8).color_space == expected
+}
+
+test "a file that's cut short or has any byte changed is refused" {
+  for at in 0..indexed_2.size {
+    if at < 8 {
+      expect decode(indexed_2[..at]) fails Problem.not_png
+    } else {
+      expect decode(indexed_2[..at]) fails Problem.cut_short
+    }
+
+    var damaged = copy indexed_2
+    damaged[at] ^= 0x10
+    expect decode(damaged) fails _
+  }
+}
+
+// Changes a chunk's body, and gives it the right checksum.
+fn rewritten(file: [u8], kind: Str, change: fn(edit List<u8>)) -> List<u8> {
+  var out = copy chunks.signature[..]
+  for chunk in chunks.split(file) {
+    var body = copy chunk.body
+    if chunk.kind == kind.bytes { change(edit body) }
+    chunks.put(edit out, chunk.kind, body)
+  }
+
+  chunks.put(edit out, "IEND", [])
+  out
+}
+
+fn resized(width: u32, height: u32) -> List<u8> {
+  rewritten(rgb_8, "IHDR", (edit body) => {
+    body.store_be32(0, width)
+    body.store_be32(4, height)
+  })
+}
+
+test "chunks that disagree are refused" {
+  expect decode(resized(each(0, 10, 12, 500_000), each(9, 500_000))) fails Problem.damaged
+  expect decode(resized(500_001, 9)) fails Problem.too_large
+  expect decode(
+    rewritten(indexed_2, "PLTE", (edit body) => body.truncate(each(3, 9, 10)))
+  ) fails Problem.damaged
+}
+
+test "no header makes it panic" (at: u8, byte: u8) {
+  file =
+    rewritten(each(gray_1, indexed_2, rgb_16), "IHDR", (edit body) => { body[Int(at) % 13] = byte })
+  colors = decode(file).colors catch _ { return }
+  expect (colors.width, colors.height) == (file.load_be32(16), file.load_be32(20))
+}

@@ -1,0 +1,54 @@
+// PNG stores each byte of a row as its difference from a guess, which a filter makes from the same
+// channel of nearby pixels.
+
+// The cases are in the order of their numbers in a file.
+pub type Filter = zero | left | above | average | paeth
+
+pub inline fn guess(filter: Filter, left: u8, above: u8, corner: u8) -> u8 {
+  match filter {
+    :zero => 0
+    :left => left
+    :above => above
+    :average => u8((u16(left) + above) / 2)
+    :paeth => nearest_to_plane(left, above, corner)
+  }
+}
+
+// Returns whichever of the three is nearest to `left + above - corner`.
+inline fn nearest_to_plane(left: u8, above: u8, corner: u8) -> u8 {
+  (across, down) = (i16(above) - corner, i16(left) - corner)
+  (from_left, from_above, from_corner) = (across.abs(), down.abs(), (across + down).abs())
+  other = if from_above <= from_corner { above } else { corner }
+  if from_left <= min(from_above, from_corner) { left } else { other }
+}
+
+// Restores a row in place. A pixel is `step` bytes from the one to its left.
+pub fn undo(filter: Filter, step: Int, above: [u8], edit row: [u8]) {
+  require above.size == row.size, 1 <= step <= row.size
+
+  // Each call has a constant filter, so that it gets a loop of its own.
+  match filter {
+    :zero => {}
+    :left => add_guesses(:left, step, above, edit row)
+    :above => add_guesses(:above, step, above, edit row)
+    :average => add_guesses(:average, step, above, edit row)
+    :paeth => add_guesses(:paeth, step, above, edit row)
+  }
+}
+
+inline fn add_guesses(filter: Filter, step: Int, above: [u8], edit row: [u8]) {
+  require above.size == row.size, 1 <= step <= row.size
+
+  for i in 0..step { row[i] = row[i] +% guess(filter, 0, above[i], 0) }
+  for i in step..row.size {
+    row[i] = row[i] +% guess(filter, row[i - step], above[i], above[i - step])
+  }
+}
+
+test nearest_to_plane {
+  10, 20, 20 => 10
+  20, 10, 20 => 10
+  10, 30, 20 => 20
+  0, 30, 20  => 0
+  30, 0, 20  => 0
+}
