@@ -4,7 +4,7 @@
 // The cases are in the order of their numbers in a file.
 pub type Filter = zero | left | above | average | paeth
 
-pub inline fn guess(filter: Filter, left: u8, above: u8, corner: u8) -> u8 {
+inline fn guess(filter: Filter, left: u8, above: u8, corner: u8) -> u8 {
   match filter {
     :zero => 0
     :left => left
@@ -43,6 +43,56 @@ inline fn add_guesses(filter: Filter, step: Int, above: [u8], edit row: [u8]) {
   for i in step..row.size {
     row[i] = row[i] +% guess(filter, row[i - step], above[i], above[i - step])
   }
+}
+
+// Writes a row into `out` by the filter that's likely to compress best, and returns that filter.
+pub fn apply_best(step: Int, above: [u8], row: [u8], edit out: [u8]) -> Filter {
+  require above.size == row.size, out.size == row.size, 1 <= step <= row.size
+
+  var best = Filter.zero, least = Int.max_value()
+  for filter in Filter.all {
+    apply(filter, step, above, row, edit out)
+    size = distance_from_zero(out)
+    if size < least { (best, least) = (filter, size) }
+  }
+
+  apply(best, step, above, row, edit out)
+  best
+}
+
+simd fn distance_from_zero(bytes: [u8]) -> Int {
+  var total = 0
+  for byte in bytes { total += min(byte, 0 -% byte) }
+  total
+}
+
+simd fn apply(filter: Filter, step: Int, above: [u8], row: [u8], edit out: [u8]) {
+  require above.size == row.size, out.size == row.size, 1 <= step <= row.size
+
+  match filter {
+    :zero => out.copy_from(row)
+    :left => subtract_guesses(:left, step, above, row, edit out)
+    :above => subtract_guesses(:above, step, above, row, edit out)
+    :average => subtract_guesses(:average, step, above, row, edit out)
+    :paeth => subtract_guesses(:paeth, step, above, row, edit out)
+  }
+}
+
+inline fn subtract_guesses(filter: Filter, step: Int, above: [u8], row: [u8], edit out: [u8]) {
+  require above.size == row.size, out.size == row.size, 1 <= step <= row.size
+
+  for i in 0..step { out[i] = row[i] -% guess(filter, 0, above[i], 0) }
+  for i in step..row.size {
+    out[i] = row[i] -% guess(filter, row[i - step], above[i], above[i - step])
+  }
+}
+
+test "each filter is undone" (filter: Filter, above: [u8; 12], row: [u8; 12]) {
+  step = each(3, 4)
+  var line = [u8(0); 12]
+  apply(filter, step, above, row, edit line)
+  undo(filter, step, above, edit line)
+  expect line == row
 }
 
 test nearest_to_plane {

@@ -1,0 +1,21 @@
+import random
+import ./decode { Picture, decode }
+
+type Width = Int where 1 <= it <= 20
+type Height = Int where 1 <= it <= 70
+
+test "a picture reads back the same" (seed: u32, width: Width, height: Height, is_opaque: Bool) {
+  var rng = random.new(seed)
+  alpha: u32 = if is_opaque { 0xff00_0000 } else { 0 }
+  cells = List.filled_by(width * height, i => {
+    grain = u32.wrap(rng.next()) & 0x0303_0303
+    (grain + u32(i) * 0x0101) | alpha
+  })
+
+  var color_space = List<u8>()
+  chunks.put(edit color_space, "sRGB", [0])
+  colors = Grid.new(width, height, cells)
+  file = encode(colors, color_space)
+  expect decode(file) == Picture { colors, color_space }
+  expect file[25] == if is_opaque { rgb } else { rgb_alpha }
+}
