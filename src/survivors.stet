@@ -109,7 +109,7 @@ test "it agrees with a plain list of columns" (picks: List<u16>) {
 
     var taken = List<Int>()
     survivors.each_taken(0, width, column => taken.push(column))
-    expect taken.is_sorted()
-    expect (taken + columns).sorted() == List.filled_by(width, column => column)
+    expect taken
+      == List.filled_by(width, column => column).filter(column => not columns.has(column))
   }
 }

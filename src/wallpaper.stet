@@ -16,6 +16,9 @@ pub fn Wallpaper.transposed(self) -> Wallpaper {
   Wallpaper { colors: @colors.transposed(), protected: @protected.transposed() }
 }
 
+// A mask protects whatever is painted at all, so the soft edge of a brush counts.
+pub fn is_painted(color: Color) -> Bool { color >> 24 != 0 and (color & 0xff_ffff) != 0 }
+
 // Four channels can each differ by 255 from four neighbors.
 pub const max_detail = 4 * 255 * 4
 
