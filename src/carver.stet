@@ -38,6 +38,10 @@ fn details_beside(
 ) -> List<[u16; 2]> {
   var beside = List.filled(seam.size, [u16(0); 2])
   beside.parallel_chunks(rows_per_pass, (first, edit rows) => {
+    for y in first..first + rows.size {
+      for k in [0, 3] { colors.cells.prefetch(y * colors.width + flanks[y][k]) }
+    }
+
     for row, edit details in rows {
       y = first + row
       for side in 0..2 {

@@ -2,7 +2,7 @@
 import parallel
 import ./grid { Grid, Side }
 import ./seams { Seam, blocked, cheapest, lean_for }
-import ./strip { Strip }
+import ./strip { Strip, lookahead }
 import ./tiling { Span, Tiling, no_span }
 
 // The even and the odd strips are in lists of their own, since each step edits one and reads the
@@ -93,6 +93,7 @@ pub fn CostTable.cheapest_seam(self) -> Seam? {
   var x = try cheapest(@row(@height - 1), lean)
   var seam = List.filled(@height, x), near: Size = 0
   for y in reverse 0..@height - 1 {
+    for side in [-4, 4] { @strip(near).prefetch_cost(x + side, y - lookahead) }
     var choices = [blocked; 3]
     for k in 0..3 {
       near = @strip_at(x - 1 + k, y, near)
@@ -115,6 +116,7 @@ pub fn CostTable.remove(edit self, seam: Seam, beside: [[u16; 2]]) {
   @width -= 1
   var near: Size = 0
   for y, x in seam {
+    if seam.get(y + lookahead) is some(later) { @strip(near).prefetch_detail(later, y + lookahead) }
     for side, detail in beside[y] {
       near = @strip_at(x - 1 + side, y, near)
       @strip(near).refresh_detail(x - 1 + side, y, detail)

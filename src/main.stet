@@ -120,6 +120,7 @@ fn report(exit: Exit, message: Str) -> u8 {
 fn main() -> u8 {
   options = cli.read<Options>("wallpapers") catch e { return cli.report(e) }
   if options.threads is some(count) { cores.at_most(count) }
+  cores.use_huge_pages()
 
   (picture, color_space) = prepare(options) catch e {
     return match e {

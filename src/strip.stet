@@ -61,6 +61,23 @@ pub inline fn Strip.span(self, y: Int) -> Span { @frame.span(y) }
 
 pub inline fn Strip.cost(self, x: Int, y: Int) -> u32 { @costs[@frame.slot(x, y)] }
 
+// A seam's rows are too far apart in memory for the processor to foresee, so the loops that follow
+// one ask for the cells that they're likely to need this many rows later.
+pub const lookahead = 8
+
+pub inline fn Strip.prefetch_cost(self, x: Int, y: Int) { @costs.prefetch(@frame.slot(x, y)) }
+
+pub inline fn Strip.prefetch_detail(self, x: Int, y: Int) { @details.prefetch(@frame.slot(x, y)) }
+
+// A cache line holds 32 details or 16 costs.
+inline fn prefetch_cells(details: [u16], costs: [u32], start: Int, end: Int) {
+  for at in start..end + 16 by 32 {
+    details.prefetch(at)
+    costs.prefetch(at)
+    costs.prefetch(at + 16)
+  }
+}
+
 // Gives a cell a new detail, unless it's off limits.
 pub inline fn Strip.refresh_detail(edit self, x: Int, y: Int, detail: u16) {
   edit stored = @details[@frame.slot(x, y)]
@@ -128,9 +145,12 @@ pub fn Strip.close_gap(edit self, seam: Seam, next: read Strip?) {
       if x >= own.end { continue }
       gap = row * stride + frame.offset(max(x, own.start))
       last = row * stride + frame.offset(own.end - 1)
+      prefetch_cells(pass_details, pass_costs, gap + lookahead * stride, last + lookahead * stride)
       pass_details.copy_items(gap + 1, gap, last - gap)
       pass_costs.copy_items(gap + 1, gap, last - gap)
       if next is some(neighbor) {
+        neighbor.prefetch_detail(own.end, y + lookahead)
+        neighbor.prefetch_cost(own.end, y + lookahead)
         pass_details[last] = neighbor.details[neighbor.frame.slot(own.end, y)]
         pass_costs[last] = neighbor.cost(own.end, y)
       }
@@ -213,6 +233,8 @@ inline fn Strip.copy_pair(edit self, neighbor: Strip, x: Int, y: Int) {
 // Recomputes some cells of a row, and returns the span from the first that changed to the last.
 inline fn Strip.fill_row(edit self, y: Int, todo: Span) -> Span {
   (at, count) = (@frame.slot(todo.start, y), todo.end - todo.start)
+  later_at = at + lookahead * @frame.stride()
+  prefetch_cells(@details, @costs, later_at - lookahead, later_at + count + lookahead)
   above_at = at - @frame.stride() - 1
   details = @details[at..at + count]
   @costs.edit_split(at, (edit earlier, edit later) => {
