@@ -1,4 +1,3 @@
-import arrays
 import ./plain { Sample, TestTiling }
 
 type Width = Int where 1 <= it <= 40
@@ -56,11 +55,16 @@ test "ties go left at an even width, and right at an odd one" {
   }
 }
 
+fn detail_or_zero(rows: plain.Rows, x: Int, y: Int) -> u16 {
+  if 0 <= x < rows[y].size { u16(plain.detail(rows, x, y)) } else { 0 }
+}
+
 fn remove_from_both(edit costs: CostTable, edit rows: plain.Rows, seam: Seam) {
   plain.remove_seam(edit rows, seam)
-  beside = List.filled_by(rows.size, y => arrays.map([seam[y] - 1, seam[y]], x => {
-    if 0 <= x < rows[y].size { u16(plain.detail(rows, x, y)) } else { 0 }
-  }))
+  var beside = List<[u16; 2]>()
+  for y, x in seam {
+    beside.push([detail_or_zero(rows, x - 1, y), detail_or_zero(rows, x, y)])
+  }
 
   costs.remove(seam, beside)
 }
