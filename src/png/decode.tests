@@ -1,5 +1,7 @@
 // The samples were written by another encoder. They're 11 by 9, their rows use each filter in turn,
 // and they store the numbers that `stored` returns.
+import ./deflate
+
 const gray_1: [u8] = embed "samples/gray-1-interlaced.png"
 const gray_4: [u8] = embed "samples/gray-4-keyed.png"
 const gray_alpha_16: [u8] = embed "samples/gray-alpha-16.png"
@@ -95,6 +97,29 @@ test "chunks that disagree are refused" {
   expect decode(
     rewritten(indexed_2, "PLTE", (edit body) => body.truncate(each(3, 9, 10)))
   ) fails Problem.damaged
+}
+
+// Adds a chunk after the header.
+fn with_chunk(file: [u8], kind: Str, body: [u8]) -> List<u8> {
+  var out = copy file[..33]
+  chunks.put(edit out, kind, body)
+  out.extend(file[33..])
+  out
+}
+
+test "a color profile is kept, unless it's for gray" {
+  expect decode(with_chunk(rgb_16, "iCCP", "profile")).color_space.contains("profile")
+  expect decode(with_chunk(gray_4, "iCCP", "profile")).color_space.is_empty()
+}
+
+test "an unknown chunk that matters is refused" {
+  expect decode(with_chunk(rgb_8, "NEWS", [])) fails Problem.unsupported
+}
+
+test "an unknown filter is refused" {
+  format = Format { width: 1, height: 1, layout: :gray, depth: 8, is_interlaced: false }
+  expect format.read_pixels(deflate.deflate([4, 9])).cells == [0xff09_0909]
+  expect format.read_pixels(deflate.deflate([5, 9])) fails Problem.damaged
 }
 
 test "no header makes it panic" (at: u8, byte: u8) {
