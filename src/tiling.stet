@@ -4,13 +4,13 @@
 // stack of trapezoids, each one band of rows high, that widen and narrow in turn. While the even
 // strips widen, the odd ones narrow.
 //
-//       even      odd       even
-//     aaaaaaaa BBBBBBBBBB aaaaaaaa      step 0 fills the a's
-//      aaaaaa BBBBBBBBBBBB aaaaaa
-//      cccccc BBBBBBBBBBBB cccccc       step 1 fills the B's
-//     cccccccc BBBBBBBBBB cccccccc
-//     cccccccc DDDDDDDDDD cccccccc      step 2 fills the c's
-//      cccccc DDDDDDDDDDDD cccccc
+//        even     odd    even
+//      aaaaaaaaBBBBBBBBaaaaaaaa      With bands of two rows:
+//       aaaaaaBBBBBBBBBBaaaaaa       step 0 fills the a's,
+//      ccccccccBBBBBBBBcccccccc      step 1 the B's,
+//     ccccccccccBBBBBBcccccccccc     step 2 the c's,
+//      ccccccccDDDDDDDDcccccccc      and step 3 the D's.
+//       ccccccDDDDDDDDDDcccccc
 //
 // A cell depends on the three above it. A widening trapezoid needs its neighbors' edges, which were
 // filled one step earlier, and the narrowing one under it needs nothing from outside its strip. So
