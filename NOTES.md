@@ -17,3 +17,18 @@
    prevents it. One size that's prevented doesn't cost me the others.
 5. My original and my mask are never overwritten, and no picture is left half written.
 6. A damaged file is refused with a reason, and never becomes a wrong picture.
+
+## Other rules
+- Protected pixels aren't duplicated either, so protection can also prevent a larger size.
+- Any mask pixel that's neither pure black nor fully transparent protects. A mask that protects
+  nothing is refused, since it's probably a mistake.
+- A side is from 1 to 500,000 pixels, so that a seam's cost fits in 31 bits. The area has no limit
+  but memory.
+- The output folder is made if it's missing, and a picture that's already there is replaced. An
+  older picture of a size that's now prevented is left alone.
+- A size that's listed twice is written once. After a failed write, no more sizes are written.
+- Output has 8 bits for each channel, and is RGB, or RGBA if a pixel isn't opaque. 16-bit input is
+  rounded, and an animated PNG gives its still picture.
+- The color profile and gamma are carried over, apart from a gray picture's ICC profile. Other
+  metadata is dropped.
+- The color of a fully transparent pixel counts as detail.
