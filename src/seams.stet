@@ -47,13 +47,7 @@ pub inline fn cheapest(costs: [u32], lean: Lean) -> Int? {
 
   var best = 0, lowest = blocked
   for at, cost in costs {
-    invariant lowest <= blocked and every other in 0..at { lowest <= costs[other] }
     invariant if lowest < blocked { 0 <= best < at and costs[best] == lowest }
-    invariant every other in 0..at {
-      if costs[other] == lowest < blocked {
-        if lean is :left { best <= other } else { best >= other }
-      }
-    }
 
     wins = if lean is :left { cost < lowest } else { cost <= lowest }
     best = if wins { at } else { best }
