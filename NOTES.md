@@ -20,6 +20,8 @@
 
 ## Other rules
 - Protected pixels aren't duplicated either, so protection can also prevent a larger size.
+- Each connected area of the mask keeps its shape, but separate areas may move against each other.
+  Pixels that touch only at a corner are separate.
 - Any mask pixel that's neither pure black nor fully transparent protects. A mask that protects
   nothing is refused, since it's probably a mistake.
 - A side is from 1 to 500,000 pixels, so that a seam's cost fits in 31 bits. The area has no limit

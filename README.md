@@ -40,8 +40,9 @@ they take about 35 seconds and 1.5 GB.
 
 ## What's proved, and what's tested
 **Proved** for every input, each of one small step:
-- A cell's cost is its detail plus the lowest of the three costs that it's given, and a cell that's
-  off limits is always blocked. The dearest seam of the tallest picture costs less than a blocked one.
+- A cell's cost is its detail plus the lowest of the three costs that it's given, capped at the cost
+  that means "blocked". A cell that's off limits is always blocked. The dearest seam of the tallest
+  picture stays under that cap.
 - From a row of costs, the one that's chosen is the lowest, and a tie goes to the side that's asked
   for. Nothing is chosen only if all are blocked.
 
