@@ -1,0 +1,53 @@
+// Pictures are cut into bands of rows, and a band is stored column by column. So the part of a band
+// that a seam touches is in one piece of memory, and each of its columns is one vector.
+
+pub const band_rows = 14
+
+// A value for each of a band's rows, in lanes 1 to 14. Lanes 0 and 15 repeat the nearest rows of
+// the bands on either side, so that a band can measure its pixels' details by itself. Lanes that
+// would be outside the picture repeat its nearest row.
+pub type Column = [u32; 16]
+
+pub const blank_column: Column = [0; 16]
+
+// Returns a column whose lane k is `value(k)`.
+pub inline fn column_of(value: fn(Int) -> u32) -> Column {
+  var column = blank_column
+  for k in 0..16 { column[k] = value(k) }
+  column
+}
+
+// Returns a bit for each lane.
+pub inline fn lanes_where(is_set: fn(Int) -> Bool) -> u16 {
+  var bits: u16 = 0
+  for k in 0..16 {
+    bits |= if is_set(k) { u16(1) << k } else { 0 }
+  }
+
+  bits
+}
+
+pub inline fn least(column: Column) -> u32 {
+  var found = u32.max_value()
+  for k in 0..16 { found = min(found, column[k]) }
+  found
+}
+
+pub inline fn greatest(column: Column) -> u32 {
+  var found: u32 = 0
+  for k in 0..16 { found = max(found, column[k]) }
+  found
+}
+
+// Reads a vector from a list.
+pub inline fn load<T: Plain, n>(items: [T], at: Int) -> [T; n] {
+  part = items[at..at + n]
+  var vector = [part[0]; n]
+  for k in 0..n { vector[k] = part[k] }
+  vector
+}
+
+pub inline fn store<T: Plain, n>(edit items: [T], at: Int, vector: [T; n]) {
+  edit part = items[at..at + n]
+  for k in 0..n { part[k] = vector[k] }
+}

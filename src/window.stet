@@ -1,0 +1,267 @@
+// Works out the costs in a few columns of one band, from the costs in the row above it. Only those
+// rows between bands are ever stored, since it's quicker to compute the others than to fetch them.
+import ./columns { Column, band_rows, blank_column, column_of, greatest, least, load, store }
+import ./seams { Lean, blocked, cheapest, path_cost }
+import ./wallpaper { max_detail }
+
+// A column's details are stored as two planes of bytes, since the high bytes are mostly zero and
+// then needn't be read. In each plane, two rows share a word, and the last word is spare.
+pub const plane_words = 8
+
+pub const max_columns = 256
+
+// Columns are copied this many at a time, so their lists need as many more at the end.
+pub const copied_together = 16
+
+const block_columns = 32
+const room = max_columns + block_columns
+
+type Words = [u16; block_columns]
+
+// Stands for `blocked` where costs have 16 bits.
+const walled: u16 = 0xffff
+
+// No path leaves a window's columns. So at a side where the picture goes on, the outer 14 columns
+// are only there for the sake of the others.
+pub type Window {
+  low: [u16; plane_words * room] = [0; plane_words * room],
+  high: [u16; plane_words * room] = [0; plane_words * room],
+  entry: [u32; room] = [0; room],
+  details: [u16; band_rows * max_columns] = [0; band_rows * max_columns],  // Row by row.
+  pub readonly exit: [u32; room] = [0; room],  // The costs in the band's last row.
+  size: Size = 0,
+  has_high: Bool = false,
+}
+
+pub fn Window.new() -> Window { Window {} }
+
+pub inline fn Window.clear(edit self) { (@size, @has_high) = (0, false) }
+
+// Appends the first `count` columns of a low plane, with the costs above them.
+pub inline fn Window.add(edit self, low: [u16], costs: [u32], count: Size) {
+  require @size + count <= max_columns
+
+  size = @size
+  for x in 0..count by copied_together {
+    words: [u16; plane_words * copied_together] = load(low, plane_words * x)
+    store(edit @low, plane_words * (size + x), words)
+    above: Column = load(costs, x)
+    store(edit @entry, size + x, above)
+  }
+
+  @size += count
+}
+
+// Sets the high plane from column `at` on. Either every column gets one, or none does.
+pub inline fn Window.set_high(edit self, at: Int, high: [u16]) {
+  @high[plane_words * at..][..high.size].copy_from(high)
+  @has_high = true
+}
+
+inline fn words_of(value: fn(Int) -> u16) -> Words {
+  var words = [u16(0); block_columns]
+  for k in 0..block_columns { words[k] = value(k) }
+  words
+}
+
+// Within each 8 words, takes `run` words from `a` and from `b` in turn, out of one half of each.
+inline fn zip(a: Words, b: Words, run: Int, half: Int) -> Words {
+  words_of(k => {
+    from = k / 8 * 8 + 4 * half + k % 8 / (2 * run) * run + k % run
+    if k / run % 2 == 0 { a[from] } else { b[from] }
+  })
+}
+
+// Returns a vector for each word of a column, which has that word from each of a block's columns.
+inline fn row_pairs(plane: [u16], block: Int) -> [Words; plane_words] {
+  part = plane.chunk(block, plane_words * block_columns)
+  var a = [[u16(0); block_columns]; plane_words], b = [[u16(0); block_columns]; plane_words]
+  for j in 0..8 { a[j] = load(part, block_columns * j) }
+  for j in 0..8 { b[j] = zip(a[j / 2 * 2], a[j / 2 * 2 + 1], 1, j % 2) }
+  for j in 0..8 {
+    a[j] = zip(b[j / 4 * 4 + j / 2 % 2], b[j / 4 * 4 + j / 2 % 2 + 2], 2, j % 2)
+  }
+
+  for j in 0..8 { b[j] = zip(a[j / 2], a[j / 2 + 4], 4, j % 2) }
+  for j in 0..8 { a[j] = words_of(k => b[j][k % 4 * 8 + k / 4]) }
+  a
+}
+
+inline fn Window.blocks(self) -> Int { (@size + block_columns - 1) / block_columns }
+
+// Turns the planes into rows of details.
+pub simd fn Window.unpack(edit self) {
+  for block in 0..@blocks() {
+    pairs = row_pairs(@low, block)
+    for row in 0..band_rows {
+      low = words_of(k => (pairs[row / 2][k] >> (8 * (row % 2))) & 0xff)
+      store(edit @details, row * max_columns + block * block_columns, low)
+    }
+  }
+
+  if not @has_high { return }
+  for block in 0..@blocks() {
+    pairs = row_pairs(@high, block)
+    for row in 0..band_rows {
+      at = row * max_columns + block * block_columns
+      low: Words = load(@details, at)
+      both = words_of(k => low[k] | ((pairs[row / 2][k] <<% (8 - 8 * (row % 2))) & 0xff00))
+      store(edit @details, at, both)
+    }
+  }
+}
+
+pub inline fn Window.details_in(self, row: Int) -> [u16] { @details[row * max_columns..][..@size] }
+
+// Returns the lowest cost above the band, if no cost in the band can be 16 bits more than that.
+inline fn Window.base(edit self, blocks: Int) -> u32? {
+  store(edit @entry, @size, [blocked; block_columns])
+  var lowest = [blocked; 16], highest = blank_column
+  for half in 0..2 * blocks {
+    costs: Column = load(@entry, 16 * half)
+    lowest = column_of(k => min(lowest[k], costs[k]))
+    highest = column_of(k => max(highest[k], costs[k] & (blocked - 1)))
+  }
+
+  base = least(lowest)
+  most_added = band_rows * if @has_high { max_detail } else { 255 }
+  if Int(greatest(highest)) - base + most_added < walled and base < blocked { base } else { none }
+}
+
+inline fn Window.entry_above(self, base: u32, block: Int) -> Words {
+  costs: [u32; block_columns] = load(@entry, block * block_columns)
+  words_of(k => u16(min(costs[k] -% base, u32(walled))))
+}
+
+// Returns `walled` for each column of a block that's past the window's end, and 0 for the others.
+inline fn Window.wall_in(self, block: Int) -> Words {
+  inside = u16(@size - block * block_columns)
+  words_of(k => if u16(k) < inside { 0 } else { walled })
+}
+
+inline fn left_of(before: Words, own: Words) -> Words {
+  words_of(k => if k == 0 { before[block_columns - 1] } else { own[k - 1] })
+}
+
+inline fn right_of(own: Words, after: Words) -> Words {
+  words_of(k => if k == block_columns - 1 { after[0] } else { own[k + 1] })
+}
+
+const wall: Words = [walled; block_columns]
+
+// Computes `exit`.
+pub simd fn Window.sweep(edit self) {
+  require @size > 0
+
+  @unpack()
+  base = @base(@blocks()) else {
+    @exit[..max_columns].copy_from(@exact_costs()[band_rows][1..max_columns + 1])
+    return
+  }
+
+  // With a constant count, a whole row of costs stays in registers.
+  match @blocks() {
+    1 => @sweep_blocks<1>(base)
+    2 => @sweep_blocks<2>(base)
+    3 => @sweep_blocks<3>(base)
+    4 => @sweep_blocks<4>(base)
+    5 => @sweep_blocks<5>(base)
+    6 => @sweep_blocks<6>(base)
+    7 => @sweep_blocks<7>(base)
+    else => @sweep_blocks<8>(base)
+  }
+}
+
+inline fn Window.sweep_blocks<n>(edit self, base: u32) {
+  var costs = [wall; n]
+  for block in 0..n { costs[block] = @entry_above(base, block) }
+  end = @wall_in(n - 1)
+  for row in 0..band_rows {
+    var before = wall
+    for block in 0..n {
+      own = costs[block]
+      left = left_of(before, own)
+      right = right_of(own, if block == n - 1 { wall } else { costs[min(block + 1, n - 1)] })
+      var details: Words = load(@details, row * max_columns + block * block_columns)
+      if block == n - 1 { details = words_of(k => details[k] | end[k]) }
+      costs[block] = words_of(k => min(min(left[k], own[k]), right[k]).saturating_add(details[k]))
+      before = own
+    }
+  }
+
+  for block in 0..n {
+    var exit = [u32(0); block_columns]
+    for k in 0..block_columns {
+      exit[k] = if costs[block][k] == walled { blocked } else { base +% u32(costs[block][k]) }
+    }
+
+    store(edit @exit, block * block_columns, exit)
+  }
+}
+
+// Returns the costs above the band and in each of its rows, after a blocked one for column -1. This
+// is the slower way, for costs that are too far apart for 16 bits.
+simd fn Window.exact_costs(self) -> [[u32; max_columns + 2]; band_rows + 1] {
+  var rows = [[blocked; max_columns + 2]; band_rows + 1]
+  rows[0][1..@size + 1].copy_from(@entry[..@size])
+  for row in 0..band_rows {
+    rows.edit_two(row, row + 1, (edit above, edit costs) => {
+      fill_row(above[..@size + 2], @details_in(row), edit costs[1..@size + 1])
+    })
+  }
+
+  rows
+}
+
+// `above` begins one column to the left of the other rows.
+pub inline fn fill_row(above: [u32], details: [u16], edit costs: [u32]) {
+  require details.size == costs.size, above.size == costs.size + 2
+
+  for x in 0..costs.size {
+    costs[x] = path_cost(details[x], above[x], above[x + 1], above[x + 2])
+  }
+}
+
+// A path through a band stays this close to where it ends.
+pub const reach = band_rows
+
+// Follows the cheapest path up from column `end` of the band's last row, and puts its columns in
+// lanes 14 to 0 of `path`, each plus `offset`.
+pub simd fn Window.trace(edit self, end: Int, lean: Lean, offset: Int, edit path: Column) {
+  require 0 <= end < @size <= block_columns
+
+  @unpack()
+  base = @base(1) else return @trace_exactly(end, lean, offset, edit path)
+  outside = @wall_in(0)
+  step: u16 = if lean is :left { 0xffff } else { 1 }
+  var costs = @entry_above(base, 0), came_from = [[u16(0); block_columns]; band_rows]
+  for row in 0..band_rows {
+    (left, right) = (left_of(wall, costs), right_of(costs, wall))
+    lowest = words_of(k => min(min(left[k], costs[k]), right[k]))
+    favored = if lean is :left { left } else { right }
+    came_from[row] = words_of(k => {
+      other = if costs[k] == lowest[k] { u16(k) } else { u16(k) -% step }
+      if favored[k] == lowest[k] { u16(k) +% step } else { other }
+    })
+
+    details: Words = load(@details, row * max_columns)
+    costs = words_of(k => lowest[k].saturating_add(details[k] | outside[k]))
+  }
+
+  var x = end
+  path[band_rows] = u32(x + offset)
+  for row in reverse 0..band_rows {
+    x = came_from[row][x]
+    path[row] = u32(x + offset)
+  }
+}
+
+fn Window.trace_exactly(self, end: Int, lean: Lean, offset: Int, edit path: Column) {
+  rows = @exact_costs()
+  var x = end
+  path[band_rows] = u32(x + offset)
+  for row in reverse 0..band_rows {
+    x += (cheapest(rows[row][x..x + 3], lean) else panic("a cell that's reached has a way up")) - 1
+    path[row] = u32(x + offset)
+  }
+}
