@@ -51,3 +51,15 @@ pub inline fn store<T: Plain, n>(edit items: [T], at: Int, vector: [T; n]) {
   edit part = items[at..at + n]
   for k in 0..n { part[k] = vector[k] }
 }
+
+// A band of a picture. `protected` has a bit for each lane, which is clear outside the band's rows.
+pub data Pixels { colors: List<Column>, protected: List<u16> } where protected.size == colors.size
+
+pub inline fn flipped(column: Column) -> Column { column_of(k => column[15 - k]) }
+
+// Returns the lanes that hold a band's own rows, if it has this many.
+pub inline fn own_lanes(rows: Int) -> u16 {
+  require 0 <= rows <= band_rows
+
+  ((u16(1) << rows) - 1) << 1
+}

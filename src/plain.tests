@@ -1,6 +1,7 @@
 // Seam carving in the slow and obvious way, for tests to compare with, and pictures to try it on.
 // It's written from README.md, and shares no logic with the program.
 import random
+import ./columns { Pixels }
 import ./grid { Grid }
 import ./tiling { Tiling }
 import ./wallpaper { Wallpaper }
@@ -141,3 +142,17 @@ pub table TestTiling | band_rows: Int | pitch: Int {
 }
 
 pub fn TestTiling.tiling(self) -> Tiling { Tiling { band_rows: @band_rows, pitch: @pitch } }
+
+// Returns band `number` of a picture.
+pub fn to_pixels(rows: Rows, number: Int) -> Pixels {
+  var colors = List.filled(rows[0].size, [u32(0); 16]), protected = List.filled(colors.size, u16(0))
+  for lane in 0..16 {
+    y = 14 * number + lane - 1
+    for x, pixel in rows[y.clamp(0, rows.size - 1)] {
+      colors[x][lane] = pixel.color
+      if pixel.is_protected and 1 <= lane <= 14 and y < rows.size { protected[x] |= u16(1) << lane }
+    }
+  }
+
+  Pixels { colors, protected }
+}

@@ -1,6 +1,6 @@
 // What a seam costs, and which one wins a tie.
 import ./grid { max_side }
-import ./wallpaper { max_detail, off_limits }
+import ./details { max_detail, off_limits }
 
 // The column of a seam's pixel in each row. It moves by at most one from a row to the next.
 pub type Seam = List<Int>

@@ -2,7 +2,7 @@
 import parallel
 import ./seams { Seam, blocked, path_cost }
 import ./tiling { Parity, Span, Tiling, no_span }
-import ./wallpaper { off_limits }
+import ./details { off_limits }
 
 // Where a strip's cells are, in the picture and in memory. `left` and `right` are the middles of
 // its zigzag edges.

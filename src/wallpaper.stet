@@ -1,4 +1,5 @@
 // A picture with its protected pixels, and the measure of detail that seams avoid.
+import ./details { max_detail, off_limits }
 import ./grid { Grid, Side }
 
 // Red is in the lowest byte, and then come green, blue and alpha.
@@ -18,12 +19,6 @@ pub fn Wallpaper.transposed(self) -> Wallpaper {
 
 // A mask protects whatever is painted at all, so the soft edge of a brush counts.
 pub fn is_painted(color: Color) -> Bool { color >> 24 != 0 and (color & 0xff_ffff) != 0 }
-
-// Four channels can each differ by 255 from four neighbors.
-pub const max_detail = 4 * 255 * 4
-
-// Stands for the detail of a pixel that no seam may cross.
-pub const off_limits: u16 = 0xffff
 
 inline fn channel_difference(a: Color, b: Color, shift: Int) -> u32 {
   require 0 <= shift <= 24

@@ -2,7 +2,7 @@
 // rows between bands are ever stored, since it's quicker to compute the others than to fetch them.
 import ./columns { Column, band_rows, blank_column, column_of, greatest, least, load, store }
 import ./seams { Lean, blocked, cheapest, path_cost }
-import ./wallpaper { max_detail }
+import ./details { max_detail }
 
 // A column's details are stored as two planes of bytes, since the high bytes are mostly zero and
 // then needn't be read. In each plane, two rows share a word, and the last word is spare.

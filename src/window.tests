@@ -1,5 +1,5 @@
 import random
-import ./wallpaper { off_limits }
+import ./details { off_limits }
 
 type Few = Int where 1 <= it <= block_columns
 type Many = Int where 1 <= it <= max_columns

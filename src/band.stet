@@ -1,0 +1,351 @@
+// One band of a picture that's being carved: its pixels, their details, and the costs above it.
+//
+// A column has three numbers. Its x counts the columns that are left. Its *place* is where its
+// details and cost are stored. Places are in chunks, so that closing a gap moves only part of one
+// chunk. Its *slot* is where its pixels are stored, and never changes.
+import ./columns {
+  Column, Pixels, band_rows, blank_column, column_of, flipped, greatest, lanes_where, least, load,
+  store,
+}
+import ./details { details_of, differences, off_limits }
+import ./tiling { Span, no_span }
+import ./window { Window, copied_together, plane_words }
+
+// A chunk has 2 to this power of places.
+pub type ChunkBits = Int where 1 <= it <= 16
+
+pub data Options {
+  chunk_bits: ChunkBits = 7,
+  keeps_origins: Bool = false,  // Whether to keep track of the x that each pixel had at first.
+}
+
+// The spare word of a column's low plane has the low 16 bits of its slot. The others are its
+// place's, since neither leaves its chunk.
+const slot_word = plane_words - 1
+
+pub type Band {
+  pub readonly width: Size,
+  is_flipped: Bool,
+  first_lane: Int,  // The lane of the first row that's inside the picture.
+  chunk_bits: ChunkBits,
+
+  // By slot.
+  colors: List<Column>,
+  protected: List<u16>,
+  origins: List<Column>,
+
+  // By chunk.
+  starts: List<u32>,  // Its first x. Past the last chunk, that's the width.
+  heads: List<u32>,   // Its first place that's in use.
+  has_high: List<Bool>,
+
+  // By place.
+  low: List<u16>,
+  high: List<u16> = [],  // It's empty until some chunk needs it.
+  costs: List<u32>,
+}
+
+// A flipped band is upside down. `rows` counts its rows that are inside the picture, and
+// `is_outermost` says that it's the one where paths begin. All costs start as 0.
+pub fn Band.new(
+  take pixels: Pixels,
+  rows: Int,
+  is_flipped: Bool,
+  is_outermost: Bool,
+  options: Options,
+) -> Band {
+  require pixels.colors.size > 0, 1 <= rows <= band_rows
+
+  Pixels { colors, protected } = take pixels
+  width = colors.size
+  chunks = width.ceil_div(1 << options.chunk_bits)
+  starts = List.filled_by((chunks + 1).round_up(16), i => u32(min(i << options.chunk_bits, width)))
+  var band = Band {
+    width,
+    is_flipped,
+    first_lane: if is_outermost { band_rows + 1 - rows } else { 0 },
+    chunk_bits: options.chunk_bits,
+    colors,
+    protected,
+    origins: List.filled_by(if options.keeps_origins { width } else { 0 }, x => [u32(x); 16]),
+    starts,
+    heads: starts,
+    has_high: List.filled(chunks, false),
+    low: List.filled(plane_words * (width + copied_together), 0),
+    costs: List.filled(width + copied_together, 0),
+  }
+
+  band.measure_all()
+  band
+}
+
+simd fn Band.measure_all(edit self) {
+  if @is_flipped {
+    for edit colors in @colors { colors = flipped(colors) }
+    for edit lanes in @protected { lanes = lanes.reverse_bits() }
+  }
+
+  inside = @inside()
+  var left = blank_column
+  for x in 0..@width {
+    colors = @colors[x]
+    right = differences(colors, @colors[min(x + 1, @width - 1)])
+    measured = details_of(colors, left, right)
+    details = column_of(k => measured[k] & inside[k])
+    store(edit @low, plane_words * x, low_plane(details, x))
+    if @protected[x] != 0 or is_large(details) { @store_large(x, x, details) }
+    left = right
+  }
+}
+
+// Returns all ones in each lane that has one of the band's own rows. The others get no detail.
+inline fn Band.inside(self) -> Column {
+  first = u32(max(@first_lane, 1))
+  column_of(k => if u32(k) >= first and k <= band_rows { u32.max_value() } else { 0 })
+}
+
+inline fn is_large(details: Column) -> Bool { lanes_where(k => details[k] > 255) != 0 }
+
+inline fn plane(details: Column, shift: Int) -> [u16; plane_words] {
+  var bytes = [u8(0); 16], words = [u16(0); plane_words]
+  for k in 0..16 { bytes[k] = u8.wrap(details[(k + 1) % 16] >> shift) }
+  for k in 0..plane_words { words[k] = u16(bytes[2 * k]) | (u16(bytes[2 * k + 1]) << 8) }
+  words
+}
+
+inline fn low_plane(details: Column, slot: Int) -> [u16; plane_words] {
+  var words = plane(details, 0)
+  words[slot_word] = u16.wrap(slot)
+  words
+}
+
+// Stores both planes of a column, which may have protected pixels.
+inline fn Band.store_large(edit self, place: Int, slot: Int, measured: Column) {
+  if @high.is_empty() { @high = List.filled(@low.size, 0) }
+  @has_high[place >> @chunk_bits] = true
+  protected = @protected[slot]
+  details =
+    column_of(k => if (protected & (u16(1) << k)) != 0 { u32(off_limits) } else { measured[k] })
+  store(edit @low, plane_words * place, low_plane(details, slot))
+  store(edit @high, plane_words * place, plane(details, 8))
+}
+
+inline fn Band.slot_at(self, place: Int) -> Int {
+  (place & ~0xffff) | Int(@low[plane_words * place + slot_word])
+}
+
+inline fn Band.chunk_of(self, x: Int) -> Int {
+  var count = -1
+  column = u32(x)
+  for at in 0..@starts.size by 16 {
+    starts: Column = load(@starts, at)
+    count += lanes_where(k => starts[k] <= column).count_ones()
+  }
+
+  count
+}
+
+// Some columns that are next to each other in memory.
+data Run { chunk: Int, x: Int, place: Int, count: Size }
+
+// Returns the run that starts at x, which is in the given chunk or just past its end.
+inline fn Band.run_in(self, chunk: Int, x: Int, end: Int) -> Run {
+  place = Int(@heads[chunk]) + x - @starts[chunk]
+  Run { chunk, x, place, count: min(Int(@starts[chunk + 1]), end) - x }
+}
+
+inline fn Band.each_run(self, span: Span, visit: fn(Run)) {
+  var chunk = @chunk_of(span.start), x = span.start
+  while x < span.end {
+    run = @run_in(chunk, x, span.end)
+    visit(run)
+    (chunk, x) = (chunk + 1, x + run.count)
+  }
+}
+
+// Makes the window hold these columns.
+pub simd fn Band.show(self, span: Span, edit window: Window) {
+  window.clear()
+  var has_high = false
+  @each_run(span, run => {
+    window.add(@low[plane_words * run.place..], @costs[run.place..], run.count)
+    has_high = has_high | @has_high[run.chunk]
+  })
+
+  if not has_high { return }
+  @each_run(span, run => {
+    window.set_high(run.x - span.start, @high[plane_words * run.place..][..plane_words * run.count])
+  })
+}
+
+const lane_numbers: Column = [0, 1, 2, 3, 4, 5, 6, 7, 8, 9, 10, 11, 12, 13, 14, 15]
+
+// Sets the costs above some columns, and returns the span from the first that changed to the last.
+// `costs` needs 16 more items than the span has columns.
+pub simd fn Band.set_costs(edit self, span: Span, costs: [u32]) -> Span {
+  var firsts = [u32.max_value(); 16], ends = blank_column
+  var chunk = @chunk_of(span.start), x = span.start
+  while x < span.end {
+    run = @run_in(chunk, x, span.end)
+    end = u32(x + run.count)
+    for i in 0..run.count by 16 {
+      stored: Column = load(@costs, run.place + i)
+      given: Column = load(costs, x - span.start + i)
+      first = u32(x + i)
+      xs = column_of(k => first +% lane_numbers[k])
+      merged = column_of(k => if xs[k] < end { given[k] } else { stored[k] })
+      store(edit @costs, run.place + i, merged)
+      firsts =
+        column_of(k => if merged[k] != stored[k] { min(firsts[k], xs[k]) } else { firsts[k] })
+      ends = column_of(k => if merged[k] != stored[k] { max(ends[k], xs[k] +% 1) } else { ends[k] })
+    }
+
+    (chunk, x) = (chunk + 1, x + run.count)
+  }
+
+  end = greatest(ends)
+  if end == 0 { no_span } else { Span { start: least(firsts), end } }
+}
+
+// Makes a path's lanes that are outside the picture follow its first row, as their pixels do.
+pub inline fn Band.straighten(self, edit path: Column) {
+  for k in 0..@first_lane { path[k] = path[@first_lane] }
+}
+
+// A seam crosses at most 16 columns, and its removal reads two more on each side.
+const most_near = 20
+
+// Takes a pixel out of each lane, at the x that `seam` has for it, and measures the details beside
+// those again. Each cost stays with its pixel in lane 0.
+pub simd fn Band.remove(edit self, seam: Column) {
+  require @width > 0
+
+  if @width == 1 { return @drop_column(0, @heads[@chunk_of(0)]) }
+
+  // Only these columns, as they'll be numbered afterward, get other pixels or other neighbors.
+  last = @width - 2
+  (start, end) = (max(Int(least(seam)) - 1, 0), min(Int(greatest(seam)), last) + 1)
+
+  // The places of the columns from `start - 1` to `end + 1`. At an edge, the nearest one repeats.
+  var places = [u32(0); most_near + 32], has_high = false
+  near = Span { start: max(start - 1, 0), end: min(end + 2, @width) }
+  @each_run(near, run => {
+    var numbers = [u32(0); 32]
+    first = u32(run.place)
+    for k in 0..32 { numbers[k] = first +% u32(k) }
+    store(edit places, run.x - start + 1, numbers)
+    has_high = has_high | @has_high[run.chunk]
+  })
+
+  if start == 0 { places[0] = places[1] }
+  if end > last { places[end - start + 2] = places[end - start + 1] }
+
+  if has_high { @shift_protection(seam, start, places[1..end - start + 2]) }
+  if not @origins.is_empty() { @shift_origins(seam, start, places[1..end - start + 2]) }
+
+  inside = @inside()
+  var slot = @slot_at(places[1]), next_slot = @slot_at(places[2])
+  var next_old = @colors[next_slot]
+  var colors = closed_up(seam, start, @colors[slot], next_old)
+  var left = if start == 0 {
+    blank_column
+  } else {
+    differences(colors, @colors[@slot_at(places[0])])
+  }
+
+  for x in start..end {
+    (place, next_place) = (Int(places[x - start + 1]), Int(places[x - start + 2]))
+    later_slot = @slot_at(places[x - start + 3])
+    later_old = @colors[later_slot]
+    next = if x < last { closed_up(seam, x + 1, next_old, later_old) } else { colors }
+    right = differences(colors, next)
+    measured = details_of(colors, left, right)
+    details = column_of(k => measured[k] & inside[k])
+    @colors[slot] = colors
+    @costs[place] = @costs[if seam[0] <= x { next_place } else { place }]
+    if has_high or is_large(details) {
+      @store_large(place, slot, details)
+    } else {
+      store(edit @low, plane_words * place, low_plane(details, slot))
+    }
+
+    (colors, next_old, left, slot, next_slot) = (next, later_old, right, next_slot, later_slot)
+  }
+
+  @drop_column(end, places[end - start + 1])
+}
+
+// Returns column x as it is without the seam, given it and the next as they were.
+inline fn closed_up(seam: Column, x: Int, own: Column, next: Column) -> Column {
+  column = u32(x)
+  column_of(k => if seam[k] <= column { next[k] } else { own[k] })
+}
+
+inline fn Band.shift_protection(edit self, seam: Column, start: Int, places: [u32]) {
+  for i in 0..places.size - 1 {
+    (slot, next_slot, x) = (@slot_at(places[i]), @slot_at(places[i + 1]), u32(start + i))
+    moved = lanes_where(k => seam[k] <= x)
+    @protected[slot] = (@protected[slot] & ~moved) | (@protected[next_slot] & moved)
+  }
+}
+
+inline fn Band.shift_origins(edit self, seam: Column, start: Int, places: [u32]) {
+  for i in 0..places.size - 1 {
+    (slot, next_slot) = (@slot_at(places[i]), @slot_at(places[i + 1]))
+    @origins[slot] = closed_up(seam, start + i, @origins[slot], @origins[next_slot])
+  }
+}
+
+// Closes the gap from whichever end of its chunk is nearer.
+inline fn Band.drop_column(edit self, x: Int, place: Int) {
+  chunk = place >> @chunk_bits
+  (before, after) = (x - @starts[chunk], Int(@starts[chunk + 1]) - x - 1)
+  is_head = before < after
+  from = if is_head { place - before } else { place + 1 }
+  to = if is_head { from + 1 } else { place }
+  count = min(before, after)
+  @heads[chunk] += u32(Int(is_head))
+  @costs.copy_items(from, to, count)
+  @low.copy_items(plane_words * from, plane_words * to, plane_words * count)
+  if @has_high[chunk] {
+    @high.copy_items(plane_words * from, plane_words * to, plane_words * count)
+  }
+
+  column = u32(x)
+  for at in 0..@starts.size by 16 {
+    starts: Column = load(@starts, at)
+    store(edit @starts, at, column_of(k => if starts[k] > column {
+      starts[k] -% 1
+    } else {
+      starts[k]
+    }))
+  }
+
+  @width -= 1
+}
+
+// Returns each column's slot, from the left.
+pub fn Band.slots(self) -> List<u32> {
+  var slots = List<u32>()
+  slots.reserve_exact(@width)
+  @each_run(Span { start: 0, end: @width }, run => {
+    for place in run.place..run.place + run.count { slots.push(u32(@slot_at(place))) }
+  })
+
+  slots
+}
+
+// These three return a column the right way up.
+pub inline fn Band.colors_in(self, slot: Int) -> Column { @upright(@colors[slot]) }
+
+pub inline fn Band.origins_in(self, slot: Int) -> Column { @upright(@origins[slot]) }
+
+pub inline fn Band.protected_in(self, slot: Int) -> u16 {
+  if @is_flipped { @protected[slot].reverse_bits() } else { @protected[slot] }
+}
+
+inline fn Band.upright(self, column: Column) -> Column {
+  if @is_flipped { flipped(column) } else { column }
+}
+
+pub fn Band.forget_origins(edit self) { @origins = [] }

@@ -1,0 +1,81 @@
+import random
+import ./plain { Sample }
+
+type Width = Int where 1 <= it <= 40
+type SmallChunks = Int where 1 <= it <= 5
+
+fn costs_of(band: Band) -> List<u32> {
+  var costs = List<u32>()
+  band.each_run(Span { start: 0, end: band.width }, run => {
+    costs.extend(band.costs[run.place..run.place + run.count])
+  })
+
+  costs
+}
+
+// The band is the second of `rows`.
+fn expect_same(band: Band, rows: plain.Rows, origins: [List<Int>]) {
+  var window = Window.new()
+  band.show(Span { start: 0, end: band.width }, edit window)
+  window.unpack()
+  pixels = plain.to_pixels(rows, 1)
+  expect band.slots().map(slot => band.colors_in(slot)) == pixels.colors
+  expect band.slots().map(slot => band.protected_in(slot)) == pixels.protected
+  for row in 0..band_rows {
+    y = band_rows + row
+    expect band.slots().map(slot => Int(band.origins_in(slot)[row + 1])) == origins[y]
+    for x, detail in window.details_in(if band.is_flipped { band_rows - 1 - row } else { row }) {
+      expect detail
+        == if rows[y][x].is_protected { Int(off_limits) } else { plain.detail(rows, x, y) }
+    }
+  }
+}
+
+test "whichever seams are removed, it has what's left of the pixels, and their details" (
+  sample: Sample,
+  width: Width,
+  chunk_bits: SmallChunks,
+  is_flipped: Bool,
+) {
+  var rows = sample.rows(width, 2 * band_rows + 1), rng = random.new(sample.seed)
+  var origins = rows.map(_ => List.filled_by(width, x => x))
+  options = Options { chunk_bits, keeps_origins: true }
+  var band = Band.new(plain.to_pixels(rows, 1), band_rows, is_flipped, false, options)
+  var costs = List.filled_by(width + 16, x => u32(x))
+  _ = band.set_costs(Span { start: 0, end: width }, costs)
+  expect_same(band, rows, origins)
+  while band.width > 1 {
+    // Some seams wander, and others keep to one slope.
+    var x = rng.below(band.width), seam = List<Int>()
+    slope = rng.below(6) - 1
+    for y in 0..rows.size {
+      seam.push(x)
+      origins[y].remove(x)
+      x = (x + if slope <= 1 { slope } else { rng.below(3) - 1 }).clamp(0, band.width - 1)
+    }
+
+    lanes = band.upright(column_of(k => u32(seam[band_rows - 1 + k])))
+    band.remove(lanes)
+    plain.remove_seam(edit rows, seam)
+    costs.remove(lanes[0])
+    expect costs_of(band) == costs[..band.width]
+    if band.width % 4 == 1 { expect_same(band, rows, origins) }
+  }
+}
+
+test "it says which costs changed" (changes: List<u8>, chunk_bits: SmallChunks) {
+  rows = Sample { seed: 0, texture: :specks, protection: :nothing }.rows(60, 1)
+  var band = Band.new(plain.to_pixels(rows, 0), 1, true, true, Options { chunk_bits })
+  var costs = List.filled(50 + 16, u32(0))
+  costs[50..].fill(9)
+  xs = changes.map(change => 5 + Int(change) % 50)
+  for x in xs { costs[x - 5] = 1 }
+  expected = if xs.min() is some(start) {
+    Span { start, end: (xs.max() else 0) + 1 }
+  } else {
+    no_span
+  }
+
+  expect band.set_costs(Span { start: 5, end: 55 }, costs) == expected
+  expect costs_of(band) == List.filled_by(60, x => u32(Int(xs.has(x))))
+}
