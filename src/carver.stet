@@ -1,66 +1,97 @@
 // Takes the cheapest top-to-bottom seam from a picture, again and again.
+//
+// The upper and the lower half each have a cost table, and those meet in the middle. So two threads
+// share each seam, and a change has only half as far to spread. Ties come out as they would from
+// one table: of two cheapest seams, the parts that are further left make a cheapest seam too, so
+// one of them is leftmost in every row, wherever the search starts. The same goes for the right.
+import parallel
+import ./band { Band }
+import ./columns { Pixels, band_rows }
 import ./costs { CostTable }
-import ./grid { Grid }
-import ./seams { Seam }
-import ./survivors { Flanks, Survivors }
-import ./tiling { Tiling }
-import ./wallpaper { Color, Wallpaper, detail }
+import ./seams { Lean, blocked, cheapest, lean_for }
+import ./tiling { Pitch }
 
-pub type Carver { colors: read Grid<Color>, costs: CostTable, pub readonly survivors: Survivors }
+pub data Options { band: band.Options = band.Options {}, pitch: Pitch = 240 }
 
-pub fn Carver.new(picture: Wallpaper, tiling: Tiling) -> Carver {
-  Carver {
-    colors: picture.colors,
-    costs: CostTable.new(picture.details(), tiling),
-    survivors: Survivors.new(picture.width(), picture.height()),
-  }
+pub type Carver {
+  pub readonly width: Size,
+  pub readonly height: Size,
+  halves: List<CostTable>,  // The upper one has no bands if there's only one.
+
+  // Each half's last row of costs, with a blocked one on each side.
+  middle: [List<u32>; 2],
+  totals: List<u32>,
 }
 
-pub fn Carver.seams_taken(self) -> Int { @colors.width - @survivors.width }
+pub fn Carver.new(take pixels: List<Pixels>, height: Size, options: Options) -> Carver {
+  require height > 0, pixels.size == height.ceil_div(band_rows)
 
-// Returns the seam that it took, or none if every seam crosses a protected pixel.
-pub fn Carver.take_seam(edit self) -> Seam? {
-  seam = try @costs.cheapest_seam()
-  flanks = @survivors.remove(seam)
-  @costs.remove(seam, details_beside(@colors, seam, flanks, @survivors.width))
-  seam
-}
-
-const rows_per_pass = 128
-
-// Returns each row's details to the left and right of a seam that's gone. A seam moves one column
-// at most, so the flanks of three rows have all of those pixels' neighbors.
-fn details_beside(
-  colors: Grid<Color>,
-  seam: Seam,
-  flanks: [Flanks],
-  width: Size,
-) -> List<[u16; 2]> {
-  var beside = List.filled(seam.size, [u16(0); 2])
-  beside.parallel_chunks(rows_per_pass, (first, edit rows) => {
-    for y in first..first + rows.size {
-      for k in [0, 3] { colors.cells.prefetch(y * colors.width + flanks[y][k]) }
-    }
-
-    for row, edit details in rows {
-      y = first + row
-      for side in 0..2 {
-        x = seam[y] - 1 + side
-        if x < 0 or x >= width { continue }
-        details[side] = detail(
-          color_at(colors, seam, flanks, x, y),
-          color_at(colors, seam, flanks, max(x - 1, 0), y),
-          color_at(colors, seam, flanks, min(x + 1, width - 1), y),
-          color_at(colors, seam, flanks, x, max(y - 1, 0)),
-          color_at(colors, seam, flanks, x, min(y + 1, seam.size - 1)),
-        )
-      }
-    }
+  (width, count) = (pixels[0].colors.size, pixels.size)
+  var made = List<Band?>.filled(count, none)
+  parallel.each_index(count, number => {
+    own = replace(edit pixels[number], Pixels { colors: [], protected: [] })
+    rows = min(height - number * band_rows, band_rows)
+    is_outermost = number == 0 or number == count - 1
+    made[number] = Band.new(own, rows, number >= count / 2, is_outermost, options.band)
   })
 
-  beside
+  var sides = [List<Band>(), List<Band>()].list()
+  for number, made_band in take made {
+    sides[Int(number >= count / 2)].push(made_band else panic("every band was made"))
+  }
+
+  sides[1].reverse()
+  var halves = List<CostTable>()
+  for bands in take sides { halves.push(CostTable.new(bands, width, options.pitch)) }
+  middle = [
+    [blocked].list() + halves[0].fresh + [blocked],
+    [blocked].list() + halves[1].fresh + [blocked],
+  ]
+  Carver { width, height, halves, middle, totals: List.filled(width, 0) }
 }
 
-inline fn color_at(colors: Grid<Color>, seam: Seam, flanks: [Flanks], x: Int, y: Int) -> Color {
-  colors.at(flanks[y][x - seam[y] + 2], y)
+// Returns false if every seam crosses a protected pixel.
+pub fn Carver.take_seam(edit self) -> Bool {
+  lean = lean_for(@width)
+  below = cheapest_crossing(@middle[0], @middle[1][1..@width + 1], lean, edit @totals[..@width])
+    else return false
+  step = cheapest(@middle[0][below..below + 3], lean) else panic("a seam goes on in the upper half")
+  ends = [if @halves[0].bands.is_empty() { below } else { below + step - 1 }, below]
+  @halves.parallel_each((side, edit half) => half.take_seam(ends[side], ends[1 - side], lean))
+  for side, half in @halves {
+    @middle[side].remove(1 + ends[side])
+    @middle[side][1 + half.fresh_start..][..half.fresh.size].copy_from(half.fresh)
+  }
+
+  @width -= 1
+  true
+}
+
+// Returns the x at which the cheapest seam enters the lower half. `above` begins one column to the
+// left of the other rows.
+simd fn cheapest_crossing(above: [u32], below: [u32], lean: Lean, edit totals: [u32]) -> Int? {
+  require above.size == below.size + 2, totals.size == below.size
+
+  var lowest = blocked
+  for x in 0..below.size {
+    total = min(min(above[x], above[x + 1]), above[x + 2]).saturating_add(below[x])
+    totals[x] = total
+    lowest = min(lowest, total)
+  }
+
+  if lowest == blocked { return none }
+  if lean is :left { totals.find(lowest) } else { totals.find_last(lowest) }
+}
+
+// Returns a band, counting from the top.
+pub inline fn Carver.band(self, number: Int) -> read Band {
+  (upper, lower) = (@halves[0].bands, @halves[1].bands)
+  if number < upper.size { upper[number] } else { lower[upper.size + lower.size - 1 - number] }
+}
+
+pub fn Carver.band_count(self) -> Int { @height.ceil_div(band_rows) }
+
+// Frees the origins, once nothing will ask for them again.
+pub fn Carver.forget_origins(edit self) {
+  for edit half in @halves { half.forget_origins() }
 }

@@ -1,166 +1,82 @@
-// The cost of the cheapest path from the top row to each pixel.
-import parallel
-import ./grid { Grid, Side }
-import ./seams { Seam, blocked, cheapest, lean_for }
-import ./strip { Strip, lookahead }
-import ./tiling { Span, Tiling, no_span }
+// A cost table for half of a picture: the cost of the cheapest path from its outer edge to each
+// pixel. The lower half is upside down, so that the same code serves both.
+import ./band { Band }
+import ./columns { Column, band_rows, blank_column }
+import ./seams { Lean }
+import ./strip
+import ./tiling { Pitch, Span, no_span }
+import ./window { Window, max_columns }
 
-// The even and the odd strips are in lists of their own, since each step edits one and reads the
-// other.
 pub type CostTable {
-  tiling: Tiling,
-  pub readonly width: Size,
-  height: Side,
-  by_parity: [List<Strip>; 2],
+  window: Window = Window.new(),
+  pub readonly bands: List<Band>,   // From the outer edge to the middle.
+  pub readonly seam: List<Column>,  // The latest seam's x, in each lane of each band.
+
+  // The costs in its last row that were computed last. That's all of them at first.
+  pub readonly fresh: List<u32>,
+  pub readonly fresh_start: Int = 0,
 }
 
-pub fn CostTable.new(details: Grid<u16>, tiling: Tiling) -> CostTable {
-  Grid { width, height, .. } = details
-  by_parity = make_strips(tiling, width, height, (edit made) => {
-    for y in 0..height { made.load_details(y, details.row(y)) }
-  })
-
-  var costs = CostTable { tiling, width, height, by_parity }
-  costs.fill(List.filled(height, Span { start: 0, end: width }))
-  costs
+pub fn CostTable.new(take bands: List<Band>, width: Size, pitch: Pitch) -> CostTable {
+  fresh = strip.fill(edit bands, width, pitch)
+  CostTable { seam: List.filled(bands.size, blank_column), bands, fresh }
 }
 
-inline fn make_strips(
-  tiling: Tiling,
-  width: Size,
-  height: Side,
-  load: pure fn(edit Strip),
-) -> [List<Strip>; 2] {
-  strips = parallel.filled_by(strip.count_for(tiling, width), number => {
-    var made = Strip.new(tiling, number, height)
-    load(edit made)
-    made
-  })
+// Takes out the cheapest path to column x of its last row, and updates the costs. The seam goes on
+// at `beyond` in the other half.
+pub fn CostTable.take_seam(edit self, x: Int, beyond: Int, lean: Lean) {
+  if @bands.is_empty() { return @fresh.clear() }
+  @trace(x, beyond, lean)
+  @bands[0].remove(@seam[0])
+  var changed = no_span
+  for number in 0..@bands.size {
+    if edit @bands.get(number + 1) is some(next) { next.remove(@seam[number + 1]) }
 
-  var by_parity = [List<Strip>(), List<Strip>()]
-  for number, made in take strips { by_parity[number % 2].push(made) }
-  by_parity
-}
-
-inline fn CostTable.strip_count(self) -> Int { @by_parity[0].size + @by_parity[1].size }
-
-inline fn CostTable.strip(self, number: Size) -> edit Strip { @by_parity[number % 2][number / 2] }
-
-// Returns the number of the strip that holds a cell. The search starts from the strip `near`.
-inline fn CostTable.strip_at(self, x: Int, y: Int, near: Size) -> Size {
-  var number = near
-  while x < @strip(number).span(y).start { number -= 1 }
-  while x >= @strip(number).span(y).end { number += 1 }
-  number
-}
-
-// Recomputes each row's `stale` cells, and whatever that affects. Threads meet after each step.
-fn CostTable.fill(edit self, stale: [Span]) {
-  for number in 0..@strip_count() { @strip(number).rest() }
-  for step in 0..@tiling.step_count(@height) {
-    rows = @tiling.step_rows(step, @height)
-    var all_stale = no_span
-    for span in stale[rows.start..rows.end] { all_stale = all_stale.joined(span) }
-
-    parity = step % 2
-    @by_parity.edit_two(parity, 1 - parity, (edit working, edit resting) => {
-      var affected = no_span
-      for k, edit own in working {
-        if own.is_affected(rows, all_stale, resting.get(k + parity - 1), resting.get(k + parity)) {
-          affected = affected.joined(Span { start: k, end: k + 1 })
-        } else {
-          own.rest()
-        }
-      }
-
-      working[affected.start..affected.end].parallel_each((i, edit own) => {
-        k = affected.start + i
-        own.fill(rows, stale, resting.get(k + parity - 1), resting.get(k + parity))
-      })
-    })
+    // Only the cells near the seam have a new detail, or other cells above them than they had.
+    first = Int(@seam[number][1])
+    stale = Span { start: first - 2, end: first + 2 }.spread(band_rows - 1)
+    changed = @refill(number, stale.joined(changed.spread(band_rows)))
   }
 }
 
-fn CostTable.row(self, y: Int) -> List<u32> {
-  var row = List.filled(@width, blocked)
-  for number in 0..@strip_count() { @strip(number).read_costs(y, edit row) }
-  row
-}
-
-// Returns none if every seam crosses a protected pixel.
-pub fn CostTable.cheapest_seam(self) -> Seam? {
-  lean = lean_for(@width)
-  var x = try cheapest(@row(@height - 1), lean)
-  var seam = List.filled(@height, x), near: Size = 0
-  for y in reverse 0..@height - 1 {
-    for side in [-4, 4] { @strip(near).prefetch_cost(x + side, y - lookahead) }
-    var choices = [blocked; 3]
-    for k in 0..3 {
-      near = @strip_at(x - 1 + k, y, near)
-      choices[k] = @strip(near).cost(x - 1 + k, y)
-    }
-
-    x += (cheapest(choices, lean) else panic("a cell that's reached has a way up")) - 1
-    seam[y] = x
+inline fn CostTable.trace(edit self, last_x: Int, beyond: Int, lean: Lean) {
+  var x = last_x, next_x = u32(beyond)
+  for number, band in reverse @bands {
+    edit path = @seam[number]
+    near =
+      Span { start: x, end: x + 1 }.spread(band_rows).within(Span { start: 0, end: band.width })
+    band.show(near, edit @window)
+    @window.trace(x - near.start, lean, near.start, edit path)
+    path[band_rows + 1] = next_x
+    band.straighten(edit path)
+    (x, next_x) = (path[0], path[1])
   }
-
-  seam
 }
 
-// Takes a seam out, and updates the costs. `beside` has, for each row, the new details of the
-// pixels that were to the seam's left and right. No other pixel's neighbors change.
-pub fn CostTable.remove(edit self, seam: Seam, beside: [[u16; 2]]) {
-  require seam.size == @height, beside.size == @height, @width > 0
-
-  @close_gap(seam)
-  @width -= 1
-  var near: Size = 0
-  for y, x in seam {
-    if seam.get(y + lookahead) is some(later) { @strip(near).prefetch_detail(later, y + lookahead) }
-    for side, detail in beside[y] {
-      near = @strip_at(x - 1 + side, y, near)
-      @strip(near).refresh_detail(x - 1 + side, y, detail)
+// Recomputes some costs of a band's last row, and returns those that changed for the next band.
+inline fn CostTable.refill(edit self, number: Int, affected: Span) -> Span {
+  all = Span { start: 0, end: @bands[number].width }
+  todo = affected.within(all)
+  is_last = number == @bands.size - 1
+  @fresh_start = todo.start
+  @fresh.clear()
+  var changed = no_span
+  for start in todo.start..todo.end by max_columns - 2 * band_rows {
+    part = Span { start, end: min(start + max_columns - 2 * band_rows, todo.end) }
+    shown = part.spread(band_rows).within(all)
+    @bands[number].show(shown, edit @window)
+    @window.sweep()
+    costs = @window.exit[start - shown.start..]
+    if is_last {
+      @fresh.extend(costs[..part.end - start])
+    } else {
+      changed = changed.joined(@bands[number + 1].set_costs(part, costs))
     }
   }
 
-  // Only these cells have a new detail, or other cells above them than they had.
-  @fill(seam.map(x => Span { start: x - 2, end: x + 2 }))
+  changed
 }
 
-// Cells move only in the strips that the seam crosses. The last of those gets a column narrower,
-// and the ones after it just slide over.
-fn CostTable.close_gap(edit self, seam: Seam) {
-  var crossed = @strips_crossed(seam)
-  if not @strip(crossed.end - 1).can_shrink() {
-    @even_out_strips()
-    crossed = @strips_crossed(seam)
-  }
-
-  last = crossed.end - 1
-  for number in crossed.start..last {
-    @by_parity.edit_two(number % 2, (number + 1) % 2, (edit own, edit others) => {
-      own[number / 2].close_gap(seam, others[(number + 1) / 2])
-    })
-  }
-
-  @strip(last).close_gap(seam, none)
-  @strip(last).shrink()
-  for number in crossed.end..@strip_count() { @strip(number).slide_left() }
-}
-
-fn CostTable.strips_crossed(self, seam: Seam) -> Span {
-  var crossed = no_span, near: Size = 0
-  for y, x in seam {
-    near = @strip_at(x, y, near)
-    crossed = crossed.joined(Span { start: near, end: near + 1 })
-  }
-
-  crossed
-}
-
-// Copies the cells into strips of the full pitch. Nothing is recomputed.
-fn CostTable.even_out_strips(edit self) {
-  @by_parity = make_strips(@tiling, @width, @height, (edit made) => {
-    for number in 0..@strip_count() { made.copy_shared_cells(@strip(number), @height) }
-  })
+pub fn CostTable.forget_origins(edit self) {
+  for edit band in @bands { band.forget_origins() }
 }

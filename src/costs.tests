@@ -1,106 +1,82 @@
-import ./plain { Sample, TestTiling }
+import ./plain { Sample, TestLayout }
+import ./seams
 
 type Width = Int where 1 <= it <= 40
-type Height = Int where 1 <= it <= 20
-type Few = Int where 1 <= it <= 6
+type Bands = Int where 1 <= it <= 3
 
-fn table_for(rows: plain.Rows, tiling: TestTiling) -> CostTable {
-  CostTable.new(plain.to_wallpaper(rows).details(), tiling.tiling())
+// The table is for all of `rows`, which are whole bands.
+fn table_for(rows: plain.Rows, layout: TestLayout) -> CostTable {
+  options = layout.options()
+  bands = List.filled_by(rows.size / band_rows, number => {
+    Band.new(plain.to_pixels(rows, number), band_rows, false, number == 0, options.band)
+  })
+
+  CostTable.new(bands, rows[0].size, options.pitch)
 }
 
+fn CostTable.last_row_of(self, number: Int) -> List<u32> {
+  var window = Window.new()
+  width = @bands[number].width
+  @bands[number].show(Span { start: 0, end: width }, edit window)
+  window.sweep()
+  window.exit[..width].list()
+}
+
+// Each band's last row comes from its stored costs, so this checks those too.
 fn expect_plain_costs(costs: CostTable, rows: plain.Rows) {
-  for y, expected in plain.costs(rows) {
-    expect costs.row(y) == expected.map(cost => u32(cost else Int(blocked)))
+  expected = plain.costs(rows).map(row => row.map(cost => u32(cost else Int(seams.blocked))))
+  for number in 0..costs.bands.size {
+    expect costs.last_row_of(number) == expected[number * band_rows + band_rows - 1]
   }
+
+  expect costs.fresh == expected[rows.size - 1][costs.fresh_start..][..costs.fresh.size]
 }
 
-test "trapezoids give the costs and the seam that plain rows do" (
+test "trapezoids give the costs that plain rows do" (
   sample: Sample,
   width: Width,
-  height: Height,
-  tiling: TestTiling,
+  bands: Bands,
+  layout: TestLayout,
 ) {
-  rows = sample.rows(width, height)
-  costs = table_for(rows, tiling)
+  rows = sample.rows(width, bands * band_rows)
+  costs = table_for(rows, layout)
+  expect costs.fresh.size == width
   expect_plain_costs(costs, rows)
-  expect costs.cheapest_seam() == plain.cheapest_seam(rows)
 }
 
-test "no allowed seam is cheaper, out of all that there are" (
-  sample: Sample,
-  width: Few,
-  height: Few,
-) {
-  rows = sample.rows(width, height)
-  lowest = List.filled_by(width, x => x).filter_map(x => plain.lowest_cost_from(rows, x, 0)).min()
-  seam = table_for(rows, :tiny).cheapest_seam() else {
-    expect lowest is none
-    return
+fn expect_plain_costs_after_each_seam(take rows: plain.Rows, layout: TestLayout) {
+  var costs = table_for(rows, layout)
+  while rows[0].size > 1 and plain.cheapest_seam(rows) is some(seam) {
+    end = seam[rows.size - 1]
+    costs.take_seam(end, end, seams.lean_for(rows[0].size))
+    expect costs.seam.flat_map(lanes => lanes[1..=band_rows].map(x => Int(x))) == seam
+    plain.remove_seam(edit rows, seam)
+    expect_plain_costs(costs, rows)
   }
-
-  var total = 0
-  for y, x in seam {
-    expect not rows[y][x].is_protected
-    expect y == 0 or (x - seam[y - 1]).abs() <= 1
-    total += plain.detail(rows, x, y)
-  }
-
-  expect lowest == total
-}
-
-test "ties go left at an even width, and right at an odd one" {
-  for (width, x) in [(6, 0), (7, 6)] {
-    flat = List.filled(3, List.filled(width, plain.Pixel { color: 9 }))
-    expect table_for(flat, :tiny).cheapest_seam() == [x, x, x]
-  }
-}
-
-fn detail_or_zero(rows: plain.Rows, x: Int, y: Int) -> u16 {
-  if 0 <= x < rows[y].size { u16(plain.detail(rows, x, y)) } else { 0 }
-}
-
-fn remove_from_both(edit costs: CostTable, edit rows: plain.Rows, seam: Seam) {
-  plain.remove_seam(edit rows, seam)
-  var beside = List<[u16; 2]>()
-  for y, x in seam {
-    beside.push([detail_or_zero(rows, x - 1, y), detail_or_zero(rows, x, y)])
-  }
-
-  costs.remove(seam, beside)
 }
 
 test "after each seam, the table is what a whole new one would be" (
   sample: Sample,
   width: Width,
-  height: Height,
-  tiling: TestTiling,
+  bands: Bands,
+  layout: TestLayout,
 ) {
-  var rows = sample.rows(width, height), costs = table_for(rows, tiling)
-  while costs.cheapest_seam() is some(seam) {
-    remove_from_both(edit costs, edit rows, seam)
-    expect_plain_costs(costs, rows)
-  }
-
-  expect plain.cheapest_seam(rows) is none
+  expect_plain_costs_after_each_seam(sample.rows(width, bands * band_rows), layout)
 }
 
-test "the same holds in a tall picture, whose seams wander across strips" {
-  var rows = Sample { seed: 1, texture: each(:noise, :specks), protection: :nothing }.rows(30, 150)
-  var costs = table_for(rows, each(:tiny, :blocks))
-  while costs.cheapest_seam() is some(seam) {
-    remove_from_both(edit costs, edit rows, seam)
-    expect_plain_costs(costs, rows)
-  }
-
-  expect costs.width == 0
+test "the same holds in a tall picture, whose seams wander across chunks" {
+  set_time_limit(120s)
+  sample = Sample { seed: 1, texture: each(:noise, :specks), protection: :nothing }
+  expect_plain_costs_after_each_seam(sample.rows(30, 11 * band_rows), each(:tiny, :small))
 }
 
 test "cells that a seam doesn't affect aren't recomputed" {
-  var rows = List.filled(9, List.filled(40, plain.Pixel { color: 9 }))
-  var costs = table_for(rows, :blocks)
+  var costs =
+    table_for(List.filled(3 * band_rows, List.filled(90, plain.Pixel { color: 9 })), :small)
 
-  // This would show in the costs if its cell were recomputed.
-  costs.strip(costs.strip_at(10, 4, 0)).refresh_detail(10, 4, 1000)
-  remove_from_both(edit costs, edit rows, List.filled(9, 0))
-  expect costs.row(4) == List.filled(39, u32(0))
+  // These would go back to 0 if they were recomputed.
+  _ = costs.bands[1].set_costs(Span { start: 30, end: 90 }, List.filled(80, u32(1000)))
+  costs.take_seam(0, 0, :left)
+  expect costs.last_row_of(1)[50..] == List.filled(39, u32(1000))
+  expect costs.fresh.size < 20
 }

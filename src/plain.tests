@@ -1,9 +1,10 @@
 // Seam carving in the slow and obvious way, for tests to compare with, and pictures to try it on.
 // It's written from README.md, and shares no logic with the program.
 import random
+import ./band
+import ./carver
 import ./columns { Pixels }
 import ./grid { Grid }
-import ./tiling { Tiling }
 import ./wallpaper { Wallpaper }
 
 pub data Pixel { color: u32, is_protected: Bool = false }
@@ -133,15 +134,16 @@ pub fn Sample.rows(self, width: Int, height: Int) -> Rows {
   }))
 }
 
-// Tiny trapezoids put many edges in a small picture.
-pub table TestTiling | band_rows: Int | pitch: Int {
-  tiny               | 2              | 5
-  small              | 4              | 9
-  blocks             | 4              | 24
-  one_strip          | 32             | 100
+// Narrow trapezoids and tiny chunks put many edges in a small picture.
+pub table TestLayout | pitch: Int | chunk_bits: Int {
+  tiny               | 16         | 1
+  small              | 19         | 3
+  one_strip          | 100        | 7
 }
 
-pub fn TestTiling.tiling(self) -> Tiling { Tiling { band_rows: @band_rows, pitch: @pitch } }
+pub fn TestLayout.options(self) -> carver.Options {
+  carver.Options { band: band.Options { chunk_bits: @chunk_bits }, pitch: @pitch }
+}
 
 // Returns band `number` of a picture.
 pub fn to_pixels(rows: Rows, number: Int) -> Pixels {

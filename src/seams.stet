@@ -2,9 +2,6 @@
 import ./grid { max_side }
 import ./details { max_detail, off_limits }
 
-// The column of a seam's pixel in each row. It moves by at most one from a row to the next.
-pub type Seam = List<Int>
-
 // The cost of a cell that no allowed path reaches.
 pub const blocked: u32 = 1 << 31
 

@@ -15,6 +15,8 @@
 // A cell depends on the three above it. A widening trapezoid needs its neighbors' edges, which were
 // filled one step earlier, and the narrowing one under it needs nothing from outside its strip. So
 // in one step a thread fills both, and threads meet only once for each band.
+import ./columns { band_rows }
+import ./window { max_columns }
 
 // The columns from `start` up to `end`. It's empty unless `start < end`.
 pub data Span { start: Int, end: Int }
@@ -42,67 +44,34 @@ pub inline fn Span.joined(self, other: Span) -> Span {
   Span { start: min(@start, other.start), end: max(@end, other.end) }
 }
 
-// Returns the cells of the next row that depend on these.
-pub inline fn Span.spread(self) -> Span {
-  claim every x: Int {
-    if @has(x) { result.has(x - 1) and result.has(x) and result.has(x + 1) }
+// Returns the cells that depend on these, some rows further on.
+pub inline fn Span.spread(self, rows: Size) -> Span {
+  claim every x: Int, step: Int {
+    if @has(x) and -rows <= step <= rows { result.has(x + step) }
   }
 
-  if @is_empty() { self } else { Span { start: @start - 1, end: @end + 1 } }
-}
-
-// Strips are numbered from the left, and this is the number's remainder by 2.
-pub type Parity = Int where 0 <= it <= 1
-
-pub type BandRows = Int where 2 <= it <= 256 and it.is_power_of_two()
-
-// `pitch` is a new strip's width, halfway between its widest and its narrowest.
-pub data Tiling { band_rows: BandRows, pitch: Int } where band_rows + 2 < pitch <= 4096
-
-pub fn Tiling.for_width(width: Int) -> Tiling {
-  require width >= 1
-
-  // A narrow picture is one strip, with no room wasted.
-  Tiling { band_rows: 32, pitch: min(width, 222) + 34 }
+  if @is_empty() { self } else { Span { start: @start - rows, end: @end + rows } }
 }
 
 // How far an edge swings to each side of its middle.
-pub inline fn Tiling.swing(self) -> Int { @band_rows / 2 }
+pub const swing = band_rows / 2
 
-// A strip can be squeezed until its narrowest row has two cells, which is all that a neighbor
-// reads.
-pub inline fn Tiling.least_pitch(self) -> Int { @band_rows + 2 }
+// A strip's width, halfway between its widest and its narrowest. Its narrowest row has the two
+// cells that a neighbor reads, and its widest fits in a window, with a column on each side.
+pub type Pitch = Int where band_rows + 2 <= it <= max_columns - band_rows - 2
 
-// Returns row y's place among the two bands that a strip fills in one step.
-pub inline fn Tiling.phase(self, parity: Parity, y: Int) -> Int {
-  require -1 <= y <= 1 << 32
-  claim 0 <= result < 2 * @band_rows
+pub type Slope = widening | narrowing
 
-  (y + (3 - parity) * @band_rows) & (2 * @band_rows - 1)
+// Returns how far inside their middles both of a strip's edges are, in a row of a band.
+pub inline fn inset(slope: Slope, row: Int) -> Int {
+  require 0 <= row < band_rows
+  claim -swing <= result <= swing
+
+  if slope is :widening { swing - 1 - row } else { row + 1 - swing }
 }
 
-pub inline fn Tiling.is_widening(self, parity: Parity, y: Int) -> Bool {
-  require -1 <= y <= 1 << 32
-
-  @phase(parity, y) < @band_rows
-}
-
-// Returns how far inside their middles both of a strip's edges are in row y.
-pub inline fn Tiling.inset(self, parity: Parity, y: Int) -> Int {
-  require -1 <= y <= 1 << 32
-  claim -@swing() <= result <= @swing()
-
-  phase = @phase(parity, y)
-  if phase < @band_rows { @swing() - 1 - phase } else { phase - @band_rows - @swing() + 1 }
-}
-
-// Returns how many steps fill a table. The strips of parity `step % 2` work in each.
-pub fn Tiling.step_count(self, height: Int) -> Int { height.ceil_div(@band_rows) + 1 }
-
-// Returns the rows that a step fills.
-pub fn Tiling.step_rows(self, step: Int, height: Int) -> Span {
-  Span { start: (step - 1) * @band_rows, end: (step + 1) * @band_rows }.within(Span {
-    start: 0,
-    end: height,
-  })
+// Returns the bands that a step fills, in order. The strips whose number is even or odd like the
+// step's work in it, and there's one more step than there are bands.
+pub fn trapezoids(step: Int, bands: Int) -> List<(Int, Slope)> {
+  [(step - 1, Slope.widening), (step, Slope.narrowing)].filter(((band, _)) => 0 <= band < bands)
 }

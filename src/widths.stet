@@ -1,8 +1,9 @@
 // Makes a picture narrower or wider, by removing or duplicating top-to-bottom seams.
-import ./carver { Carver }
+import parallel
+import ./band
+import ./carver { Carver, Options }
+import ./columns { Pixels, band_rows, column_of, lanes_where }
 import ./grid { Grid, Side }
-import ./survivors { Survivors }
-import ./tiling { Tiling }
 import ./wallpaper { Wallpaper }
 
 // `stuck` has the width at which every seam crossed a protected pixel.
@@ -45,20 +46,50 @@ fn seams_for(original: Side, width: Side) -> Size {
   if width <= original { original - width } else { min(width - original, max(original / 2, 1)) }
 }
 
+// The original x of each pixel that no seam has taken, row by row.
+data Survivors { width: Size, origins: List<u32> }
+
+fn Survivors.each_taken(self, y: Size, original_width: Side, visit: fn(Int)) {
+  var next = 0
+  for x in 0..original_width {
+    if next < @width and @origins[y * @width + next] == x { next += 1 } else { visit(x) }
+  }
+}
+
+fn pixels_of(picture: Wallpaper, number: Int) -> Pixels {
+  ys = column_of(k => u32((number * band_rows + k - 1).clamp(0, picture.height() - 1)))
+  own = columns.own_lanes(min(picture.height() - number * band_rows, band_rows))
+  Pixels {
+    colors: List.filled_by(picture.width(), x => column_of(k => picture.colors.at(x, ys[k]))),
+    protected: List.filled_by(
+      picture.width(),
+      x => lanes_where(k => picture.protected.at(x, ys[k])) & own,
+    ),
+  }
+}
+
 // Returns, for each count, what's left after that many seams, or as many as protection allows.
 fn survivors_after(picture: Wallpaper, counts: [Size]) -> Map<Size, Survivors> {
-  if counts.all(count => count == 0) {
-    return Map.of_pairs([(Size(0), Survivors.new(picture.width(), picture.height()))])
-  }
-
-  var carver = Carver.new(picture, Tiling.for_width(picture.width()))
+  pixels =
+    parallel.filled_by(picture.height().ceil_div(band_rows), number => pixels_of(picture, number))
+  var carver =
+    Carver.new(pixels, picture.height(), Options { band: band.Options { keeps_origins: true } })
   var snapshots = Map<Size, Survivors>()
   for count in counts.sorted() {
-    while carver.seams_taken() < count {
-      if carver.take_seam() is none { break }
+    while picture.width() - carver.width < count {
+      if not carver.take_seam() { break }
     }
 
-    snapshots[count] = carver.survivors
+    var origins = List<u32>()
+    for number in 0..carver.band_count() {
+      own = carver.band(number)
+      left = own.slots().map(slot => own.origins_in(slot))
+      for row in 0..min(picture.height() - number * band_rows, band_rows) {
+        for column in left { origins.push(column[row + 1]) }
+      }
+    }
+
+    snapshots[count] = Survivors { width: carver.width, origins }
   }
 
   snapshots

@@ -222,9 +222,6 @@ pub inline fn fill_row(above: [u32], details: [u16], edit costs: [u32]) {
   }
 }
 
-// A path through a band stays this close to where it ends.
-pub const reach = band_rows
-
 // Follows the cheapest path up from column `end` of the band's last row, and puts its columns in
 // lanes 14 to 0 of `path`, each plus `offset`.
 pub simd fn Window.trace(edit self, end: Int, lean: Lean, offset: Int, edit path: Column) {
