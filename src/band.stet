@@ -4,8 +4,8 @@
 // details and cost are stored. Places are in chunks, so that closing a gap moves only part of one
 // chunk. Its *slot* is where its pixels are stored, and never changes.
 import ./columns {
-  Column, Pixels, band_rows, blank_column, column_of, flipped, greatest, lanes_where, least, load,
-  store,
+  Column, Pixels, View, band_rows, blank_column, column_of, flipped, greatest, lanes_where, least,
+  load, store,
 }
 import ./details { details_of, differences, off_limits }
 import ./tiling { Span, no_span }
@@ -32,7 +32,7 @@ pub type Band {
   // By slot.
   colors: List<Column>,
   protected: List<u16>,
-  origins: List<Column>,
+  pub readonly origins: List<Column>,
 
   // By chunk.
   starts: List<u32>,  // Its first x. Past the last chunk, that's the width.
@@ -335,17 +335,8 @@ pub fn Band.slots(self) -> List<u32> {
   slots
 }
 
-// These three return a column the right way up.
-pub inline fn Band.colors_in(self, slot: Int) -> Column { @upright(@colors[slot]) }
-
-pub inline fn Band.origins_in(self, slot: Int) -> Column { @upright(@origins[slot]) }
-
-pub inline fn Band.protected_in(self, slot: Int) -> u16 {
-  if @is_flipped { @protected[slot].reverse_bits() } else { @protected[slot] }
-}
-
-inline fn Band.upright(self, column: Column) -> Column {
-  if @is_flipped { flipped(column) } else { column }
+pub fn Band.view(self, slots: [u32]) -> View {
+  View { colors: @colors, protected: @protected, slots, is_flipped: @is_flipped }
 }
 
 pub fn Band.forget_origins(edit self) { @origins = [] }

@@ -18,12 +18,12 @@ fn expect_same(band: Band, rows: plain.Rows, origins: [List<Int>]) {
   var window = Window.new()
   band.show(Span { start: 0, end: band.width }, edit window)
   window.unpack()
-  pixels = plain.to_pixels(rows, 1)
-  expect band.slots().map(slot => band.colors_in(slot)) == pixels.colors
-  expect band.slots().map(slot => band.protected_in(slot)) == pixels.protected
+  slots = band.slots()
+  view = band.view(slots)
+  expect view.pixels() == plain.to_pixels(rows, 1)
   for row in 0..band_rows {
     y = band_rows + row
-    expect band.slots().map(slot => Int(band.origins_in(slot)[row + 1])) == origins[y]
+    expect slots.map(slot => Int(view.upright(band.origins[slot])[row + 1])) == origins[y]
     for x, detail in window.details_in(if band.is_flipped { band_rows - 1 - row } else { row }) {
       expect detail
         == if rows[y][x].is_protected { Int(off_limits) } else { plain.detail(rows, x, y) }
@@ -54,7 +54,7 @@ test "whichever seams are removed, it has what's left of the pixels, and their d
       x = (x + if slope <= 1 { slope } else { rng.below(3) - 1 }).clamp(0, band.width - 1)
     }
 
-    lanes = band.upright(column_of(k => u32(seam[band_rows - 1 + k])))
+    lanes = band.view([]).upright(column_of(k => u32(seam[band_rows - 1 + k])))
     band.remove(lanes)
     plain.remove_seam(edit rows, seam)
     costs.remove(lanes[0])

@@ -6,16 +6,18 @@
 // one of them is leftmost in every row, wherever the search starts. The same goes for the right.
 import parallel
 import ./band { Band }
-import ./columns { Pixels, band_rows }
+import ./columns { Pixels, View, band_rows, rows_in }
 import ./costs { CostTable }
+import ./grid { Side }
 import ./seams { Lean, blocked, cheapest, lean_for }
 import ./tiling { Pitch }
+import ./wallpaper { Wallpaper }
 
 pub data Options { band: band.Options = band.Options {}, pitch: Pitch = 240 }
 
 pub type Carver {
   pub readonly width: Size,
-  pub readonly height: Size,
+  pub readonly height: Side,
   halves: List<CostTable>,  // The upper one has no bands if there's only one.
 
   // Each half's last row of costs, with a blocked one on each side.
@@ -23,14 +25,13 @@ pub type Carver {
   totals: List<u32>,
 }
 
-pub fn Carver.new(take pixels: List<Pixels>, height: Size, options: Options) -> Carver {
-  require height > 0, pixels.size == height.ceil_div(band_rows)
-
-  (width, count) = (pixels[0].colors.size, pixels.size)
+pub fn Carver.new(take picture: Wallpaper, options: Options) -> Carver {
+  (width, height, count) = (picture.width, picture.height, picture.bands.size)
+  var pixels = take picture.bands
   var made = List<Band?>.filled(count, none)
   parallel.each_index(count, number => {
     own = replace(edit pixels[number], Pixels { colors: [], protected: [] })
-    rows = min(height - number * band_rows, band_rows)
+    rows = rows_in(number, height)
     is_outermost = number == 0 or number == count - 1
     made[number] = Band.new(own, rows, number >= count / 2, is_outermost, options.band)
   })
@@ -84,12 +85,73 @@ simd fn cheapest_crossing(above: [u32], below: [u32], lean: Lean, edit totals: [
 }
 
 // Returns a band, counting from the top.
-pub inline fn Carver.band(self, number: Int) -> read Band {
+inline fn Carver.band(self, number: Int) -> read Band {
   (upper, lower) = (@halves[0].bands, @halves[1].bands)
   if number < upper.size { upper[number] } else { lower[upper.size + lower.size - 1 - number] }
 }
 
-pub fn Carver.band_count(self) -> Int { @height.ceil_div(band_rows) }
+inline fn Carver.with_views<T: Owned>(self, use: fn([View]) -> T) -> T {
+  slots = parallel.filled_by(@height.ceil_div(band_rows), number => @band(number).slots())
+  var views = List<View>()
+  for number, own in slots { views.push(@band(number).view(own)) }
+  use(views)
+}
+
+// Returns what's left of the picture.
+pub fn Carver.picture(self) -> Wallpaper {
+  @with_views(views => Wallpaper {
+    width: @width,
+    height: @height,
+    bands: parallel.map(views, view => view.pixels()),
+  })
+}
+
+pub fn Carver.transposed_picture(self) -> Wallpaper {
+  @with_views(views => wallpaper.transpose(views, @width, @height))
+}
+
+// Returns the picture that it began with, with two of each pixel that a seam took. That needs the
+// option `keeps_origins`.
+pub fn Carver.widened(self, original: Wallpaper) -> Wallpaper {
+  bands = parallel.filled_by(original.bands.size, number => {
+    own = @band(number)
+    slots = own.slots()
+    view = own.view(slots)
+    var kept = List.filled(original.width, u16(0))
+    for slot in slots {
+      for lane, x in view.upright(own.origins[slot]) { kept[x] |= u16(1) << lane }
+    }
+
+    doubled(original.bands[number], kept, 2 * original.width - @width)
+  })
+
+  Wallpaper { width: 2 * original.width - @width, height: @height, bands }
+}
+
+// Repeats each pixel whose lane isn't set in `kept`.
+fn doubled(pixels: Pixels, kept: [u16], width: Int) -> Pixels {
+  // Every pixel is stored twice, and the next one may overwrite the second.
+  var colors = List.filled(width + 1, columns.blank_column), protected = List.filled(width, u16(0))
+  var ends = [0; 16]
+  for x, column in pixels.colors {
+    (single, guarded) = (kept[x], pixels.protected[x])
+    if guarded != 0 {
+      for lane in 0..16 {
+        copies = 2 - Int((single >> lane) & 1)
+        for edit lanes in protected[ends[lane]..][..copies] { lanes |= guarded & (u16(1) << lane) }
+      }
+    }
+
+    for lane in 0..16 {
+      edit pair = colors[ends[lane]..][..2]
+      (pair[0][lane], pair[1][lane]) = (column[lane], column[lane])
+      ends[lane] += 2 - Int((single >> lane) & 1)
+    }
+  }
+
+  colors.truncate(width)
+  Pixels { colors, protected }
+}
 
 // Frees the origins, once nothing will ask for them again.
 pub fn Carver.forget_origins(edit self) {

@@ -5,8 +5,7 @@ type Height = Int where 1 <= it <= 60
 type Few = Int where 1 <= it <= 6
 
 fn carver_for(rows: plain.Rows, options: Options) -> Carver {
-  pixels = List.filled_by(rows.size.ceil_div(band_rows), number => plain.to_pixels(rows, number))
-  Carver.new(pixels, rows.size, options)
+  Carver.new(plain.to_wallpaper(rows), options)
 }
 
 // Takes a seam, and returns its x in each row.

@@ -63,3 +63,55 @@ pub inline fn own_lanes(rows: Int) -> u16 {
 
   ((u16(1) << rows) - 1) << 1
 }
+
+// Returns how many of a picture's rows are in a band.
+pub inline fn rows_in(number: Int, height: Int) -> Int {
+  min(height - number * band_rows, band_rows)
+}
+
+// Returns the row of a picture that a lane of a band holds.
+pub inline fn row_in_lane(number: Int, lane: Int, height: Int) -> Int {
+  (number * band_rows + lane - 1).clamp(0, height - 1)
+}
+
+inline fn interleaved(a: Column, b: Column, half: Int) -> Column {
+  column_of(k => if k % 2 == 0 { a[8 * half + k / 2] } else { b[8 * half + k / 2] })
+}
+
+// Swaps the lanes and the columns of a square.
+pub inline fn turn(edit square: [Column; 16]) {
+  var other = [blank_column; 16]
+  for j in 0..16 {
+    other[j] = interleaved(square[j / 2], square[j / 2 + 8], j % 2)
+  }
+
+  for j in 0..16 {
+    square[j] = interleaved(other[j / 2], other[j / 2 + 8], j % 2)
+  }
+
+  for j in 0..16 {
+    other[j] = interleaved(square[j / 2], square[j / 2 + 8], j % 2)
+  }
+
+  for j in 0..16 {
+    square[j] = interleaved(other[j / 2], other[j / 2 + 8], j % 2)
+  }
+}
+
+// A band whose pixels may be out of order, or upside down. `slots` has each column's index.
+pub data View { colors: [Column], protected: [u16], slots: [u32], is_flipped: Bool = false }
+
+pub inline fn View.upright(self, column: Column) -> Column {
+  if @is_flipped { flipped(column) } else { column }
+}
+
+pub inline fn View.protected_at(self, x: Int) -> u16 {
+  if @is_flipped { @protected[@slots[x]].reverse_bits() } else { @protected[@slots[x]] }
+}
+
+pub simd fn View.pixels(self) -> Pixels {
+  var colors = List<Column>()
+  colors.reserve_exact(@slots.size)
+  for slot in @slots { colors.push(@upright(@colors[slot])) }
+  Pixels { colors, protected: List.filled_by(@slots.size, x => @protected_at(x)) }
+}

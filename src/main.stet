@@ -82,22 +82,30 @@ fn prepare(options: Options) -> (Wallpaper, List<u8>) {
     read_protection(options.protect, Dimensions { width: colors.width, height: colors.height })
   refuse_to_overwrite(options.picture, options.out.path(), options.sizes)
   if options.protect is some(mask) { refuse_to_overwrite(mask, options.out.path(), options.sizes) }
-  (Wallpaper { colors, protected }, color_space)
+  (Wallpaper.of(colors, protected), color_space)
 }
 
+type Finished { size: Dimensions, file: List<u8> }
+
 // Returns false if protection prevented some size.
-fn write_sizes(picture: Wallpaper, color_space: [u8], sizes: [Dimensions], folder: Path) -> Bool {
+fn write_sizes(
+  take picture: Wallpaper,
+  color_space: [u8],
+  sizes: [Dimensions],
+  folder: Path,
+) -> Bool {
   io.make_folders(folder)
-  outcomes = reshape.reshape(picture, sizes)
+  outcomes = reshape.reshape(picture, sizes, cores.count(), turned => Finished {
+    size: Dimensions { width: turned.height, height: turned.width },
+    file: encode.encode(turned.transposed_colors(), color_space),
+  })
+
   var made_all = true
   for size in Set.of(sizes) {
     match outcomes[size] {
-      :made(colors) => {
-        if colors.width != size.width or colors.height != size.height {
-          panic("a picture has the wrong size")
-        }
-
-        io.save(output_path(folder, size), encode.encode(colors, color_space))
+      :made(finished) => {
+        if finished.size != size { panic("a picture has the wrong size") }
+        io.save(output_path(folder, size), finished.file)
       }
       :prevented(obstacle) => {
         _ = report(:prevented, explanation(size, obstacle))

@@ -5,7 +5,7 @@ import server/scenarios {
 import ./plain { Sample }
 
 const rows = Sample { seed: 3, texture: :noise, protection: :nothing }.rows(8, 6)
-const original = encode.encode(plain.to_wallpaper(rows).colors, [])
+const original = encode.encode(plain.to_grid(rows), [])
 
 fn is_in_subject(x: Int, y: Int) -> Bool { 2 <= x < 6 and 1 <= y < 4 }
 
@@ -30,7 +30,7 @@ fn written(path: Str) -> Picture {
 
 fn expect_written(source: plain.Rows, width: Int, height: Int) {
   expected = plain.reshape(source, width, height) else panic("protection allows this size")
-  expect written("out/{width}x{height}.png").colors == plain.to_wallpaper(expected).colors
+  expect written("out/{width}x{height}.png").colors == plain.to_grid(expected)
 }
 
 fn failure(exit_code: u8, message: Str) -> CommandResult {
@@ -70,7 +70,7 @@ test "the color space is carried over" with scenarios {
   var color_space = List<u8>()
   chunks.put(edit color_space, "sRGB", [0])
   with_tool(() => {
-    write_file("in.png", encode.encode(plain.to_wallpaper(rows).colors, color_space))
+    write_file("in.png", encode.encode(plain.to_grid(rows), color_space))
     expect run_command("in.png 4x4 -o out") == CommandResult {}
     expect written("out/4x4.png").color_space == color_space
   })

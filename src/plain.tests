@@ -90,7 +90,7 @@ pub fn toward_width(take rows: Rows, width: Int) -> Rows {
   rows
 }
 
-fn transposed(rows: Rows) -> Rows { List.filled_by(rows[0].size, x => rows.map(row => row[x])) }
+pub fn transposed(rows: Rows) -> Rows { List.filled_by(rows[0].size, x => rows.map(row => row[x])) }
 
 fn width_then_height(rows: Rows, width: Int, height: Int) -> Rows? {
   resized = toward_width(rows, width)
@@ -106,11 +106,19 @@ pub fn reshape(rows: Rows, width: Int, height: Int) -> Rows? {
 }
 
 pub fn to_wallpaper(rows: Rows) -> Wallpaper {
-  pixels = rows.flatten()
-  Wallpaper {
-    colors: Grid.new(rows[0].size, rows.size, pixels.map(pixel => pixel.color)),
-    protected: Grid.new(rows[0].size, rows.size, pixels.map(pixel => pixel.is_protected)),
-  }
+  bands = List.filled_by(rows.size.ceil_div(14), number => to_pixels(rows, number))
+  Wallpaper { width: rows[0].size, height: rows.size, bands }
+}
+
+pub fn to_rows(picture: Wallpaper) -> Rows {
+  List.filled_by(picture.height, y => List.filled_by(picture.width, x => Pixel {
+    color: picture.bands[y / 14].colors[x][y % 14 + 1],
+    is_protected: ((picture.bands[y / 14].protected[x] >> (y % 14 + 1)) & 1) == 1,
+  }))
+}
+
+pub fn to_grid(rows: Rows) -> Grid<u32> {
+  Grid.new(rows[0].size, rows.size, rows.flatten().map(pixel => pixel.color))
 }
 
 // Noise has few ties, two tones have many, and in a flat picture with specks most changes die out.

@@ -1,9 +1,9 @@
 // Makes a wallpaper at each requested size.
 import parallel
 import ./dimensions { Dimensions }
-import ./grid { Grid, Side }
-import ./wallpaper { Color, Wallpaper }
-import ./widths { with_widths }
+import ./grid { Side }
+import ./wallpaper { Wallpaper }
+import ./widths { Orientation, Resizer }
 
 pub table Direction | words: Str {
   vertical          | "top-to-bottom"
@@ -13,59 +13,113 @@ pub table Direction | words: Str {
 // The picture had got to this size when every seam in one direction crossed a protected pixel.
 pub data Obstacle { at: Dimensions, direction: Direction }
 
-pub type Outcome = made(Grid<Color>) | prevented(Obstacle)
+pub type Outcome<T> = made(T) | prevented(Obstacle)
 
 // Changes the width and then the height. Where protection prevents that, it tries the other order,
 // since a change of height can open a way between protected areas.
-pub fn reshape(picture: Wallpaper, sizes: [Dimensions]) -> Map<Dimensions, Outcome> {
-  var outcomes = width_first(picture, sizes)
-  retries = sizes.filter(size => {
-    outcomes[size] is :prevented(_)
-      and size.width != picture.width()
-      and size.height != picture.height()
-  })
+//
+// Each picture is passed to `finish` as soon as it's made, transposed, and then dropped. At most
+// `threads` jobs run at once.
+pub fn reshape<T: Owned>(
+  take picture: Wallpaper,
+  sizes: [Dimensions],
+  threads: Int,
+  finish: pure fn(Wallpaper) -> T,
+) -> Map<Dimensions, Outcome<T>> {
+  require threads > 0
 
-  if retries.is_empty() { return outcomes }
-  for size, outcome in width_first(picture.transposed(), retries.map(size => size.transposed())) {
-    if outcome is :made(colors) { outcomes[size.transposed()] = :made(colors.transposed()) }
+  may_retry = sizes.filter(size => size.width != picture.width and size.height != picture.height)
+  original = if may_retry.is_empty() { none } else { some(picture.duplicate()) }
+  var outcomes = width_first(picture, sizes, :as_given, threads, finish)
+  retries = may_retry.filter(size => outcomes[size] is :prevented(_)).map(size => size.transposed())
+  if not retries.is_empty() and original is some(kept) {
+    for size, outcome in take width_first(
+      kept.transposed(),
+      retries,
+      :transposed,
+      threads,
+      finish,
+    ) {
+      if outcome is :made(_) { outcomes[size.transposed()] = outcome }
+    }
   }
 
   outcomes
 }
 
-// Sizes share the work on their widths. Then each width's heights are a job of their own.
-fn width_first(picture: Wallpaper, sizes: [Dimensions]) -> Map<Dimensions, Outcome> {
-  widths = Set.of(sizes.map(size => size.width)).keys()
-  attempts = with_widths(picture, widths)
-  by_width = parallel.map(widths, width => {
-    heights = Set.of(sizes.filter(size => size.width == width).map(size => size.height)).keys()
-    match attempts[width] {
-      :made(resized) => with_heights(resized, heights)
-      :stuck(stuck_width) => {
-        at = Dimensions { width: stuck_width, height: picture.height() }
-        heights.map(height => (height, Outcome.prevented(Obstacle { at, direction: :vertical })))
+// Sizes share the work on their widths. As soon as a width is reached, its heights are a job of
+// their own. A left-to-right seam is a top-to-bottom one of the transposed picture.
+type Job = next_width(Resizer) | heights(Wallpaper)
+
+type Agenda<T> { jobs: List<Job>, outcomes: List<(Dimensions, Outcome<T>)> = [] }
+
+fn width_first<T: Owned>(
+  take picture: Wallpaper,
+  sizes: [Dimensions],
+  orientation: Orientation,
+  threads: Int,
+  finish: pure fn(Wallpaper) -> T,
+) -> Map<Dimensions, Outcome<T>> {
+  height = picture.height
+  first = Resizer.new(picture, sizes.map(size => size.width))
+  done = parallel.work_through(
+    Agenda<T> { jobs: [:next_width(first)] },
+    threads,
+    (edit agenda) => agenda.jobs.pop(),
+    (take job) => match take job {
+      :next_width(resizer) => next_width<T>(resizer, sizes, height)
+      :heights(turned) => Agenda {
+        jobs: [],
+        outcomes: with_heights(turned, sizes, orientation, finish),
       }
-    }
-  })
+    },
+    (edit agenda, take more) => {
+      agenda.jobs.append(take more.jobs)
+      agenda.outcomes.append(take more.outcomes)
+    },
+  )
 
-  var outcomes = Map<Dimensions, Outcome>()
-  for i, results in take by_width {
-    for (height, outcome) in take results {
-      outcomes[Dimensions { width: widths[i], height }] = outcome
-    }
-  }
-
+  var outcomes = Map<Dimensions, Outcome<T>>()
+  for (size, outcome) in take done.outcomes { outcomes[size] = outcome }
   outcomes
 }
 
-// A left-to-right seam is a top-to-bottom one of the transposed picture.
-fn with_heights(picture: Wallpaper, heights: [Side]) -> List<(Side, Outcome)> {
-  if heights == [picture.height()] { return [(picture.height(), :made(picture.colors))] }
-  with_widths(picture.transposed(), heights).map((height, attempt) => match attempt {
-    :made(turned) => (height, Outcome.made(turned.colors.transposed()))
-    :stuck(stuck_height) => {
-      at = Dimensions { width: picture.width(), height: stuck_height }
-      (height, Outcome.prevented(Obstacle { at, direction: :horizontal }))
+fn next_width<T: Owned>(take resizer: Resizer, sizes: [Dimensions], height: Side) -> Agenda<T> {
+  var more = Agenda<T> { jobs: [] }
+  (width, attempt) = resizer.next(:transposed) else return more
+  match take attempt {
+    :made(turned) => more.jobs.push(:heights(turned))
+    :stuck(stuck_width) => for size in sizes.filter(size => size.width == width) {
+      at = Dimensions { width: stuck_width, height }
+      more.outcomes.push((size, :prevented(Obstacle { at, direction: :vertical })))
     }
-  })
+  }
+
+  // This is taken first, since every later job waits for it.
+  if not resizer.is_done() { more.jobs.push(:next_width(resizer)) }
+  more
+}
+
+fn with_heights<T: Owned>(
+  take turned: Wallpaper,
+  sizes: [Dimensions],
+  orientation: Orientation,
+  finish: pure fn(Wallpaper) -> T,
+) -> List<(Dimensions, Outcome<T>)> {
+  width = turned.height
+  heights = sizes.filter(size => size.width == width).map(size => size.height)
+  var resizer = Resizer.new(turned, heights), outcomes = List<(Dimensions, Outcome<T>)>()
+  while resizer.next(orientation) is some((height, attempt)) {
+    outcome: Outcome<T> = match attempt {
+      :made(picture) => :made(finish(picture))
+      :stuck(stuck_height) => :prevented(Obstacle {
+        at: Dimensions { width, height: stuck_height },
+        direction: :horizontal,
+      })
+    }
+
+    outcomes.push((Dimensions { width, height }, outcome))
+  }
+
+  outcomes
 }

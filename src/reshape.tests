@@ -4,6 +4,10 @@ type Small = Int where 1 <= it <= 9
 type Target = Int where 1 <= it <= 15
 type Targets = List<(Target, Target)> where it.size <= 4
 
+fn outcomes_for(rows: plain.Rows, sizes: [Dimensions]) -> Map<Dimensions, Outcome<Wallpaper>> {
+  reshape(plain.to_wallpaper(rows), sizes, 4, turned => turned.transposed())
+}
+
 test "each size is what the plain version makes of it alone" (
   sample: Sample,
   width: Small,
@@ -12,18 +16,18 @@ test "each size is what the plain version makes of it alone" (
 ) {
   rows = sample.rows(width, height)
   sizes = targets.map(target => Dimensions { width: target.0, height: target.1 })
-  outcomes = reshape(plain.to_wallpaper(rows), sizes)
+  outcomes = outcomes_for(rows, sizes)
   for size in sizes {
     match plain.reshape(rows, size.width, size.height) {
-      some(expected) => expect outcomes[size] == :made(plain.to_wallpaper(expected).colors)
+      some(expected) => expect outcomes[size] == :made(plain.to_wallpaper(expected))
       none => expect outcomes[size] is :prevented(_)
     }
   }
 }
 
-fn outcome_for(rows: plain.Rows, width: Side, height: Side) -> Outcome {
+fn outcome_for(rows: plain.Rows, width: Side, height: Side) -> Outcome<Wallpaper> {
   size = Dimensions { width, height }
-  reshape(plain.to_wallpaper(rows), [size])[size]
+  outcomes_for(rows, [size])[size]
 }
 
 type Margin = Int where 1 <= it <= 5
@@ -46,11 +50,12 @@ test "a protected subject comes through whole, at any size with room for it" (
     }
   }
 
-  :made(result) = outcome_for(rows, width, height) else {
+  :made(picture) = outcome_for(rows, width, height) else {
     expect width < 4 or height < 3
     return
   }
 
+  result = plain.to_grid(plain.to_rows(picture))
   expect (result.width, result.height) == (width, height)
   corner = result.cells.find(subject[0][0]) else panic("the subject's corner is gone")
   for y, colors in subject {

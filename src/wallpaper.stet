@@ -1,20 +1,109 @@
 // A picture with its protected pixels.
+import parallel
+import ./columns {
+  Column, Pixels, View, band_rows, blank_column, column_of, lanes_where, own_lanes, row_in_lane,
+  rows_in, turn,
+}
 import ./grid { Grid, Side }
 
 // Red is in the lowest byte, and then come green, blue and alpha.
 pub type Color = u32
 
-pub data Wallpaper { colors: Grid<Color>, protected: Grid<Bool> }
-  where protected.width == colors.width, protected.height == colors.height
-
-pub fn Wallpaper.width(self) -> Side { @colors.width }
-pub fn Wallpaper.height(self) -> Side { @colors.height }
-
-pub fn Wallpaper.transposed(self) -> Wallpaper {
-  claim result.width() == @height() and result.height() == @width()
-
-  Wallpaper { colors: @colors.transposed(), protected: @protected.transposed() }
-}
+// Its bands go from the top down.
+pub data Wallpaper { width: Side, height: Side, bands: List<Pixels> }
 
 // A mask protects whatever is painted at all, so the soft edge of a brush counts.
 pub fn is_painted(color: Color) -> Bool { color >> 24 != 0 and (color & 0xff_ffff) != 0 }
+
+pub fn Wallpaper.of(colors: Grid<Color>, protected: Grid<Bool>) -> Wallpaper {
+  Grid { width, height, .. } = colors
+  bands = parallel.filled_by(height.ceil_div(band_rows), number => {
+    ys = column_of(lane => u32(row_in_lane(number, lane, height)))
+    own = own_lanes(rows_in(number, height))
+    Pixels {
+      colors: List.filled_by(width, x => column_of(lane => colors.at(x, ys[lane]))),
+      protected: List.filled_by(width, x => lanes_where(lane => protected.at(x, ys[lane])) & own),
+    }
+  })
+
+  Wallpaper { width, height, bands }
+}
+
+pub fn Wallpaper.transposed_colors(self) -> Grid<Color> {
+  Grid.new(@height, @width, List.filled_by(@width * @height, i => {
+    @bands[i % @height / band_rows].colors[i / @height][i % @height % band_rows + 1]
+  }))
+}
+
+pub simd fn Wallpaper.protected_count(self) -> Int {
+  var count = 0
+  for band in @bands {
+    for lanes in band.protected { count += lanes.count_ones() }
+  }
+
+  count
+}
+
+// Returns the picture with its rows as columns.
+pub fn Wallpaper.transposed(self) -> Wallpaper {
+  claim result.width == @height and result.height == @width
+
+  slots = List.filled_by(@width, x => u32(x))
+  var views = List<View>()
+  for band in @bands {
+    views.push(View { colors: band.colors, protected: band.protected, slots })
+  }
+
+  transpose(views, @width, @height)
+}
+
+// The same, for the bands of a picture of this size.
+pub fn transpose(views: [View], width: Side, height: Side) -> Wallpaper {
+  claim result.width == height and result.height == width
+
+  bands = parallel.filled_by(width.ceil_div(band_rows), number => {
+    transposed_band(views, number, width, height)
+  })
+
+  Wallpaper { width: height, height: width, bands }
+}
+
+// Each band gives only a kilobyte at a time, so the processor can't foresee what's read next.
+const lookahead = 2
+
+simd fn transposed_band(views: [View], number: Int, width: Side, height: Side) -> Pixels {
+  xs = column_of(lane => u32(row_in_lane(number, lane, width)))
+  own = own_lanes(rows_in(number, width))
+  var colors = List<Column>(), protected = List.filled(height, u16(0))
+  colors.reserve_exact(height)
+  for i, view in views {
+    if views.get(i + 2 * lookahead) is some(later) { later.slots.prefetch(xs[8]) }
+    if views.get(i + lookahead) is some(later) {
+      for x in xs { later.colors.prefetch(later.slots[x]) }
+      later.protected.prefetch(later.slots[xs[8]])
+    }
+
+    var square = [blank_column; 16], any_protected: u16 = 0
+    for lane in 0..16 {
+      slot = view.slots[xs[lane]]
+      square[lane] = view.upright(view.colors[slot])
+      any_protected |= view.protected[slot]
+    }
+
+    turn(edit square)
+    colors.extend(square[1..=rows_in(i, height)])
+    if any_protected == 0 { continue }
+    bits = column_of(lane => view.protected_at(xs[lane]))
+    for row in 0..rows_in(i, height) {
+      bit = u32(2) << row
+      protected[i * band_rows + row] = lanes_where(lane => (bits[lane] & bit) != 0) & own
+    }
+  }
+
+  Pixels { colors, protected }
+}
+
+// Copies it on all cores.
+pub fn Wallpaper.duplicate(self) -> Wallpaper {
+  Wallpaper { width: @width, height: @height, bands: parallel.map(@bands, band => copy band) }
+}

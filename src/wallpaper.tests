@@ -1,6 +1,16 @@
+import ./plain
+
 test is_painted {
   0xffff_ffff => true
   0x0100_0001 => true
   0xff00_0000 => false
   0x00ff_ffff => false
+}
+
+test "transposing swaps each pixel's coordinates" {
+  sample = plain.Sample { seed: 1, texture: :noise, protection: :dense }
+  rows = sample.rows(each(1, 13, 14, 15, 40), each(1, 3, 28, 33))
+  picture = plain.to_wallpaper(rows)
+  expect picture.transposed() == plain.to_wallpaper(plain.transposed(rows))
+  expect picture.protected_count() == rows.flatten().count(pixel => pixel.is_protected)
 }

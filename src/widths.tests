@@ -4,6 +4,12 @@ type Small = Int where 1 <= it <= 12
 type Target = Int where 1 <= it <= 30
 type Targets = List<Target> where it.size <= 4
 
+fn with_widths(picture: Wallpaper, widths: [Side]) -> Map<Side, Attempt> {
+  var resizer = Resizer.new(picture, widths), attempts = Map<Side, Attempt>()
+  while resizer.next(:as_given) is some((width, attempt)) { attempts[width] = attempt }
+  attempts
+}
+
 test "each width is what the plain version makes of it alone" (
   sample: Sample,
   width: Small,
@@ -15,14 +21,14 @@ test "each width is what the plain version makes of it alone" (
   for target in targets {
     expected = plain.to_wallpaper(plain.toward_width(rows, target))
     expect attempts[target]
-      == if expected.width() == target { :made(expected) } else { :stuck(expected.width()) }
+      == if expected.width == target { :made(expected) } else { :stuck(expected.width) }
   }
 }
 
 fn row_at(colors: [u32], width: Side) -> List<u32> {
   picture = plain.to_wallpaper([colors.map(color => Pixel { color })])
   :made(result) = with_widths(picture, [width])[width] else panic("nothing is protected")
-  result.colors.cells
+  plain.to_rows(result)[0].map(pixel => pixel.color)
 }
 
 test row_at {
@@ -36,4 +42,13 @@ test "a protected row stops narrowing and widening alike" {
   picture = plain.to_wallpaper([List.filled(3, Pixel { color: 1, is_protected: true })])
   expect with_widths(picture, [2, 3, 4])
     == Map.of_pairs([(Side(2), Attempt.stuck(3)), (3, :made(picture)), (4, :stuck(3))])
+}
+
+test "so it is in a picture of several bands" {
+  rows = Sample { seed: 1, texture: each(:noise, :specks), protection: :scattered }.rows(12, 45)
+  widths: List<Side> = [9, 12, 14, 21]
+  attempts = with_widths(plain.to_wallpaper(rows), widths)
+  for width in widths {
+    expect attempts[width] == :made(plain.to_wallpaper(plain.toward_width(rows, width)))
+  }
 }
