@@ -1,5 +1,6 @@
 // Makes a wallpaper at each requested size.
 import parallel
+import ./areas { Areas }
 import ./dimensions { Dimensions }
 import ./grid { Side }
 import ./wallpaper { Wallpaper }
@@ -28,9 +29,18 @@ pub fn reshape<T: Owned>(
 ) -> Map<Dimensions, Outcome<T>> {
   require threads > 0
 
-  may_retry = sizes.filter(size => size.width != picture.width and size.height != picture.height)
+  subjects = areas.measure(picture)
+  start = Dimensions { width: picture.width, height: picture.height }
+  to_carve = sizes.filter(size => foreseen_obstacle(subjects, start, size) is none)
+  may_retry = to_carve.filter(size => may_need_other_order(subjects, start, size))
   original = if may_retry.is_empty() { none } else { some(picture.duplicate()) }
-  var outcomes = width_first(picture, sizes, :as_given, threads, finish)
+  var outcomes = width_first(picture, to_carve, :as_given, threads, finish)
+  for size in sizes {
+    if foreseen_obstacle(subjects, start, size) is some(obstacle) {
+      outcomes[size] = :prevented(obstacle)
+    }
+  }
+
   retries = may_retry.filter(size => outcomes[size] is :prevented(_)).map(size => size.transposed())
   if not retries.is_empty() and original is some(kept) {
     for size, outcome in take width_first(
@@ -45,6 +55,38 @@ pub fn reshape<T: Owned>(
   }
 
   outcomes
+}
+
+// With just one protected area, a straight seam is allowed for as long as there's a column or a row
+// beside it, and after that none is. So where carving would stop is known without carving.
+fn foreseen_obstacle(subjects: Areas, start: Dimensions, size: Dimensions) -> Obstacle? {
+  if subjects.count != 1 { return none }
+  if is_stopped(start.width, size.width, subjects.widest) {
+    Obstacle {
+      at: Dimensions { width: subjects.widest, height: start.height },
+      direction: :vertical,
+    }
+  } else if is_stopped(start.height, size.height, subjects.tallest) {
+    Obstacle {
+      at: Dimensions { width: size.width, height: subjects.tallest },
+      direction: :horizontal,
+    }
+  } else {
+    none
+  }
+}
+
+fn is_stopped(from: Side, to: Side, subject: Int) -> Bool {
+  to < subject or (subject == from and to > from)
+}
+
+// The order can only matter between separate areas, and no order makes room for one that's too big.
+fn may_need_other_order(subjects: Areas, start: Dimensions, size: Dimensions) -> Bool {
+  subjects.count > 1
+    and size.width != start.width
+    and size.height != start.height
+    and size.width >= subjects.widest
+    and size.height >= subjects.tallest
 }
 
 // Sizes share the work on their widths. As soon as a width is reached, its heights are a job of

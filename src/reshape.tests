@@ -1,3 +1,4 @@
+import random
 import ./plain { Pixel, Sample }
 
 type Small = Int where 1 <= it <= 9
@@ -83,4 +84,31 @@ test "the height goes first if the width would leave it no seam" {
   bars = drawn(["###.", "....", ".###"])
   expect outcome_for(bars, 3, 3) is :prevented(_)
   expect outcome_for(bars, 3, 4) is :made(_)
+}
+
+test "an obstacle that's foreseen is the one that carving runs into" (
+  seed: u32,
+  width: Small,
+  height: Small,
+  target: (Target, Target),
+) {
+  // A random walk paints one area, of any shape.
+  var rng = random.new(seed)
+  var rows = Sample { seed, texture: :noise, protection: :nothing }.rows(width, height)
+  var x = rng.below(width), y = rng.below(height)
+  for _ in 0..=rng.below(40) {
+    rows[y][x].is_protected = true
+    step = 2 * rng.below(2) - 1
+    if rng.below(2) == 0 {
+      x = (x + step).clamp(0, width - 1)
+    } else {
+      y = (y + step).clamp(0, height - 1)
+    }
+  }
+
+  size = Dimensions { width: target.0, height: target.1 }
+  carved =
+    width_first(plain.to_wallpaper(rows), [size], :as_given, 1, turned => turned.transposed())
+  expect outcome_for(rows, size.width, size.height) == carved[size]
+  expect (carved[size] is :made(_)) == (plain.reshape(rows, size.width, size.height) is not none)
 }
