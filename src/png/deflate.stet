@@ -1,7 +1,9 @@
 // Compresses bytes into a zlib stream, on all cores.
 import parallel
 import cursor/low_bits { Writer }
-import ./zlib { Range, distance_ranges, end_of_block, first_length_symbol, length_ranges }
+import ./zlib {
+  Range, distance_ranges, end_of_block, farthest_match, first_length_symbol, length_ranges,
+}
 
 // Pieces are compressed apart. Their size is fixed, so the stream is the same at any thread count.
 pub fn deflate(bytes: [u8], piece_size: Int = 1 << 19) -> List<u8> {
@@ -14,7 +16,7 @@ pub fn deflate(bytes: [u8], piece_size: Int = 1 << 19) -> List<u8> {
 
   var out = Writer.append_to(stream)
   put_empty_block(edit out, is_last: true)
-  out.out + zlib.adler32(bytes).be_bytes()
+  out.out + zlib.adler32(1, bytes).be_bytes()
 }
 
 // An empty stored block ends on a whole byte, so that another piece can follow it.
@@ -31,7 +33,6 @@ data Run { literals: u32, length: u16, distance: u16 }
 // Shorter repeats are mostly chance in a grainy picture, and cost more than they save.
 const shortest_match = 6
 const longest_match = 258
-const farthest_match = 32_768
 const hash_bits = 14
 
 // Returns the bytes that a match at this place would have to begin with.

@@ -1,5 +1,7 @@
 // These streams were made by zlib itself.
 import codec
+import random
+import ./deflate { deflate }
 
 fn from_hex(digits: Str) -> List<u8> { codec.from_hex(digits) else panic("that isn't hex") }
 
@@ -39,4 +41,31 @@ test "no flipped bit gives other bytes" {
 
 test "junk after a header is refused" (junk: List<u8>) {
   expect inflate(concat([[u8(0x78), 1], junk]), 300) fails Corrupt {}
+}
+
+type PieceSize = Int where 1 <= it <= 700
+
+test "pieces of any size add up to the whole, and each follows its history" (size: PieceSize) {
+  for (stream, expected) in [
+    (stored, "seam".bytes),
+    (fixed, "ab".repeat(200).bytes),
+    (dynamic, letters[..]),
+  ] {
+    var inflater = Inflater.new(stream, expected.size, farthest_match)
+    var buffer = List.filled(farthest_match + size + slack, u8(0))
+    for at in 0..expected.size by size {
+      end = min(at + size, expected.size)
+      inflater.read(end - at, edit buffer)
+      expect buffer[farthest_match - at..][..end] == expected[..end]
+    }
+
+    inflater.finish(zlib.adler32(1, expected))
+  }
+}
+
+test "it reads codes of every length, and matches that overlap by any amount" {
+  var rng = random.new(1), bytes = List<u8>()
+  for _ in 0..40_000 { bytes.push(u8(rng.next().trailing_zeros())) }
+  for distance in 1..70 { bytes.extend(rng.bytes(distance).repeat(300 / distance)) }
+  expect inflate(deflate(bytes), bytes.size) == bytes
 }

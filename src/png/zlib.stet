@@ -1,6 +1,7 @@
 // What reading and writing a zlib stream have in common (RFC 1950 and RFC 1951).
 
 pub const longest_code = 15
+pub const farthest_match = 32_768
 pub const end_of_block = 256
 pub const first_length_symbol = 257
 pub const literal_symbols = 286
@@ -45,24 +46,55 @@ pub fn codes_for(lengths: [u8]) -> List<u16>? {
   codes
 }
 
-pub fn adler32(bytes: [u8]) -> u32 {
-  var low: u32 = 1, high: u32 = 0
+const modulus = 65_521
 
-  // This is the most bytes whose sums fit in 32 bits.
-  for run in bytes.chunks(5552) {
-    for byte in run {
-      low += byte
-      high += low
+// Returns the checksum of some earlier bytes and then these. With no earlier ones, pass 1.
+pub simd fn adler32(earlier: u32, bytes: [u8]) -> u32 {
+  var low = Int(earlier & 0xffff), high = Int(earlier >> 16)
+
+  // Each lane adds up every 32nd byte, and those sums in turn. 22 rows is the most for which both
+  // fit in 16 bits.
+  whole = bytes.size.round_down(32 * 22)
+  for at in 0..whole by 32 * 22 {
+    part = bytes[at..at + 32 * 22]
+    var sums = [u16(0); 32], earlier_sums = [u16(0); 32]
+    for row in 0..22 {
+      for k in 0..32 { earlier_sums[k] = earlier_sums[k] +% sums[k] }
+      for k in 0..32 { sums[k] = sums[k] +% u16(part[32 * row + k]) }
     }
 
-    (low, high) = (low % 65_521, high % 65_521)
+    var total: u32 = 0, weighted: u32 = 0
+    for k in 0..32 { total += sums[k] }
+    for k in 0..32 {
+      weighted += 32 * u32(earlier_sums[k]) + u32(32 - k) * u32(sums[k])
+    }
+
+    (low, high) = ((low + total) % modulus, (high + 32 * 22 * low + weighted) % modulus)
   }
 
-  (high << 16) | low
+  for byte in bytes[whole..] {
+    low += byte
+    high += low
+  }
+
+  (u32(high % modulus) << 16) | u32(low % modulus)
 }
 
-expect adler32("Wikipedia") == 0x11e6_0398
-expect adler32(List.filled(20_000, u8(255))) == 0x9f51_d664
+expect adler32(1, "Wikipedia") == 0x11e6_0398
+expect adler32(1, List.filled(20_000, u8(255))) == 0x9f51_d664
+
+test "the checksum is the one that RFC 1950 defines" (part: List<u8>, cut: u16) {
+  bytes = part.repeat(2000 / (part.size + 1))
+  var low = 1, high = 0
+  for byte in bytes {
+    low = (low + byte) % 65_521
+    high = (high + low) % 65_521
+  }
+
+  at = Int(cut) % (bytes.size + 1)
+  expect adler32(adler32(1, bytes[..at]), bytes[at..]) == 65_536 * high + low
+}
+
 expect length_ranges[27] == Range { base: 227, extra_bits: 5 }
 expect distance_ranges[29] == Range { base: 24_577, extra_bits: 13 }
 expect codes_for([2, 1, 3, 3]) == [0b01, 0b0, 0b011, 0b111]
