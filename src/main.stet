@@ -2,9 +2,10 @@
 import cli
 import cores
 import io
+import parallel
 import system
+import ./columns { Column }
 import ./dimensions { Dimensions }
-import ./grid { Grid }
 import ./png/chunks
 import ./png/decode { Picture }
 import ./png/encode
@@ -40,28 +41,50 @@ table Exit     | code: u8 {
 
 type Refusal { message: Text }
 
-fn read_png(file: cli.File) -> Picture {
-  decode.decode(io.read(file.path())) catch chunks.Problem(problem) {
-    fail Refusal { message: "can't read {file.text()}: {problem.message}" }
+fn unreadable(file: cli.File, problem: chunks.Problem) -> Refusal {
+  Refusal { message: "can't read {file.text()}: {problem.message}" }
+}
+
+type Decoded<T> = decoded(Picture<T>) | refused(chunks.Problem)
+
+fn decoded<T: Owned>(take file: List<u8>, keep: pure fn([Column]) -> T) -> Decoded<T> {
+  :decoded(decode.decode(file, keep) catch chunks.Problem(problem) { return :refused(problem) })
+}
+
+fn accepted<T: Owned>(file: cli.File, take result: Decoded<T>) -> Picture<T> {
+  match take result {
+    :decoded(picture) => picture
+    :refused(problem) => fail unreadable(file, problem)
   }
 }
 
-fn read_protection(mask: cli.File?, size: Dimensions) -> Grid<Bool> {
-  file =
-    mask else return Grid.new(size.width, size.height, List.filled(size.width * size.height, false))
-  paint = read_png(file).colors
-  mask_size = Dimensions { width: paint.width, height: paint.height }
+// Decodes the picture and the mask side by side. If both are bad, the picture's fault is reported.
+fn read_inputs(picture: cli.File, mask: cli.File?) -> (Picture<List<Column>>, List<List<u16>>) {
+  var picture_file = io.read(picture.path())
+  given = mask else return (accepted(picture, decoded(picture_file, band => copy band)), [])
+  var mask_file = io.read(given.path()) catch error {
+    _ = accepted(picture, decoded(picture_file, band => copy band))
+    fail error
+  }
+
+  (colors, paint) = parallel.both_complete(
+    () => decoded(picture_file.take(), band => copy band),
+    () => decoded(mask_file.take(), band => wallpaper.painted_lanes(band)),
+  )
+
+  (colored, painted) = (accepted(picture, colors), accepted(given, paint))
+  size = Dimensions { width: colored.width, height: colored.height }
+  mask_size = Dimensions { width: painted.width, height: painted.height }
   if mask_size != size {
     fail Refusal { message: "the mask is {mask_size}, but the picture is {size}" }
   }
 
   // A mask that was painted in black would otherwise let the subject be carved without a word.
-  protected = paint.cells.map(color => wallpaper.is_painted(color))
-  if not protected.has(true) {
+  if painted.bands.all(band => band.all(lanes => lanes == 0)) {
     fail Refusal { message: "the mask protects nothing, since it's all black or transparent" }
   }
 
-  Grid.new(size.width, size.height, protected)
+  (colored, take painted.bands)
 }
 
 fn output_path(folder: Path, size: Dimensions) -> Path { "{folder}/{size.width}x{size.height}.png" }
@@ -77,12 +100,10 @@ fn refuse_to_overwrite(input: cli.File, folder: Path, sizes: [Dimensions]) {
 // Everything that can be refused is checked here, before the slow work. Returns the wallpaper and
 // its color space.
 fn prepare(options: Options) -> (Wallpaper, List<u8>) {
-  Picture { colors, color_space } = read_png(options.picture)
-  protected =
-    read_protection(options.protect, Dimensions { width: colors.width, height: colors.height })
+  (picture, painted) = read_inputs(options.picture, options.protect)
   refuse_to_overwrite(options.picture, options.out.path(), options.sizes)
   if options.protect is some(mask) { refuse_to_overwrite(mask, options.out.path(), options.sizes) }
-  (Wallpaper.of(colors, protected), color_space)
+  (Wallpaper.of(picture.height, take picture.bands, painted), picture.color_space)
 }
 
 type Finished { size: Dimensions, file: List<u8> }

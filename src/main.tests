@@ -3,6 +3,7 @@ import server/scenarios {
   CommandResult, check_all_or_nothing, check_concurrent, read_file_bytes, run_command, write_file,
 }
 import ./plain { Sample }
+import ./grid
 
 const rows = Sample { seed: 3, texture: :noise, protection: :nothing }.rows(8, 6)
 const original = encode.encode(plain.to_grid(rows), [])
@@ -16,7 +17,7 @@ fn mask_of(width: Int, height: Int, paint: u32) -> List<u8> {
     0
   })
 
-  encode.encode(Grid.new(width, height, cells), [])
+  encode.encode(grid.Grid.new(width, height, cells), [])
 }
 
 fn with_tool(scene: fn()) {
@@ -24,8 +25,8 @@ fn with_tool(scene: fn()) {
   scenarios.run(main, autostart: false, files: [("in.png", original), ("mask.png", mask)], scene)
 }
 
-fn written(path: Str) -> Picture {
-  decode.decode(read_file_bytes(path) else panic("{path} is missing"))
+fn written(path: Str) -> plain.Decoded {
+  plain.read_png(read_file_bytes(path) else panic("{path} is missing"))
 }
 
 fn expect_written(source: plain.Rows, width: Int, height: Int) {

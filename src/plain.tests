@@ -5,6 +5,7 @@ import ./band
 import ./carver
 import ./columns { Pixels }
 import ./grid { Grid }
+import ./png/decode
 import ./wallpaper { Wallpaper }
 
 pub data Pixel { color: u32, is_protected: Bool = false }
@@ -119,6 +120,16 @@ pub fn to_rows(picture: Wallpaper) -> Rows {
 
 pub fn to_grid(rows: Rows) -> Grid<u32> {
   Grid.new(rows[0].size, rows.size, rows.flatten().map(pixel => pixel.color))
+}
+
+pub data Decoded { colors: Grid<u32>, color_space: List<u8> }
+
+// Reads a PNG file, and makes sure that the lanes outside each band's rows are right too.
+pub fn read_png(file: [u8]) -> Decoded {
+  picture = decode.decode(copy file, band => copy band)
+  whole = Wallpaper.of(picture.height, picture.bands, [])
+  if whole != to_wallpaper(to_rows(whole)) { panic("a band's outer lanes are wrong") }
+  Decoded { colors: to_grid(to_rows(whole)), color_space: picture.color_space }
 }
 
 // Noise has few ties, two tones have many, and in a flat picture with specks most changes die out.

@@ -13,18 +13,34 @@ pub type Color = u32
 pub data Wallpaper { width: Side, height: Side, bands: List<Pixels> }
 
 // A mask protects whatever is painted at all, so the soft edge of a brush counts.
-pub fn is_painted(color: Color) -> Bool { color >> 24 != 0 and (color & 0xff_ffff) != 0 }
+pub fn is_painted(color: Color) -> Bool { (color >> 24 != 0) & ((color & 0xff_ffff) != 0) }
 
-pub fn Wallpaper.of(colors: Grid<Color>, protected: Grid<Bool>) -> Wallpaper {
-  Grid { width, height, .. } = colors
-  bands = parallel.filled_by(height.ceil_div(band_rows), number => {
-    ys = column_of(lane => u32(row_in_lane(number, lane, height)))
-    own = own_lanes(rows_in(number, height))
-    Pixels {
-      colors: List.filled_by(width, x => column_of(lane => colors.at(x, ys[lane]))),
-      protected: List.filled_by(width, x => lanes_where(lane => protected.at(x, ys[lane])) & own),
+// Returns the lanes that are painted, in each column of a band of a mask.
+pub simd fn painted_lanes(mask: [Column]) -> List<u16> {
+  var painted = List.filled(mask.size, u16(0))
+  for x, colors in mask { painted[x] = lanes_where(lane => is_painted(colors[lane])) }
+  painted
+}
+
+// `painted` has the `painted_lanes` of each band. It's empty if there's no mask.
+pub fn Wallpaper.of(
+  height: Side,
+  take colors: List<List<Column>>,
+  take painted: List<List<u16>>,
+) -> Wallpaper {
+  width = colors[0].size
+  var bands = List<Pixels>()
+  for number, band in take colors {
+    var protected = if painted.is_empty() {
+      List.filled(width, u16(0))
+    } else {
+      painted[number].take()
     }
-  })
+
+    own = own_lanes(rows_in(number, height))
+    for edit lanes in protected { lanes &= own }
+    bands.push(Pixels { colors: band, protected })
+  }
 
   Wallpaper { width, height, bands }
 }

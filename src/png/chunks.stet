@@ -31,6 +31,23 @@ pub fn split(file: [u8]) -> List<Chunk> {
   }
 }
 
+// Joins the bodies of all the chunks of one kind, in the memory of a file that `split` accepts.
+pub fn gather(take file: List<u8>, kind: [u8]) -> List<u8> {
+  var at = signature.size, filled = 0
+  while file[at + 4..at + 8] != "IEND".bytes {
+    size = Int(file.load_be32(at))
+    if file[at + 4..at + 8] == kind {
+      file.copy_items(at + 8, filled, size)
+      filled += size
+    }
+
+    at += size + 12
+  }
+
+  file.truncate(filled)
+  file
+}
+
 pub fn put(edit file: List<u8>, kind: [u8], body: [u8]) {
   require kind.size == 4, body.size < 1 << 32
 

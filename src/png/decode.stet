@@ -1,12 +1,17 @@
 // Reads any standard PNG file as 8-bit colors.
-import ../grid { Grid, Side }
+import parallel
+import ../columns { Column, band_rows, blank_column, column_of, greatest, lanes_where, row_in_lane }
+import ../grid { Side }
+import ../tiling { Span }
 import ../wallpaper { Color }
 import ./chunks { Chunk, Problem }
 import ./filters { Filter }
-import ./inflate
+import ./inflate { Inflater }
+import ./unfilter { Unfilter }
+import ./zlib
 
 // `color_space` has whole chunks, which say how the colors should be shown.
-pub data Picture { colors: Grid<Color>, color_space: List<u8> }
+pub data Picture<T> { width: Side, height: Side, bands: List<T>, color_space: List<u8> }
 
 table Layout | code: u8 | channels: Int | least_depth: Int | most_depth: Int {
   gray       | 0        | 1             | 1                | 16
@@ -29,13 +34,25 @@ type Format {
   transparent: [Int; 3]? = none,
 }
 
-pub fn decode(file: [u8]) -> Picture {
+// Passes the colors of each band to `keep`, and returns what that makes of them.
+pub fn decode<T: Owned>(take file: List<u8>, keep: pure fn([Column]) -> T) -> Picture<T> {
+  (format, color_space) = read_chunks(file)
+  stream = chunks.gather(file, "IDAT")
+  bands = if format.is_simple() {
+    format.read_bands(stream, keep)
+  } else {
+    format.read_any(stream, keep)
+  }
+
+  Picture { width: format.width, height: format.height, bands, color_space }
+}
+
+fn read_chunks(file: [u8]) -> (Format, List<u8>) {
   all = chunks.split(file)
-  var format = read_header(all.first() else fail Problem.damaged)
-  var stream = List<u8>(), color_space = List<u8>()
+  var format = read_header(all.first() else fail Problem.damaged), color_space = List<u8>()
   for chunk in all[1..] {
     match chunk.kind.utf8() else fail Problem.damaged {
-      "IDAT" => stream.extend(chunk.body)
+      "IDAT" => {}
       "PLTE" => format.read_palette(chunk.body)
       "tRNS" => format.read_transparency(chunk.body)
       // A gray profile would be wrong for the RGB pictures that are written.
@@ -46,7 +63,7 @@ pub fn decode(file: [u8]) -> Picture {
     }
   }
 
-  Picture { colors: format.read_pixels(stream), color_space }
+  (format, color_space)
 }
 
 fn read_header(chunk: Chunk) -> Format {
@@ -97,6 +114,125 @@ fn Format.read_transparency(edit self, body: [u8]) {
   }
 }
 
+fn Format.is_simple(self) -> Bool { not @is_interlaced and @depth <= 8 }
+
+// About how many bytes are inflated at a time.
+const batch_bytes = 1 << 18
+
+// Reads a simple file. One thread inflates its lines while another makes bands of them.
+fn Format.read_bands<T: Owned>(
+  self,
+  stream: [u8],
+  keep: pure fn([Column]) -> T,
+  batch: Size = batch_bytes,
+) -> List<T> {
+  (line_size, unit_bytes) = (1 + @bytes_for(@width), @bytes_for(1))
+  batch_rows = band_rows * batch.ceil_div(band_rows * line_size)
+
+  // A band needs the row below it. So batches are read one row ahead, and find their first row in
+  // their history.
+  history = max(line_size + unfilter.margin, zlib.farthest_match)
+  var inflater = Inflater.new(stream, @height * line_size, history) catch _ { fail Problem.damaged }
+  batches = @height.ceil_div(batch_rows)
+  buffer_size = history + min(batch_rows + 1, @height) * line_size + inflate.slack
+  var buffers = List.filled_by(min(batches, 8), _ => List.filled(buffer_size, u8(0)))
+  var rows = Unfilter.new((line_size - 1) / unit_bytes, unit_bytes), colors = List<Column>()
+  var bands = List<T>(), checksum: u32 = 1
+  shades = @shades()
+  _ = buffers.pipeline(
+    batches,
+    (number, edit buffer) => {
+      ys = batch_span(number, batch_rows, @height)
+      inflater.read((ys.end - ys.start) * line_size, edit buffer) catch _ { fail Problem.damaged }
+      true
+    },
+    (number, edit buffer) => {
+      ys = batch_span(number, batch_rows, @height)
+      checksum = zlib.adler32(checksum, buffer[history..][..(ys.end - ys.start) * line_size])
+      for top in number * batch_rows..min((number + 1) * batch_rows, @height) by band_rows {
+        start = history + (top - ys.start) * line_size
+        kinds = List.filled_by(min(@height - top, band_rows + 1), row => {
+          Filter.all.get(buffer[start + row * line_size]) else fail Problem.damaged
+        })
+
+        rows.next_band(buffer, start, kinds, top == 0)
+        @convert(rows.band(), shades, edit colors)
+        bands.push(keep(colors))
+      }
+    },
+  )
+
+  inflater.finish(checksum) catch _ { fail Problem.damaged }
+  bands
+}
+
+// Returns the rows that a batch inflates.
+fn batch_span(number: Int, batch_rows: Int, height: Side) -> Span {
+  Span {
+    start: if number == 0 { 0 } else { number * batch_rows + 1 },
+    end: min((number + 1) * batch_rows + 1, height),
+  }
+}
+
+// Returns the color of each sample, in a simple file with one sample in a pixel.
+fn Format.shades(self) -> List<Color> {
+  match @layout {
+    :indexed => @palette
+    :gray => List.filled_by(1 << @depth, sample => @keyed_color([sample; 3]))
+    :rgb | :gray_alpha | :rgb_alpha => []
+  }
+}
+
+simd fn Format.convert(self, units: [Column], shades: [Color], edit colors: List<Column>) {
+  colors.grow_to(@width, blank_column)
+  match @layout {
+    :rgb_alpha => colors.copy_from(units)
+    :gray_alpha => for x, unit in units {
+      colors[x] = column_of(k => ((unit[k] & 0xff) *% 0x01_0101) | (unit[k] >> 8 <<% 24))
+    }
+    :rgb => {
+      key = @transparent_color()
+      for x, unit in units {
+        colors[x] = column_of(k => if unit[k] == key { unit[k] } else { unit[k] | 0xff00_0000 })
+      }
+    }
+    :gray | :indexed => {
+      // Masks are mostly runs of one column.
+      var latest = [u32.max_value(); 16], found = blank_column
+      (depth, most) = (Int(@depth), (u32(1) << @depth) - 1)
+      for x, edit column in colors {
+        (unit, shift) = (units[x * depth / 8], (8 - depth - x * depth) & 7)
+        samples = column_of(k => (unit[k] >> shift) & most)
+        if lanes_where(k => samples[k] != latest[k]) != 0 {
+          if greatest(samples) >= shades.size { fail Problem.damaged }
+          (latest, found) = (samples, column_of(k => shades[samples[k]]))
+        }
+
+        column = found
+      }
+    }
+  }
+}
+
+// Returns the red, green and blue that are transparent, or a number that's no color's.
+fn Format.transparent_color(self) -> u32 {
+  some([red, green, blue]) = @transparent else return u32.max_value()
+  if max(red, max(green, blue)) > 255 {
+    u32.max_value()
+  } else {
+    color_of(u8(red), u8(green), u8(blue), 0)
+  }
+}
+
+// Reads any file, a pixel at a time.
+fn Format.read_any<T: Owned>(self, stream: [u8], keep: pure fn([Column]) -> T) -> List<T> {
+  cells = @read_pixels(stream)
+  parallel.filled_by(@height.ceil_div(band_rows), number => {
+    starts = List.filled_by(16, lane => row_in_lane(number, lane, @height) * @width)
+    keep(List.filled_by(@width, x => column_of(lane => cells[starts[lane] + x])))
+  })
+}
+
 // The pixels that one pass stores: every `across`th from column x, in every `down`th from row y.
 data Pass { x: Int, y: Int, across: Int, down: Int }
 
@@ -119,7 +255,7 @@ fn Format.columns_in(self, pass: Pass) -> Int { (@width - pass.x).ceil_div(pass.
 fn Format.rows_in(self, pass: Pass) -> Int { (@height - pass.y).ceil_div(pass.down) }
 fn Format.bytes_for(self, pixels: Int) -> Int { (pixels * @layout.channels * @depth).ceil_div(8) }
 
-fn Format.read_pixels(self, stream: [u8]) -> Grid<Color> {
+fn Format.read_pixels(self, stream: [u8]) -> List<Color> {
   size = @passes().sum(pass => @rows_in(pass) * (1 + @bytes_for(@columns_in(pass))))
   var lines = inflate.inflate(stream, size) catch _ { fail Problem.damaged }
   var cells = List.filled(@width * @height, Color(0)), at = 0
@@ -137,7 +273,7 @@ fn Format.read_pixels(self, stream: [u8]) -> Grid<Color> {
     }
   }
 
-  Grid.new(@width, @height, cells)
+  cells
 }
 
 inline fn Format.color_at(self, line: [u8], pixel: Int) -> Color {

@@ -1,5 +1,7 @@
 // The samples were written by another encoder. They're 11 by 9, their rows use each filter in turn,
 // and they store the numbers that `stored` returns.
+import random
+import ../plain { read_png }
 import ./deflate
 
 const gray_1: [u8] = embed "samples/gray-1-interlaced.png"
@@ -17,7 +19,7 @@ fn stored(x: Int, y: Int, channel: Int, depth: Int) -> Int {
 fn rounded(x: Int, y: Int, channel: Int) -> Int { (stored(x, y, channel, 16) + 128) / 257 }
 
 fn expect_channels(file: [u8], expected: fn(Int, Int, Int) -> Int) {
-  colors = decode(file).colors
+  colors = read_png(file).colors
   expect (colors.width, colors.height) == (11, 9)
   for y in 0..9 {
     for x in 0..11 {
@@ -54,20 +56,20 @@ test "it reads every layout" {
 test "it keeps the color space, and no other chunk" {
   var expected = List<u8>()
   chunks.put(edit expected, "sRGB", [0])
-  expect decode(rgb_8).color_space == expected
+  expect read_png(rgb_8).color_space == expected
 }
 
 test "a file that's cut short or has any byte changed is refused" {
   for at in 0..indexed_2.size {
     if at < 8 {
-      expect decode(indexed_2[..at]) fails Problem.not_png
+      expect read_png(indexed_2[..at]) fails Problem.not_png
     } else {
-      expect decode(indexed_2[..at]) fails Problem.cut_short
+      expect read_png(indexed_2[..at]) fails Problem.cut_short
     }
 
     var damaged = copy indexed_2
     damaged[at] ^= 0x10
-    expect decode(damaged) fails _
+    expect read_png(damaged) fails _
   }
 }
 
@@ -92,9 +94,9 @@ fn resized(width: u32, height: u32) -> List<u8> {
 }
 
 test "chunks that disagree are refused" {
-  expect decode(resized(each(0, 10, 12, 500_000), each(9, 500_000))) fails Problem.damaged
-  expect decode(resized(500_001, 9)) fails Problem.too_large
-  expect decode(
+  expect read_png(resized(each(0, 10, 12, 500_000), each(9, 500_000))) fails Problem.damaged
+  expect read_png(resized(500_001, 9)) fails Problem.too_large
+  expect read_png(
     rewritten(indexed_2, "PLTE", (edit body) => body.truncate(each(3, 9, 10)))
   ) fails Problem.damaged
 }
@@ -108,23 +110,64 @@ fn with_chunk(file: [u8], kind: Str, body: [u8]) -> List<u8> {
 }
 
 test "a color profile is kept, unless it's for gray" {
-  expect decode(with_chunk(rgb_16, "iCCP", "profile")).color_space.contains("profile")
-  expect decode(with_chunk(gray_4, "iCCP", "profile")).color_space.is_empty()
+  expect read_png(with_chunk(rgb_16, "iCCP", "profile")).color_space.contains("profile")
+  expect read_png(with_chunk(gray_4, "iCCP", "profile")).color_space.is_empty()
 }
 
 test "an unknown chunk that matters is refused" {
-  expect decode(with_chunk(rgb_8, "NEWS", [])) fails Problem.unsupported
+  expect read_png(with_chunk(rgb_8, "NEWS", [])) fails Problem.unsupported
 }
 
 test "an unknown filter is refused" {
   format = Format { width: 1, height: 1, layout: :gray, depth: 8, is_interlaced: false }
-  expect format.read_pixels(deflate.deflate([4, 9])).cells == [0xff09_0909]
+  expect format.read_pixels(deflate.deflate([4, 9])) == [0xff09_0909]
   expect format.read_pixels(deflate.deflate([5, 9])) fails Problem.damaged
+  expect format.read_bands(deflate.deflate([5, 9]), band => band.size) fails Problem.damaged
 }
 
 test "no header makes it panic" (at: u8, byte: u8) {
   file =
     rewritten(each(gray_1, indexed_2, rgb_16), "IHDR", (edit body) => { body[Int(at) % 13] = byte })
-  colors = decode(file).colors catch _ { return }
+  colors = read_png(file).colors catch _ { return }
   expect (colors.width, colors.height) == (file.load_be32(16), file.load_be32(20))
+}
+
+type Width = Int where 1 <= it <= 40
+type Height = Int where 1 <= it <= 45
+
+test "a band at a time gives what a pixel at a time does" (
+  seed: u32,
+  layout: Layout,
+  width: Width,
+  height: Height,
+) {
+  var rng = random.new(seed), lines = List<u8>()
+  depth = max(1 << rng.below(4), layout.least_depth)
+
+  // The palette is sometimes too short for the indexes.
+  palette = List.filled_by((1 << depth) - rng.below(2), _ => u32.wrap(rng.next()))
+  format = Format {
+    width,
+    height,
+    layout,
+    depth,
+    is_interlaced: false,
+    palette,
+    transparent: [1; 3],
+  }
+
+  for _ in 0..height {
+    lines.push(u8(rng.below(5)))
+    range = if rng.below(2) == 0 { 2 } else { 256 }
+    for _ in 0..format.bytes_for(width) { lines.push(u8(rng.below(range))) }
+  }
+
+  stream = deflate.deflate(lines)
+  batch = 1 + rng.below(2 * lines.size)
+  expected = format.read_any(stream, band => copy band) catch _ {
+    expect format.read_bands(stream, band => copy band, batch) fails Problem.damaged
+    return
+  }
+
+  expect format.read_bands(stream, band => copy band, batch) == expected
 }

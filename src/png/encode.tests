@@ -1,5 +1,5 @@
 import random
-import ./decode { Picture, decode }
+import ../plain { Decoded, read_png }
 
 type Width = Int where 1 <= it <= 20
 type Height = Int where 1 <= it <= 70
@@ -16,6 +16,6 @@ test "a picture reads back the same" (seed: u32, width: Width, height: Height, i
   chunks.put(edit color_space, "sRGB", [0])
   colors = Grid.new(width, height, cells)
   file = encode(colors, color_space)
-  expect decode(file) == Picture { colors, color_space }
+  expect read_png(file) == Decoded { colors, color_space }
   expect file[25] == if is_opaque { rgb } else { rgb_alpha }
 }

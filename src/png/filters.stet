@@ -22,6 +22,21 @@ inline fn nearest_to_plane(left: u8, above: u8, corner: u8) -> u8 {
   if from_left <= min(from_above, from_corner) { left } else { other }
 }
 
+// The same guess, with no branch and in 8 bits, for the filter whose number in a file is `code`.
+pub inline fn guess_by_code(code: u8, left: u8, above: u8, corner: u8) -> u8 {
+  (low, high) = (min(left, above), max(left, above))
+  (over, under) = (corner.saturating_sub(low), high.saturating_sub(corner))
+  other = if under.saturating_sub(over) >= over { high } else { corner }
+  paeth = if over.saturating_sub(under) >= under { low } else { other }
+  average = low +% ((high -% low) >> 1)
+  simple = if code == 1 { left } else if code == 2 { above } else { 0 }
+  if code == 4 { paeth } else if code == 3 { average } else { simple }
+}
+
+claim every filter: Filter, left: u8, above: u8, corner: u8 {
+  guess_by_code(u8(Int(filter)), left, above, corner) == guess(filter, left, above, corner)
+}
+
 // Restores a row in place. A pixel is `step` bytes from the one to its left.
 pub fn undo(filter: Filter, step: Int, above: [u8], edit row: [u8]) {
   require above.size == row.size, 1 <= step <= row.size
