@@ -8,7 +8,7 @@ import parallel
 import ./band { Band }
 import ./columns { Pixels, View, band_rows, rows_in }
 import ./costs { CostTable }
-import ./grid { Side }
+import ./dimensions { Side }
 import ./seams { Lean, blocked, cheapest, lean_for }
 import ./tiling { Pitch }
 import ./wallpaper { Wallpaper }

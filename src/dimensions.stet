@@ -1,5 +1,9 @@
 // A picture's width and height, written as in 1920x1080.
-import ./grid { Side }
+
+// A seam's cost has to fit in 31 bits, and each of its pixels can add 4,080.
+pub const max_side = 500_000
+
+pub type Side = Int where 1 <= it <= max_side
 
 pub data Dimensions { width: Side, height: Side }
 

@@ -3,10 +3,9 @@ import server/scenarios {
   CommandResult, check_all_or_nothing, check_concurrent, read_file_bytes, run_command, write_file,
 }
 import ./plain { Sample }
-import ./grid
 
 const rows = Sample { seed: 3, texture: :noise, protection: :nothing }.rows(8, 6)
-const original = encode.encode(plain.to_grid(rows), [])
+const original = plain.to_png(plain.to_grid(rows), [])
 
 fn is_in_subject(x: Int, y: Int) -> Bool { 2 <= x < 6 and 1 <= y < 4 }
 
@@ -17,7 +16,7 @@ fn mask_of(width: Int, height: Int, paint: u32) -> List<u8> {
     0
   })
 
-  encode.encode(grid.Grid.new(width, height, cells), [])
+  plain.to_png(plain.Grid { width, height, cells }, [])
 }
 
 fn with_tool(scene: fn()) {
@@ -71,7 +70,7 @@ test "the color space is carried over" with scenarios {
   var color_space = List<u8>()
   chunks.put(edit color_space, "sRGB", [0])
   with_tool(() => {
-    write_file("in.png", encode.encode(plain.to_grid(rows), color_space))
+    write_file("in.png", plain.to_png(plain.to_grid(rows), color_space))
     expect run_command("in.png 4x4 -o out") == CommandResult {}
     expect written("out/4x4.png").color_space == color_space
   })

@@ -4,8 +4,10 @@ import random
 import ./band
 import ./carver
 import ./columns { Pixels }
-import ./grid { Grid }
 import ./png/decode
+import ./png/deflate
+import ./png/encode
+import ./png/zlib
 import ./wallpaper { Wallpaper }
 
 pub data Pixel { color: u32, is_protected: Bool = false }
@@ -118,11 +120,31 @@ pub fn to_rows(picture: Wallpaper) -> Rows {
   }))
 }
 
-pub fn to_grid(rows: Rows) -> Grid<u32> {
-  Grid.new(rows[0].size, rows.size, rows.flatten().map(pixel => pixel.color))
+// A picture's colors, row by row.
+pub data Grid { width: Int, height: Int, cells: List<u32> }
+
+pub fn Grid.row(self, y: Int) -> [u32] { @cells.chunk(y, @width) }
+pub fn Grid.at(self, x: Int, y: Int) -> u32 { @row(y)[x] }
+
+pub fn to_grid(rows: Rows) -> Grid {
+  Grid { width: rows[0].size, height: rows.size, cells: rows.flatten().map(pixel => pixel.color) }
 }
 
-pub data Decoded { colors: Grid<u32>, color_space: List<u8> }
+pub fn to_png(colors: Grid, color_space: [u8], piece_bytes: Int = 1 << 19) -> List<u8> {
+  columns = List.filled_by(colors.width, x => List.filled_by(colors.height, y => Pixel {
+    color: colors.at(x, y),
+  }))
+
+  encode.encode(to_wallpaper(columns), color_space, piece_bytes).flatten()
+}
+
+pub fn to_zlib(bytes: [u8], piece_size: Int = 1 << 19) -> List<u8> {
+  var stream = deflate.stream_header.list()
+  for piece in bytes.chunks(piece_size) { deflate.compress_piece(piece, edit stream) }
+  stream + deflate.stream_end(zlib.adler32(1, bytes))
+}
+
+pub data Decoded { colors: Grid, color_space: List<u8> }
 
 // Reads a PNG file, and makes sure that the lanes outside each band's rows are right too.
 pub fn read_png(file: [u8]) -> Decoded {

@@ -1,8 +1,7 @@
 // Makes a wallpaper at each requested size.
 import parallel
 import ./areas { Areas }
-import ./dimensions { Dimensions }
-import ./grid { Side }
+import ./dimensions { Dimensions, Side }
 import ./wallpaper { Wallpaper }
 import ./widths { Orientation, Resizer }
 

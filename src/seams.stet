@@ -1,5 +1,5 @@
 // What a seam costs, and which one wins a tie.
-import ./grid { max_side }
+import ./dimensions { max_side }
 import ./details { max_detail, off_limits }
 
 // The cost of a cell that no allowed path reaches.

@@ -4,7 +4,7 @@ import ./columns {
   Column, Pixels, View, band_rows, blank_column, column_of, lanes_where, own_lanes, row_in_lane,
   rows_in, turn,
 }
-import ./grid { Grid, Side }
+import ./dimensions { Side }
 
 // Red is in the lowest byte, and then come green, blue and alpha.
 pub type Color = u32
@@ -43,12 +43,6 @@ pub fn Wallpaper.of(
   }
 
   Wallpaper { width, height, bands }
-}
-
-pub fn Wallpaper.transposed_colors(self) -> Grid<Color> {
-  Grid.new(@height, @width, List.filled_by(@width * @height, i => {
-    @bands[i % @height / band_rows].colors[i / @height][i % @height % band_rows + 1]
-  }))
 }
 
 pub simd fn Wallpaper.protected_count(self) -> Int {

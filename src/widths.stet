@@ -1,7 +1,7 @@
 // Makes a picture narrower or wider, by removing or duplicating top-to-bottom seams.
 import ./band
 import ./carver { Carver, Options }
-import ./grid { Side }
+import ./dimensions { Side }
 import ./wallpaper { Wallpaper }
 
 // `stuck` has the width at which every seam crossed a protected pixel.

@@ -1,7 +1,7 @@
 // Reads any standard PNG file as 8-bit colors.
 import parallel
 import ../columns { Column, band_rows, blank_column, column_of, greatest, lanes_where, row_in_lane }
-import ../grid { Side }
+import ../dimensions { Side }
 import ../tiling { Span }
 import ../wallpaper { Color }
 import ./chunks { Chunk, Problem }

@@ -1,8 +1,7 @@
 // The samples were written by another encoder. They're 11 by 9, their rows use each filter in turn,
 // and they store the numbers that `stored` returns.
 import random
-import ../plain { read_png }
-import ./deflate
+import ../plain { read_png, to_zlib }
 
 const gray_1: [u8] = embed "samples/gray-1-interlaced.png"
 const gray_4: [u8] = embed "samples/gray-4-keyed.png"
@@ -120,9 +119,9 @@ test "an unknown chunk that matters is refused" {
 
 test "an unknown filter is refused" {
   format = Format { width: 1, height: 1, layout: :gray, depth: 8, is_interlaced: false }
-  expect format.read_pixels(deflate.deflate([4, 9])) == [0xff09_0909]
-  expect format.read_pixels(deflate.deflate([5, 9])) fails Problem.damaged
-  expect format.read_bands(deflate.deflate([5, 9]), band => band.size) fails Problem.damaged
+  expect format.read_pixels(to_zlib([4, 9])) == [0xff09_0909]
+  expect format.read_pixels(to_zlib([5, 9])) fails Problem.damaged
+  expect format.read_bands(to_zlib([5, 9]), band => band.size) fails Problem.damaged
 }
 
 test "no header makes it panic" (at: u8, byte: u8) {
@@ -162,7 +161,7 @@ test "a band at a time gives what a pixel at a time does" (
     for _ in 0..format.bytes_for(width) { lines.push(u8(rng.below(range))) }
   }
 
-  stream = deflate.deflate(lines)
+  stream = to_zlib(lines)
   batch = 1 + rng.below(2 * lines.size)
   expected = format.read_any(stream, band => copy band) catch _ {
     expect format.read_bands(stream, band => copy band, batch) fails Problem.damaged

@@ -1,22 +1,18 @@
-// Compresses bytes into a zlib stream, on all cores.
-import parallel
+// Compresses bytes into a zlib stream. That's a header, pieces that are compressed apart, and an
+// end.
+import masks
 import cursor/low_bits { Writer }
 import ./zlib {
   Range, distance_ranges, end_of_block, farthest_match, first_length_symbol, length_ranges,
 }
 
-// Pieces are compressed apart. Their size is fixed, so the stream is the same at any thread count.
-pub fn deflate(bytes: [u8], piece_size: Int = 1 << 19) -> List<u8> {
-  require 0 < piece_size <= 1 << 30
+pub const stream_header: [u8; 2] = [0x78, 0x01]
 
-  var stream: List<u8> = [0x78, 0x01]
-  for piece in parallel.map(bytes.chunks(piece_size).list(), piece => compress_piece(piece)) {
-    stream.extend(piece)
-  }
-
-  var out = Writer.append_to(stream)
+// `checksum` is the Adler-32 of all the bytes.
+pub fn stream_end(checksum: u32) -> List<u8> {
+  var out = Writer.new()
   put_empty_block(edit out, is_last: true)
-  out.out + zlib.adler32(1, bytes).be_bytes()
+  out.out + checksum.be_bytes()
 }
 
 // An empty stored block ends on a whole byte, so that another piece can follow it.
@@ -30,36 +26,51 @@ fn put_empty_block(edit out: Writer, is_last: Bool) {
 // Some bytes as they are, and then a repeat of earlier ones, unless `length` is 0.
 data Run { literals: u32, length: u16, distance: u16 }
 
-// Shorter repeats are mostly chance in a grainy picture, and cost more than they save.
-const shortest_match = 6
+// Shorter repeats are mostly chance in a picture, and save too little for the time that they take.
+const shortest_match = 16
 const longest_match = 258
-const hash_bits = 14
+const hash_bits = 12
 
-// Returns the bytes that a match at this place would have to begin with.
-inline fn prefix_at(bytes: [u8], at: Int) -> u64 {
-  bytes.load_le64(at) <<% (64 - 8 * shortest_match)
+inline fn slot_for(bytes: [u8], at: Int) -> Int {
+  mixed = (bytes.load_le64(at) *% 0x9e37_79b9_7f4a_7c15) ^ bytes.load_le64(at + 8)
+  Int((mixed *% 0x9e37_79b9_7f4a_7c15) >> (64 - hash_bits))
 }
 
-inline fn slot_for(prefix: u64) -> Int {
-  Int((prefix *% 0x9e37_79b9_7f4a_7c15) >> (64 - hash_bits))
+// Returns how many of the bytes from `at` on repeat those from `earlier`, up to `most`.
+inline fn match_length(bytes: [u8], at: Int, earlier: Int, most: Int) -> Int {
+  var length = 0
+  while length < most and at + length + 32 <= bytes.size {
+    (own, other) = (bytes[at + length..][..32], bytes[earlier + length..][..32])
+    different = masks.bitmask_x32(k => own[k] != other[k])
+    length += different.trailing_zeros()
+    if different != 0 { break }
+  }
+
+  min(length, most)
 }
 
-// Takes each repeat that a table of the latest places finds.
-fn find_runs(bytes: [u8]) -> List<Run> {
-  var runs = List<Run>(), latest = List.filled(1 << hash_bits, u32(0)), start = 0, at = 1
-  while at + 8 <= bytes.size {
-    // A match's last byte is noted too, so that a long run goes on at distance 1, which is
-    // cheapest.
-    if at == start { latest[slot_for(prefix_at(bytes, at - 1))] = u32(at - 1) }
-    prefix = prefix_at(bytes, at)
-    earlier = Int(replace(edit latest[slot_for(prefix)], u32(at)))
-    if at - earlier > farthest_match or prefix_at(bytes, earlier) != prefix {
-      at += 1
+// Takes each repeat that a table of the latest places finds. The longer it finds none, the more
+// places it skips, so grain takes almost no time.
+simd fn find_runs(bytes: [u8]) -> List<Run> {
+  var runs = List<Run>(), latest = [u32(0); 1 << hash_bits], start = 0, at = 1
+  while at + 32 <= bytes.size {
+    // A run of one byte goes at distance 1, which is cheapest.
+    found = Int(replace(edit latest[slot_for(bytes, at)], u32(at)))
+    word = bytes.load_le64(at)
+    is_run = (word == bytes.load_le64(at - 1)) & (word == bytes.load_le64(at + 8))
+    distance = if is_run { 1 } else { at - found }
+    is_same = (word == bytes.load_le64(at - distance))
+      & (bytes.load_le64(at + 8) == bytes.load_le64(at + 8 - distance))
+    if not (is_same & (distance <= farthest_match)) {
+      at += min(4 + ((at - start) >> 5), 61)
       continue
     }
 
-    length = bytes[at..].first_items(longest_match).common_prefix(bytes[earlier..]).size
-    runs.push(Run { literals: u32(at - start), length: u16(length), distance: u16(at - earlier) })
+    // The match still has to cover this place, since the table may only hold earlier ones.
+    earliest = max(max(start, distance), at + shortest_match - longest_match)
+    while at > earliest and bytes[at - 1] == bytes[at - 1 - distance] { at -= 1 }
+    length = match_length(bytes, at, at - distance, longest_match)
+    runs.push(Run { literals: u32(at - start), length: u16(length), distance: u16(distance) })
     at += length
     start = at
   }
@@ -78,36 +89,123 @@ fn symbol_table(ranges: [Range], largest: Int) -> List<u8> {
 const length_symbols = symbol_table(length_ranges, longest_match)
 const distance_symbols = symbol_table(distance_ranges, farthest_match)
 
-fn compress_piece(bytes: [u8]) -> List<u8> {
+// Four of its codes fit in a word, after the 7 bits that may be waiting there.
+const longest_code = 14
+
+// Appends a piece of a stream.
+pub fn compress_piece(bytes: [u8], edit stream: List<u8>) {
+  require bytes.size <= 1 << 30
+
   runs = find_runs(bytes)
   (literals, distances) = codes_for_runs(bytes, runs)
-  var out = Writer.new(), at = 0
-  put_block_header(edit out, literals, distances)
+  var head = Writer.append_to(stream.take())
+  put_block_header(edit head, literals, distances)
+  stream = head.out
+
+  // No byte takes more than 14 bits, alone or in a match.
+  var at = stream.size, word = head.buffer, count = head.pending
+  stream.grow_by(2 * bytes.size + 32, 0)
+  low_bits.flush_bytes(edit stream, edit at, edit word, edit count)
+  (at, word, count) = put_runs(bytes, runs, literals, distances, edit stream, at, word, count)
+  stream.truncate(at)
+
+  var tail = Writer.append_to(stream.take())
+  tail.put(Int(word), count)
+  literals.put(edit tail, end_of_block)
+  put_empty_block(edit tail, is_last: false)
+  stream = tail.out
+}
+
+// Writes at `start`, after some bits that are waiting. Returns the same three for what comes next.
+simd fn put_runs(
+  bytes: [u8],
+  runs: [Run],
+  literals: Code,
+  distances: Code,
+  edit out: [u8],
+  start: Int,
+  waiting: u64,
+  waiting_count: Int,
+) -> (Int, u64, Int) {
+  var from = 0, at = start, word = waiting, count = waiting_count
+  (codes, lengths) = (literals.codes[..256], literals.lengths[..256])
   for run in runs {
-    for byte in bytes[at..at + run.literals] { literals.put(edit out, byte) }
-    at += Int(run.literals) + run.length
+    plain = bytes[from..from + run.literals]
+    whole = plain.size.round_down(4)
+    for i in 0..whole by 4 {
+      var group: u64 = 0, size = 0
+      for k in 0..4 {
+        group |= u64(codes[plain[i + k]]) <<% size
+        size += lengths[plain[i + k]]
+      }
+
+      put_bits(edit out, edit at, edit word, edit count, group, size)
+    }
+
+    var rest: u64 = 0, rest_size = 0
+    for byte in plain[whole..] {
+      rest |= u64(codes[byte]) <<% (rest_size & 63)
+      rest_size += lengths[byte]
+    }
+
+    put_bits(edit out, edit at, edit word, edit count, rest, rest_size)
+    from += Int(run.literals) + run.length
     if run.length == 0 { continue }
 
     (length, distance) = (Int(length_symbols[run.length]), Int(distance_symbols[run.distance]))
-    literals.put(edit out, first_length_symbol + length)
-    out.put(run.length - length_ranges[length].base, length_ranges[length].extra_bits)
-    distances.put(edit out, distance)
-    out.put(run.distance - distance_ranges[distance].base, distance_ranges[distance].extra_bits)
+    (first, first_size) =
+      literals.in_range(first_length_symbol + length, length_ranges[length], run.length)
+    (second, second_size) = distances.in_range(distance, distance_ranges[distance], run.distance)
+    put_bits(
+      edit out,
+      edit at,
+      edit word,
+      edit count,
+      first | (second <<% first_size),
+      first_size + second_size,
+    )
   }
 
-  literals.put(edit out, end_of_block)
-  put_empty_block(edit out, is_last: false)
-  out.out
+  (at, word, count)
 }
+
+inline fn put_bits(
+  edit out: [u8],
+  edit at: Int,
+  edit word: u64,
+  edit count: Int,
+  bits: u64,
+  size: Int,
+) {
+  word |= bits <<% count
+  count += size
+  low_bits.flush_bytes(edit out, edit at, edit word, edit count)
+}
+
+// In a long run of literals, only one block in this many is counted.
+const sampled = 8
+const block_size = 64
 
 fn codes_for_runs(bytes: [u8], runs: [Run]) -> (Code, Code) {
   var literals = [0; zlib.literal_symbols], distances = [0; zlib.distance_symbols], at = 0
+  var tallies = [[u32(0); 256]; 4], skipped_any = false
   for run in runs {
-    for byte in bytes[at..at + run.literals] { literals[byte] += 1 }
+    var plain = bytes[at..at + run.literals]
+    while plain.size >= sampled * block_size {
+      for i, byte in plain[..block_size] { tallies[i % 4][byte] += sampled }
+      (plain, skipped_any) = (plain[sampled * block_size..], true)
+    }
+
+    for i, byte in plain { tallies[i % 4][byte] += 1 }
     at += Int(run.literals) + run.length
     if run.length == 0 { continue }
     literals[first_length_symbol + Int(length_symbols[run.length])] += 1
     distances[distance_symbols[run.distance]] += 1
+  }
+
+  // Any byte may be among those that weren't counted, so then each needs a code.
+  for byte in 0..256 {
+    literals[byte] = tallies.sum(tally => Int(tally[byte])) + Int(skipped_any)
   }
 
   literals[end_of_block] = 1
@@ -139,6 +237,12 @@ inline fn Code.put(self, edit out: Writer, symbol: Int) {
   out.put(@codes[symbol], @lengths[symbol])
 }
 
+// Returns a symbol's code with the extra bits for a number in its range, and how many bits that is.
+inline fn Code.in_range(self, symbol: Int, range: Range, number: u16) -> (u64, Int) {
+  length = Int(@lengths[symbol])
+  (u64(@codes[symbol]) | (u64(number - range.base) << length), length + range.extra_bits)
+}
+
 // Returns the lengths of a complete Huffman code for symbols that occur this often.
 fn code_lengths(counts: [Int]) -> List<u8> {
   var weights = copy counts
@@ -150,25 +254,35 @@ fn code_lengths(counts: [Int]) -> List<u8> {
 
   loop {
     depths = tree_depths(weights)
-    if depths.all(depth => depth <= zlib.longest_code) { return depths }
+    if depths.all(depth => depth <= longest_code) { return depths }
 
     // Weights that are more alike make a shallower tree.
     for edit weight in weights { weight = weight.ceil_div(2) }
   }
 }
 
+// Trees are made in the order of their weights, so the lightest is always at the front of the
+// leaves or of the trees.
 fn tree_depths(weights: [Int]) -> List<u8> {
-  var depths = List.filled(weights.size, u8(0)), trees = Heap<(Int, List<Int>)>()
-  for symbol, weight in weights {
-    if weight > 0 { trees.push((weight, [symbol]), (a, b) => a < b) }
+  var symbols = List.filled_by(weights.size, symbol => symbol).filter(symbol => weights[symbol] > 0)
+  symbols.sort_by(symbol => weights[symbol])
+  var nodes = symbols.map(symbol => weights[symbol]), parents = List.filled(2 * symbols.size - 1, 0)
+  var leaf = 0, tree = symbols.size
+  while nodes.size < parents.size {
+    var weight = 0
+    for _ in 0..2 {
+      is_leaf = leaf < symbols.size and (tree == nodes.size or nodes[leaf] <= nodes[tree])
+      edit lightest = if is_leaf { leaf } else { tree }
+      weight += nodes[lightest]
+      parents[lightest] = nodes.size
+      lightest += 1
+    }
+
+    nodes.push(weight)
   }
 
-  while trees.pop((a, b) => a < b) is some((weight, symbols)) {
-    (other_weight, other_symbols) = trees.pop((a, b) => a < b) else break
-    joined = symbols + other_symbols
-    for symbol in joined { depths[symbol] += 1 }
-    trees.push((weight + other_weight, joined), (a, b) => a < b)
-  }
-
+  var node_depths = List.filled(nodes.size, u8(0)), depths = List.filled(weights.size, u8(0))
+  for node in reverse 0..nodes.size - 1 { node_depths[node] = node_depths[parents[node]] + 1 }
+  for node, symbol in symbols { depths[symbol] = node_depths[node] }
   depths
 }

@@ -1,59 +1,107 @@
 // Writes a picture as an 8-bit PNG file.
-import ../grid { Grid }
-import ../wallpaper { Color }
+import parallel
+import ../columns { Column, band_rows, blank_column, column_of, least, store }
+import ../wallpaper { Wallpaper }
 import ./chunks
-import ./deflate { deflate }
-import ./filters
+import ./deflate
+import ./filters { padding }
+import ./zlib
 
 const rgb: u8 = 2
 const rgb_alpha: u8 = 6
-const chunk_size = 1 << 24
-const rows_per_pass = 32
 
-// It has an alpha channel only if some pixel needs one. `color_space` is whole chunks.
-pub fn encode(colors: Grid<Color>, color_space: [u8]) -> List<u8> {
-  is_opaque = colors.cells.all(color => color >> 24 == 255)
-  var header = List<u8>()
-  header.put_be32(u32(colors.width))
-  header.put_be32(u32(colors.height))
-  header.extend([8, if is_opaque { rgb } else { rgb_alpha }, 0, 0, 0])
+type NotOpaque {}
 
-  var file = copy chunks.signature[..]
-  chunks.put(edit file, "IHDR", header)
-  file.extend(color_space)
-  stream = deflate(filtered_lines(colors, if is_opaque { 3 } else { 4 }))
-  for part in stream.chunks(chunk_size) { chunks.put(edit file, "IDAT", part) }
-  chunks.put(edit file, "IEND", [])
-  file
+// Some rows, as a whole chunk. `checksum` and `size` are those of its lines.
+type Piece { chunk: List<u8>, checksum: u32, size: Size }
+
+// Returns the file in parts. It takes the picture transposed, so that each band has a part of every
+// row. There's an alpha channel only if some pixel needs one. `color_space` is whole chunks.
+//
+// Pieces are made apart. Their size is fixed, so the file is the same at any thread count.
+pub fn encode(turned: Wallpaper, color_space: [u8], piece_bytes: Int = 1 << 19) -> List<List<u8>> {
+  var kind = rgb
+  pieces = pieces_of(turned, 3, piece_bytes) catch NotOpaque(_) {
+    kind = rgb_alpha
+    pieces_of(turned, 4, piece_bytes) catch _ { panic("four channels hold any color") }
+  }
+
+  var header = List<u8>(), start = copy chunks.signature[..]
+  header.put_be32(u32(turned.height))
+  header.put_be32(u32(turned.width))
+  header.extend([8, kind, 0, 0, 0])
+  chunks.put(edit start, "IHDR", header)
+  start.extend(color_space)
+
+  var parts = [start].list(), checksum: u32 = 1, end = List<u8>()
+  for piece in take pieces {
+    checksum = zlib.adler32_joined(checksum, piece.checksum, piece.size)
+    parts.push(take piece.chunk)
+  }
+
+  chunks.put(edit end, "IDAT", deflate.stream_end(checksum))
+  chunks.put(edit end, "IEND", [])
+  parts.push(end)
+  parts
+}
+
+fn pieces_of(turned: Wallpaper, channels: Int, piece_bytes: Int) -> List<Piece> {
+  rows = piece_bytes.ceil_div(turned.height * channels)
+  parallel.filled_by(turned.width.ceil_div(rows), number => {
+    lines = filtered_lines(turned, number * rows, min((number + 1) * rows, turned.width), channels)
+    var body = if number == 0 { deflate.stream_header.list() } else { List<u8>() }
+    var chunk = List<u8>()
+    deflate.compress_piece(lines, edit body)
+    chunk.reserve_exact(body.size + 12)
+    chunks.put(edit chunk, "IDAT", body)
+    Piece { chunk, checksum: zlib.adler32(1, lines), size: lines.size }
+  })
 }
 
 // A line is the number of a filter, and then a row's bytes as that filter leaves them.
-fn filtered_lines(colors: Grid<Color>, channels: Int) -> List<u8> {
-  row_size = colors.width * channels
-  var lines = List.filled(colors.height * (1 + row_size), u8(0))
-  lines.parallel_chunks(rows_per_pass * (1 + row_size), (start, edit part) => {
-    first = start / (1 + row_size)
-    var above = List.filled(row_size, u8(0)), row = List.filled(row_size, u8(0))
-    if first > 0 { pack(colors.row(first - 1), edit above) }
-    for i in 0..part.size / (1 + row_size) {
-      pack(colors.row(first + i), edit row)
-      edit line = part.chunk(i, 1 + row_size)
-      filter = filters.apply_best(channels, above, row, edit line[1..])
-      line[0] = u8(Int(filter))
-      swap(edit above, edit row)
-    }
-  })
+fn filtered_lines(turned: Wallpaper, first: Int, end: Int, channels: Int) -> List<u8> {
+  row_size = turned.height * channels
+  stride = row_size + 2 * padding
 
-  lines
+  // It has the row above the first too, which is all zeros at the top of the picture.
+  var rows = List.filled((end - first + 1) * stride, u8(0))
+  skipped = Int(first == 0)
+  pack(turned, first - 1 + skipped, end, channels, edit rows[skipped * stride..], stride)
+
+  // Each line overwrites rows that are finished with.
+  var line = List.filled(row_size + padding, u8(0))
+  for i in 0..end - first {
+    (above, row) = (rows.chunk(i, stride), rows.chunk(i + 1, stride))
+    filter = filters.best_for(channels, above, row)
+    filters.apply(filter, channels, above, row, edit line)
+    rows[i * (1 + row_size)] = u8(Int(filter))
+    rows[i * (1 + row_size) + 1..][..row_size].copy_from(line[..row_size])
+  }
+
+  rows.truncate((end - first) * (1 + row_size))
+  rows
 }
 
-// Writes 3 or 4 bytes for each color, whichever fills `bytes`.
-fn pack(colors: [Color], edit bytes: [u8]) {
-  channels = bytes.size / colors.size
+// Writes the bytes of some rows, each after its padding.
+simd fn pack(turned: Wallpaper, first: Int, end: Int, channels: Int, edit rows: [u8], stride: Int) {
+  var least_color = [u32.max_value(); 16]
+  for number, band in turned.bands {
+    later = turned.bands[min(number + 1, turned.bands.size - 1)].colors
+    for i, colors in band.colors[first..end] {
+      later.prefetch(first + i)
+      least_color = column_of(k => min(least_color[k], colors[k]))
+      at = i * stride + padding + number * band_rows * channels
+      store(edit rows, at, if channels == 3 { packed(colors, 3) } else { packed(colors, 4) })
+    }
+  }
 
-  // With 3 channels, each alpha byte is overwritten by the next color.
-  last = colors.size - 1
-  for x, color in colors[..last] { bytes.store_le32(x * channels, color) }
-  last_bytes = colors[last].le_bytes()
-  bytes[last * channels..].copy_from(last_bytes[..channels])
+  if channels == 3 and least(least_color) < 0xff00_0000 { fail NotOpaque {} }
+}
+
+// Returns the bytes of a band's own lanes, and then some that the next band overwrites.
+inline fn packed(colors: Column, channels: Int) -> [u8; 64] {
+  var all = [u8(0); 64], bytes = [u8(0); 64]
+  for k in 0..64 { all[k] = u8.wrap(colors[k / 4] >> (8 * (k % 4))) }
+  for k in 0..64 { bytes[k] = all[(4 + k / channels * 4 + k % channels) % 64] }
+  bytes
 }

@@ -1,5 +1,5 @@
 import random
-import ../plain { Decoded, read_png }
+import ../plain { Decoded, Grid, read_png, to_png }
 
 type Width = Int where 1 <= it <= 20
 type Height = Int where 1 <= it <= 70
@@ -14,8 +14,14 @@ test "a picture reads back the same" (seed: u32, width: Width, height: Height, i
 
   var color_space = List<u8>()
   chunks.put(edit color_space, "sRGB", [0])
-  colors = Grid.new(width, height, cells)
-  file = encode(colors, color_space)
+  colors = Grid { width, height, cells }
+  file = to_png(colors, color_space, 1 + rng.below(4 * cells.size))
   expect read_png(file) == Decoded { colors, color_space }
   expect file[25] == if is_opaque { rgb } else { rgb_alpha }
+}
+
+test "one pixel that isn't opaque gives every piece an alpha channel" {
+  var colors = Grid { width: 30, height: 20, cells: List.filled(600, 0xff10_2030) }
+  colors.cells[each(0, 314, 599)] = 0xfe10_2030
+  expect read_png(to_png(colors, [], 200)).colors == colors
 }

@@ -1,5 +1,6 @@
 // PNG stores each byte of a row as its difference from a guess, which a filter makes from the same
 // channel of nearby pixels.
+import ../columns { load, store }
 
 // The cases are in the order of their numbers in a file.
 pub type Filter = zero | left | above | average | paeth
@@ -60,32 +61,64 @@ inline fn add_guesses(filter: Filter, step: Int, above: [u8], edit row: [u8]) {
   }
 }
 
-// Writes a row into `out` by the filter that's likely to compress best, and returns that filter.
-pub fn apply_best(step: Int, above: [u8], row: [u8], edit out: [u8]) -> Filter {
-  require above.size == row.size, out.size == row.size, 1 <= step <= row.size
+// Rows are filtered this many bytes at a time. So a row needs this many zeros before it, and as
+// many spare bytes after it.
+pub const padding = 64
 
-  var best = Filter.zero, least = Int.max_value()
-  for filter in Filter.all {
-    apply(filter, step, above, row, edit out)
-    size = distance_from_zero(out)
-    if size < least { (best, least) = (filter, size) }
+type Block = [u8; padding]
+
+// Returns a block of a row as a filter leaves it. Both rows begin with their padding.
+inline fn filtered(filter: Filter, step: Int, above: [u8], row: [u8], at: Int) -> Block {
+  own: Block = load(row, padding + at)
+  left: Block = load(row, padding + at - step)
+  over: Block = load(above, padding + at)
+  corner: Block = load(above, padding + at - step)
+  var out = [u8(0); padding]
+  for k in 0..padding {
+    out[k] = own[k] -% guess_by_code(u8(Int(filter)), left[k], over[k], corner[k])
   }
 
-  apply(best, step, above, row, edit out)
-  best
+  out
 }
 
-simd fn distance_from_zero(bytes: [u8]) -> Int {
-  var total = 0
-  for byte in bytes { total += min(byte, 0 -% byte) }
-  total
+// Returns the filter that's likely to compress a row best, going by some of its blocks.
+pub simd fn best_for(step: Int, above: [u8], row: [u8]) -> Filter {
+  size = row.size - 2 * padding
+
+  // With at most 255 blocks, the sums fit.
+  stride = padding * max(size.ceil_div(255 * padding), 5)
+  var sums = [[u16(0); padding / 2]; 5]
+  for at in 0..size by stride {
+    add_sizes(edit sums[0], filtered(:zero, step, above, row, at))
+    add_sizes(edit sums[1], filtered(:left, step, above, row, at))
+    add_sizes(edit sums[2], filtered(:above, step, above, row, at))
+    add_sizes(edit sums[3], filtered(:average, step, above, row, at))
+    add_sizes(edit sums[4], filtered(:paeth, step, above, row, at))
+  }
+
+  var best = 0, least = u32.max_value()
+  for code in 0..5 {
+    var total: u32 = 0
+    for k in 0..padding / 2 { total += sums[code][k] }
+    if total < least { (best, least) = (code, total) }
+  }
+
+  Filter.all[best]
 }
 
-simd fn apply(filter: Filter, step: Int, above: [u8], row: [u8], edit out: [u8]) {
-  require above.size == row.size, out.size == row.size, 1 <= step <= row.size
+// Adds how far each byte is from zero.
+inline fn add_sizes(edit sums: [u16; padding / 2], block: Block) {
+  var sizes = [u8(0); padding]
+  for k in 0..padding { sizes[k] = min(block[k], 0 -% block[k]) }
+  for k in 0..padding / 2 {
+    sums[k] = sums[k] +% u16(sizes[2 * k]) +% u16(sizes[2 * k + 1])
+  }
+}
 
+// Writes a row as a filter leaves it, and then some bytes that mean nothing.
+pub simd fn apply(filter: Filter, step: Int, above: [u8], row: [u8], edit out: [u8]) {
   match filter {
-    :zero => out.copy_from(row)
+    :zero => subtract_guesses(:zero, step, above, row, edit out)
     :left => subtract_guesses(:left, step, above, row, edit out)
     :above => subtract_guesses(:above, step, above, row, edit out)
     :average => subtract_guesses(:average, step, above, row, edit out)
@@ -94,20 +127,18 @@ simd fn apply(filter: Filter, step: Int, above: [u8], row: [u8], edit out: [u8])
 }
 
 inline fn subtract_guesses(filter: Filter, step: Int, above: [u8], row: [u8], edit out: [u8]) {
-  require above.size == row.size, out.size == row.size, 1 <= step <= row.size
-
-  for i in 0..step { out[i] = row[i] -% guess(filter, 0, above[i], 0) }
-  for i in step..row.size {
-    out[i] = row[i] -% guess(filter, row[i - step], above[i], above[i - step])
+  for at in 0..row.size - 2 * padding by padding {
+    store(edit out, at, filtered(filter, step, above, row, at))
   }
 }
 
-test "each filter is undone" (filter: Filter, above: [u8; 12], row: [u8; 12]) {
+test "each filter is undone" (filter: Filter, above: [u8; 72], row: [u8; 72]) {
   step = each(3, 4)
-  var line = [u8(0); 12]
-  apply(filter, step, above, row, edit line)
-  undo(filter, step, above, edit line)
-  expect line == row
+  zeros = [u8(0); padding]
+  var line = [u8(0); 72 + padding]
+  apply(filter, step, concat([zeros, above, zeros]), concat([zeros, row, zeros]), edit line)
+  undo(filter, step, above, edit line[..72])
+  expect line[..72] == row
 }
 
 test nearest_to_plane {

@@ -1,7 +1,7 @@
 // These streams were made by zlib itself.
 import codec
 import random
-import ./deflate { deflate }
+import ../plain { to_zlib }
 
 fn from_hex(digits: Str) -> List<u8> { codec.from_hex(digits) else panic("that isn't hex") }
 
@@ -67,5 +67,5 @@ test "it reads codes of every length, and matches that overlap by any amount" {
   var rng = random.new(1), bytes = List<u8>()
   for _ in 0..40_000 { bytes.push(u8(rng.next().trailing_zeros())) }
   for distance in 1..70 { bytes.extend(rng.bytes(distance).repeat(300 / distance)) }
-  expect inflate(deflate(bytes), bytes.size) == bytes
+  expect inflate(to_zlib(bytes), bytes.size) == bytes
 }

@@ -80,6 +80,14 @@ pub simd fn adler32(earlier: u32, bytes: [u8]) -> u32 {
   (u32(high % modulus) << 16) | u32(low % modulus)
 }
 
+// Returns the checksum of two runs of bytes, one after the other, given each one's.
+pub fn adler32_joined(first: u32, second: u32, second_size: Size) -> u32 {
+  added = Int(first & 0xffff) + modulus - 1
+  low = (added + (second & 0xffff)) % modulus
+  high = (Int(first >> 16) + (second >> 16) + second_size % modulus * added) % modulus
+  (u32(high) << 16) | u32(low)
+}
+
 expect adler32(1, "Wikipedia") == 0x11e6_0398
 expect adler32(1, List.filled(20_000, u8(255))) == 0x9f51_d664
 
@@ -93,6 +101,8 @@ test "the checksum is the one that RFC 1950 defines" (part: List<u8>, cut: u16) 
 
   at = Int(cut) % (bytes.size + 1)
   expect adler32(adler32(1, bytes[..at]), bytes[at..]) == 65_536 * high + low
+  expect adler32_joined(adler32(1, bytes[..at]), adler32(1, bytes[at..]), bytes.size - at)
+    == 65_536 * high + low
 }
 
 expect length_ranges[27] == Range { base: 227, extra_bits: 5 }
