@@ -2,7 +2,8 @@
 //
 // A column has three numbers. Its x counts the columns that are left. Its *place* is where its
 // details and cost are stored. Places are in chunks, so that closing a gap moves only part of one
-// chunk. Its *slot* is where its pixels are stored, and never changes.
+// chunk, and leaves a hole at its end. Its *slot* is where its pixels are stored, which changes
+// only on the rare occasions when those are packed together.
 import ./columns {
   Column, Pixels, View, band_rows, blank_column, column_of, flipped, greatest, lanes_where, least,
   load, store,
@@ -12,16 +13,17 @@ import ./tiling { Span, no_span }
 import ./window { Window, copied_together, plane_words }
 
 // A chunk has 2 to this power of places.
-pub type ChunkBits = Int where 1 <= it <= 16
+pub type ChunkBits = Int where 1 <= it <= 6
 
 pub data Options {
-  chunk_bits: ChunkBits = 7,
+  chunk_bits: ChunkBits = 6,
   keeps_origins: Bool = false,  // Whether to keep track of the x that each pixel had at first.
 }
 
-// The spare word of a column's low plane has the low 16 bits of its slot. The others are its
-// place's, since neither leaves its chunk.
+// The spare word of a column's low plane has the low 16 bits of its slot. That's enough, since
+// the slot is never this far past the place.
 const slot_word = plane_words - 1
+const farthest_slot = 1 << 16
 
 pub type Band {
   pub readonly width: Size,
@@ -35,11 +37,11 @@ pub type Band {
   pub readonly origins: List<Column>,
 
   // By chunk.
-  starts: List<u32>,  // Its first x. Past the last chunk, that's the width.
-  heads: List<u32>,   // Its first place that's in use.
+  starts: List<u32>,  // Its first x. For 16 more after the last chunk, that's the width.
   has_high: List<Bool>,
 
   // By place.
+  places: Size,  // How many there are, with the holes.
   low: List<u16>,
   high: List<u16> = [],  // It's empty until some chunk needs it.
   costs: List<u32>,
@@ -58,8 +60,6 @@ pub fn Band.new(
 
   Pixels { colors, protected } = take pixels
   width = colors.size
-  chunks = width.ceil_div(1 << options.chunk_bits)
-  starts = List.filled_by((chunks + 1).round_up(16), i => u32(min(i << options.chunk_bits, width)))
   var band = Band {
     width,
     is_flipped,
@@ -68,16 +68,34 @@ pub fn Band.new(
     colors,
     protected,
     origins: List.filled_by(if options.keeps_origins { width } else { 0 }, x => [u32(x); 16]),
-    starts,
-    heads: starts,
-    has_high: List.filled(chunks, false),
-    low: List.filled(plane_words * (width + copied_together), 0),
-    costs: List.filled(width + copied_together, 0),
+    starts: [],
+    has_high: [],
+    places: width,
+    low: List.filled(plane_words * (width + copied_together + 1), 0),
+    costs: List.filled(width + copied_together + 1, 0),
   }
 
+  band.fill_chunks()
   band.measure_all()
   band
 }
+
+// Notes that its columns are in the first places, with no holes.
+fn Band.fill_chunks(edit self) {
+  (width, bits) = (@width, @chunk_bits)
+  chunks = width.ceil_div(1 << bits)
+  @places = width
+  @starts.clear()
+  for chunk in 0..chunks + 16 { @starts.push(u32(min(chunk << bits, width))) }
+  @has_high.truncate(chunks)
+  @has_high.grow_to(chunks, false)
+  if @high.is_empty() { return }
+  for chunk, edit has_high in @has_high {
+    has_high = has_any(@high[..plane_words * width].chunk_up_to(chunk, plane_words << bits))
+  }
+}
+
+simd fn has_any(words: [u16]) -> Bool { words.any(word => word != 0) }
 
 simd fn Band.measure_all(edit self) {
   if @is_flipped {
@@ -131,26 +149,24 @@ inline fn Band.store_large(edit self, place: Int, slot: Int, measured: Column) {
 }
 
 inline fn Band.slot_at(self, place: Int) -> Int {
-  (place & ~0xffff) | Int(@low[plane_words * place + slot_word])
+  place + (@low[plane_words * place + slot_word] -% u16.wrap(place))
 }
 
+// Holes never add up to 15 chunks, so one vector has all the chunks that x can be in.
 inline fn Band.chunk_of(self, x: Int) -> Int {
-  var count = -1
-  column = u32(x)
-  for at in 0..@starts.size by 16 {
-    starts: Column = load(@starts, at)
-    count += lanes_where(k => starts[k] <= column).count_ones()
-  }
-
-  count
+  (first, column) = (x >> @chunk_bits, u32(x))
+  starts: Column = load(@starts, first + 1)
+  first + lanes_where(k => starts[k] <= column).count_ones()
 }
+
+inline fn Band.place_of(self, x: Int) -> Int { @run_in(@chunk_of(x), x, x + 1).place }
 
 // Some columns that are next to each other in memory.
 data Run { chunk: Int, x: Int, place: Int, count: Size }
 
 // Returns the run that starts at x, which is in the given chunk or just past its end.
 inline fn Band.run_in(self, chunk: Int, x: Int, end: Int) -> Run {
-  place = Int(@heads[chunk]) + x - @starts[chunk]
+  place = (chunk << @chunk_bits) + x - @starts[chunk]
   Run { chunk, x, place, count: min(Int(@starts[chunk + 1]), end) - x }
 }
 
@@ -176,6 +192,39 @@ pub simd fn Band.show(self, span: Span, edit window: Window) {
   @each_run(span, run => {
     window.set_high(run.x - span.start, @high[plane_words * run.place..][..plane_words * run.count])
   })
+}
+
+// Returns the places from the first of some columns to the last.
+pub simd fn Band.places_of(self, span: Span) -> Span {
+  inside = span.within(Span { start: 0, end: @width })
+  if inside.is_empty() { return no_span }
+  Span { start: @place_of(inside.start), end: @place_of(inside.end - 1) + 1 }
+}
+
+// These ask for memory that will be needed soon. A cache line has 4 columns' details, or 16 costs.
+pub inline fn Band.prefetch_details(self, places: Span) {
+  for line in places.start >> 2..(places.end + 3) >> 2 { @low.prefetch(4 * plane_words *% line) }
+}
+
+pub inline fn Band.prefetch_chunks(self, x: Int) {
+  @starts.prefetch((x >> @chunk_bits) + 1)
+  @starts.prefetch((x >> @chunk_bits) + 16)
+  @has_high.prefetch(x >> @chunk_bits)
+}
+
+pub inline fn Band.prefetch_costs(self, places: Span) {
+  for line in places.start >> 4..(places.end + 15) >> 4 { @costs.prefetch(16 *% line) }
+}
+
+// Asks for the pixels that removing a seam will read.
+pub simd fn Band.prefetch_pixels(self, seam: Column) {
+  @each_run(
+    Span { start: max(Int(least(seam)) - 2, 0), end: min(Int(greatest(seam)) + 3, @width) },
+    run => {
+      for place in run.place..run.place + run.count { @colors.prefetch(@slot_at(place)) }
+      if @has_high[run.chunk] { @protected.prefetch(@slot_at(run.place)) }
+    },
+  )
 }
 
 const lane_numbers: Column = [0, 1, 2, 3, 4, 5, 6, 7, 8, 9, 10, 11, 12, 13, 14, 15]
@@ -220,7 +269,7 @@ const most_near = 20
 pub simd fn Band.remove(edit self, seam: Column) {
   require @width > 0
 
-  if @width == 1 { return @drop_column(0, @heads[@chunk_of(0)]) }
+  if @width == 1 { return @drop_column(0, @place_of(0)) }
 
   // Only these columns, as they'll be numbered afterward, get other pixels or other neighbors.
   last = @width - 2
@@ -273,6 +322,7 @@ pub simd fn Band.remove(edit self, seam: Column) {
   }
 
   @drop_column(end, places[end - start + 1])
+  @tidy()
 }
 
 // Returns column x as it is without the seam, given it and the next as they were.
@@ -296,32 +346,60 @@ inline fn Band.shift_origins(edit self, seam: Column, start: Int, places: [u32])
   }
 }
 
-// Closes the gap from whichever end of its chunk is nearer.
 inline fn Band.drop_column(edit self, x: Int, place: Int) {
   chunk = place >> @chunk_bits
-  (before, after) = (x - @starts[chunk], Int(@starts[chunk + 1]) - x - 1)
-  is_head = before < after
-  from = if is_head { place - before } else { place + 1 }
-  to = if is_head { from + 1 } else { place }
-  count = min(before, after)
-  @heads[chunk] += u32(Int(is_head))
-  @costs.copy_items(from, to, count)
-  @low.copy_items(plane_words * from, plane_words * to, plane_words * count)
+  after = Int(@starts[chunk + 1]) - x - 1
+  edit low = @low[plane_words * place..]
+  edit costs = @costs[place..]
+  for i in 0..after by 16 {
+    left = u32(after - i)
+    own: Column = load(costs, i)
+    next: Column = load(costs, i + 1)
+    store(edit costs, i, column_of(k => if u32(k) < left { next[k] } else { own[k] }))
+    words: [u16; 16 * plane_words] = load(low, plane_words * i)
+    var moved: [u16; 16 * plane_words] = load(low, plane_words * (i + 1))
+    left_words = u16.wrap(plane_words * (after - i))
+    for k in 0..16 * plane_words {
+      moved[k] = if u16(k) < left_words { moved[k] } else { words[k] }
+    }
+
+    store(edit low, plane_words * i, moved)
+  }
+
   if @has_high[chunk] {
-    @high.copy_items(plane_words * from, plane_words * to, plane_words * count)
+    @high.copy_items(plane_words * (place + 1), plane_words * place, plane_words * after)
   }
 
-  column = u32(x)
-  for at in 0..@starts.size by 16 {
-    starts: Column = load(@starts, at)
-    store(edit @starts, at, column_of(k => if starts[k] > column {
-      starts[k] -% 1
-    } else {
-      starts[k]
-    }))
-  }
-
+  for edit start in @starts[chunk + 1..] { start -%= 1 }
   @width -= 1
+}
+
+// Closes the holes, once there are enough of them.
+inline fn Band.tidy(edit self) {
+  if @places - @width >= min(@width / 8 + 1, 15 << @chunk_bits) { @close_holes() }
+}
+
+fn Band.close_holes(edit self) {
+  for chunk in 0..@has_high.size {
+    Run { x, place, count, .. } = @run_in(chunk, @starts[chunk], @width)
+    @costs.copy_items(place, x, count)
+    @low.copy_items(plane_words * place, plane_words * x, plane_words * count)
+    if not @high.is_empty() {
+      @high.copy_items(plane_words * place, plane_words * x, plane_words * count)
+    }
+  }
+
+  @fill_chunks()
+  if @colors.size - @width >= min(@width, farthest_slot / 2) { @pack_pixels() }
+}
+
+// Frees the memory of the pixels that are gone.
+fn Band.pack_pixels(edit self) {
+  slots = @slots()
+  @colors = slots.map(slot => @colors[slot])
+  @protected = slots.map(slot => @protected[slot])
+  if not @origins.is_empty() { @origins = slots.map(slot => @origins[slot]) }
+  for x in 0..@width { @low[plane_words * x + slot_word] = u16.wrap(x) }
 }
 
 // Returns each column's slot, from the left.

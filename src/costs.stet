@@ -30,18 +30,51 @@ pub fn CostTable.take_seam(edit self, x: Int, beyond: Int, lean: Lean) {
   @bands[0].remove(@seam[0])
   var changed = no_span
   for number in 0..@bands.size {
-    if edit @bands.get(number + 1) is some(next) { next.remove(@seam[number + 1]) }
-
     // Only the cells near the seam have a new detail, or other cells above them than they had.
     first = Int(@seam[number][1])
     stale = Span { start: first - 2, end: first + 2 }.spread(band_rows - 1)
-    changed = @refill(number, stale.joined(changed.spread(band_rows)))
+    affected = stale.joined(changed.spread(band_rows))
+    var later = @lookahead(number, affected)
+    @bands[later.band].prefetch_pixels(@seam[later.band])
+    if edit @bands.get(number + 1) is some(next) { next.remove(@seam[number + 1]) }
+    changed = @refill(number, affected, edit later)
   }
 }
+
+// Each seam is somewhere new, so most of what it reads has left the cache. Its bands are too far
+// apart in memory for the processor to foresee, and so it's told what they'll probably need.
+//
+// It can wait for only about 16 cache lines at once. So a band's places are asked for in parts,
+// between the stages of the work on an earlier band.
+type Lookahead { band: Int, places: Span, asked_to: Int }
+
+inline fn CostTable.lookahead(self, number: Int, affected: Span) -> Lookahead {
+  band = min(number + 2, @bands.size - 1)
+  drift = (Int(@seam[band][1]) - @seam[number][1]) / 2
+  likely = Span { start: affected.start + min(drift, 0), end: affected.end + max(drift, 0) }
+  places = @bands[band].places_of(likely.spread(band_rows + 8))
+  Lookahead { band, places, asked_to: places.start }
+}
+
+inline fn Lookahead.ask_for_quarter(edit self, bands: [Band]) {
+  end = min(@asked_to + (@places.end - @places.start + 3) / 4, @places.end)
+  bands[@band].prefetch_details(Span { start: @asked_to, end })
+  @asked_to = end
+}
+
+// How far a seam is likely to have strayed three bands later, with the columns that it reads there.
+const likely_reach = 36
 
 inline fn CostTable.trace(edit self, last_x: Int, beyond: Int, lean: Lean) {
   var x = last_x, next_x = u32(beyond)
   for number, band in reverse @bands {
+    if @bands.get(number - 5) is some(later) { later.prefetch_chunks(x) }
+    if @bands.get(number - 3) is some(later) {
+      places = later.places_of(Span { start: x - likely_reach, end: x + likely_reach })
+      later.prefetch_details(places)
+      later.prefetch_costs(places)
+    }
+
     edit path = @seam[number]
     near =
       Span { start: x, end: x + 1 }.spread(band_rows).within(Span { start: 0, end: band.width })
@@ -54,7 +87,7 @@ inline fn CostTable.trace(edit self, last_x: Int, beyond: Int, lean: Lean) {
 }
 
 // Recomputes some costs of a band's last row, and returns those that changed for the next band.
-inline fn CostTable.refill(edit self, number: Int, affected: Span) -> Span {
+inline fn CostTable.refill(edit self, number: Int, affected: Span, edit later: Lookahead) -> Span {
   all = Span { start: 0, end: @bands[number].width }
   todo = affected.within(all)
   is_last = number == @bands.size - 1
@@ -64,8 +97,13 @@ inline fn CostTable.refill(edit self, number: Int, affected: Span) -> Span {
   for start in todo.start..todo.end by max_columns - 2 * band_rows {
     part = Span { start, end: min(start + max_columns - 2 * band_rows, todo.end) }
     shown = part.spread(band_rows).within(all)
+    later.ask_for_quarter(@bands)
     @bands[number].show(shown, edit @window)
+    later.ask_for_quarter(@bands)
+    @window.unpack()
+    later.ask_for_quarter(@bands)
     @window.sweep()
+    later.ask_for_quarter(@bands)
     costs = @window.exit[start - shown.start..]
     if is_last {
       @fresh.extend(costs[..part.end - start])
@@ -74,6 +112,7 @@ inline fn CostTable.refill(edit self, number: Int, affected: Span) -> Span {
     }
   }
 
+  @bands[later.band].prefetch_costs(later.places)
   changed
 }
 

@@ -179,7 +179,7 @@ pub fn Sample.rows(self, width: Int, height: Int) -> Rows {
 pub table TestLayout | pitch: Int | chunk_bits: Int {
   tiny               | 16         | 1
   small              | 19         | 3
-  one_strip          | 100        | 7
+  one_strip          | 100        | 6
 }
 
 pub fn TestLayout.options(self) -> carver.Options {

@@ -16,6 +16,7 @@ pub const copied_together = 16
 const block_columns = 32
 const room = max_columns + block_columns
 
+type Rows = Int where 0 <= it <= band_rows
 type Words = [u16; block_columns]
 
 // Stands for `blocked` where costs have 16 bits.
@@ -28,7 +29,12 @@ pub type Window {
   high: [u16; plane_words * room] = [0; plane_words * room],
   entry: [u32; room] = [0; room],
   details: [u16; band_rows * max_columns] = [0; band_rows * max_columns],  // Row by row.
+
+  // The costs above the band and in each of its rows, after a blocked one for column -1.
+  exact: [[u32; room]; band_rows + 1] = [[blocked; room]; band_rows + 1],
+
   pub readonly exit: [u32; room] = [0; room],  // The costs in the band's last row.
+  rows: Rows = band_rows,  // As a constant, this would unroll `sweep` until it outgrew the cache.
   size: Size = 0,
   has_high: Bool = false,
 }
@@ -149,13 +155,13 @@ inline fn right_of(own: Words, after: Words) -> Words {
 
 const wall: Words = [walled; block_columns]
 
-// Computes `exit`.
+// Computes `exit`, once it's unpacked.
 pub simd fn Window.sweep(edit self) {
   require @size > 0
 
-  @unpack()
   base = @base(@blocks()) else {
-    @exit[..max_columns].copy_from(@exact_costs()[band_rows][1..max_columns + 1])
+    @fill_exactly()
+    @exit[..@size].copy_from(@exact[band_rows][1..=@size])
     return
   }
 
@@ -176,7 +182,7 @@ inline fn Window.sweep_blocks<n>(edit self, base: u32) {
   var costs = [wall; n]
   for block in 0..n { costs[block] = @entry_above(base, block) }
   end = @wall_in(n - 1)
-  for row in 0..band_rows {
+  for row in 0..@rows {
     var before = wall
     for block in 0..n {
       own = costs[block]
@@ -199,18 +205,17 @@ inline fn Window.sweep_blocks<n>(edit self, base: u32) {
   }
 }
 
-// Returns the costs above the band and in each of its rows, after a blocked one for column -1. This
-// is the slower way, for costs that are too far apart for 16 bits.
-simd fn Window.exact_costs(self) -> [[u32; max_columns + 2]; band_rows + 1] {
-  var rows = [[blocked; max_columns + 2]; band_rows + 1]
-  rows[0][1..@size + 1].copy_from(@entry[..@size])
+// This is the slower way, for costs that are too far apart for 16 bits.
+simd fn Window.fill_exactly(edit self) {
+  size = @size
+  @exact[0][1..=size].copy_from(@entry[..size])
   for row in 0..band_rows {
-    rows.edit_two(row, row + 1, (edit above, edit costs) => {
-      fill_row(above[..@size + 2], @details_in(row), edit costs[1..@size + 1])
+    details = @details[row * max_columns..][..size]
+    @exact.edit_two(row, row + 1, (edit above, edit costs) => {
+      above[size + 1] = blocked
+      fill_row(above[..size + 2], details, edit costs[1..=size])
     })
   }
-
-  rows
 }
 
 // `above` begins one column to the left of the other rows.
@@ -253,12 +258,13 @@ pub simd fn Window.trace(edit self, end: Int, lean: Lean, offset: Int, edit path
   }
 }
 
-fn Window.trace_exactly(self, end: Int, lean: Lean, offset: Int, edit path: Column) {
-  rows = @exact_costs()
+fn Window.trace_exactly(edit self, end: Int, lean: Lean, offset: Int, edit path: Column) {
+  @fill_exactly()
   var x = end
   path[band_rows] = u32(x + offset)
   for row in reverse 0..band_rows {
-    x += (cheapest(rows[row][x..x + 3], lean) else panic("a cell that's reached has a way up")) - 1
+    x += (cheapest(@exact[row][x..x + 3], lean) else panic("a cell that's reached has a way up"))
+      - 1
     path[row] = u32(x + offset)
   }
 }

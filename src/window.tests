@@ -69,6 +69,7 @@ fn plain_costs(entry: [u32], rows: [List<u16>]) -> List<List<u32>> {
 
 fn expect_plain_exit(entry: [u32], rows: [List<u16>]) {
   var window = window_of(entry, rows)
+  window.unpack()
   window.sweep()
   expect window.exit[..entry.size] == plain_costs(entry, rows)[band_rows]
 }

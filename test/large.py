@@ -21,3 +21,10 @@ expect_sizes("4k.png", SCREENS, "--protect mask.png")
 black, white = b"\0\0\0", b"\xff\xff\xff"
 pictures.write("tall.png", [black + white + black, white + black + white] * 250_000)
 expect_sizes("tall.png", "1x500000 5x500000 3x499990")
+
+# In a row this long, a pixel's slot gets further from its place than 16 bits can say.
+row = b"".join((x * 2654435761 % 2 ** 24).to_bytes(3, "big") for x in range(80_000))
+pictures.write("long.png", [row])
+pictures.write("mask.png", pictures.mask(80_000, 1, range(7, 80_000, 8), range(1)))
+pictures.run("long.png 10000x1 --protect mask.png --out out")
+assert pictures.read("out/10000x1.png") == [b"".join(row[3 * x:3 * x + 3] for x in range(7, 80_000, 8))]
