@@ -20,7 +20,7 @@ fn expect_same(band: Band, rows: plain.Rows, origins: [List<Int>]) {
   window.unpack()
   slots = band.slots()
   view = band.view(slots)
-  expect view.pixels() == plain.to_pixels(rows, 1)
+  expect plain.viewed_pixels(view) == plain.to_pixels(rows, 1)
   for row in 0..band_rows {
     y = band_rows + row
     expect slots.map(slot => Int(view.upright(band.origins[slot])[row + 1])) == origins[y]

@@ -11,7 +11,7 @@ import ./costs { CostTable }
 import ./dimensions { Side }
 import ./seams { Lean, blocked, cheapest, lean_for }
 import ./tiling { Pitch }
-import ./wallpaper { Wallpaper }
+import ./wallpaper { Viewed, Wallpaper }
 
 pub data Options { band: band.Options = band.Options {}, pitch: Pitch = 240 }
 
@@ -90,24 +90,12 @@ inline fn Carver.band(self, number: Int) -> read Band {
   if number < upper.size { upper[number] } else { lower[upper.size + lower.size - 1 - number] }
 }
 
-inline fn Carver.with_views<T: Owned>(self, use: fn([View]) -> T) -> T {
+// Passes what's left of the picture to `use`.
+pub inline fn Carver.with_view<T: Owned>(self, use: fn(Viewed) -> T) -> T {
   slots = parallel.filled_by(@height.ceil_div(band_rows), number => @band(number).slots())
-  var views = List<View>()
-  for number, own in slots { views.push(@band(number).view(own)) }
-  use(views)
-}
-
-// Returns what's left of the picture.
-pub fn Carver.picture(self) -> Wallpaper {
-  @with_views(views => Wallpaper {
-    width: @width,
-    height: @height,
-    bands: parallel.map(views, view => view.pixels()),
-  })
-}
-
-pub fn Carver.transposed_picture(self) -> Wallpaper {
-  @with_views(views => wallpaper.transpose(views, @width, @height))
+  var bands = List<View>()
+  for number, own in slots { bands.push(@band(number).view(own)) }
+  use(Viewed { width: @width, height: @height, bands })
 }
 
 // Returns the picture that it began with, with two of each pixel that a seam took. That needs the

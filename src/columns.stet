@@ -109,9 +109,7 @@ pub inline fn View.protected_at(self, x: Int) -> u16 {
   if @is_flipped { @protected[@slots[x]].reverse_bits() } else { @protected[@slots[x]] }
 }
 
-pub simd fn View.pixels(self) -> Pixels {
-  var colors = List<Column>()
-  colors.reserve_exact(@slots.size)
-  for slot in @slots { colors.push(@upright(@colors[slot])) }
-  Pixels { colors, protected: List.filled_by(@slots.size, x => @protected_at(x)) }
+pub simd fn View.protected_count(self) -> Int {
+  if @protected.all(lanes => lanes == 0) { return 0 }
+  @slots.sum(slot => @protected[slot].count_ones())
 }

@@ -3,12 +3,12 @@
 import random
 import ./band
 import ./carver
-import ./columns { Pixels }
+import ./columns { Pixels, View }
 import ./png/decode
 import ./png/deflate
 import ./png/encode
 import ./png/zlib
-import ./wallpaper { Wallpaper }
+import ./wallpaper { Viewed, Wallpaper }
 
 pub data Pixel { color: u32, is_protected: Bool = false }
 pub type Rows = List<List<Pixel>>
@@ -135,7 +135,7 @@ pub fn to_png(colors: Grid, color_space: [u8], piece_bytes: Int = 1 << 19) -> Li
     color: colors.at(x, y),
   }))
 
-  encode.encode(to_wallpaper(columns), color_space, piece_bytes).flatten()
+  to_wallpaper(columns).with_view(view => encode.encode(view, color_space, piece_bytes)).flatten()
 }
 
 pub fn to_zlib(bytes: [u8], piece_size: Int = 1 << 19) -> List<u8> {
@@ -198,4 +198,19 @@ pub fn to_pixels(rows: Rows, number: Int) -> Pixels {
   }
 
   Pixels { colors, protected }
+}
+
+pub fn viewed_pixels(view: View) -> Pixels {
+  Pixels {
+    colors: view.slots.map(slot => view.upright(view.colors[slot])),
+    protected: List.filled_by(view.slots.size, x => view.protected_at(x)),
+  }
+}
+
+pub fn viewed_wallpaper(view: Viewed) -> Wallpaper {
+  Wallpaper {
+    width: view.width,
+    height: view.height,
+    bands: view.bands.map(band => viewed_pixels(band)),
+  }
 }

@@ -2,8 +2,8 @@
 import parallel
 import ./areas { Areas }
 import ./dimensions { Dimensions, Side }
-import ./wallpaper { Wallpaper }
-import ./widths { Orientation, Resizer }
+import ./wallpaper { Viewed, Wallpaper }
+import ./widths { Resizer }
 
 pub table Direction | words: Str {
   vertical          | "top-to-bottom"
@@ -18,13 +18,13 @@ pub type Outcome<T> = made(T) | prevented(Obstacle)
 // Changes the width and then the height. Where protection prevents that, it tries the other order,
 // since a change of height can open a way between protected areas.
 //
-// Each picture is passed to `finish` as soon as it's made, transposed, and then dropped. At most
+// Each picture is passed to `finish` as soon as it's made, transposed. At most
 // `threads` jobs run at once.
 pub fn reshape<T: Owned>(
   take picture: Wallpaper,
   sizes: [Dimensions],
   threads: Int,
-  finish: pure fn(Wallpaper) -> T,
+  finish: pure fn(Viewed) -> T,
 ) -> Map<Dimensions, Outcome<T>> {
   require threads > 0
 
@@ -33,7 +33,7 @@ pub fn reshape<T: Owned>(
   to_carve = sizes.filter(size => foreseen_obstacle(subjects, start, size) is none)
   may_retry = to_carve.filter(size => may_need_other_order(subjects, start, size))
   original = if may_retry.is_empty() { none } else { some(picture.duplicate()) }
-  var outcomes = width_first(picture, to_carve, :as_given, threads, finish)
+  var outcomes = width_first(picture, to_carve, threads, finish)
   for size in sizes {
     if foreseen_obstacle(subjects, start, size) is some(obstacle) {
       outcomes[size] = :prevented(obstacle)
@@ -42,13 +42,13 @@ pub fn reshape<T: Owned>(
 
   retries = may_retry.filter(size => outcomes[size] is :prevented(_)).map(size => size.transposed())
   if not retries.is_empty() and original is some(kept) {
-    for size, outcome in take width_first(
+    retried = width_first(
       kept.transposed(),
       retries,
-      :transposed,
       threads,
-      finish,
-    ) {
+      upright => upright.transposed().with_view(finish),
+    )
+    for size, outcome in take retried {
       if outcome is :made(_) { outcomes[size.transposed()] = outcome }
     }
   }
@@ -97,9 +97,8 @@ type Agenda<T> { jobs: List<Job>, outcomes: List<(Dimensions, Outcome<T>)> = [] 
 fn width_first<T: Owned>(
   take picture: Wallpaper,
   sizes: [Dimensions],
-  orientation: Orientation,
   threads: Int,
-  finish: pure fn(Wallpaper) -> T,
+  finish: pure fn(Viewed) -> T,
 ) -> Map<Dimensions, Outcome<T>> {
   height = picture.height
   first = Resizer.new(picture, sizes.map(size => size.width))
@@ -109,10 +108,7 @@ fn width_first<T: Owned>(
     (edit agenda) => agenda.jobs.pop(),
     (take job) => match take job {
       :next_width(resizer) => next_width<T>(resizer, sizes, height)
-      :heights(turned) => Agenda {
-        jobs: [],
-        outcomes: with_heights(turned, sizes, orientation, finish),
-      }
+      :heights(turned) => Agenda { jobs: [], outcomes: with_heights(turned, sizes, finish) }
     },
     (edit agenda, take more) => {
       agenda.jobs.append(take more.jobs)
@@ -127,7 +123,7 @@ fn width_first<T: Owned>(
 
 fn next_width<T: Owned>(take resizer: Resizer, sizes: [Dimensions], height: Side) -> Agenda<T> {
   var more = Agenda<T> { jobs: [] }
-  (width, attempt) = resizer.next(:transposed) else return more
+  (width, attempt) = resizer.next(view => view.transposed()) else return more
   match take attempt {
     :made(turned) => more.jobs.push(:heights(turned))
     :stuck(stuck_width) => for size in sizes.filter(size => size.width == width) {
@@ -144,15 +140,15 @@ fn next_width<T: Owned>(take resizer: Resizer, sizes: [Dimensions], height: Side
 fn with_heights<T: Owned>(
   take turned: Wallpaper,
   sizes: [Dimensions],
-  orientation: Orientation,
-  finish: pure fn(Wallpaper) -> T,
+  finish: pure fn(Viewed) -> T,
 ) -> List<(Dimensions, Outcome<T>)> {
   width = turned.height
   heights = sizes.filter(size => size.width == width).map(size => size.height)
   var resizer = Resizer.new(turned, heights), outcomes = List<(Dimensions, Outcome<T>)>()
-  while resizer.next(orientation) is some((height, attempt)) {
-    outcome: Outcome<T> = match attempt {
-      :made(picture) => :made(finish(picture))
+  loop {
+    (height, attempt) = resizer.next(finish) else break
+    outcome: Outcome<T> = match take attempt {
+      :made(finished) => :made(finished)
       :stuck(stuck_height) => :prevented(Obstacle {
         at: Dimensions { width, height: stuck_height },
         direction: :horizontal,

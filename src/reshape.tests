@@ -107,8 +107,7 @@ test "an obstacle that's foreseen is the one that carving runs into" (
   }
 
   size = Dimensions { width: target.0, height: target.1 }
-  carved =
-    width_first(plain.to_wallpaper(rows), [size], :as_given, 1, turned => turned.transposed())
+  carved = width_first(plain.to_wallpaper(rows), [size], 1, turned => turned.transposed())
   expect outcome_for(rows, size.width, size.height) == carved[size]
   expect (carved[size] is :made(_)) == (plain.reshape(rows, size.width, size.height) is not none)
 }

@@ -45,37 +45,34 @@ pub fn Wallpaper.of(
   Wallpaper { width, height, bands }
 }
 
-pub simd fn Wallpaper.protected_count(self) -> Int {
-  var count = 0
+// A picture that's read where it is, such as what a carver has left of one.
+pub data Viewed { width: Side, height: Side, bands: List<View> }
+
+pub inline fn Wallpaper.with_view<T: Owned>(self, use: fn(Viewed) -> T) -> T {
+  slots = List.filled_by(@width, x => u32(x))
+  var bands = List<View>()
   for band in @bands {
-    for lanes in band.protected { count += lanes.count_ones() }
+    bands.push(View { colors: band.colors, protected: band.protected, slots })
   }
 
-  count
+  use(Viewed { width: @width, height: @height, bands })
 }
+
+pub fn Viewed.protected_count(self) -> Int {
+  parallel.map(@bands, band => band.protected_count()).sum()
+}
+
+pub fn Wallpaper.transposed(self) -> Wallpaper { @with_view(view => view.transposed()) }
 
 // Returns the picture with its rows as columns.
-pub fn Wallpaper.transposed(self) -> Wallpaper {
+pub fn Viewed.transposed(self) -> Wallpaper {
   claim result.width == @height and result.height == @width
 
-  slots = List.filled_by(@width, x => u32(x))
-  var views = List<View>()
-  for band in @bands {
-    views.push(View { colors: band.colors, protected: band.protected, slots })
-  }
-
-  transpose(views, @width, @height)
-}
-
-// The same, for the bands of a picture of this size.
-pub fn transpose(views: [View], width: Side, height: Side) -> Wallpaper {
-  claim result.width == height and result.height == width
-
-  bands = parallel.filled_by(width.ceil_div(band_rows), number => {
-    transposed_band(views, number, width, height)
+  bands = parallel.filled_by(@width.ceil_div(band_rows), number => {
+    transposed_band(@bands, number, @width, @height)
   })
 
-  Wallpaper { width: height, height: width, bands }
+  Wallpaper { width: @height, height: @width, bands }
 }
 
 // Each band gives only a kilobyte at a time, so the processor can't foresee what's read next.

@@ -12,5 +12,6 @@ test "transposing swaps each pixel's coordinates" {
   rows = sample.rows(each(1, 13, 14, 15, 40), each(1, 3, 28, 33))
   picture = plain.to_wallpaper(rows)
   expect picture.transposed() == plain.to_wallpaper(plain.transposed(rows))
-  expect picture.protected_count() == rows.flatten().count(pixel => pixel.is_protected)
+  expect picture.with_view(view => view.protected_count())
+    == rows.flatten().count(pixel => pixel.is_protected)
 }

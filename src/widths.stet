@@ -2,12 +2,10 @@
 import ./band
 import ./carver { Carver, Options }
 import ./dimensions { Side }
-import ./wallpaper { Wallpaper }
+import ./wallpaper { Viewed, Wallpaper }
 
 // `stuck` has the width at which every seam crossed a protected pixel.
-pub type Attempt = made(Wallpaper) | stuck(Side)
-
-pub type Orientation = as_given | transposed
+pub type Attempt<T> = made(T) | stuck(Side)
 
 // Makes a picture at each of several widths. They all use the first seams of one sequence, so a
 // dozen widths take as long as the one that needs most seams.
@@ -24,7 +22,8 @@ pub type Resizer {
 }
 
 pub fn Resizer.new(take picture: Wallpaper, widths: [Side]) -> Resizer {
-  (original_width, protected_count) = (picture.width, picture.protected_count())
+  (original_width, protected_count) =
+    (picture.width, picture.with_view(view => view.protected_count()))
   todo = Set.of(widths).keys().sorted_by(width => -seams_for(original_width, width))
   if todo.all(width => width == original_width) {
     return Resizer { original_width, protected_count, todo, carver: none, original: picture }
@@ -45,10 +44,11 @@ fn seams_for(original: Side, width: Side) -> Size {
   if width <= original { original - width } else { min(width - original, max(original / 2, 1)) }
 }
 
-// Returns one of the widths, with the picture at that width, until there are none left.
-pub fn Resizer.next(edit self, orientation: Orientation) -> (Side, Attempt)? {
+// Returns one of the widths, with what `use` makes of the picture at that width, until there are
+// none left.
+pub fn Resizer.next<T: Owned>(edit self, use: fn(Viewed) -> T) -> (Side, Attempt<T>)? {
   while @todo.pop() is some(width) {
-    attempt = @attempt(width, orientation)
+    attempt = @attempt(width, use)
     if @todo.all(later => later <= @original_width) and edit @carver is some(carver) {
       carver.forget_origins()
       @original = none
@@ -68,30 +68,33 @@ pub fn Resizer.next(edit self, orientation: Orientation) -> (Side, Attempt)? {
 pub fn Resizer.is_done(self) -> Bool { @todo.is_empty() }
 
 // Returns none if the width has to wait for the next round.
-fn Resizer.attempt(edit self, width: Side, orientation: Orientation) -> Attempt? {
+fn Resizer.attempt<T: Owned>(edit self, width: Side, use: fn(Viewed) -> T) -> Attempt<T>? {
   edit carver = @carver else {
-    unchanged = @original.take() else panic("without a carver, there's just one width")
-    return Attempt.made(oriented(unchanged, orientation))
+    unchanged = @original else panic("without a carver, the original is kept")
+    return some(:made(unchanged.with_view(use)))
   }
 
   while @original_width - carver.width < seams_for(@original_width, width) {
     if not carver.take_seam() { break }
   }
 
-  taken = @original_width - carver.width
+  (taken, protected_count) = (@original_width - carver.width, @protected_count)
   if width == carver.width {
-    left = if orientation is :transposed { carver.transposed_picture() } else { carver.picture() }
-    return Attempt.made(checked(left, @protected_count))
+    return some(:made(carver.with_view(view => use(checked(view, protected_count)))))
   }
 
-  if width < @original_width or taken == 0 { return Attempt.stuck(carver.width) }
+  if width < @original_width or taken == 0 { return some(:stuck(carver.width)) }
   original = @original else panic("the original is kept for a wider picture")
   if @original_width + taken == width {
-    return Attempt.made(oriented(checked(carver.widened(original), @protected_count), orientation))
+    return some(
+      :made(carver.widened(original).with_view(view => use(checked(view, protected_count))))
+    )
   }
 
   if @widened is none {
-    @widened = checked(carver.widened(original), @protected_count)
+    widened = carver.widened(original)
+    widened.with_view(view => { _ = checked(view, protected_count) })
+    @widened = widened
   }
 
   @farther.push(width)
@@ -100,11 +103,7 @@ fn Resizer.attempt(edit self, width: Side, orientation: Orientation) -> Attempt?
 
 // The tables never offer a protected pixel. This makes sure, from the mask itself: a seam that took
 // one would leave fewer, or more if it was duplicated.
-fn checked(take picture: Wallpaper, protected_count: Int) -> Wallpaper {
+fn checked(picture: Viewed, protected_count: Int) -> read Viewed {
   if picture.protected_count() != protected_count { panic("a seam took a protected pixel") }
   picture
-}
-
-fn oriented(take picture: Wallpaper, orientation: Orientation) -> Wallpaper {
-  if orientation is :transposed { picture.transposed() } else { picture }
 }

@@ -4,9 +4,12 @@ type Small = Int where 1 <= it <= 12
 type Target = Int where 1 <= it <= 30
 type Targets = List<Target> where it.size <= 4
 
-fn with_widths(picture: Wallpaper, widths: [Side]) -> Map<Side, Attempt> {
-  var resizer = Resizer.new(picture, widths), attempts = Map<Side, Attempt>()
-  while resizer.next(:as_given) is some((width, attempt)) { attempts[width] = attempt }
+fn with_widths(picture: Wallpaper, widths: [Side]) -> Map<Side, Attempt<Wallpaper>> {
+  var resizer = Resizer.new(picture, widths), attempts = Map<Side, Attempt<Wallpaper>>()
+  while resizer.next(view => plain.viewed_wallpaper(view)) is some((width, attempt)) {
+    attempts[width] = attempt
+  }
+
   attempts
 }
 
@@ -40,8 +43,9 @@ test row_at {
 
 test "a protected row stops narrowing and widening alike" {
   picture = plain.to_wallpaper([List.filled(3, Pixel { color: 1, is_protected: true })])
+  stuck: Attempt<Wallpaper> = :stuck(3)
   expect with_widths(picture, [2, 3, 4])
-    == Map.of_pairs([(Side(2), Attempt.stuck(3)), (3, :made(picture)), (4, :stuck(3))])
+    == Map.of_pairs([(Side(2), stuck), (3, :made(picture)), (4, :stuck(3))])
 }
 
 test "so it is in a picture of several bands" {

@@ -226,11 +226,12 @@ fn put_block_header(edit out: Writer, literals: Code, distances: Code) {
   for length in literals.lengths + distances.lengths { header.put(edit out, length) }
 }
 
-type Code { lengths: List<u8>, codes: List<u16> }
+type CodeLength = u8 where it <= longest_code
+type Code { lengths: List<CodeLength>, codes: List<u16> }
 
-fn Code.new(take lengths: List<u8>) -> Code {
+fn Code.new(lengths: [u8]) -> Code {
   codes = zlib.codes_for(lengths) else panic("a Huffman tree has room for its leaves")
-  Code { lengths, codes }
+  Code { lengths: lengths.map(length => CodeLength(length)), codes }
 }
 
 inline fn Code.put(self, edit out: Writer, symbol: Int) {

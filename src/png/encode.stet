@@ -1,7 +1,7 @@
 // Writes a picture as an 8-bit PNG file.
 import parallel
 import ../columns { Column, band_rows, blank_column, column_of, least, store }
-import ../wallpaper { Wallpaper }
+import ../wallpaper { Viewed }
 import ./chunks
 import ./deflate
 import ./filters { padding }
@@ -19,7 +19,7 @@ type Piece { chunk: List<u8>, checksum: u32, size: Size }
 // row. There's an alpha channel only if some pixel needs one. `color_space` is whole chunks.
 //
 // Pieces are made apart. Their size is fixed, so the file is the same at any thread count.
-pub fn encode(turned: Wallpaper, color_space: [u8], piece_bytes: Int = 1 << 19) -> List<List<u8>> {
+pub fn encode(turned: Viewed, color_space: [u8], piece_bytes: Int = 1 << 19) -> List<List<u8>> {
   var kind = rgb
   pieces = pieces_of(turned, 3, piece_bytes) catch NotOpaque(_) {
     kind = rgb_alpha
@@ -45,7 +45,7 @@ pub fn encode(turned: Wallpaper, color_space: [u8], piece_bytes: Int = 1 << 19) 
   parts
 }
 
-fn pieces_of(turned: Wallpaper, channels: Int, piece_bytes: Int) -> List<Piece> {
+fn pieces_of(turned: Viewed, channels: Int, piece_bytes: Int) -> List<Piece> {
   rows = piece_bytes.ceil_div(turned.height * channels)
   parallel.filled_by(turned.width.ceil_div(rows), number => {
     lines = filtered_lines(turned, number * rows, min((number + 1) * rows, turned.width), channels)
@@ -59,7 +59,7 @@ fn pieces_of(turned: Wallpaper, channels: Int, piece_bytes: Int) -> List<Piece> 
 }
 
 // A line is the number of a filter, and then a row's bytes as that filter leaves them.
-fn filtered_lines(turned: Wallpaper, first: Int, end: Int, channels: Int) -> List<u8> {
+fn filtered_lines(turned: Viewed, first: Int, end: Int, channels: Int) -> List<u8> {
   row_size = turned.height * channels
   stride = row_size + 2 * padding
 
@@ -83,12 +83,14 @@ fn filtered_lines(turned: Wallpaper, first: Int, end: Int, channels: Int) -> Lis
 }
 
 // Writes the bytes of some rows, each after its padding.
-simd fn pack(turned: Wallpaper, first: Int, end: Int, channels: Int, edit rows: [u8], stride: Int) {
+simd fn pack(turned: Viewed, first: Int, end: Int, channels: Int, edit rows: [u8], stride: Int) {
   var least_color = [u32.max_value(); 16]
   for number, band in turned.bands {
-    later = turned.bands[min(number + 1, turned.bands.size - 1)].colors
-    for i, colors in band.colors[first..end] {
-      later.prefetch(first + i)
+    if turned.bands.get(number + 3) is some(farther) { farther.slots.prefetch(first) }
+    later = turned.bands[min(number + 1, turned.bands.size - 1)]
+    for i, slot in band.slots[first..end] {
+      later.colors.prefetch(later.slots[first + i])
+      colors = band.upright(band.colors[slot])
       least_color = column_of(k => min(least_color[k], colors[k]))
       at = i * stride + padding + number * band_rows * channels
       store(edit rows, at, if channels == 3 { packed(colors, 3) } else { packed(colors, 4) })
