@@ -10,6 +10,7 @@ import ./columns {
 }
 import ./details { details_of, differences, off_limits }
 import ./tiling { Span, no_span }
+import ./widen { Taken }
 import ./window { Window, copied_together, plane_words }
 
 // A chunk has 2 to this power of places.
@@ -17,7 +18,7 @@ pub type ChunkBits = Int where 1 <= it <= 6
 
 pub data Options {
   chunk_bits: ChunkBits = 6,
-  keeps_origins: Bool = false,  // Whether to keep track of the x that each pixel had at first.
+  seams_to_keep: Size = 0,  // How many of its first seams can be put back.
 }
 
 // The spare word of a column's low plane has the low 16 bits of its slot. That's enough, since
@@ -30,11 +31,12 @@ pub type Band {
   is_flipped: Bool,
   first_lane: Int,  // The lane of the first row that's inside the picture.
   chunk_bits: ChunkBits,
+  seams_to_keep: Size,
+  kept: List<Taken> = [],
 
   // By slot.
   colors: List<Column>,
   protected: List<u16>,
-  pub readonly origins: List<Column>,
 
   // By chunk.
   starts: List<u32>,  // Its first x. For 16 more after the last chunk, that's the width.
@@ -67,7 +69,7 @@ pub fn Band.new(
     chunk_bits: options.chunk_bits,
     colors,
     protected,
-    origins: List.filled_by(if options.keeps_origins { width } else { 0 }, x => [u32(x); 16]),
+    seams_to_keep: options.seams_to_keep,
     starts: [],
     has_high: [],
     places: width,
@@ -75,6 +77,7 @@ pub fn Band.new(
     costs: List.filled(width + copied_together + 1, 0),
   }
 
+  band.kept.reserve_exact(options.seams_to_keep)
   band.fill_chunks()
   band.measure_all()
   band
@@ -269,7 +272,10 @@ const most_near = 20
 pub simd fn Band.remove(edit self, seam: Column) {
   require @width > 0
 
-  if @width == 1 { return @drop_column(0, @place_of(0)) }
+  if @width == 1 {
+    if @kept.size < @seams_to_keep { @keep(seam, 0, [u32(@place_of(0))]) }
+    return @drop_column(0, @place_of(0))
+  }
 
   // Only these columns, as they'll be numbered afterward, get other pixels or other neighbors.
   last = @width - 2
@@ -290,7 +296,7 @@ pub simd fn Band.remove(edit self, seam: Column) {
   if end > last { places[end - start + 2] = places[end - start + 1] }
 
   if has_high { @shift_protection(seam, start, places[1..end - start + 2]) }
-  if not @origins.is_empty() { @shift_origins(seam, start, places[1..end - start + 2]) }
+  if @kept.size < @seams_to_keep { @keep(seam, start, places[1..end - start + 2]) }
 
   inside = @inside()
   var slot = @slot_at(places[1]), next_slot = @slot_at(places[2])
@@ -339,11 +345,14 @@ inline fn Band.shift_protection(edit self, seam: Column, start: Int, places: [u3
   }
 }
 
-inline fn Band.shift_origins(edit self, seam: Column, start: Int, places: [u32]) {
-  for i in 0..places.size - 1 {
-    (slot, next_slot) = (@slot_at(places[i]), @slot_at(places[i + 1]))
-    @origins[slot] = closed_up(seam, start + i, @origins[slot], @origins[next_slot])
+inline fn Band.keep(edit self, seam: Column, start: Int, places: [u32]) {
+  var colors = blank_column
+  for i, place in places {
+    (x, own) = (u32(start + i), @colors[@slot_at(place)])
+    colors = column_of(k => if seam[k] == x { own[k] } else { colors[k] })
   }
+
+  @kept.push(Taken { xs: seam, colors })
 }
 
 inline fn Band.drop_column(edit self, x: Int, place: Int) {
@@ -398,7 +407,6 @@ fn Band.pack_pixels(edit self) {
   slots = @slots()
   @colors = slots.map(slot => @colors[slot])
   @protected = slots.map(slot => @protected[slot])
-  if not @origins.is_empty() { @origins = slots.map(slot => @origins[slot]) }
   for x in 0..@width { @low[plane_words * x + slot_word] = u16.wrap(x) }
 }
 
@@ -417,4 +425,7 @@ pub fn Band.view(self, slots: [u32]) -> View {
   View { colors: @colors, protected: @protected, slots, is_flipped: @is_flipped }
 }
 
-pub fn Band.forget_origins(edit self) { @origins = [] }
+// Returns the band that it began as, with two of each pixel that a seam took.
+pub fn Band.widened(self) -> Pixels { widen.widened(@view(@slots()), @kept) }
+
+pub fn Band.forget_seams(edit self) { (@kept, @seams_to_keep) = ([], 0) }

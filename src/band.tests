@@ -14,7 +14,7 @@ fn costs_of(band: Band) -> List<u32> {
 }
 
 // The band is the second of `rows`.
-fn expect_same(band: Band, rows: plain.Rows, origins: [List<Int>]) {
+fn expect_same(band: Band, rows: plain.Rows) {
   var window = Window.new()
   band.show(Span { start: 0, end: band.width }, edit window)
   window.unpack()
@@ -23,7 +23,6 @@ fn expect_same(band: Band, rows: plain.Rows, origins: [List<Int>]) {
   expect plain.viewed_pixels(view) == plain.to_pixels(rows, 1)
   for row in 0..band_rows {
     y = band_rows + row
-    expect slots.map(slot => Int(view.upright(band.origins[slot])[row + 1])) == origins[y]
     for x, detail in window.details_in(if band.is_flipped { band_rows - 1 - row } else { row }) {
       expect detail
         == if rows[y][x].is_protected { Int(off_limits) } else { plain.detail(rows, x, y) }
@@ -38,12 +37,13 @@ test "whichever seams are removed, it has what's left of the pixels, and their d
   is_flipped: Bool,
 ) {
   var rows = sample.rows(width, 2 * band_rows + 1), rng = random.new(sample.seed)
+  original = copy rows
   var origins = rows.map(_ => List.filled_by(width, x => x))
-  options = Options { chunk_bits, keeps_origins: true }
+  options = Options { chunk_bits, seams_to_keep: width }
   var band = Band.new(plain.to_pixels(rows, 1), band_rows, is_flipped, false, options)
   var costs = List.filled_by(width + 16, x => u32(x))
   _ = band.set_costs(Span { start: 0, end: width }, costs)
-  expect_same(band, rows, origins)
+  expect_same(band, rows)
   while band.width > 1 {
     // Some seams wander, and others keep to one slope.
     var x = rng.below(band.width), seam = List<Int>()
@@ -59,7 +59,19 @@ test "whichever seams are removed, it has what's left of the pixels, and their d
     plain.remove_seam(edit rows, seam)
     costs.remove(lanes[0])
     expect costs_of(band) == costs[..band.width]
-    if band.width % 4 == 1 { expect_same(band, rows, origins) }
+    if band.width % 4 != 1 { continue }
+    expect_same(band, rows)
+    wider = List.filled_by(
+      rows.size,
+      y => List
+        .filled_by(width, column => column)
+        .flat_map(column => {
+          List.filled(if origins[y].has(column) { 1 } else { 2 }, original[y][column].color)
+        })
+        .map(color => plain.Pixel { color }),
+    )
+
+    expect band.widened().colors == plain.to_pixels(wider, 1).colors
   }
 }
 

@@ -98,50 +98,14 @@ pub inline fn Carver.with_view<T: Owned>(self, use: fn(Viewed) -> T) -> T {
   use(Viewed { width: @width, height: @height, bands })
 }
 
-// Returns the picture that it began with, with two of each pixel that a seam took. That needs the
-// option `keeps_origins`.
-pub fn Carver.widened(self, original: Wallpaper) -> Wallpaper {
-  bands = parallel.filled_by(original.bands.size, number => {
-    own = @band(number)
-    slots = own.slots()
-    view = own.view(slots)
-    var kept = List.filled(original.width, u16(0))
-    for slot in slots {
-      for lane, x in view.upright(own.origins[slot]) { kept[x] |= u16(1) << lane }
-    }
-
-    doubled(original.bands[number], kept, 2 * original.width - @width)
-  })
-
-  Wallpaper { width: 2 * original.width - @width, height: @height, bands }
+// Returns the picture that it began with, with two of each pixel that a seam took. Its bands have
+// to have kept all their seams.
+pub fn Carver.widened(self) -> Wallpaper {
+  bands = parallel.filled_by(@height.ceil_div(band_rows), number => @band(number).widened())
+  Wallpaper { width: bands[0].colors.size, height: @height, bands }
 }
 
-// Repeats each pixel whose lane isn't set in `kept`.
-fn doubled(pixels: Pixels, kept: [u16], width: Int) -> Pixels {
-  // Every pixel is stored twice, and the next one may overwrite the second.
-  var colors = List.filled(width + 1, columns.blank_column), protected = List.filled(width, u16(0))
-  var ends = [0; 16]
-  for x, column in pixels.colors {
-    (single, guarded) = (kept[x], pixels.protected[x])
-    if guarded != 0 {
-      for lane in 0..16 {
-        copies = 2 - Int((single >> lane) & 1)
-        for edit lanes in protected[ends[lane]..][..copies] { lanes |= guarded & (u16(1) << lane) }
-      }
-    }
-
-    for lane in 0..16 {
-      edit pair = colors[ends[lane]..][..2]
-      (pair[0][lane], pair[1][lane]) = (column[lane], column[lane])
-      ends[lane] += 2 - Int((single >> lane) & 1)
-    }
-  }
-
-  colors.truncate(width)
-  Pixels { colors, protected }
-}
-
-// Frees the origins, once nothing will ask for them again.
-pub fn Carver.forget_origins(edit self) {
-  for edit half in @halves { half.forget_origins() }
+// Frees the seams that were kept, once nothing will be widened again.
+pub fn Carver.forget_seams(edit self) {
+  for edit half in @halves { half.forget_seams() }
 }

@@ -116,6 +116,6 @@ inline fn CostTable.refill(edit self, number: Int, affected: Span, edit later: L
   changed
 }
 
-pub fn CostTable.forget_origins(edit self) {
-  for edit band in @bands { band.forget_origins() }
+pub fn CostTable.forget_seams(edit self) {
+  for edit band in @bands { band.forget_seams() }
 }
