@@ -112,9 +112,7 @@ simd fn Band.measure_all(edit self) {
     colors = @colors[x]
     right = differences(colors, @colors[min(x + 1, @width - 1)])
     measured = details_of(colors, left, right)
-    details = column_of(k => measured[k] & inside[k])
-    store(edit @low, plane_words * x, low_plane(details, x))
-    if @protected[x] != 0 or is_large(details) { @store_large(x, x, details) }
+    @store_details(x, x, column_of(k => measured[k] & inside[k]))
     left = right
   }
 }
@@ -140,11 +138,15 @@ inline fn low_plane(details: Column, slot: Int) -> [u16; plane_words] {
   words
 }
 
-// Stores both planes of a column, which may have protected pixels.
-inline fn Band.store_large(edit self, place: Int, slot: Int, measured: Column) {
+// Stores a column's details. A chunk's high plane is all zeros until it needs to be more.
+inline fn Band.store_details(edit self, place: Int, slot: Int, measured: Column) {
+  (protected, chunk) = (@protected[slot], place >> @chunk_bits)
+  if protected == 0 and not is_large(measured) and not @has_high[chunk] {
+    return store(edit @low, plane_words * place, low_plane(measured, slot))
+  }
+
   if @high.is_empty() { @high = List.filled(@low.size, 0) }
-  @has_high[place >> @chunk_bits] = true
-  protected = @protected[slot]
+  @has_high[chunk] = true
   details =
     column_of(k => if (protected & (u16(1) << k)) != 0 { u32(off_limits) } else { measured[k] })
   store(edit @low, plane_words * place, low_plane(details, slot))
@@ -192,7 +194,9 @@ pub simd fn Band.show(self, span: Span, edit window: Window) {
   })
 
   if not has_high { return }
+  window.clear_high()
   @each_run(span, run => {
+    if not @has_high[run.chunk] { return }
     window.set_high(run.x - span.start, @high[plane_words * run.place..][..plane_words * run.count])
   })
 }
@@ -281,10 +285,44 @@ pub simd fn Band.remove(edit self, seam: Column) {
   last = @width - 2
   (start, end) = (max(Int(least(seam)) - 1, 0), min(Int(greatest(seam)), last) + 1)
 
-  // The places of the columns from `start - 1` to `end + 1`. At an edge, the nearest one repeats.
+  (places, has_high) = @places_near(start, end + 1)
+  if has_high { @shift_protection(seam, start, places[1..end - start + 2]) }
+  if @kept.size < @seams_to_keep { @keep(seam, start, places[1..end - start + 2]) }
+
+  inside = @inside()
+  var place = Int(places[1]), next_place = Int(places[2])
+  var slot = @slot_at(place), next_slot = @slot_at(next_place)
+  var next_old = @colors[next_slot], colors = closed_up(seam, start, @colors[slot], next_old)
+  var left = differences(colors, if start == 0 { colors } else { @colors[@slot_at(places[0])] })
+  var largest = blank_column
+  top = Int(seam[0])
+  for i, later_place in places[3..end - start + 3] {
+    x = start + i
+    later_slot = @slot_at(later_place)
+    later_old = @colors[later_slot]
+    next = if x < last { closed_up(seam, x + 1, next_old, later_old) } else { colors }
+    right = differences(colors, next)
+    measured = details_of(colors, left, right)
+    details = column_of(k => measured[k] & inside[k])
+    largest = column_of(k => max(largest[k], details[k]))
+    @colors[slot] = colors
+    @costs[place] = @costs[place + Int(top <= x) * (next_place - place)]
+    store(edit @low, plane_words * place, low_plane(details, slot))
+    (colors, next_old, left) = (next, later_old, right)
+    (place, next_place, slot, next_slot) = (next_place, later_place, next_slot, later_slot)
+  }
+
+  // That has left the column at `end` spare.
+  @drop_column(end, place)
+  if has_high or is_large(largest) { @measure_large(start, end) }
+  @tidy()
+}
+
+// Returns the places of the columns from `start - 1` to `end`, and whether any may have a high
+// plane. At the picture's edge, the nearest one repeats.
+inline fn Band.places_near(self, start: Int, end: Int) -> ([u32; most_near + 32], Bool) {
   var places = [u32(0); most_near + 32], has_high = false
-  near = Span { start: max(start - 1, 0), end: min(end + 2, @width) }
-  @each_run(near, run => {
+  @each_run(Span { start: max(start - 1, 0), end: min(end + 1, @width) }, run => {
     var numbers = [u32(0); 32]
     first = u32(run.place)
     for k in 0..32 { numbers[k] = first +% u32(k) }
@@ -293,42 +331,22 @@ pub simd fn Band.remove(edit self, seam: Column) {
   })
 
   if start == 0 { places[0] = places[1] }
-  if end > last { places[end - start + 2] = places[end - start + 1] }
+  if end == @width { places[end - start + 1] = places[end - start] }
+  (places, has_high)
+}
 
-  if has_high { @shift_protection(seam, start, places[1..end - start + 2]) }
-  if @kept.size < @seams_to_keep { @keep(seam, start, places[1..end - start + 2]) }
-
+// Measures some columns again, where they may be protected or have details that need both planes.
+simd fn Band.measure_large(edit self, start: Int, end: Int) {
+  (places, _) = @places_near(start, end)
   inside = @inside()
-  var slot = @slot_at(places[1]), next_slot = @slot_at(places[2])
-  var next_old = @colors[next_slot]
-  var colors = closed_up(seam, start, @colors[slot], next_old)
-  var left = if start == 0 {
-    blank_column
-  } else {
-    differences(colors, @colors[@slot_at(places[0])])
+  var slot = @slot_at(places[1]), left = differences(@colors[slot], @colors[@slot_at(places[0])])
+  for i in 1..=end - start {
+    next_slot = @slot_at(places[i + 1])
+    right = differences(@colors[slot], @colors[next_slot])
+    measured = details_of(@colors[slot], left, right)
+    @store_details(places[i], slot, column_of(k => measured[k] & inside[k]))
+    (slot, left) = (next_slot, right)
   }
-
-  for x in start..end {
-    (place, next_place) = (Int(places[x - start + 1]), Int(places[x - start + 2]))
-    later_slot = @slot_at(places[x - start + 3])
-    later_old = @colors[later_slot]
-    next = if x < last { closed_up(seam, x + 1, next_old, later_old) } else { colors }
-    right = differences(colors, next)
-    measured = details_of(colors, left, right)
-    details = column_of(k => measured[k] & inside[k])
-    @colors[slot] = colors
-    @costs[place] = @costs[if seam[0] <= x { next_place } else { place }]
-    if has_high or is_large(details) {
-      @store_large(place, slot, details)
-    } else {
-      store(edit @low, plane_words * place, low_plane(details, slot))
-    }
-
-    (colors, next_old, left, slot, next_slot) = (next, later_old, right, next_slot, later_slot)
-  }
-
-  @drop_column(end, places[end - start + 1])
-  @tidy()
 }
 
 // Returns column x as it is without the seam, given it and the next as they were.

@@ -58,10 +58,15 @@ pub inline fn Window.add(edit self, low: [u16], costs: [u32], count: Size) {
   @size += count
 }
 
-// Sets the high plane from column `at` on. Either every column gets one, or none does.
+// Gives its columns a high plane of zeros.
+pub inline fn Window.clear_high(edit self) {
+  @high[..plane_words * @size].fill(0)
+  @has_high = true
+}
+
+// Sets the high plane from column `at` on.
 pub inline fn Window.set_high(edit self, at: Int, high: [u16]) {
   @high[plane_words * at..][..high.size].copy_from(high)
-  @has_high = true
 }
 
 inline fn words_of(value: fn(Int) -> u16) -> Words {

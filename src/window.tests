@@ -49,7 +49,11 @@ fn window_of(entry: [u32], rows: [List<u16>]) -> Window {
 
   var window = Window.new()
   window.add(low, entry.list() + List.filled(copied_together, u32(0)), entry.size)
-  if high.any(word => word != 0) { window.set_high(0, high[..plane_words * entry.size]) }
+  if high.any(word => word != 0) {
+    window.clear_high()
+    window.set_high(0, high[..plane_words * entry.size])
+  }
+
   window
 }
 
