@@ -100,7 +100,7 @@ inline fn CostTable.refill(edit self, number: Int, affected: Span, edit later: L
     later.ask_for_quarter(@bands)
     @bands[number].show(shown, edit @window)
     later.ask_for_quarter(@bands)
-    @window.unpack()
+    @window.deal()
     later.ask_for_quarter(@bands)
     @window.sweep()
     later.ask_for_quarter(@bands)

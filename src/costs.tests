@@ -18,7 +18,7 @@ fn CostTable.last_row_of(self, number: Int) -> List<u32> {
   var window = Window.new()
   width = @bands[number].width
   @bands[number].show(Span { start: 0, end: width }, edit window)
-  window.unpack()
+  window.deal()
   window.sweep()
   window.exit[..width].list()
 }

@@ -8,14 +8,16 @@ import ./details { max_detail }
 // then needn't be read. In each plane, two rows share a word, and the last word is spare.
 pub const plane_words = 8
 
-pub const max_columns = 256
+pub const max_columns = 320
 
 // Columns are copied this many at a time, so their lists need as many more at the end.
 pub const copied_together = 16
 
 const block_columns = 32
-const room = max_columns + block_columns
+const pair_columns = 2 * block_columns
+const room = max_columns + pair_columns
 
+type Columns = Int where 0 <= it <= max_columns
 type Rows = Int where 0 <= it <= band_rows
 type Words = [u16; block_columns]
 
@@ -35,7 +37,7 @@ pub type Window {
 
   pub readonly exit: [u32; room] = [0; room],  // The costs in the band's last row.
   rows: Rows = band_rows,  // As a constant, this would unroll `sweep` until it outgrew the cache.
-  size: Size = 0,
+  size: Columns = 0,
   has_high: Bool = false,
 }
 
@@ -84,6 +86,7 @@ inline fn zip(a: Words, b: Words, run: Int, half: Int) -> Words {
 }
 
 // Returns a vector for each word of a column, which has that word from each of a block's columns.
+// Column x is in lane `x % 4 * 8 + x / 4`.
 inline fn row_pairs(plane: [u16], block: Int) -> [Words; plane_words] {
   part = plane.chunk(block, plane_words * block_columns)
   var a = [[u16(0); block_columns]; plane_words], b = [[u16(0); block_columns]; plane_words]
@@ -94,30 +97,63 @@ inline fn row_pairs(plane: [u16], block: Int) -> [Words; plane_words] {
   }
 
   for j in 0..8 { b[j] = zip(a[j / 2], a[j / 2 + 4], 4, j % 2) }
-  for j in 0..8 { a[j] = words_of(k => b[j][k % 4 * 8 + k / 4]) }
-  a
+  b
 }
 
-inline fn Window.blocks(self) -> Int { (@size + block_columns - 1) / block_columns }
+// Stores one plane of a block's details in two rows.
+inline fn Window.put_rows(edit self, is_high: Bool, block: Int, pair: Int, words: Words) {
+  for half in 0..2 {
+    at = (2 * pair + half) * max_columns + block * block_columns
+    if is_high {
+      low: Words = load(@details, at)
+      store(edit @details, at, words_of(k => low[k] | ((words[k] <<% (8 - 8 * half)) & 0xff00)))
+    } else {
+      store(edit @details, at, words_of(k => (words[k] >> (8 * half)) & 0xff))
+    }
+  }
+}
 
 // Turns the planes into rows of details.
 pub simd fn Window.unpack(edit self) {
-  for block in 0..@blocks() {
-    pairs = row_pairs(@low, block)
-    for row in 0..band_rows {
-      low = words_of(k => (pairs[row / 2][k] >> (8 * (row % 2))) & 0xff)
-      store(edit @details, row * max_columns + block * block_columns, low)
+  @unpack_plane(false)
+  if @has_high { @unpack_plane(true) }
+}
+
+inline fn Window.unpack_plane(edit self, is_high: Bool) {
+  for block in 0..(@size + block_columns - 1) / block_columns {
+    rows = row_pairs(if is_high { @high[..] } else { @low[..] }, block)
+    for pair in 0..band_rows / 2 {
+      @put_rows(is_high, block, pair, words_of(k => rows[pair][k % 4 * 8 + k / 4]))
     }
   }
+}
 
-  if not @has_high { return }
-  for block in 0..@blocks() {
-    pairs = row_pairs(@high, block)
-    for row in 0..band_rows {
-      at = row * max_columns + block * block_columns
-      low: Words = load(@details, at)
-      both = words_of(k => low[k] | ((pairs[row / 2][k] <<% (8 - 8 * (row % 2))) & 0xff00))
-      store(edit @details, at, both)
+// For a sweep, each 64 columns are *dealt* into a vector of the even ones and a vector of the odd.
+// Then one of a cell's neighbors is in its own lane, which halves the shuffling. These two return
+// the even column that's in a lane, and the lane of a column.
+inline fn column_in(lane: Int) -> Int { lane / 16 * 32 + lane % 8 * 4 + lane / 8 % 2 * 2 }
+inline fn lane_of(column: Int) -> Int { column / 32 * 16 + column / 2 % 2 * 8 + column % 32 / 4 }
+
+inline fn Window.pairs(self) -> Int { (@size + pair_columns - 1) / pair_columns }
+
+// Turns the planes into rows of details that are dealt.
+pub simd fn Window.deal(edit self) {
+  @deal_plane(false)
+  if @has_high { @deal_plane(true) }
+}
+
+inline fn Window.deal_plane(edit self, is_high: Bool) {
+  for i in 0..@pairs() {
+    block = 2 * i
+    first = row_pairs(if is_high { @high[..] } else { @low[..] }, block)
+    second = row_pairs(if is_high { @high[..] } else { @low[..] }, block + 1)
+    for pair in 0..band_rows / 2 {
+      for odd in 0..2 {
+        @put_rows(is_high, block + odd, pair, words_of(k => {
+          from = k / 8 % 2 * 16 + odd * 8 + k % 8
+          if k < 16 { first[pair][from] } else { second[pair][from] }
+        }))
+      }
     }
   }
 }
@@ -126,7 +162,7 @@ pub inline fn Window.details_in(self, row: Int) -> [u16] { @details[row * max_co
 
 // Returns the lowest cost above the band, if no cost in the band can be 16 bits more than that.
 inline fn Window.base(edit self, blocks: Int) -> u32? {
-  store(edit @entry, @size, [blocked; block_columns])
+  store(edit @entry, @size, [blocked; pair_columns])
   var lowest = [blocked; 16], highest = blank_column
   for half in 0..2 * blocks {
     costs: Column = load(@entry, 16 * half)
@@ -144,69 +180,81 @@ inline fn Window.entry_above(self, base: u32, block: Int) -> Words {
   words_of(k => u16(min(costs[k] -% base, u32(walled))))
 }
 
-// Returns `walled` for each column of a block that's past the window's end, and 0 for the others.
-inline fn Window.wall_in(self, block: Int) -> Words {
-  inside = u16(@size - block * block_columns)
-  words_of(k => if u16(k) < inside { 0 } else { walled })
-}
-
-inline fn left_of(before: Words, own: Words) -> Words {
-  words_of(k => if k == 0 { before[block_columns - 1] } else { own[k - 1] })
-}
-
-inline fn right_of(own: Words, after: Words) -> Words {
-  words_of(k => if k == block_columns - 1 { after[0] } else { own[k + 1] })
-}
-
 const wall: Words = [walled; block_columns]
 
-// Computes `exit`, once it's unpacked.
+// Computes `exit`, once it's dealt.
 pub simd fn Window.sweep(edit self) {
   require @size > 0
 
-  base = @base(@blocks()) else {
+  base = @base(2 * @pairs()) else {
+    @unpack()
     @fill_exactly()
     @exit[..@size].copy_from(@exact[band_rows][1..=@size])
     return
   }
 
   // With a constant count, a whole row of costs stays in registers.
-  match @blocks() {
-    1 => @sweep_blocks<1>(base)
-    2 => @sweep_blocks<2>(base)
-    3 => @sweep_blocks<3>(base)
-    4 => @sweep_blocks<4>(base)
-    5 => @sweep_blocks<5>(base)
-    6 => @sweep_blocks<6>(base)
-    7 => @sweep_blocks<7>(base)
-    else => @sweep_blocks<8>(base)
+  match @pairs() {
+    1 => @sweep_pairs<1>(base)
+    2 => @sweep_pairs<2>(base)
+    3 => @sweep_pairs<3>(base)
+    4 => @sweep_pairs<4>(base)
+    else => @sweep_pairs<5>(base)
   }
 }
 
-inline fn Window.sweep_blocks<n>(edit self, base: u32) {
-  var costs = [wall; n]
-  for block in 0..n { costs[block] = @entry_above(base, block) }
-  end = @wall_in(n - 1)
+inline fn Window.sweep_pairs<n>(edit self, base: u32) {
+  var evens = [wall; n], odds = [wall; n]
+  for i in 0..n {
+    (first, second) = (@entry_above(base, 2 * i), @entry_above(base, 2 * i + 1))
+    evens[i] =
+      words_of(k => if k < 16 { first[column_in(k) % 32] } else { second[column_in(k) % 32] })
+    odds[i] = words_of(k => if k < 16 {
+      first[column_in(k) % 32 + 1]
+    } else {
+      second[column_in(k) % 32 + 1]
+    })
+  }
+
+  inside = u16(@size - (n - 1) * pair_columns)
+  even_end = words_of(k => if u16(column_in(k)) < inside { 0 } else { walled })
+  odd_end = words_of(k => if u16(column_in(k) + 1) < inside { 0 } else { walled })
   for row in 0..@rows {
     var before = wall
-    for block in 0..n {
-      own = costs[block]
-      left = left_of(before, own)
-      right = right_of(own, if block == n - 1 { wall } else { costs[min(block + 1, n - 1)] })
-      var details: Words = load(@details, row * max_columns + block * block_columns)
-      if block == n - 1 { details = words_of(k => details[k] | end[k]) }
-      costs[block] = words_of(k => min(min(left[k], own[k]), right[k]).saturating_add(details[k]))
-      before = own
+    for i in 0..n {
+      (even, odd, after) =
+        (evens[i], odds[i], if i == n - 1 { wall } else { evens[min(i + 1, n - 1)] })
+      left = words_of(k => if k == 0 { before[31] } else { odd[lane_of((column_in(k) + 62) % 64)] })
+      right = words_of(k => if k == 31 { after[0] } else { even[lane_of((column_in(k) + 2) % 64)] })
+      middle = words_of(k => min(even[k], odd[k]))
+      var even_details: Words = load(@details, row * max_columns + i * pair_columns)
+      var odd_details: Words = load(@details, row * max_columns + i * pair_columns + block_columns)
+      if i == n - 1 {
+        even_details = words_of(k => even_details[k] | even_end[k])
+        odd_details = words_of(k => odd_details[k] | odd_end[k])
+      }
+
+      evens[i] = words_of(k => min(left[k], middle[k]).saturating_add(even_details[k]))
+      odds[i] = words_of(k => min(middle[k], right[k]).saturating_add(odd_details[k]))
+      before = odd
     }
   }
 
-  for block in 0..n {
-    var exit = [u32(0); block_columns]
-    for k in 0..block_columns {
-      exit[k] = if costs[block][k] == walled { blocked } else { base +% u32(costs[block][k]) }
-    }
+  for i in 0..n {
+    for half in 0..2 {
+      costs = words_of(k => if k % 2 == 0 {
+        evens[i][lane_of(32 * half + k)]
+      } else {
+        odds[i][lane_of(32 * half + k)]
+      })
 
-    store(edit @exit, block * block_columns, exit)
+      var exit = [u32(0); block_columns]
+      for k in 0..block_columns {
+        exit[k] = if costs[k] == walled { blocked } else { base +% u32(costs[k]) }
+      }
+
+      store(edit @exit, (2 * i + half) * block_columns, exit)
+    }
   }
 }
 
@@ -239,11 +287,13 @@ pub simd fn Window.trace(edit self, end: Int, lean: Lean, offset: Int, edit path
 
   @unpack()
   base = @base(1) else return @trace_exactly(end, lean, offset, edit path)
-  outside = @wall_in(0)
+  inside = u16(@size)
+  outside = words_of(k => if u16(k) < inside { 0 } else { walled })
   step: u16 = if lean is :left { 0xffff } else { 1 }
   var costs = @entry_above(base, 0), came_from = [[u16(0); block_columns]; band_rows]
   for row in 0..band_rows {
-    (left, right) = (left_of(wall, costs), right_of(costs, wall))
+    left = words_of(k => if k == 0 { walled } else { costs[k - 1] })
+    right = words_of(k => if k == block_columns - 1 { walled } else { costs[k + 1] })
     lowest = words_of(k => min(min(left[k], costs[k]), right[k]))
     favored = if lean is :left { left } else { right }
     came_from[row] = words_of(k => {

@@ -73,7 +73,7 @@ fn plain_costs(entry: [u32], rows: [List<u16>]) -> List<List<u32>> {
 
 fn expect_plain_exit(entry: [u32], rows: [List<u16>]) {
   var window = window_of(entry, rows)
-  window.unpack()
+  window.deal()
   window.sweep()
   expect window.exit[..entry.size] == plain_costs(entry, rows)[band_rows]
 }
@@ -85,7 +85,7 @@ test "a sweep gives the costs that plain rows do" (sample: Sample, width: Many) 
 
 test "so it does with each number of blocks" {
   sample = Sample { seed: 1, spread: :ties, details: :low, has_walls: each(false, true) }
-  (entry, rows) = sample.band(block_columns * each(1..=8) - each(0, 31))
+  (entry, rows) = sample.band(block_columns * each(1..=10) - each(0, 31))
   expect_plain_exit(entry, rows)
 }
 
