@@ -101,11 +101,7 @@ fn Band.fill_chunks(edit self) {
 simd fn has_any(words: [u16]) -> Bool { words.any(word => word != 0) }
 
 simd fn Band.measure_all(edit self) {
-  if @is_flipped {
-    for edit colors in @colors { colors = flipped(colors) }
-    for edit lanes in @protected { lanes = lanes.reverse_bits() }
-  }
-
+  if @is_flipped { @flip_pixels() }
   inside = @inside()
   var left = blank_column
   for x in 0..@width {
@@ -114,6 +110,34 @@ simd fn Band.measure_all(edit self) {
     measured = details_of(colors, left, right)
     @store_details(x, x, column_of(k => measured[k] & inside[k]))
     left = right
+  }
+}
+
+inline fn Band.flip_pixels(edit self) {
+  for edit colors in @colors { colors = flipped(colors) }
+  for edit lanes in @protected { lanes = lanes.reverse_bits() }
+}
+
+// Turns it over, for the other half of the picture. Its costs then have to be set again.
+pub simd fn Band.flip(edit self) {
+  require @first_lane == 0
+
+  @is_flipped = not @is_flipped
+  @flip_pixels()
+  for edit seam in @kept {
+    seam = Taken { xs: flipped(seam.xs), colors: flipped(seam.colors) }
+  }
+
+  flip_plane(edit @low)
+  flip_plane(edit @high)
+}
+
+inline fn flip_plane(edit words: [u16]) {
+  for at in 0..words.size by plane_words {
+    own: [u16; plane_words] = load(words, at)
+    var turned = copy own
+    for k in 0..slot_word { turned[k] = own[slot_word - 1 - k].swap_bytes() }
+    store(edit words, at, turned)
   }
 }
 
@@ -232,6 +256,13 @@ pub simd fn Band.prefetch_pixels(self, seam: Column) {
       if @has_high[run.chunk] { @protected.prefetch(@slot_at(run.place)) }
     },
   )
+}
+
+// Returns the costs above all its columns.
+pub fn Band.all_costs(self) -> List<u32> {
+  var costs = List<u32>()
+  @each_run(Span { start: 0, end: @width }, run => costs.extend(@costs[run.place..][..run.count]))
+  costs
 }
 
 const lane_numbers: Column = [0, 1, 2, 3, 4, 5, 6, 7, 8, 9, 10, 11, 12, 13, 14, 15]

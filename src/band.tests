@@ -4,15 +4,6 @@ import ./plain { Sample }
 type Width = Int where 1 <= it <= 40
 type SmallChunks = Int where 1 <= it <= 5
 
-fn costs_of(band: Band) -> List<u32> {
-  var costs = List<u32>()
-  band.each_run(Span { start: 0, end: band.width }, run => {
-    costs.extend(band.costs[run.place..run.place + run.count])
-  })
-
-  costs
-}
-
 // The band is the second of `rows`.
 fn expect_same(band: Band, rows: plain.Rows) {
   var window = Window.new()
@@ -45,6 +36,8 @@ test "whichever seams are removed, it has what's left of the pixels, and their d
   _ = band.set_costs(Span { start: 0, end: width }, costs)
   expect_same(band, rows)
   while band.width > 1 {
+    if rng.below(4) == 0 { band.flip() }
+
     // Some seams wander, and others keep to one slope.
     var x = rng.below(band.width), seam = List<Int>()
     slope = rng.below(6) - 1
@@ -58,7 +51,7 @@ test "whichever seams are removed, it has what's left of the pixels, and their d
     band.remove(lanes)
     plain.remove_seam(edit rows, seam)
     costs.remove(lanes[0])
-    expect costs_of(band) == costs[..band.width]
+    expect band.all_costs() == costs[..band.width]
     if band.width % 4 != 1 { continue }
     expect_same(band, rows)
     wider = List.filled_by(
@@ -89,5 +82,5 @@ test "it says which costs changed" (changes: List<u8>, chunk_bits: SmallChunks) 
   }
 
   expect band.set_costs(Span { start: 5, end: 55 }, costs) == expected
-  expect costs_of(band) == List.filled_by(60, x => u32(Int(xs.has(x))))
+  expect band.all_costs() == List.filled_by(60, x => u32(Int(xs.has(x))))
 }

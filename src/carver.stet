@@ -13,7 +13,11 @@ import ./seams { Lean, blocked, cheapest, lean_for }
 import ./tiling { Pitch }
 import ./wallpaper { Viewed, Wallpaper }
 
-pub data Options { band: band.Options = band.Options {}, pitch: Pitch = 240 }
+pub data Options {
+  band: band.Options = band.Options {},
+  pitch: Pitch = 240,
+  seams_per_balance: Int = 64,
+}
 
 pub type Carver {
   pub readonly width: Size,
@@ -23,6 +27,7 @@ pub type Carver {
   // Each half's last row of costs, with a blocked one on each side.
   middle: [List<u32>; 2],
   totals: List<u32>,
+  seams_per_balance: Int,
 }
 
 pub fn Carver.new(take picture: Wallpaper, options: Options) -> Carver {
@@ -48,24 +53,56 @@ pub fn Carver.new(take picture: Wallpaper, options: Options) -> Carver {
     [blocked].list() + halves[0].fresh + [blocked],
     [blocked].list() + halves[1].fresh + [blocked],
   ]
-  Carver { width, height, halves, middle, totals: List.filled(width, 0) }
+  Carver {
+    width,
+    height,
+    halves,
+    middle,
+    totals: List.filled(width, 0),
+    seams_per_balance: options.seams_per_balance,
+  }
 }
 
 // Returns false if every seam crosses a protected pixel.
 pub fn Carver.take_seam(edit self) -> Bool {
+  if @width % @seams_per_balance == 0 { @balance() }
   lean = lean_for(@width)
   below = cheapest_crossing(@middle[0], @middle[1][1..@width + 1], lean, edit @totals[..@width])
     else return false
   step = cheapest(@middle[0][below..below + 3], lean) else panic("a seam goes on in the upper half")
   ends = [if @halves[0].bands.is_empty() { below } else { below + step - 1 }, below]
   @halves.parallel_each((side, edit half) => half.take_seam(ends[side], ends[1 - side], lean))
-  for side, half in @halves {
+  for side in 0..2 {
     @middle[side].remove(1 + ends[side])
-    @middle[side][1 + half.fresh_start..][..half.fresh.size].copy_from(half.fresh)
+    @refresh_middle(side)
   }
 
   @width -= 1
   true
+}
+
+fn Carver.refresh_middle(edit self, side: Int) {
+  half = @halves[side]
+  @middle[side][1 + half.fresh_start..][..half.fresh.size].copy_from(half.fresh)
+}
+
+// Changes spread further in hills than in a clear sky, and the quicker thread waits for the other.
+// So this moves the middle toward the half that has had more to do. It changes no seam.
+fn Carver.balance(edit self) {
+  (upper, lower) = (@halves[0].take_work(), @halves[1].take_work())
+
+  // That's half of what would even them out, since some of the difference is chance.
+  count = @height / band_rows * (upper - lower).abs() / (4 * (upper + lower) + 1)
+  @move_middle(Int(lower > upper), count)
+}
+
+// Has one half give the other some bands. It keeps the one where its paths begin.
+fn Carver.move_middle(edit self, giver: Int, count: Int) {
+  for _ in 0..min(count, @halves[giver].bands.size - 1) {
+    moved = @halves[giver].take_band()
+    @halves[1 - giver].add_band(moved, @middle[1 - giver][1..=@width])
+    for side in 0..2 { @refresh_middle(side) }
+  }
 }
 
 // Returns the x at which the cheapest seam enters the lower half. `above` begins one column to the

@@ -71,3 +71,23 @@ test "ties go left at an even width, and right at an odd one" {
     expect carver.next_seam() == List.filled(height, x)
   }
 }
+
+test "wherever the middle moves, the seams stay the same" {
+  set_time_limit(120s)
+  busy = Sample { seed: 5, texture: :noise, protection: :scattered }.rows(60, 4 * band_rows + 3)
+  calm = List.filled(4 * band_rows, List.filled(60, plain.Pixel { color: 9 }))
+  var rows = each(busy + calm, calm + busy)
+  var carver = carver_for(rows, Options { band: band.Options { seams_to_keep: 12 } })
+  original = copy rows
+  for turn in 0..12 {
+    side = turn / 3 % 2
+    before = carver.halves[side].bands.size
+    carver.move_middle(side, 1 + turn % 2)
+    expect carver.halves[side].bands.size == max(before - 1 - turn % 2, 1)
+    seam = plain.cheapest_seam(rows)
+    expect carver.next_seam() == seam
+    plain.remove_seam(edit rows, seam else return)
+  }
+
+  expect carver.widened() == plain.to_wallpaper(plain.toward_width(original, 72))
+}

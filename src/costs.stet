@@ -15,7 +15,12 @@ pub type CostTable {
   // The costs in its last row that were computed last. That's all of them at first.
   pub readonly fresh: List<u32>,
   pub readonly fresh_start: Int = 0,
+
+  work: Int = 0,  // Roughly how long its recent seams took, in columns swept.
 }
+
+// What a seam takes in each band, apart from its sweeps.
+const work_per_band = 150
 
 pub fn CostTable.new(take bands: List<Band>, width: Size, pitch: Pitch) -> CostTable {
   fresh = strip.fill(edit bands, width, pitch)
@@ -34,6 +39,7 @@ pub fn CostTable.take_seam(edit self, x: Int, beyond: Int, lean: Lean) {
     first = Int(@seam[number][1])
     stale = Span { start: first - 2, end: first + 2 }.spread(band_rows - 1)
     affected = stale.joined(changed.spread(band_rows))
+    @work += work_per_band + affected.end - affected.start
     var later = @lookahead(number, affected)
     @bands[later.band].prefetch_pixels(@seam[later.band])
     if edit @bands.get(number + 1) is some(next) { next.remove(@seam[number + 1]) }
@@ -114,6 +120,30 @@ inline fn CostTable.refill(edit self, number: Int, affected: Span, edit later: L
 
   @bands[later.band].prefetch_costs(later.places)
   changed
+}
+
+// Returns its work since the last call.
+pub fn CostTable.take_work(edit self) -> Int { replace(edit @work, 0) }
+
+// Gives up its last band. The row before that becomes its last, and is all `fresh`.
+pub fn CostTable.take_band(edit self) -> Band {
+  require @bands.size > 1
+
+  band = @bands.remove(@bands.size - 1)
+  @seam.truncate(@bands.size)
+  (@fresh, @fresh_start) = (band.all_costs(), 0)
+  band
+}
+
+// Adds the band that the other half gave up, below `last_row`. The new last row is all `fresh`.
+pub fn CostTable.add_band(edit self, take band: Band, last_row: [u32]) {
+  all = Span { start: 0, end: band.width }
+  band.flip()
+  _ = band.set_costs(all, last_row.list() + [u32(0); 16])
+  @bands.push(band)
+  @seam.push(blank_column)
+  var nothing = Lookahead { band: 0, places: no_span, asked_to: 0 }
+  _ = @refill(@bands.size - 1, all, edit nothing)
 }
 
 pub fn CostTable.forget_seams(edit self) {

@@ -183,7 +183,11 @@ pub table TestLayout | pitch: Int | chunk_bits: Int {
 }
 
 pub fn TestLayout.options(self) -> carver.Options {
-  carver.Options { band: band.Options { chunk_bits: @chunk_bits }, pitch: @pitch }
+  carver.Options {
+    band: band.Options { chunk_bits: @chunk_bits },
+    pitch: @pitch,
+    seams_per_balance: 3,
+  }
 }
 
 // Returns band `number` of a picture.
