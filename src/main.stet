@@ -47,8 +47,14 @@ fn unreadable(file: cli.File, problem: chunks.Problem) -> Refusal {
 
 type Decoded<T> = decoded(Picture<T>) | refused(chunks.Problem)
 
-fn decoded<T: Owned>(take file: List<u8>, keep: pure fn([Column]) -> T) -> Decoded<T> {
-  :decoded(decode.decode(file, keep) catch chunks.Problem(problem) { return :refused(problem) })
+fn decoded<T: Owned>(
+  take file: List<u8>,
+  keep: pure fn([Column]) -> T,
+  threads: Int,
+) -> Decoded<T> {
+  :decoded(decode.decode(file, keep, threads) catch chunks.Problem(problem) {
+    return :refused(problem)
+  })
 }
 
 fn accepted<T: Owned>(file: cli.File, take result: Decoded<T>) -> Picture<T> {
@@ -60,16 +66,18 @@ fn accepted<T: Owned>(file: cli.File, take result: Decoded<T>) -> Picture<T> {
 
 // Decodes the picture and the mask side by side. If both are bad, the picture's fault is reported.
 fn read_inputs(picture: cli.File, mask: cli.File?) -> (Picture<List<Column>>, List<List<u16>>) {
+  threads = cores.count()
   var picture_file = io.read(picture.path())
-  given = mask else return (accepted(picture, decoded(picture_file, band => copy band)), [])
+  given =
+    mask else return (accepted(picture, decoded(picture_file, band => copy band, threads)), [])
   var mask_file = io.read(given.path()) catch error {
-    _ = accepted(picture, decoded(picture_file, band => copy band))
+    _ = accepted(picture, decoded(picture_file, band => copy band, threads))
     fail error
   }
 
   (colors, paint) = parallel.both_complete(
-    () => decoded(picture_file.take(), band => copy band),
-    () => decoded(mask_file.take(), band => wallpaper.painted_lanes(band)),
+    () => decoded(picture_file.take(), band => copy band, threads),
+    () => decoded(mask_file.take(), band => wallpaper.painted_lanes(band), 1),
   )
 
   (colored, painted) = (accepted(picture, colors), accepted(given, paint))

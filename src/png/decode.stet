@@ -4,9 +4,11 @@ import ../columns { Column, band_rows, blank_column, column_of, greatest, lanes_
 import ../dimensions { Side }
 import ../tiling { Span }
 import ../wallpaper { Color }
+import ./blocks
 import ./chunks { Chunk, Problem }
 import ./filters { Filter }
 import ./inflate { Inflater }
+import ./scouts
 import ./unfilter { Unfilter }
 import ./zlib
 
@@ -35,11 +37,15 @@ type Format {
 }
 
 // Passes the colors of each band to `keep`, and returns what that makes of them.
-pub fn decode<T: Owned>(take file: List<u8>, keep: pure fn([Column]) -> T) -> Picture<T> {
+pub fn decode<T: Owned>(
+  take file: List<u8>,
+  keep: pure fn([Column]) -> T,
+  threads: Int = 1,
+) -> Picture<T> {
   (format, color_space) = read_chunks(file)
   stream = chunks.gather(file, "IDAT")
   bands = if format.is_simple() {
-    format.read_bands(stream, keep)
+    format.read_bands(stream, keep, batch_bytes, threads)
   } else {
     format.read_any(stream, keep)
   }
@@ -125,6 +131,7 @@ fn Format.read_bands<T: Owned>(
   stream: [u8],
   keep: pure fn([Column]) -> T,
   batch: Size = batch_bytes,
+  threads: Int = 1,
 ) -> List<T> {
   (line_size, unit_bytes) = (1 + @bytes_for(@width), @bytes_for(1))
   batch_rows = band_rows * batch.ceil_div(band_rows * line_size)
@@ -132,9 +139,13 @@ fn Format.read_bands<T: Owned>(
   // A band needs the row below it. So batches are read one row ahead, and find their first row in
   // their history.
   history = max(line_size + unfilter.margin, zlib.farthest_match)
-  var inflater = Inflater.new(stream, @height * line_size, history) catch _ { fail Problem.damaged }
+  plan = scouts.plan_for(stream.size, @height * line_size, threads)
+  var inflater = Inflater.new(stream, @height * line_size, history, plan) catch _ {
+    fail Problem.damaged
+  }
+
   batches = @height.ceil_div(batch_rows)
-  buffer_size = history + min(batch_rows + 1, @height) * line_size + inflate.slack
+  buffer_size = history + min(batch_rows + 1, @height) * line_size + blocks.slack
   var buffers = List.filled_by(min(batches, 8), _ => List.filled(buffer_size, u8(0)))
   var rows = Unfilter.new((line_size - 1) / unit_bytes, unit_bytes), colors = List<Column>()
   var bands = List<T>(), checksum: u32 = 1

@@ -38,6 +38,7 @@ fn range_entry(ranges: [zlib.Range], symbol: Int) -> Entry {
 
 // Codes of up to `bits` bits are found at once. `size` is 2 to that power.
 pub type Decoder<size> {
+  pub readonly is_complete: Bool = false,
   short: [Entry; size] = [0; size],
   sorted: [Entry; 288] = [0; 288],  // In the order of their codes.
   counts: [u16; 16] = [0; 16],      // How many codes have each length.
@@ -56,6 +57,7 @@ pub fn Decoder.set<size>(edit self, lengths: [u8], alphabet: [Entry]) -> Bool {
     if room < 0 { return false }
   }
 
+  @is_complete = room == 0
   for symbol, length in lengths {
     if length == 0 { continue }
     @sorted[starts[length]] = alphabet[symbol] + 0x101 * u32(length)

@@ -51,7 +51,7 @@ test "pieces of any size add up to the whole, and each follows its history" (siz
     (fixed, "ab".repeat(200).bytes),
     (dynamic, letters[..]),
   ] {
-    var inflater = Inflater.new(stream, expected.size, farthest_match)
+    var inflater = Inflater.new(stream, expected.size, farthest_match, scouts.no_scouts)
     var buffer = List.filled(farthest_match + size + slack, u8(0))
     for at in 0..expected.size by size {
       end = min(at + size, expected.size)
@@ -68,4 +68,32 @@ test "it reads codes of every length, and matches that overlap by any amount" {
   for _ in 0..40_000 { bytes.push(u8(rng.next().trailing_zeros())) }
   for distance in 1..70 { bytes.extend(rng.bytes(distance).repeat(300 / distance)) }
   expect inflate(to_zlib(bytes), bytes.size) == bytes
+}
+
+// Letters, and repeats of them from near and far, in many small blocks.
+fn patchwork(seed: u32) -> List<u8> {
+  var rng = random.new(seed), bytes = List.filled_by(40, i => u8(i))
+  while bytes.size < 70_000 {
+    for _ in 0..rng.below(60) { bytes.push(u8(97 + rng.below(16))) }
+    from = bytes.size - 40 - rng.below(min(bytes.size - 39, 3000))
+    bytes.append(copy bytes[from..from + 40])
+  }
+
+  bytes
+}
+
+test "scouts change nothing, whether or not their parts fit" {
+  set_time_limit(120s)
+  bytes = patchwork(1)
+  plan = scouts.Plan { count: 3, part_bytes: each(300, 2500), most_items: each(3000, 20_000) }
+  expect inflate(to_zlib(bytes, 2000), bytes.size, plan) == bytes
+}
+
+test "nor do they hide damage" {
+  set_time_limit(120s)
+  bytes = patchwork(2)
+  var stream = to_zlib(bytes, 2000)
+  stream[stream.size * each(60, 75, 90) / 100] ^= 4
+  plan = scouts.Plan { count: 3, part_bytes: 2500, most_items: 20_000 }
+  expect inflate(stream, bytes.size, plan) fails Corrupt {}
 }
