@@ -8,13 +8,17 @@ import ./columns {
   Column, Pixels, View, band_rows, blank_column, column_of, flipped, greatest, lanes_where, least,
   load, store,
 }
-import ./details { details_of, differences, off_limits }
+import ./details { details_of, differences, no_differences, off_limits }
+import ./dimensions { max_side }
 import ./tiling { Span, no_span }
 import ./widen { Taken }
 import ./window { Window, copied_together, plane_words }
 
 // A chunk has 2 to this power of places.
 pub type ChunkBits = Int where 1 <= it <= 6
+
+// An x or a place.
+type Position = u32 where it <= max_side
 
 pub data Options {
   chunk_bits: ChunkBits = 6,
@@ -39,7 +43,7 @@ pub type Band {
   protected: List<u16>,
 
   // By chunk.
-  starts: List<u32>,  // Its first x. For 16 more after the last chunk, that's the width.
+  starts: List<u32>,  // Its first x. For 16 or more after the last chunk, that's the width.
   has_high: List<Bool>,
 
   // By place.
@@ -89,7 +93,7 @@ fn Band.fill_chunks(edit self) {
   chunks = width.ceil_div(1 << bits)
   @places = width
   @starts.clear()
-  for chunk in 0..chunks + 16 { @starts.push(u32(min(chunk << bits, width))) }
+  for chunk in 0..(chunks + 16).round_up(16) { @starts.push(u32(min(chunk << bits, width))) }
   @has_high.truncate(chunks)
   @has_high.grow_to(chunks, false)
   if @high.is_empty() { return }
@@ -103,7 +107,7 @@ simd fn has_any(words: [u16]) -> Bool { words.any(word => word != 0) }
 simd fn Band.measure_all(edit self) {
   if @is_flipped { @flip_pixels() }
   inside = @inside()
-  var left = blank_column
+  var left = no_differences
   for x in 0..@width {
     colors = @colors[x]
     right = differences(colors, @colors[min(x + 1, @width - 1)])
@@ -234,7 +238,7 @@ pub simd fn Band.places_of(self, span: Span) -> Span {
 
 // These ask for memory that will be needed soon. A cache line has 4 columns' details, or 16 costs.
 pub inline fn Band.prefetch_details(self, places: Span) {
-  for line in places.start >> 2..(places.end + 3) >> 2 { @low.prefetch(4 * plane_words *% line) }
+  for line in places.start >> 2..(places.end + 3) >> 2 { @low.prefetch(4 * plane_words * line) }
 }
 
 pub inline fn Band.prefetch_chunks(self, x: Int) {
@@ -244,7 +248,7 @@ pub inline fn Band.prefetch_chunks(self, x: Int) {
 }
 
 pub inline fn Band.prefetch_costs(self, places: Span) {
-  for line in places.start >> 4..(places.end + 15) >> 4 { @costs.prefetch(16 *% line) }
+  for line in places.start >> 4..(places.end + 15) >> 4 { @costs.prefetch(16 * line) }
 }
 
 // Asks for the pixels that removing a seam will read.
@@ -265,8 +269,6 @@ pub fn Band.all_costs(self) -> List<u32> {
   costs
 }
 
-const lane_numbers: Column = [0, 1, 2, 3, 4, 5, 6, 7, 8, 9, 10, 11, 12, 13, 14, 15]
-
 // Sets the costs above some columns, and returns the span from the first that changed to the last.
 // `costs` needs 16 more items than the span has columns.
 pub simd fn Band.set_costs(edit self, span: Span, costs: [u32]) -> Span {
@@ -278,13 +280,17 @@ pub simd fn Band.set_costs(edit self, span: Span, costs: [u32]) -> Span {
     for i in 0..run.count by 16 {
       stored: Column = load(@costs, run.place + i)
       given: Column = load(costs, x - span.start + i)
-      first = u32(x + i)
-      xs = column_of(k => first +% lane_numbers[k])
+      first = Position(x + i)
+      xs = column_of(k => first + u32(k))
       merged = column_of(k => if xs[k] < end { given[k] } else { stored[k] })
       store(edit @costs, run.place + i, merged)
       firsts =
         column_of(k => if merged[k] != stored[k] { min(firsts[k], xs[k]) } else { firsts[k] })
-      ends = column_of(k => if merged[k] != stored[k] { max(ends[k], xs[k] +% 1) } else { ends[k] })
+      ends = column_of(k => if merged[k] != stored[k] {
+        max(ends[k], first + u32(k + 1))
+      } else {
+        ends[k]
+      })
     }
 
     (chunk, x) = (chunk + 1, x + run.count)
@@ -355,8 +361,8 @@ inline fn Band.places_near(self, start: Int, end: Int) -> ([u32; most_near + 32]
   var places = [u32(0); most_near + 32], has_high = false
   @each_run(Span { start: max(start - 1, 0), end: min(end + 1, @width) }, run => {
     var numbers = [u32(0); 32]
-    first = u32(run.place)
-    for k in 0..32 { numbers[k] = first +% u32(k) }
+    first = Position(run.place)
+    for k in 0..32 { numbers[k] = first + u32(k) }
     store(edit places, run.x - start + 1, numbers)
     has_high = has_high | @has_high[run.chunk]
   })
@@ -416,7 +422,7 @@ inline fn Band.drop_column(edit self, x: Int, place: Int) {
     store(edit costs, i, column_of(k => if u32(k) < left { next[k] } else { own[k] }))
     words: [u16; 16 * plane_words] = load(low, plane_words * i)
     var moved: [u16; 16 * plane_words] = load(low, plane_words * (i + 1))
-    left_words = u16.wrap(plane_words * (after - i))
+    left_words = u16(plane_words * (after - i))
     for k in 0..16 * plane_words {
       moved[k] = if u16(k) < left_words { moved[k] } else { words[k] }
     }
@@ -428,7 +434,16 @@ inline fn Band.drop_column(edit self, x: Int, place: Int) {
     @high.copy_items(plane_words * (place + 1), plane_words * place, plane_words * after)
   }
 
-  for edit start in @starts[chunk + 1..] { start -%= 1 }
+  column = u32(x)
+  for at in chunk.round_down(16)..@starts.size by 16 {
+    starts: Column = load(@starts, at)
+    store(edit @starts, at, column_of(k => if starts[k] > column {
+      starts[k] - 1
+    } else {
+      starts[k]
+    }))
+  }
+
   @width -= 1
 }
 

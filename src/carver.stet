@@ -105,13 +105,33 @@ fn Carver.move_middle(edit self, giver: Int, count: Int) {
   }
 }
 
+// The cost of the cheapest seam that enters the lower half at x.
+spec fn total_at(above: [u32], below: [u32], x: Int) -> Int {
+  min(Int(above[x]), min(Int(above[x + 1]), Int(above[x + 2]))) + Int(below[x])
+}
+
 // Returns the x at which the cheapest seam enters the lower half. `above` begins one column to the
 // left of the other rows.
 simd fn cheapest_crossing(above: [u32], below: [u32], lean: Lean, edit totals: [u32]) -> Int? {
   require above.size == below.size + 2, totals.size == below.size
+  claim (result is none) == every x in 0..below.size { total_at(above, below, x) >= blocked }
+  claim if result is some(at) {
+    0 <= at < below.size and every x in 0..below.size {
+      total_at(above, below, at) < total_at(above, below, x)
+        or (total_at(above, below, at) == total_at(above, below, x)
+          and if lean is :left { at <= x } else { at >= x })
+    }
+  }
 
   var lowest = blocked
   for x in 0..below.size {
+    invariant lowest <= blocked
+    invariant every i in 0..x {
+      totals[i] == min(total_at(above, below, i), u32.max_value()) and lowest <= totals[i]
+    }
+
+    invariant lowest == blocked or any i in 0..x { totals[i] == lowest }
+
     total = min(min(above[x], above[x + 1]), above[x + 2]).saturating_add(below[x])
     totals[x] = total
     lowest = min(lowest, total)

@@ -177,7 +177,7 @@ inline fn Window.base(edit self, blocks: Int) -> u32? {
 
 inline fn Window.entry_above(self, base: u32, block: Int) -> Words {
   costs: [u32; block_columns] = load(@entry, block * block_columns)
-  words_of(k => u16(min(costs[k] -% base, u32(walled))))
+  words_of(k => u16(min(costs[k] - base, u32(walled))))
 }
 
 const wall: Words = [walled; block_columns]
@@ -250,7 +250,7 @@ inline fn Window.sweep_pairs<n>(edit self, base: u32) {
 
       var exit = [u32(0); block_columns]
       for k in 0..block_columns {
-        exit[k] = if costs[k] == walled { blocked } else { base +% u32(costs[k]) }
+        exit[k] = if costs[k] == walled { blocked } else { base + u32(costs[k]) }
       }
 
       store(edit @exit, (2 * i + half) * block_columns, exit)

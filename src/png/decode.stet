@@ -199,7 +199,7 @@ simd fn Format.convert(self, units: [Column], shades: [Color], edit colors: List
   match @layout {
     :rgb_alpha => colors.copy_from(units)
     :gray_alpha => for x, unit in units {
-      colors[x] = column_of(k => ((unit[k] & 0xff) *% 0x01_0101) | (unit[k] >> 8 <<% 24))
+      colors[x] = column_of(k => ((unit[k] & 0xff) * 0x01_0101) | (unit[k] >> 8 << 24))
     }
     :rgb => {
       key = @transparent_color()

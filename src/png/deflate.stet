@@ -135,7 +135,7 @@ simd fn put_runs(
     for i in 0..whole by 4 {
       var group: u64 = 0, size = 0
       for k in 0..4 {
-        group |= u64(codes[plain[i + k]]) <<% size
+        group |= u64(codes[plain[i + k]]) << size
         size += lengths[plain[i + k]]
       }
 
@@ -144,7 +144,7 @@ simd fn put_runs(
 
     var rest: u64 = 0, rest_size = 0
     for byte in plain[whole..] {
-      rest |= u64(codes[byte]) <<% (rest_size & 63)
+      rest |= u64(codes[byte]) << rest_size
       rest_size += lengths[byte]
     }
 
@@ -161,7 +161,7 @@ simd fn put_runs(
       edit at,
       edit word,
       edit count,
-      first | (second <<% first_size),
+      first | (second << first_size),
       first_size + second_size,
     )
   }
@@ -177,7 +177,7 @@ inline fn put_bits(
   bits: u64,
   size: Int,
 ) {
-  word |= bits <<% count
+  word |= bits << count
   count += size
   low_bits.flush_bytes(edit out, edit at, edit word, edit count)
 }

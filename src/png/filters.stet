@@ -29,7 +29,7 @@ pub inline fn guess_by_code(code: u8, left: u8, above: u8, corner: u8) -> u8 {
   (over, under) = (corner.saturating_sub(low), high.saturating_sub(corner))
   other = if under.saturating_sub(over) >= over { high } else { corner }
   paeth = if over.saturating_sub(under) >= under { low } else { other }
-  average = low +% ((high -% low) >> 1)
+  average = low + ((high - low) >> 1)
   simple = if code == 1 { left } else if code == 2 { above } else { 0 }
   if code == 4 { paeth } else if code == 3 { average } else { simple }
 }
@@ -111,7 +111,7 @@ inline fn add_sizes(edit sums: [u16; padding / 2], block: Block) {
   var sizes = [u8(0); padding]
   for k in 0..padding { sizes[k] = min(block[k], 0 -% block[k]) }
   for k in 0..padding / 2 {
-    sums[k] = sums[k] +% u16(sizes[2 * k]) +% u16(sizes[2 * k + 1])
+    sums[k] = sums[k] + u16(sizes[2 * k]) + u16(sizes[2 * k + 1])
   }
 }
 

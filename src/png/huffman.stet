@@ -86,7 +86,7 @@ pub fn Decoder.pair_literals<size>(edit self) {
     first = @short[at]
     second = @short[at >> Int(first & 31)]
     fits = (first & 0xff) + (second & 0xff) <= size.trailing_zeros()
-    pair = first +% (second & 0xff) +% ((second >> 16) <<% 24) +% second_literal
+    pair = (first + (second & 0xff)) | (((second >> 16) & 0xff) << 24) | second_literal
     @short[at] = if ((first & second & literal) != 0) & fits { pair } else { first }
   }
 }

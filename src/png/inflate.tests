@@ -97,3 +97,8 @@ test "nor do they hide damage" {
   plan = scouts.Plan { count: 3, part_bytes: 2500, most_items: 20_000 }
   expect inflate(stream, bytes.size, plan) fails Corrupt {}
 }
+
+test "a long match and the highest byte can both have short codes" {
+  bytes = concat([List.filled(2000, u8(255)), [u8(0)]]).repeat(9)
+  expect inflate(to_zlib(bytes), bytes.size) == bytes
+}

@@ -89,7 +89,7 @@ pub simd fn Unfilter.next_band(
     for lane in 1..16 {
       raw = @units_at(lines, offsets[lane] + first * @unit_bytes)
       (from, step) = (first_steps[lane], u32(first))
-      square[lane] = column_of(k => if step +% u32(k) >= from { raw[k] } else { 0 })
+      square[lane] = column_of(k => if step + u32(k) >= from { raw[k] } else { 0 })
     }
 
     turn(edit square)

@@ -59,8 +59,8 @@ pub simd fn adler32(earlier: u32, bytes: [u8]) -> u32 {
     part = bytes[at..at + 32 * 22]
     var sums = [u16(0); 32], earlier_sums = [u16(0); 32]
     for row in 0..22 {
-      for k in 0..32 { earlier_sums[k] = earlier_sums[k] +% sums[k] }
-      for k in 0..32 { sums[k] = sums[k] +% u16(part[32 * row + k]) }
+      for k in 0..32 { earlier_sums[k] = earlier_sums[k] + sums[k] }
+      for k in 0..32 { sums[k] = sums[k] + u16(part[32 * row + k]) }
     }
 
     var total: u32 = 0, weighted: u32 = 0
