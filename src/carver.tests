@@ -36,7 +36,7 @@ test "it takes the plain version's seams, until there are none" (
 
 test "so it does in the trapezoids and chunks that the command uses" {
   set_time_limit(120s)
-  sample = Sample { seed: 2, texture: each(:noise, :specks), protection: :scattered }
+  sample = Sample { seed: 2, texture: each(:noise, :specks, :landscape), protection: :scattered }
   expect_plain_seams(sample.rows(530, 140), Options {}, 6)
 }
 

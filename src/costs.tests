@@ -81,3 +81,22 @@ test "cells that a seam doesn't affect aren't recomputed" {
   expect costs.last_row_of(1)[50..] == List.filled(39, u32(1000))
   expect costs.fresh.size < 20
 }
+
+test "a change that's wider than a window is recomputed in parts" {
+  set_time_limit(120s)
+  var rows = List.filled(13 * band_rows, List.filled(400, plain.Pixel { color: 0 }))
+
+  // Every path that can starts at the one gap in the top row, until the seam takes that.
+  for x, edit pixel in rows[0] {
+    pixel.color = if (x - 200).abs() <= 1 { 0 } else { 1 }
+  }
+
+  var costs = table_for(rows, :one_strip)
+  seam = plain.cheapest_seam(rows) else panic("nothing is protected")
+  costs.take_seam(seam[rows.size - 1], seam[rows.size - 1], :left)
+  plain.remove_seam(edit rows, seam)
+  expect costs.fresh.size > max_columns
+  for number, row in plain.costs(rows).chunks(band_rows).list()[..12] {
+    expect costs.bands[number + 1].all_costs() == row[band_rows - 1].map(cost => u32(cost else 0))
+  }
+}

@@ -114,7 +114,7 @@ fn prepare(options: Options) -> (Wallpaper, List<u8>) {
   (Wallpaper.of(picture.height, take picture.bands, painted), picture.color_space)
 }
 
-type Finished { size: Dimensions, parts: List<List<u8>> }
+type Finished { size: Dimensions, file: List<u8> }
 
 // Returns false if protection prevented some size.
 fn write_sizes(
@@ -126,7 +126,7 @@ fn write_sizes(
   io.make_folders(folder)
   outcomes = reshape.reshape(picture, sizes, cores.count(), turned => Finished {
     size: Dimensions { width: turned.height, height: turned.width },
-    parts: encode.encode(turned, color_space),
+    file: encode.encode(turned, color_space),
   })
 
   var made_all = true
@@ -134,7 +134,7 @@ fn write_sizes(
     match outcomes[size] {
       :made(finished) => {
         if finished.size != size { panic("a picture has the wrong size") }
-        io.save_with(output_path(folder, size), add => for part in finished.parts { add(part) })
+        io.save(output_path(folder, size), finished.file)
       }
       :prevented(obstacle) => {
         _ = report(:prevented, explanation(size, obstacle))

@@ -135,7 +135,7 @@ pub fn to_png(colors: Grid, color_space: [u8], piece_bytes: Int = 1 << 19) -> Li
     color: colors.at(x, y),
   }))
 
-  to_wallpaper(columns).with_view(view => encode.encode(view, color_space, piece_bytes)).flatten()
+  to_wallpaper(columns).with_view(view => encode.encode(view, color_space, piece_bytes))
 }
 
 pub fn to_zlib(bytes: [u8], piece_size: Int = 1 << 19) -> List<u8> {
@@ -155,16 +155,22 @@ pub fn read_png(file: [u8]) -> Decoded {
 }
 
 // Noise has few ties, two tones have many, and in a flat picture with specks most changes die out.
-pub type Texture = noise | two_tones | specks
+// A landscape has a smooth sky over hills with grain.
+pub type Texture = noise | two_tones | specks | landscape
 pub type Protection = nothing | scattered | dense
 pub data Sample { seed: u32, texture: Texture, protection: Protection }
 
 pub fn Sample.rows(self, width: Int, height: Int) -> Rows {
   var rng = random.new(@seed)
-  List.filled_by(height, _ => List.filled_by(width, _ => Pixel {
+  List.filled_by(height, y => List.filled_by(width, x => Pixel {
     color: match @texture {
       :noise => u32.wrap(rng.next())
       :two_tones => u32(rng.below(2))
+      :landscape => if 2 * y + x % 17 < height {
+        u32(0xffd0_4000 + 0x100 * (y / 3 % 100) + x / 7 % 200)
+      } else {
+        0xff20_8020 + (u32.wrap(rng.next()) & 0x07_0f07)
+      }
       :specks => if rng.below(12) == 0 { u32(rng.below(200)) } else { 0 }
     },
     is_protected: match @protection {

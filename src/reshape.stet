@@ -18,8 +18,8 @@ pub type Outcome<T> = made(T) | prevented(Obstacle)
 // Changes the width and then the height. Where protection prevents that, it tries the other order,
 // since a change of height can open a way between protected areas.
 //
-// Each picture is passed to `finish` as soon as it's made, transposed. At most
-// `threads` jobs run at once.
+// Each picture is passed to `finish` as soon as it's made, transposed. At most `threads` jobs run
+// at once.
 pub fn reshape<T: Owned>(
   take picture: Wallpaper,
   sizes: [Dimensions],

@@ -15,34 +15,34 @@ type NotOpaque {}
 // Some rows, as a whole chunk. `checksum` and `size` are those of its lines.
 type Piece { chunk: List<u8>, checksum: u32, size: Size }
 
-// Returns the file in parts. It takes the picture transposed, so that each band has a part of every
-// row. There's an alpha channel only if some pixel needs one. `color_space` is whole chunks.
+// It takes the picture transposed, so that each band has a part of every row. There's an alpha
+// channel only if some pixel needs one. `color_space` is whole chunks.
 //
 // Pieces are made apart. Their size is fixed, so the file is the same at any thread count.
-pub fn encode(turned: Viewed, color_space: [u8], piece_bytes: Int = 1 << 19) -> List<List<u8>> {
+pub fn encode(turned: Viewed, color_space: [u8], piece_bytes: Int = 1 << 19) -> List<u8> {
   var kind = rgb
   pieces = pieces_of(turned, 3, piece_bytes) catch NotOpaque(_) {
     kind = rgb_alpha
     pieces_of(turned, 4, piece_bytes) catch _ { panic("four channels hold any color") }
   }
 
-  var header = List<u8>(), start = copy chunks.signature[..]
+  var header = List<u8>(), file = copy chunks.signature[..]
   header.put_be32(u32(turned.height))
   header.put_be32(u32(turned.width))
   header.extend([8, kind, 0, 0, 0])
-  chunks.put(edit start, "IHDR", header)
-  start.extend(color_space)
+  chunks.put(edit file, "IHDR", header)
+  file.extend(color_space)
 
-  var parts = [start].list(), checksum: u32 = 1, end = List<u8>()
+  var checksum: u32 = 1
+  file.reserve_exact(pieces.sum(piece => piece.chunk.size) + 64)
   for piece in take pieces {
     checksum = zlib.adler32_joined(checksum, piece.checksum, piece.size)
-    parts.push(take piece.chunk)
+    file.extend(piece.chunk)
   }
 
-  chunks.put(edit end, "IDAT", deflate.stream_end(checksum))
-  chunks.put(edit end, "IEND", [])
-  parts.push(end)
-  parts
+  chunks.put(edit file, "IDAT", deflate.stream_end(checksum))
+  chunks.put(edit file, "IEND", [])
+  file
 }
 
 fn pieces_of(turned: Viewed, channels: Int, piece_bytes: Int) -> List<Piece> {
