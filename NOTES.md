@@ -7,6 +7,9 @@
 - **How hard must the command try before it blames protection?** Each seam has to be the cheapest,
   so it doesn't search for dearer seams that would have left more room later. It tries the width
   first and then the height first, and gives up when both run out of seams.
+- **Do the trapezoids have to do the recomputing too?** SPEC.md has them fill each cost table, and
+  they do. After a seam, the affected region is a few hundred columns wide, which is too little to
+  share, so one thread recomputes it in each half of the picture.
 - **Which file formats?** SPEC.md names none. Only PNG is read and written.
 
 ## Rules that must always hold
