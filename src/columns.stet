@@ -100,6 +100,7 @@ pub inline fn turn(edit square: [Column; 16]) {
 
 // A band whose pixels may be out of order, or upside down. `slots` has each column's index.
 pub data View { colors: [Column], protected: [u16], slots: [u32], is_flipped: Bool = false }
+  where protected.size == colors.size
 
 pub inline fn View.upright(self, column: Column) -> Column {
   if @is_flipped { flipped(column) } else { column }

@@ -9,8 +9,10 @@ import ./dimensions { Side }
 // Red is in the lowest byte, and then come green, blue and alpha.
 pub type Color = u32
 
-// Its bands go from the top down.
+// Its bands go from the top down. They have a color and a bit of the mask for every pixel.
 pub data Wallpaper { width: Side, height: Side, bands: List<Pixels> }
+  where bands.size == height.ceil_div(band_rows)
+    and every band in bands { band.colors.size == width }
 
 // A mask protects whatever is painted at all, so the soft edge of a brush counts.
 pub fn is_painted(color: Color) -> Bool { (color >> 24 != 0) & ((color & 0xff_ffff) != 0) }
@@ -28,6 +30,8 @@ pub fn Wallpaper.of(
   take colors: List<List<Column>>,
   take painted: List<List<u16>>,
 ) -> Wallpaper {
+  require painted.is_empty() or painted.size == colors.size
+
   width = colors[0].size
   var bands = List<Pixels>()
   for number, band in take colors {
@@ -47,6 +51,8 @@ pub fn Wallpaper.of(
 
 // A picture that's read where it is, such as what a carver has left of one.
 pub data Viewed { width: Side, height: Side, bands: List<View> }
+  where bands.size == height.ceil_div(band_rows)
+    and every band in bands { band.slots.size == width }
 
 pub inline fn Wallpaper.with_view<T: Owned>(self, use: fn(Viewed) -> T) -> T {
   slots = List.filled_by(@width, x => u32(x))
@@ -62,7 +68,11 @@ pub fn Viewed.protected_count(self) -> Int {
   parallel.map(@bands, band => band.protected_count()).sum()
 }
 
-pub fn Wallpaper.transposed(self) -> Wallpaper { @with_view(view => view.transposed()) }
+pub fn Wallpaper.transposed(self) -> Wallpaper {
+  claim result.width == @height and result.height == @width
+
+  @with_view(view => view.transposed())
+}
 
 // Returns the picture with its rows as columns.
 pub fn Viewed.transposed(self) -> Wallpaper {

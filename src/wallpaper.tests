@@ -15,3 +15,14 @@ test "transposing swaps each pixel's coordinates" {
   expect picture.with_view(view => view.protected_count())
     == rows.flatten().count(pixel => pixel.is_protected)
 }
+
+test "each pixel gets its own bit of the mask, in every band" {
+  rows = plain.Sample { seed: 1, texture: :noise, protection: :dense }.rows(9, each(1, 14, 15, 33))
+  mask = rows.map(row => row.map(pixel => plain.Pixel {
+    color: if pixel.is_protected { 0xffff_ffff } else { 0 },
+  }))
+
+  picture = plain.to_wallpaper(rows)
+  painted = plain.to_wallpaper(mask).bands.map(band => painted_lanes(band.colors))
+  expect Wallpaper.of(rows.size, picture.bands.map(band => band.colors), painted) == picture
+}
