@@ -12,6 +12,8 @@ pub const blank_column: Column = [0; 16]
 
 // Returns a column whose lane k is `value(k)`.
 pub inline fn column_of(value: fn(Int) -> u32) -> Column {
+  claim every k in 0..16 { result[k] == value(k) }
+
   var column = blank_column
   for k in 0..16 { column[k] = value(k) }
   column
@@ -28,12 +30,18 @@ pub inline fn lanes_where(is_set: fn(Int) -> Bool) -> u16 {
 }
 
 pub inline fn least(column: Column) -> u32 {
+  claim every k in 0..16 { result <= column[k] }
+  claim any k in 0..16 { result == column[k] }
+
   var found = u32.max_value()
   for k in 0..16 { found = min(found, column[k]) }
   found
 }
 
 pub inline fn greatest(column: Column) -> u32 {
+  claim every k in 0..16 { result >= column[k] }
+  claim any k in 0..16 { result == column[k] }
+
   var found: u32 = 0
   for k in 0..16 { found = max(found, column[k]) }
   found
@@ -41,6 +49,9 @@ pub inline fn greatest(column: Column) -> u32 {
 
 // Reads a vector from a list.
 pub inline fn load<T: Plain, n>(items: [T], at: Int) -> [T; n] {
+  claim 0 <= at and at + n <= items.size
+  claim every k in 0..n { identical(result[k], items[at + k]) }
+
   part = items[at..at + n]
   var vector = [part[0]; n]
   for k in 0..n { vector[k] = part[k] }
@@ -48,6 +59,11 @@ pub inline fn load<T: Plain, n>(items: [T], at: Int) -> [T; n] {
 }
 
 pub inline fn store<T: Plain, n>(edit items: [T], at: Int, vector: [T; n]) {
+  claim 0 <= at and at + n <= items.size
+  claim every i in 0..items.size {
+    identical(items[i], if at <= i < at + n { vector[i - at] } else { (old items)[i] })
+  }
+
   edit part = items[at..at + n]
   for k in 0..n { part[k] = vector[k] }
 }

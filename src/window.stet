@@ -4,6 +4,8 @@ import ./columns { Column, band_rows, blank_column, column_of, greatest, least, 
 import ./seams { Lean, blocked, cheapest, path_cost }
 import ./details { max_detail }
 
+part proofs/window
+
 // A column's details are stored as two planes of bytes, since the high bytes are mostly zero and
 // then needn't be read. In each plane, two rows share a word, and the last word is spare.
 pub const plane_words = 8
@@ -30,7 +32,7 @@ pub type Window {
   low: [u16; plane_words * room] = [0; plane_words * room],
   high: [u16; plane_words * room] = [0; plane_words * room],
   entry: [u32; room] = [0; room],
-  details: [u16; band_rows * max_columns] = [0; band_rows * max_columns],  // Row by row.
+  details: [[u16; max_columns]; band_rows] = [[0; max_columns]; band_rows],
 
   // The costs above the band and in each of its rows, after a blocked one for column -1.
   exact: [[u32; room]; band_rows + 1] = [[blocked; room]; band_rows + 1],
@@ -72,6 +74,8 @@ pub inline fn Window.set_high(edit self, at: Int, high: [u16]) {
 }
 
 inline fn words_of(value: fn(Int) -> u16) -> Words {
+  claim every k in 0..block_columns { result[k] == value(k) }
+
   var words = [u16(0); block_columns]
   for k in 0..block_columns { words[k] = value(k) }
   words
@@ -88,6 +92,13 @@ inline fn zip(a: Words, b: Words, run: Int, half: Int) -> Words {
 // Returns a vector for each word of a column, which has that word from each of a block's columns.
 // Column x is in lane `x % 4 * 8 + x / 4`.
 inline fn row_pairs(plane: [u16], block: Int) -> [Words; plane_words] {
+  proved require 0 <= block, (block + 1) * plane_words * block_columns <= plane.size
+  claim every j in 0..plane_words {
+    every lane in 0..block_columns {
+      result[j][lane] == plane[plane_words * (block * block_columns + lane % 8 * 4 + lane / 8) + j]
+    }
+  }
+
   part = plane.chunk(block, plane_words * block_columns)
   var a = [[u16(0); block_columns]; plane_words], b = [[u16(0); block_columns]; plane_words]
   for j in 0..8 { a[j] = load(part, block_columns * j) }
@@ -102,27 +113,72 @@ inline fn row_pairs(plane: [u16], block: Int) -> [Words; plane_words] {
 
 // Stores one plane of a block's details in two rows.
 inline fn Window.put_rows(edit self, is_high: Bool, block: Int, pair: Int, words: Words) {
-  for half in 0..2 {
-    at = (2 * pair + half) * max_columns + block * block_columns
-    if is_high {
-      low: Words = load(@details, at)
-      store(edit @details, at, words_of(k => low[k] | ((words[k] <<% (8 - 8 * half)) & 0xff00)))
-    } else {
-      store(edit @details, at, words_of(k => (words[k] >> (8 * half)) & 0xff))
+  claim every row in 0..band_rows {
+    every x in 0..max_columns {
+      @details[row][x]
+        == if row / 2 == pair and x / block_columns == block {
+          with_byte((old @details)[row][x], byte_of(words[x % block_columns], row % 2), is_high)
+        } else {
+          (old @details)[row][x]
+        }
     }
+  }
+
+  put_row(edit @details[2 * pair], is_high, block, 0, words)
+  put_row(edit @details[2 * pair + 1], is_high, block, 1, words)
+}
+
+inline fn put_row(
+  edit row: [u16; max_columns],
+  is_high: Bool,
+  block: Int,
+  half: Int,
+  words: Words,
+) {
+  proved require 0 <= half <= 1
+  claim every x in 0..max_columns {
+    row[x]
+      == if x / block_columns == block {
+        with_byte((old row)[x], byte_of(words[x % block_columns], half), is_high)
+      } else {
+        (old row)[x]
+      }
+  }
+
+  at = block * block_columns
+  if is_high {
+    low: Words = load(row, at)
+    store(edit row, at, words_of(k => low[k] | ((words[k] <<% (8 - 8 * half)) & 0xff00)))
+  } else {
+    store(edit row, at, words_of(k => (words[k] >> (8 * half)) & 0xff))
   }
 }
 
 // Turns the planes into rows of details.
 pub simd fn Window.unpack(edit self) {
+  claim @is_unpacked()
+
   @unpack_plane(false)
   if @has_high { @unpack_plane(true) }
 }
 
 inline fn Window.unpack_plane(edit self, is_high: Bool) {
+  claim @has_put(old @details, is_high, false, @size.ceil_div(block_columns) * block_columns, 0, 0)
+
   for block in 0..(@size + block_columns - 1) / block_columns {
+    invariant @has_put(old @details, is_high, false, block * block_columns, 0, 0)
+
     rows = row_pairs(if is_high { @high[..] } else { @low[..] }, block)
     for pair in 0..band_rows / 2 {
+      invariant @has_put(
+        old @details,
+        is_high,
+        false,
+        block * block_columns,
+        (block + 1) * block_columns,
+        2 * pair,
+      )
+
       @put_rows(is_high, block, pair, words_of(k => rows[pair][k % 4 * 8 + k / 4]))
     }
   }
@@ -138,27 +194,46 @@ inline fn Window.pairs(self) -> Int { (@size + pair_columns - 1) / pair_columns 
 
 // Turns the planes into rows of details that are dealt.
 pub simd fn Window.deal(edit self) {
+  claim @is_dealt()
+
   @deal_plane(false)
   if @has_high { @deal_plane(true) }
 }
 
 inline fn Window.deal_plane(edit self, is_high: Bool) {
+  claim @has_put(old @details, is_high, true, @size.ceil_div(pair_columns) * pair_columns, 0, 0)
+
   for i in 0..@pairs() {
+    invariant @has_put(old @details, is_high, true, i * pair_columns, 0, 0)
+
     block = 2 * i
     first = row_pairs(if is_high { @high[..] } else { @low[..] }, block)
     second = row_pairs(if is_high { @high[..] } else { @low[..] }, block + 1)
     for pair in 0..band_rows / 2 {
-      for odd in 0..2 {
-        @put_rows(is_high, block + odd, pair, words_of(k => {
-          from = k / 8 % 2 * 16 + odd * 8 + k % 8
-          if k < 16 { first[pair][from] } else { second[pair][from] }
-        }))
-      }
+      invariant @has_put(
+        old @details,
+        is_high,
+        true,
+        i * pair_columns,
+        (i + 1) * pair_columns,
+        2 * pair,
+      )
+
+      @put_rows(is_high, block, pair, every_other(first[pair], second[pair], 0))
+      @put_rows(is_high, block + 1, pair, every_other(first[pair], second[pair], 1))
     }
   }
 }
 
-pub inline fn Window.details_in(self, row: Int) -> [u16] { @details[row * max_columns..][..@size] }
+// Returns the even or the odd columns of two blocks, from their `row_pairs`.
+inline fn every_other(first: Words, second: Words, odd: Int) -> Words {
+  words_of(k => {
+    from = k / 8 % 2 * 16 + odd * 8 + k % 8
+    if k < 16 { first[from] } else { second[from] }
+  })
+}
+
+pub inline fn Window.details_in(self, row: Int) -> [u16] { @details[row][..@size] }
 
 // Returns the lowest cost above the band, if no cost in the band can be 16 bits more than that.
 inline fn Window.base(edit self, blocks: Int) -> u32? {
@@ -227,8 +302,8 @@ inline fn Window.sweep_pairs<n>(edit self, base: u32) {
       left = words_of(k => if k == 0 { before[31] } else { odd[lane_of((column_in(k) + 62) % 64)] })
       right = words_of(k => if k == 31 { after[0] } else { even[lane_of((column_in(k) + 2) % 64)] })
       middle = words_of(k => min(even[k], odd[k]))
-      var even_details: Words = load(@details, row * max_columns + i * pair_columns)
-      var odd_details: Words = load(@details, row * max_columns + i * pair_columns + block_columns)
+      var even_details: Words = load(@details[row], i * pair_columns)
+      var odd_details: Words = load(@details[row], i * pair_columns + block_columns)
       if i == n - 1 {
         even_details = words_of(k => even_details[k] | even_end[k])
         odd_details = words_of(k => odd_details[k] | odd_end[k])
@@ -263,7 +338,7 @@ simd fn Window.fill_exactly(edit self) {
   size = @size
   @exact[0][1..=size].copy_from(@entry[..size])
   for row in 0..band_rows {
-    details = @details[row * max_columns..][..size]
+    details = @details[row][..size]
     @exact.edit_two(row, row + 1, (edit above, edit costs) => {
       above[size + 1] = blocked
       fill_row(above[..size + 2], details, edit costs[1..=size])
@@ -301,7 +376,7 @@ pub simd fn Window.trace(edit self, end: Int, lean: Lean, offset: Int, edit path
       if favored[k] == lowest[k] { u16(k) +% step } else { other }
     })
 
-    details: Words = load(@details, row * max_columns)
+    details: Words = load(@details[row], 0)
     costs = words_of(k => lowest[k].saturating_add(details[k] | outside[k]))
   }
 
