@@ -26,6 +26,27 @@ pub spec fn stored_detail(low: [u16], high: [u16], has_high: Bool, row: Int, x: 
   if has_high { with_byte(byte, plane_byte(high, row, x), true) } else { byte }
 }
 
+spec fn grid_of(entry: [u32], low: [u16], high: [u16], has_high: Bool) -> Grid {
+  opaque
+
+  claim result.entry == entry
+  claim every row in 1..=band_rows {
+    every x in 0..entry.size {
+      result.detail(row, x) == stored_detail(low, high, has_high, row, x)
+    }
+  }
+
+  Grid {
+    entry,
+    details: range_list(0, entry.size).map(x => {
+      range_list(1, band_rows + 1).map(row => stored_detail(low, high, has_high, row, x))
+    }),
+  }
+}
+
+// The columns that it has been shown.
+pub spec fn Window.grid(self) -> Grid { grid_of(@entry[..@size], @low, @high, @has_high) }
+
 // The column whose detail is at this index in a row that's dealt.
 spec fn dealt_column(at: Int) -> Int {
   lane = at % block_columns
@@ -80,5 +101,89 @@ spec fn Window.has_put(
           was[row][at]
         }
     }
+  }
+}
+
+// The costs after its last column are blocked, as far as a sweep reads.
+spec fn Window.is_padded(self) -> Bool {
+  every x in @size..@size + pair_columns { @entry[x] == blocked }
+}
+
+spec fn narrow_step(detail: Int, left: Int, middle: Int, right: Int) -> Int {
+  min(min(left, min(middle, right)) + detail, walled)
+}
+
+// How far a cost is above `base`, when it's worked out in 16 bits.
+spec fn narrow_cost(grid: Grid, base: Int, row: Int, x: Int) -> Int {
+  claim 0 <= result <= walled
+  decreases row
+
+  if x < 0 or x >= grid.width() { return walled }
+  if row <= 0 { return (grid.entry[x] - base).clamp(0, walled) }
+  narrow_step(
+    grid.detail(row, x),
+    narrow_cost(grid, base, row - 1, x - 1),
+    narrow_cost(grid, base, row - 1, x),
+    narrow_cost(grid, base, row - 1, x + 1),
+  )
+}
+
+spec fn widened(cost: Int, base: Int) -> Int {
+  if cost == walled { blocked } else { base + cost }
+}
+
+// Where the costs fit, 16 bits lose nothing.
+proof fn narrow_is_exact(grid: Grid, base: Int, row: Int, x: Int) {
+  require grid.fits(base, walled), 0 <= row <= band_rows
+  claim widened(narrow_cost(grid, base, row, x), base) == grid.cost(row, x)
+  decreases row
+
+  if row > 0 {
+    narrow_is_exact(grid, base, row - 1, x - 1)
+    narrow_is_exact(grid, base, row - 1, x)
+    narrow_is_exact(grid, base, row - 1, x + 1)
+  }
+}
+
+spec fn lane_in_pair(x: Int) -> Int {
+  opaque
+
+  claim 0 <= result < block_columns
+
+  if 0 <= x < pair_columns { x / 32 * 16 + x / 2 % 2 * 8 + x % 32 / 4 } else { 0 }
+}
+
+// The value for column x, out of 64 that are dealt.
+spec fn in_pair(even: Words, odd: Words, x: Int) -> u16 {
+  if x % 2 == 0 { even[lane_in_pair(x)] } else { odd[lane_in_pair(x)] }
+}
+
+// The cost for column x in a row that's dealt. It's walled outside that.
+spec fn dealt(evens: [Words], odds: [Words], x: Int) -> u16 {
+  if x < 0 or x / pair_columns >= min(evens.size, odds.size) { return walled }
+  in_pair(evens[x / pair_columns], odds[x / pair_columns], x % pair_columns)
+}
+
+spec fn swept(evens: [Words], odds: [Words], x: Int, detail: Int) -> Int {
+  narrow_step(detail, dealt(evens, odds, x - 1), dealt(evens, odds, x), dealt(evens, odds, x + 1))
+}
+
+// The index of column x in a row of details that's dealt.
+spec fn dealt_index(x: Int) -> Int {
+  x / pair_columns * pair_columns + x % 2 * block_columns + lane_in_pair(x % pair_columns)
+}
+
+proof fn dealing_is_undone(x: Int) {
+  require 0 <= x < max_columns
+  claim dealt_column(dealt_index(x)) == x
+  claim column_in(lane_in_pair(x % pair_columns)) + x % 2 == x % pair_columns
+}
+
+spec fn masked_detail(details: [u16], even_end: Words, odd_end: Words, pairs: Int, x: Int) -> u16 {
+  detail = details.get(dealt_index(x)) else 0
+  if x / pair_columns == pairs - 1 {
+    detail | in_pair(even_end, odd_end, x % pair_columns)
+  } else {
+    detail
   }
 }

@@ -1,0 +1,58 @@
+// What the costs in a band have to be, for claims to refer to. None of this is ever run.
+import ./columns { band_rows }
+import ./details { max_detail, off_limits }
+import ./seams { blocked }
+
+// Some columns of a band: the costs in the row above it, which is row 0, and the details in rows 1
+// to 14. So its rows have the numbers of their lanes.
+pub spec data Grid { entry: List<u32>, details: List<List<u16>> }
+
+pub spec fn Grid.width(self) -> Int { @entry.size }
+
+pub spec fn Grid.detail(self, row: Int, x: Int) -> u16 {
+  opaque
+
+  if 0 <= x < @details.size and 1 <= row <= @details[x].size { @details[x][row - 1] } else { 0 }
+}
+
+// The cost of the cheapest path to a cell, which is `blocked` outside the grid.
+pub spec fn Grid.cost(self, row: Int, x: Int) -> Int {
+  claim 0 <= result <= blocked
+  decreases row
+
+  if x < 0 or x >= @width() { return blocked }
+  if row <= 0 { return min(@entry[x], blocked) }
+  if @detail(row, x) == off_limits { return blocked }
+  above = min(@cost(row - 1, x - 1), min(@cost(row - 1, x), @cost(row - 1, x + 1)))
+  min(above + @detail(row, x), blocked)
+}
+
+// No detail is above `most`, unless it's off limits.
+pub spec fn Grid.has_details_up_to(self, most: Int) -> Bool {
+  every row in 1..=band_rows {
+    every x in 0..@width() { @detail(row, x) <= most or @detail(row, x) == off_limits }
+  }
+}
+
+// Every cost is blocked, or is `base` plus less than `range`.
+pub spec fn Grid.fits(self, base: Int, range: Int) -> Bool {
+  base + range <= blocked and every row in 0..=band_rows {
+    every x in 0..@width() {
+      @cost(row, x) == blocked or base <= @cost(row, x) < base + range
+    }
+  }
+}
+
+// A row adds at most its largest detail to the costs above it.
+pub proof fn costs_stay_near(grid: Grid, lowest: Int, highest: Int, most: Int, row: Int, x: Int) {
+  require 0 <= row <= band_rows, most >= 0, grid.has_details_up_to(most)
+  require every cost in grid.entry { cost >= blocked or lowest <= cost <= highest }
+  claim grid.cost(row, x) == blocked or lowest <= grid.cost(row, x) <= highest + row * most
+  decreases row
+
+  if row > 0 {
+    costs_stay_near(grid, lowest, highest, most, row - 1, x - 1)
+    costs_stay_near(grid, lowest, highest, most, row - 1, x)
+    costs_stay_near(grid, lowest, highest, most, row - 1, x + 1)
+  }
+}
