@@ -1,7 +1,7 @@
 // What the costs in a band have to be, for claims to refer to. None of this is ever run.
-import ./columns { band_rows }
+import ./columns { Column, band_rows }
 import ./details { max_detail, off_limits }
-import ./seams { blocked }
+import ./seams { Lean, blocked }
 
 // Some columns of a band: the costs in the row above it, which is row 0, and the details in rows 1
 // to 14. So its rows have the numbers of their lanes.
@@ -54,5 +54,29 @@ pub proof fn costs_stay_near(grid: Grid, lowest: Int, highest: Int, most: Int, r
     costs_stay_near(grid, lowest, highest, most, row - 1, x - 1)
     costs_stay_near(grid, lowest, highest, most, row - 1, x)
     costs_stay_near(grid, lowest, highest, most, row - 1, x + 1)
+  }
+}
+
+// Returns the column in the row above that the cheapest path to a cell comes from.
+pub spec fn Grid.way_up(self, row: Int, x: Int, lean: Lean) -> Int {
+  step = if lean is :left { -1 } else { 1 }
+  (favored, middle, other) = (@cost(row - 1, x + step), @cost(row - 1, x), @cost(row - 1, x - step))
+  if favored <= min(middle, other) { x + step } else if middle <= other { x } else { x - step }
+}
+
+// The path is connected, stays inside the grid, and crosses nothing that's off limits. Its lanes
+// have each row's column plus `offset`.
+pub spec fn Grid.allows(self, path: Column, offset: Int) -> Bool {
+  (every row in 0..=band_rows { 0 <= path[row] - offset < @width() })
+    and every row in 1..=band_rows {
+      -1 <= Int(path[row]) - path[row - 1] <= 1 and @detail(row, path[row] - offset) != off_limits
+    }
+}
+
+// The path is the cheapest one to its last cell, with ties going to the side that's asked for.
+pub spec fn Grid.is_cheapest(self, path: Column, offset: Int, lean: Lean) -> Bool {
+  every row in 1..=band_rows {
+    @cost(row, path[row] - offset) < blocked
+      and path[row - 1] - offset == @way_up(row, path[row] - offset, lean)
   }
 }

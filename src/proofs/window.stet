@@ -187,3 +187,42 @@ spec fn masked_detail(details: [u16], even_end: Words, odd_end: Words, pairs: In
     detail
   }
 }
+
+spec fn narrow_way_up(grid: Grid, base: Int, row: Int, x: Int, lean: Lean) -> Int {
+  step = if lean is :left { -1 } else { 1 }
+  favored = narrow_cost(grid, base, row - 1, x + step)
+  middle = narrow_cost(grid, base, row - 1, x)
+  other = narrow_cost(grid, base, row - 1, x - step)
+  if favored <= min(middle, other) { x + step } else if middle <= other { x } else { x - step }
+}
+
+// Each cell of the row that's reached has its way up in `came_from`.
+spec fn has_ways_up(grid: Grid, base: Int, row: Int, lean: Lean, came_from: Words) -> Bool {
+  every x in 0..block_columns {
+    if narrow_cost(grid, base, row, x) < walled {
+      came_from[x] == narrow_way_up(grid, base, row, x, lean)
+    }
+  }
+}
+
+proof fn narrow_path_is_cheapest(grid: Grid, base: Int, path: Column, offset: Int, lean: Lean) {
+  require every row in 0..=band_rows { narrow_cost(grid, base, row, path[row] - offset) < walled }
+  require every row in 1..=band_rows {
+    path[row - 1] - offset == narrow_way_up(grid, base, row, path[row] - offset, lean)
+  }
+
+  claim grid.allows(path, offset)
+  claim if grid.fits(base, walled) { grid.is_cheapest(path, offset, lean) }
+
+  if grid.fits(base, walled) {
+    prove every row in 1..=band_rows {
+      grid.cost(row, path[row] - offset) < blocked
+        and path[row - 1] - offset == grid.way_up(row, path[row] - offset, lean)
+    } by {
+      narrow_is_exact(grid, base, row, path[row] - offset)
+      narrow_is_exact(grid, base, row - 1, path[row] - offset - 1)
+      narrow_is_exact(grid, base, row - 1, path[row] - offset)
+      narrow_is_exact(grid, base, row - 1, path[row] - offset + 1)
+    }
+  }
+}
