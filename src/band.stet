@@ -1,21 +1,17 @@
 // One band of a picture that's being carved: its pixels, their details, and the costs above it.
 //
-// A column has three numbers. Its x counts the columns that are left. Its *place* is where its
-// details and cost are stored. Places are in chunks, so that closing a gap moves only part of one
-// chunk, and leaves a hole at its end. Its *slot* is where its pixels are stored, which changes
-// only on the rare occasions when those are packed together.
+// Besides its x and its place (see places.stet), a column has a *slot*. That's where its pixels are
+// stored, which changes only on the rare occasions when those are packed together.
 import ./columns {
   Column, Pixels, View, band_rows, blank_column, column_of, flipped, greatest, lanes_where, least,
   load, store,
 }
 import ./details { details_of, differences, no_differences, off_limits }
 import ./dimensions { max_side }
+import ./places { ChunkBits, Places, Run }
 import ./tiling { Span, no_span }
 import ./widen { Taken }
 import ./window { Window, copied_together, plane_words }
-
-// A chunk has 2 to this power of places.
-pub type ChunkBits = Int where 1 <= it <= 6
 
 // An x or a place.
 type Position = u32 where it <= max_side
@@ -31,10 +27,9 @@ const slot_word = plane_words - 1
 const farthest_slot = 1 << 16
 
 pub type Band {
-  pub readonly width: Size,
+  places: Places,
   is_flipped: Bool,
   first_lane: Int,  // The lane of the first row that's inside the picture.
-  chunk_bits: ChunkBits,
   seams_to_keep: Size,
   kept: List<Taken> = [],
 
@@ -43,11 +38,9 @@ pub type Band {
   protected: List<u16>,
 
   // By chunk.
-  starts: List<u32>,  // Its first x. For 16 or more after the last chunk, that's the width.
   has_high: List<Bool>,
 
   // By place.
-  places: Size,  // How many there are, with the holes.
   low: List<u16>,
   high: List<u16> = [],  // It's empty until some chunk needs it.
   costs: List<u32>,
@@ -66,51 +59,33 @@ pub fn Band.new(
 
   Pixels { colors, protected } = take pixels
   width = colors.size
+  places = Places.new(width, options.chunk_bits)
   var band = Band {
-    width,
+    has_high: List.filled(places.chunks(), false),
+    places,
     is_flipped,
     first_lane: if is_outermost { band_rows + 1 - rows } else { 0 },
-    chunk_bits: options.chunk_bits,
     colors,
     protected,
     seams_to_keep: options.seams_to_keep,
-    starts: [],
-    has_high: [],
-    places: width,
     low: List.filled(plane_words * (width + copied_together + 1), 0),
     costs: List.filled(width + copied_together + 1, 0),
   }
 
   band.kept.reserve_exact(options.seams_to_keep)
-  band.fill_chunks()
   band.measure_all()
   band
 }
 
-// Notes that its columns are in the first places, with no holes.
-fn Band.fill_chunks(edit self) {
-  (width, bits) = (@width, @chunk_bits)
-  chunks = width.ceil_div(1 << bits)
-  @places = width
-  @starts.clear()
-  for chunk in 0..(chunks + 16).round_up(16) { @starts.push(u32(min(chunk << bits, width))) }
-  @has_high.truncate(chunks)
-  @has_high.grow_to(chunks, false)
-  if @high.is_empty() { return }
-  for chunk, edit has_high in @has_high {
-    has_high = has_any(@high[..plane_words * width].chunk_up_to(chunk, plane_words << bits))
-  }
-}
-
-simd fn has_any(words: [u16]) -> Bool { words.any(word => word != 0) }
+pub inline fn Band.width(self) -> Size { @places.width }
 
 simd fn Band.measure_all(edit self) {
   if @is_flipped { @flip_pixels() }
   inside = @inside()
   var left = no_differences
-  for x in 0..@width {
+  for x in 0..@width() {
     colors = @colors[x]
-    right = differences(colors, @colors[min(x + 1, @width - 1)])
+    right = differences(colors, @colors[min(x + 1, @width() - 1)])
     measured = details_of(colors, left, right)
     @store_details(x, x, column_of(k => measured[k] & inside[k]))
     left = right
@@ -168,7 +143,7 @@ inline fn low_plane(details: Column, slot: Int) -> [u16; plane_words] {
 
 // Stores a column's details. A chunk's high plane is all zeros until it needs to be more.
 inline fn Band.store_details(edit self, place: Int, slot: Int, measured: Column) {
-  (protected, chunk) = (@protected[slot], place >> @chunk_bits)
+  (protected, chunk) = (@protected[slot], place >> @places.chunk_bits)
   if protected == 0 and not is_large(measured) and not @has_high[chunk] {
     return store(edit @low, plane_words * place, low_plane(measured, slot))
   }
@@ -185,55 +160,28 @@ inline fn Band.slot_at(self, place: Int) -> Int {
   place + (@low[plane_words * place + slot_word] -% u16.wrap(place))
 }
 
-// Holes never add up to 15 chunks, so one vector has all the chunks that x can be in.
-inline fn Band.chunk_of(self, x: Int) -> Int {
-  (first, column) = (x >> @chunk_bits, u32(x))
-  starts: Column = load(@starts, first + 1)
-  first + lanes_where(k => starts[k] <= column).count_ones()
-}
-
-inline fn Band.place_of(self, x: Int) -> Int { @run_in(@chunk_of(x), x, x + 1).place }
-
-// Some columns that are next to each other in memory.
-data Run { chunk: Int, x: Int, place: Int, count: Size }
-
-// Returns the run that starts at x, which is in the given chunk or just past its end.
-inline fn Band.run_in(self, chunk: Int, x: Int, end: Int) -> Run {
-  place = (chunk << @chunk_bits) + x - @starts[chunk]
-  Run { chunk, x, place, count: min(Int(@starts[chunk + 1]), end) - x }
-}
-
-inline fn Band.each_run(self, span: Span, visit: fn(Run)) {
-  var chunk = @chunk_of(span.start), x = span.start
-  while x < span.end {
-    run = @run_in(chunk, x, span.end)
-    visit(run)
-    (chunk, x) = (chunk + 1, x + run.count)
-  }
-}
-
 // Makes the window hold these columns.
 pub simd fn Band.show(self, span: Span, edit window: Window) {
   window.clear()
   var has_high = false
-  @each_run(span, run => {
+  @places.each_run(span, (_, run) => {
     window.add(@low[plane_words * run.place..], @costs[run.place..], run.count)
     has_high = has_high | @has_high[run.chunk]
   })
 
   if not has_high { return }
   window.clear_high()
-  @each_run(span, run => {
+  @places.each_run(span, (x, run) => {
     if not @has_high[run.chunk] { return }
-    window.set_high(run.x - span.start, @high[plane_words * run.place..][..plane_words * run.count])
+    window.set_high(x - span.start, @high[plane_words * run.place..][..plane_words * run.count])
   })
 }
 
 // Returns the places from the first of some columns to the last.
 pub simd fn Band.places_of(self, span: Span) -> Span {
-  inside = span.within(Span { start: 0, end: @width })
+  inside = span.within(Span { start: 0, end: @width() })
   if inside.is_empty() { return no_span }
-  Span { start: @place_of(inside.start), end: @place_of(inside.end - 1) + 1 }
+  Span { start: @places.place_of(inside.start), end: @places.place_of(inside.end - 1) + 1 }
 }
 
 // These ask for memory that will be needed soon. A cache line has 4 columns' details, or 16 costs.
@@ -242,9 +190,9 @@ pub inline fn Band.prefetch_details(self, places: Span) {
 }
 
 pub inline fn Band.prefetch_chunks(self, x: Int) {
-  @starts.prefetch((x >> @chunk_bits) + 1)
-  @starts.prefetch((x >> @chunk_bits) + 16)
-  @has_high.prefetch(x >> @chunk_bits)
+  @places.starts.prefetch((x >> @places.chunk_bits) + 1)
+  @places.starts.prefetch((x >> @places.chunk_bits) + 16)
+  @has_high.prefetch(x >> @places.chunk_bits)
 }
 
 pub inline fn Band.prefetch_costs(self, places: Span) {
@@ -253,9 +201,9 @@ pub inline fn Band.prefetch_costs(self, places: Span) {
 
 // Asks for the pixels that removing a seam will read.
 pub simd fn Band.prefetch_pixels(self, seam: Column) {
-  @each_run(
-    Span { start: max(Int(least(seam)) - 2, 0), end: min(Int(greatest(seam)) + 3, @width) },
-    run => {
+  @places.each_run(
+    Span { start: max(Int(least(seam)) - 2, 0), end: min(Int(greatest(seam)) + 3, @width()) },
+    (_, run) => {
       for place in run.place..run.place + run.count { @colors.prefetch(@slot_at(place)) }
       if @has_high[run.chunk] { @protected.prefetch(@slot_at(run.place)) }
     },
@@ -265,7 +213,10 @@ pub simd fn Band.prefetch_pixels(self, seam: Column) {
 // Returns the costs above all its columns.
 pub fn Band.all_costs(self) -> List<u32> {
   var costs = List<u32>()
-  @each_run(Span { start: 0, end: @width }, run => costs.extend(@costs[run.place..][..run.count]))
+  @places.each_run(
+    Span { start: 0, end: @width() },
+    (_, run) => costs.extend(@costs[run.place..][..run.count]),
+  )
   costs
 }
 
@@ -273,9 +224,7 @@ pub fn Band.all_costs(self) -> List<u32> {
 // `costs` needs 16 more items than the span has columns.
 pub simd fn Band.set_costs(edit self, span: Span, costs: [u32]) -> Span {
   var firsts = [u32.max_value(); 16], ends = blank_column
-  var chunk = @chunk_of(span.start), x = span.start
-  while x < span.end {
-    run = @run_in(chunk, x, span.end)
+  @places.each_run(span, (x, run) => {
     end = u32(x + run.count)
     for i in 0..run.count by 16 {
       stored: Column = load(@costs, run.place + i)
@@ -292,9 +241,7 @@ pub simd fn Band.set_costs(edit self, span: Span, costs: [u32]) -> Span {
         ends[k]
       })
     }
-
-    (chunk, x) = (chunk + 1, x + run.count)
-  }
+  })
 
   end = greatest(ends)
   if end == 0 { no_span } else { Span { start: least(firsts), end } }
@@ -311,15 +258,15 @@ const most_near = 20
 // Takes a pixel out of each lane, at the x that `seam` has for it, and measures the details beside
 // those again. Each cost stays with its pixel in lane 0.
 pub simd fn Band.remove(edit self, seam: Column) {
-  require @width > 0
+  require @width() > 0
 
-  if @width == 1 {
-    if @kept.size < @seams_to_keep { @keep(seam, 0, [u32(@place_of(0))]) }
-    return @drop_column(0, @place_of(0))
+  if @width() == 1 {
+    if @kept.size < @seams_to_keep { @keep(seam, 0, [u32(@places.place_of(0))]) }
+    return @drop_column(0, @places.place_of(0))
   }
 
   // Only these columns, as they'll be numbered afterward, get other pixels or other neighbors.
-  last = @width - 2
+  last = @width() - 2
   (start, end) = (max(Int(least(seam)) - 1, 0), min(Int(greatest(seam)), last) + 1)
 
   (places, has_high) = @places_near(start, end + 1)
@@ -359,16 +306,16 @@ pub simd fn Band.remove(edit self, seam: Column) {
 // plane. At the picture's edge, the nearest one repeats.
 inline fn Band.places_near(self, start: Int, end: Int) -> ([u32; most_near + 32], Bool) {
   var places = [u32(0); most_near + 32], has_high = false
-  @each_run(Span { start: max(start - 1, 0), end: min(end + 1, @width) }, run => {
+  @places.each_run(Span { start: max(start - 1, 0), end: min(end + 1, @width()) }, (x, run) => {
     var numbers = [u32(0); 32]
     first = Position(run.place)
     for k in 0..32 { numbers[k] = first + u32(k) }
-    store(edit places, run.x - start + 1, numbers)
+    store(edit places, x - start + 1, numbers)
     has_high = has_high | @has_high[run.chunk]
   })
 
   if start == 0 { places[0] = places[1] }
-  if end == @width { places[end - start + 1] = places[end - start] }
+  if end == @width() { places[end - start + 1] = places[end - start] }
   (places, has_high)
 }
 
@@ -411,8 +358,8 @@ inline fn Band.keep(edit self, seam: Column, start: Int, places: [u32]) {
 }
 
 inline fn Band.drop_column(edit self, x: Int, place: Int) {
-  chunk = place >> @chunk_bits
-  after = Int(@starts[chunk + 1]) - x - 1
+  chunk = place >> @places.chunk_bits
+  after = Int(@places.starts[chunk + 1]) - x - 1
   edit low = @low[plane_words * place..]
   edit costs = @costs[place..]
   for i in 0..after by 16 {
@@ -434,27 +381,18 @@ inline fn Band.drop_column(edit self, x: Int, place: Int) {
     @high.copy_items(plane_words * (place + 1), plane_words * place, plane_words * after)
   }
 
-  column = u32(x)
-  for at in chunk.round_down(16)..@starts.size by 16 {
-    starts: Column = load(@starts, at)
-    store(edit @starts, at, column_of(k => if starts[k] > column {
-      starts[k] - 1
-    } else {
-      starts[k]
-    }))
-  }
-
-  @width -= 1
+  @places.drop(x, chunk)
 }
 
 // Closes the holes, once there are enough of them.
 inline fn Band.tidy(edit self) {
-  if @places - @width >= min(@width / 8 + 1, 15 << @chunk_bits) { @close_holes() }
+  if @places.is_sparse() { @close_holes() }
 }
 
 fn Band.close_holes(edit self) {
   for chunk in 0..@has_high.size {
-    Run { x, place, count, .. } = @run_in(chunk, @starts[chunk], @width)
+    x = Int(@places.starts[chunk])
+    Run { place, count, .. } = @places.run_in(chunk, x, @width())
     @costs.copy_items(place, x, count)
     @low.copy_items(plane_words * place, plane_words * x, plane_words * count)
     if not @high.is_empty() {
@@ -462,23 +400,36 @@ fn Band.close_holes(edit self) {
     }
   }
 
-  @fill_chunks()
-  if @colors.size - @width >= min(@width, farthest_slot / 2) { @pack_pixels() }
+  @places = Places.new(@width(), @places.chunk_bits)
+  @find_high()
+  if @colors.size - @width() >= min(@width(), farthest_slot / 2) { @pack_pixels() }
 }
+
+// Notes which chunks have a high plane, once there are no holes.
+fn Band.find_high(edit self) {
+  @has_high.truncate(@places.chunks())
+  if @high.is_empty() { return }
+  (words, chunk_words) = (@high[..plane_words * @width()], plane_words << @places.chunk_bits)
+  for chunk, edit has_high in @has_high {
+    has_high = has_any(words.chunk_up_to(chunk, chunk_words))
+  }
+}
+
+simd fn has_any(words: [u16]) -> Bool { words.any(word => word != 0) }
 
 // Frees the memory of the pixels that are gone.
 fn Band.pack_pixels(edit self) {
   slots = @slots()
   @colors = slots.map(slot => @colors[slot])
   @protected = slots.map(slot => @protected[slot])
-  for x in 0..@width { @low[plane_words * x + slot_word] = u16.wrap(x) }
+  for x in 0..@width() { @low[plane_words * x + slot_word] = u16.wrap(x) }
 }
 
 // Returns each column's slot, from the left.
 pub fn Band.slots(self) -> List<u32> {
   var slots = List<u32>()
-  slots.reserve_exact(@width)
-  @each_run(Span { start: 0, end: @width }, run => {
+  slots.reserve_exact(@width())
+  @places.each_run(Span { start: 0, end: @width() }, (_, run) => {
     for place in run.place..run.place + run.count { slots.push(u32(@slot_at(place))) }
   })
 

@@ -7,7 +7,7 @@ type SmallChunks = Int where 1 <= it <= 5
 // The band is the second of `rows`.
 fn expect_same(band: Band, rows: plain.Rows) {
   var window = Window.new()
-  band.show(Span { start: 0, end: band.width }, edit window)
+  band.show(Span { start: 0, end: band.width() }, edit window)
   window.unpack()
   slots = band.slots()
   view = band.view(slots)
@@ -35,24 +35,24 @@ test "whichever seams are removed, it has what's left of the pixels, and their d
   var costs = List.filled_by(width + 16, x => u32(x))
   _ = band.set_costs(Span { start: 0, end: width }, costs)
   expect_same(band, rows)
-  while band.width > 1 {
+  while band.width() > 1 {
     if rng.below(4) == 0 { band.flip() }
 
     // Some seams wander, and others keep to one slope.
-    var x = rng.below(band.width), seam = List<Int>()
+    var x = rng.below(band.width()), seam = List<Int>()
     slope = rng.below(6) - 1
     for y in 0..rows.size {
       seam.push(x)
       origins[y].remove(x)
-      x = (x + if slope <= 1 { slope } else { rng.below(3) - 1 }).clamp(0, band.width - 1)
+      x = (x + if slope <= 1 { slope } else { rng.below(3) - 1 }).clamp(0, band.width() - 1)
     }
 
     lanes = band.view([]).upright(column_of(k => u32(seam[band_rows - 1 + k])))
     band.remove(lanes)
     plain.remove_seam(edit rows, seam)
     costs.remove(lanes[0])
-    expect band.all_costs() == costs[..band.width]
-    if band.width % 4 != 1 { continue }
+    expect band.all_costs() == costs[..band.width()]
+    if band.width() % 4 != 1 { continue }
     expect_same(band, rows)
     wider = List.filled_by(
       rows.size,

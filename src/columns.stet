@@ -19,8 +19,12 @@ pub inline fn column_of(value: fn(Int) -> u32) -> Column {
   column
 }
 
+pub spec fn has_lane(lanes: u16, k: Int) -> Bool { 0 <= k < 16 and (lanes >> k) & 1 == 1 }
+
 // Returns a bit for each lane.
 pub inline fn lanes_where(is_set: fn(Int) -> Bool) -> u16 {
+  claim every k in 0..16 { has_lane(result, k) == is_set(k) }
+
   var bits: u16 = 0
   for k in 0..16 {
     bits |= if is_set(k) { u16(1) << k } else { 0 }

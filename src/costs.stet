@@ -83,7 +83,7 @@ inline fn CostTable.trace(edit self, last_x: Int, beyond: Int, lean: Lean) {
 
     edit path = @seam[number]
     near =
-      Span { start: x, end: x + 1 }.spread(band_rows).within(Span { start: 0, end: band.width })
+      Span { start: x, end: x + 1 }.spread(band_rows).within(Span { start: 0, end: band.width() })
     band.show(near, edit @window)
     @window.trace(x - near.start, lean, near.start, edit path)
     path[band_rows + 1] = next_x
@@ -94,7 +94,7 @@ inline fn CostTable.trace(edit self, last_x: Int, beyond: Int, lean: Lean) {
 
 // Recomputes some costs of a band's last row, and returns those that changed for the next band.
 inline fn CostTable.refill(edit self, number: Int, affected: Span, edit later: Lookahead) -> Span {
-  all = Span { start: 0, end: @bands[number].width }
+  all = Span { start: 0, end: @bands[number].width() }
   todo = affected.within(all)
   is_last = number == @bands.size - 1
   @fresh_start = todo.start
@@ -137,7 +137,7 @@ pub fn CostTable.take_band(edit self) -> Band {
 
 // Adds the band that the other half gave up, below `last_row`. The new last row is all `fresh`.
 pub fn CostTable.add_band(edit self, take band: Band, last_row: [u32]) {
-  all = Span { start: 0, end: band.width }
+  all = Span { start: 0, end: band.width() }
   band.flip()
   _ = band.set_costs(all, last_row.list() + [u32(0); 16])
   @bands.push(band)

@@ -16,7 +16,7 @@ fn table_for(rows: plain.Rows, layout: TestLayout) -> CostTable {
 
 fn CostTable.last_row_of(self, number: Int) -> List<u32> {
   var window = Window.new()
-  width = @bands[number].width
+  width = @bands[number].width()
   @bands[number].show(Span { start: 0, end: width }, edit window)
   window.deal()
   window.sweep()
