@@ -2,19 +2,20 @@
 //
 // Besides its x and its place (see places.stet), a column has a *slot*. That's where its pixels are
 // stored, which changes only on the rare occasions when those are packed together.
+import ./changes { Changes }
 import ./columns {
   Column, Pixels, View, band_rows, blank_column, column_of, flipped, greatest, lanes_where, least,
   load, store,
 }
 import ./details { details_of, differences, no_differences, off_limits }
-import ./dimensions { max_side }
+import ./dimensions { Position }
+import ./grid { Grid }
 import ./places { ChunkBits, Places, Run }
 import ./tiling { Span, no_span }
 import ./widen { Taken }
-import ./window { Window, copied_together, plane_words }
+import ./window { Window, copied_together, plane_byte, plane_words, stored_detail }
 
-// An x or a place.
-type Position = u32 where it <= max_side
+part proofs/band
 
 pub data Options {
   chunk_bits: ChunkBits = 6,
@@ -162,9 +163,14 @@ inline fn Band.slot_at(self, place: Int) -> Int {
 
 // Makes the window hold these columns.
 pub simd fn Band.show(self, span: Span, edit window: Window) {
+  claim window.size == span.end - span.start and window.grid().is_part_of(@grid(), span.start)
+
   window.clear()
   var has_high = false
-  @places.each_run(span, (_, run) => {
+  @places.each_run(span, (x, run) => {
+    invariant @has_shown_low(window, span.start, x) and not window.has_high
+    invariant has_high or every done in span.start..x { not @has_high_at(done) }
+
     window.add(@low[plane_words * run.place..], @costs[run.place..], run.count)
     has_high = has_high | @has_high[run.chunk]
   })
@@ -172,6 +178,8 @@ pub simd fn Band.show(self, span: Span, edit window: Window) {
   if not has_high { return }
   window.clear_high()
   @places.each_run(span, (x, run) => {
+    invariant @has_shown_high(window, span.start, x)
+
     if not @has_high[run.chunk] { return }
     window.set_high(x - span.start, @high[plane_words * run.place..][..plane_words * run.count])
   })
@@ -212,39 +220,41 @@ pub simd fn Band.prefetch_pixels(self, seam: Column) {
 
 // Returns the costs above all its columns.
 pub fn Band.all_costs(self) -> List<u32> {
+  claim result == @grid().entry
+
   var costs = List<u32>()
-  @places.each_run(
-    Span { start: 0, end: @width() },
-    (_, run) => costs.extend(@costs[run.place..][..run.count]),
-  )
+  @places.each_run(Span { start: 0, end: @width() }, (x, run) => {
+    invariant costs.size == x and every done in 0..x { costs[done] == @cost_at(done) }
+
+    costs.extend(@costs[run.place..][..run.count])
+  })
+
   costs
 }
 
 // Sets the costs above some columns, and returns the span from the first that changed to the last.
 // `costs` needs 16 more items than the span has columns.
 pub simd fn Band.set_costs(edit self, span: Span, costs: [u32]) -> Span {
-  var firsts = [u32.max_value(); 16], ends = blank_column
+  claim @grid().width() == (old @grid()).width() and @grid().has_details_of(old @grid())
+  claim every x in 0..@width() {
+    @grid().entry[x] == if span.has(x) { costs[x - span.start] } else { (old @grid()).entry[x] }
+  }
+
+  claim every x in 0..@width() { result.has(x) or @grid().entry[x] == (old @grid()).entry[x] }
+
+  var changes = Changes.new()
   @places.each_run(span, (x, run) => {
-    end = u32(x + run.count)
-    for i in 0..run.count by 16 {
-      stored: Column = load(@costs, run.place + i)
-      given: Column = load(costs, x - span.start + i)
-      first = Position(x + i)
-      xs = column_of(k => first + u32(k))
-      merged = column_of(k => if xs[k] < end { given[k] } else { stored[k] })
-      store(edit @costs, run.place + i, merged)
-      firsts =
-        column_of(k => if merged[k] != stored[k] { min(firsts[k], xs[k]) } else { firsts[k] })
-      ends = column_of(k => if merged[k] != stored[k] {
-        max(ends[k], first + u32(k + 1))
-      } else {
-        ends[k]
-      })
+    invariant @costs.size == old @costs.size
+    invariant every i in 0..@width() {
+      @cost_at(i) == if span.start <= i < x { costs[i - span.start] } else { (old self).cost_at(i) }
     }
+
+    invariant every i in 0..@width() { changes.has(i) or @cost_at(i) == (old self).cost_at(i) }
+
+    changes.overwrite(edit @costs[run.place..], costs[x - span.start..], x, run.count)
   })
 
-  end = greatest(ends)
-  if end == 0 { no_span } else { Span { start: least(firsts), end } }
+  changes.span()
 }
 
 // Makes a path's lanes that are outside the picture follow its first row, as their pixels do.

@@ -5,6 +5,9 @@ pub const max_side = 500_000
 
 pub type Side = Int where 1 <= it <= max_side
 
+// A column's x or its place.
+pub type Position = u32 where it <= max_side
+
 pub data Dimensions { width: Side, height: Side }
 
 pub fn Dimensions.transposed(self) -> Dimensions { Dimensions { width: @height, height: @width } }

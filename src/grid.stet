@@ -80,3 +80,19 @@ pub spec fn Grid.is_cheapest(self, path: Column, offset: Int, lean: Lean) -> Boo
       and path[row - 1] - offset == @way_up(row, path[row] - offset, lean)
   }
 }
+
+// It's the columns of `whole` from `start` on, for as many as it has.
+pub spec fn Grid.is_part_of(self, whole: Grid, start: Int) -> Bool {
+  0 <= start
+    and start + @width() <= whole.width()
+    and (every x in 0..@width() { @entry[x] == whole.entry[start + x] })
+    and every row in 1..=band_rows {
+      every x in 0..@width() { @detail(row, x) == whole.detail(row, start + x) }
+    }
+}
+
+pub spec fn Grid.has_details_of(self, other: Grid) -> Bool {
+  every row in 1..=band_rows {
+    every x in 0..@width() { @detail(row, x) == other.detail(row, x) }
+  }
+}

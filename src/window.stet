@@ -30,9 +30,9 @@ const walled: u16 = 0xffff
 // No path leaves a window's columns. So at a side where the picture goes on, the outer 14 columns
 // are only there for the sake of the others.
 pub type Window {
-  low: [u16; plane_words * room] = [0; plane_words * room],
-  high: [u16; plane_words * room] = [0; plane_words * room],
-  entry: [u32; room] = [0; room],
+  pub readonly low: [u16; plane_words * room] = [0; plane_words * room],
+  pub readonly high: [u16; plane_words * room] = [0; plane_words * room],
+  pub readonly entry: [u32; room] = [0; room],
   details: [[u16; max_columns]; band_rows] = [[0; max_columns]; band_rows],
 
   // The costs above the band and in each of its rows, with a blocked one on each side.
@@ -40,8 +40,8 @@ pub type Window {
 
   pub readonly exit: [u32; room] = [0; room],  // The costs in the band's last row.
   rows: Rows = band_rows,  // As a constant, this would unroll `sweep` until it outgrew the cache.
-  size: Columns = 0,
-  has_high: Bool = false,
+  pub readonly size: Columns = 0,
+  pub readonly has_high: Bool = false,
 }
   claim @rows == band_rows
 
@@ -52,9 +52,31 @@ pub inline fn Window.clear(edit self) { (@size, @has_high) = (0, false) }
 // Appends the first `count` columns of a low plane, with the costs above them.
 pub inline fn Window.add(edit self, low: [u16], costs: [u32], count: Size) {
   require @size + count <= max_columns
+  claim @size == old @size + count
+  claim every x in 0..@size {
+    @entry[x] == if x < old @size { (old @entry)[x] } else { costs[x - old @size] }
+  }
+
+  claim every at in 0..plane_words * @size {
+    @low[at]
+      == if at < plane_words * old @size {
+        (old @low)[at]
+      } else {
+        low[at - plane_words * old @size]
+      }
+  }
 
   size = @size
   for x in 0..count by copied_together {
+    invariant every i in 0..size + x {
+      @entry[i] == if i < size { (old @entry)[i] } else { costs[i - size] }
+    }
+
+    invariant every at in 0..plane_words * (size + x) {
+      @low[at]
+        == if at < plane_words * size { (old @low)[at] } else { low[at - plane_words * size] }
+    }
+
     words: [u16; plane_words * copied_together] = load(low, plane_words * x)
     store(edit @low, plane_words * (size + x), words)
     above: Column = load(costs, x)
