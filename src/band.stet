@@ -4,10 +4,12 @@
 // stored, which changes only on the rare occasions when those are packed together.
 import ./changes { Changes }
 import ./columns {
-  Column, Pixels, View, band_rows, blank_column, column_of, flipped, greatest, lanes_where, least,
-  load, store,
+  Column, Pixels, View, band_rows, blank_column, column_of, flipped, greatest, has_lane, own_lanes,
+  lanes_where, least, load, store,
 }
-import ./details { details_of, differences, no_differences, off_limits }
+import ./details {
+  are_differences, detail_in, details_of, differences, max_detail, no_differences, off_limits,
+}
 import ./dimensions { Position }
 import ./grid { Grid }
 import ./places { ChunkBits, Places, Run }
@@ -30,7 +32,7 @@ const farthest_slot = 1 << 16
 pub type Band {
   places: Places,
   is_flipped: Bool,
-  first_lane: Int,  // The lane of the first row that's inside the picture.
+  pub readonly first_lane: Int,  // The lane of the first row that's inside the picture.
   seams_to_keep: Size,
   kept: List<Taken> = [],
 
@@ -57,6 +59,21 @@ pub fn Band.new(
   options: Options,
 ) -> Band {
   require pixels.colors.size > 0, 1 <= rows <= band_rows
+  require rows == band_rows or is_flipped
+  require every lanes in pixels.protected { lanes & ~own_lanes(rows) == 0 }
+  claim result.is_sound(), result.width() == old pixels.colors.size
+  claim is_outermost or result.first_lane == 0
+  claim every cost in result.grid().entry { cost == 0 }
+
+  // It has the pixels and the mask that it was given.
+  claim every x in 0..result.width() {
+    result.colors_at(x)
+        == (if is_flipped { flipped((old pixels.colors)[x]) } else { (old pixels.colors)[x] })
+      and every row in 1..=band_rows {
+        result.is_protected(row, x)
+          == has_lane((old pixels.protected)[x], if is_flipped { 15 - row } else { row })
+      }
+  }
 
   Pixels { colors, protected } = take pixels
   width = colors.size
@@ -74,6 +91,7 @@ pub fn Band.new(
   }
 
   band.kept.reserve_exact(options.seams_to_keep)
+  if is_flipped { band.flip_pixels() }
   band.measure_all()
   band
 }
@@ -81,19 +99,43 @@ pub fn Band.new(
 pub inline fn Band.width(self) -> Size { @places.width }
 
 simd fn Band.measure_all(edit self) {
-  if @is_flipped { @flip_pixels() }
+  proved require @has_planes(), @places.count == @width(), @colors.size == @width()
+  claim @is_stored(), @is_measured(0, @width()), every x in 0..@width() { @slot(x) == x }
+
   inside = @inside()
   var left = no_differences
   for x in 0..@width() {
+    invariant @has_planes()
+    invariant x == @width() or are_differences(left, @colors[max(x - 1, 0)], @colors[x])
+    invariant every done in 0..x { @slot(done) == done }
+    invariant every done in 0..x {
+      every row in 1..=band_rows { @detail_at(row, done) == @packed_detail(row, done) }
+    }
+
+    prove @places.place(x) == x
     colors = @colors[x]
     right = differences(colors, @colors[min(x + 1, @width() - 1)])
     measured = details_of(colors, left, right)
-    @store_details(x, x, column_of(k => measured[k] & inside[k]))
+    prove every row in 1..=band_rows {
+      measured[row]
+        == detail_in(@colors[max(x - 1, 0)], colors, @colors[min(x + 1, @width() - 1)], row)
+    }
+
+    @store_details(x, x, masked(measured, inside))
+    prove every row in 1..=band_rows { @detail_at(row, x) == @packed_detail(row, x) }
     left = right
   }
 }
 
-inline fn Band.flip_pixels(edit self) {
+simd fn Band.flip_pixels(edit self) {
+  claim @colors.size == old @colors.size, @protected.size == old @protected.size
+  claim every slot, colors in @colors { colors == flipped((old @colors)[slot]) }
+  claim every slot, lanes in @protected {
+    every k in 0..16 {
+      has_lane(lanes, k) == has_lane((old @protected)[slot], 15 - k)
+    }
+  }
+
   for edit colors in @colors { colors = flipped(colors) }
   for edit lanes in @protected { lanes = lanes.reverse_bits() }
 }
@@ -123,13 +165,38 @@ inline fn flip_plane(edit words: [u16]) {
 
 // Returns all ones in each lane that has one of the band's own rows. The others get no detail.
 inline fn Band.inside(self) -> Column {
+  claim every row in 1..=band_rows {
+    result[row] == if row < @first_lane { 0 } else { u32.max_value() }
+  }
+
   first = u32(max(@first_lane, 1))
   column_of(k => if u32(k) >= first and k <= band_rows { u32.max_value() } else { 0 })
 }
 
-inline fn is_large(details: Column) -> Bool { lanes_where(k => details[k] > 255) != 0 }
+inline fn masked(details: Column, mask: Column) -> Column {
+  claim every k in 0..16 {
+    result[k] <= details[k]
+      and (mask[k] != 0 or result[k] == 0)
+      and (mask[k] != u32.max_value() or result[k] == details[k])
+  }
+
+  column_of(k => details[k] & mask[k])
+}
+
+inline fn is_large(details: Column) -> Bool {
+  claim result or every k in 0..16 { details[k] <= 255 }
+
+  lanes_where(k => details[k] > 255) != 0
+}
 
 inline fn plane(details: Column, shift: Int) -> [u16; plane_words] {
+  proved require shift is 0 | 8
+  claim every row in 1..=band_rows {
+    plane_byte(result, row, 0) == u8.wrap(details[row] >> shift)
+  } by {
+    cases row
+  }
+
   var bytes = [u8(0); 16], words = [u16(0); plane_words]
   for k in 0..16 { bytes[k] = u8.wrap(details[(k + 1) % 16] >> shift) }
   for k in 0..plane_words { words[k] = u16(bytes[2 * k]) | (u16(bytes[2 * k + 1]) << 8) }
@@ -137,6 +204,9 @@ inline fn plane(details: Column, shift: Int) -> [u16; plane_words] {
 }
 
 inline fn low_plane(details: Column, slot: Int) -> [u16; plane_words] {
+  claim every row in 1..=band_rows { plane_byte(result, row, 0) == u8.wrap(details[row]) }
+  claim result[slot_word] == u16.wrap(slot)
+
   var words = plane(details, 0)
   words[slot_word] = u16.wrap(slot)
   words
@@ -144,6 +214,11 @@ inline fn low_plane(details: Column, slot: Int) -> [u16; plane_words] {
 
 // Stores a column's details. A chunk's high plane is all zeros until it needs to be more.
 inline fn Band.store_details(edit self, place: Int, slot: Int, measured: Column) {
+  proved require every k in 0..16 { measured[k] <= max_detail }
+  claim if (old self).has_planes() {
+    @has_planes() and @has_stored(old self, place, slot, measured)
+  }
+
   (protected, chunk) = (@protected[slot], place >> @places.chunk_bits)
   if protected == 0 and not is_large(measured) and not @has_high[chunk] {
     return store(edit @low, plane_words * place, low_plane(measured, slot))
@@ -158,6 +233,8 @@ inline fn Band.store_details(edit self, place: Int, slot: Int, measured: Column)
 }
 
 inline fn Band.slot_at(self, place: Int) -> Int {
+  claim result == slot_in(@low, place)
+
   place + (@low[plane_words * place + slot_word] -% u16.wrap(place))
 }
 
@@ -297,7 +374,7 @@ pub simd fn Band.remove(edit self, seam: Column) {
     next = if x < last { closed_up(seam, x + 1, next_old, later_old) } else { colors }
     right = differences(colors, next)
     measured = details_of(colors, left, right)
-    details = column_of(k => measured[k] & inside[k])
+    details = masked(measured, inside)
     largest = column_of(k => max(largest[k], details[k]))
     @colors[slot] = colors
     @costs[place] = @costs[place + Int(top <= x) * (next_place - place)]
@@ -338,7 +415,7 @@ simd fn Band.measure_large(edit self, start: Int, end: Int) {
     next_slot = @slot_at(places[i + 1])
     right = differences(@colors[slot], @colors[next_slot])
     measured = details_of(@colors[slot], left, right)
-    @store_details(places[i], slot, column_of(k => measured[k] & inside[k]))
+    @store_details(places[i], slot, masked(measured, inside))
     (slot, left) = (next_slot, right)
   }
 }

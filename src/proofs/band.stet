@@ -48,3 +48,128 @@ spec fn Band.has_shown_high(self, window: Window, start: Int, end: Int) -> Bool 
     }
   }
 }
+
+spec fn slot_in(low: [u16], place: Int) -> Int {
+  claim place <= result < place + farthest_slot
+
+  place + ((low.get(plane_words * place + slot_word) else 0) - place).floor_mod(farthest_slot)
+}
+
+spec fn Band.slot(self, x: Int) -> Int { slot_in(@low, @places.place(x)) }
+
+// The pixels in a column. Beyond the picture's edge, the nearest column repeats.
+pub spec fn Band.colors_at(self, x: Int) -> Column {
+  @colors.get(@slot(max(min(x, @places.width - 1), 0))) else blank_column
+}
+
+pub spec fn Band.is_protected(self, row: Int, x: Int) -> Bool {
+  has_lane(@protected.get(@slot(x)) else 0, row)
+}
+
+// The detail that a cell ought to have, going by the pixels and the mask.
+pub spec fn Band.true_detail(self, row: Int, x: Int) -> Int {
+  cell_detail(
+    @colors_at(x - 1),
+    @colors_at(x),
+    @colors_at(x + 1),
+    @is_protected(row, x),
+    @first_lane,
+    row,
+  )
+}
+
+spec fn cell_detail(
+  left: Column,
+  own: Column,
+  right: Column,
+  is_protected: Bool,
+  first_lane: Int,
+  row: Int,
+) -> Int {
+  if is_protected { return off_limits }
+  if row < max(first_lane, 1) or row > band_rows { 0 } else { detail_in(left, own, right, row) }
+}
+
+// The same, while each column's slot is its x.
+spec fn Band.packed_detail(self, row: Int, x: Int) -> Int {
+  cell_detail(
+    @colors.get(max(x - 1, 0)) else blank_column,
+    @colors.get(x) else blank_column,
+    @colors.get(min(x + 1, @colors.size - 1)) else blank_column,
+    has_lane(@protected.get(x) else 0, row),
+    @first_lane,
+    row,
+  )
+}
+
+spec fn Band.has_room(self) -> Bool {
+  @protected.size == @colors.size
+    and @costs.size >= @places.count
+    and @low.size >= plane_words * @places.count
+    and @low.size % plane_words == 0
+    and (@high.is_empty() or @high.size == @low.size)
+    and @has_high.size == @places.count.ceil_div(1 << @places.chunk_bits)
+}
+
+// A chunk's high plane is all zeros until `has_high` says otherwise.
+spec fn Band.knows_high(self) -> Bool {
+  every x in 0..@places.width {
+    every row in 1..=band_rows {
+      @has_high_at(x) or plane_byte(@high, row, @places.place(x)) == 0
+    }
+  }
+}
+
+// Each column has a slot of its own, which is near enough to its place for 16 bits to find it.
+spec fn Band.has_slots(self) -> Bool {
+  0 <= @colors.size - @places.count < farthest_slot / 2
+    and (every x in 0..@places.width { @slot(x) - x <= @colors.size - @places.width })
+    and every later in 0..@places.width {
+      every x in 0..later { @slot(later) - @slot(x) >= later - x }
+    }
+}
+
+spec fn Band.has_planes(self) -> Bool { @has_room() and @knows_high() }
+
+spec fn Band.is_stored(self) -> Bool { @has_planes() and @has_slots() }
+
+spec fn Band.is_measured(self, start: Int, end: Int) -> Bool {
+  every x in start..end {
+    every row in 1..=band_rows { @detail_at(row, x) == @true_detail(row, x) }
+  }
+}
+
+// Nothing is protected in the rows that are outside the picture.
+spec fn Band.is_clear_outside(self) -> Bool {
+  0 <= @first_lane <= band_rows and every x in 0..@places.width {
+    every row in 1..@first_lane { not @is_protected(row, x) }
+  }
+}
+
+// Every stored detail is the true one.
+pub spec fn Band.is_sound(self) -> Bool {
+  opaque
+
+  @is_stored() and @is_clear_outside() and @is_measured(0, @places.width)
+}
+
+// The column at `place` has this slot and these details, where it isn't protected. The others are
+// as they were.
+spec fn Band.has_stored(self, was: Band, place: Int, slot: Int, measured: Column) -> Bool {
+  every x in 0..@places.width {
+    if @places.place(x) == place {
+      (@slot(x) == slot or not place <= slot < place + farthest_slot)
+        and every row in 1..=band_rows {
+          @detail_at(row, x)
+            == if has_lane(@protected.get(slot) else 0, row) {
+              Int(off_limits)
+            } else {
+              measured[row]
+            }
+        }
+    } else {
+      @slot(x) == was.slot(x)
+        and every row in 1..=band_rows { @detail_at(row, x) == was.detail_at(row, x) }
+    }
+  }
+}
