@@ -12,7 +12,7 @@ import ./details {
 }
 import ./dimensions { Position }
 import ./grid { Grid }
-import ./places { ChunkBits, Places, Run }
+import ./places { ChunkBits, Places }
 import ./tiling { Span, no_span }
 import ./widen { Taken }
 import ./window { Window, copied_together, plane_byte, plane_words, stored_detail }
@@ -143,6 +143,7 @@ simd fn Band.flip_pixels(edit self) {
 // Turns it over, for the other half of the picture. Its costs then have to be set again.
 pub simd fn Band.flip(edit self) {
   require @first_lane == 0
+  claim @first_lane == 0, @is_flip_of(old self), if (old self).is_sound() { @is_sound() }
 
   @is_flipped = not @is_flipped
   @flip_pixels()
@@ -152,14 +153,33 @@ pub simd fn Band.flip(edit self) {
 
   flip_plane(edit @low)
   flip_plane(edit @high)
+  prove every x in 0..@width() { @slot(x) == (old self).slot(x) }
+  prove @is_flip_of(old self)
+  prove every x in 0..@width() {
+    every row in 1..=band_rows {
+      @detail_at(row, x) == (old self).detail_at(15 - row, x)
+        and @true_detail(row, x) == (old self).true_detail(15 - row, x)
+    }
+  }
 }
 
 inline fn flip_plane(edit words: [u16]) {
-  for at in 0..words.size by plane_words {
-    own: [u16; plane_words] = load(words, at)
+  claim every at in 0..words.size { words[at] == flipped_word(old words, at) }
+  claim every place in 0..words.size {
+    every row in 1..=band_rows {
+      plane_byte(words, row, place) == plane_byte(old words, 15 - row, place)
+    }
+  }
+
+  for start in 0..words.size by plane_words {
+    invariant every at in 0..words.size {
+      words[at] == if at < start { flipped_word(old words, at) } else { (old words)[at] }
+    }
+
+    own: [u16; plane_words] = load(words, start)
     var turned = copy own
     for k in 0..slot_word { turned[k] = own[slot_word - 1 - k].swap_bytes() }
-    store(edit words, at, turned)
+    store(edit words, start, turned)
   }
 }
 
@@ -386,7 +406,7 @@ pub simd fn Band.remove(edit self, seam: Column) {
   // That has left the column at `end` spare.
   @drop_column(end, place)
   if has_high or is_large(largest) { @measure_large(start, end) }
-  @tidy()
+  if @places.is_sparse() { @close_holes() }
 }
 
 // Returns the places of the columns from `start - 1` to `end`, and whether any may have a high
@@ -445,79 +465,154 @@ inline fn Band.keep(edit self, seam: Column, start: Int, places: [u32]) {
 }
 
 inline fn Band.drop_column(edit self, x: Int, place: Int) {
-  chunk = place >> @places.chunk_bits
-  after = Int(@places.starts[chunk + 1]) - x - 1
-  edit low = @low[plane_words * place..]
-  edit costs = @costs[place..]
-  for i in 0..after by 16 {
-    left = u32(after - i)
-    own: Column = load(costs, i)
-    next: Column = load(costs, i + 1)
-    store(edit costs, i, column_of(k => if u32(k) < left { next[k] } else { own[k] }))
-    words: [u16; 16 * plane_words] = load(low, plane_words * i)
-    var moved: [u16; 16 * plane_words] = load(low, plane_words * (i + 1))
-    left_words = u16(plane_words * (after - i))
-    for k in 0..16 * plane_words {
-      moved[k] = if u16(k) < left_words { moved[k] } else { words[k] }
-    }
-
-    store(edit low, plane_words * i, moved)
+  claim @width() == old @width() - 1
+  claim if (old self).is_stored() and place == (old @places).place(x) {
+    @is_stored() and @has_columns_of(old self, x)
   }
 
+  chunk = place >> @places.chunk_bits
+  after = Int(@places.starts[chunk + 1]) - x - 1
+  @places.drop(x, chunk)
+  shift_down(edit @costs[place..], edit @low[plane_words * place..], after)
   if @has_high[chunk] {
     @high.copy_items(plane_words * (place + 1), plane_words * place, plane_words * after)
   }
 
-  @places.drop(x, chunk)
-}
-
-// Closes the holes, once there are enough of them.
-inline fn Band.tidy(edit self) {
-  if @places.is_sparse() { @close_holes() }
-}
-
-fn Band.close_holes(edit self) {
-  for chunk in 0..@has_high.size {
-    x = Int(@places.starts[chunk])
-    Run { place, count, .. } = @places.run_in(chunk, x, @width())
-    @costs.copy_items(place, x, count)
-    @low.copy_items(plane_words * place, plane_words * x, plane_words * count)
-    if not @high.is_empty() {
-      @high.copy_items(plane_words * place, plane_words * x, plane_words * count)
+  spec is_ready = (old self).is_stored() and place == (old @places).place(x)
+  prove every later in 0..@width() {
+    if is_ready {
+      @has_words_of(old self, later, if later < x { later } else { later + 1 })
     }
   }
 
+  prove every later in 0..@width() {
+    if is_ready {
+      @slot(later) == (old self).slot(if later < x { later } else { later + 1 })
+    }
+  }
+}
+
+// Gives each of the first `count` places the cost and the low plane of the next one.
+inline fn shift_down(edit costs: [u32], edit low: [u16], count: Int) {
+  claim every i in 0..costs.size {
+    costs.get(i) == (old costs).get(if i < count { i + 1 } else { i })
+  }
+
+  claim every at in 0..low.size {
+    low.get(at) == (old low).get(if at < plane_words * count { at + plane_words } else { at })
+  }
+
+  for done in 0..count by 16 {
+    invariant every i in 0..costs.size {
+      costs.get(i) == (old costs).get(if i < min(done, count) { i + 1 } else { i })
+    }
+
+    invariant every at in 0..low.size {
+      low.get(at)
+        == (old low).get(if at < plane_words * min(done, count) { at + plane_words } else { at })
+    }
+
+    left = u32(count - done)
+    own: Column = load(costs, done)
+    next: Column = load(costs, done + 1)
+    store(edit costs, done, column_of(k => if u32(k) < left { next[k] } else { own[k] }))
+    words: [u16; 16 * plane_words] = load(low, plane_words * done)
+    var moved: [u16; 16 * plane_words] = load(low, plane_words * (done + 1))
+    left_words = u16(plane_words * (count - done))
+    for k in 0..16 * plane_words {
+      moved[k] = if u16(k) < left_words { moved[k] } else { words[k] }
+    }
+
+    store(edit low, plane_words * done, moved)
+  }
+}
+
+fn Band.close_holes(edit self) {
+  claim @width() == old @width()
+  claim if (old self).is_stored() { @is_stored() and @has_columns_of(old self, @width()) }
+
+  @places.pack<u32, 1>(edit @costs)
+  @places.pack<u16, plane_words>(edit @low)
+  if not @high.is_empty() { @places.pack<u16, plane_words>(edit @high) }
   @places = Places.new(@width(), @places.chunk_bits)
   @find_high()
+  prove every x in 0..@width() { @places.place(x) == x and @has_words_of(old self, x, x) }
+  prove every x in 0..@width() {
+    if (old self).is_stored() { @slot(x) == (old self).slot(x) }
+  }
+
+  prove if (old self).is_stored() { @has_planes() and @has_columns_of(old self, @width()) }
   if @colors.size - @width() >= min(@width(), farthest_slot / 2) { @pack_pixels() }
 }
 
 // Notes which chunks have a high plane, once there are no holes.
 fn Band.find_high(edit self) {
-  @has_high.truncate(@places.chunks())
-  if @high.is_empty() { return }
+  proved require @places.count == @width()
+  claim @knows_high(), @has_high.size == @places.chunks()
+
+  if @high.is_empty() {
+    @has_high = List.filled(@places.chunks(), false)
+    return
+  }
+
   (words, chunk_words) = (@high[..plane_words * @width()], plane_words << @places.chunk_bits)
-  for chunk, edit has_high in @has_high {
-    has_high = has_any(words.chunk_up_to(chunk, chunk_words))
+  @has_high =
+    List.filled_by(@places.chunks(), chunk => has_any(words, chunk * chunk_words, chunk_words))
+  prove every x in 0..@width() {
+    @has_high_at(x) or every k in 0..plane_words { @high[plane_words * x + k] == 0 }
+  } by {
+    cases @places.chunk_bits
   }
 }
 
-simd fn has_any(words: [u16]) -> Bool { words.any(word => word != 0) }
+// Whether any of the `count` words from `start` on isn't zero. The list may end sooner.
+simd fn has_any(words: [u16], start: Int, count: Int) -> Bool {
+  claim result or every at in start..min(start + count, words.size) { words[at] == 0 }
+
+  words[start..min(start + count, words.size)].any(word => word != 0)
+}
 
 // Frees the memory of the pixels that are gone.
 fn Band.pack_pixels(edit self) {
+  proved require @places.count == @width()
+  claim if (old self).has_planes() { @is_stored() and @has_columns_of(old self, @width()) }
+
   slots = @slots()
   @colors = slots.map(slot => @colors[slot])
   @protected = slots.map(slot => @protected[slot])
-  for x in 0..@width() { @low[plane_words * x + slot_word] = u16.wrap(x) }
+  for x in 0..@width() {
+    invariant @low.size == old @low.size
+    invariant every at, word in @low {
+      word
+        == if at % plane_words == slot_word and at / plane_words < x {
+          u16.wrap(at / plane_words)
+        } else {
+          (old @low)[at]
+        }
+    }
+
+    @low[plane_words * x + slot_word] = u16.wrap(x)
+  }
+
+  prove every x in 0..@width() {
+    @places.place(x) == x and if (old self).has_planes() { @slot(x) == x }
+  }
 }
 
 // Returns each column's slot, from the left.
 pub fn Band.slots(self) -> List<u32> {
+  claim result.size == @width() and every x, slot in result { slot == @slot(x) }
+
   var slots = List<u32>()
   slots.reserve_exact(@width())
-  @places.each_run(Span { start: 0, end: @width() }, (_, run) => {
-    for place in run.place..run.place + run.count { slots.push(u32(@slot_at(place))) }
+  @places.each_run(Span { start: 0, end: @width() }, (start, run) => {
+    invariant slots.size == start and every x, slot in slots { slot == @slot(x) }
+
+    for i in 0..run.count {
+      invariant slots.size == start + i and every x, slot in slots { slot == @slot(x) }
+
+      slots.push(u32(@slot_at(run.place + i)))
+    }
   })
 
   slots

@@ -120,3 +120,30 @@ pub inline fn Places.drop(edit self, x: Int, chunk: Int) {
   @width -= 1
   prove every i, start in @starts { start == (old @starts)[i] - Int(chunk < i) }
 }
+
+// Closes the holes in a list that has `n` items for each place.
+pub inline fn Places.pack<T: Plain, n>(self, edit items: [T]) {
+  claim every x in 0..@width {
+    every k in 0..n {
+      identical(items.get(n * x + k), (old items).get(n * @place(x) + k))
+    }
+  }
+
+  for chunk in 0..@chunks() {
+    invariant every at in n * Int(@starts[chunk])..items.size {
+      identical(items[at], (old items)[at])
+    }
+
+    invariant every x in 0..Int(@starts[chunk]) {
+      every k in 0..n {
+        identical(items.get(n * x + k), (old items).get(n * @place(x) + k))
+      }
+    }
+
+    start = Int(@starts[chunk])
+    run = @run_in(chunk, start, @width)
+    items.copy_items(n * run.place, n * start, n * run.count)
+  }
+
+  prove @starts[@chunks()] == @width by { cases @chunk_bits }
+}

@@ -173,3 +173,49 @@ spec fn Band.has_stored(self, was: Band, place: Int, slot: Int, measured: Column
     }
   }
 }
+
+// Column x has the pixels, the mask, the details and the cost that the other's column had.
+spec fn Band.has_column_of(self, other: Band, x: Int, other_x: Int) -> Bool {
+  @cost_at(x) == other.cost_at(other_x)
+    and @colors_at(x) == other.colors_at(other_x)
+    and every row in 1..=band_rows {
+      @is_protected(row, x) == other.is_protected(row, other_x)
+        and @detail_at(row, x) == other.detail_at(row, other_x)
+    }
+}
+
+// It has the other's columns, apart from any at `gone`.
+spec fn Band.has_columns_of(self, other: Band, gone: Int) -> Bool {
+  every x in 0..@places.width {
+    @has_column_of(other, x, if x < gone { x } else { x + 1 })
+  }
+}
+
+// It's the other one, upside down.
+pub spec fn Band.is_flip_of(self, other: Band) -> Bool {
+  @places.width == other.places.width and every x in 0..@places.width {
+    (every k in 0..16 { @colors_at(x)[k] == other.colors_at(x)[15 - k] })
+      and every row in 1..=band_rows { @is_protected(row, x) == other.is_protected(15 - row, x) }
+  }
+}
+
+// Column x has the cost and both planes that the other's column had.
+spec fn Band.has_words_of(self, other: Band, x: Int, other_x: Int) -> Bool {
+  (place, other_place) = (@places.place(x), other.places.place(other_x))
+  @cost_at(x) == other.cost_at(other_x)
+    and @low.get(plane_words * place + slot_word)
+      == other.low.get(plane_words * other_place + slot_word)
+    and every row in 1..=band_rows {
+      plane_byte(@low, row, place) == plane_byte(other.low, row, other_place)
+        and plane_byte(@high, row, place) == plane_byte(other.high, row, other_place)
+    }
+}
+
+spec fn flipped_word(plane: [u16], at: Int) -> u16 {
+  k = at % plane_words
+  if k == slot_word {
+    plane.get(at) else 0
+  } else {
+    (plane.get(at + slot_word - 1 - 2 * k) else 0).swap_bytes()
+  }
+}
