@@ -62,7 +62,7 @@ pub fn Band.new(
   require rows == band_rows or is_flipped
   require every lanes in pixels.protected { lanes & ~own_lanes(rows) == 0 }
   claim result.is_sound(), result.width() == old pixels.colors.size
-  claim is_outermost or result.first_lane == 0
+  claim result.first_lane == if is_outermost { band_rows + 1 - rows } else { 0 }
   claim every cost in result.grid().entry { cost == 0 }
 
   // It has the pixels and the mask that it was given.
@@ -356,16 +356,26 @@ pub simd fn Band.set_costs(edit self, span: Span, costs: [u32]) -> Span {
 
 // Makes a path's lanes that are outside the picture follow its first row, as their pixels do.
 pub inline fn Band.straighten(self, edit path: Column) {
+  claim every k in 0..16 { path[k] == (old path)[max(k, @first_lane)] }
+
   for k in 0..@first_lane { path[k] = path[@first_lane] }
 }
 
 // A seam crosses at most 16 columns, and its removal reads two more on each side.
 const most_near = 20
 
+// It's connected, and inside a band that's this wide.
+pub spec fn is_seam(lanes: Column, width: Int) -> Bool {
+  (every k in 0..16 { lanes[k] < width })
+    and every k in 1..16 { -1 <= Int(lanes[k]) - lanes[k - 1] <= 1 }
+}
+
 // Takes a pixel out of each lane, at the x that `seam` has for it, and measures the details beside
 // those again. Each cost stays with its pixel in lane 0.
 pub simd fn Band.remove(edit self, seam: Column) {
   require @width() > 0
+  proved require is_seam(seam, @width())
+  claim @width() == old @width() - 1
 
   if @width() == 1 {
     if @kept.size < @seams_to_keep { @keep(seam, 0, [u32(@places.place_of(0))]) }

@@ -7,11 +7,13 @@
 import parallel
 import ./band { Band }
 import ./columns { Pixels, View, band_rows, rows_in }
-import ./costs { CostTable }
+import ./costs { CostTable, are_bands, rows_of }
 import ./dimensions { Side }
-import ./seams { Lean, blocked, cheapest, lean_for }
+import ./seams { Lean, blocked, cheapest, is_connected, lean_for }
 import ./tiling { Pitch }
 import ./wallpaper { Viewed, Wallpaper }
+
+part proofs/carver
 
 pub data Options {
   band: band.Options = band.Options {},
@@ -29,26 +31,19 @@ pub type Carver {
   totals: List<u32>,
   seams_per_balance: Int,
 }
+  claim are_halves(@halves, @width, @height)
 
 pub fn Carver.new(take picture: Wallpaper, options: Options) -> Carver {
+  claim result.width == old picture.width, result.height == old picture.height
+
   (width, height, count) = (picture.width, picture.height, picture.bands.size)
-  var pixels = take picture.bands
-  var made = List<Band?>.filled(count, none)
-  parallel.each_index(count, number => {
-    own = replace(edit pixels[number], Pixels { colors: [], protected: [] })
-    rows = rows_in(number, height)
-    is_outermost = number == 0 or number == count - 1
-    made[number] = Band.new(own, rows, number >= count / 2, is_outermost, options.band)
-  })
-
-  var sides = [List<Band>(), List<Band>()].list()
-  for number, made_band in take made {
-    sides[Int(number >= count / 2)].push(made_band else panic("every band was made"))
-  }
-
-  sides[1].reverse()
-  var halves = List<CostTable>()
-  for bands in take sides { halves.push(CostTable.new(bands, width, options.pitch)) }
+  var upper = bands_of(picture, options.band)
+  var lower = upper.split_off(count / 2)
+  lower.reverse()
+  halves: List<CostTable> = [
+    CostTable.new(upper, width, options.pitch),
+    CostTable.new(lower, width, options.pitch),
+  ]
   middle = [
     [blocked].list() + halves[0].fresh + [blocked],
     [blocked].list() + halves[1].fresh + [blocked],
@@ -63,32 +58,80 @@ pub fn Carver.new(take picture: Wallpaper, options: Options) -> Carver {
   }
 }
 
+// Returns a picture's bands from the top down. Those of its lower half are flipped.
+fn bands_of(take picture: Wallpaper, options: band.Options) -> List<Band> {
+  claim result.size == old picture.bands.size
+  claim every number, made in result { is_band_of(old picture, number, made) }
+
+  spec whole = picture
+  (height, count) = (picture.height, picture.bands.size)
+  var pixels = take picture.bands
+  var made = List<Band?>.filled(count, none)
+  parallel.each_index(count, number => {
+    invariant pixels.size == count and made.size == count
+    invariant every i in number..count { pixels[i] == whole.bands[i] }
+    invariant every i in 0..number { made[i] is some(own) and is_band_of(whole, i, own) }
+
+    own = replace(edit pixels[number], Pixels { colors: [], protected: [] })
+    is_outermost = number == 0 or number == count - 1
+    made[number] =
+      Band.new(own, rows_in(number, height), number >= count / 2, is_outermost, options)
+  })
+
+  var bands = List<Band>()
+  for number, own in take made {
+    invariant bands.size == number and every i, done in bands { is_band_of(whole, i, done) }
+
+    bands.push(own else panic("every band was made"))
+  }
+
+  bands
+}
+
 // Returns false if every seam crosses a protected pixel.
 pub fn Carver.take_seam(edit self) -> Bool {
+  claim @width == old @width - Int(result)
+
+  // The seam is connected, also from band to band and across the middle.
+  claim if result { is_connected(seam_of(@halves, @height), old @width) }
+
   if @width % @seams_per_balance == 0 { @balance() }
   lean = lean_for(@width)
   below = cheapest_crossing(@middle[0], @middle[1][1..@width + 1], lean, edit @totals[..@width])
     else return false
   step = cheapest(@middle[0][below..below + 3], lean) else panic("a seam goes on in the upper half")
-  ends = [if @halves[0].bands.is_empty() { below } else { below + step - 1 }, below]
-  @halves.parallel_each((side, edit half) => half.take_seam(ends[side], ends[1 - side], lean))
+  above = if @halves[0].bands.is_empty() { below } else { below + step - 1 }
+  if not 0 <= above < @width { panic("a seam stays inside the picture") }
+  ends = [above, below]
+  take_in_halves(edit @halves, @width, ends, lean)
+  proof halves_connect(@halves, @height, @width, above, below)
   for side in 0..2 {
     @middle[side].remove(1 + ends[side])
-    @refresh_middle(side)
+    refresh(edit @middle[side], @halves[side])
   }
 
   @width -= 1
   true
 }
 
-fn Carver.refresh_middle(edit self, side: Int) {
-  half = @halves[side]
-  @middle[side][1 + half.fresh_start..][..half.fresh.size].copy_from(half.fresh)
+// Has each half take its part of a seam, on a thread of its own.
+fn take_in_halves(edit halves: [CostTable], width: Size, ends: [Int; 2], lean: Lean) {
+  proved require halves.size == 2, every half in halves { half.has_width(width) }
+  claim every side, half in halves { half.has_taken((old halves)[side], width, ends[side]) }
+
+  halves.parallel_each((side, edit half) => half.take_seam(width, ends[side], ends[1 - side], lean))
+}
+
+// Copies a half's fresh costs to its row in the middle.
+fn refresh(edit row: [u32], half: CostTable) {
+  row[1 + half.fresh_start..][..half.fresh.size].copy_from(half.fresh)
 }
 
 // Changes spread further in hills than in a clear sky, and the quicker thread waits for the other.
 // So this moves the middle toward the half that has had more to do. It changes no seam.
 fn Carver.balance(edit self) {
+  claim @width == old @width, @height == old @height
+
   (upper, lower) = (@halves[0].take_work(), @halves[1].take_work())
 
   // That's half of what would even them out, since some of the difference is chance.
@@ -98,10 +141,14 @@ fn Carver.balance(edit self) {
 
 // Has one half give the other some bands. It keeps the one where its paths begin.
 fn Carver.move_middle(edit self, giver: Int, count: Int) {
+  require 0 <= giver <= 1
+
   for _ in 0..min(count, @halves[giver].bands.size - 1) {
+    invariant are_halves(@halves, @width, @height)
+
     moved = @halves[giver].take_band()
     @halves[1 - giver].add_band(moved, @middle[1 - giver][1..=@width])
-    for side in 0..2 { @refresh_middle(side) }
+    for side in 0..2 { refresh(edit @middle[side], @halves[side]) }
   }
 }
 

@@ -1,11 +1,13 @@
 // A cost table for half of a picture: the cost of the cheapest path from its outer edge to each
 // pixel. The lower half is upside down, so that the same code serves both.
-import ./band { Band }
+import ./band { Band, is_seam }
 import ./columns { Column, band_rows, blank_column }
 import ./seams { Lean }
 import ./strip
 import ./tiling { Pitch, Span, no_span }
 import ./window { Window, max_columns }
+
+part proofs/costs
 
 pub type CostTable {
   window: Window = Window.new(),
@@ -23,18 +25,32 @@ pub type CostTable {
 const work_per_band = 150
 
 pub fn CostTable.new(take bands: List<Band>, width: Size, pitch: Pitch) -> CostTable {
+  proved require are_bands(bands, width)
+  claim result.has_width(width),
+    result.bands.size == old bands.size,
+    rows_of(result.bands) == rows_of(old bands)
+
   fresh = strip.fill(edit bands, width, pitch)
   CostTable { seam: List.filled(bands.size, blank_column), bands, fresh }
 }
 
 // Takes out the cheapest path to column x of its last row, and updates the costs. The seam goes on
 // at `beyond` in the other half.
-pub fn CostTable.take_seam(edit self, x: Int, beyond: Int, lean: Lean) {
+pub fn CostTable.take_seam(edit self, width: Size, x: Int, beyond: Int, lean: Lean) {
+  require 0 <= x < width, 0 <= beyond < width, -1 <= beyond - x <= 1
+  proved require @has_width(width)
+  claim @has_taken(old self, width, x)
+
   if @bands.is_empty() { return @fresh.clear() }
-  @trace(x, beyond, lean)
+  @trace(width, x, beyond, lean)
   @bands[0].remove(@seam[0])
   var changed = no_span
   for number in 0..@bands.size {
+    invariant @bands.size == old @bands.size
+    invariant every i, band in @bands {
+      band.width() == width - Int(i <= number) and band.first_lane == (old @bands)[i].first_lane
+    }
+
     // Only the cells near the seam have a new detail, or other cells above them than they had.
     first = Int(@seam[number][1])
     stale = Span { start: first - 2, end: first + 2 }.spread(band_rows - 1)
@@ -71,9 +87,25 @@ inline fn Lookahead.ask_for_quarter(edit self, bands: [Band]) {
 // How far a seam is likely to have strayed three bands later, with the columns that it reads there.
 const likely_reach = 36
 
-inline fn CostTable.trace(edit self, last_x: Int, beyond: Int, lean: Lean) {
+inline fn CostTable.trace(edit self, width: Size, last_x: Int, beyond: Int, lean: Lean) {
+  proved require @has_width(width),
+    0 <= last_x < width,
+    0 <= beyond < width,
+    -1 <= beyond - last_x <= 1
+  claim @seam.size == @bands.size, @has_seam(0, width)
+  claim @seam.is_empty() or @seam[@seam.size - 1][band_rows] == last_x
+
   var x = last_x, next_x = u32(beyond)
   for number, band in reverse @bands {
+    invariant @seam.size == @bands.size and @has_seam(number, width)
+    invariant if number == @bands.size {
+      x == last_x and next_x == beyond
+    } else {
+      x == @seam[number][0]
+        and next_x == @seam[number][1]
+        and @seam[@seam.size - 1][band_rows] == last_x
+    }
+
     if @bands.get(number - 5) is some(later) { later.prefetch_chunks(x) }
     if @bands.get(number - 3) is some(later) {
       places = later.places_of(Span { start: x - likely_reach, end: x + likely_reach })
@@ -82,8 +114,7 @@ inline fn CostTable.trace(edit self, last_x: Int, beyond: Int, lean: Lean) {
     }
 
     edit path = @seam[number]
-    near =
-      Span { start: x, end: x + 1 }.spread(band_rows).within(Span { start: 0, end: band.width() })
+    near = Span { start: x, end: x + 1 }.spread(band_rows).within(Span { start: 0, end: width })
     band.show(near, edit @window)
     @window.trace(x - near.start, lean, near.start, edit path)
     path[band_rows + 1] = next_x
@@ -94,6 +125,11 @@ inline fn CostTable.trace(edit self, last_x: Int, beyond: Int, lean: Lean) {
 
 // Recomputes some costs of a band's last row, and returns those that changed for the next band.
 inline fn CostTable.refill(edit self, number: Int, affected: Span, edit later: Lookahead) -> Span {
+  claim @bands.size == old @bands.size
+  claim every i, band in @bands {
+    band.width() == (old @bands)[i].width() and band.first_lane == (old @bands)[i].first_lane
+  }
+
   all = Span { start: 0, end: @bands[number].width() }
   todo = affected.within(all)
   is_last = number == @bands.size - 1
@@ -128,6 +164,8 @@ pub fn CostTable.take_work(edit self) -> Int { replace(edit @work, 0) }
 // Gives up its last band. The row before that becomes its last, and is all `fresh`.
 pub fn CostTable.take_band(edit self) -> Band {
   require @bands.size > 1
+  claim @bands == (old @bands)[..old @bands.size - 1], result == (old @bands)[@bands.size]
+  claim @seam.size == min(old @seam.size, @bands.size)
 
   band = @bands.remove(@bands.size - 1)
   @seam.truncate(@bands.size)
@@ -137,6 +175,11 @@ pub fn CostTable.take_band(edit self) -> Band {
 
 // Adds the band that the other half gave up, below `last_row`. The new last row is all `fresh`.
 pub fn CostTable.add_band(edit self, take band: Band, last_row: [u32]) {
+  proved require @has_width(band.width())
+  claim @has_width(old band.width()),
+    @bands.size == old @bands.size + 1,
+    rows_of(@bands) == rows_of(old @bands) + band_rows
+
   all = Span { start: 0, end: band.width() }
   band.flip()
   _ = band.set_costs(all, last_row.list() + [u32(0); 16])
@@ -147,5 +190,10 @@ pub fn CostTable.add_band(edit self, take band: Band, last_row: [u32]) {
 }
 
 pub fn CostTable.forget_seams(edit self) {
+  claim @bands.size == old @bands.size
+  claim every i, band in @bands {
+    band.width() == (old @bands)[i].width() and band.first_lane == (old @bands)[i].first_lane
+  }
+
   for edit band in @bands { band.forget_seams() }
 }

@@ -49,7 +49,7 @@ fn expect_plain_costs_after_each_seam(take rows: plain.Rows, layout: TestLayout)
   var costs = table_for(rows, layout)
   while rows[0].size > 1 and plain.cheapest_seam(rows) is some(seam) {
     end = seam[rows.size - 1]
-    costs.take_seam(end, end, seams.lean_for(rows[0].size))
+    costs.take_seam(rows[0].size, end, end, seams.lean_for(rows[0].size))
     expect costs.seam.flat_map(lanes => lanes[1..=band_rows].map(x => Int(x))) == seam
     plain.remove_seam(edit rows, seam)
     expect_plain_costs(costs, rows)
@@ -77,7 +77,7 @@ test "cells that a seam doesn't affect aren't recomputed" {
 
   // These would go back to 0 if they were recomputed.
   _ = costs.bands[1].set_costs(Span { start: 30, end: 90 }, List.filled(80, u32(1000)))
-  costs.take_seam(0, 0, :left)
+  costs.take_seam(90, 0, 0, :left)
   expect costs.last_row_of(1)[50..] == List.filled(39, u32(1000))
   expect costs.fresh.size < 20
 }
@@ -93,7 +93,7 @@ test "a change that's wider than a window is recomputed in parts" {
 
   var costs = table_for(rows, :one_strip)
   seam = plain.cheapest_seam(rows) else panic("nothing is protected")
-  costs.take_seam(seam[rows.size - 1], seam[rows.size - 1], :left)
+  costs.take_seam(400, seam[rows.size - 1], seam[rows.size - 1], :left)
   plain.remove_seam(edit rows, seam)
   expect costs.fresh.size > max_columns
   for number, row in plain.costs(rows).chunks(band_rows).list()[..12] {

@@ -20,6 +20,11 @@ pub inline fn path_cost(detail: u16, left: u32, middle: u32, right: u32) -> u32 
   if detail == off_limits { blocked } else { min(above + detail, blocked) }
 }
 
+// It has an x inside the picture for each row, and moves by at most one from row to row.
+pub spec fn is_connected(seam: [Int], width: Int) -> Bool {
+  every y, x in seam { 0 <= x < width and (y == 0 or -1 <= x - seam[y - 1] <= 1) }
+}
+
 pub type Lean = left | right
 
 // Ties go left and right in turn, so that a plain background is trimmed evenly on both sides.

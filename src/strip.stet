@@ -25,6 +25,10 @@ type Strip {
 
 // Gives every band but the first its costs, and returns those of the last band's last row.
 pub fn fill(edit bands: [Band], width: Size, pitch: Pitch) -> List<u32> {
+  claim every i, band in bands {
+    band.width() == (old bands)[i].width() and band.first_lane == (old bands)[i].first_lane
+  }
+
   // The even and the odd strips are in lists of their own, since each step edits one and reads the
   // other.
   var by_parity = [List<Strip>(), List<Strip>()], last_row = List.filled(width, u32(0))
