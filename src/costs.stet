@@ -48,7 +48,9 @@ pub fn CostTable.take_seam(edit self, width: Size, x: Int, beyond: Int, lean: Le
   for number in 0..@bands.size {
     invariant @bands.size == old @bands.size
     invariant every i, band in @bands {
-      band.width() == width - Int(i <= number) and band.first_lane == (old @bands)[i].first_lane
+      band.is_sound()
+        and band.width() == width - Int(i <= number)
+        and band.first_lane == (old @bands)[i].first_lane
     }
 
     // Only the cells near the seam have a new detail, or other cells above them than they had.
@@ -126,9 +128,7 @@ inline fn CostTable.trace(edit self, width: Size, last_x: Int, beyond: Int, lean
 // Recomputes some costs of a band's last row, and returns those that changed for the next band.
 inline fn CostTable.refill(edit self, number: Int, affected: Span, edit later: Lookahead) -> Span {
   claim @bands.size == old @bands.size
-  claim every i, band in @bands {
-    band.width() == (old @bands)[i].width() and band.first_lane == (old @bands)[i].first_lane
-  }
+  claim every i, band in @bands { band.is_like((old @bands)[i]) }
 
   all = Span { start: 0, end: @bands[number].width() }
   todo = affected.within(all)
@@ -175,7 +175,7 @@ pub fn CostTable.take_band(edit self) -> Band {
 
 // Adds the band that the other half gave up, below `last_row`. The new last row is all `fresh`.
 pub fn CostTable.add_band(edit self, take band: Band, last_row: [u32]) {
-  proved require @has_width(band.width())
+  proved require @has_width(band.width()), band.is_sound()
   claim @has_width(old band.width()),
     @bands.size == old @bands.size + 1,
     rows_of(@bands) == rows_of(old @bands) + band_rows
@@ -191,9 +191,7 @@ pub fn CostTable.add_band(edit self, take band: Band, last_row: [u32]) {
 
 pub fn CostTable.forget_seams(edit self) {
   claim @bands.size == old @bands.size
-  claim every i, band in @bands {
-    band.width() == (old @bands)[i].width() and band.first_lane == (old @bands)[i].first_lane
-  }
+  claim every i, band in @bands { band.is_like((old @bands)[i]) }
 
   for edit band in @bands { band.forget_seams() }
 }

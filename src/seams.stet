@@ -25,6 +25,11 @@ pub spec fn is_connected(seam: [Int], width: Int) -> Bool {
   every y, x in seam { 0 <= x < width and (y == 0 or -1 <= x - seam[y - 1] <= 1) }
 }
 
+// Returns the x that a pixel had before a seam took the one at `taken` from its row.
+pub spec fn x_before(x: Int, taken: Int) -> Int {
+  if x < taken { x } else { x + 1 }
+}
+
 pub type Lean = left | right
 
 // Ties go left and right in turn, so that a plain background is trimmed evenly on both sides.

@@ -25,9 +25,7 @@ type Strip {
 
 // Gives every band but the first its costs, and returns those of the last band's last row.
 pub fn fill(edit bands: [Band], width: Size, pitch: Pitch) -> List<u32> {
-  claim every i, band in bands {
-    band.width() == (old bands)[i].width() and band.first_lane == (old bands)[i].first_lane
-  }
+  claim every i, band in bands { band.is_like((old bands)[i]) }
 
   // The even and the odd strips are in lists of their own, since each step edits one and reads the
   // other.

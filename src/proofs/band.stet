@@ -219,3 +219,207 @@ spec fn flipped_word(plane: [u16], at: Int) -> u16 {
     (plane.get(at + slot_word - 1 - 2 * k) else 0).swap_bytes()
   }
 }
+
+// The pixels that column x will have once a seam is gone.
+spec fn Band.colors_without(self, seam: Column, x: Int) -> Column {
+  opaque
+
+  claim every k in 0..16 {
+    result[k] == @colors_at(x_before(max(min(x, @places.width - 2), 0), seam[k]))[k]
+  }
+
+  inside = max(min(x, @places.width - 2), 0)
+  column_of(k => @colors_at(x_before(inside, seam[k]))[k])
+}
+
+// The detail that a cell will have once a seam is gone, unless it's protected.
+spec fn Band.detail_without(self, seam: Column, row: Int, x: Int) -> Int {
+  cell_detail(
+    @colors_without(seam, x - 1),
+    @colors_without(seam, x),
+    @colors_without(seam, x + 1),
+    false,
+    @first_lane,
+    row,
+  )
+}
+
+// It has the other's pixels, mask and costs, less those of the seam.
+pub spec fn Band.is_without(self, was: Band, seam: Column) -> Bool {
+  @places.width == was.places.width - 1
+    and @first_lane == was.first_lane
+    and every x in 0..@places.width {
+      @colors_at(x) == was.colors_without(seam, x)
+        and @cost_at(x) == was.cost_at(x_before(x, seam[0]))
+        and every row in 1..=band_rows {
+          @is_protected(row, x) == was.is_protected(row, x_before(x, seam[row]))
+        }
+    }
+}
+
+// Only the two pixels beside a seam get other neighbors.
+proof fn details_stay(band: Band, was: Band, seam: Column, row: Int, x: Int) {
+  require band.is_without(was, seam), is_seam(seam, was.places.width)
+  require 1 <= row <= band_rows, 0 <= x < band.places.width
+  claim seam[row] - 1 <= x <= seam[row]
+    or band.true_detail(row, x) == was.true_detail(row, x_before(x, seam[row]))
+  claim band.is_protected(row, x) or band.true_detail(row, x) == was.detail_without(seam, row, x)
+
+  prove every near in x - 1..=x + 1 { band.colors_at(near) == was.colors_without(seam, near) }
+}
+
+// `near` has the places of the columns from `start - 1` to `end`.
+spec fn Band.are_near(self, near: [u32], start: Int, end: Int) -> Bool {
+  0 <= start < end <= @places.width
+    and end - start + 2 <= near.size
+    and every i in 0..end - start + 2 {
+      near[i] == @places.place(max(min(start + i - 1, @places.width - 1), 0))
+    }
+}
+
+// The columns from `start` up to `end` are as they'll be without the seam, in all but their mask
+// and their high plane. The others are as they were.
+spec fn Band.is_closed_up(self, was: Band, seam: Column, start: Int, end: Int) -> Bool {
+  @colors.size == was.colors.size
+    and @costs.size == was.costs.size
+    and @low.size == was.low.size
+    and every x in 0..@places.width {
+      is_done = start <= x < end
+      @slot(x) == was.slot(x)
+        and @colors_at(x) == (if is_done { was.colors_without(seam, x) } else { was.colors_at(x) })
+        and @cost_at(x) == was.cost_at(if is_done { x_before(x, seam[0]) } else { x })
+        and every row in 1..=band_rows {
+          plane_byte(@low, row, @places.place(x))
+            == if is_done {
+              was.detail_without(seam, row, x) % 256
+            } else {
+              plane_byte(was.low, row, was.places.place(x))
+            }
+        }
+    }
+}
+
+// Only one place has changed, and it has the slot that it had.
+spec fn Band.has_put(
+  self,
+  was: Band,
+  place: Int,
+  colors: Column,
+  cost: u32,
+  details: Column,
+) -> Bool {
+  slot = slot_in(was.low, place)
+  @places == was.places
+    and @low.size == was.low.size
+    and 0 <= slot < was.colors.size
+    and @colors == was.colors.with_item_at(slot, colors)
+    and 0 <= place < was.costs.size
+    and @costs == was.costs.with_item_at(place, cost)
+    and every any_place in 0..@places.count {
+      slot_in(@low, any_place) == slot_in(was.low, any_place) and every row in 1..=band_rows {
+        plane_byte(@low, row, any_place)
+          == if any_place == place {
+            Int(details[row] % 256)
+          } else {
+            plane_byte(was.low, row, any_place)
+          }
+      }
+    }
+}
+
+proof fn closes_one_more(
+  band: Band,
+  before: Band,
+  was: Band,
+  seam: Column,
+  start: Int,
+  x: Int,
+  details: Column,
+) {
+  require was.is_stored(), before.places == was.places, 0 <= start <= x < was.places.width
+  require before.is_closed_up(was, seam, start, x)
+  require band.has_put(
+    before,
+    was.places.place(x),
+    was.colors_without(seam, x),
+    was.cost_at(x_before(x, seam[0])),
+    details,
+  )
+  require every row in 1..=band_rows { details[row] == was.detail_without(seam, row, x) }
+  claim band.is_closed_up(was, seam, start, x + 1)
+
+  prove every other in 0..was.places.width {
+    band.slot(other) == was.slot(other)
+      and (other == x
+        or (was.places.place(other) != was.places.place(x) and was.slot(other) != was.slot(x)))
+  }
+}
+
+// The same goes for the mask.
+spec fn Band.is_shifted(self, was: Band, seam: Column, start: Int, end: Int) -> Bool {
+  @protected.size == was.protected.size and every x in 0..@places.width {
+    every row in 1..=band_rows {
+      @is_protected(row, x)
+        == was.is_protected(row, if start <= x < end { x_before(x, seam[row]) } else { x })
+    }
+  }
+}
+
+// The columns from `start` up to `end` have their true details, and the others are as they were.
+spec fn Band.is_remeasured(self, was: Band, start: Int, end: Int) -> Bool {
+  @has_planes() and every x in 0..@places.width {
+    @slot(x) == was.slot(x) and every row in 1..=band_rows {
+      @detail_at(row, x)
+        == if start <= x < end { was.true_detail(row, x) } else { was.detail_at(row, x) }
+    }
+  }
+}
+
+proof fn seam_is_narrow(seam: Column, width: Int) {
+  require is_seam(seam, width)
+  claim every i in 0..16 {
+    every k in 0..16 { seam[i] <= seam[k] + 15 }
+  }
+}
+
+proof fn same_columns_stay_sound(band: Band, was: Band) {
+  require was.is_sound(), band.is_stored(), band.has_columns_of(was, was.places.width)
+  require band.places.width == was.places.width, band.first_lane == was.first_lane
+  claim band.is_sound()
+  claim every x: Int {
+    band.places.width == 0 or band.colors_at(x) == was.colors_at(x)
+  }
+}
+
+// It differs from the other in nothing but its costs and the seams that it keeps.
+pub spec fn Band.is_like(self, other: Band) -> Bool {
+  opaque
+
+  @costs.size == other.costs.size
+    and self == Band { ..other, costs: @costs, kept: @kept, seams_to_keep: @seams_to_keep }
+}
+
+pub proof fn like_bands_agree(band: Band, other: Band) {
+  about band.is_like(other)
+
+  require band.is_like(other)
+
+  claim band.is_sound() or not other.is_sound(),
+    band.width() == other.width(),
+    band.first_lane == other.first_lane
+
+  prove every x: Int {
+    band.slot(x) == other.slot(x) and band.colors_at(x) == other.colors_at(x)
+  }
+
+  prove every x: Int, row: Int {
+    band.detail_at(row, x) == other.detail_at(row, x)
+      and band.true_detail(row, x) == other.true_detail(row, x)
+  }
+
+  prove band.has_room() == other.has_room(),
+    band.knows_high() or not other.knows_high(),
+    band.has_slots() or not other.has_slots()
+  prove band.is_clear_outside() or not other.is_clear_outside()
+  prove band.is_measured(0, band.places.width) or not other.is_measured(0, band.places.width)
+}

@@ -4,7 +4,8 @@ part of costs
 // These can be the bands of a table that's this wide.
 pub spec fn are_bands(bands: [Band], width: Int) -> Bool {
   every number, band in bands {
-    band.width() == width
+    band.is_sound()
+      and band.width() == width
       and 0 <= band.first_lane <= band_rows
       and (number == 0 or band.first_lane == 0)
   }
