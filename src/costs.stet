@@ -1,9 +1,10 @@
 // A cost table for half of a picture: the cost of the cheapest path from its outer edge to each
 // pixel. The lower half is upside down, so that the same code serves both.
-import ./band { Band, is_seam }
+import ./band { Band, are_like, is_seam }
 import ./columns { Column, band_rows, blank_column }
+import ./grid { Grid, rows_agree }
 import ./seams { Lean }
-import ./strip
+import ./strip { is_stack }
 import ./tiling { Pitch, Span, no_span }
 import ./window { Window, max_columns }
 
@@ -26,11 +27,18 @@ const work_per_band = 150
 
 pub fn CostTable.new(take bands: List<Band>, width: Size, pitch: Pitch) -> CostTable {
   proved require are_bands(bands, width)
+  proved require every band in bands {
+    every cost in band.grid().entry { cost == 0 }
+  }
+
+  claim result.fresh_start == 0, result.is_exact(width, result.fresh)
   claim result.has_width(width),
     result.bands.size == old bands.size,
     rows_of(result.bands) == rows_of(old bands)
 
-  fresh = strip.fill(edit bands, width, pitch)
+  spec truth = stacked(bands, width)
+  fresh = strip.fill(edit bands, width, pitch, proof_only(truth))
+  proof stack_is_chained(truth, bands, fresh)
   CostTable { seam: List.filled(bands.size, blank_column), bands, fresh }
 }
 
@@ -127,8 +135,7 @@ inline fn CostTable.trace(edit self, width: Size, last_x: Int, beyond: Int, lean
 
 // Recomputes some costs of a band's last row, and returns those that changed for the next band.
 inline fn CostTable.refill(edit self, number: Int, affected: Span, edit later: Lookahead) -> Span {
-  claim @bands.size == old @bands.size
-  claim every i, band in @bands { band.is_like((old @bands)[i]) }
+  claim are_like(@bands, old @bands)
 
   all = Span { start: 0, end: @bands[number].width() }
   todo = affected.within(all)
@@ -190,8 +197,7 @@ pub fn CostTable.add_band(edit self, take band: Band, last_row: [u32]) {
 }
 
 pub fn CostTable.forget_seams(edit self) {
-  claim @bands.size == old @bands.size
-  claim every i, band in @bands { band.is_like((old @bands)[i]) }
+  claim are_like(@bands, old @bands)
 
   for edit band in @bands { band.forget_seams() }
 }

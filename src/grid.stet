@@ -96,3 +96,31 @@ pub spec fn Grid.has_details_of(self, other: Grid) -> Bool {
     every x in 0..@width() { @detail(row, x) == other.detail(row, x) }
   }
 }
+
+// It has the details of `whole`, from below row `top` on.
+pub spec fn Grid.has_rows_of(self, whole: Grid, top: Int) -> Bool {
+  @width() == whole.width() and every row in 1..=band_rows {
+    every x in 0..@width() { @detail(row, x) == whole.detail(top + row, x) }
+  }
+}
+
+// These are the costs in one of its rows.
+pub spec fn Grid.has_row(self, row: Int, costs: [u32]) -> Bool {
+  costs.size == @width() and every x, cost in costs { cost == @cost(row, x) }
+}
+
+// A band that starts from the right costs goes on to the right ones.
+pub proof fn rows_agree(band: Grid, whole: Grid, top: Int, row: Int, x: Int) {
+  require top >= 0,
+    0 <= row <= band_rows,
+    band.has_rows_of(whole, top),
+    whole.has_row(top, band.entry)
+  claim band.cost(row, x) == whole.cost(top + row, x)
+  decreases row
+
+  if row > 0 {
+    rows_agree(band, whole, top, row - 1, x - 1)
+    rows_agree(band, whole, top, row - 1, x)
+    rows_agree(band, whole, top, row - 1, x + 1)
+  }
+}

@@ -70,8 +70,51 @@ pub inline fn inset(slope: Slope, row: Int) -> Int {
   if slope is :widening { swing - 1 - row } else { row + 1 - swing }
 }
 
-// Returns the bands that a step fills, in order. The strips whose number is even or odd like the
-// step's work in it, and there's one more step than there are bands.
-pub fn trapezoids(step: Int, bands: Int) -> List<(Int, Slope)> {
-  [(step - 1, Slope.widening), (step, Slope.narrowing)].filter(((band, _)) => 0 <= band < bands)
+// Returns the columns that a strip has in a row with this inset, even those outside the picture.
+pub inline fn strip_row(strip: Size, pitch: Pitch, inside: Int) -> Span {
+  Span { start: strip * pitch - swing + inside, end: (strip + 1) * pitch - swing - inside }
+}
+
+pub fn strip_count(width: Size, pitch: Pitch) -> Size {
+  claim result * pitch >= width + 2 * swing
+
+  (width + 2 * swing).ceil_div(pitch)
+}
+
+// Returns the band in which a step fills trapezoids of this slope, if there is one. The strips
+// whose number is even or odd like the step's work in it, and there's one more step than there are
+// bands.
+pub inline fn band_for(step: Int, slope: Slope, bands: Int) -> Int? {
+  band = if slope is :widening { step - 1 } else { step }
+  if 0 <= band < bands { band } else { none }
+}
+
+// Whether a strip's trapezoid in a band has this cell.
+pub spec fn fills(strip: Int, pitch: Pitch, band: Int, row: Int, x: Int) -> Bool {
+  require 0 <= row < band_rows
+
+  inside = inset(if (strip + band) % 2 == 0 { :narrowing } else { :widening }, row)
+  strip * pitch - swing + inside <= x < (strip + 1) * pitch - swing - inside
+}
+
+pub spec fn strip_at(pitch: Pitch, band: Int, row: Int, x: Int) -> Int {
+  require 0 <= row < band_rows
+
+  near = (x + swing) / pitch
+  if fills(near, pitch, band, row, x) {
+    near
+  } else if fills(near + 1, pitch, band, row, x) {
+    near + 1
+  } else {
+    near - 1
+  }
+}
+
+// The trapezoids leave no gap, and don't overlap.
+pub proof fn cell_is_filled_once(width: Int, pitch: Pitch, band: Int, row: Int, x: Int) {
+  require band >= 0, 0 <= row < band_rows, 0 <= x < width
+
+  spec owner = strip_at(pitch, band, row, x)
+  claim owner >= 0 and owner * pitch < width + 2 * swing and fills(owner, pitch, band, row, x)
+  claim every strip: Size { strip == owner or not fills(strip, pitch, band, row, x) }
 }

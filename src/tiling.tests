@@ -17,7 +17,8 @@ test "each band of a strip is filled once, after the neighbors' rows that it rea
   var filled = [0, 0]
   for step in 0..=bands {
     parity = step % 2
-    for (band, slope) in trapezoids(step, bands) {
+    for slope in [Slope.widening, :narrowing] {
+      band = band_for(step, slope, bands) else continue
       expect filled[parity] == band
       if slope is :widening { expect filled[1 - parity] > band }
       filled[parity] += 1

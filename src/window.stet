@@ -33,7 +33,7 @@ pub type Window {
   pub readonly low: [u16; plane_words * room] = [0; plane_words * room],
   pub readonly high: [u16; plane_words * room] = [0; plane_words * room],
   pub readonly entry: [u32; room] = [0; room],
-  details: [[u16; max_columns]; band_rows] = [[0; max_columns]; band_rows],
+  pub readonly details: [[u16; max_columns]; band_rows] = [[0; max_columns]; band_rows],
 
   // The costs above the band and in each of its rows, with a blocked one on each side.
   exact: [[u32; room]; band_rows + 1] = [[blocked; room]; band_rows + 1],

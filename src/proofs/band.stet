@@ -399,11 +399,16 @@ pub spec fn Band.is_like(self, other: Band) -> Bool {
     and self == Band { ..other, costs: @costs, kept: @kept, seams_to_keep: @seams_to_keep }
 }
 
+pub spec fn are_like(bands: [Band], others: [Band]) -> Bool {
+  bands.size == others.size and every number, band in bands { band.is_like(others[number]) }
+}
+
 pub proof fn like_bands_agree(band: Band, other: Band) {
   about band.is_like(other)
 
   require band.is_like(other)
 
+  claim band.grid().has_details_of(other.grid())
   claim band.is_sound() or not other.is_sound(),
     band.width() == other.width(),
     band.first_lane == other.first_lane

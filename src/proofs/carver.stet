@@ -24,7 +24,8 @@ spec fn seam_at(halves: [CostTable], height: Int, y: Int) -> Int {
 }
 
 spec fn is_band_of(picture: Wallpaper, number: Int, made: Band) -> Bool {
-  made.is_sound()
+  (every cost in made.grid().entry { cost == 0 })
+    and made.is_sound()
     and made.width() == picture.width
     and made.first_lane
       == if number == picture.bands.size - 1 {
