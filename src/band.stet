@@ -13,7 +13,7 @@ import ./details {
 import ./dimensions { Position }
 import ./grid { Grid }
 import ./places { ChunkBits, Places }
-import ./seams { x_before }
+import ./seams { is_seam, x_before }
 import ./tiling { Span, no_span }
 import ./widen { Taken }
 import ./window { Window, copied_together, plane_byte, plane_words, stored_detail }
@@ -368,12 +368,6 @@ const most_near = 20
 
 // The places of those columns, with room for a vector to be stored after any of them.
 type Near = [u32; most_near + 32]
-
-// It's connected, and inside a band that's this wide.
-pub spec fn is_seam(lanes: Column, width: Int) -> Bool {
-  (every k in 0..16 { lanes[k] < width })
-    and every k in 1..16 { -1 <= Int(lanes[k]) - lanes[k - 1] <= 1 }
-}
 
 // Takes a pixel out of each lane, at the x that `seam` has for it, and measures the details beside
 // those again. Each cost stays with its pixel in lane 0.

@@ -32,6 +32,7 @@ pub type Carver {
   seams_per_balance: Int,
 }
   claim are_halves(@halves, @width, @height)
+  claim every side in 0..2 { is_middle(@middle[side], @halves[side], @width) }
 
 pub fn Carver.new(take picture: Wallpaper, options: Options) -> Carver {
   claim result.width == old picture.width, result.height == old picture.height
@@ -103,27 +104,41 @@ pub fn Carver.take_seam(edit self) -> Bool {
   above = if @halves[0].bands.is_empty() { below } else { below + step - 1 }
   if not 0 <= above < @width { panic("a seam stays inside the picture") }
   ends = [above, below]
+  spec were = @halves
   take_in_halves(edit @halves, @width, ends, lean)
   proof halves_connect(@halves, @height, @width, above, below)
-  for side in 0..2 {
-    @middle[side].remove(1 + ends[side])
-    refresh(edit @middle[side], @halves[side])
-  }
-
+  close_up(edit @middle[0], @halves[0], above, proof_only(were[0]))
+  close_up(edit @middle[1], @halves[1], below, proof_only(were[1]))
   @width -= 1
   true
 }
 
 // Has each half take its part of a seam, on a thread of its own.
 fn take_in_halves(edit halves: [CostTable], width: Size, ends: [Int; 2], lean: Lean) {
-  proved require halves.size == 2, every half in halves { half.has_width(width) }
+  proved require halves.size == 2, every half in halves { half.is_exact(width) }
   claim every side, half in halves { half.has_taken((old halves)[side], width, ends[side]) }
 
   halves.parallel_each((side, edit half) => half.take_seam(width, ends[side], ends[1 - side], lean))
 }
 
+// Updates a half's row in the middle, once it has taken a seam that ends at x.
+fn close_up(edit row: List<u32>, half: CostTable, x: Int, was: ProofOnly<CostTable>) {
+  proved require is_middle(row, was, row.size - 2),
+    half.has_taken(was, row.size - 2, x),
+    0 <= x < row.size - 2
+  claim is_middle(row, half, old row.size - 3)
+
+  row.remove(1 + x)
+  refresh(edit row, half)
+}
+
 // Copies a half's fresh costs to its row in the middle.
 fn refresh(edit row: [u32], half: CostTable) {
+  require 0 <= half.fresh_start <= row.size - 2 - half.fresh.size
+  claim every at, cost in row {
+    cost == (half.fresh.get(at - 1 - half.fresh_start) else (old row)[at])
+  }
+
   row[1 + half.fresh_start..][..half.fresh.size].copy_from(half.fresh)
 }
 
@@ -145,10 +160,12 @@ fn Carver.move_middle(edit self, giver: Int, count: Int) {
 
   for _ in 0..min(count, @halves[giver].bands.size - 1) {
     invariant are_halves(@halves, @width, @height)
+    invariant every side in 0..2 { is_middle(@middle[side], @halves[side], @width) }
 
     moved = @halves[giver].take_band()
     @halves[1 - giver].add_band(moved, @middle[1 - giver][1..=@width])
-    for side in 0..2 { refresh(edit @middle[side], @halves[side]) }
+    refresh(edit @middle[0], @halves[0])
+    refresh(edit @middle[1], @halves[1])
   }
 }
 

@@ -1,9 +1,10 @@
 // A cost table for half of a picture: the cost of the cheapest path from its outer edge to each
 // pixel. The lower half is upside down, so that the same code serves both.
-import ./band { Band, are_like, is_seam }
+import ./band { Band, are_like, grid_follows, like_bands_lose_alike, sound_details_fit }
 import ./columns { Column, band_rows, blank_column }
-import ./grid { Grid, rows_agree }
-import ./seams { Lean }
+import ./details { max_detail }
+import ./grid { Grid, costs_stay, may_change, parts_agree, rows_agree }
+import ./seams { Lean, is_seam, x_before }
 import ./strip { is_stack }
 import ./tiling { Pitch, Span, no_span }
 import ./window { Window, max_columns }
@@ -31,8 +32,8 @@ pub fn CostTable.new(take bands: List<Band>, width: Size, pitch: Pitch) -> CostT
     every cost in band.grid().entry { cost == 0 }
   }
 
-  claim result.fresh_start == 0, result.is_exact(width, result.fresh)
-  claim result.has_width(width),
+  claim result.fresh_start == 0, result.ends_in(width, result.fresh)
+  claim result.is_exact(width),
     result.bands.size == old bands.size,
     rows_of(result.bands) == rows_of(old bands)
 
@@ -46,31 +47,53 @@ pub fn CostTable.new(take bands: List<Band>, width: Size, pitch: Pitch) -> CostT
 // at `beyond` in the other half.
 pub fn CostTable.take_seam(edit self, width: Size, x: Int, beyond: Int, lean: Lean) {
   require 0 <= x < width, 0 <= beyond < width, -1 <= beyond - x <= 1
-  proved require @has_width(width)
+  proved require @is_exact(width)
   claim @has_taken(old self, width, x)
 
   if @bands.is_empty() { return @fresh.clear() }
   @trace(width, x, beyond, lean)
+  @remove_seam(width)
+}
+
+// Removes the seam that was traced, and recomputes the costs that it affects.
+inline fn CostTable.remove_seam(edit self, width: Size) {
+  proved require @is_exact(width), is_joined(@seam, 0, width)
+  claim @is_exact(width - 1), @bands.size == old @bands.size
+  claim every number, band in @bands { band.has_lost((old @bands)[number], @seam[number]) }
+  claim @has_fresh(old @bands, width - 1)
+
+  spec were = @bands
   @bands[0].remove(@seam[0])
+  proof removal_begins(@bands, were, @seam, width)
   var changed = no_span
   for number in 0..@bands.size {
-    invariant @bands.size == old @bands.size
-    invariant every i, band in @bands {
-      band.is_sound()
-        and band.width() == width - Int(i <= number)
-        and band.first_lane == (old @bands)[i].first_lane
-    }
+    invariant is_removing(@bands, were, @seam, width, number, changed)
+    invariant number < @bands.size or @has_fresh(were, width - 1)
 
-    // Only the cells near the seam have a new detail, or other cells above them than they had.
-    first = Int(@seam[number][1])
-    stale = Span { start: first - 2, end: first + 2 }.spread(band_rows - 1)
-    affected = stale.joined(changed.spread(band_rows))
+    affected = affected_by(@seam[number], changed)
     @work += work_per_band + affected.end - affected.start
     var later = @lookahead(number, affected)
     @bands[later.band].prefetch_pixels(@seam[later.band])
+    spec (before, changed_above) = (@bands, changed)
+    proof others_stay(before, were, @seam, width, number, changed, affected)
     if edit @bands.get(number + 1) is some(next) { next.remove(@seam[number + 1]) }
+    spec removed = @bands
     changed = @refill(number, affected, edit later)
+    proof removal_goes_on(
+      @bands, removed, before, were, @seam, width, number, changed_above, affected, changed,
+    )
   }
+}
+
+// Returns the columns of a band's last row whose costs may change, given its part of the seam and
+// the costs above it that changed.
+inline fn affected_by(seam: Column, changed: Span) -> Span {
+  claim every x: Int { result.has(x) or not may_change(seam, changed, band_rows, x) }
+
+  // Only the cells near the seam have a new detail, or other cells above them than they had.
+  first = Int(seam[1])
+  stale = Span { start: first - 2, end: first + 2 }.spread(band_rows - 1)
+  stale.joined(changed.spread(band_rows))
 }
 
 // Each seam is somewhere new, so most of what it reads has left the cache. Its bands are too far
@@ -98,16 +121,16 @@ inline fn Lookahead.ask_for_quarter(edit self, bands: [Band]) {
 const likely_reach = 36
 
 inline fn CostTable.trace(edit self, width: Size, last_x: Int, beyond: Int, lean: Lean) {
-  proved require @has_width(width),
+  proved require @is_exact(width),
     0 <= last_x < width,
     0 <= beyond < width,
     -1 <= beyond - last_x <= 1
-  claim @seam.size == @bands.size, @has_seam(0, width)
+  claim @seam.size == @bands.size, is_joined(@seam, 0, width)
   claim @seam.is_empty() or @seam[@seam.size - 1][band_rows] == last_x
 
   var x = last_x, next_x = u32(beyond)
   for number, band in reverse @bands {
-    invariant @seam.size == @bands.size and @has_seam(number, width)
+    invariant @seam.size == @bands.size and is_joined(@seam, number, width)
     invariant if number == @bands.size {
       x == last_x and next_x == beyond
     } else {
@@ -135,34 +158,80 @@ inline fn CostTable.trace(edit self, width: Size, last_x: Int, beyond: Int, lean
 
 // Recomputes some costs of a band's last row, and returns those that changed for the next band.
 inline fn CostTable.refill(edit self, number: Int, affected: Span, edit later: Lookahead) -> Span {
-  claim are_like(@bands, old @bands)
+  proved require 0 <= number < @bands.size, @bands[number].is_sound()
+  proved require number + 1 == @bands.size or @bands[number + 1].width() == @bands[number].width()
+  claim is_refilled(@bands, old @bands, number, affected, result)
+  claim number + 1 < @bands.size or @is_fresh(affected)
 
   all = Span { start: 0, end: @bands[number].width() }
   todo = affected.within(all)
   is_last = number == @bands.size - 1
   @fresh_start = todo.start
   @fresh.clear()
-  var changed = no_span
-  for start in todo.start..todo.end by max_columns - 2 * band_rows {
+  var changed = no_span, start = todo.start
+  while start < todo.end {
+    invariant todo.start <= start <= max(todo.start, todo.end)
+    invariant is_refilled(
+      @bands,
+      old @bands,
+      number,
+      Span { start: todo.start, end: start },
+      changed,
+    )
+    invariant not is_last
+      or (@fresh.size == start - todo.start and @is_fresh(Span { start: todo.start, end: start }))
+
     part = Span { start, end: min(start + max_columns - 2 * band_rows, todo.end) }
-    shown = part.spread(band_rows).within(all)
-    later.ask_for_quarter(@bands)
-    @bands[number].show(shown, edit @window)
-    later.ask_for_quarter(@bands)
-    @window.deal()
-    later.ask_for_quarter(@bands)
-    @window.sweep()
-    later.ask_for_quarter(@bands)
-    costs = @window.exit[start - shown.start..]
+    first = sweep(@bands, number, part, edit @window, edit later)
+    costs = @window.exit[first..]
     if is_last {
       @fresh.extend(costs[..part.end - start])
     } else {
       changed = changed.joined(@bands[number + 1].set_costs(part, costs))
     }
+
+    start = part.end
   }
 
   @bands[later.band].prefetch_costs(later.places)
   changed
+}
+
+// Computes part of a band's last row, and returns where that begins in the window's `exit`.
+inline fn sweep(
+  bands: [Band],
+  number: Int,
+  part: Span,
+  edit window: Window,
+  edit later: Lookahead,
+) -> Int {
+  proved require 0 <= number < bands.size,
+    bands[number].is_sound(),
+    0 <= part.start < part.end <= bands[number].width()
+  claim 0 <= result and result + part.end - part.start <= max_columns
+  claim every x in part.start..part.end {
+    window.exit[result + x - part.start] == bands[number].grid().cost(band_rows, x)
+  }
+
+  band = bands[number]
+  shown = part.spread(band_rows).within(Span { start: 0, end: band.width() })
+  later.ask_for_quarter(bands)
+  band.show(shown, edit window)
+  spec grid = window.grid()
+  proof sound_details_fit(band)
+  prove grid.has_details_up_to(max_detail)
+  later.ask_for_quarter(bands)
+  window.deal()
+  later.ask_for_quarter(bands)
+  window.sweep()
+  later.ask_for_quarter(bands)
+  prove every x in part.start..part.end {
+    window.exit[x - shown.start] == band.grid().cost(band_rows, x)
+  } by {
+    parts_agree(grid, band.grid(), shown.start, band_rows, x - shown.start)
+  }
+
+  part.start - shown.start
 }
 
 // Returns its work since the last call.
@@ -171,8 +240,9 @@ pub fn CostTable.take_work(edit self) -> Int { replace(edit @work, 0) }
 // Gives up its last band. The row before that becomes its last, and is all `fresh`.
 pub fn CostTable.take_band(edit self) -> Band {
   require @bands.size > 1
+  proved require @is_exact(@bands[0].width())
   claim @bands == (old @bands)[..old @bands.size - 1], result == (old @bands)[@bands.size]
-  claim @seam.size == min(old @seam.size, @bands.size)
+  claim @is_exact(result.width()), @fresh_start == 0, @ends_in(result.width(), @fresh)
 
   band = @bands.remove(@bands.size - 1)
   @seam.truncate(@bands.size)
@@ -182,8 +252,9 @@ pub fn CostTable.take_band(edit self) -> Band {
 
 // Adds the band that the other half gave up, below `last_row`. The new last row is all `fresh`.
 pub fn CostTable.add_band(edit self, take band: Band, last_row: [u32]) {
-  proved require @has_width(band.width()), band.is_sound()
-  claim @has_width(old band.width()),
+  proved require @is_exact(band.width()), @ends_in(band.width(), last_row), band.is_sound()
+  claim @fresh_start == 0, @ends_in(old band.width(), @fresh)
+  claim @is_exact(old band.width()),
     @bands.size == old @bands.size + 1,
     rows_of(@bands) == rows_of(old @bands) + band_rows
 
@@ -191,13 +262,15 @@ pub fn CostTable.add_band(edit self, take band: Band, last_row: [u32]) {
   band.flip()
   _ = band.set_costs(all, last_row.list() + [u32(0); 16])
   @bands.push(band)
+  prove are_chained(@bands, @bands.size, all.end)
   @seam.push(blank_column)
   var nothing = Lookahead { band: 0, places: no_span, asked_to: 0 }
   _ = @refill(@bands.size - 1, all, edit nothing)
 }
 
 pub fn CostTable.forget_seams(edit self) {
-  claim are_like(@bands, old @bands)
+  claim are_like(@bands, old @bands),
+    every number, band in @bands { band.grid() == (old @bands)[number].grid() }
 
   for edit band in @bands { band.forget_seams() }
 }

@@ -1,7 +1,8 @@
 // What the costs in a band have to be, for claims to refer to. None of this is ever run.
 import ./columns { Column, band_rows }
 import ./details { max_detail, off_limits }
-import ./seams { Lean, blocked }
+import ./seams { Lean, blocked, is_seam, x_before }
+import ./tiling { Span }
 
 // Some columns of a band: the costs in the row above it, which is row 0, and the details in rows 1
 // to 14. So its rows have the numbers of their lanes.
@@ -122,5 +123,51 @@ pub proof fn rows_agree(band: Grid, whole: Grid, top: Int, row: Int, x: Int) {
     rows_agree(band, whole, top, row - 1, x - 1)
     rows_agree(band, whole, top, row - 1, x)
     rows_agree(band, whole, top, row - 1, x + 1)
+  }
+}
+
+// It has the other's details without a seam, apart from the two beside that in each row.
+pub spec fn Grid.has_details_without(self, was: Grid, seam: Column) -> Bool {
+  @width() == was.width() - 1 and every row in 1..=band_rows {
+    every x in 0..@width() {
+      seam[row] - 1 <= x <= seam[row] or @detail(row, x) == was.detail(row, x_before(x, seam[row]))
+    }
+  }
+}
+
+// Whether a cell is under one that a seam gave a new detail or other cells above it, or under one
+// of the costs above the band that changed.
+pub spec fn may_change(seam: Column, changed: Span, row: Int, x: Int) -> Bool {
+  (row > 0 and seam[1] - row - 1 <= x <= seam[1] + row)
+    or (not changed.is_empty() and changed.start - row <= x < changed.end + row)
+}
+
+// Every other cost is what it was before the seam was taken.
+pub proof fn costs_stay(now: Grid, was: Grid, seam: Column, changed: Span, row: Int, x: Int) {
+  require 0 <= row <= band_rows, is_seam(seam, was.width()), now.has_details_without(was, seam)
+  require every i, cost in now.entry { changed.has(i) or cost == was.entry[x_before(i, seam[0])] }
+  claim may_change(seam, changed, row, x)
+    or now.cost(row, x) == was.cost(row, x_before(x, seam[row]))
+  decreases row
+
+  if row > 0 {
+    prove every k in 1..16 { 1 - k <= Int(seam[k]) - seam[1] <= k - 1 }
+    costs_stay(now, was, seam, changed, row - 1, x - 1)
+    costs_stay(now, was, seam, changed, row - 1, x)
+    costs_stay(now, was, seam, changed, row - 1, x + 1)
+  }
+}
+
+// A cost in a part of a grid is right if no path to it could have come from outside the part.
+pub proof fn parts_agree(part: Grid, whole: Grid, start: Int, row: Int, x: Int) {
+  require 0 <= row <= band_rows, part.is_part_of(whole, start)
+  require start == 0 or x >= row, start + part.width() == whole.width() or x + row < part.width()
+  claim part.cost(row, x) == whole.cost(row, start + x)
+  decreases row
+
+  if row > 0 {
+    parts_agree(part, whole, start, row - 1, x - 1)
+    parts_agree(part, whole, start, row - 1, x)
+    parts_agree(part, whole, start, row - 1, x + 1)
   }
 }

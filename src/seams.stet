@@ -1,4 +1,5 @@
 // What a seam costs, and which one wins a tie.
+import ./columns { Column }
 import ./dimensions { max_side }
 import ./details { max_detail, off_limits }
 
@@ -23,6 +24,12 @@ pub inline fn path_cost(detail: u16, left: u32, middle: u32, right: u32) -> u32 
 // It has an x inside the picture for each row, and moves by at most one from row to row.
 pub spec fn is_connected(seam: [Int], width: Int) -> Bool {
   every y, x in seam { 0 <= x < width and (y == 0 or -1 <= x - seam[y - 1] <= 1) }
+}
+
+// The same, for the part of a seam that's in a band's lanes.
+pub spec fn is_seam(lanes: Column, width: Int) -> Bool {
+  (every k in 0..16 { lanes[k] < width })
+    and every k in 1..16 { -1 <= Int(lanes[k]) - lanes[k - 1] <= 1 }
 }
 
 // Returns the x that a pixel had before a seam took the one at `taken` from its row.

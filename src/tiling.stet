@@ -25,7 +25,7 @@ pub const no_span = Span { start: 0, end: 0 }
 
 pub inline fn Span.is_empty(self) -> Bool { @start >= @end }
 
-pub inline fn Span.has(self, x: Int) -> Bool { @start <= x < @end }
+pub spec fn Span.has(self, x: Int) -> Bool { @start <= x < @end }
 
 pub inline fn Span.within(self, other: Span) -> Span {
   claim every x: Int { result.has(x) == (@has(x) and other.has(x)) }

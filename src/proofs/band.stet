@@ -428,3 +428,46 @@ pub proof fn like_bands_agree(band: Band, other: Band) {
   prove band.is_clear_outside() or not other.is_clear_outside()
   prove band.is_measured(0, band.places.width) or not other.is_measured(0, band.places.width)
 }
+
+pub proof fn sound_details_fit(band: Band) {
+  require band.is_sound()
+  claim band.grid().has_details_up_to(max_detail)
+}
+
+pub proof fn grid_follows(band: Band, was: Band, seam: Column) {
+  require band.is_sound(), was.is_sound(), band.is_without(was, seam), is_seam(seam, was.width())
+  claim band.grid().has_details_without(was.grid(), seam)
+  claim every x, cost in band.grid().entry { cost == was.grid().entry[x_before(x, seam[0])] }
+
+  prove every row in 1..=band_rows {
+    every x in 0..band.width() {
+      seam[row] - 1 <= x <= seam[row]
+        or band.detail_at(row, x) == was.detail_at(row, x_before(x, seam[row]))
+    }
+  } by {
+    details_stay(band, was, seam, row, x)
+  }
+}
+
+// It has the other's pixels and mask, less those of the seam, whatever its costs.
+pub spec fn Band.has_lost(self, was: Band, seam: Column) -> Bool {
+  opaque
+
+  @is_sound()
+    and @places.width == was.places.width - 1
+    and @first_lane == was.first_lane
+    and every x in 0..@places.width {
+      @colors_at(x) == was.colors_without(seam, x) and every row in 1..=band_rows {
+        @is_protected(row, x) == was.is_protected(row, x_before(x, seam[row]))
+      }
+    }
+}
+
+pub proof fn like_bands_lose_alike(band: Band, other: Band, was: Band, seam: Column) {
+  require band.is_like(other), other.is_sound(), other.is_without(was, seam)
+  claim band.has_lost(was, seam)
+
+  prove every x: Int {
+    band.slot(x) == other.slot(x) and band.colors_at(x) == other.colors_at(x)
+  }
+}

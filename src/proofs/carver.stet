@@ -3,7 +3,7 @@ part of carver
 
 spec fn are_halves(halves: [CostTable], width: Int, height: Int) -> Bool {
   halves.size == 2
-    and (every half in halves { half.has_width(width) })
+    and (every half in halves { half.is_exact(width) })
     and halves[1].bands.size > 0
     and rows_of(halves[0].bands) + rows_of(halves[1].bands) == height
 }
@@ -39,4 +39,13 @@ proof fn halves_connect(halves: [CostTable], height: Side, width: Int, above: In
   require are_halves(halves, width - 1, height), -1 <= above - below <= 1
   require halves[0].is_connected_to(above, width), halves[1].is_connected_to(below, width)
   claim is_connected(seam_of(halves, height), width)
+}
+
+// It's a half's last row of costs, with a blocked one on each side.
+spec fn is_middle(row: [u32], half: CostTable, width: Int) -> Bool {
+  width >= 0
+    and row.size == width + 2
+    and row[0] == blocked
+    and row[width + 1] == blocked
+    and half.ends_in(width, row[1..=width])
 }

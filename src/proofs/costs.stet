@@ -11,17 +11,18 @@ pub spec fn are_bands(bands: [Band], width: Int) -> Bool {
   }
 }
 
-pub spec fn CostTable.has_width(self, width: Int) -> Bool {
-  @seam.size == @bands.size and are_bands(@bands, width)
+// None of its stored details or costs is out of date.
+pub spec fn CostTable.is_exact(self, width: Int) -> Bool {
+  @seam.size == @bands.size and are_bands(@bands, width) and are_chained(@bands, @bands.size, width)
 }
 
 // The seam is connected in each band from `first` on, and those agree on the rows that they share.
-spec fn CostTable.has_seam(self, first: Int, width: Int) -> Bool {
-  every number in max(first, 0)..@seam.size {
-    is_seam(@seam[number], width)
-      and (number + 1 == @seam.size
-        or (@seam[number][band_rows] == @seam[number + 1][0]
-          and @seam[number][band_rows + 1] == @seam[number + 1][1]))
+spec fn is_joined(seam: [Column], first: Int, width: Int) -> Bool {
+  every number in max(first, 0)..seam.size {
+    is_seam(seam[number], width)
+      and (number + 1 == seam.size
+        or (seam[number][band_rows] == seam[number + 1][0]
+          and seam[number][band_rows + 1] == seam[number + 1][1]))
   }
 }
 
@@ -48,10 +49,12 @@ pub spec fn CostTable.is_connected_to(self, x: Int, width: Int) -> Bool {
 
 // It's what the other table became by taking a seam that ends at x.
 pub spec fn CostTable.has_taken(self, was: CostTable, width: Int, x: Int) -> Bool {
-  @has_width(width - 1)
+  @is_exact(width - 1)
     and @bands.size == was.bands.size
     and rows_of(@bands) == rows_of(was.bands)
     and @is_connected_to(x, width)
+    and @has_fresh(was.bands, width - 1)
+    and every number, band in @bands { band.has_lost(was.bands[number], @seam[number]) }
 }
 
 // The grid that the bands make, one below the other.
@@ -86,9 +89,9 @@ spec fn are_chained(bands: [Band], count: Int, width: Int) -> Bool {
   }
 }
 
-// No cost is out of date, if these are the ones in its last row.
-pub spec fn CostTable.is_exact(self, width: Int, last_row: [u32]) -> Bool {
-  are_chained(@bands, @bands.size, width) and are_costs_above(@bands, @bands.size, width, last_row)
+// These are the costs in its last row.
+pub spec fn CostTable.ends_in(self, width: Int, last_row: [u32]) -> Bool {
+  are_costs_above(@bands, @bands.size, width, last_row)
 }
 
 proof fn stack_is_chained(truth: Grid, bands: [Band], last_row: [u32]) {
@@ -105,5 +108,162 @@ proof fn stack_is_chained(truth: Grid, bands: [Band], last_row: [u32]) {
     if number > 0 {
       rows_agree(bands[number - 1].grid(), truth, (number - 1) * band_rows, band_rows, x)
     }
+  }
+}
+
+spec fn CostTable.fresh_has(self, x: Int) -> Bool { @fresh_start <= x < @fresh_start + @fresh.size }
+
+// `fresh` has costs of its last row, which include these.
+spec fn CostTable.is_fresh(self, span: Span) -> Bool {
+  last = @bands.last() else return false
+  @fresh_start == max(span.start, 0)
+    and @fresh.size == max(min(span.end, last.width()) - @fresh_start, 0)
+    and every i, cost in @fresh { cost == last.grid().cost(band_rows, @fresh_start + i) }
+}
+
+// Each cost in its last row is in `fresh`, or is the one that its pixel had before the latest seam.
+pub spec fn CostTable.has_fresh(self, were: [Band], width: Int) -> Bool {
+  end = if @seam.last() is some(lanes) { Int(lanes[band_rows]) } else { 0 }
+  every x in 0..width {
+    cost_above(@bands, @bands.size, x)
+      == if @fresh_has(x) {
+        Int(@fresh[x - @fresh_start])
+      } else {
+        cost_above(were, were.size, x_before(x, end))
+      }
+  }
+}
+
+// The band after `number` has new costs in the columns that are `done`, and those that differ from
+// its old ones are in `changed`. Nothing else is new.
+spec fn is_refilled(bands: [Band], were: [Band], number: Int, done: Span, changed: Span) -> Bool {
+  are_like(bands, were)
+    and (every i, band in bands { i == number + 1 or band == were[i] })
+    and if 0 <= number and bands.get(number + 1) is some(next) {
+      was = were[number + 1].grid()
+      next.grid().width() == was.width() and every x, cost in next.grid().entry {
+        (changed.has(x) or cost == was.entry[x])
+          and cost
+            == if done.has(x) { were[number].grid().cost(band_rows, x) } else { was.entry[x] }
+      }
+    }
+}
+
+// The band has lost its part of the seam, and has the costs that it had but for those in `changed`.
+spec fn is_behind(band: Band, was: Band, seam: Column, changed: Span) -> Bool {
+  band.grid().has_details_without(was.grid(), seam) and every x, cost in band.grid().entry {
+    changed.has(x) or cost == was.grid().entry[x_before(x, seam[0])]
+  }
+}
+
+// The bands up to `number` have lost the seam, and have the right costs above them. The later ones
+// are as they were.
+spec fn is_removing(
+  bands: [Band],
+  were: [Band],
+  seam: [Column],
+  width: Int,
+  number: Int,
+  changed: Span,
+) -> Bool {
+  bands.size == were.size
+    and seam.size == were.size
+    and number >= 0
+    and are_chained(bands, number + 1, width - 1)
+    and (number >= bands.size or is_behind(bands[number], were[number], seam[number], changed))
+    and every i, band in bands {
+      if i <= number {
+        band.has_lost(were[i], seam[i])
+          and band.is_sound()
+          and band.width() == width - 1
+          and band.first_lane == were[i].first_lane
+      } else {
+        band == were[i]
+      }
+    }
+}
+
+// The seam and the costs were right for these bands.
+spec fn were_exact(were: [Band], seam: [Column], width: Int) -> Bool {
+  seam.size == were.size
+    and are_bands(were, width)
+    and are_chained(were, were.size, width)
+    and is_joined(seam, 0, width)
+}
+
+proof fn removal_begins(bands: [Band], were: [Band], seam: [Column], width: Int) {
+  require were_exact(were, seam, width), bands.size == were.size, bands.size > 0
+  require bands[0].is_sound(), bands[0].is_without(were[0], seam[0]), bands[1..] == were[1..]
+  claim is_removing(bands, were, seam, width, 0, no_span)
+
+  grid_follows(bands[0], were[0], seam[0])
+  like_bands_lose_alike(bands[0], bands[0], were[0], seam[0])
+}
+
+// The region that's recomputed holds every cost that changed.
+proof fn others_stay(
+  bands: [Band],
+  were: [Band],
+  seam: [Column],
+  width: Int,
+  number: Int,
+  changed: Span,
+  affected: Span,
+) {
+  require were_exact(were, seam, width),
+    is_removing(bands, were, seam, width, number, changed),
+    number < bands.size
+  require every x: Int {
+    affected.has(x) or not may_change(seam[number], changed, band_rows, x)
+  }
+
+  claim every x in 0..width - 1 {
+    affected.has(x)
+      or bands[number].grid().cost(band_rows, x)
+        == were[number].grid().cost(band_rows, x_before(x, seam[number][band_rows]))
+  } by {
+    costs_stay(bands[number].grid(), were[number].grid(), seam[number], changed, band_rows, x)
+  }
+}
+
+proof fn removal_goes_on(
+  bands: [Band],
+  removed: [Band],
+  before: [Band],
+  were: [Band],
+  seam: [Column],
+  width: Int,
+  number: Int,
+  changed_above: Span,
+  affected: Span,
+  changed: Span,
+) {
+  require were_exact(were, seam, width),
+    is_removing(before, were, seam, width, number, changed_above),
+    number < before.size
+  require every x: Int {
+    affected.has(x) or not may_change(seam[number], changed_above, band_rows, x)
+  }
+
+  require removed.size == before.size,
+    every i, band in removed {
+      if i == number + 1 {
+        band.is_sound() and band.is_without(were[i], seam[i])
+      } else {
+        band == before[i]
+      }
+    }
+
+  require is_refilled(bands, removed, number, affected, changed)
+  claim is_removing(bands, were, seam, width, number + 1, changed)
+
+  next = number + 1
+  others_stay(before, were, seam, width, number, changed_above, affected)
+  if next < bands.size {
+    grid_follows(removed[next], were[next], seam[next])
+    like_bands_lose_alike(bands[next], removed[next], were[next], seam[next])
+    prove is_behind(bands[next], were[next], seam[next], changed)
+    prove are_costs_above(were, next, width, were[next].grid().entry)
+    prove are_costs_above(bands, next, width - 1, bands[next].grid().entry)
   }
 }
