@@ -11,7 +11,7 @@ import ./details {
   are_differences, detail_in, details_of, differences, max_detail, no_differences, off_limits,
 }
 import ./dimensions { Position }
-import ./grid { Grid }
+import ./model/grid { Grid }
 import ./places { ChunkBits, Places }
 import ./seams { is_seam, x_before }
 import ./tiling { Span, no_span }

@@ -3,7 +3,7 @@
 import ./band { Band, are_like, grid_follows, like_bands_lose_alike, sound_details_fit }
 import ./columns { Column, band_rows, blank_column }
 import ./details { max_detail }
-import ./grid { Grid, costs_stay, may_change, parts_agree, rows_agree }
+import ./model/grid { Grid, costs_stay, may_change, parts_agree, rows_agree }
 import ./seams { Lean, is_seam, x_before }
 import ./strip { is_stack }
 import ./tiling { Pitch, Span, no_span }

@@ -3,7 +3,7 @@
 import ./band { Band, are_like }
 import ./columns { band_rows }
 import ./dimensions { max_side }
-import ./grid { Grid }
+import ./model/grid { Grid }
 import ./seams { blocked }
 import ./tiling {
   Pitch, Slope, Span, band_for, cell_is_filled_once, inset, strip_at, strip_count, strip_row, swing,

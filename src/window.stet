@@ -3,7 +3,7 @@
 import ./columns { Column, band_rows, blank_column, column_of, greatest, least, load, store }
 import ./seams { Lean, blocked, cheapest, path_cost }
 import ./details { max_detail, off_limits }
-import ./grid { Grid, costs_stay_near }
+import ./model/grid { Grid, costs_stay_near }
 
 part proofs/window
 

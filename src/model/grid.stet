@@ -1,8 +1,8 @@
 // What the costs in a band have to be, for claims to refer to. None of this is ever run.
-import ./columns { Column, band_rows }
-import ./details { max_detail, off_limits }
-import ./seams { Lean, blocked, is_seam, x_before }
-import ./tiling { Span }
+import ../columns { Column, band_rows }
+import ../details { max_detail, off_limits }
+import ../seams { Lean, blocked, is_seam, x_before }
+import ../tiling { Span }
 
 // Some columns of a band: the costs in the row above it, which is row 0, and the details in rows 1
 // to 14. So its rows have the numbers of their lanes.
