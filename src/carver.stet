@@ -7,9 +7,13 @@
 import parallel
 import ./band { Band }
 import ./columns { Pixels, View, band_rows, rows_in }
-import ./costs { CostTable, are_bands, rows_of }
+import ./costs {
+  CostTable, cell_in, half_of, marked_detail_in, rows_of, table_is_half, taken_cells_move,
+}
 import ./dimensions { Side }
-import ./seams { Lean, blocked, cheapest, is_connected, lean_for }
+import ./model/halves { Halves, blocked_halves_have_no_seam, found_seam_is_best, marked_detail }
+import ./model/picture { Cell, Picture, no_cell }
+import ./seams { Lean, blocked, cheapest, is_connected, lean_for, x_before }
 import ./tiling { Pitch }
 import ./wallpaper { Viewed, Wallpaper }
 
@@ -91,32 +95,74 @@ fn bands_of(take picture: Wallpaper, options: band.Options) -> List<Band> {
 
 // Returns false if every seam crosses a protected pixel.
 pub fn Carver.take_seam(edit self) -> Bool {
-  claim @width == old @width - Int(result)
+  spec was = old @picture()
+  claim result == was.has_seam(), @width == old @width - Int(result)
 
-  // The seam is connected, also from band to band and across the middle.
-  claim if result { is_connected(seam_of(@halves, @height), old @width) }
+  // The seam is connected, has no protected pixel, and is the cheapest such one. It's all that
+  // goes.
+  claim if result {
+    was.is_best(@seam(), lean_for(old @width)) and @picture().is_without(was, @seam())
+  } else {
+    @picture() == was
+  }
 
   if @width % @seams_per_balance == 0 { @balance() }
-  lean = lean_for(@width)
-  below = cheapest_crossing(@middle[0], @middle[1][1..@width + 1], lean, edit @totals[..@width])
-    else return false
-  step = cheapest(@middle[0][below..below + 3], lean) else panic("a seam goes on in the upper half")
-  above = if @halves[0].bands.is_empty() { below } else { below + step - 1 }
-  if not 0 <= above < @width { panic("a seam stays inside the picture") }
-  ends = [above, below]
-  spec were = @halves
+  @take_cheapest(lean_for(@width))
+}
+
+fn Carver.take_cheapest(edit self, lean: Lean) -> Bool {
+  spec was = old @picture()
+  claim result == was.has_seam(), @width == old @width - Int(result)
+  claim if result {
+    was.is_best(@seam(), lean) and @picture().is_without(was, @seam())
+  } else {
+    @picture() == was
+  }
+
+  spec (were, halves) = (@halves, halves_of(@halves, @width))
+  proof tables_make_picture(self)
+  ends = @cheapest_ends(lean) else {
+    proof blocked_halves_have_no_seam(halves, was)
+    return false
+  }
+
   take_in_halves(edit @halves, @width, ends, lean)
-  proof halves_connect(@halves, @height, @width, above, below)
-  close_up(edit @middle[0], @halves[0], above, proof_only(were[0]))
-  close_up(edit @middle[1], @halves[1], below, proof_only(were[1]))
+  spec seam = seam_of(@halves, @height)
+  proof parts_make_seam(@halves, were, @width, @height, ends, lean)
+  proof found_seam_is_best(halves, was, seam, lean)
+  proof seam_is_all_that_goes(@halves, were, @width, @height, ends, lean)
+  close_up(edit @middle[0], @halves[0], ends[0], proof_only(were[0]))
+  close_up(edit @middle[1], @halves[1], ends[1], proof_only(were[1]))
   @width -= 1
   true
+}
+
+// Returns the cheapest seam's x in the last row of each half.
+inline fn Carver.cheapest_ends(edit self, lean: Lean) -> [Int; 2]? {
+  spec halves = halves_of(old @halves, old @width)
+  claim if result is some(ends) {
+    are_best_ends(halves, ends, lean)
+  } else {
+    every x in 0..@width { halves.total_at(x) >= blocked }
+  }
+
+  proof tables_make_picture(self)
+  (upper, lower) = (@middle[0][..], @middle[1][1..=@width])
+  prove every x in 0..@width { total_at(upper, lower, x) == halves.total_at(x) }
+  below = try cheapest_crossing(upper, lower, lean, edit @totals[..@width])
+  prove halves.is_best_crossing(below, lean)
+  if @halves[0].bands.is_empty() { return [below, below] }
+  near = upper[below..below + 3]
+  prove every k in 0..3 { near[k] == halves.upper.cost(below + k - 1) }
+  step = cheapest(near, lean) else panic("a seam goes on in the upper half")
+  prove near[step] <= near[0], near[step] <= near[1], near[step] <= near[2]
+  [below + step - 1, below]
 }
 
 // Has each half take its part of a seam, on a thread of its own.
 fn take_in_halves(edit halves: [CostTable], width: Size, ends: [Int; 2], lean: Lean) {
   proved require halves.size == 2, every half in halves { half.is_exact(width) }
-  claim every side, half in halves { half.has_taken((old halves)[side], width, ends[side]) }
+  claim every side, half in halves { half.has_taken((old halves)[side], width, ends[side], lean) }
 
   halves.parallel_each((side, edit half) => half.take_seam(width, ends[side], ends[1 - side], lean))
 }
@@ -124,7 +170,7 @@ fn take_in_halves(edit halves: [CostTable], width: Size, ends: [Int; 2], lean: L
 // Updates a half's row in the middle, once it has taken a seam that ends at x.
 fn close_up(edit row: List<u32>, half: CostTable, x: Int, was: ProofOnly<CostTable>) {
   proved require is_middle(row, was, row.size - 2),
-    half.has_taken(was, row.size - 2, x),
+    half.has_fresh(was.bands, row.size - 3, x),
     0 <= x < row.size - 2
   claim is_middle(row, half, old row.size - 3)
 
@@ -145,7 +191,7 @@ fn refresh(edit row: [u32], half: CostTable) {
 // Changes spread further in hills than in a clear sky, and the quicker thread waits for the other.
 // So this moves the middle toward the half that has had more to do. It changes no seam.
 fn Carver.balance(edit self) {
-  claim @width == old @width, @height == old @height
+  claim @picture() == old @picture()
 
   (upper, lower) = (@halves[0].take_work(), @halves[1].take_work())
 
@@ -157,16 +203,36 @@ fn Carver.balance(edit self) {
 // Has one half give the other some bands. It keeps the one where its paths begin.
 fn Carver.move_middle(edit self, giver: Int, count: Int) {
   require 0 <= giver <= 1
+  claim @picture() == old @picture()
 
   for _ in 0..min(count, @halves[giver].bands.size - 1) {
-    invariant are_halves(@halves, @width, @height)
-    invariant every side in 0..2 { is_middle(@middle[side], @halves[side], @width) }
+    invariant @picture() == old @picture()
 
-    moved = @halves[giver].take_band()
-    @halves[1 - giver].add_band(moved, @middle[1 - giver][1..=@width])
-    refresh(edit @middle[0], @halves[0])
-    refresh(edit @middle[1], @halves[1])
+    @move_band(giver)
   }
+}
+
+fn Carver.move_band(edit self, giver: Int) {
+  require 0 <= giver <= 1
+  claim @picture() == old @picture()
+
+  spec were = @halves
+  @halves.edit_two(
+    giver,
+    1 - giver,
+    (edit from, edit to) => from.give_band(edit to, @middle[1 - giver][1..=@width]),
+  )
+  prove every y in 0..@height {
+    every x in 0..@width {
+      cell_at(@halves, @height, x, y) == cell_at(were, @height, x, y)
+    }
+  } by {
+    cases giver
+  }
+
+  proof same_cells_make_same_picture(@halves, were, @width, @height)
+  refresh(edit @middle[0], @halves[0])
+  refresh(edit @middle[1], @halves[1])
 }
 
 // The cost of the cheapest seam that enters the lower half at x.

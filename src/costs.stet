@@ -1,10 +1,16 @@
 // A cost table for half of a picture: the cost of the cheapest path from its outer edge to each
 // pixel. The lower half is upside down, so that the same code serves both.
-import ./band { Band, are_like, grid_follows, like_bands_lose_alike, sound_details_fit }
+import ./band {
+  Band, are_like, details_are_of_cells, grid_follows, lost_cells_move, like_bands_lose_alike,
+  sound_details_fit,
+}
 import ./columns { Column, band_rows, blank_column }
 import ./details { max_detail }
-import ./model/grid { Grid, costs_stay, may_change, parts_agree, rows_agree }
-import ./seams { Lean, is_seam, x_before }
+import ./model/grid { Grid, costs_stay, may_change, part_traces_whole, parts_agree, rows_agree }
+import ./model/halves { Half }
+import ./model/paths { is_start }
+import ./model/picture { Cell, no_cell }
+import ./seams { Lean, blocked, is_seam, x_before }
 import ./strip { is_stack }
 import ./tiling { Pitch, Span, no_span }
 import ./window { Window, max_columns }
@@ -48,19 +54,20 @@ pub fn CostTable.new(take bands: List<Band>, width: Size, pitch: Pitch) -> CostT
 pub fn CostTable.take_seam(edit self, width: Size, x: Int, beyond: Int, lean: Lean) {
   require 0 <= x < width, 0 <= beyond < width, -1 <= beyond - x <= 1
   proved require @is_exact(width)
-  claim @has_taken(old self, width, x)
+  claim @has_taken(old self, width, x, lean)
 
   if @bands.is_empty() { return @fresh.clear() }
   @trace(width, x, beyond, lean)
+  proof bands_trace_table(self, width, lean)
   @remove_seam(width)
 }
 
 // Removes the seam that was traced, and recomputes the costs that it affects.
 inline fn CostTable.remove_seam(edit self, width: Size) {
-  proved require @is_exact(width), is_joined(@seam, 0, width)
+  proved require @bands.size > 0, @is_exact(width), is_joined(@seam, 0, width)
   claim @is_exact(width - 1), @bands.size == old @bands.size
   claim every number, band in @bands { band.has_lost((old @bands)[number], @seam[number]) }
-  claim @has_fresh(old @bands, width - 1)
+  claim @has_fresh(old @bands, width - 1, @seam[@seam.size - 1][band_rows])
 
   spec were = @bands
   @bands[0].remove(@seam[0])
@@ -68,7 +75,7 @@ inline fn CostTable.remove_seam(edit self, width: Size) {
   var changed = no_span
   for number in 0..@bands.size {
     invariant is_removing(@bands, were, @seam, width, number, changed)
-    invariant number < @bands.size or @has_fresh(were, width - 1)
+    invariant number < @bands.size or @has_fresh(were, width - 1, @seam[@seam.size - 1][band_rows])
 
     affected = affected_by(@seam[number], changed)
     @work += work_per_band + affected.end - affected.start
@@ -127,10 +134,12 @@ inline fn CostTable.trace(edit self, width: Size, last_x: Int, beyond: Int, lean
     -1 <= beyond - last_x <= 1
   claim @seam.size == @bands.size, is_joined(@seam, 0, width)
   claim @seam.is_empty() or @seam[@seam.size - 1][band_rows] == last_x
+  claim every number, band in @bands { follows_costs(band, @seam[number], lean) }
 
   var x = last_x, next_x = u32(beyond)
   for number, band in reverse @bands {
     invariant @seam.size == @bands.size and is_joined(@seam, number, width)
+    invariant every done in number..@bands.size { follows_costs(@bands[done], @seam[done], lean) }
     invariant if number == @bands.size {
       x == last_x and next_x == beyond
     } else {
@@ -147,13 +156,36 @@ inline fn CostTable.trace(edit self, width: Size, last_x: Int, beyond: Int, lean
     }
 
     edit path = @seam[number]
-    near = Span { start: x, end: x + 1 }.spread(band_rows).within(Span { start: 0, end: width })
-    band.show(near, edit @window)
-    @window.trace(x - near.start, lean, near.start, edit path)
-    path[band_rows + 1] = next_x
-    band.straighten(edit path)
+    trace_band(band, x, next_x, lean, edit @window, edit path)
     (x, next_x) = (path[0], path[1])
   }
+}
+
+// Follows the cheapest path up from x in a band's last row. The seam goes on below that at
+// `next_x`.
+inline fn trace_band(
+  band: Band,
+  x: Int,
+  next_x: u32,
+  lean: Lean,
+  edit window: Window,
+  edit path: Column,
+) {
+  proved require band.is_sound(), 0 <= band.first_lane <= band_rows
+  proved require 0 <= x < band.width(), next_x < band.width(), -1 <= next_x - x <= 1
+  claim path[band_rows] == x, path[band_rows + 1] == next_x, is_seam(path, band.width())
+  claim follows_costs(band, path, lean)
+
+  near =
+    Span { start: x, end: x + 1 }.spread(band_rows).within(Span { start: 0, end: band.width() })
+  band.show(near, edit window)
+  spec grid = window.grid()
+  proof sound_details_fit(band)
+  prove grid.has_details_up_to(max_detail)
+  window.trace(x - near.start, lean, near.start, edit path)
+  proof part_traces_whole(grid, band.grid(), near.start, path, lean)
+  path[band_rows + 1] = next_x
+  band.straighten(edit path)
 }
 
 // Recomputes some costs of a band's last row, and returns those that changed for the next band.
@@ -237,8 +269,32 @@ inline fn sweep(
 // Returns its work since the last call.
 pub fn CostTable.take_work(edit self) -> Int { replace(edit @work, 0) }
 
+// Moves its last band to the other half, whose last row has these costs.
+pub fn CostTable.give_band(edit self, edit other: CostTable, other_row: [u32]) {
+  require @bands.size > 1
+  spec width = other_row.size
+  proved require @is_exact(width), other.is_exact(width), other.ends_in(width, other_row)
+  claim @is_exact(width), @fresh_start == 0, @ends_in(width, @fresh), @bands.size > 0
+  claim other.is_exact(width),
+    other.fresh_start == 0,
+    other.ends_in(width, other.fresh),
+    other.bands.size > 0
+  claim rows_of(@bands) == rows_of(old @bands) - band_rows,
+    rows_of(other.bands) == rows_of(old other.bands) + band_rows
+  claim have_same_cells(@bands, old @bands, width, rows_of(@bands))
+  claim have_same_cells(other.bands, old other.bands, width, rows_of(old other.bands))
+  claim every row in rows_of(old other.bands) + 1..=rows_of(other.bands) {
+    every x in 0..width {
+      cell_in(other.bands, row, x)
+        == cell_in(old @bands, rows_of(@bands) + rows_of(other.bands) + 1 - row, x).flipped()
+    }
+  }
+
+  other.add_band(@take_band(), other_row)
+}
+
 // Gives up its last band. The row before that becomes its last, and is all `fresh`.
-pub fn CostTable.take_band(edit self) -> Band {
+fn CostTable.take_band(edit self) -> Band {
   require @bands.size > 1
   proved require @is_exact(@bands[0].width())
   claim @bands == (old @bands)[..old @bands.size - 1], result == (old @bands)[@bands.size]
@@ -251,9 +307,16 @@ pub fn CostTable.take_band(edit self) -> Band {
 }
 
 // Adds the band that the other half gave up, below `last_row`. The new last row is all `fresh`.
-pub fn CostTable.add_band(edit self, take band: Band, last_row: [u32]) {
+fn CostTable.add_band(edit self, take band: Band, last_row: [u32]) {
   proved require @is_exact(band.width()), @ends_in(band.width(), last_row), band.is_sound()
   claim @fresh_start == 0, @ends_in(old band.width(), @fresh)
+  claim have_same_cells(@bands, old @bands, old band.width(), rows_of(old @bands))
+  claim every row in 1..=band_rows {
+    every x in 0..old band.width() {
+      cell_in(@bands, rows_of(old @bands) + row, x) == (old band).cell(15 - row, x).flipped()
+    }
+  }
+
   claim @is_exact(old band.width()),
     @bands.size == old @bands.size + 1,
     rows_of(@bands) == rows_of(old @bands) + band_rows

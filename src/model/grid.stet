@@ -171,3 +171,26 @@ pub proof fn parts_agree(part: Grid, whole: Grid, start: Int, row: Int, x: Int) 
     parts_agree(part, whole, start, row - 1, x + 1)
   }
 }
+
+// A path that's traced in a part of a grid is the whole grid's, if the part is wide enough.
+pub proof fn part_traces_whole(part: Grid, whole: Grid, start: Int, path: Column, lean: Lean) {
+  require part.is_part_of(whole, start),
+    part.allows(path, start),
+    part.is_cheapest(path, start, lean)
+  require start == 0 or start + band_rows <= path[band_rows]
+  require start + part.width() == whole.width()
+    or path[band_rows] + band_rows < start + part.width()
+  claim whole.is_cheapest(path, 0, lean)
+
+  prove every up in 0..=band_rows { -up <= Int(path[band_rows - up]) - path[band_rows] <= up }
+  prove every row in 1..=band_rows {
+    whole.cost(row, path[row]) < blocked and path[row - 1] == whole.way_up(row, path[row], lean)
+  } by {
+    x = path[row] - start
+    prove row - band_rows <= Int(path[row]) - path[band_rows] <= band_rows - row
+    parts_agree(part, whole, start, row, x)
+    parts_agree(part, whole, start, row - 1, x - 1)
+    parts_agree(part, whole, start, row - 1, x)
+    parts_agree(part, whole, start, row - 1, x + 1)
+  }
+}

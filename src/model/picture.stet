@@ -1,8 +1,8 @@
 // README.md's rules for a seam, on a plain picture. The carver's claims are in these terms, and
 // none of this is ever run.
-import ../details { distance, max_detail }
+import ../details { distance, max_detail, off_limits }
 import ./paths { leans }
-import ../seams { Lean, is_connected }
+import ../seams { Lean, is_connected, x_before }
 
 // A pixel, with the colors that its band has for the ones above and below it.
 pub spec data Cell { color: u32, is_protected: Bool, above: u32, below: u32 }
@@ -19,6 +19,11 @@ pub spec fn Cell.detail(self, left: Cell, right: Cell) -> Int {
     + distance(@color, right.color)
     + distance(@color, @above)
     + distance(@color, @below)
+}
+
+// The same, as a band stores it.
+pub spec fn Cell.marked_detail(self, left: Cell, right: Cell) -> Int {
+  if @is_protected { off_limits } else { @detail(left, right) }
 }
 
 pub spec data Picture { width: Int, rows: List<List<Cell>> }
@@ -70,6 +75,19 @@ pub spec fn Picture.has_seam(self) -> Bool {
 // Only one seam can be this, so it doesn't depend on how the work was shared out.
 pub spec fn Picture.is_best(self, seam: [Int], lean: Lean) -> Bool {
   @allows(seam) and every other: List<Int> { not @allows(other) or @prefers(seam, other, lean) }
+}
+
+// It has the other's pixels and mask in the same order, less those of the seam.
+pub spec fn Picture.is_without(self, was: Picture, seam: [Int]) -> Bool {
+  @width == was.width - 1
+    and @height() == was.height()
+    and seam.size == @height()
+    and every y, taken in seam {
+      every x in 0..@width {
+        before = was.at(x_before(x, taken), y)
+        @at(x, y).color == before.color and @at(x, y).is_protected == before.is_protected
+      }
+    }
 }
 
 pub proof fn costs_add_up(picture: Picture, seam: [Int], start: Int, middle: Int, end: Int) {

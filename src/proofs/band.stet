@@ -471,3 +471,42 @@ pub proof fn like_bands_lose_alike(band: Band, other: Band, was: Band, seam: Col
     band.slot(x) == other.slot(x) and band.colors_at(x) == other.colors_at(x)
   }
 }
+
+pub spec fn Band.cell(self, row: Int, x: Int) -> Cell {
+  (colors, lane) = (@colors_at(x), row.clamp(1, band_rows))
+  Cell {
+    color: colors[lane],
+    is_protected: @is_protected(lane, x),
+    above: colors[lane - 1],
+    below: colors[lane + 1],
+  }
+}
+
+pub proof fn details_are_of_cells(band: Band, row: Int, x: Int) {
+  require band.is_sound(), 1 <= row <= band_rows, 0 <= x < band.width()
+  claim band.grid().detail(row, x)
+    == if row < band.first_lane {
+      0
+    } else {
+      band.cell(row, x)
+        .marked_detail(band.cell(row, max(x - 1, 0)), band.cell(row, min(x + 1, band.width() - 1)))
+    }
+}
+
+pub proof fn like_bands_have_same_cells(band: Band, other: Band, row: Int, x: Int) {
+  about band.is_like(other), band.cell(row, x)
+
+  require band.is_like(other)
+
+  claim band.cell(row, x) == other.cell(row, x)
+}
+
+pub proof fn lost_cells_move(band: Band, was: Band, seam: Column, row: Int, x: Int) {
+  require band.has_lost(was, seam), 1 <= row <= band_rows, 0 <= x < band.width()
+  claim band.first_lane == was.first_lane
+  claim band.cell(row, x) == Cell {
+    ..was.cell(row, x_before(x, seam[row])),
+    above: was.cell(row, x_before(x, seam[row - 1])).above,
+    below: was.cell(row, x_before(x, seam[row + 1])).below,
+  }
+}

@@ -8,7 +8,6 @@ spec fn are_halves(halves: [CostTable], width: Int, height: Int) -> Bool {
     and rows_of(halves[0].bands) + rows_of(halves[1].bands) == height
 }
 
-// The latest seam's x in each row, from the top.
 spec fn seam_of(halves: [CostTable], height: Side) -> [Int] {
   opaque
 
@@ -35,12 +34,6 @@ spec fn is_band_of(picture: Wallpaper, number: Int, made: Band) -> Bool {
       }
 }
 
-proof fn halves_connect(halves: [CostTable], height: Side, width: Int, above: Int, below: Int) {
-  require are_halves(halves, width - 1, height), -1 <= above - below <= 1
-  require halves[0].is_connected_to(above, width), halves[1].is_connected_to(below, width)
-  claim is_connected(seam_of(halves, height), width)
-}
-
 // It's a half's last row of costs, with a blocked one on each side.
 spec fn is_middle(row: [u32], half: CostTable, width: Int) -> Bool {
   width >= 0
@@ -48,4 +41,159 @@ spec fn is_middle(row: [u32], half: CostTable, width: Int) -> Bool {
     and row[0] == blocked
     and row[width + 1] == blocked
     and half.ends_in(width, row[1..=width])
+}
+
+spec fn cell_at(halves: [CostTable], height: Int, x: Int, y: Int) -> Cell {
+  [upper, lower] = halves else return no_cell()
+  if y < rows_of(upper.bands) {
+    cell_in(upper.bands, y + 1, x)
+  } else {
+    cell_in(lower.bands, height - y, x).flipped()
+  }
+}
+
+spec fn picture_of(halves: [CostTable], width: Int, height: Side) -> Picture {
+  opaque
+
+  claim result.width == width, result.height() == height
+  claim every y in 0..height {
+    every x in 0..width { result.at(x, y) == cell_at(halves, height, x, y) }
+  }
+
+  Picture { width, rows: range_list(0, height).map(y => row_of(halves, width, height, y)) }
+}
+
+spec fn row_of(halves: [CostTable], width: Int, height: Int, y: Int) -> [Cell] {
+  range_list(0, width).map(x => cell_at(halves, height, x, y))
+}
+
+// What's left of the picture.
+pub spec fn Carver.picture(self) -> Picture { picture_of(@halves, @width, @height) }
+
+// The latest seam's x in each row, from the top.
+pub spec fn Carver.seam(self) -> [Int] { seam_of(@halves, @height) }
+
+proof fn same_cells_make_same_picture(
+  halves: [CostTable],
+  others: [CostTable],
+  width: Int,
+  height: Side,
+) {
+  require every y in 0..height {
+    every x in 0..width {
+      cell_at(halves, height, x, y) == cell_at(others, height, x, y)
+    }
+  }
+
+  claim picture_of(halves, width, height) == picture_of(others, width, height)
+
+  prove every y in 0..height {
+    row_of(halves, width, height, y) == row_of(others, width, height, y)
+  }
+}
+
+spec fn halves_of(halves: [CostTable], width: Int) -> Halves {
+  require halves.size == 2
+
+  Halves { upper: half_of(halves[0].bands, width), lower: half_of(halves[1].bands, width) }
+}
+
+proof fn tables_make_picture(carver: Carver) {
+  spec (width, halves) = (carver.width, halves_of(carver.halves, carver.width))
+  claim halves.make(carver.picture())
+  claim every at, cost in carver.middle[0] { cost == halves.upper.cost(at - 1) }
+  claim every at, cost in carver.middle[1] { cost == halves.lower.cost(at - 1) }
+
+  (picture, height) = (carver.picture(), carver.height)
+  prove is_middle(carver.middle[0], carver.halves[0], width),
+    is_middle(carver.middle[1], carver.halves[1], width)
+  table_is_half(carver.halves[0], width, carver.middle[0][1..=width])
+  table_is_half(carver.halves[1], width, carver.middle[1][1..=width])
+  prove every y in 0..halves.upper.rows {
+    every x in 0..width {
+      marked_detail(picture, x, y) == marked_detail_in(carver.halves[0].bands, width, y + 1, x)
+    }
+  }
+
+  prove every i in 0..halves.lower.rows {
+    every x in 0..width {
+      marked_detail(picture, x, height - 1 - i)
+        == marked_detail_in(carver.halves[1].bands, width, i + 1, x)
+    }
+  }
+}
+
+spec fn are_best_ends(halves: Halves, ends: [Int; 2], lean: Lean) -> Bool {
+  (upper, above, below) = (halves.upper, ends[0], ends[1])
+  halves.is_best_crossing(below, lean)
+    and 0 <= above < upper.grid.width()
+    and 0 <= below < upper.grid.width()
+    and above
+      == if upper.rows == 0 {
+        below
+      } else {
+        upper.grid.way_up(upper.top + upper.rows + 1, below, lean)
+      }
+}
+
+spec fn have_taken(
+  halves: [CostTable],
+  were: [CostTable],
+  width: Int,
+  ends: [Int; 2],
+  lean: Lean,
+) -> Bool {
+  halves.size == 2
+    and were.size == 2
+    and halves[0].has_taken(were[0], width, ends[0], lean)
+    and halves[1].has_taken(were[1], width, ends[1], lean)
+}
+
+proof fn parts_make_seam(
+  halves: [CostTable],
+  were: [CostTable],
+  width: Int,
+  height: Side,
+  ends: [Int; 2],
+  lean: Lean,
+) {
+  require are_halves(were, width, height), have_taken(halves, were, width, ends, lean)
+  require are_best_ends(halves_of(were, width), ends, lean)
+  claim halves_of(were, width).have_found(seam_of(halves, height), lean)
+
+  (seam, both) = (seam_of(halves, height), halves_of(were, width))
+  prove is_connected(seam, width)
+  prove every i in 0..both.upper.rows { seam[i] == halves[0].seam_at(i + 1) }
+  prove every i in 0..both.lower.rows { seam.reversed()[i] == halves[1].seam_at(i + 1) }
+  prove both.upper.has_traced(seam, lean)
+  prove both.lower.has_traced(seam.reversed(), lean)
+}
+
+proof fn seam_is_all_that_goes(
+  halves: [CostTable],
+  were: [CostTable],
+  width: Int,
+  height: Side,
+  ends: [Int; 2],
+  lean: Lean,
+) {
+  require are_halves(were, width, height), have_taken(halves, were, width, ends, lean)
+  claim picture_of(halves, width - 1, height)
+    .is_without(picture_of(were, width, height), seam_of(halves, height))
+
+  prove every y in 0..height {
+    every x in 0..width - 1 {
+      (cell, before) = (
+        cell_at(halves, height, x, y),
+        cell_at(were, height, x_before(x, seam_at(halves, height, y)), y),
+      )
+      cell.color == before.color and cell.is_protected == before.is_protected
+    }
+  } by {
+    if y < rows_of(halves[0].bands) {
+      taken_cells_move(halves[0], were[0], width, ends[0], lean, y + 1, x)
+    } else {
+      taken_cells_move(halves[1], were[1], width, ends[1], lean, height - y, x)
+    }
+  }
 }

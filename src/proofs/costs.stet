@@ -48,12 +48,13 @@ pub spec fn CostTable.is_connected_to(self, x: Int, width: Int) -> Bool {
 }
 
 // It's what the other table became by taking a seam that ends at x.
-pub spec fn CostTable.has_taken(self, was: CostTable, width: Int, x: Int) -> Bool {
+pub spec fn CostTable.has_taken(self, was: CostTable, width: Int, x: Int, lean: Lean) -> Bool {
   @is_exact(width - 1)
     and @bands.size == was.bands.size
     and rows_of(@bands) == rows_of(was.bands)
     and @is_connected_to(x, width)
-    and @has_fresh(was.bands, width - 1)
+    and @has_traced(half_of(was.bands, width), lean)
+    and @has_fresh(was.bands, width - 1, x)
     and every number, band in @bands { band.has_lost(was.bands[number], @seam[number]) }
 }
 
@@ -122,8 +123,7 @@ spec fn CostTable.is_fresh(self, span: Span) -> Bool {
 }
 
 // Each cost in its last row is in `fresh`, or is the one that its pixel had before the latest seam.
-pub spec fn CostTable.has_fresh(self, were: [Band], width: Int) -> Bool {
-  end = if @seam.last() is some(lanes) { Int(lanes[band_rows]) } else { 0 }
+pub spec fn CostTable.has_fresh(self, were: [Band], width: Int, end: Int) -> Bool {
   every x in 0..width {
     cost_above(@bands, @bands.size, x)
       == if @fresh_has(x) {
@@ -265,5 +265,154 @@ proof fn removal_goes_on(
     prove is_behind(bands[next], were[next], seam[next], changed)
     prove are_costs_above(were, next, width, were[next].grid().entry)
     prove are_costs_above(bands, next, width - 1, bands[next].grid().entry)
+  }
+}
+
+// The cell in one of its rows, the way up that its bands are.
+pub spec fn cell_in(bands: [Band], row: Int, x: Int) -> Cell {
+  at = row - 1 + rows_outside(bands)
+  band = bands.get(at / band_rows) else return no_cell()
+  band.cell(at % band_rows + 1, x)
+}
+
+pub spec fn half_of(bands: [Band], width: Int) -> Half {
+  Half { grid: stacked(bands, width), top: rows_outside(bands), rows: rows_of(bands) }
+}
+
+// Each band's own costs are the whole table's.
+proof fn chain_is_stacked(bands: [Band], width: Int, number: Int) {
+  require width >= 0,
+    are_bands(bands, width),
+    are_chained(bands, bands.size, width),
+    0 <= number < bands.size
+
+  spec (band, whole) = (bands[number].grid(), stacked(bands, width))
+  claim every row in 0..=band_rows {
+    every x in -1..=width { band.cost(row, x) == whole.cost(number * band_rows + row, x) }
+  }
+
+  decreases number
+
+  if number > 0 { chain_is_stacked(bands, width, number - 1) }
+  prove are_costs_above(bands, number, width, band.entry)
+  prove whole.has_row(number * band_rows, band.entry)
+  prove every row in 0..=band_rows {
+    every x in -1..=width { band.cost(row, x) == whole.cost(number * band_rows + row, x) }
+  } by {
+    rows_agree(band, whole, number * band_rows, row, x)
+  }
+}
+
+proof fn outside_is_free(bands: [Band], width: Int, row: Int) {
+  require are_bands(bands, width), 0 <= row <= rows_outside(bands)
+  claim is_start(stacked(bands, width), row)
+  decreases row
+
+  if row > 0 {
+    outside_is_free(bands, width, row - 1)
+    prove every x in 0..width { stacked(bands, width).detail(row, x) == 0 } by {
+      details_are_of_cells(bands[0], row, x)
+    }
+  }
+}
+
+// A table's grid has the details of its cells, and its last row's costs are the grid's.
+pub proof fn table_is_half(table: CostTable, width: Int, last_row: [u32]) {
+  require table.is_exact(width), table.ends_in(width, last_row)
+
+  spec (bands, half) = (table.bands, half_of(table.bands, width))
+  claim is_start(half.grid, half.top), every x, cost in last_row { cost == half.cost(x) }
+  claim every row in 1..=half.rows {
+    every x in 0..width {
+      half.grid.detail(half.top + row, x) == marked_detail_in(bands, width, row, x)
+    }
+  }
+
+  outside_is_free(bands, width, half.top)
+  if bands.size > 0 { chain_is_stacked(bands, width, bands.size - 1) }
+  prove every row in 1..=half.rows {
+    every x in 0..width {
+      half.grid.detail(half.top + row, x) == marked_detail_in(bands, width, row, x)
+    }
+  } by {
+    at = row - 1 + half.top
+    details_are_of_cells(bands[at / band_rows], at % band_rows + 1, x)
+    prove bands[at / band_rows].grid().detail(at % band_rows + 1, x)
+      == half.grid.detail(at / band_rows * band_rows + (at % band_rows + 1), x)
+  }
+}
+
+pub spec fn marked_detail_in(bands: [Band], width: Int, row: Int, x: Int) -> Int {
+  cell_in(bands, row, x)
+    .marked_detail(cell_in(bands, row, max(x - 1, 0)), cell_in(bands, row, min(x + 1, width - 1)))
+}
+
+// The lanes follow the band's costs, in its rows that are inside the picture.
+spec fn follows_costs(band: Band, lanes: Column, lean: Lean) -> Bool {
+  every row in max(band.first_lane, 1)..=band_rows {
+    band.grid().cost(row, lanes[row]) < blocked
+      and (row == band.first_lane or lanes[row - 1] == band.grid().way_up(row, lanes[row], lean))
+  }
+}
+
+// The latest seam follows the costs that the table had.
+pub spec fn CostTable.has_traced(self, half: Half, lean: Lean) -> Bool {
+  every row in 1..=half.rows {
+    half.grid.cost(half.top + row, @seam_at(row)) < blocked
+      and (row == 1 or @seam_at(row - 1) == half.grid.way_up(half.top + row, @seam_at(row), lean))
+  }
+}
+
+proof fn bands_trace_table(table: CostTable, width: Int, lean: Lean) {
+  require width >= 0, table.is_exact(width), is_joined(table.seam, 0, width)
+  require every number, band in table.bands { follows_costs(band, table.seam[number], lean) }
+
+  spec half = half_of(table.bands, width)
+  claim table.has_traced(half, lean)
+
+  prove every row in 1..=half.rows {
+    half.grid.cost(half.top + row, table.seam_at(row)) < blocked
+      and (row == 1
+        or table.seam_at(row - 1) == half.grid.way_up(half.top + row, table.seam_at(row), lean))
+  } by {
+    at = row - 1 + half.top
+    (number, lane) = (at / band_rows, at % band_rows + 1)
+    (grid, x) = (table.bands[number].grid(), table.seam_at(row))
+    chain_is_stacked(table.bands, width, number)
+    prove x == table.seam[number][lane],
+      row == 1 or table.seam_at(row - 1) == table.seam[number][lane - 1]
+    prove grid.cost(lane, x) == half.grid.cost(half.top + row, x)
+    prove every near in x - 1..=x + 1 {
+      grid.cost(lane - 1, near) == half.grid.cost(half.top + row - 1, near)
+    }
+  }
+}
+
+pub proof fn taken_cells_move(
+  table: CostTable,
+  was: CostTable,
+  width: Int,
+  end: Int,
+  lean: Lean,
+  row: Int,
+  x: Int,
+) {
+  require table.has_taken(was, width, end, lean),
+    1 <= row <= rows_of(table.bands),
+    0 <= x < width - 1
+
+  spec (cell, before) =
+    (cell_in(table.bands, row, x), cell_in(was.bands, row, x_before(x, table.seam_at(row))))
+  claim cell.color == before.color, cell.is_protected == before.is_protected
+
+  at = row - 1 + rows_outside(table.bands)
+  number = at / band_rows
+  lost_cells_move(table.bands[number], was.bands[number], table.seam[number], at % band_rows + 1, x)
+}
+
+// The first `rows` rows have the same cells in both.
+pub spec fn have_same_cells(bands: [Band], others: [Band], width: Int, rows: Int) -> Bool {
+  every row in 1..=rows {
+    every x in 0..width { cell_in(bands, row, x) == cell_in(others, row, x) }
   }
 }
