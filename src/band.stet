@@ -12,7 +12,7 @@ import ./details {
 }
 import ./dimensions { Position }
 import ./model/grid { Grid }
-import ./model/picture { Cell }
+import ./model/picture { Cell, closed_cell }
 import ./places { ChunkBits, Places }
 import ./seams { is_seam, x_before }
 import ./tiling { Span, no_span }

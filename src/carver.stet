@@ -8,11 +8,12 @@ import parallel
 import ./band { Band }
 import ./columns { Pixels, View, band_rows, rows_in }
 import ./costs {
-  CostTable, cell_in, half_of, marked_detail_in, rows_of, table_is_half, taken_cells_move,
+  CostTable, cell_in, half_of, marked_detail_in, rows_of, rows_outside, table_is_half,
+  taken_cells_move,
 }
 import ./dimensions { Side }
 import ./model/halves { Halves, blocked_halves_have_no_seam, found_seam_is_best, marked_detail }
-import ./model/picture { Cell, Picture, no_cell }
+import ./model/picture { Cell, Picture, closed_cell, no_cell, stitches_hold }
 import ./seams { Lean, blocked, cheapest, is_connected, lean_for, x_before }
 import ./tiling { Pitch }
 import ./wallpaper { Viewed, Wallpaper }
@@ -39,16 +40,21 @@ pub type Carver {
   claim every side in 0..2 { is_middle(@middle[side], @halves[side], @width) }
 
 pub fn Carver.new(take picture: Wallpaper, options: Options) -> Carver {
-  claim result.width == old picture.width, result.height == old picture.height
+  claim result.picture() == (old picture).cells()
 
   (width, height, count) = (picture.width, picture.height, picture.bands.size)
+  spec whole = picture
   var upper = bands_of(picture, options.band)
+  spec made = upper
   var lower = upper.split_off(count / 2)
   lower.reverse()
   halves: List<CostTable> = [
     CostTable.new(upper, width, options.pitch),
     CostTable.new(lower, width, options.pitch),
   ]
+  prove every number, own in halves[0].bands { own.is_like(made[number]) }
+  prove every number, own in halves[1].bands { own.is_like(made[count - 1 - number]) }
+  proof bands_make_picture(halves, made, whole)
   middle = [
     [blocked].list() + halves[0].fresh + [blocked],
     [blocked].list() + halves[1].fresh + [blocked],
@@ -106,8 +112,13 @@ pub fn Carver.take_seam(edit self) -> Bool {
     @picture() == was
   }
 
+  // Each band's copies of the rows beside it stay right.
+  claim if was.is_stitched() { @picture().is_stitched() }
+
   if @width % @seams_per_balance == 0 { @balance() }
-  @take_cheapest(lean_for(@width))
+  is_taken = @take_cheapest(lean_for(@width))
+  proof if is_taken and was.is_stitched() { stitches_hold(@picture(), was, @seam()) }
+  is_taken
 }
 
 fn Carver.take_cheapest(edit self, lean: Lean) -> Bool {
@@ -162,7 +173,9 @@ inline fn Carver.cheapest_ends(edit self, lean: Lean) -> [Int; 2]? {
 // Has each half take its part of a seam, on a thread of its own.
 fn take_in_halves(edit halves: [CostTable], width: Size, ends: [Int; 2], lean: Lean) {
   proved require halves.size == 2, every half in halves { half.is_exact(width) }
-  claim every side, half in halves { half.has_taken((old halves)[side], width, ends[side], lean) }
+  claim every side, half in halves {
+    half.has_taken((old halves)[side], width, ends[side], ends[1 - side], lean)
+  }
 
   halves.parallel_each((side, edit half) => half.take_seam(width, ends[side], ends[1 - side], lean))
 }

@@ -9,7 +9,7 @@ import ./details { max_detail }
 import ./model/grid { Grid, costs_stay, may_change, part_traces_whole, parts_agree, rows_agree }
 import ./model/halves { Half }
 import ./model/paths { is_start }
-import ./model/picture { Cell, no_cell }
+import ./model/picture { Cell, closed_cell, no_cell }
 import ./seams { Lean, blocked, is_seam, x_before }
 import ./strip { is_stack }
 import ./tiling { Pitch, Span, no_span }
@@ -38,7 +38,9 @@ pub fn CostTable.new(take bands: List<Band>, width: Size, pitch: Pitch) -> CostT
     every cost in band.grid().entry { cost == 0 }
   }
 
-  claim result.fresh_start == 0, result.ends_in(width, result.fresh)
+  claim are_like(result.bands, old bands),
+    result.fresh_start == 0,
+    result.ends_in(width, result.fresh)
   claim result.is_exact(width),
     result.bands.size == old bands.size,
     rows_of(result.bands) == rows_of(old bands)
@@ -54,7 +56,7 @@ pub fn CostTable.new(take bands: List<Band>, width: Size, pitch: Pitch) -> CostT
 pub fn CostTable.take_seam(edit self, width: Size, x: Int, beyond: Int, lean: Lean) {
   require 0 <= x < width, 0 <= beyond < width, -1 <= beyond - x <= 1
   proved require @is_exact(width)
-  claim @has_taken(old self, width, x, lean)
+  claim @has_taken(old self, width, x, beyond, lean)
 
   if @bands.is_empty() { return @fresh.clear() }
   @trace(width, x, beyond, lean)
@@ -134,11 +136,14 @@ inline fn CostTable.trace(edit self, width: Size, last_x: Int, beyond: Int, lean
     -1 <= beyond - last_x <= 1
   claim @seam.size == @bands.size, is_joined(@seam, 0, width)
   claim @seam.is_empty() or @seam[@seam.size - 1][band_rows] == last_x
+  claim @goes_on_at(beyond)
   claim every number, band in @bands { follows_costs(band, @seam[number], lean) }
 
   var x = last_x, next_x = u32(beyond)
   for number, band in reverse @bands {
     invariant @seam.size == @bands.size and is_joined(@seam, number, width)
+    invariant number > 0 or @goes_on_at(beyond)
+    invariant number == @bands.size or @seam[@seam.size - 1][band_rows + 1] == beyond
     invariant every done in number..@bands.size { follows_costs(@bands[done], @seam[done], lean) }
     invariant if number == @bands.size {
       x == last_x and next_x == beyond
@@ -174,7 +179,8 @@ inline fn trace_band(
   proved require band.is_sound(), 0 <= band.first_lane <= band_rows
   proved require 0 <= x < band.width(), next_x < band.width(), -1 <= next_x - x <= 1
   claim path[band_rows] == x, path[band_rows + 1] == next_x, is_seam(path, band.width())
-  claim follows_costs(band, path, lean)
+  claim follows_costs(band, path, lean),
+    every k in 0..band.first_lane { path[k] == path[band.first_lane] }
 
   near =
     Span { start: x, end: x + 1 }.spread(band_rows).within(Span { start: 0, end: band.width() })
@@ -271,7 +277,7 @@ pub fn CostTable.take_work(edit self) -> Int { replace(edit @work, 0) }
 
 // Moves its last band to the other half, whose last row has these costs.
 pub fn CostTable.give_band(edit self, edit other: CostTable, other_row: [u32]) {
-  require @bands.size > 1
+  require @bands.size > 1, other.bands.size > 0
   spec width = other_row.size
   proved require @is_exact(width), other.is_exact(width), other.ends_in(width, other_row)
   claim @is_exact(width), @fresh_start == 0, @ends_in(width, @fresh), @bands.size > 0
@@ -309,6 +315,7 @@ fn CostTable.take_band(edit self) -> Band {
 // Adds the band that the other half gave up, below `last_row`. The new last row is all `fresh`.
 fn CostTable.add_band(edit self, take band: Band, last_row: [u32]) {
   proved require @is_exact(band.width()), @ends_in(band.width(), last_row), band.is_sound()
+  proved require @bands.size > 0
   claim @fresh_start == 0, @ends_in(old band.width(), @fresh)
   claim have_same_cells(@bands, old @bands, old band.width(), rows_of(old @bands))
   claim every row in 1..=band_rows {

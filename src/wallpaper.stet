@@ -1,10 +1,11 @@
 // A picture with its protected pixels.
 import parallel
 import ./columns {
-  Column, Pixels, View, band_rows, blank_column, column_of, lanes_where, own_lanes, row_in_lane,
-  rows_in, turn,
+  Column, Pixels, View, band_rows, blank_column, column_of, has_lane, lanes_where, own_lanes,
+  row_in_lane, rows_in, turn,
 }
 import ./dimensions { Side }
+import ./model/picture { Cell, Picture, no_cell }
 
 // Red is in the lowest byte, and then come green, blue and alpha.
 pub type Color = u32
@@ -13,6 +14,28 @@ pub type Color = u32
 pub data Wallpaper { width: Side, height: Side, bands: List<Pixels> }
   where bands.size == height.ceil_div(band_rows)
     and every band in bands { band.colors.size == width }
+
+// The pixel in a lane of a band.
+pub spec fn Wallpaper.cell(self, number: Int, lane: Int, x: Int) -> Cell {
+  band = @bands.get(number) else return no_cell()
+  if not (0 <= x < band.colors.size and 1 <= lane <= band_rows) { return no_cell() }
+  colors = band.colors[x]
+  Cell {
+    color: colors[lane],
+    is_protected: has_lane(band.protected[x], lane),
+    above: colors[lane - 1],
+    below: colors[lane + 1],
+  }
+}
+
+pub spec fn Wallpaper.row(self, y: Int) -> [Cell] {
+  range_list(0, @width).map(x => @cell(y / band_rows, y % band_rows + 1, x))
+}
+
+// The same picture, row by row.
+pub spec fn Wallpaper.cells(self) -> Picture {
+  Picture { width: @width, rows: range_list(0, @height).map(y => @row(y)) }
+}
 
 // A mask protects whatever is painted at all, so the soft edge of a brush counts.
 pub fn is_painted(color: Color) -> Bool { (color >> 24 != 0) & ((color & 0xff_ffff) != 0) }

@@ -77,6 +77,11 @@ pub spec fn Picture.is_best(self, seam: [Int], lean: Lean) -> Bool {
   @allows(seam) and every other: List<Int> { not @allows(other) or @prefers(seam, other, lean) }
 }
 
+// A seam may pass a pixel and its neighbors on different sides, so those can come from other cells.
+pub spec fn closed_cell(own: Cell, from_above: Cell, from_below: Cell) -> Cell {
+  Cell { ..own, above: from_above.above, below: from_below.below }
+}
+
 // It has the other's pixels and mask in the same order, less those of the seam.
 pub spec fn Picture.is_without(self, was: Picture, seam: [Int]) -> Bool {
   @width == was.width - 1
@@ -84,10 +89,50 @@ pub spec fn Picture.is_without(self, was: Picture, seam: [Int]) -> Bool {
     and seam.size == @height()
     and every y, taken in seam {
       every x in 0..@width {
-        before = was.at(x_before(x, taken), y)
-        @at(x, y).color == before.color and @at(x, y).is_protected == before.is_protected
+        @at(x, y) == closed_cell(
+          was.at(x_before(x, taken), y),
+          was.at(x_before(x, seam[max(y - 1, 0)]), y),
+          was.at(x_before(x, seam[min(y + 1, seam.size - 1)]), y),
+        )
       }
     }
+}
+
+// The colors that each cell has for its neighbors are really theirs, also where two bands meet.
+pub spec fn Picture.is_stitched(self) -> Bool {
+  every y in 0..@height() {
+    every x in 0..@width {
+      @at(x, y).above == @at(x, max(y - 1, 0)).color
+        and @at(x, y).below == @at(x, min(y + 1, @height() - 1)).color
+    }
+  }
+}
+
+pub proof fn stitches_hold(picture: Picture, was: Picture, seam: [Int]) {
+  require was.is_stitched(), picture.is_without(was, seam)
+  claim picture.is_stitched()
+}
+
+// Returns where a pixel is once a seam has taken another from its row.
+spec fn x_after(x: Int, taken: Int) -> Int {
+  if x < taken { x } else { x - 1 }
+}
+
+// A protected pixel is never lost, and a protected subject is never bent or torn: those pixels that
+// were side by side, or one above the other, still are.
+pub proof fn subject_stays_whole(picture: Picture, was: Picture, seam: [Int], x: Int, y: Int) {
+  require was.allows(seam), picture.is_without(was, seam)
+  require 0 <= x < was.width, 0 <= y < was.height(), was.at(x, y).is_protected
+
+  spec now = x_after(x, seam[y])
+  claim 0 <= now < picture.width,
+    picture.at(now, y).is_protected,
+    picture.at(now, y).color == was.at(x, y).color
+  claim if was.at(x + 1, y).is_protected and x + 1 < was.width {
+    x_after(x + 1, seam[y]) == now + 1
+  }
+
+  claim if was.at(x, y + 1).is_protected and y + 1 < was.height() { x_after(x, seam[y + 1]) == now }
 }
 
 pub proof fn costs_add_up(picture: Picture, seam: [Int], start: Int, middle: Int, end: Int) {

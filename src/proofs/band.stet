@@ -504,9 +504,9 @@ pub proof fn like_bands_have_same_cells(band: Band, other: Band, row: Int, x: In
 pub proof fn lost_cells_move(band: Band, was: Band, seam: Column, row: Int, x: Int) {
   require band.has_lost(was, seam), 1 <= row <= band_rows, 0 <= x < band.width()
   claim band.first_lane == was.first_lane
-  claim band.cell(row, x) == Cell {
-    ..was.cell(row, x_before(x, seam[row])),
-    above: was.cell(row, x_before(x, seam[row - 1])).above,
-    below: was.cell(row, x_before(x, seam[row + 1])).below,
-  }
+  claim band.cell(row, x) == closed_cell(
+    was.cell(row, x_before(x, seam[row])),
+    was.cell(row, x_before(x, seam[row - 1])),
+    was.cell(row, x_before(x, seam[row + 1])),
+  )
 }

@@ -22,8 +22,23 @@ spec fn seam_at(halves: [CostTable], height: Int, y: Int) -> Int {
   if y < rows_of(upper.bands) { upper.seam_at(y + 1) } else { lower.seam_at(height - y) }
 }
 
+// The band has those rows of the picture, and is upside down if it's in the lower half.
+spec fn has_cells_of(picture: Wallpaper, number: Int, made: Band) -> Bool {
+  every row in 1..=band_rows {
+    every x in 0..picture.width {
+      picture.cell(number, row, x)
+        == if number < picture.bands.size / 2 {
+          made.cell(row, x)
+        } else {
+          made.cell(15 - row, x).flipped()
+        }
+    }
+  }
+}
+
 spec fn is_band_of(picture: Wallpaper, number: Int, made: Band) -> Bool {
-  (every cost in made.grid().entry { cost == 0 })
+  has_cells_of(picture, number, made)
+    and (every cost in made.grid().entry { cost == 0 })
     and made.is_sound()
     and made.width() == picture.width
     and made.first_lane
@@ -145,8 +160,8 @@ spec fn have_taken(
 ) -> Bool {
   halves.size == 2
     and were.size == 2
-    and halves[0].has_taken(were[0], width, ends[0], lean)
-    and halves[1].has_taken(were[1], width, ends[1], lean)
+    and halves[0].has_taken(were[0], width, ends[0], ends[1], lean)
+    and halves[1].has_taken(were[1], width, ends[1], ends[0], lean)
 }
 
 proof fn parts_make_seam(
@@ -178,22 +193,55 @@ proof fn seam_is_all_that_goes(
   lean: Lean,
 ) {
   require are_halves(were, width, height), have_taken(halves, were, width, ends, lean)
+  require are_best_ends(halves_of(were, width), ends, lean)
   claim picture_of(halves, width - 1, height)
     .is_without(picture_of(were, width, height), seam_of(halves, height))
 
   prove every y in 0..height {
     every x in 0..width - 1 {
-      (cell, before) = (
-        cell_at(halves, height, x, y),
+      cell_at(halves, height, x, y) == closed_cell(
         cell_at(were, height, x_before(x, seam_at(halves, height, y)), y),
+        cell_at(were, height, x_before(x, seam_at(halves, height, max(y - 1, 0))), y),
+        cell_at(were, height, x_before(x, seam_at(halves, height, min(y + 1, height - 1))), y),
       )
-      cell.color == before.color and cell.is_protected == before.is_protected
     }
   } by {
     if y < rows_of(halves[0].bands) {
-      taken_cells_move(halves[0], were[0], width, ends[0], lean, y + 1, x)
+      taken_cells_move(halves[0], were[0], width, ends[0], ends[1], lean, y + 1, x)
     } else {
-      taken_cells_move(halves[1], were[1], width, ends[1], lean, height - y, x)
+      taken_cells_move(halves[1], were[1], width, ends[1], ends[0], lean, height - y, x)
     }
   }
+}
+
+proof fn bands_make_picture(halves: [CostTable], made: [Band], picture: Wallpaper) {
+  spec (count, height) = (picture.bands.size, picture.height)
+
+  require made.size == count, every number, own in made { is_band_of(picture, number, own) }
+  require halves.size == 2,
+    halves[0].bands.size == count / 2,
+    halves[1].bands.size == count - count / 2
+  require every number, own in halves[0].bands { own.is_like(made[number]) }
+  require every number, own in halves[1].bands { own.is_like(made[count - 1 - number]) }
+
+  claim picture_of(halves, picture.width, height) == picture.cells()
+
+  prove rows_of(halves[0].bands) == count / 2 * band_rows,
+    rows_outside(halves[1].bands) == count * band_rows - height
+  prove every y in 0..height {
+    every x in 0..picture.width {
+      cell_at(halves, height, x, y) == picture.cell(y / band_rows, y % band_rows + 1, x)
+    }
+  } by {
+    (number, row) = (y / band_rows, y % band_rows + 1)
+    prove has_cells_of(picture, number, made[number])
+    if number < count / 2 {
+      prove cell_at(halves, height, x, y) == halves[0].bands[number].cell(row, x)
+    } else {
+      prove cell_at(halves, height, x, y)
+        == halves[1].bands[count - 1 - number].cell(15 - row, x).flipped()
+    }
+  }
+
+  prove every y in 0..height { row_of(halves, picture.width, height, y) == picture.row(y) }
 }

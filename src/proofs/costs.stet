@@ -7,7 +7,7 @@ pub spec fn are_bands(bands: [Band], width: Int) -> Bool {
     band.is_sound()
       and band.width() == width
       and 0 <= band.first_lane <= band_rows
-      and (number == 0 or band.first_lane == 0)
+      and (number == 0) == (band.first_lane > 0)
   }
 }
 
@@ -47,12 +47,28 @@ pub spec fn CostTable.is_connected_to(self, x: Int, width: Int) -> Bool {
   }
 }
 
+// The latest seam goes straight on above the picture, and at `beyond` in the other half.
+spec fn CostTable.goes_on_at(self, beyond: Int) -> Bool {
+  (first, last) = (@seam.get(0) else blank_column, @seam.last() else blank_column)
+  outside = rows_outside(@bands).clamp(0, band_rows)
+  @seam.is_empty() or (first[outside] == first[outside + 1] and last[band_rows + 1] == beyond)
+}
+
 // It's what the other table became by taking a seam that ends at x.
-pub spec fn CostTable.has_taken(self, was: CostTable, width: Int, x: Int, lean: Lean) -> Bool {
+pub spec fn CostTable.has_taken(
+  self,
+  was: CostTable,
+  width: Int,
+  x: Int,
+  beyond: Int,
+  lean: Lean,
+) -> Bool {
   @is_exact(width - 1)
     and @bands.size == was.bands.size
     and rows_of(@bands) == rows_of(was.bands)
     and @is_connected_to(x, width)
+    and is_joined(@seam, 0, width)
+    and @goes_on_at(beyond)
     and @has_traced(half_of(was.bands, width), lean)
     and @has_fresh(was.bands, width - 1, x)
     and every number, band in @bands { band.has_lost(was.bands[number], @seam[number]) }
@@ -393,21 +409,30 @@ pub proof fn taken_cells_move(
   was: CostTable,
   width: Int,
   end: Int,
+  beyond: Int,
   lean: Lean,
   row: Int,
   x: Int,
 ) {
-  require table.has_taken(was, width, end, lean),
+  require table.has_taken(was, width, end, beyond, lean),
     1 <= row <= rows_of(table.bands),
     0 <= x < width - 1
-
-  spec (cell, before) =
-    (cell_in(table.bands, row, x), cell_in(was.bands, row, x_before(x, table.seam_at(row))))
-  claim cell.color == before.color, cell.is_protected == before.is_protected
+  claim cell_in(table.bands, row, x) == closed_cell(
+    cell_in(was.bands, row, x_before(x, table.seam_at(row))),
+    cell_in(was.bands, row, x_before(x, table.seam_at(max(row - 1, 1)))),
+    cell_in(
+      was.bands,
+      row,
+      x_before(x, if row < rows_of(table.bands) { table.seam_at(row + 1) } else { beyond }),
+    ),
+  )
 
   at = row - 1 + rows_outside(table.bands)
-  number = at / band_rows
-  lost_cells_move(table.bands[number], was.bands[number], table.seam[number], at % band_rows + 1, x)
+  (number, lane) = (at / band_rows, at % band_rows + 1)
+  prove table.seam[number][lane - 1] == table.seam_at(max(row - 1, 1))
+  prove table.seam[number][lane + 1]
+    == if row < rows_of(table.bands) { table.seam_at(row + 1) } else { beyond }
+  lost_cells_move(table.bands[number], was.bands[number], table.seam[number], lane, x)
 }
 
 // The first `rows` rows have the same cells in both.
