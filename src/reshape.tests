@@ -1,5 +1,6 @@
 import random
 import ./plain { Pixel, Sample }
+import ./tiling { Span }
 
 type Small = Int where 1 <= it <= 9
 type Target = Int where 1 <= it <= 15
@@ -110,4 +111,164 @@ test "an obstacle that's foreseen is the one that carving runs into" (
   carved = width_first(plain.to_wallpaper(rows), [size], 1, turned => turned.transposed())
   expect outcome_for(rows, size.width, size.height) == carved[size]
   expect (carved[size] is :made(_)) == (plain.reshape(rows, size.width, size.height) is not none)
+}
+
+// Paints one area, with strokes that each begin where the last one ended.
+fn paint_area(edit rows: plain.Rows, edit rng: random.Rng, strokes: Int) {
+  (width, height) = (rows[0].size, rows.size)
+  var x = rng.below(width), y = rng.below(height)
+  rows[y][x].is_protected = true
+  for _ in 0..strokes {
+    (across, down) = [(1, 0), (-1, 0), (0, 1), (0, -1)][rng.below(4)]
+    for _ in 0..rng.below(max(width, height)) {
+      (x, y) = ((x + across).clamp(0, width - 1), (y + down).clamp(0, height - 1))
+      rows[y][x].is_protected = true
+    }
+  }
+}
+
+// What carving in both orders gives, with nothing foreseen or skipped.
+fn without_shortcuts(rows: plain.Rows, sizes: [Dimensions]) -> Map<Dimensions, Outcome<Wallpaper>> {
+  var outcomes = width_first(plain.to_wallpaper(rows), sizes, 1, turned => turned.transposed())
+  retried = width_first(
+    plain.to_wallpaper(plain.transposed(rows)),
+    sizes.filter(size => outcomes[size] is :prevented(_)).map(size => size.transposed()),
+    1,
+    upright => plain.viewed_wallpaper(upright),
+  )
+
+  for size, outcome in retried {
+    if outcome is :made(_) { outcomes[size.transposed()] = outcome }
+  }
+
+  outcomes
+}
+
+// Returns the sides at which a shortcut's answer changes, and one that takes two rounds of growth.
+fn sides_near(side: Side, subject: Int) -> List<Side> {
+  Set.of([subject - 1, subject, side, side + 1, 2 * side].filter_map(near => Side.of(near))).keys()
+}
+
+fn expect_shortcuts_change_nothing(rows: plain.Rows) {
+  subjects = areas.measure(plain.to_wallpaper(rows))
+  sizes = sides_near(rows[0].size, subjects.widest).flat_map(width => {
+    sides_near(rows.size, subjects.tallest).map(height => Dimensions { width, height })
+  })
+
+  (actual, expected) = (outcomes_for(rows, sizes), without_shortcuts(rows, sizes))
+  for size in sizes { expect (size, actual[size]) == (size, expected[size]) }
+}
+
+// That's two to four bands, whichever way it's turned.
+type Large = Int where 15 <= it <= 45
+type AreaCount = Int where 1 <= it <= 3
+
+test "in a picture of several bands, neither shortcut changes what carving gives" (
+  sample: Sample,
+  width: Large,
+  height: Large,
+  count: AreaCount,
+) {
+  set_time_limit(120s)
+  var rng = random.new(sample.seed)
+  var rows = Sample { ..sample, protection: :nothing }.rows(width, height)
+  for _ in 0..count {
+    paint_area(edit rows, edit rng, 1 + rng.below(12 / count / count))
+  }
+
+  expect_shortcuts_change_nothing(rows)
+}
+
+fn with_boxes(width: Int, height: Int, boxes: [(Span, Span)]) -> plain.Rows {
+  var rows = Sample { seed: 1, texture: :noise, protection: :nothing }.rows(width, height)
+  for (columns, lines) in boxes {
+    for edit row in rows[lines.start..lines.end] {
+      for edit pixel in row[columns.start..columns.end] { pixel.is_protected = true }
+    }
+  }
+
+  rows
+}
+
+fn span(start: Int, end: Int) -> Span { Span { start, end } }
+
+test "two areas that touch only at a corner, where bands meet, are separate" {
+  // Together they span the width, but a seam can pass between them, once.
+  y = each(13, 14, 15, 28)
+  (upper, lower) = each((span(0, 10), span(10, 20)), (span(10, 20), span(0, 10)))
+  rows = with_boxes(20, 40, [(upper, span(y - 5, y)), (lower, span(y, y + 5))])
+  expect outcome_for(rows, 19, 40) is :made(_)
+  expect_shortcuts_change_nothing(rows)
+}
+
+test "two that share an edge there are one" {
+  y = each(13, 14, 15, 28)
+  rows = with_boxes(20, 40, [(span(0, 11), span(y - 5, y)), (span(10, 20), span(y, y + 5))])
+  expect outcome_for(rows, each(19, 21), 40)
+    == :prevented(Obstacle { at: Dimensions { width: 20, height: 40 }, direction: :vertical })
+  expect_shortcuts_change_nothing(rows)
+}
+
+test "the other order is tried at exactly the widest area's width" {
+  // A seam needs more rows to get from the right of the upper bar to the left of the lower.
+  rows = with_boxes(20, 30, [(span(0, 19), span(0, 8)), (span(1, 20), span(22, 30))])
+  expect outcome_for(rows, 19, 30) is :prevented(_)
+  made = plain.reshape(rows, 19, 40) else panic("the height can go first")
+  expect outcome_for(rows, 19, 40) == :made(plain.to_wallpaper(made))
+}
+
+test "and at exactly the tallest one's height" {
+  // Narrowed first, the bars end up in one column, and no left-to-right seam gets past both.
+  rows = with_boxes(40, 30, [(span(0, 1), span(0, 16)), (span(39, 40), span(14, 30))])
+  size = Dimensions { width: 2, height: 16 }
+  first = width_first(plain.to_wallpaper(rows), [size], 1, turned => turned.transposed())
+  expect first[size] is :prevented(_)
+  expect outcome_for(rows, 2, 16) == without_shortcuts(rows, [size])[size]
+  expect outcome_for(rows, 2, 16) is :made(_)
+}
+
+type LargeTarget = Int where 15 <= it <= 70
+
+// Like the test of a whole subject above, this doesn't use the plain version.
+test "a subject of any shape isn't bent, across bands and the middle" (
+  sample: Sample,
+  width: Large,
+  height: Large,
+  target: (LargeTarget, LargeTarget),
+) {
+  var rng = random.new(sample.seed)
+  var rows = Sample { ..sample, protection: :nothing }.rows(width, height)
+  paint_area(edit rows, edit rng, 1 + rng.below(8))
+
+  // Each of its pixels has its own color, which says where it was.
+  for y, edit row in rows {
+    for x, edit pixel in row {
+      if pixel.is_protected { pixel.color = u32(0x7700_0000 + 256 * y + x) }
+    }
+  }
+
+  before = subject_of(rows)
+  (columns, lines) =
+    (Set.of(before.map(pixel => pixel.x)).size, Set.of(before.map(pixel => pixel.y)).size)
+  :made(picture) = outcome_for(rows, target.0, target.1) else {
+    expect target.0 < columns or target.1 < lines or columns == width or lines == height
+    return
+  }
+
+  expect (picture.width, picture.height) == target
+  expect subject_of(plain.to_rows(picture)) == before
+}
+
+data Placed { x: Int, y: Int, color: u32 }
+
+// Returns the protected pixels, placed from the first of them.
+fn subject_of(rows: plain.Rows) -> List<Placed> {
+  var found = List<Placed>()
+  for y, row in rows {
+    for x, pixel in row {
+      if pixel.is_protected { found.push(Placed { x, y, color: pixel.color }) }
+    }
+  }
+
+  found.map(pixel => Placed { ..pixel, x: pixel.x - found[0].x, y: pixel.y - found[0].y })
 }
