@@ -117,6 +117,16 @@ test "an unknown chunk that matters is refused" {
   expect read_png(with_chunk(rgb_8, "NEWS", [])) fails Problem.unsupported
 }
 
+test "a file has to begin with its header, and name its chunks in letters" {
+  (signature, header, end) = (rgb_8[..8], rgb_8[8..33], rgb_8.last_items(12))
+  expect read_png(concat([signature, end])) fails Problem.damaged
+  expect read_png(concat([signature, header, end])) fails Problem.damaged
+  expect read_png(concat([signature, rgb_8[33..]])) fails Problem.damaged
+  var misnamed = copy rgb_8[..33]
+  chunks.put(edit misnamed, ['a', 0xff, 0xff, 0xff], [])
+  expect read_png(misnamed + rgb_8[33..]) fails Problem.damaged
+}
+
 test "an unknown filter is refused" {
   format = Format { width: 1, height: 1, layout: :gray, depth: 8, is_interlaced: false }
   expect format.read_pixels(to_zlib([4, 9])) == [0xff09_0909]

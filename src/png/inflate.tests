@@ -30,6 +30,10 @@ test "a stream that's cut short is refused" {
   expect inflate(dynamic[..each(0..dynamic.size)], 200) fails Corrupt {}
 }
 
+test "so is a stored block" {
+  expect inflate(stored[..each(0..stored.size)], 4) fails Corrupt {}
+}
+
 test "no flipped bit gives other bytes" {
   for bit in 0..8 * dynamic.size {
     var damaged = copy dynamic
@@ -87,6 +91,16 @@ test "scouts change nothing, whether or not their parts fit" {
   bytes = patchwork(1)
   plan = scouts.Plan { count: 3, part_bytes: each(300, 2500), most_items: each(3000, 20_000) }
   expect inflate(to_zlib(bytes, 2000), bytes.size, plan) == bytes
+}
+
+// zlib made this of 70,000 bytes. Unlike our own, its blocks repeat bytes from the ones before
+// them.
+const repeats: [u8] = embed "samples/repeats.zlib"
+
+test "nor where a match reaches back before a scout's start" {
+  set_time_limit(120s)
+  plan = scouts.Plan { count: 3, part_bytes: each(700, 1500), most_items: 30_000 }
+  expect inflate(repeats, 70_000, plan) == inflate(repeats, 70_000)
 }
 
 test "nor do they hide damage" {
