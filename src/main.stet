@@ -12,6 +12,10 @@ import ./png/encode
 import ./reshape { Obstacle }
 import ./wallpaper { Wallpaper }
 
+// A file is only written by `io.save`, which leaves it whole or as it was.
+claim never uses files except [files.read, io.make_folders, io.save]
+claim before io.save(_, _, _) inside run { true }
+
 // Reshapes a PNG wallpaper for other screens by seam carving. A SIZE is written as 1920x1080.
 data Options {
   picture: cli.File,
@@ -97,8 +101,19 @@ fn read_inputs(picture: cli.File, mask: cli.File?) -> (Picture<List<Column>>, Li
 
 fn output_path(folder: Path, size: Dimensions) -> Path { "{folder}/{size.width}x{size.height}.png" }
 
+// Each size's path has been found not to lead to this input.
+spec fn is_spared(input: cli.File, folder: Path, sizes: [Dimensions]) -> Bool {
+  every size in sizes {
+    io.is_same_file(input.path(), output_path(folder, size)) returned false
+  }
+}
+
 fn refuse_to_overwrite(input: cli.File, folder: Path, sizes: [Dimensions]) {
-  for size in sizes {
+  claim if succeeds { is_spared(input, folder, sizes) }
+
+  for at, size in sizes {
+    invariant is_spared(input, folder, sizes[..at])
+
     if io.is_same_file(input.path(), output_path(folder, size)) {
       fail Refusal { message: "writing {size} would overwrite {input.text()}" }
     }
@@ -158,6 +173,14 @@ fn main() -> u8 {
   options = cli.read<Options>("wallpapers") catch e { return cli.report(e) }
   if options.threads is some(count) { cores.at_most(count) }
   cores.use_huge_pages()
+  run(options)
+}
+
+fn run(options: Options) -> u8 {
+  claim before io.save(output, _, _) {
+    io.is_same_file(options.picture.path(), output) returned false
+      and if options.protect is some(mask) { io.is_same_file(mask.path(), output) returned false }
+  }
 
   (picture, color_space) = prepare(options) catch e {
     return match e {

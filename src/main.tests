@@ -106,6 +106,24 @@ test "neither input is overwritten" with scenarios {
   })
 }
 
+test "an older picture is replaced, unless its size is now prevented" with scenarios {
+  with_tool(() => {
+    for path in ["3x6.png", "8x6.png"] { write_file(path, "older") }
+    expect run_command("in.png 3x6 8x6 -p mask.png -o .").exit_code == 1
+    expect read_file_bytes("3x6.png") == "older".bytes.list()
+    expect written("8x6.png").colors == plain.to_grid(rows)
+  })
+}
+
+test "after a failed write, no more sizes are written" with scenarios {
+  with_tool(() => {
+    write_file("out/5x5.png/in-the-way", "")
+    expect run_command("in.png 4x4 5x5 6x6 -o out").exit_code == 3
+    expect_written(rows, 4, 4)
+    expect read_file_bytes("out/6x6.png") is none
+  })
+}
+
 test "a folder that can't be made is reported" with scenarios {
   with_tool(() => { expect run_command("in.png 4x4 -o mask.png").exit_code == 3 })
 }

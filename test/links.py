@@ -1,0 +1,28 @@
+#!/usr/bin/env python3
+"""Neither input is overwritten when an output leads to it by another name."""
+import os
+import subprocess
+from pathlib import Path
+
+import pictures
+
+os.mkdir("art")
+pictures.write("art/8x8.png", pictures.grainy(20, 20))
+pictures.write("art/9x9.png", pictures.mask(20, 20, range(4), range(4)))
+inputs = {path: path.read_bytes() for path in Path("art").iterdir()}
+os.symlink("art", "linked")
+os.link("art/8x8.png", "art/5x5.png")
+os.symlink("9x9.png", "art/6x6.png")
+
+for size, folder, exit_code in [
+    ("8x8", "linked", 2),
+    ("9x9", "linked", 2),
+    ("8x8", "art/../art/", 2),
+    ("5x5", "art", 2),
+    ("6x6", "art", 2),
+    ("8x8", "missing/../art", 3),  # This would lead to the input if that folder were made.
+]:
+    arguments = ["art/8x8.png", size, "--protect", "art/9x9.png", "--out", folder]
+    result = subprocess.run([os.environ["PROGRAM"], *arguments], capture_output=True)
+    assert result.returncode == exit_code, (size, folder, result)
+    assert all(path.read_bytes() == contents for path, contents in inputs.items())
