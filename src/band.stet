@@ -213,11 +213,7 @@ inline fn is_large(details: Column) -> Bool {
 
 inline fn plane(details: Column, shift: Int) -> [u16; plane_words] {
   proved require shift is 0 | 8
-  claim every row in 1..=band_rows {
-    plane_byte(result, row, 0) == u8.wrap(details[row] >> shift)
-  } by {
-    cases row
-  }
+  claim every row in 1..=band_rows { plane_byte(result, row, 0) == u8.wrap(details[row] >> shift) }
 
   var bytes = [u8(0); 16], words = [u16(0); plane_words]
   for k in 0..16 { bytes[k] = u8.wrap(details[(k + 1) % 16] >> shift) }
@@ -344,7 +340,6 @@ pub simd fn Band.set_costs(edit self, span: Span, costs: [u32]) -> Span {
 
   var changes = Changes.new()
   @places.each_run(span, (x, run) => {
-    invariant @costs.size == old @costs.size
     invariant every i in 0..@width() {
       @cost_at(i) == if span.start <= i < x { costs[i - span.start] } else { (old self).cost_at(i) }
     }
@@ -384,7 +379,6 @@ pub simd fn Band.remove(edit self, seam: Column) {
 
   // Only these columns, as they'll be numbered afterward, get other pixels or other neighbors.
   (start, end) = (max(Int(least(seam)) - 1, 0), min(Int(greatest(seam)), @width() - 2) + 1)
-  proof seam_is_narrow(seam, @width())
   (near, has_high) = @places_near(start, end + 1)
   if @kept.size < @seams_to_keep { @keep(seam, start, near[1..end - start + 2]) }
   spec was = self
@@ -408,8 +402,6 @@ pub simd fn Band.remove(edit self, seam: Column) {
     @close_holes()
     proof same_columns_stay_sound(self, sound)
   }
-
-  prove @is_without(was, seam)
 }
 
 // Removes the seam's pixels, and sets the low plane from `start` up to `end`. Returns whether any
@@ -503,10 +495,8 @@ inline fn Band.close_up(edit self, seam: Column, start: Int, end: Int, near: Nea
     prove next == was.colors_without(seam, x + 1)
     right = differences(colors, next)
     details = masked(details_of(colors, left, right), inside)
-    prove every row in 1..=band_rows { details[row] == was.detail_without(seam, row, x) }
     largest = column_of(k => max(largest[k], details[k]))
     from = place + Int(top <= x) * (next_place - place)
-    prove from == @places.place(x_before(x, top)) by { cases top <= x }
     prove @cost_at(x) == was.cost_at(x) and @cost_at(x + 1) == was.cost_at(x + 1)
     spec before = self
     @put_column(place, slot, colors, @costs[from], details)
@@ -547,8 +537,6 @@ inline fn Band.places_near(self, start: Int, end: Int) -> (Near, Bool) {
     invariant every i in span.start - start + 1..x - start + 1 {
       near[i] == @places.place(start + i - 1)
     }
-
-    invariant has_high or every done in span.start..x { not @has_high_at(done) }
 
     var numbers = [u32(0); 32]
     first = Position(run.place)
@@ -669,15 +657,6 @@ inline fn shift_down(edit costs: [u32], edit low: [u16], count: Int) {
   }
 
   for done in 0..count by 16 {
-    invariant every i in 0..costs.size {
-      costs.get(i) == (old costs).get(if i < min(done, count) { i + 1 } else { i })
-    }
-
-    invariant every at in 0..low.size {
-      low.get(at)
-        == (old low).get(if at < plane_words * min(done, count) { at + plane_words } else { at })
-    }
-
     left = u32(count - done)
     own: Column = load(costs, done)
     next: Column = load(costs, done + 1)
@@ -724,11 +703,6 @@ fn Band.find_high(edit self) {
   (words, chunk_words) = (@high[..plane_words * @width()], plane_words << @places.chunk_bits)
   @has_high =
     List.filled_by(@places.chunks(), chunk => has_any(words, chunk * chunk_words, chunk_words))
-  prove every x in 0..@width() {
-    @has_high_at(x) or every k in 0..plane_words { @high[plane_words * x + k] == 0 }
-  } by {
-    cases @places.chunk_bits
-  }
 }
 
 // Whether any of the `count` words from `start` on isn't zero. The list may end sooner.
@@ -747,7 +721,6 @@ fn Band.pack_pixels(edit self) {
   @colors = slots.map(slot => @colors[slot])
   @protected = slots.map(slot => @protected[slot])
   for x in 0..@width() {
-    invariant @low.size == old @low.size
     invariant every at, word in @low {
       word
         == if at % plane_words == slot_word and at / plane_words < x {
@@ -774,11 +747,7 @@ pub fn Band.slots(self) -> List<u32> {
   @places.each_run(Span { start: 0, end: @width() }, (start, run) => {
     invariant slots.size == start and every x, slot in slots { slot == @slot(x) }
 
-    for i in 0..run.count {
-      invariant slots.size == start + i and every x, slot in slots { slot == @slot(x) }
-
-      slots.push(u32(@slot_at(run.place + i)))
-    }
+    for i in 0..run.count { slots.push(u32(@slot_at(run.place + i))) }
   })
 
   slots

@@ -52,8 +52,6 @@ pub fn Carver.new(take picture: Wallpaper, options: Options) -> Carver {
     CostTable.new(upper, width, options.pitch),
     CostTable.new(lower, width, options.pitch),
   ]
-  prove every number, own in halves[0].bands { own.is_like(made[number]) }
-  prove every number, own in halves[1].bands { own.is_like(made[count - 1 - number]) }
   proof bands_make_picture(halves, made, whole)
   middle = [
     [blocked].list() + halves[0].fresh + [blocked],
@@ -104,8 +102,7 @@ pub fn Carver.take_seam(edit self) -> Bool {
   spec was = old @picture()
   claim result == was.has_seam(), @width == old @width - Int(result)
 
-  // The seam is connected, has no protected pixel, and is the cheapest such one. It's all that
-  // goes.
+  // The seam is the cheapest connected one with no protected pixel, and nothing else goes.
   claim if result {
     was.is_best(@seam(), lean_for(old @width)) and @picture().is_without(was, @seam())
   } else {
@@ -161,12 +158,9 @@ inline fn Carver.cheapest_ends(edit self, lean: Lean) -> [Int; 2]? {
   (upper, lower) = (@middle[0][..], @middle[1][1..=@width])
   prove every x in 0..@width { total_at(upper, lower, x) == halves.total_at(x) }
   below = try cheapest_crossing(upper, lower, lean, edit @totals[..@width])
-  prove halves.is_best_crossing(below, lean)
   if @halves[0].bands.is_empty() { return [below, below] }
   near = upper[below..below + 3]
-  prove every k in 0..3 { near[k] == halves.upper.cost(below + k - 1) }
   step = cheapest(near, lean) else panic("a seam goes on in the upper half")
-  prove near[step] <= near[0], near[step] <= near[1], near[step] <= near[2]
   [below + step - 1, below]
 }
 
@@ -218,11 +212,7 @@ fn Carver.move_middle(edit self, giver: Int, count: Int) {
   require 0 <= giver <= 1
   claim @picture() == old @picture()
 
-  for _ in 0..min(count, @halves[giver].bands.size - 1) {
-    invariant @picture() == old @picture()
-
-    @move_band(giver)
-  }
+  for _ in 0..min(count, @halves[giver].bands.size - 1) { @move_band(giver) }
 }
 
 fn Carver.move_band(edit self, giver: Int) {
@@ -239,8 +229,6 @@ fn Carver.move_band(edit self, giver: Int) {
     every x in 0..@width {
       cell_at(@halves, @height, x, y) == cell_at(were, @height, x, y)
     }
-  } by {
-    cases giver
   }
 
   proof same_cells_make_same_picture(@halves, were, @width, @height)

@@ -40,17 +40,12 @@ pub inline fn Changes.overwrite(
 
   end = u32(start + count)
   for at in 0..count by 16 {
-    invariant at <= given.size and at <= stored.size
     invariant every i, cost in stored {
       cost == if i < min(at, count) { given[i] } else { (old stored)[i] }
     }
 
     invariant every i in 0..at {
       stored[i] == (old stored)[i] or @firsts[i % 16] <= start + i < @ends[i % 16]
-    }
-
-    invariant every k in 0..16 {
-      @firsts[k] <= (old @firsts)[k] and @ends[k] >= (old @ends)[k]
     }
 
     before: Column = load(stored, at)

@@ -76,6 +76,7 @@ inline fn CostTable.remove_seam(edit self, width: Size) {
   proof removal_begins(@bands, were, @seam, width)
   var changed = no_span
   for number in 0..@bands.size {
+    // The bands above are up to date, and this one is but for its last row.
     invariant is_removing(@bands, were, @seam, width, number, changed)
     invariant number < @bands.size or @has_fresh(were, width - 1, @seam[@seam.size - 1][band_rows])
 
@@ -144,7 +145,6 @@ inline fn CostTable.trace(edit self, width: Size, last_x: Int, beyond: Int, lean
     invariant @seam.size == @bands.size and is_joined(@seam, number, width)
     invariant number > 0 or @goes_on_at(beyond)
     invariant number == @bands.size or @seam[@seam.size - 1][band_rows + 1] == beyond
-    invariant every done in number..@bands.size { follows_costs(@bands[done], @seam[done], lean) }
     invariant if number == @bands.size {
       x == last_x and next_x == beyond
     } else {
@@ -187,7 +187,6 @@ inline fn trace_band(
   band.show(near, edit window)
   spec grid = window.grid()
   proof sound_details_fit(band)
-  prove grid.has_details_up_to(max_detail)
   window.trace(x - near.start, lean, near.start, edit path)
   proof part_traces_whole(grid, band.grid(), near.start, path, lean)
   path[band_rows + 1] = next_x
@@ -257,7 +256,6 @@ inline fn sweep(
   band.show(shown, edit window)
   spec grid = window.grid()
   proof sound_details_fit(band)
-  prove grid.has_details_up_to(max_detail)
   later.ask_for_quarter(bands)
   window.deal()
   later.ask_for_quarter(bands)

@@ -111,9 +111,7 @@ spec fn is_spared(input: cli.File, folder: Path, sizes: [Dimensions]) -> Bool {
 fn refuse_to_overwrite(input: cli.File, folder: Path, sizes: [Dimensions]) {
   claim if succeeds { is_spared(input, folder, sizes) }
 
-  for at, size in sizes {
-    invariant is_spared(input, folder, sizes[..at])
-
+  for size in sizes {
     if io.is_same_file(input.path(), output_path(folder, size)) {
       fail Refusal { message: "writing {size} would overwrite {input.text()}" }
     }

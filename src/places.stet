@@ -32,8 +32,6 @@ pub fn Places.new(width: Size, chunk_bits: ChunkBits) -> Places {
 
   size = (width.ceil_div(1 << chunk_bits) + 16).round_up(16)
   starts = List.filled_by(size, chunk => u32(min(chunk << chunk_bits, width)))
-  prove are_in_order(starts, chunk_bits) by { cases chunk_bits }
-  prove (size - 16) << chunk_bits >= width by { cases chunk_bits }
   Places { width, count: width, chunk_bits, starts }
 }
 
@@ -106,7 +104,6 @@ pub inline fn Places.drop(edit self, x: Int, chunk: Int) {
 
   column = u32(x)
   for at in chunk.round_down(16)..@starts.size by 16 {
-    invariant @starts.size == old @starts.size
     invariant every i, start in @starts { start == (old @starts)[i] - Int(chunk < i < at) }
 
     starts: Column = load(@starts, at)
@@ -144,6 +141,4 @@ pub inline fn Places.pack<T: Plain, n>(self, edit items: [T]) {
     run = @run_in(chunk, start, @width)
     items.copy_items(n * run.place, n * start, n * run.count)
   }
-
-  prove @starts[@chunks()] == @width by { cases @chunk_bits }
 }

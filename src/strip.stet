@@ -233,7 +233,7 @@ simd fn Strip.fill(edit self, band: Band, slope: Slope, before: read Strip?, aft
   }
 
   for row in 0..band_rows {
-    invariant slope is :widening or @has_edges(@top(), row)
+    // It has the costs above the row, between the edges that it had there.
     invariant @holds(
       @costs,
       @top() + row,
@@ -267,10 +267,6 @@ inline fn Strip.read_edges(edit self, row: Int, before: read Strip?, after: read
   (left, right) = @ends(:widening, row)
   from_left = if before is some(other) { other.edges[row] } else { [blocked; 4] }
   from_right = if after is some(other) { other.edges[row] } else { [blocked; 4] }
-  prove every k in 0..2 {
-    from_left[2 + k] == @truth.cost(@top() + row, @origin() + left + k)
-      and from_right[k] == @truth.cost(@top() + row, @origin() + right + k)
-  }
 
   (@costs[left], @costs[left + 1]) = (from_left[2], from_left[3])
   (@costs[right], @costs[right + 1]) = (from_right[0], from_right[1])
@@ -293,11 +289,6 @@ inline fn Strip.fill_row(edit self, row: Int, inside: Int, first: Int) {
   var above = [u32(0); max_columns]
   above[..end - start + 2].copy_from(@costs[start - 1..end + 1])
   details = @window.details_in(row)[span.start - first..span.end - first]
-  prove every i in 0..end - start + 2 { above[i] == @truth.cost(@top() + row, span.start + i - 1) }
-  prove every i in 0..end - start {
-    details[i] == @truth.detail(@top() + row + 1, span.start + i)
-  }
 
   fill_row(above[..end - start + 2], details, edit @costs[start..end])
-  prove every i in start..end { @costs[i] == @truth.cost(@top() + row + 1, @origin() + i) }
 }

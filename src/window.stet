@@ -190,8 +190,6 @@ inline fn Window.unpack_plane(edit self, is_high: Bool) {
   claim @has_put(old @details, is_high, false, @size.ceil_div(block_columns) * block_columns, 0, 0)
 
   for block in 0..(@size + block_columns - 1) / block_columns {
-    invariant @has_put(old @details, is_high, false, block * block_columns, 0, 0)
-
     rows = row_pairs(if is_high { @high[..] } else { @low[..] }, block)
     for pair in 0..band_rows / 2 {
       invariant @has_put(
@@ -270,7 +268,6 @@ inline fn Window.base(edit self, blocks: Int) -> u32? {
   }
 
   store(edit @entry, @size, [blocked; pair_columns])
-  prove @entry[..@size] == (old @entry)[..@size]
   (base, highest) = extremes(@entry, 2 * blocks)
   most = if @has_high { max_detail } else { 255 }
   if Int(highest) - base + band_rows * most >= walled or base > blocked - u32(walled) {
@@ -279,7 +276,6 @@ inline fn Window.base(edit self, blocks: Int) -> u32? {
 
   spec grid = @grid()
   prove if grid.has_details_up_to(max_detail) { grid.fits(base, walled) } by {
-    prove grid.has_details_up_to(most)
     prove every row in 0..=band_rows {
       every x in 0..@size {
         grid.cost(row, x) == blocked or base <= grid.cost(row, x) < base + walled
@@ -301,7 +297,6 @@ inline fn extremes(costs: [u32; room], count: Int) -> (u32, u32) {
 
   var lowest = [blocked; 16], highest = blank_column
   for i in 0..count {
-    invariant 16 * i <= room
     invariant every x in 0..16 * i {
       lowest[x % 16] <= costs[x] and (costs[x] >= blocked or costs[x] <= highest[x % 16])
     }
@@ -425,7 +420,6 @@ inline fn sweep_row<n>(
   var before = wall
   for i in 0..n {
     invariant before == if i == 0 { wall } else { (old odds)[i - 1] }
-    invariant every j in i..n { evens[j] == (old evens)[j] and odds[j] == (old odds)[j] }
     invariant every x in 0..i * pair_columns {
       dealt(evens, odds, x)
         == swept(old evens, old odds, x, masked_detail(details, even_end, odd_end, n, x))
@@ -464,8 +458,6 @@ inline fn sweep_pair(
       in_pair(even, odd, x),
       if x == pair_columns - 1 { after[0] } else { in_pair(even, odd, x + 1) },
     )
-  } by {
-    cases x
   }
 
   left = words_of(k => if k == 0 { before[31] } else { odd[lane_of((column_in(k) + 62) % 64)] })
@@ -481,8 +473,6 @@ inline fn put_exit<n>(edit exit: [u32; room], evens: [Words; n], odds: [Words; n
   claim every x in 0..n * pair_columns { exit[x] == widened(dealt(evens, odds, x), base) }
 
   for i in 0..n {
-    invariant every x in 0..i * pair_columns { exit[x] == widened(dealt(evens, odds, x), base) }
-
     store(edit exit, i * pair_columns, half_of_exit(evens[i], odds[i], 0, base))
     store(edit exit, i * pair_columns + block_columns, half_of_exit(evens[i], odds[i], 1, base))
   }
@@ -519,21 +509,9 @@ simd fn Window.fill_exactly(edit self) {
   }
 
   size = @size
-  spec grid = @grid()
   @exact[0][1..=size].copy_from(@entry[..size])
   for edit costs in @exact { (costs[0], costs[size + 1]) = (blocked, blocked) }
   for row in 0..band_rows {
-    invariant every any_row in 0..=band_rows {
-      @exact[any_row][0] == blocked and @exact[any_row][size + 1] == blocked
-    }
-
-    invariant every done in 0..=row {
-      every x in -1..=size {
-        min(@exact[done][x + 1], blocked) == grid.cost(done, x)
-          and (done == 0 or @exact[done][x + 1] <= blocked)
-      }
-    }
-
     fill_row(@exact[row][..size + 2], @details[row][..size], edit @exact[row + 1][1..=size])
   }
 }
@@ -596,7 +574,6 @@ inline fn Window.ways_up(self, base: u32, end: Int, lean: Lean) -> [Words; band_
   var costs = @entry_above(base, 0), came_from = [[u16(0); block_columns]; band_rows]
   for row in 0..band_rows {
     invariant every k in 0..block_columns { costs[k] == narrow_cost(grid, base, row, k) }
-    invariant every done in 0..row { has_ways_up(grid, base, done + 1, lean, came_from[done]) }
 
     left = words_of(k => if k == 0 { walled } else { costs[k - 1] })
     right = words_of(k => if k == block_columns - 1 { walled } else { costs[k + 1] })
@@ -612,11 +589,7 @@ inline fn Window.ways_up(self, base: u32, end: Int, lean: Lean) -> [Words; band_
       if favored[k] == lowest[k] { u16(k) +% step } else { other }
     })
 
-    prove has_ways_up(grid, base, row + 1, lean, came_from[row])
     details: Words = load(@details[row], 0)
-    prove every k in 0..block_columns {
-      details[k] | outside[k] == if k < @size { grid.detail(row + 1, k) } else { walled }
-    }
 
     costs = words_of(k => lowest[k].saturating_add(details[k] | outside[k]))
   }
@@ -645,8 +618,6 @@ fn Window.trace_exactly(edit self, end: Int, lean: Lean, offset: Int, edit path:
     above = @exact[row][x..x + 3]
     prove every k in 0..3 { min(above[k], blocked) == grid.cost(row, x + k - 1) }
     step = cheapest(above, lean) else panic("a cell that's reached has a way up")
-    prove above[step] <= above[0], above[step] <= above[1], above[step] <= above[2]
-    prove x + step - 1 == grid.way_up(row + 1, x, lean)
     x += step - 1
     path[row] = u32(x + offset)
   }

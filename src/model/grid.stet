@@ -151,7 +151,6 @@ pub proof fn costs_stay(now: Grid, was: Grid, seam: Column, changed: Span, row: 
   decreases row
 
   if row > 0 {
-    prove every k in 1..16 { 1 - k <= Int(seam[k]) - seam[1] <= k - 1 }
     costs_stay(now, was, seam, changed, row - 1, x - 1)
     costs_stay(now, was, seam, changed, row - 1, x)
     costs_stay(now, was, seam, changed, row - 1, x + 1)
@@ -187,10 +186,6 @@ pub proof fn part_traces_whole(part: Grid, whole: Grid, start: Int, path: Column
     whole.cost(row, path[row]) < blocked and path[row - 1] == whole.way_up(row, path[row], lean)
   } by {
     x = path[row] - start
-    prove row - band_rows <= Int(path[row]) - path[band_rows] <= band_rows - row
     parts_agree(part, whole, start, row, x)
-    parts_agree(part, whole, start, row - 1, x - 1)
-    parts_agree(part, whole, start, row - 1, x)
-    parts_agree(part, whole, start, row - 1, x + 1)
   }
 }

@@ -90,8 +90,6 @@ proof fn lower_costs_agree(halves: Halves, picture: Picture, seam: [Int], rows: 
     lower_costs_agree(halves, picture, seam, rows - 1)
     y = seam.size - rows
     costs_add_up(picture, seam, y, y + 1, seam.size)
-    prove seam.reversed()[rows - 1] == seam[y]
-    prove picture.cost_in(seam, y, y + 1) == picture.detail(seam[y], y)
   }
 }
 
@@ -110,13 +108,10 @@ proof fn seam_splits(halves: Halves, picture: Picture, seam: [Int]) {
   claim halves.total_at(seam[upper.rows]) <= picture.cost(seam) < blocked
 
   prove is_connected(seam.reversed(), picture.width)
-  prove is_open(upper.grid, upper.top, seam, upper.rows),
-    is_open(lower.grid, lower.top, seam.reversed(), lower.rows)
   upper_costs_agree(halves, picture, seam, upper.rows)
   lower_costs_agree(halves, picture, seam, lower.rows)
   costs_add_up(picture, seam, 0, upper.rows, seam.size)
   if upper.rows > 0 { no_path_is_cheaper(upper.grid, upper.top, seam, upper.rows) }
-  no_path_is_cheaper(lower.grid, lower.top, seam.reversed(), lower.rows)
 }
 
 pub proof fn blocked_halves_have_no_seam(halves: Halves, picture: Picture) {
@@ -138,11 +133,7 @@ proof fn found_seam_is_allowed(halves: Halves, picture: Picture, seam: [Int], le
   }
 
   traced_path_has_its_cost(lower.grid, lower.top, seam.reversed(), lower.rows, lean)
-  prove every y in upper.rows..seam.size {
-    seam.reversed()[seam.size - 1 - y] == seam[y] and not picture.at(seam[y], y).is_protected
-  }
 
-  prove picture.allows(seam)
   seam_splits(halves, picture, seam)
 }
 
@@ -159,19 +150,10 @@ proof fn found_seam_is_preferred(
   (upper, lower) = (halves.upper, halves.lower)
   found_seam_is_allowed(halves, picture, seam, lean)
   seam_splits(halves, picture, other)
-  prove picture.cost(seam) <= picture.cost(other)
   if picture.cost(seam) == picture.cost(other) {
-    prove leans(lean, seam[upper.rows], other[upper.rows])
-    prove lower.cost(other[upper.rows]) == lower.path_cost(other.reversed())
     traced_path_leans(lower.grid, lower.top, seam.reversed(), other.reversed(), lower.rows, lean)
-    prove every y in upper.rows..seam.size {
-      leans(lean, seam.reversed()[seam.size - 1 - y], other.reversed()[seam.size - 1 - y])
-        and leans(lean, seam[y], other[y])
-    }
 
     if upper.rows > 0 {
-      prove upper.cost(other[upper.rows - 1]) == upper.path_cost(other)
-      prove leans(lean, seam[upper.rows - 1], other[upper.rows - 1])
       traced_path_leans(upper.grid, upper.top, seam, other, upper.rows, lean)
     }
   }
@@ -181,7 +163,6 @@ pub proof fn found_seam_is_best(halves: Halves, picture: Picture, seam: [Int], l
   require halves.make(picture), halves.have_found(seam, lean)
   claim picture.is_best(seam, lean)
 
-  found_seam_is_allowed(halves, picture, seam, lean)
   prove every other: List<Int> {
     not picture.allows(other) or picture.prefers(seam, other, lean)
   } by {

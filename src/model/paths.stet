@@ -74,9 +74,6 @@ pub proof fn traced_path_leans(
 
   if rows > 1 {
     no_path_is_cheaper(grid, top, other, rows - 1)
-    prove path[rows - 2] == grid.way_up(top + rows, path[rows - 1], lean)
-    prove path_cost(grid, top, other, rows - 1) == grid.cost(top + rows - 1, other[rows - 2])
-    prove leans(lean, path[rows - 2], other[rows - 2])
     traced_path_leans(grid, top, path, other, rows - 1, lean)
   }
 }

@@ -375,13 +375,6 @@ spec fn Band.is_remeasured(self, was: Band, start: Int, end: Int) -> Bool {
   }
 }
 
-proof fn seam_is_narrow(seam: Column, width: Int) {
-  require is_seam(seam, width)
-  claim every i in 0..16 {
-    every k in 0..16 { seam[i] <= seam[k] + 15 }
-  }
-}
-
 proof fn same_columns_stay_sound(band: Band, was: Band) {
   require was.is_sound(), band.is_stored(), band.has_columns_of(was, was.places.width)
   require band.places.width == was.places.width, band.first_lane == was.first_lane
@@ -425,7 +418,6 @@ pub proof fn like_bands_agree(band: Band, other: Band) {
   prove band.has_room() == other.has_room(),
     band.knows_high() or not other.knows_high(),
     band.has_slots() or not other.has_slots()
-  prove band.is_clear_outside() or not other.is_clear_outside()
   prove band.is_measured(0, band.places.width) or not other.is_measured(0, band.places.width)
 }
 

@@ -178,10 +178,7 @@ proof fn parts_make_seam(
 
   (seam, both) = (seam_of(halves, height), halves_of(were, width))
   prove is_connected(seam, width)
-  prove every i in 0..both.upper.rows { seam[i] == halves[0].seam_at(i + 1) }
   prove every i in 0..both.lower.rows { seam.reversed()[i] == halves[1].seam_at(i + 1) }
-  prove both.upper.has_traced(seam, lean)
-  prove both.lower.has_traced(seam.reversed(), lean)
 }
 
 proof fn seam_is_all_that_goes(
@@ -231,15 +228,6 @@ proof fn bands_make_picture(halves: [CostTable], made: [Band], picture: Wallpape
   prove every y in 0..height {
     every x in 0..picture.width {
       cell_at(halves, height, x, y) == picture.cell(y / band_rows, y % band_rows + 1, x)
-    }
-  } by {
-    (number, row) = (y / band_rows, y % band_rows + 1)
-    prove has_cells_of(picture, number, made[number])
-    if number < count / 2 {
-      prove cell_at(halves, height, x, y) == halves[0].bands[number].cell(row, x)
-    } else {
-      prove cell_at(halves, height, x, y)
-        == halves[1].bands[count - 1 - number].cell(15 - row, x).flipped()
     }
   }
 

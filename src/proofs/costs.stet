@@ -310,13 +310,6 @@ proof fn chain_is_stacked(bands: [Band], width: Int, number: Int) {
   decreases number
 
   if number > 0 { chain_is_stacked(bands, width, number - 1) }
-  prove are_costs_above(bands, number, width, band.entry)
-  prove whole.has_row(number * band_rows, band.entry)
-  prove every row in 0..=band_rows {
-    every x in -1..=width { band.cost(row, x) == whole.cost(number * band_rows + row, x) }
-  } by {
-    rows_agree(band, whole, number * band_rows, row, x)
-  }
 }
 
 proof fn outside_is_free(bands: [Band], width: Int, row: Int) {
@@ -353,8 +346,6 @@ pub proof fn table_is_half(table: CostTable, width: Int, last_row: [u32]) {
   } by {
     at = row - 1 + half.top
     details_are_of_cells(bands[at / band_rows], at % band_rows + 1, x)
-    prove bands[at / band_rows].grid().detail(at % band_rows + 1, x)
-      == half.grid.detail(at / band_rows * band_rows + (at % band_rows + 1), x)
   }
 }
 
@@ -395,9 +386,6 @@ proof fn bands_trace_table(table: CostTable, width: Int, lean: Lean) {
     (number, lane) = (at / band_rows, at % band_rows + 1)
     (grid, x) = (table.bands[number].grid(), table.seam_at(row))
     chain_is_stacked(table.bands, width, number)
-    prove x == table.seam[number][lane],
-      row == 1 or table.seam_at(row - 1) == table.seam[number][lane - 1]
-    prove grid.cost(lane, x) == half.grid.cost(half.top + row, x)
     prove every near in x - 1..=x + 1 {
       grid.cost(lane - 1, near) == half.grid.cost(half.top + row - 1, near)
     }
@@ -430,8 +418,6 @@ pub proof fn taken_cells_move(
   at = row - 1 + rows_outside(table.bands)
   (number, lane) = (at / band_rows, at % band_rows + 1)
   prove table.seam[number][lane - 1] == table.seam_at(max(row - 1, 1))
-  prove table.seam[number][lane + 1]
-    == if row < rows_of(table.bands) { table.seam_at(row + 1) } else { beyond }
   lost_cells_move(table.bands[number], was.bands[number], table.seam[number], lane, x)
 }
 

@@ -41,10 +41,10 @@ pub proof fn places_rise(places: Places, x: Int, later: Int) {
 
 proof fn chunk_is_near(places: Places, x: Int) {
   require 0 <= x < places.width
-  claim 0 <= places.chunk(x) - (x >> places.chunk_bits) <= 15 by { cases places.chunk_bits }
+  claim 0 <= places.chunk(x) - (x >> places.chunk_bits) <= 15
 }
 
 proof fn counts_low_bits(lanes: u16, count: Int) {
   require 0 <= count <= 15, every k in 0..16 { has_lane(lanes, k) == (k < count) }
-  claim lanes.count_ones() == count by { cases count }
+  claim lanes.count_ones() == count
 }

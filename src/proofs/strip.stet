@@ -123,6 +123,7 @@ proof fn strips_cover(
   require are_strips(wide, step % 2, pitch, truth), are_strips(narrow, 1 - step % 2, pitch, truth)
   claim (any own in wide { own.has(-swing, x) }) or any own in narrow { own.has(swing, x) }
 
+  // Some trapezoid has the cell, in the last row of the band above.
   cell_is_filled_once(truth.width(), pitch, step - 1, band_rows - 1, x)
   number = strip_at(pitch, step - 1, band_rows - 1, x)
   prove if number % 2 == step % 2 {

@@ -219,7 +219,6 @@ proof fn narrow_path_is_cheapest(grid: Grid, base: Int, path: Column, offset: In
       grid.cost(row, path[row] - offset) < blocked
         and path[row - 1] - offset == grid.way_up(row, path[row] - offset, lean)
     } by {
-      narrow_is_exact(grid, base, row, path[row] - offset)
       narrow_is_exact(grid, base, row - 1, path[row] - offset - 1)
       narrow_is_exact(grid, base, row - 1, path[row] - offset)
       narrow_is_exact(grid, base, row - 1, path[row] - offset + 1)
