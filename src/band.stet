@@ -19,7 +19,7 @@ import ./tiling { Span, no_span }
 import ./widen { Taken }
 import ./window { Window, copied_together, plane_byte, plane_words, stored_detail }
 
-part proofs/band
+part band/removal, band/holes, proofs/band
 
 pub data Options {
   chunk_bits: ChunkBits = 6,
@@ -357,385 +357,6 @@ pub inline fn Band.straighten(self, edit path: Column) {
   claim every k in 0..16 { path[k] == (old path)[max(k, @first_lane)] }
 
   for k in 0..@first_lane { path[k] = path[@first_lane] }
-}
-
-// A seam crosses at most 16 columns, and its removal reads two more on each side.
-const most_near = 20
-
-// The places of those columns, with room for a vector to be stored after any of them.
-type Near = [u32; most_near + 32]
-
-// Takes a pixel out of each lane, at the x that `seam` has for it, and measures the details beside
-// those again. Each cost stays with its pixel in lane 0.
-pub simd fn Band.remove(edit self, seam: Column) {
-  require @width() > 0
-  proved require @is_sound(), is_seam(seam, @width())
-  claim @is_sound(), @is_without(old self, seam)
-
-  if @width() == 1 {
-    if @kept.size < @seams_to_keep { @keep(seam, 0, [u32(@places.place_of(0))]) }
-    return @drop_column(0, @places.place_of(0))
-  }
-
-  // Only these columns, as they'll be numbered afterward, get other pixels or other neighbors.
-  (start, end) = (max(Int(least(seam)) - 1, 0), min(Int(greatest(seam)), @width() - 2) + 1)
-  (near, has_high) = @places_near(start, end + 1)
-  if @kept.size < @seams_to_keep { @keep(seam, start, near[1..end - start + 2]) }
-  spec was = self
-  has_large = @take_out(seam, start, end, near, has_high)
-  spec taken = self
-  if has_high or has_large { @measure_large(start, end) }
-  prove @is_without(was, seam)
-  prove every x in 0..@width() {
-    every row in 1..=band_rows { @detail_at(row, x) == @true_detail(row, x) }
-  } by {
-    details_stay(self, was, seam, row, x)
-    prove has_high or not start <= x < end or not @is_protected(row, x) by {
-      prove was.detail_at(row, x_before(x, seam[row]))
-        == was.true_detail(row, x_before(x, seam[row]))
-    }
-  }
-
-  prove @is_sound()
-  spec sound = self
-  if @places.is_sparse() {
-    @close_holes()
-    proof same_columns_stay_sound(self, sound)
-  }
-}
-
-// Removes the seam's pixels, and sets the low plane from `start` up to `end`. Returns whether any
-// of those details needs a high plane too.
-inline fn Band.take_out(
-  edit self,
-  seam: Column,
-  start: Int,
-  end: Int,
-  near: Near,
-  has_high: Bool,
-) -> Bool {
-  proved require @is_sound(), @are_near(near, start, end + 1)
-  proved require every k in 0..16 {
-    (start == 0 or start < seam[k]) and (seam[k] < end or end == @width() - 1) and seam[k] <= end
-  }
-
-  proved require has_high or every x in start..=end { not @has_high_at(x) }
-  claim @is_stored(), @is_without(old self, seam)
-  claim every x in 0..@width() {
-    every row in 1..=band_rows {
-      if start <= x < end {
-        has_high or result or @detail_at(row, x) == (old self).detail_without(seam, row, x)
-      } else {
-        @detail_at(row, x) == (old self).detail_at(row, x_before(x, end))
-      }
-    }
-  }
-
-  spec was = self
-  has_large = @close_up(seam, start, end, near)
-  spec closed = self
-  prove @is_stored()
-  if has_high { @shift_protection(seam, start, end, near) }
-  prove every x in 0..@width() {
-    every row in 1..=band_rows {
-      @is_protected(row, x)
-        == was.is_protected(row, if start <= x < end { x_before(x, seam[row]) } else { x })
-    }
-  } by {
-    prove was.detail_at(row, x) == was.true_detail(row, x)
-    prove x + 1 == @width() or was.detail_at(row, x + 1) == was.true_detail(row, x + 1)
-  }
-
-  // That has left the column at `end` spare.
-  @drop_column(end, near[end - start + 1])
-  prove every x in end..@width() { was.colors_without(seam, x) == was.colors_at(x + 1) }
-  prove every x in 0..start { was.colors_without(seam, x) == was.colors_at(x) }
-  has_large
-}
-
-// Moves the pixels and costs after the seam over by one, from `start` up to `end`.
-inline fn Band.close_up(edit self, seam: Column, start: Int, end: Int, near: Near) -> Bool {
-  proved require @is_stored(), @are_near(near, start, end + 1)
-  proved require start == 0 or every k in 0..16 { start < seam[k] }
-  claim @is_closed_up(old self, seam, start, end)
-  claim result or every x in start..end {
-    every row in 1..=band_rows { (old self).detail_without(seam, row, x) <= 255 }
-  }
-
-  spec was = self
-  (inside, last, top) = (@inside(), @width() - 2, Int(seam[0]))
-  var place = Int(near[1]), next_place = Int(near[2])
-  var slot = @slot_at(place), next_slot = @slot_at(next_place)
-  var next_old = @colors[next_slot], colors = closed_up(seam, start, @colors[slot], next_old)
-  prove start == end or colors == was.colors_without(seam, start)
-  prove start == 0 or @colors_at(start - 1) == was.colors_without(seam, start - 1)
-  var left = differences(colors, if start == 0 { colors } else { @colors[@slot_at(near[0])] })
-  var largest = blank_column
-  for i, later_place in near[3..end - start + 3] {
-    invariant @is_closed_up(was, seam, start, start + i)
-    invariant if start + i < end {
-      place == @places.place(start + i)
-        and next_place == @places.place(start + i + 1)
-        and slot == was.slot(start + i)
-        and next_slot == was.slot(start + i + 1)
-        and next_old == was.colors_at(start + i + 1)
-        and colors == was.colors_without(seam, start + i)
-        and are_differences(left, was.colors_without(seam, start + i - 1), colors)
-    }
-
-    invariant every x in start..start + i {
-      every row in 1..=band_rows { was.detail_without(seam, row, x) <= largest[row] }
-    }
-
-    x = start + i
-    later_slot = @slot_at(later_place)
-    later_old = @colors[later_slot]
-    prove x == last or (later_slot == was.slot(x + 2) and later_old == was.colors_at(x + 2))
-    next = if x < last { closed_up(seam, x + 1, next_old, later_old) } else { colors }
-    prove next == was.colors_without(seam, x + 1)
-    right = differences(colors, next)
-    details = masked(details_of(colors, left, right), inside)
-    largest = column_of(k => max(largest[k], details[k]))
-    from = place + Int(top <= x) * (next_place - place)
-    prove @cost_at(x) == was.cost_at(x) and @cost_at(x + 1) == was.cost_at(x + 1)
-    spec before = self
-    @put_column(place, slot, colors, @costs[from], details)
-    proof closes_one_more(self, before, was, seam, start, x, details)
-    (colors, next_old, left) = (next, later_old, right)
-    (place, next_place, slot, next_slot) = (next_place, later_place, next_slot, later_slot)
-  }
-
-  is_large(largest)
-}
-
-inline fn Band.put_column(
-  edit self,
-  place: Int,
-  slot: Int,
-  colors: Column,
-  cost: u32,
-  details: Column,
-) {
-  proved require slot == slot_in(@low, place)
-  claim @has_put(old self, place, colors, cost, details)
-
-  @colors[slot] = colors
-  @costs[place] = cost
-  store(edit @low, plane_words * place, low_plane(details, slot))
-}
-
-// Returns the places of the columns from `start - 1` to `end`, and whether any may have a high
-// plane. At the picture's edge, the nearest one repeats.
-inline fn Band.places_near(self, start: Int, end: Int) -> (Near, Bool) {
-  proved require 0 <= start < end <= @width(), end - start + 2 <= most_near
-  claim @are_near(result.0, start, end)
-  claim result.1 or every x in start..end { not @has_high_at(x) }
-
-  var near: Near = [0; most_near + 32], has_high = false
-  span = Span { start: max(start - 1, 0), end: min(end + 1, @width()) }
-  @places.each_run(span, (x, run) => {
-    invariant every i in span.start - start + 1..x - start + 1 {
-      near[i] == @places.place(start + i - 1)
-    }
-
-    var numbers = [u32(0); 32]
-    first = Position(run.place)
-    for k in 0..32 { numbers[k] = first + u32(k) }
-    store(edit near, x - start + 1, numbers)
-    has_high = has_high | @has_high[run.chunk]
-  })
-
-  if start == 0 { near[0] = near[1] }
-  if end == @width() { near[end - start + 1] = near[end - start] }
-  (near, has_high)
-}
-
-// Measures some columns again, where they may be protected or have details that need both planes.
-simd fn Band.measure_large(edit self, start: Int, end: Int) {
-  proved require @is_stored(), 0 <= start < end <= @width(), end - start + 2 <= most_near
-  claim @is_remeasured(old self, start, end)
-
-  spec was = self
-  (near, _) = @places_near(start, end)
-  inside = @inside()
-  var slot = @slot_at(near[1]), left = differences(@colors[slot], @colors[@slot_at(near[0])])
-  for x in start..end {
-    invariant @is_remeasured(was, start, x)
-    invariant x == end
-      or (slot == was.slot(x) and are_differences(left, was.colors_at(x - 1), was.colors_at(x)))
-
-    next_slot = @slot_at(near[x - start + 2])
-    right = differences(@colors[slot], @colors[next_slot])
-    prove @colors[slot] == was.colors_at(x) and @colors[next_slot] == was.colors_at(x + 1)
-    details = masked(details_of(@colors[slot], left, right), inside)
-    prove every row in 1..=band_rows {
-      was.is_protected(row, x) or details[row] == was.true_detail(row, x)
-    }
-
-    @store_details(near[x - start + 1], slot, details)
-    prove every other in 0..@width() { (other == x) == (@places.place(other) == @places.place(x)) }
-    (slot, left) = (next_slot, right)
-  }
-}
-
-// Returns column x as it is without the seam, given it and the next as they were.
-inline fn closed_up(seam: Column, x: Int, own: Column, next: Column) -> Column {
-  column = u32(x)
-  column_of(k => if seam[k] <= column { next[k] } else { own[k] })
-}
-
-inline fn Band.shift_protection(edit self, seam: Column, start: Int, end: Int, near: Near) {
-  proved require @is_stored(), @are_near(near, start, end + 1)
-  claim @is_shifted(old self, seam, start, end)
-
-  for x in start..end {
-    invariant @is_shifted(old self, seam, start, x)
-
-    (slot, next_slot, column) =
-      (@slot_at(near[x - start + 1]), @slot_at(near[x - start + 2]), u32(x))
-    prove slot == @slot(x) and next_slot == @slot(x + 1)
-    moved = lanes_where(k => seam[k] <= column)
-    @protected[slot] = blended(@protected[slot], @protected[next_slot], moved)
-  }
-}
-
-// Returns the lanes of `next` that `moved` has, and the others of `own`.
-inline fn blended(own: u16, next: u16, moved: u16) -> u16 {
-  claim every k in 0..16 {
-    has_lane(result, k) == has_lane(if has_lane(moved, k) { next } else { own }, k)
-  }
-
-  (own & ~moved) | (next & moved)
-}
-
-inline fn Band.keep(edit self, seam: Column, start: Int, places: [u32]) {
-  var colors = blank_column
-  for i, place in places {
-    (x, own) = (u32(start + i), @colors[@slot_at(place)])
-    colors = column_of(k => if seam[k] == x { own[k] } else { colors[k] })
-  }
-
-  @kept.push(Taken { xs: seam, colors })
-}
-
-inline fn Band.drop_column(edit self, x: Int, place: Int) {
-  claim @width() == old @width() - 1
-  claim if (old self).is_stored() and place == (old @places).place(x) {
-    @is_stored() and @has_columns_of(old self, x)
-  }
-
-  chunk = place >> @places.chunk_bits
-  after = Int(@places.starts[chunk + 1]) - x - 1
-  @places.drop(x, chunk)
-  shift_down(edit @costs[place..], edit @low[plane_words * place..], after)
-  if @has_high[chunk] {
-    @high.copy_items(plane_words * (place + 1), plane_words * place, plane_words * after)
-  }
-
-  spec is_ready = (old self).is_stored() and place == (old @places).place(x)
-  prove every later in 0..@width() {
-    if is_ready {
-      @has_words_of(old self, later, if later < x { later } else { later + 1 })
-    }
-  }
-
-  prove every later in 0..@width() {
-    if is_ready {
-      @slot(later) == (old self).slot(if later < x { later } else { later + 1 })
-    }
-  }
-}
-
-// Gives each of the first `count` places the cost and the low plane of the next one.
-inline fn shift_down(edit costs: [u32], edit low: [u16], count: Int) {
-  claim every i in 0..costs.size {
-    costs.get(i) == (old costs).get(if i < count { i + 1 } else { i })
-  }
-
-  claim every at in 0..low.size {
-    low.get(at) == (old low).get(if at < plane_words * count { at + plane_words } else { at })
-  }
-
-  for done in 0..count by 16 {
-    left = u32(count - done)
-    own: Column = load(costs, done)
-    next: Column = load(costs, done + 1)
-    store(edit costs, done, column_of(k => if u32(k) < left { next[k] } else { own[k] }))
-    words: [u16; 16 * plane_words] = load(low, plane_words * done)
-    var moved: [u16; 16 * plane_words] = load(low, plane_words * (done + 1))
-    left_words = u16(plane_words * (count - done))
-    for k in 0..16 * plane_words {
-      moved[k] = if u16(k) < left_words { moved[k] } else { words[k] }
-    }
-
-    store(edit low, plane_words * done, moved)
-  }
-}
-
-fn Band.close_holes(edit self) {
-  claim @width() == old @width()
-  claim if (old self).is_stored() { @is_stored() and @has_columns_of(old self, @width()) }
-
-  @places.pack<u32, 1>(edit @costs)
-  @places.pack<u16, plane_words>(edit @low)
-  if not @high.is_empty() { @places.pack<u16, plane_words>(edit @high) }
-  @places = Places.new(@width(), @places.chunk_bits)
-  @find_high()
-  prove every x in 0..@width() { @places.place(x) == x and @has_words_of(old self, x, x) }
-  prove every x in 0..@width() {
-    if (old self).is_stored() { @slot(x) == (old self).slot(x) }
-  }
-
-  prove if (old self).is_stored() { @has_planes() and @has_columns_of(old self, @width()) }
-  if @colors.size - @width() >= min(@width(), farthest_slot / 2) { @pack_pixels() }
-}
-
-// Notes which chunks have a high plane, once there are no holes.
-fn Band.find_high(edit self) {
-  proved require @places.count == @width()
-  claim @knows_high(), @has_high.size == @places.chunks()
-
-  if @high.is_empty() {
-    @has_high = List.filled(@places.chunks(), false)
-    return
-  }
-
-  (words, chunk_words) = (@high[..plane_words * @width()], plane_words << @places.chunk_bits)
-  @has_high =
-    List.filled_by(@places.chunks(), chunk => has_any(words, chunk * chunk_words, chunk_words))
-}
-
-// Whether any of the `count` words from `start` on isn't zero. The list may end sooner.
-simd fn has_any(words: [u16], start: Int, count: Int) -> Bool {
-  claim result or every at in start..min(start + count, words.size) { words[at] == 0 }
-
-  words[start..min(start + count, words.size)].any(word => word != 0)
-}
-
-// Frees the memory of the pixels that are gone.
-fn Band.pack_pixels(edit self) {
-  proved require @places.count == @width()
-  claim if (old self).has_planes() { @is_stored() and @has_columns_of(old self, @width()) }
-
-  slots = @slots()
-  @colors = slots.map(slot => @colors[slot])
-  @protected = slots.map(slot => @protected[slot])
-  for x in 0..@width() {
-    invariant every at, word in @low {
-      word
-        == if at % plane_words == slot_word and at / plane_words < x {
-          u16.wrap(at / plane_words)
-        } else {
-          (old @low)[at]
-        }
-    }
-
-    @low[plane_words * x + slot_word] = u16.wrap(x)
-  }
-
-  prove every x in 0..@width() {
-    @places.place(x) == x and if (old self).has_planes() { @slot(x) == x }
-  }
 }
 
 // Returns each column's slot, from the left.
