@@ -70,8 +70,14 @@ pub inline fn inset(slope: Slope, row: Int) -> Int {
   if slope is :widening { swing - 1 - row } else { row + 1 - swing }
 }
 
+spec fn strip_has(strip: Int, pitch: Pitch, inside: Int, x: Int) -> Bool {
+  strip * pitch - swing + inside <= x < (strip + 1) * pitch - swing - inside
+}
+
 // Returns the columns that a strip has in a row with this inset, even those outside the picture.
 pub inline fn strip_row(strip: Size, pitch: Pitch, inside: Int) -> Span {
+  claim every x: Int { result.has(x) == strip_has(strip, pitch, inside, x) }
+
   Span { start: strip * pitch - swing + inside, end: (strip + 1) * pitch - swing - inside }
 }
 
@@ -94,7 +100,7 @@ pub spec fn fills(strip: Int, pitch: Pitch, band: Int, row: Int, x: Int) -> Bool
   require 0 <= row < band_rows
 
   inside = inset(if (strip + band) % 2 == 0 { :narrowing } else { :widening }, row)
-  strip * pitch - swing + inside <= x < (strip + 1) * pitch - swing - inside
+  strip_has(strip, pitch, inside, x)
 }
 
 pub spec fn strip_at(pitch: Pitch, band: Int, row: Int, x: Int) -> Int {
