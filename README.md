@@ -39,33 +39,59 @@ Seams land all over the picture, so most of the time goes to fetching memory.
 - The upper and the lower half each have a table and a thread, and meet in the middle once for each
   seam (src/carver.stet). So one size keeps only two cores busy.
 - Only one row of costs is stored for each band. The others are worked out in 16 bits, in registers,
-  or in 32 where they wouldn't fit (src/window.stet).
+  or in 32 where they wouldn't fit (src/window/sweep.stet).
 - All the widths share one sequence of seams, and each width's heights start as soon as it's reached
   (src/reshape.stet). A size that a single subject can't fit in isn't carved at all.
 - A PNG's filters are undone for 16 rows at once (src/png/unfilter.stet), and a grainy one is
-  inflated on several threads (src/png/scouts.stet). Writing looks only for long repeats, which
-  leaves gray grain about a quarter larger than a slower search would.
+  inflated on several threads (src/png/scouts.stet). Writing looks only for long repeats. So a
+  picture with gray grain comes out about 50% larger than a slower search would make it: 20% if the
+  grain is barely there, and 60% if it's strong.
 
 ## What's proved, and what's tested
-**Proved** for every input, each of one small step:
-- In 32 bits, a cell's cost is its detail plus the lowest of the three costs that it's given, capped
-  at the cost that means "blocked". A cell that's off limits is always blocked. The dearest seam of
-  the tallest picture stays under that cap.
-- Given the two rows of costs in the middle, the place where the seam enters the lower half has the
-  lowest total, and a tie goes to the side that's asked for. None is chosen only if all are blocked.
+The proofs are about the *carver*, which takes top-to-bottom seams from a picture in memory. Every
+size is made with it. Its claims are on `Carver.new` and `Carver.take_seam` in src/carver.stet, in
+the terms of src/model/picture.stet, and those are all that you need to read. The rest of src/model/
+and src/proofs/ says why they hold.
+
+**Proved** for every picture and mask, after any number of seams:
+- The carver starts with the pixels and the mask that it's given.
+- Each seam is connected from top to bottom, also from band to band and across the middle, and has
+  no protected pixel.
+- No other such seam is cheaper, and a tie goes by the rule above. So a seam doesn't depend on the
+  threads, the trapezoids' width or where the halves meet.
+- It finds no seam only if every one crosses a protected pixel.
+- It removes that seam's pixels and no others, and the rest keep their colors, their protection and
+  their order. Protected pixels that were side by side, or one above the other, still are.
+
+These are proved on the way:
+- The trapezoids have each cell exactly once, and fill it from the finished costs above it.
+- The region that's recomputed after a seam holds every cost that changed.
+- Costs are worked out in 16 bits only where they fit, and are then the same as in 32.
+
+Two more things are proved, outside the carver:
+- A file is only written by an all-or-nothing save, at a path that was found not to lead to the
+  picture or the mask. That doesn't cover another program changing the folder in the meantime.
 - The branchless form of PNG's filters guesses what the plain form does.
 
-**Checked on every run:** each picture has as many protected pixels as the mask, and the requested
-dimensions. The command would stop with a panic and not write that picture. It can read only the
-picture, the mask and the output folder, and write only in that folder.
+**Where the proofs stop:**
+- They're about calls that return. That the command never panics is only tested.
+- A band measures details from its own copy of the rows above and below it. It's proved that carving
+  keeps those copies right. That they're right after reading, transposing or widening a picture is
+  only tested.
 
-**Only tested:**
-- The costs in 16 bits, and following them from the middle to the edges. That's how nearly every seam
-  is found.
-- That those steps add up to the cheapest allowed seam. The tables are compared with a plain version
-  after every seam, and small pictures with a search of all their seams.
-- That a protected subject comes through whole, and a size doesn't depend on the others.
-- That an obstacle that's foreseen is the one that carving would run into.
+**Checked on every run,** with a panic before the picture is written:
+- Each picture has a color and a bit of the mask for every pixel of its width and height, and those
+  are the requested ones.
+- It has as many protected pixels as the mask.
+
+The command can read only the picture, the mask and the output folder, and write only in that folder.
+
+**Only tested,** mostly against a plain version of the whole job:
+- All that surrounds the carver: reading its pixels out, transposing them to change the height,
+  duplicating seams to grow, and sharing seams among sizes. So it's only tested that a subject is
+  whole in the finished file, and that a size doesn't depend on the others.
+- That an obstacle that's foreseen is the one that carving would run into, and that the other order
+  is skipped only where it wouldn't help. Those tests' pictures have up to four bands each way.
 - That the files are the same on 1, 2, 3 and 8 threads.
 - Reading and writing PNG, and refusing damaged files.
-- That the inputs aren't overwritten, and a crash or a full disk leaves no half-written picture.
+- That a link to an input is recognized, and a crash or a full disk leaves no half-written picture.
