@@ -48,10 +48,9 @@ Seams land all over the picture, so most of the time goes to fetching memory.
   grain is barely there, and 60% if it's strong.
 
 ## What's proved, and what's tested
-The proofs are about the *carver*, which takes top-to-bottom seams from a picture in memory. Every
-size is made with it. Its claims are on `Carver.new` and `Carver.take_seam` in src/carver.stet, in
-the terms of src/model/picture.stet, and those are all that you need to read. The rest of src/model/
-and src/proofs/ says why they hold.
+Most of the proofs are about the *carver*, which takes top-to-bottom seams from a picture in memory.
+It finds every seam. Start with the claims on `Carver.new` and `Carver.take_seam` in src/carver.stet,
+whose terms are in src/model/picture.stet. The rest of src/model/ and src/proofs/ says why they hold.
 
 **Proved** for every picture and mask, after any number of seams:
 - The carver starts with the pixels and the mask that it's given.
