@@ -66,6 +66,17 @@ test "sizes that protection prevents are explained, and the others are written" 
   })
 }
 
+test "faint paint in a 16-bit mask protects" with scenarios {
+  with_tool(() => {
+    write_file("in.png", plain.row_png(0, 8, [[10], [10], [10], [200]]))
+    write_file("mask.png", plain.row_png(0, 16, [[0], [1], [128], [65_535]]))
+    expect run_command("in.png 2x1 -p mask.png -o out") == failure(
+      1,
+      "protection prevents 2x1: at 3x1, every top-to-bottom seam crosses a protected pixel",
+    )
+  })
+}
+
 test "the color space is carried over" with scenarios {
   var color_space = List<u8>()
   chunks.put(edit color_space, "sRGB", [0])

@@ -4,6 +4,7 @@ import random
 import ./band
 import ./carver
 import ./columns { Pixels, View }
+import ./png/chunks
 import ./png/decode
 import ./png/deflate
 import ./png/encode
@@ -142,6 +143,21 @@ pub fn to_zlib(bytes: [u8], piece_size: Int = 1 << 19) -> List<u8> {
   var stream = deflate.stream_header.list()
   for piece in bytes.chunks(piece_size) { deflate.compress_piece(piece, edit stream) }
   stream + deflate.stream_end(zlib.adler32(1, bytes))
+}
+
+// Returns a PNG file that's one row high. Each pixel lists its samples, and `extra` is whole
+// chunks.
+pub fn row_png(color_type: u8, depth: Int, pixels: [List<Int>], extra: [u8] = []) -> List<u8> {
+  bits =
+    pixels.flatten().flat_map(sample => List.filled_by(depth, i => (sample >> (depth - 1 - i)) & 1))
+  var line = List.filled(1 + bits.size.ceil_div(8), u8(0)), file = copy chunks.signature[..]
+  for i, bit in bits { line[1 + i / 8] |= u8(bit << (7 - i % 8)) }
+  size = concat([u32(pixels.size).be_bytes(), u32(1).be_bytes()])
+  chunks.put(edit file, "IHDR", size + [u8(depth), color_type, 0, 0, 0])
+  file.extend(extra)
+  chunks.put(edit file, "IDAT", to_zlib(line))
+  chunks.put(edit file, "IEND", [])
+  file
 }
 
 pub data Decoded { colors: Grid, color_space: List<u8> }
