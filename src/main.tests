@@ -1,4 +1,5 @@
 // These tests run the real main on a simulated machine.
+import random
 import server/scenarios {
   CommandResult, check_all_or_nothing, check_concurrent, read_file_bytes, run_command, write_file,
 }
@@ -74,6 +75,42 @@ test "faint paint in a 16-bit mask protects" with scenarios {
       1,
       "protection prevents 2x1: at 3x1, every top-to-bottom seam crosses a protected pixel",
     )
+  })
+}
+
+table MaskKind | color_type: u8 | colors: Int | has_alpha: Bool | depths: List<Int> {
+  gray         | 0              | 1           | false           | [1, 2, 4, 8, 16]
+  rgb          | 2              | 3           | false           | [8, 16]
+  indexed      | 3              | 1           | false           | [1, 2, 4, 8]
+  gray_alpha   | 4              | 1           | true            | [8, 16]
+  rgb_alpha    | 6              | 3           | true            | [8, 16]
+}
+
+test "a mask of any kind protects just what's painted" (seed: u32, kind: MaskKind) with scenarios {
+  var rng = random.new(seed), palette = List<u8>()
+  depth = kind.depths[rng.below(kind.depths.size)]
+  channels = kind.colors + Int(kind.has_alpha)
+  if kind is :indexed {
+    chunks.put(edit palette, "PLTE", List.filled_by(3 << depth, i => u8(i / 3)))
+  }
+
+  // Faint samples are as likely as strong ones. The first pixel is always painted.
+  var mask =
+    List.filled_by(12, _ => List.filled_by(channels, _ => rng.below(1 << rng.below(depth + 1))))
+  mask[0].fill((1 << depth) - 1)
+  painted = List.filled_by(12, x => x).filter(x => {
+    mask[x][..kind.colors].any(color => color > 0)
+      and mask[x][kind.colors..].all(alpha => alpha > 0)
+  })
+
+  with_tool(() => {
+    // A pixel's gray says where it was.
+    write_file("in.png", plain.row_png(0, 8, List.filled_by(12, x => [x].list())))
+    write_file("mask.png", plain.row_png(kind.color_type, depth, mask, palette))
+    result = run_command("in.png {painted.size}x1 {max(painted.size - 1, 1)}x1 -p mask.png -o out")
+    expect result.exit_code == u8(Int(painted.size > 1))
+    expect written("out/{painted.size}x1.png").colors.cells.map(color => Int(color & 0xff))
+      == painted
   })
 }
 
