@@ -7,7 +7,7 @@ import system
 import ./columns { Column }
 import ./dimensions { Dimensions }
 import ./png/chunks
-import ./png/decode { Picture }
+import ./png/decode { Picture, Rounding }
 import ./png/encode
 import ./reshape { Obstacle }
 import ./wallpaper { Wallpaper }
@@ -55,8 +55,9 @@ fn decoded<T: Owned>(
   take file: List<u8>,
   keep: pure fn([Column]) -> T,
   threads: Int,
+  rounding: Rounding = :nearest,
 ) -> Decoded<T> {
-  :decoded(decode.decode(file, keep, threads) catch chunks.Problem(problem) {
+  :decoded(decode.decode(file, keep, threads, rounding) catch chunks.Problem(problem) {
     return :refused(problem)
   })
 }
@@ -79,9 +80,10 @@ fn read_inputs(picture: cli.File, mask: cli.File?) -> (Picture<List<Column>>, Li
     fail error
   }
 
+  // The mask is rounded up, or its faintest paint would become black or transparent.
   (colors, paint) = parallel.both_complete(
     () => decoded(picture_file.take(), band => copy band, threads),
-    () => decoded(mask_file.take(), band => wallpaper.painted_lanes(band), 1),
+    () => decoded(mask_file.take(), band => wallpaper.painted_lanes(band), 1, :up),
   )
 
   (colored, painted) = (accepted(picture, colors), accepted(given, paint))

@@ -25,6 +25,9 @@ table Layout | code: u8 | channels: Int | least_depth: Int | most_depth: Int {
 
 type Depth = Int where 1 <= it <= 16
 
+// How a 16-bit sample becomes one of 256 levels.
+pub type Rounding = nearest | up
+
 // `transparent` has the samples of the one gray or RGB value that's transparent, if there is one.
 type Format {
   width: Side,
@@ -34,6 +37,7 @@ type Format {
   is_interlaced: Bool,
   palette: List<Color> = [],
   transparent: [Int; 3]? = none,
+  rounding: Rounding = :nearest,
 }
 
 // Passes the colors of each band to `keep`, and returns what that makes of them.
@@ -41,8 +45,10 @@ pub fn decode<T: Owned>(
   take file: List<u8>,
   keep: pure fn([Column]) -> T,
   threads: Int = 1,
+  rounding: Rounding = :nearest,
 ) -> Picture<T> {
-  (format, color_space) = read_chunks(file)
+  (stored, color_space) = read_chunks(file)
+  format = Format { ..stored, rounding }
   stream = chunks.gather(file, "IDAT")
   bands = if format.is_simple() {
     format.read_bands(stream, keep, batch_bytes, threads)
@@ -318,9 +324,10 @@ inline fn Format.sample(self, line: [u8], index: Int) -> Int {
   (Int(line[bit / 8]) >> (8 - @depth - bit % 8)) & ((1 << @depth) - 1)
 }
 
-// Scales a sample to the nearest of 256 levels.
+// Scales a sample to one of 256 levels.
 inline fn Format.level(self, sample: Int) -> u8 {
   if @depth == 8 { return u8(sample) }
   most = (1 << @depth) - 1
-  u8((sample * 255 + most / 2) / most)
+  bias = if @rounding is :up { most - 1 } else { most / 2 }
+  u8((sample * 255 + bias) / most)
 }
