@@ -144,6 +144,17 @@ test "bad input is refused with a reason" with scenarios {
   })
 }
 
+test "a second mask is refused, and doesn't replace the first" with scenarios {
+  with_tool(() => {
+    write_file("in.png", plain.row_png(0, 8, [[10], [200]]))
+    write_file("left.png", plain.row_png(0, 8, [[255], [0]]))
+    write_file("right.png", plain.row_png(0, 8, [[0], [255]]))
+    expect run_command("in.png 1x1 --protect left.png --protect right.png -o out")
+      == failure(2, "--protect was given twice (see --help)")
+    expect read_file_bytes("out/1x1.png") is none
+  })
+}
+
 test "neither input is overwritten" with scenarios {
   with_tool(() => {
     write_file("4x4.png", original)
