@@ -27,6 +27,7 @@
   Pixels that touch only at a corner are separate.
 - Any mask pixel that's neither pure black nor fully transparent protects. A mask that protects
   nothing is refused, since it's probably a mistake.
+- An option that's given twice is refused, so there's at most one mask.
 - A side is from 1 to 500,000 pixels, so that a seam's cost fits in 31 bits. The area has no limit
   but memory.
 - The output folder is made if it's missing, and a picture that's already there is replaced. An

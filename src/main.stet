@@ -170,7 +170,8 @@ fn report(exit: Exit, message: Str) -> u8 {
 }
 
 fn main() -> u8 {
-  options = cli.read<Options>("wallpapers") catch e { return cli.report(e) }
+  // A second mask would otherwise replace the first without a word.
+  options = cli.read<Options>("wallpapers", reject_repeats: true) catch e { return cli.report(e) }
   if options.threads is some(count) { cores.at_most(count) }
   cores.use_huge_pages()
   run(options)
