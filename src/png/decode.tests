@@ -127,6 +127,21 @@ test "a file has to begin with its header, and name its chunks in letters" {
   expect read_png(misnamed + rgb_8[33..]) fails Problem.damaged
 }
 
+// Adds a chunk after the pixels.
+fn with_late_chunk(file: [u8], kind: Str, body: [u8]) -> List<u8> {
+  var out = copy file[..file.size - 12]
+  chunks.put(edit out, kind, body)
+  out + file.last_items(12)
+}
+
+test "a second palette or gamma, or a late one, is refused" {
+  (light, dark) = (u32(100_000).be_bytes(), u32(45_455).be_bytes())
+  expect read_png(with_late_chunk(indexed_2, "PLTE", [u8(0); 12])) fails Problem.damaged
+  expect read_png(with_late_chunk(gray_1, "tRNS", [0, 0])) fails Problem.damaged
+  expect read_png(with_late_chunk(gray_1, "gAMA", light)) fails Problem.damaged
+  expect read_png(with_chunk(with_chunk(gray_1, "gAMA", light), "gAMA", dark)) fails Problem.damaged
+}
+
 test "an unknown filter is refused" {
   format = Format { width: 1, height: 1, layout: :gray, depth: 8, is_interlaced: false }
   expect format.read_pixels(to_zlib([4, 9])) == [0xff09_0909]
