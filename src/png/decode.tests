@@ -142,6 +142,56 @@ test "a second palette or gamma, or a late one, is refused" {
   expect read_png(with_chunk(with_chunk(gray_1, "gAMA", light), "gAMA", dark)) fails Problem.damaged
 }
 
+// The parts of a picture with one pixel. Each has one value, which fills its body.
+type Part = color_space(u8) | palette(u8) | alpha(u8) | pixels
+
+fn file_of(parts: [Part], color_kind: Str) -> List<u8> {
+  var file = copy chunks.signature[..]
+  chunks.put(edit file, "IHDR", [0, 0, 0, 1, 0, 0, 0, 1, 8, 3, 0, 0, 0])
+  for part in parts {
+    match part {
+      :color_space(value) => chunks.put(edit file, color_kind, [value])
+      :palette(gray) => chunks.put(edit file, "PLTE", [gray; 3])
+      :alpha(alpha) => chunks.put(edit file, "tRNS", [alpha])
+      :pixels => chunks.put(edit file, "IDAT", to_zlib([0, 0]))
+    }
+  }
+
+  chunks.put(edit file, "IEND", [])
+  file
+}
+
+test "however its chunks are moved or repeated, it's read only if it has one meaning" (seed: u32) {
+  var rng = random.new(seed)
+  color_kind = ["iCCP", "sRGB", "gAMA", "cHRM", "cICP"][rng.below(5)]
+  var parts: List<Part> = [:palette(1), :pixels]
+  for _ in 0..rng.below(4) {
+    value = u8(1 + rng.below(2))
+    added = [Part.color_space(value), :palette(value), :alpha(value)][rng.below(3)]
+    parts.insert(rng.below(parts.size + 1), added)
+  }
+
+  // These are the orders that PNG allows. An exact repeat adds nothing.
+  file = file_of(parts, color_kind)
+  meaning: (u8?, u8, u8) = match Set.of(parts).keys() {
+    [:palette(gray), :pixels] => (none, gray, 255)
+    [:palette(gray), :alpha(alpha), :pixels] => (none, gray, alpha)
+    [:color_space(space), :palette(gray), :pixels] => (some(space), gray, 255)
+    [:color_space(space), :palette(gray), :alpha(alpha), :pixels] => (some(space), gray, alpha)
+    else => {
+      expect read_png(file) fails Problem.damaged
+      return
+    }
+  }
+
+  (space, gray, alpha) = meaning
+  var color_space = List<u8>()
+  if space is some(value) { chunks.put(edit color_space, color_kind, [value]) }
+  picture = read_png(file)
+  expect picture.colors.at(0, 0).le_bytes() == [gray, gray, gray, alpha]
+  expect picture.color_space == color_space
+}
+
 test "an unknown filter is refused" {
   format = Format { width: 1, height: 1, layout: :gray, depth: 8, is_interlaced: false }
   expect format.read_pixels(to_zlib([4, 9])) == [0xff09_0909]
