@@ -37,4 +37,6 @@
   rounded, and an animated PNG gives its still picture.
 - The color profile and gamma are carried over, apart from a gray picture's ICC profile. Other
   metadata is dropped.
+- A file counts as damaged if its palette, transparency or color space is out of PNG's order, or is
+  given twice with different contents.
 - The color of a fully transparent pixel counts as detail.

@@ -59,19 +59,50 @@ pub fn decode<T: Owned>(
   Picture { width: format.width, height: format.height, bands, color_space }
 }
 
+// What a chunk is for.
+type Role = color_space | palette | transparency | pixels
+
+table role_of(kind: Str) -> Role? {
+  "iCCP" or "sRGB" or "gAMA" or "cHRM" or "cICP" => :color_space
+  "PLTE" => :palette
+  "tRNS" => :transparency
+  "IDAT" => :pixels
+  else   => none
+}
+
+table may_follow(later: Role, earlier: Role) -> Bool {
+  _            | :pixels       => false
+  :color_space | :palette      => false
+  :palette     | :transparency => false
+  _            | _             => true
+}
+
 fn read_chunks(file: [u8]) -> (Format, List<u8>) {
   all = chunks.split(file)
   var format = read_header(all.first() else fail Problem.damaged), color_space = List<u8>()
+  var firsts = List<(Role, Chunk)>()
   for chunk in all[1..] {
-    match chunk.kind.utf8() else fail Problem.damaged {
-      "IDAT" => {}
-      "PLTE" => format.read_palette(chunk.body)
-      "tRNS" => format.read_transparency(chunk.body)
+    kind = chunk.kind.utf8() else fail Problem.damaged
+    role = role_of(kind) else {
+      if chunk.is_critical() { fail Problem.unsupported }
+      continue
+    }
+
+    // A chunk that contradicts an earlier one, or is out of order, leaves the colors in doubt.
+    if firsts.first_where(((_, first)) => first.kind == chunk.kind) is some((_, first)) {
+      if role is :pixels or chunk.body == first.body { continue }
+      fail Problem.damaged
+    }
+
+    if not firsts.all(((earlier, _)) => may_follow(role, earlier)) { fail Problem.damaged }
+    firsts.push((role, chunk))
+    match role {
       // A gray profile would be wrong for the RGB pictures that are written.
-      "iCCP" if format.layout is :gray | :gray_alpha => {}
-      "iCCP" | "sRGB" | "gAMA" | "cHRM" | "cICP" =>
-        chunks.put(edit color_space, chunk.kind, chunk.body)
-      else => if chunk.is_critical() { fail Problem.unsupported }
+      :color_space if kind == "iCCP" and format.layout is :gray | :gray_alpha => {}
+      :color_space => chunks.put(edit color_space, chunk.kind, chunk.body)
+      :palette => format.read_palette(chunk.body)
+      :transparency => format.read_transparency(chunk.body)
+      :pixels => {}
     }
   }
 
