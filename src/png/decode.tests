@@ -52,6 +52,12 @@ test "it reads every layout" {
   expect_channels(rgb_alpha_8, (x, y, c) => stored(x, y, c, 8))
 }
 
+test "a transparent white may be written with all 16 bits set" {
+  var key = List<u8>()
+  chunks.put(edit key, "tRNS", [0xff, 0xff])
+  expect read_png(plain.row_png(0, 8, [[0], [255]], key)).colors.cells == [0xff00_0000, 0x00ff_ffff]
+}
+
 test "it keeps the color space, and no other chunk" {
   var expected = List<u8>()
   chunks.put(edit expected, "sRGB", [0])
