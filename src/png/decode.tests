@@ -58,6 +58,23 @@ test "a transparent white may be written with all 16 bits set" {
   expect read_png(plain.row_png(0, 8, [[0], [255]], key)).colors.cells == [0xff00_0000, 0x00ff_ffff]
 }
 
+test "at any depth, just the pixels with a transparent color's low bits are transparent" (
+  key: [u16; 3],
+) {
+  (color_type, channels, depth) =
+    each((0, 1, 1), (0, 1, 2), (0, 1, 4), (0, 1, 8), (0, 1, 16), (2, 3, 8), (2, 3, 16))
+  var extra = List<u8>()
+  chunks.put(edit extra, "tRNS", key[..channels].flat_map(sample => sample.be_bytes().list()))
+
+  // Each pixel after the first differs from it in one bit.
+  var pixels =
+    List.filled(1 + channels * depth, key[..channels].map(sample => Int(sample) % (1 << depth)))
+  for bit, edit pixel in pixels[1..] { pixel[bit / depth] ^= 1 << (bit % depth) }
+  for x, color in read_png(plain.row_png(u8(color_type), depth, pixels, extra)).colors.cells {
+    expect color >> 24 == if x == 0 { 0 } else { 255 }
+  }
+}
+
 test "it keeps the color space, and no other chunk" {
   var expected = List<u8>()
   chunks.put(edit expected, "sRGB", [0])
