@@ -149,8 +149,13 @@ fn Format.read_transparency(edit self, body: [u8]) {
     }
     :gray | :rgb => {
       if body.size != 2 * @layout.channels { fail Problem.damaged }
+
+      // Each has 16 bits, of which only the lowest `depth` count.
       var samples = [0; 3]
-      for k in 0..3 { samples[k] = body.load_be16(2 * (k % @layout.channels)) }
+      for k in 0..3 {
+        samples[k] = Int(body.load_be16(2 * (k % @layout.channels))) % (1 << @depth)
+      }
+
       @transparent = samples
     }
     :gray_alpha | :rgb_alpha => {}  // Their own alpha channel says it all.
@@ -265,11 +270,7 @@ simd fn Format.convert(self, units: [Column], shades: [Color], edit colors: List
 // Returns the red, green and blue that are transparent, or a number that's no color's.
 fn Format.transparent_color(self) -> u32 {
   some([red, green, blue]) = @transparent else return u32.max_value()
-  if max(red, max(green, blue)) > 255 {
-    u32.max_value()
-  } else {
-    color_of(u8(red), u8(green), u8(blue), 0)
-  }
+  color_of(u8(red), u8(green), u8(blue), 0)
 }
 
 // Reads any file, a pixel at a time.
