@@ -103,8 +103,9 @@ pub fn Carver.take_seam(edit self) -> Bool {
   claim result == was.has_seam(), @width == old @width - Int(result)
 
   // The seam is the cheapest connected one with no protected pixel, and nothing else goes.
+  spec lean = if old @width % 2 == 0 { Lean.left } else { Lean.right }
   claim if result {
-    was.is_best(@seam(), lean_for(old @width)) and @picture().is_without(was, @seam())
+    was.is_best(@seam(), lean) and @picture().is_without(was, @seam())
   } else {
     @picture() == was
   }
@@ -295,5 +296,10 @@ pub fn Carver.widened(self) -> Wallpaper {
 
 // Frees the seams that were kept, once nothing will be widened again.
 pub fn Carver.forget_seams(edit self) {
-  for edit half in @halves { half.forget_seams() }
+  claim @picture() == old @picture()
+
+  spec were = @halves
+  @halves[0].forget_seams()
+  @halves[1].forget_seams()
+  proof same_cells_make_same_picture(@halves, were, @width, @height)
 }
