@@ -28,12 +28,14 @@ pub fn reshape<T: Owned>(
 ) -> Map<Dimensions, Outcome<T>> {
   require threads > 0
 
+  protected_count = picture.with_view(view => view.protected_count())
   subjects = areas.measure(picture)
   start = Dimensions { width: picture.width, height: picture.height }
   to_carve = sizes.filter(size => foreseen_obstacle(subjects, start, size) is none)
   may_retry = to_carve.filter(size => may_need_other_order(subjects, start, size))
   original = if may_retry.is_empty() { none } else { some(picture.duplicate()) }
-  var outcomes = width_first(picture, to_carve, threads, finish)
+  var outcomes =
+    width_first(picture, to_carve, threads, turned => finish(checked(turned, protected_count)))
   for size in sizes {
     if foreseen_obstacle(subjects, start, size) is some(obstacle) {
       outcomes[size] = :prevented(obstacle)
@@ -46,7 +48,7 @@ pub fn reshape<T: Owned>(
       kept.transposed(),
       retries,
       threads,
-      upright => upright.transposed().with_view(finish),
+      upright => upright.transposed().with_view(turned => finish(checked(turned, protected_count))),
     )
     for size, outcome in take retried {
       if outcome is :made(_) { outcomes[size.transposed()] = outcome }
@@ -54,6 +56,12 @@ pub fn reshape<T: Owned>(
   }
 
   outcomes
+}
+
+// No seam has a protected pixel. This makes sure that none was lost in the steps around them.
+fn checked(picture: Viewed, protected_count: Int) -> read Viewed {
+  if picture.protected_count() != protected_count { panic("a protected pixel was lost or added") }
+  picture
 }
 
 // With just one protected area, a straight seam is allowed for as long as there's a column or a row

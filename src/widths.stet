@@ -14,7 +14,6 @@ type Source = unchanged(Wallpaper) | carved(Carver)
 // dozen widths take as long as the one that needs most seams.
 pub type Resizer {
   original_width: Side,
-  protected_count: Int,
   todo: List<Side>,  // The one that needs fewest seams is last.
   source: Source,
 
@@ -24,17 +23,16 @@ pub type Resizer {
 }
 
 pub fn Resizer.new(take picture: Wallpaper, widths: [Side]) -> Resizer {
-  (original_width, protected_count) =
-    (picture.width, picture.with_view(view => view.protected_count()))
+  original_width = picture.width
   todo = Set.of(widths).keys().sorted_by(width => -seams_for(original_width, width))
   if todo.all(width => width == original_width) {
-    return Resizer { original_width, protected_count, todo, source: :unchanged(picture) }
+    return Resizer { original_width, todo, source: :unchanged(picture) }
   }
 
   growths =
     todo.filter(width => width > original_width).map(width => seams_for(original_width, width))
   options = Options { band: band.Options { seams_to_keep: growths.max() else 0 } }
-  Resizer { original_width, protected_count, todo, source: :carved(Carver.new(picture, options)) }
+  Resizer { original_width, todo, source: :carved(Carver.new(picture, options)) }
 }
 
 // A round duplicates at most half of the columns. If it took them all, it would stretch the subject
@@ -75,29 +73,13 @@ fn Resizer.attempt<T: Owned>(edit self, width: Side, use: fn(Viewed) -> T) -> At
     if not carver.take_seam() { break }
   }
 
-  (taken, protected_count) = (@original_width - carver.width, @protected_count)
-  if width == carver.width {
-    return some(:made(carver.with_view(view => use(checked(view, protected_count)))))
-  }
+  taken = @original_width - carver.width
+  if width == carver.width { return some(:made(carver.with_view(use))) }
 
   if width < @original_width or taken == 0 { return some(:stuck(carver.width)) }
-  if @original_width + taken == width {
-    return some(:made(carver.widened().with_view(view => use(checked(view, protected_count)))))
-  }
+  if @original_width + taken == width { return some(:made(carver.widened().with_view(use))) }
 
-  if @widened is none {
-    widened = carver.widened()
-    widened.with_view(view => { _ = checked(view, protected_count) })
-    @widened = widened
-  }
-
+  if @widened is none { @widened = carver.widened() }
   @farther.push(width)
   none
-}
-
-// The tables never offer a protected pixel. This makes sure, from the mask itself: a seam that took
-// one would leave fewer, since a pixel that's put back is never protected.
-fn checked(picture: Viewed, protected_count: Int) -> read Viewed {
-  if picture.protected_count() != protected_count { panic("a seam took a protected pixel") }
-  picture
 }
