@@ -179,6 +179,25 @@ test "in a picture of several bands, neither shortcut changes what carving gives
   expect_shortcuts_change_nothing(rows)
 }
 
+type Step = Int where -3 <= it <= 3
+
+// The carver's proofs take each band's copies of its neighbors' rows as given. A copy that widening
+// or transposing got wrong shows here.
+test "a picture of several bands each way is what the plain version makes of it" (
+  sample: Sample,
+  width: Large,
+  height: Large,
+  steps: (Step, Step),
+) {
+  set_time_limit(120s)
+  rows = sample.rows(width, height)
+  outcome = outcome_for(rows, width + steps.0, height + steps.1)
+  match plain.reshape(rows, width + steps.0, height + steps.1) {
+    some(expected) => expect outcome == :made(plain.to_wallpaper(expected))
+    none => expect outcome is :prevented(_)
+  }
+}
+
 fn with_boxes(width: Int, height: Int, boxes: [(Span, Span)]) -> plain.Rows {
   var rows = Sample { seed: 1, texture: :noise, protection: :nothing }.rows(width, height)
   for (columns, lines) in boxes {

@@ -229,6 +229,13 @@ test "no header makes it panic" (at: u8, byte: u8) {
   expect (colors.width, colors.height) == (file.load_be32(16), file.load_be32(20))
 }
 
+test "damage behind a chunk's checksum never gives another picture" (at: u16, byte: u8) {
+  file = each(gray_1, gray_4, gray_alpha_16, indexed_2, rgb_8, rgb_16, rgb_alpha_8)
+  damaged = rewritten(file, "IDAT", (edit body) => { body[Int(at) % body.size] = byte })
+  picture = read_png(damaged) catch _ { return }
+  expect picture == read_png(file)
+}
+
 type Width = Int where 1 <= it <= 40
 type Height = Int where 1 <= it <= 45
 
