@@ -339,6 +339,13 @@ fn CostTable.add_band(edit self, take band: Band, last_row: [u32]) {
 pub fn CostTable.forget_seams(edit self) {
   claim are_like(@bands, old @bands),
     every number, band in @bands { band.grid() == (old @bands)[number].grid() }
+  claim every width: Int {
+    if (old self).is_exact(width) { @is_exact(width) }
+  }
 
+  spec were = @bands
   for edit band in @bands { band.forget_seams() }
+  prove every number in 0..=@bands.size {
+    every x: Int { cost_above(@bands, number, x) == cost_above(were, number, x) }
+  }
 }
