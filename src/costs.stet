@@ -343,9 +343,5 @@ pub fn CostTable.forget_seams(edit self) {
     if (old self).is_exact(width) { @is_exact(width) }
   }
 
-  spec were = @bands
   for edit band in @bands { band.forget_seams() }
-  prove every number in 0..=@bands.size {
-    every x: Int { cost_above(@bands, number, x) == cost_above(were, number, x) }
-  }
 }

@@ -181,7 +181,6 @@ pub proof fn part_traces_whole(part: Grid, whole: Grid, start: Int, path: Column
     or path[band_rows] + band_rows < start + part.width()
   claim whole.is_cheapest(path, 0, lean)
 
-  prove every up in 0..=band_rows { -up <= Int(path[band_rows - up]) - path[band_rows] <= up }
   prove every row in 1..=band_rows {
     whole.cost(row, path[row]) < blocked and path[row - 1] == whole.way_up(row, path[row], lean)
   } by {

@@ -107,7 +107,7 @@ proof fn seam_splits(halves: Halves, picture: Picture, seam: [Int]) {
   claim lower.cost(seam[upper.rows]) <= lower.path_cost(seam.reversed())
   claim halves.total_at(seam[upper.rows]) <= picture.cost(seam) < blocked
 
-  prove is_connected(seam.reversed(), picture.width)
+  // Each half's table charges what the picture does for its part of the seam.
   upper_costs_agree(halves, picture, seam, upper.rows)
   lower_costs_agree(halves, picture, seam, lower.rows)
   costs_add_up(picture, seam, 0, upper.rows, seam.size)

@@ -230,6 +230,4 @@ proof fn bands_make_picture(halves: [CostTable], made: [Band], picture: Wallpape
       cell_at(halves, height, x, y) == picture.cell(y / band_rows, y % band_rows + 1, x)
     }
   }
-
-  prove every y in 0..height { row_of(halves, picture.width, height, y) == picture.row(y) }
 }

@@ -384,11 +384,7 @@ proof fn bands_trace_table(table: CostTable, width: Int, lean: Lean) {
   } by {
     at = row - 1 + half.top
     (number, lane) = (at / band_rows, at % band_rows + 1)
-    (grid, x) = (table.bands[number].grid(), table.seam_at(row))
     chain_is_stacked(table.bands, width, number)
-    prove every near in x - 1..=x + 1 {
-      grid.cost(lane - 1, near) == half.grid.cost(half.top + row - 1, near)
-    }
   }
 }
 

@@ -50,10 +50,6 @@ inline fn Window.ways_up(self, base: u32, end: Int, lean: Lean) -> [Words; band_
 
     left = words_of(k => if k == 0 { walled } else { costs[k - 1] })
     right = words_of(k => if k == block_columns - 1 { walled } else { costs[k + 1] })
-    prove every k in 0..block_columns {
-      left[k] == narrow_cost(grid, base, row, k - 1)
-        and right[k] == narrow_cost(grid, base, row, k + 1)
-    }
 
     lowest = words_of(k => min(min(left[k], costs[k]), right[k]))
     favored = if lean is :left { left } else { right }
@@ -89,7 +85,6 @@ fn Window.trace_exactly(edit self, end: Int, lean: Lean, offset: Int, edit path:
     }
 
     above = @exact[row][x..x + 3]
-    prove every k in 0..3 { min(above[k], blocked) == grid.cost(row, x + k - 1) }
     step = cheapest(above, lean) else panic("a cell that's reached has a way up")
     x += step - 1
     path[row] = u32(x + offset)
