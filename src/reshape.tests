@@ -190,7 +190,8 @@ test "a picture of several bands each way is what the plain version makes of it"
   steps: (Step, Step),
 ) {
   set_time_limit(120s)
-  rows = sample.rows(width, height)
+  var rng = random.new(sample.seed), rows = sample.rows(width, height)
+  paint_area(edit rows, edit rng, rng.below(8))
   outcome = outcome_for(rows, width + steps.0, height + steps.1)
   match plain.reshape(rows, width + steps.0, height + steps.1) {
     some(expected) => expect outcome == :made(plain.to_wallpaper(expected))
