@@ -6,7 +6,21 @@
   most of the background.
 - **How hard must the command try before it blames protection?** Each seam has to be the cheapest,
   so it doesn't search for dearer seams that would have left more room later. It tries the width
-  first and then the height first, and gives up when both run out of seams.
+  first and then the height first, and gives up when both run out of seams. With a dense scatter of
+  single pixels, other seams, or taking the two directions in turn, can reach a size that it refuses.
+- **Should pixels that touch at a corner count as one subject?** They don't, so a seam can pass
+  between them, and a diagonal stroke one pixel thick can be squashed upright. None of its pixels is
+  lost. Forbidding such seams would keep its shape, and prevent more sizes.
+- **May protected pixels be duplicated?** SPEC.md only forbids removing them. They aren't, so a
+  protected horizon prevents every wider size. Allowing it would stretch the subject.
+- **Should each size be saved as soon as it's made?** All are made first, and then saved in the order
+  given. So one size that's too large for memory, or a Ctrl-C, costs them all.
+- **Should a side that shrinks go first?** The width always does, so the picture passes through its
+  new width at its old height. From 20x10000 to 10000x20 that takes 15 seconds and 1.8 GB. The other
+  order would give other pictures.
+- **Should a link at an output's name be replaced?** It's neither followed nor replaced. The command
+  stops there, with exit code 2 or 3.
+- **Smaller files, or speed?** The writer is built for speed. README.md says what that costs.
 - **Do the trapezoids have to do the recomputing too?** SPEC.md has them fill each cost table, and
   they do. After a seam, the affected region is a few hundred columns wide, which is too little to
   share, so one thread recomputes it in each half of the picture.
@@ -25,16 +39,18 @@
 - Protected pixels aren't duplicated either, so protection can also prevent a larger size.
 - Each connected area of the mask keeps its shape, but separate areas may move against each other.
   Pixels that touch only at a corner are separate.
-- Any mask pixel that's neither pure black nor fully transparent protects. A mask that protects
-  nothing is refused, since it's probably a mistake.
+- Any mask pixel that's neither pure black nor fully transparent protects, even by one part in
+  65,535. A mask that protects nothing is refused, since it's probably a mistake.
 - An option that's given twice is refused, so there's at most one mask.
 - A side is from 1 to 500,000 pixels, so that a seam's cost fits in 31 bits. The area has no limit
-  but memory.
+  but memory, and running out of that gives exit code 102. Time grows with the square of a very long
+  side, so 500000x1 takes over a minute to reach 1x1.
 - The output folder is made if it's missing, and a picture that's already there is replaced. An
   older picture of a size that's now prevented is left alone.
 - A size that's listed twice is written once. After a failed write, no more sizes are written.
-- Output has 8 bits for each channel, and is RGB, or RGBA if a pixel isn't opaque. 16-bit input is
-  rounded, and an animated PNG gives its still picture.
+- A run that's killed while it saves may leave a hidden temporary file in the output folder.
+- Output has 8 bits for each channel, and is RGB, or RGBA if a pixel isn't opaque. A 16-bit picture
+  is rounded, and an animated PNG gives its still picture.
 - The color profile and gamma are carried over, apart from a gray picture's ICC profile. Other
   metadata is dropped.
 - A file counts as damaged if its palette, transparency or color space is out of PNG's order, or is

@@ -74,6 +74,7 @@ Two more things are proved, outside the carver:
 
 **Where the proofs stop:**
 - They're about calls that return. That the command never panics is only tested.
+- They take it from Stet that a parallel loop gives what a plain one would.
 - A band measures details from its own copy of the rows above and below it. It's proved that carving
   keeps those copies right. That they're right after reading, transposing or widening a picture is
   only tested.
@@ -81,7 +82,7 @@ Two more things are proved, outside the carver:
 **Checked on every run,** with a panic before the picture is written:
 - Each picture has a color and a bit of the mask for every pixel of its width and height, and those
   are the requested ones.
-- It has as many protected pixels as the mask.
+- It has as many protected pixels as the picture had when it was read.
 
 The command can read only the picture, the mask and the output folder, and write only in that folder.
 
@@ -91,6 +92,7 @@ The command can read only the picture, the mask and the output folder, and write
   whole in the finished file, and that a size doesn't depend on the others.
 - That an obstacle that's foreseen is the one that carving would run into, and that the other order
   is skipped only where it wouldn't help. Those tests' pictures have up to four bands each way.
+- That every size is either written or explained, and the exit codes.
 - That the files are the same on 1, 2, 3 and 8 threads.
-- Reading and writing PNG, and refusing damaged files.
+- Reading and writing PNG, which pixels a mask's file protects, and refusing damaged files.
 - That a link to an input is recognized, and a crash or a full disk leaves no half-written picture.
