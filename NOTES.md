@@ -7,7 +7,7 @@
 - **How hard must the command try before it blames protection?** Each seam has to be the cheapest,
   so it doesn't search for dearer seams that would have left more room later. It tries the width
   first and then the height first, and gives up when both run out of seams. With a dense scatter of
-  single pixels, other seams, or taking the two directions in turn, can reach a size that it refuses.
+  single pixels, another choice and order of seams can sometimes reach a size that it refuses.
 - **Should pixels that touch at a corner count as one subject?** They don't, so a seam can pass
   between them, and a diagonal stroke one pixel thick can be squashed upright. None of its pixels is
   lost. Forbidding such seams would keep its shape, and prevent more sizes.
