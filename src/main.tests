@@ -144,6 +144,56 @@ test "bad input is refused with a reason" with scenarios {
   })
 }
 
+fn too_large(size: Str) -> CommandResult {
+  failure(2, "{size} is too large: making it needs more than 268435456 pixels")
+}
+
+test "a size of too many pixels is refused before any file is read" with scenarios {
+  with_tool(() => {
+    write_file("art.png", "This is only text.\n")
+    for (sizes, named) in [
+      ("1920x1080 192000x108000", "192000x108000"),
+      ("16385x16384", "16385x16384"),
+      ("537x500000", "537x500000"),
+      ("65536x65536", "65536x65536"),
+      ("1366x768 30000x20000 40000x40000", "30000x20000"),
+    ] {
+      expect run_command("art.png {sizes} --out sizes") == too_large(named)
+      expect run_command("missing.png {sizes} --out sizes") == too_large(named)
+    }
+
+    for size in ["16384x16384", "500000x536"] {
+      expect run_command("art.png {size} --out sizes")
+        == failure(2, "can't read art.png: it isn't a PNG file")
+    }
+
+    expect run_command("art.png 16385x16384 500001x1000 --out sizes").stderr
+      .contains("must be WIDTHxHEIGHT, with each from 1 to 500000")
+  })
+}
+
+fn white_png(width: Int, height: Int) -> List<u8> {
+  plain.to_png(plain.Grid { width, height, cells: List.filled(width * height, 0xffff_ffff) }, [])
+}
+
+// The picture is its own mask, so a size within the limit is prevented without any carving.
+test "so is one that passes the limit on the way, whatever the mask protects" with scenarios {
+  with_tool(() => {
+    write_file("tall.png", white_png(1, 16_384))
+    write_file("wide.png", white_png(16_384, 1))
+    (tall, wide) = ("tall.png -p tall.png -o .", "wide.png -p wide.png -o .")
+    expect run_command("{tall} 16384x1").exit_code == 1
+    expect run_command("{wide} 1x16384").exit_code == 1
+
+    write_file("1x16384.png", "older")
+    expect run_command("{tall} 1x16384 16385x1 20000x1") == too_large("16385x1")
+    expect run_command("{wide} 16384x1 1x20000 1x16385") == too_large("1x20000")
+    expect run_command("{tall} 16385x1 16385x16384") == too_large("16385x16384")
+    expect read_file_bytes("1x16384.png") == "older".bytes.list()
+    expect read_file_bytes("16384x1.png") is none
+  })
+}
+
 test "a second mask is refused, and doesn't replace the first" with scenarios {
   with_tool(() => {
     write_file("in.png", plain.row_png(0, 8, [[10], [200]]))

@@ -1,5 +1,8 @@
 #!/usr/bin/env python3
-"""Makes a dozen screens from a 4K wallpaper, and tries the longest sides that are allowed."""
+"""Makes a dozen screens from a 4K wallpaper, and tries the limits on a size."""
+import os
+import subprocess
+
 import pictures
 
 SCREENS = """1920x1080 2560x1440 2560x1600 3440x1440 5120x1440 1920x1200
@@ -13,7 +16,23 @@ def expect_sizes(picture, sizes, options=""):
         assert f"{width}x{height}" == size
 
 
+def expect_too_large(picture, sizes, named):
+    command = [os.environ["PROGRAM"], picture, *sizes.split(), "--out", "refused"]
+    result = subprocess.run(command, capture_output=True, text=True, timeout=10)
+    message = f"wallpapers: {named} is too large: making it needs more than 268435456 pixels\n"
+    assert (result.returncode, result.stdout, result.stderr) == (2, "", message), result
+    assert not os.path.exists("refused")
+
+
+pictures.write("column.png", pictures.grainy(1, 20_000))
+pictures.write("row.png", pictures.grainy(20_000, 1))
+expect_too_large("column.png", "20000x1", "20000x1")
+expect_too_large("row.png", "1x20000", "1x20000")
+
 pictures.write("4k.png", pictures.grainy(3840, 2160))
+expect_too_large("4k.png", "1920x1080 192000x108000", "192000x108000")
+expect_too_large("4k.png", "1920x1080 192000x1080", "192000x1080")
+expect_too_large("4k.png", "192000x1080 16385x16384", "16385x16384")
 pictures.write("mask.png", pictures.mask(3840, 2160, range(1500, 2300), range(600, 1400)))
 expect_sizes("4k.png", SCREENS, "--protect mask.png")
 
