@@ -3,6 +3,8 @@
 // A seam's cost has to fit in 31 bits, and each of its pixels can add 4,080.
 pub const max_side = 500_000
 
+pub const max_pixels = 16_384 * 16_384
+
 pub type Side = Int where 1 <= it <= max_side
 
 // A column's x or its place.
@@ -11,6 +13,15 @@ pub type Position = u32 where it <= max_side
 pub data Dimensions { width: Side, height: Side }
 
 pub fn Dimensions.transposed(self) -> Dimensions { Dimensions { width: @height, height: @width } }
+
+// The size is within the limit. So is the picture after either of its sides has changed, unless
+// it's no larger than it was at the start.
+pub spec fn is_affordable(start: Dimensions, size: Dimensions) -> Bool {
+  room = max(max_pixels, start.width * start.height)
+  size.width * size.height <= max_pixels
+    and size.width * start.height <= room
+    and start.width * size.height <= room
+}
 
 pub Dimensions is Shown {
   fn text(self) -> Text { "{@width}x{@height}" }

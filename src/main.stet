@@ -5,7 +5,7 @@ import io
 import parallel
 import system
 import ./columns { Column }
-import ./dimensions { Dimensions }
+import ./dimensions { Dimensions, is_affordable, max_pixels }
 import ./png/chunks
 import ./png/decode { Picture, Rounding }
 import ./png/encode
@@ -138,6 +138,8 @@ fn write_sizes(
   sizes: [Dimensions],
   folder: Path,
 ) -> Bool {
+  proved require every size in sizes { is_affordable(picture.size(), size) }
+
   io.make_folders(folder)
   outcomes = reshape.reshape(picture, sizes, cores.count(), turned => Finished {
     size: Dimensions { width: turned.height, height: turned.width },
@@ -181,6 +183,18 @@ fn run(options: Options) -> u8 {
   claim before io.save(output, _, _) {
     io.is_same_file(options.picture.path(), output) returned false
       and if options.protect is some(mask) { io.is_same_file(mask.path(), output) returned false }
+  }
+
+  // No file is read if a size has too many pixels, and no folder is made until all sizes have
+  // passed.
+  claim before io.read(_, _) {
+    every size in options.sizes { size.width * size.height <= max_pixels }
+  }
+
+  claim before io.make_folders(_, _) {
+    any prepare(_) returned (start, _) {
+      every size in options.sizes { is_affordable(start.size(), size) }
+    }
   }
 
   (picture, color_space) = prepare(options) catch e {

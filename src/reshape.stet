@@ -1,7 +1,7 @@
 // Makes a wallpaper at each requested size.
 import parallel
 import ./areas { Areas }
-import ./dimensions { Dimensions, Side }
+import ./dimensions { Dimensions, Side, is_affordable }
 import ./wallpaper { Viewed, Wallpaper }
 import ./widths { Resizer }
 
@@ -27,10 +27,11 @@ pub fn reshape<T: Owned>(
   finish: pure fn(Viewed) -> T,
 ) -> Map<Dimensions, Outcome<T>> {
   require threads > 0
+  proved require every size in sizes { is_affordable(picture.size(), size) }
 
   protected_count = picture.with_view(view => view.protected_count())
   subjects = areas.measure(picture)
-  start = Dimensions { width: picture.width, height: picture.height }
+  start = picture.size()
   to_carve = sizes.filter(size => foreseen_obstacle(subjects, start, size) is none)
   may_retry = to_carve.filter(size => may_need_other_order(subjects, start, size))
   original = if may_retry.is_empty() { none } else { some(picture.duplicate()) }

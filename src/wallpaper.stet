@@ -4,7 +4,7 @@ import ./columns {
   Column, Pixels, View, band_rows, blank_column, column_of, has_lane, lanes_where, own_lanes,
   row_in_lane, rows_in, turn,
 }
-import ./dimensions { Side }
+import ./dimensions { Dimensions, Side }
 import ./model/picture { Cell, Picture, no_cell }
 
 // Red is in the lowest byte, and then come green, blue and alpha.
@@ -14,6 +14,8 @@ pub type Color = u32
 pub data Wallpaper { width: Side, height: Side, bands: List<Pixels> }
   where bands.size == height.ceil_div(band_rows)
     and every band in bands { band.colors.size == width }
+
+pub fn Wallpaper.size(self) -> Dimensions { Dimensions { width: @width, height: @height } }
 
 // The pixel in a lane of a band.
 pub spec fn Wallpaper.cell(self, number: Int, lane: Int, x: Int) -> Cell {
