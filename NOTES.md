@@ -31,9 +31,10 @@
 2. Each seam that's removed is the cheapest one that avoids protected pixels.
 3. I get the same picture at any thread count, whichever other sizes I ask for with it.
 4. Every size that I ask for is written with exactly those dimensions, or I'm told that protection
-   prevents it. One size that's prevented doesn't cost me the others.
+   prevents it, unless the whole run is refused. One size that's prevented doesn't cost me the others.
 5. My original and my mask are never overwritten, and no picture is left half written.
 6. A damaged file is refused with a reason, and never becomes a wrong picture.
+7. A size that's too large is refused before any carving, and my output folder is left as it was.
 
 ## Other rules
 - Protected pixels aren't duplicated either, so protection can also prevent a larger size.
@@ -42,9 +43,10 @@
 - Any mask pixel that's neither pure black nor fully transparent protects, even by one part in
   65,535. A mask that protects nothing is refused, since it's probably a mistake.
 - An option that's given twice is refused, so there's at most one mask.
-- A side is from 1 to 500,000 pixels, so that a seam's cost fits in 31 bits. The area has no limit
-  but memory, and running out of that gives exit code 102. Time grows with the square of a very long
-  side, so 500000x1 takes over a minute to reach 1x1.
+- A side is from 1 to 500,000 pixels, so that a seam's cost fits in 31 bits. Time grows with the
+  square of a very long side, so 500000x1 takes over a minute to reach 1x1.
+- The picture's own area has no limit but memory, and running out of that gives exit code 102. But a
+  picture that's over the limit for a size can't be written at its own size.
 - The output folder is made if it's missing, and a picture that's already there is replaced. An
   older picture of a size that's now prevented is left alone.
 - A size that's listed twice is written once. After a failed write, no more sizes are written.

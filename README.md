@@ -12,6 +12,16 @@ limits the threads. If protection prevents a size, the command says so and write
 
     wallpapers: protection prevents 500x1920: at 800x2160, every top-to-bottom seam crosses a protected pixel
 
+A size may have up to 268,435,456 pixels, which is 16384x16384. If one is too large, the command
+stops before it carves anything, makes no folder and writes no size:
+
+    wallpapers: 192000x108000 is too large: making it needs more than 268435456 pixels
+
+It names the first size whose width times its height is over the limit, before it reads any file.
+If there's none, it names the first that would pass the limit on the way, whatever the mask protects.
+That's one that's wider than the picture, and whose width times the picture's height is over the
+limit, or one that's taller, and whose height times the picture's width is.
+
 It exits with 0 if every size was written, 1 if protection prevented one, 2 for a bad argument or
 input, and 3 if a file couldn't be written.
 
@@ -67,7 +77,10 @@ These are proved on the way:
 - The region that's recomputed after a seam holds every cost that changed.
 - Costs are worked out in 16 bits only where they fit, and are then the same as in 32.
 
-Two more things are proved, outside the carver:
+Three more things are proved, outside the carver:
+- No file is read if a size has more pixels than the limit. Nothing is carved and no folder is made
+  unless every size is within it, also on the way. The two checks refuse no other size. Which size
+  is named, and the exit code, are only tested.
 - A file is only written by an all-or-nothing save, at a path that was found not to lead to the
   picture or the mask. That doesn't cover another program changing the folder in the meantime.
 - The branchless form of PNG's filters guesses what the plain form does.

@@ -14,6 +14,14 @@ pub data Dimensions { width: Side, height: Side }
 
 pub fn Dimensions.transposed(self) -> Dimensions { Dimensions { width: @height, height: @width } }
 
+pub fn Dimensions.is_too_large(self) -> Bool { @width * @height > max_pixels }
+
+// Either side may change first, so one that grows counts with the other as it was at the start.
+pub fn Dimensions.is_too_large_on_the_way(self, start: Dimensions) -> Bool {
+  (@width > start.width and @width * start.height > max_pixels)
+    or (@height > start.height and @height * start.width > max_pixels)
+}
+
 // The size is within the limit. So is the picture after either of its sides has changed, unless
 // it's no larger than it was at the start.
 pub spec fn is_affordable(start: Dimensions, size: Dimensions) -> Bool {
@@ -21,6 +29,11 @@ pub spec fn is_affordable(start: Dimensions, size: Dimensions) -> Bool {
   size.width * size.height <= max_pixels
     and size.width * start.height <= room
     and start.width * size.height <= room
+}
+
+// The two checks refuse just the sizes that they have to.
+claim every start: Dimensions, size: Dimensions {
+  is_affordable(start, size) == not (size.is_too_large() or size.is_too_large_on_the_way(start))
 }
 
 pub Dimensions is Shown {

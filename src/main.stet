@@ -120,13 +120,24 @@ fn refuse_to_overwrite(input: cli.File, folder: Path, sizes: [Dimensions]) {
   }
 }
 
+fn too_large(size: Dimensions) -> Refusal {
+  Refusal { message: "{size} is too large: making it needs more than {max_pixels} pixels" }
+}
+
 // Everything that can be refused is checked here, before the slow work. Returns the wallpaper and
 // its color space.
 fn prepare(options: Options) -> (Wallpaper, List<u8>) {
+  if options.sizes.first_where(size => size.is_too_large()) is some(size) { fail too_large(size) }
   (picture, painted) = read_inputs(options.picture, options.protect)
+  original = Wallpaper.of(picture.height, take picture.bands, painted)
+  start = original.size()
+  if options.sizes.first_where(size => size.is_too_large_on_the_way(start)) is some(size) {
+    fail too_large(size)
+  }
+
   refuse_to_overwrite(options.picture, options.out.path(), options.sizes)
   if options.protect is some(mask) { refuse_to_overwrite(mask, options.out.path(), options.sizes) }
-  (Wallpaper.of(picture.height, take picture.bands, painted), picture.color_space)
+  (original, picture.color_space)
 }
 
 type Finished { size: Dimensions, file: List<u8> }

@@ -144,7 +144,7 @@ test "bad input is refused with a reason" with scenarios {
   })
 }
 
-fn too_large(size: Str) -> CommandResult {
+fn refused_as_too_large(size: Str) -> CommandResult {
   failure(2, "{size} is too large: making it needs more than 268435456 pixels")
 }
 
@@ -158,8 +158,8 @@ test "a size of too many pixels is refused before any file is read" with scenari
       ("65536x65536", "65536x65536"),
       ("1366x768 30000x20000 40000x40000", "30000x20000"),
     ] {
-      expect run_command("art.png {sizes} --out sizes") == too_large(named)
-      expect run_command("missing.png {sizes} --out sizes") == too_large(named)
+      expect run_command("art.png {sizes} --out sizes") == refused_as_too_large(named)
+      expect run_command("missing.png {sizes} --out sizes") == refused_as_too_large(named)
     }
 
     for size in ["16384x16384", "500000x536"] {
@@ -186,9 +186,9 @@ test "so is one that passes the limit on the way, whatever the mask protects" wi
     expect run_command("{wide} 1x16384").exit_code == 1
 
     write_file("1x16384.png", "older")
-    expect run_command("{tall} 1x16384 16385x1 20000x1") == too_large("16385x1")
-    expect run_command("{wide} 16384x1 1x20000 1x16385") == too_large("1x20000")
-    expect run_command("{tall} 16385x1 16385x16384") == too_large("16385x16384")
+    expect run_command("{tall} 1x16384 16385x1 20000x1") == refused_as_too_large("16385x1")
+    expect run_command("{wide} 16384x1 1x20000 1x16385") == refused_as_too_large("1x20000")
+    expect run_command("{tall} 16385x1 16385x16384") == refused_as_too_large("16385x16384")
     expect read_file_bytes("1x16384.png") == "older".bytes.list()
     expect read_file_bytes("16384x1.png") is none
   })
