@@ -1,8 +1,9 @@
 #!/usr/bin/env python3
-"""The files are small: a painting with gray grain is at most 15% over zlib's level 6."""
+"""A painting with gray grain is at most 15% over zlib's level 6, and one without hasn't grown."""
 import os
 import random
 import zlib
+from math import exp, sin
 
 import pictures
 
@@ -11,9 +12,28 @@ def painted(width, height, color):
     return [bytes(part for x in range(width) for part in color(x, y)) for y in range(height)]
 
 
+def landscape(x, y):
+    hill = sum(y > 250 + 110 * n + 40 * sin(x / (190 - 30 * n) + n) for n in range(4))
+    if hill == 0:
+        return 70 + y // 4, 120 + y // 6 + x // 200, 210 - y // 7
+    return 130 - 20 * hill + y // 30, 150 - 15 * hill + int(9 * sin(x / 50) * sin(y / 23)), 140 - 20 * hill
+
+
+def waves(x, y):
+    return (int(128 + 50 * sin(x / n + sin(y / 41)) + 30 * sin(y / n + sin(x / 13))) for n in (17, 29, 37))
+
+
+# A kind of grain has a weight for each amount that it may add to a pixel.
 def even(most):
-    """Returns the weight of each amount of grain."""
     return {amount: 1 for amount in range(-most, most + 1)}
+
+
+def bell(spread):
+    return {amount: exp(-(amount / spread) ** 2 / 2) for amount in range(-40, 41)}
+
+
+def specks(one_in):
+    return {-1: 1, 0: 2 * (one_in - 1), 1: 1}
 
 
 def with_gray_grain(rows, weights):
@@ -48,3 +68,24 @@ for most in (1, 3, 8):
     path = rewritten(rows)
     expect_near_level_6(f"the ramp with grain of up to {most}", path)
     assert pictures.read(path) == rows
+
+GRAINS = {
+    "a speck in 5,000": specks(5000),
+    "a speck in 40": specks(40),
+    "a speck in 5": specks(5),
+    "grain of about 2": bell(2),
+    "grain of about 12": bell(12),
+    "grain of up to 40": even(40),
+}
+
+# Each number is the file's size without grain, when the writer took only repeats of 16 bytes or more.
+for name, color, bytes_before in [
+    ("one color", lambda x, y: (90, 120, 150), 5329),
+    ("a landscape", landscape, 73_445),
+    ("waves", waves, 699_433),
+]:
+    painting = painted(1280, 720, color)
+    size = os.path.getsize(rewritten(painting))
+    assert size <= 1.02 * bytes_before, f"{name} grew from {bytes_before} bytes to {size}"
+    for grain, weights in GRAINS.items():
+        expect_near_level_6(f"{name} with {grain}", rewritten(with_gray_grain(painting, weights)))
