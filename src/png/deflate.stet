@@ -212,18 +212,23 @@ fn codes_for_runs(bytes: [u8], runs: [Run]) -> (Code, Code) {
   (Code.new(code_lengths(literals)), Code.new(code_lengths(distances)))
 }
 
-// Each code length is written in 4 bits. Packing them would save little beside a piece's size.
+// A header has 3 bits for the length of each of its own codes.
+const longest_header_code = 7
+
+// The code lengths have a code of their own, since a piece with little grain is only a few hundred
+// bytes.
 fn put_block_header(edit out: Writer, literals: Code, distances: Code) {
+  lengths = literals.lengths + distances.lengths
+  var counts = [0; 19]
+  for length in lengths { counts[length] += 1 }
+  header = Code.new(code_lengths(counts, longest_header_code))
+
   out.put(0b100, 3)
   out.put(literals.lengths.size - first_length_symbol, 5)
   out.put(distances.lengths.size - 1, 5)
   out.put(zlib.header_order.size - 4, 4)
-  for symbol in zlib.header_order {
-    out.put(if symbol < 16 { 4 } else { 0 }, 3)
-  }
-
-  header = Code.new(List.filled(16, u8(4)))
-  for length in literals.lengths + distances.lengths { header.put(edit out, length) }
+  for symbol in zlib.header_order { out.put(header.lengths[symbol], 3) }
+  for length in lengths { header.put(edit out, length) }
 }
 
 type CodeLength = u8 where it <= longest_code
@@ -245,7 +250,7 @@ inline fn Code.in_range(self, symbol: Int, range: Range, number: u16) -> (u64, I
 }
 
 // Returns the lengths of a complete Huffman code for symbols that occur this often.
-fn code_lengths(counts: [Int]) -> List<u8> {
+fn code_lengths(counts: [Int], longest: Int = longest_code) -> List<u8> {
   var weights = copy counts
 
   // A code needs two symbols to be complete.
@@ -255,7 +260,7 @@ fn code_lengths(counts: [Int]) -> List<u8> {
 
   loop {
     depths = tree_depths(weights)
-    if depths.all(depth => depth <= longest_code) { return depths }
+    if depths.all(depth => depth <= longest) { return depths }
 
     // Weights that are more alike make a shallower tree.
     for edit weight in weights { weight = weight.ceil_div(2) }

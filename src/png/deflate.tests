@@ -17,14 +17,15 @@ test "so do repeats at the farthest distance, and just past it" {
 
 test "a long run shrinks to almost nothing" {
   zeros = List.filled(100_000, u8(0))
-  expect to_zlib(zeros).size < 600
+  expect to_zlib(zeros).size < 200
   expect inflate(to_zlib(zeros), zeros.size) == zeros
 }
 
 test "a code is complete and short enough, however lopsided the counts" {
   counts = each(List.filled_by(40, i => 1 << i), [0, 0, 0], [0, 0, 5], [5, 0, 0])
-  lengths = code_lengths(counts)
-  expect lengths.all(length => length <= longest_code)
+  longest = each(longest_code, longest_header_code)
+  lengths = code_lengths(counts, longest)
+  expect lengths.all(length => length <= longest)
   expect lengths.sum(length => if length == 0 { 0 } else { 1 << (15 - Int(length)) }) == 1 << 15
   for symbol, count in counts { expect count == 0 or lengths[symbol] > 0 }
 }
