@@ -20,7 +20,10 @@
   order would give other pictures.
 - **Should a link at an output's name be replaced?** It's neither followed nor replaced. The command
   stops there, with exit code 2 or 3.
-- **Smaller files, or speed?** The writer is built for speed. README.md says what that costs.
+- **Does the allowance of three times the time cover any dozen sizes from 4K?** It's taken to mean a
+  dozen screens. A dozen sizes that are all nearly 4K need almost no carving, so writing is most of
+  their time. The search for short repeats makes those take 2 to 3 times as long, or up to 4 if
+  the grain is colored. Giving up on such grain early could also miss strong gray grain.
 - **Do the trapezoids have to do the recomputing too?** SPEC.md has them fill each cost table, and
   they do. After a seam, the affected region is a few hundred columns wide, which is too little to
   share, so one thread recomputes it in each half of the picture.
@@ -29,7 +32,7 @@
 ## Rules that must always hold
 1. A pixel that I protected is never removed, and my protected subject is never stretched or bent.
 2. Each seam that's removed is the cheapest one that avoids protected pixels.
-3. I get the same picture at any thread count, whichever other sizes I ask for with it.
+3. I get the same file, byte for byte, at any thread count, whichever other sizes I ask for with it.
 4. Every size that I ask for is written with exactly those dimensions, or I'm told that protection
    prevents it, unless the whole run is refused. One size that's prevented doesn't cost me the others.
 5. My original and my mask are never overwritten, and no picture is left half written.
@@ -53,6 +56,8 @@
 - A run that's killed while it saves may leave a hidden temporary file in the output folder.
 - Output has 8 bits for each channel, and is RGB, or RGBA if a pixel isn't opaque. A 16-bit picture
   is rounded, and an animated PNG gives its still picture.
+- A picture without grain is no larger than it would be with only repeats of 16 bytes or more. There's
+  no option that trades a file's size for speed.
 - The color profile and gamma are carried over, apart from a gray picture's ICC profile. Other
   metadata is dropped.
 - A file counts as damaged if its palette, transparency or color space is out of PNG's order, or is

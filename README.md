@@ -25,9 +25,24 @@ limit, or one that's taller, and whose height times the picture's width is.
 It exits with 0 if every size was written, 1 if protection prevented one, 2 for a bad argument or
 input, and 3 if a file couldn't be written.
 
-On four cores, a dozen sizes of a 3840x2160 landscape take about 1 second and 380 MB, and one phone
-size 0.5 seconds and 85 MB. From 7680x4320 they take about 4 seconds and 680 MB, or 3 seconds and
-250 MB.
+On four cores, a dozen sizes of a grainy 3840x2160 landscape take about 1 second and 400 MB, and one
+phone size 0.3 seconds and 100 MB. From 7680x4320 they take about 3.3 seconds and 800 MB, or 1.8
+seconds and 260 MB.
+
+## How large the files are
+That dozen comes to 40 MB, and the landscape at its own size to 6.2 MB. A screen-sized painting with
+gray grain, faint or strong, is at most 15% larger than zlib's level 6 makes the same filtered rows.
+These were measured by test/file_sizes.py:
+
+| Picture | Against level 6 |
+|-|-|
+| A 1920x1080 gradient, with gray grain of up to 1, 3 and 8 levels | 4%, 5% and 8% smaller |
+| Three 1280x720 paintings, with anything from one speck in 5,000 pixels to 40 levels | from 8% smaller to 9% larger |
+
+The writer compresses each piece of a file twice, with repeats of 3 bytes or more and with only those
+of 16 or more, and keeps the smaller (src/png/deflate.stet). With only the long ones, that dozen would
+be 68 MB and take 0.7 seconds. For other 4K pictures, the short ones make it take 1.1 to 2.1 times as
+long.
 
 ## Which seams it takes
 - A pixel's detail is the sum of its differences from its four neighbors, in red, green, blue and
@@ -53,9 +68,7 @@ Seams land all over the picture, so most of the time goes to fetching memory.
 - All the widths share one sequence of seams, and each width's heights start as soon as it's reached
   (src/reshape.stet). A size that a single subject can't fit in isn't carved at all.
 - A PNG's filters are undone for 16 rows at once (src/png/unfilter.stet), and a grainy one is
-  inflated on several threads (src/png/scouts.stet). Writing looks only for long repeats. So a
-  picture with gray grain comes out about 50% larger than a slower search would make it: 20% if the
-  grain is barely there, and 60% if it's strong.
+  inflated on several threads (src/png/scouts.stet).
 
 ## What's proved, and what's tested
 Most of the proofs are about the *carver*, which takes top-to-bottom seams from a picture in memory.
@@ -107,5 +120,6 @@ The command can read only the picture, the mask and the output folder, and write
   is skipped only where it wouldn't help. Those tests' pictures have up to four bands each way.
 - That every size is either written or explained, and the exit codes.
 - That the files are the same on 1, 2, 3 and 8 threads.
+- How large the files are. The times were measured by hand.
 - Reading and writing PNG, which pixels a mask's file protects, and refusing damaged files.
 - That a link to an input is recognized, and a crash or a full disk leaves no half-written picture.

@@ -20,7 +20,8 @@ def landscape(x, y):
 
 
 def waves(x, y):
-    return (int(128 + 50 * sin(x / n + sin(y / 41)) + 30 * sin(y / n + sin(x / 13))) for n in (17, 29, 37))
+    """Short repeats here are mostly chance, and taking them would make the file 5% larger."""
+    return (int(128 + 50 * sin(x / n + sin(y / 41)) + 30 * sin(y / n + sin(x / 13))) for n in (29, 43, 61))
 
 
 # A kind of grain has a weight for each amount that it may add to a pixel.
@@ -82,7 +83,7 @@ GRAINS = {
 for name, color, bytes_before in [
     ("one color", lambda x, y: (90, 120, 150), 5329),
     ("a landscape", landscape, 73_445),
-    ("waves", waves, 699_433),
+    ("waves", waves, 611_869),
 ]:
     painting = painted(1280, 720, color)
     size = os.path.getsize(rewritten(painting))

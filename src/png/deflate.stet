@@ -26,14 +26,16 @@ fn put_empty_block(edit out: Writer, is_last: Bool) {
 // Some bytes as they are, and then a repeat of earlier ones, unless `length` is 0.
 data Run { literals: u32, length: u16, distance: u16 }
 
-// Shorter repeats are mostly chance in a picture, and save too little for the time that they take.
-const shortest_match = 16
+// Gray grain changes a pixel's three colors alike, so its repeats are often just one pixel long.
+const shortest_match = 3
+const long_match = 16
 const longest_match = 258
 const hash_bits = 12
+const mixer: u64 = 0x9e37_79b9_7f4a_7c15
 
 inline fn slot_for(bytes: [u8], at: Int) -> Int {
-  mixed = (bytes.load_le64(at) *% 0x9e37_79b9_7f4a_7c15) ^ bytes.load_le64(at + 8)
-  Int((mixed *% 0x9e37_79b9_7f4a_7c15) >> (64 - hash_bits))
+  mixed = (bytes.load_le64(at) *% mixer) ^ bytes.load_le64(at + 8)
+  Int((mixed *% mixer) >> (64 - hash_bits))
 }
 
 // Returns how many of the bytes from `at` on repeat those from `earlier`, up to `most`.
@@ -49,9 +51,9 @@ inline fn match_length(bytes: [u8], at: Int, earlier: Int, most: Int) -> Int {
   min(length, most)
 }
 
-// Takes each repeat that a table of the latest places finds. The longer it finds none, the more
-// places it skips, so grain takes almost no time.
-simd fn find_runs(bytes: [u8]) -> List<Run> {
+// Takes each long repeat that a table of the latest places finds. The longer it finds none, the
+// more places it skips, so grain takes almost no time.
+simd fn find_long_runs(bytes: [u8]) -> List<Run> {
   var runs = List<Run>(), latest = [u32(0); 1 << hash_bits], start = 0, at = 1
   while at + 32 <= bytes.size {
     // A run of one byte goes at distance 1, which is cheapest.
@@ -67,7 +69,7 @@ simd fn find_runs(bytes: [u8]) -> List<Run> {
     }
 
     // The match still has to cover this place, since the table may only hold earlier ones.
-    earliest = max(max(start, distance), at + shortest_match - longest_match)
+    earliest = max(max(start, distance), at + long_match - longest_match)
     while at > earliest and bytes[at - 1] == bytes[at - 1 - distance] { at -= 1 }
     length = match_length(bytes, at, at - distance, longest_match)
     runs.push(Run { literals: u32(at - start), length: u16(length), distance: u16(distance) })
@@ -77,6 +79,93 @@ simd fn find_runs(bytes: [u8]) -> List<Run> {
 
   runs.push(Run { literals: u32(bytes.size - start), length: 0, distance: 0 })
   runs
+}
+
+// Takes repeats of every length. Like `find_long_runs`, it skips places where it has found none
+// for a while, but slowly, since strong grain has few.
+simd fn find_all_runs(bytes: [u8]) -> List<Run> {
+  (short, middle, long) = (links_for(bytes, 3), links_for(bytes, 6), links_for(bytes, long_key))
+  var runs = List<Run>(), start = 0, at = 1
+  while at + 32 <= bytes.size {
+    // The longer keys are only tried where the short one repeats.
+    nearest = distance_for(short[at])
+    same = (bytes.load_le64(at) ^ bytes.load_le64(at - nearest)).trailing_zeros() / 8
+    var best = Match { length: same, distance: nearest }
+    if best.length >= 3 {
+      best = better(best, match_at(bytes, at, distance_for(middle[at])))
+      best = better(best, best_in_chain(bytes, at, long))
+    }
+
+    if best.length < shortest_match {
+      at += min(1 + ((at - start) >> 3), 16)
+      continue
+    }
+
+    (end, distance) = (at + best.length, best.distance)
+    earliest = max(max(start, distance), end - longest_match)
+    while at > earliest and bytes[at - 1] == bytes[at - 1 - distance] { at -= 1 }
+    runs.push(Run { literals: u32(at - start), length: u16(end - at), distance: u16(distance) })
+    (start, at) = (end, end)
+  }
+
+  runs.push(Run { literals: u32(bytes.size - start), length: 0, distance: 0 })
+  runs
+}
+
+const link_bits = 14
+
+// For each place, returns how far back its next `key_size` bytes were last seen. That's only a
+// guess, since it goes by a hash and wraps at 16 bits, but it never leads to before the start.
+inline fn links_for(bytes: [u8], key_size: Int) -> List<u16> {
+  var links = List.filled(max(bytes.size - 16, 0), u16(0)), latest = [u16(0); 1 << link_bits]
+  for at, edit link in links {
+    key = if key_size <= 8 {
+      bytes.load_le64(at) <<% (64 - 8 * key_size)
+    } else {
+      (bytes.load_le64(at) *% mixer) ^ bytes.load_le64(at + key_size - 8)
+    }
+
+    slot = Int((key *% mixer) >> (64 - link_bits))
+    link = u16.wrap(at) -% replace(edit latest[slot], u16.wrap(at))
+  }
+
+  links
+}
+
+// In place of a link that's out of reach, it's worth trying a run of one byte.
+inline fn distance_for(link: u16) -> Int {
+  if 1 <= link <= farthest_match { link } else { 1 }
+}
+
+data Match { length: Int, distance: Int }
+
+inline fn match_at(bytes: [u8], at: Int, distance: Int) -> Match {
+  Match { length: match_length(bytes, at, at - distance, longest_match), distance }
+}
+
+// A byte that's repeated saves about 4 bits, and each doubling of the distance costs one.
+inline fn Match.saving(self) -> Int { 4 * @length - @distance.bit_width() }
+
+inline fn better(near: Match, far: Match) -> Match {
+  if (far.length > near.length) & (far.saving() > near.saving()) { far } else { near }
+}
+
+const long_key = 12
+const most_tries = 16
+
+// Follows the links from place to place. In faint grain many begin alike, and the latest is seldom
+// the best.
+inline fn best_in_chain(bytes: [u8], at: Int, links: [u16]) -> Match {
+  var tried = match_at(bytes, at, distance_for(links[at])), best = tried
+  for _ in 1..most_tries {
+    if not (long_key <= tried.length < longest_match) { break }
+    distance = tried.distance + links[at - tried.distance]
+    if distance > farthest_match { break }
+    tried = match_at(bytes, at, distance)
+    best = better(best, tried)
+  }
+
+  best
 }
 
 // For each number, the position of the last range that starts at or before it.
@@ -96,11 +185,16 @@ const longest_code = 14
 pub fn compress_piece(bytes: [u8], edit stream: List<u8>) {
   require bytes.size <= 1 << 30
 
-  runs = find_runs(bytes)
+  // Without gray grain, short repeats may be only chance, and then they cost more than they save.
+  (all, long) = (piece_for(bytes, find_all_runs(bytes)), piece_for(bytes, find_long_runs(bytes)))
+  stream.extend(if all.size < long.size { all } else { long })
+}
+
+fn piece_for(bytes: [u8], runs: [Run]) -> List<u8> {
   (literals, distances) = codes_for_runs(bytes, runs)
-  var head = Writer.append_to(stream.take())
+  var head = Writer.new()
   put_block_header(edit head, literals, distances)
-  stream = head.out
+  var stream = head.out
 
   // No byte takes more than 14 bits, alone or in a match.
   var at = stream.size, word = head.buffer, count = head.pending
@@ -113,7 +207,7 @@ pub fn compress_piece(bytes: [u8], edit stream: List<u8>) {
   tail.put(Int(word), count)
   literals.put(edit tail, end_of_block)
   put_empty_block(edit tail, is_last: false)
-  stream = tail.out
+  tail.out
 }
 
 // Writes at `start`, after some bits that are waiting. Returns the same three for what comes next.

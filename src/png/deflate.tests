@@ -15,6 +15,52 @@ test "so do repeats at the farthest distance, and just past it" {
   expect inflate(to_zlib(bytes), bytes.size) == bytes
 }
 
+// Each pixel has one of `levels` values in all three colors.
+fn gray_grain(edit rng: random.Rng, pixels: Int, levels: Int) -> List<u8> {
+  List.filled_by(pixels, _ => u8(rng.below(levels))).flat_map(gray => [gray, gray, gray].list())
+}
+
+type Levels = Int where 1 <= it <= 256
+
+// Only the smaller piece is kept, so a round trip wouldn't show a mistake in the other.
+test "each search finds only true repeats, and covers every byte" (seed: u32, levels: Levels) {
+  var rng = random.new(seed), bytes = List<u8>()
+  for _ in 0..rng.below(8) {
+    bytes.append(gray_grain(edit rng, rng.below(100), levels))
+    bytes.append(rng.bytes(rng.below(40)).repeat(rng.below(12)))
+  }
+
+  expect_true_repeats(bytes)
+}
+
+test "also past the places that 16 bits can tell apart" {
+  var rng = random.new(1)
+  grain = gray_grain(edit rng, 22_000, each(3, 200))
+  expect_true_repeats(grain[..each(32_768, 32_769, 65_536)].repeat(2))
+}
+
+fn expect_true_repeats(bytes: [u8]) {
+  for runs in [find_all_runs(bytes), find_long_runs(bytes)] {
+    var at = 0
+    for run in runs {
+      at += run.literals
+      if run.length == 0 { continue }
+      expect 3 <= run.length <= 258 and 1 <= run.distance <= 32_768
+      expect bytes[at..][..run.length] == bytes[at - run.distance..][..run.length]
+      at += run.length
+    }
+
+    expect at == bytes.size
+  }
+}
+
+test "gray grain costs much less than three times its levels' bits" {
+  var rng = random.new(1)
+  bits = each(2, 4, 6)
+  bytes = gray_grain(edit rng, 10_000, 1 << bits)
+  expect 8 * to_zlib(bytes).size < 2 * bits * 10_000
+}
+
 test "a long run shrinks to almost nothing" {
   zeros = List.filled(100_000, u8(0))
   expect to_zlib(zeros).size < 200
