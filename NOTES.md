@@ -20,10 +20,6 @@
   order would give other pictures.
 - **Should a link at an output's name be replaced?** It's neither followed nor replaced. The command
   stops there, with exit code 2 or 3.
-- **Does the allowance of three times the time cover any dozen sizes from 4K?** It's taken to mean a
-  dozen screens. A dozen sizes that are all nearly 4K need almost no carving, so writing is most of
-  their time. The search for short repeats makes those take 2 to 3 times as long, or up to 4 if
-  the grain is colored. Giving up on such grain early could also miss strong gray grain.
 - **Do the trapezoids have to do the recomputing too?** SPEC.md has them fill each cost table, and
   they do. After a seam, the affected region is a few hundred columns wide, which is too little to
   share, so one thread recomputes it in each half of the picture.
@@ -56,8 +52,9 @@
 - A run that's killed while it saves may leave a hidden temporary file in the output folder.
 - Output has 8 bits for each channel, and is RGB, or RGBA if a pixel isn't opaque. A 16-bit picture
   is rounded, and an animated PNG gives its still picture.
-- A picture without grain is no larger than it would be with only repeats of 16 bytes or more. There's
-  no option that trades a file's size for speed.
+- Small files come before speed, and there's no option for that. A dozen sizes from 4K may take up to
+  three times as long as they would with only repeats of 16 bytes or more. A picture without grain
+  is at most 2% larger than those alone would make it.
 - The color profile and gamma are carried over, apart from a gray picture's ICC profile. Other
   metadata is dropped.
 - A file counts as damaged if its palette, transparency or color space is out of PNG's order, or is

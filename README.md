@@ -39,10 +39,11 @@ These were measured by test/file_sizes.py:
 | A 1920x1080 gradient, with gray grain of up to 1, 3 and 8 levels | 4%, 5% and 8% smaller |
 | Three 1280x720 paintings, with anything from one speck in 5,000 pixels to 40 levels | from 8% smaller to 9% larger |
 
-The writer compresses each piece of a file twice, with repeats of 3 bytes or more and with only those
-of 16 or more, and keeps the smaller (src/png/deflate.stet). With only the long ones, that dozen would
-be 68 MB and take 0.7 seconds. For other 4K pictures, the short ones make it take 1.1 to 2.1 times as
-long.
+The writer searches each piece of a file twice, for repeats of 3 bytes or more and for only those of
+16 or more, and keeps what's smaller (src/png/deflate.stet). With only the long ones, that dozen would
+be 68 MB and take 0.7 seconds. For other 4K pictures, the short ones make a dozen screens take up to
+1.7 times as long. Sizes that are all nearly 4K need little carving, so those take 2 to 3 times as
+long, and the most with colored grain.
 
 ## Which seams it takes
 - A pixel's detail is the sum of its differences from its four neighbors, in red, green, blue and

@@ -186,12 +186,21 @@ pub fn compress_piece(bytes: [u8], edit stream: List<u8>) {
   require bytes.size <= 1 << 30
 
   // Without gray grain, short repeats may be only chance, and then they cost more than they save.
-  (all, long) = (piece_for(bytes, find_all_runs(bytes)), piece_for(bytes, find_long_runs(bytes)))
-  stream.extend(if all.size < long.size { all } else { long })
+  var piece = piece_for(bytes, plan_for(bytes, find_long_runs(bytes)))
+  all = plan_for(bytes, find_all_runs(bytes))
+  if all.estimated_bits < 8 * piece.size {
+    other = piece_for(bytes, all)
+    if other.size < piece.size { piece = other }
+  }
+
+  stream.extend(piece)
 }
 
-fn piece_for(bytes: [u8], runs: [Run]) -> List<u8> {
-  (literals, distances) = codes_for_runs(bytes, runs)
+// How to write some bytes. The estimate leaves out the header, and goes by a sample of long runs.
+type Plan { runs: List<Run>, literals: Code, distances: Code, estimated_bits: Int }
+
+fn piece_for(bytes: [u8], plan: Plan) -> List<u8> {
+  (runs, literals, distances) = (plan.runs, plan.literals, plan.distances)
   var head = Writer.new()
   put_block_header(edit head, literals, distances)
   var stream = head.out
@@ -280,7 +289,7 @@ inline fn put_bits(
 const sampled = 8
 const block_size = 64
 
-fn codes_for_runs(bytes: [u8], runs: [Run]) -> (Code, Code) {
+fn plan_for(bytes: [u8], take runs: List<Run>) -> Plan {
   var literals = [0; zlib.literal_symbols], distances = [0; zlib.distance_symbols], at = 0
   var tallies = [[u32(0); 256]; 4], skipped_any = false
   for run in runs {
@@ -303,7 +312,11 @@ fn codes_for_runs(bytes: [u8], runs: [Run]) -> (Code, Code) {
   }
 
   literals[end_of_block] = 1
-  (Code.new(code_lengths(literals)), Code.new(code_lengths(distances)))
+  (literal_code, distance_code) =
+    (Code.new(code_lengths(literals)), Code.new(code_lengths(distances)))
+  estimated_bits = literal_code.bits_for(literals, length_ranges)
+    + distance_code.bits_for(distances, distance_ranges)
+  Plan { runs, literals: literal_code, distances: distance_code, estimated_bits }
 }
 
 // A header has 3 bits for the length of each of its own codes.
@@ -335,6 +348,14 @@ fn Code.new(lengths: [u8]) -> Code {
 
 inline fn Code.put(self, edit out: Writer, symbol: Int) {
   out.put(@codes[symbol], @lengths[symbol])
+}
+
+// Returns the bits that symbols take if they occur this often. The last ones stand for `ranges`.
+fn Code.bits_for(self, counts: [Int], ranges: [Range]) -> Int {
+  var bits = 0
+  for symbol, count in counts { bits += count * @lengths[symbol] }
+  for i, count in counts.last_items(ranges.size) { bits += count * ranges[i].extra_bits }
+  bits
 }
 
 // Returns a symbol's code with the extra bits for a number in its range, and how many bits that is.

@@ -61,6 +61,13 @@ test "gray grain costs much less than three times its levels' bits" {
   expect 8 * to_zlib(bytes).size < 2 * bits * 10_000
 }
 
+test "a plan's estimate is its piece's size, less the header" {
+  var rng = random.new(1)
+  bytes = gray_grain(edit rng, 10_000, each(2, 16, 256))
+  plan = plan_for(bytes, find_all_runs(bytes))
+  expect 0 < piece_for(bytes, plan).size - plan.estimated_bits / 8 < 200
+}
+
 test "a long run shrinks to almost nothing" {
   zeros = List.filled(100_000, u8(0))
   expect to_zlib(zeros).size < 200
