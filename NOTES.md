@@ -4,26 +4,6 @@
 - **Should a picture be scaled before it's carved?** SPEC.md speaks only of seams, and scaling would
   resample protected pixels, so nothing is scaled. A size far below the original's therefore loses
   most of the background.
-- **How hard must the command try before it blames protection?** Each seam has to be the cheapest,
-  so it doesn't search for dearer seams that would have left more room later. It tries the width
-  first and then the height first, and gives up when both run out of seams. With a dense scatter of
-  single pixels, another choice and order of seams can sometimes reach a size that it refuses.
-- **Should pixels that touch at a corner count as one subject?** They don't, so a seam can pass
-  between them, and a diagonal stroke one pixel thick can be squashed upright. None of its pixels is
-  lost. Forbidding such seams would keep its shape, and prevent more sizes.
-- **May protected pixels be duplicated?** SPEC.md only forbids removing them. They aren't, so a
-  protected horizon prevents every wider size. Allowing it would stretch the subject.
-- **Should each size be saved as soon as it's made?** All are made first, and then saved in the order
-  given. So one size that's too large for memory, or a Ctrl-C, costs them all.
-- **Should a side that shrinks go first?** The width always does, so the picture passes through its
-  new width at its old height. From 20x10000 to 10000x20 that takes 15 seconds and 1.8 GB. The other
-  order would give other pictures.
-- **Should a link at an output's name be replaced?** It's neither followed nor replaced. The command
-  stops there, with exit code 2 or 3.
-- **Do the trapezoids have to do the recomputing too?** SPEC.md has them fill each cost table, and
-  they do. After a seam, the affected region is a few hundred columns wide, which is too little to
-  share, so one thread recomputes it in each half of the picture.
-- **Which file formats?** SPEC.md names none. Only PNG is read and written.
 
 ## Rules that must always hold
 1. A pixel that I protected is never removed, and my protected subject is never stretched or bent.
@@ -38,7 +18,9 @@
 ## Other rules
 - Protected pixels aren't duplicated either, so protection can also prevent a larger size.
 - Each connected area of the mask keeps its shape, but separate areas may move against each other.
-  Pixels that touch only at a corner are separate.
+- Protection is blamed once the cheapest seams run out in both orders. The command doesn't search for
+  dearer ones that would have left more room, so with a dense scatter of single pixels it can refuse
+  a size that other seams would reach.
 - Any mask pixel that's neither pure black nor fully transparent protects, even by one part in
   65,535. A mask that protects nothing is refused, since it's probably a mistake.
 - An option that's given twice is refused, so there's at most one mask.
@@ -48,8 +30,14 @@
   picture that's over the limit for a size can't be written at its own size.
 - The output folder is made if it's missing, and a picture that's already there is replaced. An
   older picture of a size that's now prevented is left alone.
+- All sizes are made first, and then saved in the order given, so a Ctrl-C before that costs them all.
+- A link at an output's name is neither followed nor replaced. The run stops there, with exit code 2
+  or 3.
 - A size that's listed twice is written once. After a failed write, no more sizes are written.
 - A run that's killed while it saves may leave a hidden temporary file in the output folder.
+- The trapezoids need only fill each new cost table. After a seam, one thread recomputes the affected
+  region in each half of the picture.
+- PNG is the only format that's read or written.
 - Output has 8 bits for each channel, and is RGB, or RGBA if a pixel isn't opaque. A 16-bit picture
   is rounded, and an animated PNG gives its still picture.
 - Small files come before speed, and there's no option for that. A dozen sizes from 4K may take up to

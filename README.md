@@ -12,6 +12,9 @@ limits the threads. If protection prevents a size, the command says so and write
 
     wallpapers: protection prevents 500x1920: at 800x2160, every top-to-bottom seam crosses a protected pixel
 
+Paint a thin slanting stroke at least two pixels thick. Pixels that touch only at a corner are
+separate subjects, so a seam can pass between them and squash a thinner stroke upright.
+
 A size may have up to 268,435,456 pixels, which is 16384x16384. If one is too large, the command
 stops before it carves anything, makes no folder and writes no size:
 
