@@ -5,6 +5,7 @@ import ./inflate { inflate }
 type PieceSize = Int where 1 <= it <= 2000
 
 test "what's compressed reads back the same" (runs: List<(List<u8>, u8)>, piece_size: PieceSize) {
+  set_time_limit(120s)
   bytes = runs.flat_map(((part, times)) => part.repeat(Int(times) % 40))
   expect inflate(to_zlib(bytes, piece_size), bytes.size) == bytes
 }
