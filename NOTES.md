@@ -1,9 +1,9 @@
 # Notes
 
 ## Open questions
-- **Should a picture be scaled before it's carved?** SPEC.md speaks only of seams, and scaling would
-  resample protected pixels, so nothing is scaled. A size far below the original's therefore loses
-  most of the background.
+- **What should happen if `--scale`'s lines can't be printed,** as after `| head -1` or on a full
+  disk? The sizes matter more (rule 4), so they're all still written, and the exit code is about them
+  alone. Each lost line is reported on standard error, unless the reader had stopped reading.
 
 ## Rules that must always hold
 1. A pixel that I protected is never removed, and my protected subject is never stretched or bent.
@@ -14,8 +14,19 @@
 5. My original and my mask are never overwritten, and no picture is left half written.
 6. A damaged file is refused with a reason, and never becomes a wrong picture.
 7. A size that's too large is refused before any carving, and my output folder is left as it was.
+8. Scaling keeps my subject whole and in proportion. Both sides get the same scale, to within a
+   pixel, and every scaled pixel that covers part of a protected one reaches the finished picture
+   unchanged.
+9. With `--scale`, a size that has the picture's exact shape, and is no larger, is never prevented
+   and has no seam removed or duplicated.
+
+With `--scale`, the rules about seams and protected pixels, here and below, are about the scaled copy
+that's used. Rule 3 holds with it or without.
 
 ## Other rules
+- Without `--scale` nothing is scaled, so a size far below the original's loses most of the
+  background.
+- Crowding is measured on the scaled mask, where areas that lay close together may have become one.
 - Protected pixels aren't duplicated either, so protection can also prevent a larger size.
 - Each connected area of the mask keeps its shape, but separate areas may move against each other.
 - Protection is blamed once the cheapest seams run out in both orders. The command doesn't search for
