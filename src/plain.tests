@@ -109,6 +109,47 @@ pub fn reshape(rows: Rows, width: Int, height: Int) -> Rows? {
     else width_then_height(transposed(rows), height, width).map(result => transposed(result))
 }
 
+fn nearest(total: Int, count: Int) -> Int { total / count + Int(2 * (total % count) >= count) }
+
+// Cuts a side into `from * to` equal parts. Returns, for each new pixel, how many of its parts are
+// in each old one.
+fn parts_covered(from: Int, to: Int) -> List<Map<Int, Int>> {
+  var counts = List.filled(to, Map<Int, Int>())
+  for part in 0..from * to { counts[part / from].increment(part / to) }
+  counts
+}
+
+// Each pixel comes with its area.
+fn averaged(covered: [(Pixel, Int)]) -> Pixel {
+  parts = covered.map(((pixel, area)) => (pixel.color.le_bytes(), area))
+  is_hidden = parts.all(((bytes, _)) => bytes[3] == 0)
+  var color: u32 = 0
+  for channel in 0..4 {
+    var total = 0, weights = 0
+    for (bytes, area) in parts {
+      weight = if channel == 3 or is_hidden { area } else { area * bytes[3] }
+      total += weight * bytes[channel]
+      weights += weight
+    }
+
+    color |= u32(nearest(total, weights)) << (8 * channel)
+  }
+
+  Pixel { color, is_protected: covered.any(((pixel, _)) => pixel.is_protected) }
+}
+
+pub fn scaled(rows: Rows, width: Int, height: Int) -> Rows {
+  columns = parts_covered(rows[0].size, width)
+  parts_covered(rows.size, height).map(down => columns.map(across => {
+    var covered = List<(Pixel, Int)>()
+    for y, tall in down {
+      for x, wide in across { covered.push((rows[y][x], tall * wide)) }
+    }
+
+    averaged(covered)
+  }))
+}
+
 pub fn to_wallpaper(rows: Rows) -> Wallpaper {
   bands = List.filled_by(rows.size.ceil_div(14), number => to_pixels(rows, number))
   Wallpaper { width: rows[0].size, height: rows.size, bands }
