@@ -150,6 +150,19 @@ pub fn scaled(rows: Rows, width: Int, height: Int) -> Rows {
   }))
 }
 
+// Returns each try's width and height, largest first.
+pub fn tries(w: Int, h: Int, width: Int, height: Int) -> List<(Int, Int)> {
+  whole = 8 * w * h  // This stands for a scale of 1.
+  ratios = [min(whole / w * width, whole), min(whole / h * height, whole)].sorted()
+  var found = List<(Int, Int)>()
+  for step in 0..9 {
+    scale = ratios[1] - (ratios[1] - ratios[0]) / 8 * step
+    found.push_unique((max(nearest(w * scale, whole), 1), max(nearest(h * scale, whole), 1)))
+  }
+
+  found
+}
+
 pub fn to_wallpaper(rows: Rows) -> Wallpaper {
   bands = List.filled_by(rows.size.ceil_div(14), number => to_pixels(rows, number))
   Wallpaper { width: rows[0].size, height: rows.size, bands }
