@@ -1,6 +1,6 @@
 // The connected areas of a mask. A seam passes each one wholly on its left or its right, so they
 // keep their shapes whatever is carved. Pixels that touch only at a corner are separate.
-import ./columns { Pixels, band_rows }
+import ./columns { band_rows }
 import ./tiling { Span }
 import ./wallpaper { Wallpaper }
 
@@ -11,8 +11,13 @@ pub data Areas { count: Int, widest: Int, tallest: Int }
 type Area { parent: Int, columns: Span, rows: Span }
 
 pub fn measure(picture: Wallpaper) -> Areas {
+  measure_mask(picture.bands.map(band => band.protected[..]))
+}
+
+// `mask` has each band's protected lanes.
+pub fn measure_mask(mask: [[u16]]) -> Areas {
   var areas = List<Area>(), above = List<(Span, Int)>()
-  for number, band in picture.bands {
+  for number, band in mask {
     for row, runs in runs_in(band) {
       above = add_row(edit areas, number * band_rows + row, runs, above)
     }
@@ -30,17 +35,17 @@ pub fn measure(picture: Wallpaper) -> Areas {
 }
 
 // Returns each row's runs of protected pixels, from the left.
-fn runs_in(band: Pixels) -> List<List<Span>> {
+fn runs_in(protected: [u16]) -> List<List<Span>> {
   var runs = List.filled(band_rows, List<Span>()), before: u16 = 0
-  if not has_protection(band.protected) { return runs }
-  for x, lanes in band.protected {
+  if not has_protection(protected) { return runs }
+  for x, lanes in protected {
     var changed = lanes ^ before
     while changed != 0 {
       lane = changed.trailing_zeros()
       if edit runs[lane - 1].last() is some(run) and run.end > x {
         run.end = x
       } else {
-        runs[lane - 1].push(Span { start: x, end: band.protected.size })
+        runs[lane - 1].push(Span { start: x, end: protected.size })
       }
 
       changed &= changed - 1

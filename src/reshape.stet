@@ -84,6 +84,12 @@ fn foreseen_obstacle(subjects: Areas, start: Dimensions, size: Dimensions) -> Ob
   }
 }
 
+// Whatever other areas there are, one of them stops this size in both orders.
+pub fn is_ruled_out(subjects: Areas, start: Dimensions, size: Dimensions) -> Bool {
+  is_stopped(start.width, size.width, subjects.widest)
+    or is_stopped(start.height, size.height, subjects.tallest)
+}
+
 fn is_stopped(from: Side, to: Side, subject: Int) -> Bool {
   to < subject or (subject == from and to > from)
 }

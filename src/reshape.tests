@@ -156,7 +156,11 @@ fn expect_shortcuts_change_nothing(rows: plain.Rows) {
   })
 
   (actual, expected) = (outcomes_for(rows, sizes), without_shortcuts(rows, sizes))
-  for size in sizes { expect (size, actual[size]) == (size, expected[size]) }
+  start = Dimensions { width: rows[0].size, height: rows.size }
+  for size in sizes {
+    expect (size, actual[size]) == (size, expected[size])
+    if is_ruled_out(subjects, start, size) { expect expected[size] is :prevented(_) }
+  }
 }
 
 // That's two to four bands, whichever way it's turned.

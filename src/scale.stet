@@ -9,6 +9,10 @@ import ./wallpaper { Color, Wallpaper }
 // one `from`, so that all their edges are at whole numbers.
 data Axis { from: Side, to: Side }
 
+fn axes(from: Dimensions, to: Dimensions) -> (Axis, Axis) {
+  (Axis { from: from.width, to: to.width }, Axis { from: from.height, to: to.height })
+}
+
 // Returns the old pixels that a new one covers.
 fn Axis.covered(self, new: Int) -> Span {
   Span { start: new * @from / @to, end: ((new + 1) * @from).ceil_div(@to) }
@@ -24,14 +28,21 @@ pub fn rounded_quotient(total: Int, count: Int) -> Int { (2 * total + count) / (
 
 pub fn scaled(picture: Wallpaper, size: Dimensions) -> Wallpaper {
   if size == picture.size() { return picture.duplicate() }
-  across = Axis { from: picture.width, to: size.width }
-  down = Axis { from: picture.height, to: size.height }
+  (across, down) = axes(picture.size(), size)
   bands = parallel.filled_by(size.height.ceil_div(band_rows), number => Pixels {
     colors: colors_of_band(picture, number, across, down),
     protected: mask_of_band(picture, number, across, down),
   })
 
   Wallpaper { width: size.width, height: size.height, bands }
+}
+
+// Returns just the scaled picture's protected lanes, which takes a small part of the time.
+pub fn scaled_mask(picture: Wallpaper, size: Dimensions) -> List<List<u16>> {
+  (across, down) = axes(picture.size(), size)
+  parallel.filled_by(size.height.ceil_div(band_rows), number => {
+    mask_of_band(picture, number, across, down)
+  })
 }
 
 // A pixel is protected if it covers any part of a protected one.

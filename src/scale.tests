@@ -66,8 +66,9 @@ test "it makes what the plain version does, in every lane" (
   }
 
   size = Dimensions { width: min(widths.0, widths.1), height: min(heights.0, heights.1) }
-  expect scaled(plain.to_wallpaper(rows), size)
-    == plain.to_wallpaper(plain.scaled(rows, size.width, size.height))
+  expected = plain.to_wallpaper(plain.scaled(rows, size.width, size.height))
+  expect scaled(plain.to_wallpaper(rows), size) == expected
+  expect scaled_mask(plain.to_wallpaper(rows), size) == expected.bands.map(band => band.protected)
 }
 
 test "white stays white where a sum needs more than 32 bits" {
