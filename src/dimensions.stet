@@ -14,6 +14,10 @@ pub data Dimensions { width: Side, height: Side }
 
 pub fn Dimensions.transposed(self) -> Dimensions { Dimensions { width: @height, height: @width } }
 
+pub spec fn Dimensions.fits_in(self, other: Dimensions) -> Bool {
+  @width <= other.width and @height <= other.height
+}
+
 pub fn Dimensions.is_too_large(self) -> Bool { @width * @height > max_pixels }
 
 // Either side may change first, so one that grows counts with the other as it was at the start.

@@ -152,10 +152,16 @@ fn write_sizes(
   proved require every size in sizes { is_affordable(picture.size(), size) }
 
   io.make_folders(folder)
-  outcomes = reshape.reshape(picture, sizes, cores.count(), turned => Finished {
-    size: Dimensions { width: turned.height, height: turned.width },
-    file: encode.encode(turned, color_space),
-  })
+  outcomes = reshape.reshape(
+    picture,
+    proof_only(picture.size()),
+    sizes,
+    cores.count(),
+    turned => Finished {
+      size: Dimensions { width: turned.height, height: turned.width },
+      file: encode.encode(turned, color_space),
+    },
+  )
 
   var made_all = true
   for size in Set.of(sizes) {

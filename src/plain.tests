@@ -163,6 +163,42 @@ pub fn tries(w: Int, h: Int, width: Int, height: Int) -> List<(Int, Int)> {
   found
 }
 
+// Returns the width and the height of each connected protected area.
+fn area_sizes(take rows: Rows) -> List<(Int, Int)> {
+  var sizes = List<(Int, Int)>()
+  for i in 0..rows.size * rows[0].size {
+    var todo = [(i % rows[0].size, i / rows[0].size)].list(), xs = Set<Int>(), ys = Set<Int>()
+    while todo.pop() is some((x, y)) {
+      if not (0 <= y < rows.size and 0 <= x < rows[y].size and rows[y][x].is_protected) { continue }
+      rows[y][x].is_protected = false
+      xs.add(x)
+      ys.add(y)
+      todo.extend([(x - 1, y), (x + 1, y), (x, y - 1), (x, y + 1)])
+    }
+
+    if not xs.is_empty() { sizes.push((xs.size, ys.size)) }
+  }
+
+  sizes
+}
+
+fn is_crowded(rows: Rows, width: Int, height: Int) -> Bool {
+  area_sizes(rows).any(((wide, tall)) => {
+    (rows[0].size > width and F64(wide) > 0.75 * F64(width))
+      or (rows.size > height and F64(tall) > 0.75 * F64(height))
+  })
+}
+
+// Returns the scaled copy that a size is made from, or none if protection prevents it.
+pub fn chosen_try(rows: Rows, width: Int, height: Int) -> Rows? {
+  copies = tries(rows[0].size, rows.size, width, height).map(((w, h)) => scaled(rows, w, h))
+  for scaled_copy in copies.sorted_by(each => is_crowded(each, width, height)) {
+    if reshape(scaled_copy, width, height) is not none { return scaled_copy }
+  }
+
+  none
+}
+
 pub fn to_wallpaper(rows: Rows) -> Wallpaper {
   bands = List.filled_by(rows.size.ceil_div(14), number => to_pixels(rows, number))
   Wallpaper { width: rows[0].size, height: rows.size, bands }

@@ -19,15 +19,17 @@ pub type Outcome<T> = made(T) | prevented(Obstacle)
 // since a change of height can open a way between protected areas.
 //
 // Each picture is passed to `finish` as soon as it's made, transposed. At most `threads` jobs run
-// at once.
+// at once. `unscaled` is the size that the picture was read at, which the limit goes by.
 pub fn reshape<T: Owned>(
   take picture: Wallpaper,
+  unscaled: ProofOnly<Dimensions>,
   sizes: [Dimensions],
   threads: Int,
   finish: pure fn(Viewed) -> T,
 ) -> Map<Dimensions, Outcome<T>> {
   require threads > 0
-  proved require every size in sizes { is_affordable(picture.size(), size) }
+  proved require picture.size().fits_in(unscaled)
+  proved require every size in sizes { is_affordable(unscaled, size) }
 
   protected_count = picture.with_view(view => view.protected_count())
   subjects = areas.measure(picture)

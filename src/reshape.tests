@@ -7,7 +7,8 @@ type Target = Int where 1 <= it <= 15
 type Targets = List<(Target, Target)> where it.size <= 4
 
 fn outcomes_for(rows: plain.Rows, sizes: [Dimensions]) -> Map<Dimensions, Outcome<Wallpaper>> {
-  reshape(plain.to_wallpaper(rows), sizes, 4, turned => turned.transposed())
+  picture = plain.to_wallpaper(rows)
+  reshape(picture, proof_only(picture.size()), sizes, 4, turned => turned.transposed())
 }
 
 test "each size is what the plain version makes of it alone" (

@@ -1,10 +1,47 @@
-// A *try* is a size that the picture is scaled to, for one requested size to be carved from.
+// Carves each size from a scaled copy of the picture. A *try* is a size that the copy may have.
 import parallel
 import ./areas { Areas }
-import ./dimensions { Dimensions, Side }
-import ./reshape
+import ./dimensions { Dimensions, Side, is_affordable }
+import ./reshape { Outcome }
 import ./scale { rounded_quotient }
-import ./wallpaper { Wallpaper }
+import ./wallpaper { Viewed, Wallpaper }
+
+// Does what `reshape.reshape` does, with each size's first try that reaches it. `finish` is also
+// told which try that was.
+pub fn reshape_scaled<T: Owned>(
+  picture: Wallpaper,
+  sizes: [Dimensions],
+  threads: Int,
+  finish: pure fn(Viewed, Dimensions) -> T,
+) -> Map<Dimensions, Outcome<T>> {
+  require threads > 0
+  proved require every size in sizes { is_affordable(picture.size(), size) }
+
+  plans = Set.of(sizes).keys().map(size => plan_for(picture, size))
+  var outcomes = Map<Dimensions, Outcome<T>>()
+  for turn in 0..=steps {
+    waiting =
+      plans.filter(plan => turn < plan.order.size and outcomes.get(plan.size) is not some(:made(_)))
+
+    // Sizes with the same try share its seams. Only one scaled copy is kept at a time.
+    for start, group in waiting.group_by(plan => plan.order[turn]) {
+      var tried = reshape.reshape(
+        scale.scaled(picture, start),
+        proof_only(picture.size()),
+        group.map(plan => plan.size),
+        threads,
+        turned => finish(turned, start),
+      )
+
+      for plan in group {
+        outcome = tried.swap_remove(plan.size) else panic("every size has an outcome")
+        if outcome is :made(_) or start == plan.largest { outcomes[plan.size] = outcome }
+      }
+    }
+  }
+
+  outcomes
+}
 
 const steps = 8
 

@@ -1,4 +1,6 @@
-import ./plain
+import random
+import ./plain { Sample }
+import ./reshape { Obstacle }
 
 fn sized(text: Str) -> Dimensions { Dimensions.read(text) else panic("{text} isn't a size") }
 
@@ -65,4 +67,133 @@ test "a try that's no wider than the size isn't crowded by a wide subject" {
 
 test "of the tries that a subject rules out, only the largest is carved, and last" {
   expect order_for(with_boxes(32, 16, [[0, 31, 6, 7]]), "4x8") == "4x2 16x8"
+}
+
+data Made { start: Dimensions, picture: Wallpaper }
+
+fn outcomes_for(rows: plain.Rows, sizes: [Dimensions]) -> Map<Dimensions, Outcome<Made>> {
+  reshape_scaled(plain.to_wallpaper(rows), sizes, 4, (turned, start) => Made {
+    start,
+    picture: turned.transposed(),
+  })
+}
+
+fn outcome_for(rows: plain.Rows, size: Dimensions) -> Outcome<Made> {
+  outcomes_for(rows, [size])[size]
+}
+
+type Length = Int where 1 <= it <= 20
+type Target = Int where 1 <= it <= 12
+type Targets = List<(Target, Target)> where it.size <= 3
+type BoxCount = Int where 0 <= it <= 4
+
+fn with_subjects(sample: Sample, width: Int, height: Int, count: Int) -> plain.Rows {
+  var rng = random.new(sample.seed)
+  var rows = Sample { ..sample, protection: :nothing }.rows(width, height)
+  for _ in 0..count {
+    (left, top) = (rng.below(width), rng.below(height))
+    (right, bottom) = (left + rng.below(width - left), top + rng.below(height - top))
+    for edit row in rows[top..=bottom] {
+      for edit pixel in row[left..=right] { pixel.is_protected = true }
+    }
+  }
+
+  rows
+}
+
+fn expect_plain_outcomes(rows: plain.Rows, sizes: [Dimensions]) {
+  outcomes = outcomes_for(rows, sizes)
+  for size in sizes {
+    if plain.chosen_try(rows, size.width, size.height) is some(chosen) {
+      made = plain.reshape(chosen, size.width, size.height) else panic("that's why it was chosen")
+      start = Dimensions { width: chosen[0].size, height: chosen.size }
+      expect outcomes[size] == :made(Made { start, picture: plain.to_wallpaper(made) })
+    } else {
+      (width, height) = plain.tries(rows[0].size, rows.size, size.width, size.height)[0]
+      largest = plain.to_wallpaper(plain.scaled(rows, width, height))
+      today = reshape.reshape(largest, proof_only(largest.size()), [size], 1, _ => true)
+      :prevented(obstacle) = today[size] else panic("no try reaches this size")
+      expect outcomes[size] == :prevented(obstacle)
+    }
+  }
+}
+
+test "each size is what the plain version makes of it alone" (
+  sample: Sample,
+  width: Length,
+  height: Length,
+  count: BoxCount,
+  targets: Targets,
+) {
+  set_time_limit(120s)
+  sizes = targets.map(target => Dimensions { width: target.0, height: target.1 })
+  expect_plain_outcomes(with_subjects(sample, width, height, count), sizes)
+  expect_plain_outcomes(sample.rows(width, height), sizes)
+}
+
+test "a try that only carving shows to be stuck gives way to the next" {
+  // Each subject is narrow, but together they're too wide at first.
+  rows = with_boxes(64, 32, [[4, 15, 8, 23], [24, 35, 8, 23], [44, 55, 8, 23]])
+  expect plan_for(plain.to_wallpaper(rows), sized("16x32")).order[0] == sized("64x32")
+  expect outcome_for(rows, sized("16x32")) is :made(made) and made.start.width < 32
+  expect_plain_outcomes(rows, [sized("16x32"), sized("40x32")])
+}
+
+test "the largest try is the one that's explained, though others were carved" {
+  // They're too wide together in the larger tries, and in the smaller they fill the height.
+  rows = with_boxes(32, 32, [[0, 5, 2, 29], [12, 17, 2, 29], [24, 29, 2, 29]])
+  expect order_for(rows, "8x32") == "32x32 26x26 23x23 20x20 17x17 29x29"
+  expect outcome_for(rows, sized("8x32"))
+    == :prevented(Obstacle { at: sized("18x32"), direction: :vertical })
+}
+
+test "and also when it was ruled out" {
+  rows = with_boxes(32, 16, [[0, 11, 0, 15], [16, 23, 0, 15]])
+  expect outcome_for(rows, sized("4x8"))
+    == :prevented(Obstacle { at: sized("10x8"), direction: :vertical })
+}
+
+type Factor = Int where 1 <= it <= 5
+
+// This and the next test don't use the plain version of scaling.
+test "a size of the picture's own shape is just the scaled copy, whatever is protected" (
+  sample: Sample,
+  shape: (Target, Target),
+  factors: (Factor, Factor),
+) {
+  (large, small) = (max(factors.0, factors.1), min(factors.0, factors.1))
+  rows = sample.rows(shape.0 * large, shape.1 * large)
+  size = Dimensions { width: shape.0 * small, height: shape.1 * small }
+  expect outcome_for(rows, size)
+    == :made(Made { start: size, picture: scale.scaled(plain.to_wallpaper(rows), size) })
+}
+
+type Large = Int where 8 <= it <= 60
+
+test "a subject comes through whole and in proportion" (
+  sample: Sample,
+  width: Large,
+  height: Large,
+  target: (Large, Large),
+) {
+  rows = with_subjects(sample, width, height, 1)
+  size = Dimensions { width: target.0, height: target.1 }
+  :made(made) = outcome_for(rows, size) else return
+  expect made.picture.size() == size
+  expect (made.start.width * height - made.start.height * width).abs() < width + height
+
+  // The scaled pixels that reach into the box are still together, and have their colors.
+  top = rows.find_where(row => row.any(pixel => pixel.is_protected)) else panic("there's a box")
+  left = rows[top].find_where(pixel => pixel.is_protected) else panic("it's in this row")
+  right = left + rows[top].count(pixel => pixel.is_protected)
+  bottom = top + rows.count(row => row[left].is_protected)
+  (w, h) = (made.start.width, made.start.height)
+  subject = plain.to_rows(scale.scaled(plain.to_wallpaper(rows), made.start))[
+    top * h / height..(bottom * h).ceil_div(height)
+  ].map(row => copy row[left * w / width..(right * w).ceil_div(width)])
+  result = plain.to_rows(made.picture)
+  corner = result.flatten().find_where(pixel => pixel.is_protected) else panic("it's gone")
+  for y, row in subject {
+    expect result[corner / size.width + y][corner % size.width..][..row.size] == row
+  }
 }
