@@ -34,7 +34,8 @@ that's used. Rule 3 holds with it or without.
   a size that other seams would reach.
 - Any mask pixel that's neither pure black nor fully transparent protects, even by one part in
   65,535. A mask that protects nothing is refused, since it's probably a mistake.
-- An option that's given twice is refused, so there's at most one mask.
+- An option with a value is refused if it's given twice, so there's at most one mask. A second
+  `--scale` changes nothing.
 - A side is from 1 to 500,000 pixels, so that a seam's cost fits in 31 bits. Time grows with the
   square of a very long side, so 500000x1 takes over a minute to reach 1x1.
 - The picture's own area has no limit but memory, and running out of that gives exit code 102. But a

@@ -10,7 +10,8 @@ import ./png/chunks
 import ./png/decode { Picture, Rounding }
 import ./png/encode
 import ./reshape { Obstacle }
-import ./wallpaper { Wallpaper }
+import ./tries
+import ./wallpaper { Viewed, Wallpaper }
 
 // A file is only written by `io.save`, which leaves it whole or as it was.
 claim never uses files except [files.read, io.make_folders, io.save]
@@ -22,6 +23,7 @@ data Options {
   sizes: Sizes,
   out: cli.File,       // the folder to write each SIZE.png in
   protect: cli.File?,  // a PNG of the same size, painted over what must be kept
+  scale: Bool,         // scale the picture down for each size before carving it
   threads: Threads?,   // use at most N threads (default: one for each core)
 }
 
@@ -33,6 +35,7 @@ Options is cli.Cli {
   sizes as "SIZE",
   out as "-o --out FOLDER",
   protect as "-p --protect MASK",
+  scale as "-s --scale",
   threads as "-j --threads N"
 }
 
@@ -140,28 +143,34 @@ fn prepare(options: Options) -> (Wallpaper, List<u8>) {
   (original, picture.color_space)
 }
 
-type Finished { size: Dimensions, file: List<u8> }
+// `scaled_to` is the try that it was carved from, if the picture was scaled.
+type Finished { size: Dimensions, scaled_to: Dimensions?, file: List<u8> }
+
+fn finish(turned: Viewed, color_space: [u8], scaled_to: Dimensions?) -> Finished {
+  size = Dimensions { width: turned.height, height: turned.width }
+  Finished { size, scaled_to, file: encode.encode(turned, color_space) }
+}
 
 // Returns false if protection prevented some size.
 fn write_sizes(
   take picture: Wallpaper,
   color_space: [u8],
   sizes: [Dimensions],
+  is_scaled: Bool,
   folder: Path,
 ) -> Bool {
   proved require every size in sizes { is_affordable(picture.size(), size) }
 
   io.make_folders(folder)
-  outcomes = reshape.reshape(
-    picture,
-    proof_only(picture.size()),
-    sizes,
-    cores.count(),
-    turned => Finished {
-      size: Dimensions { width: turned.height, height: turned.width },
-      file: encode.encode(turned, color_space),
-    },
-  )
+  outcomes = if is_scaled {
+    tries.reshape_scaled(picture, sizes, cores.count(), (turned, start) => {
+      finish(turned, color_space, start)
+    })
+  } else {
+    reshape.reshape(picture, proof_only(picture.size()), sizes, cores.count(), turned => {
+      finish(turned, color_space, none)
+    })
+  }
 
   var made_all = true
   for size in Set.of(sizes) {
@@ -169,6 +178,7 @@ fn write_sizes(
       :made(finished) => {
         if finished.size != size { panic("a picture has the wrong size") }
         io.save(output_path(folder, size), finished.file)
+        if finished.scaled_to is some(start) { announce("{size} from {start}") }
       }
       :prevented(obstacle) => {
         _ = report(:prevented, explanation(size, obstacle))
@@ -178,6 +188,13 @@ fn write_sizes(
   }
 
   made_all
+}
+
+// Unlike a plain print, this doesn't end the run after `| head`, which would cost the later sizes.
+fn announce(line: Str) {
+  io.write_stdout("{line}\n") catch e {
+    if e.reason is not :closed { _ = report(:done, "can't print \"{line}\": {e.unquoted()}") }
+  }
 }
 
 fn explanation(size: Dimensions, obstacle: Obstacle) -> Text {
@@ -221,7 +238,8 @@ fn run(options: Options) -> u8 {
     }
   }
 
-  made_all = write_sizes(picture, color_space, options.sizes, options.out.path()) catch e {
+  folder = options.out.path()
+  made_all = write_sizes(picture, color_space, options.sizes, options.scale, folder) catch e {
     return report(:write_failed, "{e}")
   }
 

@@ -48,11 +48,7 @@ test "every size is written" with scenarios {
 }
 
 test "sizes that protection prevents are explained, and the others are written" with scenarios {
-  var protected = copy rows
-  for y, edit row in protected {
-    for x, edit pixel in row { pixel.is_protected = is_in_subject(x, y) }
-  }
-
+  protected = with_subject()
   with_tool(() => {
     result = run_command("in.png 3x6 4x3 6x2 12x5 --protect mask.png --out out")
     expect result.exit_code == 1
@@ -243,4 +239,92 @@ test "whatever fails, a picture is whole or absent" with scenarios {
 
 test "two runs that write one picture act as if one ran after the other" with scenarios {
   with_tool(() => check_concurrent("in.png 5x5 -o out", "in.png 5x5 -o out -p mask.png"))
+}
+
+// Returns `rows` with what mask.png protects.
+fn with_subject() -> plain.Rows {
+  var protected = copy rows
+  for y, edit row in protected {
+    for x, edit pixel in row { pixel.is_protected = is_in_subject(x, y) }
+  }
+
+  protected
+}
+
+test "with --scale, each size that's written gets one line with its try" with scenarios {
+  with_tool(() => {
+    expect run_command("in.png 4x3 3x6 20x3 4x3 --scale --out out")
+      == CommandResult { stdout: "4x3 from 4x3\n3x6 from 8x6\n20x3 from 8x6\n" }
+    expect_written(plain.scaled(rows, 4, 3), 4, 3)
+    expect_written(rows, 3, 6)
+    expect_written(rows, 20, 3)
+  })
+}
+
+test "the mask has the original's size, and is scaled with it" with scenarios {
+  with_tool(() => {
+    expect run_command("-s in.png 3x6 -p mask.png -o out")
+      == CommandResult { stdout: "3x6 from 4x3\n" }
+    expect_written(plain.scaled(with_subject(), 4, 3), 3, 6)
+    write_file("small.png", mask_of(4, 3, 0xffff_ffff))
+    expect run_command("-s in.png 4x3 -p small.png -o out")
+      == failure(2, "the mask is 4x3, but the picture is 8x6")
+  })
+}
+
+test "a size that no try reaches is explained by the largest, and gets no line" with scenarios {
+  with_tool(() => {
+    write_file("in.png", white_png(8, 6))
+    expect run_command("in.png 2x3 4x3 -s -p in.png -o out") == CommandResult {
+      ..failure(
+        1,
+        "protection prevents 2x3: at 4x3, every top-to-bottom seam crosses a protected pixel",
+      ),
+      stdout: "4x3 from 4x3\n",
+    }
+
+    expect read_file_bytes("out/2x3.png") is none and written("out/4x3.png").colors.width == 4
+  })
+}
+
+test "nor does a size that couldn't be saved" with scenarios {
+  with_tool(() => {
+    write_file("out/5x5.png/in-the-way", "")
+    result = run_command("in.png 4x3 5x5 6x6 -s -o out")
+    expect (result.exit_code, result.stdout) == (3, "4x3 from 4x3\n")
+  })
+}
+
+test "scaling carries the color space over" with scenarios {
+  var color_space = List<u8>()
+  chunks.put(edit color_space, "sRGB", [0])
+  with_tool(() => {
+    write_file("in.png", plain.to_png(plain.to_grid(rows), color_space))
+    expect run_command("in.png 4x4 -s -o out").exit_code == 0
+    expect written("out/4x4.png").color_space == color_space
+  })
+}
+
+test "--scale takes no value, is in the help, and changes no refusal" with scenarios {
+  with_tool(() => {
+    write_file("art.png", "This is only text.\n")
+    write_file("tall.png", white_png(1, 16_384))
+    not_png = failure(2, "can't read art.png: it isn't a PNG file")
+    expect run_command("art.png 1920x1080 --scale --out sizes") == not_png
+    expect run_command("-s art.png 1080x1920 -o sizes") == not_png
+    expect run_command("art.png --scale 1920x1080 192000x108000 --out sizes")
+      == refused_as_too_large("192000x108000")
+    expect run_command("tall.png 16385x1 --scale --out sizes") == refused_as_too_large("16385x1")
+    expect run_command("missing.png 1366x768 --scale --out sizes")
+      == failure(2, "\"missing.png\": no such file or folder")
+    expect run_command("in.png 4x4 --scale=2 -o out")
+      == failure(2, "--scale doesn't take a value (see --help)")
+    expect run_command("in.png 4x3 -s --scale -o out") == CommandResult { stdout: "4x3 from 4x3\n" }
+
+    no_height = run_command("art.png 1920x0 --scale --out sizes")
+    expect no_height.exit_code == 2
+      and no_height.stdout == ""
+      and no_height.stderr.contains("WIDTHxHEIGHT")
+    expect run_command("--help").stdout.contains("-s, --scale")
+  })
 }
