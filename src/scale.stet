@@ -1,9 +1,11 @@
 // Scales a picture down, by laying a coarser grid over it and averaging what each new pixel covers.
 import parallel
-import ./columns { Column, Pixels, band_rows, blank_column, row_in_lane, rows_in }
+import ./columns { Column, Pixels, band_rows, blank_column, has_lane, row_in_lane, rows_in }
 import ./dimensions { Dimensions, Side, max_side }
 import ./tiling { Span }
 import ./wallpaper { Color, Wallpaper }
+
+type Lane = Int where 0 <= it < 16
 
 // A side that goes from `from` pixels to `to`. Along it, an old pixel is `to` units long and a new
 // one `from`, so that all their edges are at whole numbers.
@@ -13,8 +15,17 @@ fn axes(from: Dimensions, to: Dimensions) -> (Axis, Axis) {
   (Axis { from: from.width, to: to.width }, Axis { from: from.height, to: to.height })
 }
 
+// They have some length in common, so touching isn't enough.
+spec fn Axis.covers(self, new: Int, source: Int) -> Bool {
+  source * @to < (new + 1) * @from and new * @from < (source + 1) * @to
+}
+
 // Returns the old pixels that a new one covers.
 fn Axis.covered(self, new: Int) -> Span {
+  require 0 <= new < @to
+  claim 0 <= result.start < result.end <= @from
+  claim every source: Int { result.has(source) == @covers(new, source) }
+
   Span { start: new * @from / @to, end: ((new + 1) * @from).ceil_div(@to) }
 }
 
@@ -24,9 +35,30 @@ fn Axis.overlap(self, new: Int, source: Int) -> Int {
 }
 
 // Halves go up.
-pub fn rounded_quotient(total: Int, count: Int) -> Int { (2 * total + count) / (2 * count) }
+pub fn rounded_quotient(total: Int, count: Int) -> Int {
+  claim if total >= 0 and count > 0 { -count < 2 * (result * count - total) <= count }
+
+  (2 * total + count) / (2 * count)
+}
+
+spec fn protects(picture: Wallpaper, x: Int, y: Int) -> Bool {
+  picture.cell(y / band_rows, y % band_rows + 1, x).is_protected
+}
 
 pub fn scaled(picture: Wallpaper, size: Dimensions) -> Wallpaper {
+  claim result.size() == size
+
+  // A pixel is protected if it covers any part of a protected one.
+  claim every y in 0..size.height, x in 0..size.width {
+    every source_y in 0..picture.height, source_x in 0..picture.width {
+      if protects(picture, source_x, source_y)
+          and Axis { from: picture.width, to: size.width }.covers(x, source_x)
+          and Axis { from: picture.height, to: size.height }.covers(y, source_y) {
+        protects(result, x, y)
+      }
+    }
+  }
+
   if size == picture.size() { return picture.duplicate() }
   (across, down) = axes(picture.size(), size)
   bands = parallel.filled_by(size.height.ceil_div(band_rows), number => Pixels {
@@ -45,24 +77,84 @@ pub fn scaled_mask(picture: Wallpaper, size: Dimensions) -> List<List<u16>> {
   })
 }
 
-// A pixel is protected if it covers any part of a protected one.
-simd fn mask_of_band(picture: Wallpaper, number: Int, across: Axis, down: Axis) -> List<u16> {
-  // This has the new rows and the old columns.
-  var wide = List.filled(across.from, u16(0))
-  for lane in 1..=rows_in(number, down.to) {
+fn mask_of_band(picture: Wallpaper, number: Int, across: Axis, down: Axis) -> List<u16> {
+  merged_columns(merged_rows(picture, number, down), across)
+}
+
+// Returns the protected lanes of a band that has the new rows and the old columns.
+fn merged_rows(picture: Wallpaper, number: Int, down: Axis) -> List<u16> {
+  require down.from == picture.height, number >= 0
+  claim result.size == picture.width
+  claim every lane in 1..=rows_in(number, down.to) {
+    every y in 0..picture.height {
+      if down.covers(number * band_rows + lane - 1, y) { has_row(result, lane, picture, y) }
+    }
+  }
+
+  var merged = List.filled(picture.width, u16(0))
+  for lane in 1..rows_in(number, down.to) + 1 {
+    invariant every done in 1..lane {
+      every y in 0..picture.height {
+        if down.covers(number * band_rows + done - 1, y) { has_row(merged, done, picture, y) }
+      }
+    }
+
     rows = down.covered(number * band_rows + lane - 1)
     for y in rows.start..rows.end {
-      (source, own) = (u16(2) << (y % band_rows), u16(1) << lane)
-      for x, lanes in picture.bands[y / band_rows].protected {
-        wide[x] |= if (lanes & source) != 0 { own } else { 0 }
+      invariant every done in 1..lane {
+        every other in 0..picture.height {
+          if down.covers(number * band_rows + done - 1, other) {
+            has_row(merged, done, picture, other)
+          }
+        }
       }
+
+      invariant every done in rows.start..y { has_row(merged, lane, picture, done) }
+
+      merge_lane(edit merged, lane, picture.bands[y / band_rows].protected, y % band_rows + 1)
+    }
+  }
+
+  merged
+}
+
+// The lane is protected wherever the picture's row y is.
+spec fn has_row(mask: [u16], lane: Int, picture: Wallpaper, y: Int) -> Bool {
+  every x, lanes in mask {
+    if protects(picture, x, y) { has_lane(lanes, lane) }
+  }
+}
+
+simd fn merge_lane(edit mask: [u16], lane: Lane, source: [u16], source_lane: Lane) {
+  require source.size == mask.size
+  claim every x in 0..mask.size {
+    every k in 0..16 {
+      has_lane(mask[x], k)
+        == (has_lane((old mask)[x], k) or (k == lane and has_lane(source[x], source_lane)))
+    }
+  }
+
+  for x, lanes in source { mask[x] |= ((lanes >> source_lane) & 1) << lane }
+}
+
+fn merged_columns(mask: [u16], across: Axis) -> List<u16> {
+  require mask.size == across.from
+  claim result.size == across.to
+  claim every x in 0..across.to {
+    every source, lanes in mask {
+      if across.covers(x, source) { lanes & ~result[x] == 0 }
     }
   }
 
   List.filled_by(across.to, x => {
     columns = across.covered(x)
     var found: u16 = 0
-    for lanes in wide[columns.start..columns.end] { found |= lanes }
+    for source in columns.start..columns.end {
+      invariant every done in columns.start..source { mask[done] & ~found == 0 }
+
+      found |= mask[source]
+    }
+
     found
   })
 }
@@ -78,7 +170,6 @@ claim max_side * max_side * 255 * 255 < 1 << 54
 
 // An old row, as its band and its lane there, and how many units of it a new row covers.
 data Share { band: Size, lane: Lane, units: u64 }
-type Lane = Int where 0 <= it < 16
 
 // It sums across whole bands first, since that takes a vector at a time, and then down. Nothing is
 // rounded in between.

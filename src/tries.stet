@@ -18,13 +18,18 @@ pub fn reshape_scaled<T: Owned>(
   proved require every size in sizes { is_affordable(picture.size(), size) }
 
   plans = Set.of(sizes).keys().map(size => plan_for(picture, size))
+  prove every plan in plans { plan.suits(picture.size()) }
   var outcomes = Map<Dimensions, Outcome<T>>()
   for turn in 0..=steps {
     waiting =
       plans.filter(plan => turn < plan.order.size and outcomes.get(plan.size) is not some(:made(_)))
 
+    prove every plan in waiting { plan.suits(picture.size()) and turn < plan.order.size }
+
     // Sizes with the same try share its seams. Only one scaled copy is kept at a time.
     for start, group in waiting.group_by(plan => plan.order[turn]) {
+      prove every plan in group { plan.suits(picture.size()) and plan.order.get(turn) == start }
+      prove group[0].order[turn] == start
       var tried = reshape.reshape(
         scale.scaled(picture, start),
         proof_only(picture.size()),
@@ -47,8 +52,25 @@ const steps = 8
 
 type Step = Int where 0 <= it <= steps
 
+// It enlarges neither side, and some one scale gives each of them to within a pixel.
+spec fn is_in_proportion(start: Dimensions, original: Dimensions) -> Bool {
+  start.fits_in(original)
+    and (start.width - 1) * original.height < (start.height + 1) * original.width
+    and (start.height - 1) * original.width < (start.width + 1) * original.height
+}
+
+// The size has the original's exact shape, and is no larger.
+spec fn is_miniature(size: Dimensions, original: Dimensions) -> Bool {
+  size.fits_in(original) and size.width * original.height == size.height * original.width
+}
+
 // Returns a size's tries, largest first.
 fn tries_for(original: Dimensions, size: Dimensions) -> List<Dimensions> {
+  claim result.size > 0, every start in result { is_in_proportion(start, original) }
+  claim if is_miniature(size, original) {
+    every start in result { start == size }
+  }
+
   var tries = List.filled_by(steps + 1, step => try_at(original, size, step))
   tries.dedup()
   tries
@@ -57,6 +79,9 @@ fn tries_for(original: Dimensions, size: Dimensions) -> List<Dimensions> {
 // The scales go in equal steps from the larger of the two sides' ratios down to the smaller. They
 // stay exact as fractions over `steps * original.width * original.height`.
 fn try_at(original: Dimensions, size: Dimensions, step: Step) -> Dimensions {
+  claim is_in_proportion(result, original)
+  claim if is_miniature(size, original) { result == size }
+
   across = min(size.width, original.width) * original.height
   down = min(size.height, original.height) * original.width
   ratio = (steps - step) * max(across, down) + step * min(across, down)
@@ -86,8 +111,18 @@ fn prospect_of(picture: Wallpaper, start: Dimensions, size: Dimensions) -> Prosp
 // `order` has the tries to carve until one reaches the size. If none does, `largest` explains why.
 data Plan { size: Dimensions, largest: Dimensions, order: List<Dimensions> }
 
+spec fn Plan.suits(self, original: Dimensions) -> Bool {
+  is_affordable(original, @size) and every start in @order { is_in_proportion(start, original) }
+}
+
 // Only the mask is scaled for this, so a try that isn't carved costs little.
 fn plan_for(picture: Wallpaper, size: Dimensions) -> Plan {
+  claim result.size == size, result.order.has(result.largest)
+  claim every start in result.order { is_in_proportion(start, picture.size()) }
+  claim if is_miniature(size, picture.size()) {
+    every start in result.order { start == size }
+  }
+
   tries = tries_for(picture.size(), size)
   prospects = parallel.map(tries, start => prospect_of(picture, start, size))
   var order = List<Dimensions>()
