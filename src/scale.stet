@@ -93,12 +93,6 @@ fn merged_rows(picture: Wallpaper, number: Int, down: Axis) -> List<u16> {
 
   var merged = List.filled(picture.width, u16(0))
   for lane in 1..rows_in(number, down.to) + 1 {
-    invariant every done in 1..lane {
-      every y in 0..picture.height {
-        if down.covers(number * band_rows + done - 1, y) { has_row(merged, done, picture, y) }
-      }
-    }
-
     rows = down.covered(number * band_rows + lane - 1)
     for y in rows.start..rows.end {
       invariant every done in 1..lane {
