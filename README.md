@@ -4,9 +4,14 @@ Reshapes a PNG wallpaper for other screens without squashing its subject. It rem
 *seams*, which are connected paths of pixels through the least detailed areas.
 
     stet build -o tmp/wallpapers
-    tmp/wallpapers art.png 1920x1080 3440x1440 1080x1920 --protect mask.png --out sizes
+    tmp/wallpapers art.png 1920x1080 3440x1440 1080x1920 --scale --protect mask.png --out sizes
 
-That writes sizes/1920x1080.png and the other two. The mask is optional. It's a PNG of the same size
+That writes sizes/1920x1080.png and the other two. `--scale`, or `-s`, carves each from a scaled
+copy of the picture, so that less of it is cut away. After each size is saved, it says which copy:
+
+    1080x1920 from 3413x1920
+
+Without `--scale`, only seams change the picture. The mask is optional. It's a PNG of the same size
 as the picture, painted over what must be kept, and black or transparent elsewhere. `--threads N`
 limits the threads. If protection prevents a size, the command says so and writes the others:
 
@@ -23,7 +28,8 @@ stops before it carves anything, makes no folder and writes no size:
 It names the first size whose width times its height is over the limit, before it reads any file.
 If there's none, it names the first that would pass the limit on the way, whatever the mask protects.
 That's one that's wider than the picture, and whose width times the picture's height is over the
-limit, or one that's taller, and whose height times the picture's width is.
+limit, or one that's taller, and whose height times the picture's width is. With `--scale`, both
+checks still go by the original.
 
 It exits with 0 if every size was written, 1 if protection prevented one, 2 for a bad argument or
 input, and 3 if a file couldn't be written.
@@ -31,6 +37,32 @@ input, and 3 if a file couldn't be written.
 On four cores, a dozen sizes of a grainy 3840x2160 landscape take about 1 second and 400 MB, and one
 phone size 0.3 seconds and 100 MB. From 7680x4320 they take about 3.3 seconds and 800 MB, or 1.8
 seconds and 260 MB.
+
+With `--scale`, sizes share less work. These were timed on a day when the two dozens above took 1.3
+and 4 seconds:
+
+| With `--scale` | Seconds | MB |
+|-|-|-|
+| A dozen screens from 3840x2160 | 2.3 | 280 |
+| One phone size from it | 0.4 | 110 |
+| A dozen screens from 7680x4320 | 4.7 | 350 |
+| One phone size from it | 0.6 | 250 |
+| That dozen, with a subject 3,600 wide that crowds most of the phones' tries | 3.1 | 370 |
+| That dozen, with five separate subjects in a row, each 1,000 wide | 13 to 16 | 600 |
+
+The last is slow because each subject fits a phone by itself, so only carving shows that a try fails.
+
+## How it scales
+- Take the size's width over the picture's, and its height over the picture's, but at most 1. Nine
+  scales go in equal steps from the larger of the two down to the smaller. Each gives a *try*: the
+  picture's sides times that scale, rounded, and at least 1. Halves always round up.
+- A try's pixel is the average of what it covers, by area, with no gamma, and is rounded once. Its
+  colors are weighted by alpha too, unless all that it covers is fully transparent. It's protected if
+  it covers any part of a protected pixel.
+- A try is *crowded* if it's wider than the size, and one of its connected protected areas is more
+  than three quarters of the size's width. The same goes for its height.
+- The uncrowded tries come first, and then the crowded ones, each largest first. The first that
+  carving takes to the size is written. If none gets there, the explanation has the largest's numbers.
 
 ## How large the files are
 That dozen comes to 40 MB, and the landscape at its own size to 6.2 MB. A screen-sized painting with
@@ -71,6 +103,8 @@ Seams land all over the picture, so most of the time goes to fetching memory.
   or in 32 where they wouldn't fit (src/window/sweep.stet).
 - All the widths share one sequence of seams, and each width's heights start as soon as it's reached
   (src/reshape.stet). A size that a single subject can't fit in isn't carved at all.
+- With `--scale`, tries are put in order from their masks alone, and one whose subject can't reach
+  the size is passed over. Sizes that are on the same try share its seams (src/tries.stet).
 - A PNG's filters are undone for 16 rows at once (src/png/unfilter.stet), and a grainy one is
   inflated on several threads (src/png/scouts.stet).
 
@@ -94,6 +128,14 @@ These are proved on the way:
 - The region that's recomputed after a seam holds every cost that changed.
 - Costs are worked out in 16 bits only where they fit, and are then the same as in 32.
 
+These are proved about `--scale`, in src/tries.stet and src/scale.stet. The carver's picture is then
+the scaled copy.
+- Every try has the same scale on both sides, to within a pixel, and enlarges neither.
+- A size that has the picture's exact shape, and is no larger, has no try but itself. That it's then
+  written with no seam removed or duplicated is only tested.
+- A scaled copy has the try's dimensions, and each of its pixels that covers part of a protected one
+  is protected. That no others are is only tested.
+
 Three more things are proved, outside the carver:
 - No file is read if a size has more pixels than the limit. Nothing is carved and no folder is made
   unless every size is within it, also on the way. The two checks refuse no other size. Which size
@@ -106,13 +148,13 @@ Three more things are proved, outside the carver:
 - They're about calls that return. That the command never panics is only tested.
 - They take it from Stet that a parallel loop gives what a plain one would.
 - A band measures details from its own copy of the rows above and below it. It's proved that carving
-  keeps those copies right. That they're right after reading, transposing or widening a picture is
-  only tested.
+  keeps those copies right. That they're right after reading, scaling, transposing or widening a
+  picture is only tested.
 
 **Checked on every run,** with a panic before the picture is written:
 - Each picture has a color and a bit of the mask for every pixel of its width and height, and those
   are the requested ones.
-- It has as many protected pixels as the picture had when it was read.
+- It has as many protected pixels as the picture had when it was read, or as its scaled copy had.
 
 The command can read only the picture, the mask and the output folder, and write only in that folder.
 
@@ -122,6 +164,8 @@ The command can read only the picture, the mask and the output folder, and write
   whole in the finished file, and that a size doesn't depend on the others.
 - That an obstacle that's foreseen is the one that carving would run into, and that the other order
   is skipped only where it wouldn't help. Those tests' pictures have up to four bands each way.
+- With `--scale`: the nine scales, a scaled pixel's color, which try is used or explained, and the
+  lines that are printed.
 - That every size is either written or explained, and the exit codes.
 - That the files are the same on 1, 2, 3 and 8 threads.
 - How large the files are. The times were measured by hand.
