@@ -1,9 +1,12 @@
 # Notes
 
 ## Open questions
-- **What should happen if `--scale`'s lines can't be printed,** as after `| head -1` or on a full
-  disk? The sizes matter more (rule 4), so they're all still written, and the exit code is about them
-  alone. Each lost line is reported on standard error, unless the reader had stopped reading.
+- **What if two different sizes would get one file,** as with `phone=1080x1920 phone=1170x2532`, or
+  `800x600=640x480 800x600`? One would replace the other (rule 4), so the whole run is refused, with
+  exit code 2, before any file is read.
+- **Is `-phone=1080x1920` a bad name, or `-p` with the mask `hone=1080x1920`?** An argument that has
+  one dash in front, and `=` and a size at the end, is taken for a bad name. A mask or a folder that's
+  really called that needs a space after `-p` or `-o`. With two dashes, it's an option.
 
 ## Rules that must always hold
 1. A pixel that I protected is never removed, and my protected subject is never stretched or bent.
@@ -19,6 +22,9 @@
    unchanged.
 9. With `--scale`, a size that has the picture's exact shape, and is no larger, is never prevented
    and has no seam removed or duplicated.
+10. A name changes nothing in the picture. Its file is, byte for byte, the one that I'd get for that
+    size without a name.
+11. No name puts a file anywhere but directly in my output folder.
 
 With `--scale`, the rules about seams and protected pixels, here and below, are about the scaled copy
 that's used. Rule 3 holds with it or without.
@@ -41,11 +47,16 @@ that's used. Rule 3 holds with it or without.
 - The picture's own area has no limit but memory, and running out of that gives exit code 102. But a
   picture that's over the limit for a size can't be written at its own size.
 - The output folder is made if it's missing, and a picture that's already there is replaced. An
-  older picture of a size that's now prevented is left alone.
+  older picture in the file of a size that's now prevented is left alone.
 - All sizes are made first, and then saved in the order given, so a Ctrl-C before that costs them all.
 - A link at an output's name is neither followed nor replaced. The run stops there, with exit code 2
   or 3.
-- A size that's listed twice is written once. After a failed write, no more sizes are written.
+- A size that's listed twice for one file is written once, and its line has the first spelling. That
+  includes `800x600 800x600=800x600`. After a failed write, no more sizes are written.
+- A size that's too large is reported without its name.
+- If `--scale`'s lines can't be printed, as after `| head -1` or on a full disk, the sizes are all
+  still written, and the exit code is about them alone. Each lost line is reported on standard error,
+  unless the reader had stopped reading.
 - A run that's killed while it saves may leave a hidden temporary file in the output folder.
 - The trapezoids need only fill each new cost table. After a seam, one thread recomputes the affected
   region in each half of the picture.
