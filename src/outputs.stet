@@ -1,0 +1,48 @@
+// The pictures that are asked for, each written as 1080x1920 or as phone=1080x1920.
+import ./dimensions { Dimensions }
+
+const max_name_size = 64
+
+pub type Name = Text where is_name(it)
+
+fn is_name(text: Str) -> Bool {
+  1 <= text.size <= max_name_size
+    and text[0] is 'a'..='z' | '0'..='9'
+    and text.bytes.all(byte => byte is 'a'..='z' | '0'..='9' | '-' | '_')
+}
+
+pub data Output { name: Name?, size: Dimensions }
+
+pub fn Output.file_name(self) -> Text {
+  if @name is some(name) { "{name}.png" } else { "{@size.width}x{@size.height}.png" }
+}
+
+pub Output is Shown {
+  fn text(self) -> Text {
+    if @name is some(name) { "{name}={@size}" } else { "{@size}" }
+  }
+}
+
+pub Output is FromText {
+  misfit = "must be WIDTHxHEIGHT, with each from 1 to 500000, or NAME=WIDTHxHEIGHT, where NAME has 1 to 64 of a-z, 0-9, - and _, and begins with a letter or a digit"
+
+  fn read(text: Str) -> Output? {
+    (name, some(size)) = text.cut('=')
+      else return Output { name: none, size: try Dimensions.read(text) }
+    Output { name: try Name.of(name), size: try Dimensions.read(size) }
+  }
+}
+
+// Two outputs of different sizes would be saved in one file.
+pub data Clash { first: Output, second: Output }
+
+// Returns the first output for each file, in the order given.
+pub fn one_per_file(wanted: [Output]) -> List<Output> {
+  var by_file = Map<Text, Output>()
+  for output in wanted {
+    first = by_file.get_or_insert(output.file_name(), output)
+    if first.size != output.size { fail Clash { first, second: output } }
+  }
+
+  by_file.values()
+}
