@@ -6,6 +6,7 @@ import parallel
 import system
 import ./columns { Column }
 import ./dimensions { Dimensions, is_affordable, max_pixels }
+import ./outputs { Output }
 import ./png/chunks
 import ./png/decode { Picture, Rounding }
 import ./png/encode
@@ -18,21 +19,22 @@ claim never uses files except [files.read, io.make_folders, io.save]
 claim before io.save(_, _, _) inside run { true }
 
 // Reshapes a PNG wallpaper for other screens by seam carving. A SIZE is written as 1920x1080.
+// To save it as NAME.png, write NAME=WIDTHxHEIGHT, as in phone=1080x1920.
 data Options {
   picture: cli.File,
-  sizes: Sizes,
-  out: cli.File,       // the folder to write each SIZE.png in
+  wanted: Outputs,
+  out: cli.File,       // the folder to write each SIZE.png or NAME.png in
   protect: cli.File?,  // a PNG of the same size, painted over what must be kept
   scale: Bool,         // scale the picture down for each size before carving it
   threads: Threads?,   // use at most N threads (default: one for each core)
 }
 
-type Sizes = List<Dimensions> where it.size > 0
+type Outputs = List<Output> where it.size > 0
 type Threads = Int where it >= 1
 
 Options is cli.Cli {
   picture as "PICTURE",
-  sizes as "SIZE",
+  wanted as "SIZE",
   out as "-o --out FOLDER",
   protect as "-p --protect MASK",
   scale as "-s --scale",
@@ -104,21 +106,21 @@ fn read_inputs(picture: cli.File, mask: cli.File?) -> (Picture<List<Column>>, Li
   (colored, take painted.bands)
 }
 
-fn output_path(folder: Path, size: Dimensions) -> Path { "{folder}/{size.width}x{size.height}.png" }
+fn output_path(folder: Path, output: Output) -> Path { "{folder}/{output.file_name()}" }
 
-// Each size's path has been found not to lead to this input.
-spec fn is_spared(input: cli.File, folder: Path, sizes: [Dimensions]) -> Bool {
-  every size in sizes {
-    io.is_same_file(input.path(), output_path(folder, size)) returned false
+// Each output's path has been found not to lead to this input.
+spec fn is_spared(input: cli.File, folder: Path, to_write: [Output]) -> Bool {
+  every output in to_write {
+    io.is_same_file(input.path(), output_path(folder, output)) returned false
   }
 }
 
-fn refuse_to_overwrite(input: cli.File, folder: Path, sizes: [Dimensions]) {
-  claim if succeeds { is_spared(input, folder, sizes) }
+fn refuse_to_overwrite(input: cli.File, folder: Path, to_write: [Output]) {
+  claim if succeeds { is_spared(input, folder, to_write) }
 
-  for size in sizes {
-    if io.is_same_file(input.path(), output_path(folder, size)) {
-      fail Refusal { message: "writing {size} would overwrite {input.text()}" }
+  for output in to_write {
+    if io.is_same_file(input.path(), output_path(folder, output)) {
+      fail Refusal { message: "writing {output} would overwrite {input.text()}" }
     }
   }
 }
@@ -127,20 +129,25 @@ fn too_large(size: Dimensions) -> Refusal {
   Refusal { message: "{size} is too large: making it needs more than {max_pixels} pixels" }
 }
 
-// Everything that can be refused is checked here, before the slow work. Returns the wallpaper and
-// its color space.
-fn prepare(options: Options) -> (Wallpaper, List<u8>) {
-  if options.sizes.first_where(size => size.is_too_large()) is some(size) { fail too_large(size) }
+// Everything that can be refused is checked here, before the slow work. Returns the wallpaper, its
+// color space and the output for each file.
+fn prepare(options: Options) -> (Wallpaper, List<u8>, List<Output>) {
+  to_write = outputs.one_per_file(options.wanted) catch outputs.Clash { first, second } {
+    fail Refusal { message: "{first} and {second} would both be saved as {first.file_name()}" }
+  }
+
+  sizes = to_write.map(output => output.size)
+  if sizes.first_where(size => size.is_too_large()) is some(size) { fail too_large(size) }
   (picture, painted) = read_inputs(options.picture, options.protect)
   original = Wallpaper.of(picture.height, take picture.bands, painted)
   start = original.size()
-  if options.sizes.first_where(size => size.is_too_large_on_the_way(start)) is some(size) {
+  if sizes.first_where(size => size.is_too_large_on_the_way(start)) is some(size) {
     fail too_large(size)
   }
 
-  refuse_to_overwrite(options.picture, options.out.path(), options.sizes)
-  if options.protect is some(mask) { refuse_to_overwrite(mask, options.out.path(), options.sizes) }
-  (original, picture.color_space)
+  refuse_to_overwrite(options.picture, options.out.path(), to_write)
+  if options.protect is some(mask) { refuse_to_overwrite(mask, options.out.path(), to_write) }
+  (original, picture.color_space, to_write)
 }
 
 // `scaled_to` is the try that it was carved from, if the picture was scaled.
@@ -155,13 +162,16 @@ fn finish(turned: Viewed, color_space: [u8], scaled_to: Dimensions?) -> Finished
 fn write_sizes(
   take picture: Wallpaper,
   color_space: [u8],
-  sizes: [Dimensions],
+  to_write: [Output],
   is_scaled: Bool,
   folder: Path,
 ) -> Bool {
-  proved require every size in sizes { is_affordable(picture.size(), size) }
+  proved require every output in to_write { is_affordable(picture.size(), output.size) }
 
   io.make_folders(folder)
+
+  // A size is carved once, however many names it has.
+  sizes = Set.of(to_write.map(output => output.size)).keys()
   outcomes = if is_scaled {
     tries.reshape_scaled(picture, sizes, cores.count(), (turned, start) => {
       finish(turned, color_space, start)
@@ -173,15 +183,15 @@ fn write_sizes(
   }
 
   var made_all = true
-  for size in Set.of(sizes) {
-    match outcomes[size] {
+  for output in to_write {
+    match outcomes[output.size] {
       :made(finished) => {
-        if finished.size != size { panic("a picture has the wrong size") }
-        io.save(output_path(folder, size), finished.file)
-        if finished.scaled_to is some(start) { announce("{size} from {start}") }
+        if finished.size != output.size { panic("a picture has the wrong size") }
+        io.save(output_path(folder, output), finished.file)
+        if finished.scaled_to is some(start) { announce("{output} from {start}") }
       }
       :prevented(obstacle) => {
-        _ = report(:prevented, explanation(size, obstacle))
+        _ = report(:prevented, explanation(output, obstacle))
         made_all = false
       }
     }
@@ -197,8 +207,8 @@ fn announce(line: Str) {
   }
 }
 
-fn explanation(size: Dimensions, obstacle: Obstacle) -> Text {
-  "protection prevents {size}: at {obstacle.at}, every {obstacle.direction.words} seam crosses a protected pixel"
+fn explanation(output: Output, obstacle: Obstacle) -> Text {
+  "protection prevents {output}: at {obstacle.at}, every {obstacle.direction.words} seam crosses a protected pixel"
 }
 
 fn report(exit: Exit, message: Str) -> u8 {
@@ -222,16 +232,16 @@ fn run(options: Options) -> u8 {
   // No file is read if a size has too many pixels, and no folder is made until all sizes have
   // passed.
   claim before io.read(_, _) {
-    every size in options.sizes { size.width * size.height <= max_pixels }
+    every output in options.wanted { output.size.width * output.size.height <= max_pixels }
   }
 
   claim before io.make_folders(_, _) {
-    any prepare(_) returned (start, _) {
-      every size in options.sizes { is_affordable(start.size(), size) }
+    any prepare(_) returned (start, _, _) {
+      every output in options.wanted { is_affordable(start.size(), output.size) }
     }
   }
 
-  (picture, color_space) = prepare(options) catch e {
+  (picture, color_space, to_write) = prepare(options) catch e {
     return match e {
       Refusal(refusal) => report(:bad_input, refusal.message)
       io.Error(error) => report(:bad_input, "{error}")
@@ -239,7 +249,7 @@ fn run(options: Options) -> u8 {
   }
 
   folder = options.out.path()
-  made_all = write_sizes(picture, color_space, options.sizes, options.scale, folder) catch e {
+  made_all = write_sizes(picture, color_space, to_write, options.scale, folder) catch e {
     return report(:write_failed, "{e}")
   }
 

@@ -328,3 +328,86 @@ test "--scale takes no value, is in the help, and changes no refusal" with scena
     expect run_command("--help").stdout.contains("-s, --scale")
   })
 }
+
+fn saved(path: Str) -> List<u8> { read_file_bytes(path) else panic("{path} is missing") }
+
+test "a name changes where a size is saved, and nothing in the picture" with scenarios {
+  flags = each("", "-s", "-p mask.png", "-s -p mask.png")
+  with_tool(() => {
+    expect run_command("in.png 5x4 7x9 6x5 -o plain {flags}").exit_code == 0
+    expect run_command("in.png lock=5x4 7x9 home=5x4 5x4=6x5 -o out {flags}").exit_code == 0
+    for (name, size) in [("lock", "5x4"), ("7x9", "7x9"), ("home", "5x4"), ("5x4", "6x5")] {
+      expect saved("out/{name}.png") == saved("plain/{size}.png")
+    }
+
+    expect read_file_bytes("out/6x5.png") is none
+  })
+}
+
+test "each file gets one line or one explanation, in the order given" with scenarios {
+  why = "at 4x3, every top-to-bottom seam crosses a protected pixel"
+  with_tool(() => {
+    write_file("in.png", white_png(8, 6))
+    sizes = "lock=4x3 b=2x3 8x6 4x3 2x3 home=4x3 lock=4x3 b=2x3 a=2x3 4x3=4x3"
+    result = run_command("in.png {sizes} -s -p in.png -o out")
+    expect result.exit_code == 1
+    expect result.stdout.lines()
+      == ["lock=4x3 from 4x3", "8x6 from 8x6", "4x3 from 4x3", "home=4x3 from 4x3"]
+    expect result.stderr.lines() == [
+      "wallpapers: protection prevents b=2x3: {why}",
+      "wallpapers: protection prevents 2x3: {why}",
+      "wallpapers: protection prevents a=2x3: {why}",
+    ]
+
+    expect read_file_bytes("out/a.png") is none and read_file_bytes("out/b.png") is none
+  })
+}
+
+fn refused_as_bad_size() -> CommandResult {
+  failure(
+    2,
+    "SIZE must be WIDTHxHEIGHT, with each from 1 to 500000, or NAME=WIDTHxHEIGHT, where NAME has 1 to 64 of a-z, 0-9, - and _, and begins with a letter or a digit (see --help)",
+  )
+}
+
+test "names are in the help, and a bad one is refused before any file is read" with scenarios {
+  longest = "n".repeat(64)
+  with_tool(() => {
+    write_file("art.png", "This is only text.\n")
+    sizes = "phone=1080x1920 1366x768 4k_dusk-2=3840x2160 {longest}=800x600"
+    expect run_command("art.png {sizes} --out sizes")
+      == failure(2, "can't read art.png: it isn't a PNG file")
+    for name in ["../phone", "{longest}n", "", "/phone", "a/b", "..", "phone.png", "Phone", "_a"] {
+      expect run_command("art.png {name}=1080x1920 --out sizes") == refused_as_bad_size()
+      expect run_command("art.png 1366x768 {name}=1080x1920 --out sizes") == refused_as_bad_size()
+    }
+
+    expect run_command("art.png phone=1080x1920 wall=20000x20000 --out sizes")
+      == refused_as_too_large("20000x20000")
+    expect run_command("--help").stdout.contains("NAME=WIDTHxHEIGHT")
+  })
+}
+
+test "two sizes for one file are refused before any file is read" with scenarios {
+  with_tool(() => {
+    expect run_command("missing.png a=4x4 5x5 a=6x6 -o out")
+      == failure(2, "a=4x4 and a=6x6 would both be saved as a.png")
+    expect run_command("in.png 4x4=5x5 4x4 -o out")
+      == failure(2, "4x4=5x5 and 4x4 would both be saved as 4x4.png")
+    expect read_file_bytes("out/4x4.png") is none
+  })
+}
+
+test "a name can't overwrite an input, and frees its size's own file" with scenarios {
+  with_tool(() => {
+    expect run_command("in.png a=4x4 in=4x4 -o .")
+      == failure(2, "writing in=4x4 would overwrite in.png")
+    expect run_command("in.png mask=5x5 -p mask.png -o .")
+      == failure(2, "writing mask=5x5 would overwrite mask.png")
+    expect saved("in.png") == original and read_file_bytes("a.png") is none
+
+    write_file("4x4.png", original)
+    expect run_command("4x4.png a=4x4 -o .") == CommandResult {}
+    expect saved("4x4.png") == original
+  })
+}
