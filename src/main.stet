@@ -216,6 +216,11 @@ fn report(exit: Exit, message: Str) -> u8 {
 }
 
 fn main() -> u8 {
+  // Left to the parser, -phone=4x4 would be a mask for -p, and -old=4x4 a folder for -o.
+  if outputs.has_dashed_name(Env.args().map(argument => argument[..])) {
+    return report(:bad_input, "SIZE {outputs.syntax} (see --help)")
+  }
+
   // A second mask would otherwise replace the first without a word.
   options = cli.read<Options>("wallpapers", reject_repeats: true) catch e { return cli.report(e) }
   if options.threads is some(count) { cores.at_most(count) }

@@ -411,3 +411,24 @@ test "a name can't overwrite an input, and frees its size's own file" with scena
     expect saved("4x4.png") == original
   })
 }
+
+test "a name that begins with a dash is refused, and isn't taken for an option" with scenarios {
+  with_tool(() => {
+    for name in ["-phone", "-old", "-desk", "-home", "-4k", "-"] {
+      expect run_command("in.png 4x4 {name}=5x5 -o out") == refused_as_bad_size()
+      expect run_command("in.png 4x4 {name}=5x5") == refused_as_bad_size()
+      expect run_command("-o out -- in.png {name}=5x5") == refused_as_bad_size()
+    }
+
+    write_file("-in=5x5", original)
+    for (arguments, folder) in [
+      ("in.png 4x4 -o a=5x5", "a=5x5"),
+      ("in.png 4x4 --out=5x5", "5x5"),
+      ("in.png 4x4 -oa=b", "a=b"),
+      ("-o out -- -in=5x5 4x4", "out"),
+    ] {
+      expect run_command(arguments) == CommandResult {}
+      expect written("{folder}/4x4.png").colors.width == 4
+    }
+  })
+}

@@ -23,14 +23,24 @@ pub Output is Shown {
   }
 }
 
+pub const syntax = "must be WIDTHxHEIGHT, with each from 1 to 500000, or NAME=WIDTHxHEIGHT, where NAME has 1 to 64 of a-z, 0-9, - and _, and begins with a letter or a digit"
+
 pub Output is FromText {
-  misfit = "must be WIDTHxHEIGHT, with each from 1 to 500000, or NAME=WIDTHxHEIGHT, where NAME has 1 to 64 of a-z, 0-9, - and _, and begins with a letter or a digit"
+  misfit = syntax
 
   fn read(text: Str) -> Output? {
     (name, some(size)) = text.cut('=')
       else return Output { name: none, size: try Dimensions.read(text) }
     Output { name: try Name.of(name), size: try Dimensions.read(size) }
   }
+}
+
+// Is there a size whose name begins with one dash, where it would be taken for an option?
+pub fn has_dashed_name(arguments: [Str]) -> Bool {
+  arguments[..arguments.find("--") else arguments.size].any(argument => {
+    (name, some(size)) = argument.cut('=') else return false
+    name.starts_with("-") and not name.starts_with("--") and Dimensions.read(size) is not none
+  })
 }
 
 // Two outputs of different sizes would be saved in one file.
