@@ -234,6 +234,18 @@ fn run(options: Options) -> u8 {
       and if options.protect is some(mask) { io.is_same_file(mask.path(), output) returned false }
   }
 
+  // A picture is only saved in the output folder, under a file name that was asked for.
+  claim before io.save(path, _, _) {
+    any output in options.wanted { identical(path, output_path(options.out.path(), output)) }
+  }
+
+  // No file is read if one picture would replace another.
+  claim before io.read(_, _) {
+    every a in options.wanted, b in options.wanted {
+      if a.file_name() == b.file_name() { a.size == b.size }
+    }
+  }
+
   // No file is read if a size has too many pixels, and no folder is made until all sizes have
   // passed.
   claim before io.read(_, _) {
@@ -254,6 +266,9 @@ fn run(options: Options) -> u8 {
   }
 
   folder = options.out.path()
+  prove every output in to_write { options.wanted.has(output) }
+  prove is_spared(options.picture, folder, to_write)
+  prove if options.protect is some(mask) { is_spared(mask, folder, to_write) }
   made_all = write_sizes(picture, color_space, to_write, options.scale, folder) catch e {
     return report(:write_failed, "{e}")
   }

@@ -14,6 +14,10 @@ fn is_name(text: Str) -> Bool {
 pub data Output { name: Name?, size: Dimensions }
 
 pub fn Output.file_name(self) -> Text {
+  // It can't lead to another folder, and it isn't . or .. or a hidden file.
+  claim not result.bytes.has('/') and not result.bytes.has('\\')
+  claim result.size > 0 and result[0] != '.'
+
   if @name is some(name) { "{name}.png" } else { "{@size.width}x{@size.height}.png" }
 }
 
@@ -46,10 +50,36 @@ pub fn has_dashed_name(arguments: [Str]) -> Bool {
 // Two outputs of different sizes would be saved in one file.
 pub data Clash { first: Output, second: Output }
 
+// Each output that's wanted has its file among those that are kept, with the same size.
+spec fn covers(kept: [Output], wanted: [Output]) -> Bool {
+  every output in wanted {
+    any other in kept {
+      other.file_name() == output.file_name() and other.size == output.size
+    }
+  }
+}
+
 // Returns the first output for each file, in the order given.
 pub fn one_per_file(wanted: [Output]) -> List<Output> {
+  // No size is lost, and no picture replaces another.
+  claim if succeeds {
+    covers(result, wanted) and every output in result { wanted.has(output) }
+  }
+
+  claim if succeeds {
+    every i in 0..result.size, j in 0..i { result[i].file_name() != result[j].file_name() }
+  }
+
+  claim fails
+    == any a in wanted, b in wanted { a.file_name() == b.file_name() and a.size != b.size }
+
   var by_file = Map<Text, Output>()
-  for output in wanted {
+  for at, output in wanted {
+    invariant every file, kept in by_file { kept.file_name() == file and wanted.has(kept) }
+    invariant every done in wanted[..at] {
+      by_file.get(done.file_name()) is some(kept) and kept.size == done.size
+    }
+
     first = by_file.get_or_insert(output.file_name(), output)
     if first.size != output.size { fail Clash { first, second: output } }
   }
