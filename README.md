@@ -4,18 +4,23 @@ Reshapes a PNG wallpaper for other screens without squashing its subject. It rem
 *seams*, which are connected paths of pixels through the least detailed areas.
 
     stet build -o tmp/wallpapers
-    tmp/wallpapers art.png 1920x1080 3440x1440 1080x1920 --scale --protect mask.png --out sizes
+    tmp/wallpapers art.png desktop=3440x1440 phone=1080x1920 1920x1080 --scale --protect mask.png --out sizes
 
-That writes sizes/1920x1080.png and the other two. `--scale`, or `-s`, carves each from a scaled
-copy of the picture, so that less of it is cut away. After each size is saved, it says which copy:
+That writes desktop.png, phone.png and 1920x1080.png in the folder sizes, in that order. `--scale`,
+or `-s`, carves each from a scaled copy of the picture, so that less of it is cut away. After each
+file is saved, it says which copy:
 
-    1080x1920 from 3413x1920
+    phone=1080x1920 from 3413x1920
+
+A name is optional. It has 1 to 64 of the small letters a to z, the digits, `-` and `_`, and begins
+with a letter or a digit. One size may have several names, and is then carved once and saved under
+each. Two different sizes for one file are refused.
 
 Without `--scale`, only seams change the picture. The mask is optional. It's a PNG of the same size
 as the picture, painted over what must be kept, and black or transparent elsewhere. `--threads N`
 limits the threads. If protection prevents a size, the command says so and writes the others:
 
-    wallpapers: protection prevents 500x1920: at 800x2160, every top-to-bottom seam crosses a protected pixel
+    wallpapers: protection prevents strip=500x1920: at 800x2160, every top-to-bottom seam crosses a protected pixel
 
 Paint a thin slanting stroke at least two pixels thick. Pixels that touch only at a corner are
 separate subjects, so a seam can pass between them and squash a thinner stroke upright.
@@ -136,6 +141,14 @@ the scaled copy.
 - A scaled copy has the try's dimensions, and each of its pixels that covers part of a protected one
   is protected. That no others are is only tested.
 
+These are proved about names, in src/outputs.stet and src/main.stet:
+- A picture is only saved at the output folder's path followed by a file name that was asked for.
+  No such name is empty, begins with a dot, or has a slash or a backslash. That a link with that
+  name isn't followed is only tested.
+- No file is read if two different sizes would get one file, and that check refuses nothing else.
+  Otherwise the list of files to write has each one that was asked for, once, with its size. That
+  each then gets its picture, in order, is only tested.
+
 Three more things are proved, outside the carver:
 - No file is read if a size has more pixels than the limit. Nothing is carved and no folder is made
   unless every size is within it, also on the way. The two checks refuse no other size. Which size
@@ -166,8 +179,10 @@ The command can read only the picture, the mask and the output folder, and write
   is skipped only where it wouldn't help. Those tests' pictures have up to four bands each way.
 - With `--scale`: the nine scales, a scaled pixel's color, which try is used or explained, and the
   lines that are printed.
+- Which names are accepted, and that a name's file is the same as that size's without a name.
 - That every size is either written or explained, and the exit codes.
 - That the files are the same on 1, 2, 3 and 8 threads.
-- How large the files are. The times were measured by hand.
+- How large the files are. The times were measured by hand, also to see that a size with several
+  names is carved once.
 - Reading and writing PNG, which pixels a mask's file protects, and refusing damaged files.
 - That a link to an input is recognized, and a crash or a full disk leaves no half-written picture.
