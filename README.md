@@ -142,27 +142,29 @@ the scaled copy.
   is protected. That no others are is only tested.
 
 These are proved about names, in src/outputs.stet and src/main.stet:
-- A picture is only saved at the output folder's path followed by a file name that was asked for.
-  No such name is empty, begins with a dot, or has a slash or a backslash. That a link with that
-  name isn't followed is only tested.
+- A picture is only saved for a size that was asked for, and its file's name can't lead to another
+  folder: it's never empty, never begins with a dot, and has no slash or backslash. It's only tested
+  that the name is NAME.png or WIDTHxHEIGHT.png, that it's joined to the output folder's path, and
+  that a link with that name isn't followed.
 - No file is read if two different sizes would get one file, and that check refuses nothing else.
   Otherwise the list of files to write has each one that was asked for, once, with its size. That
   each then gets its picture, in order, is only tested.
 
 Three more things are proved, outside the carver:
 - No file is read if a size has more pixels than the limit. Nothing is carved and no folder is made
-  unless every size is within it, also on the way. The two checks refuse no other size. Which size
-  is named, and the exit code, are only tested.
+  if a size would grow past the limit on the way. The two checks refuse no other size. The limit's
+  value, which size is named, and the exit code are only tested.
 - A file is only written by an all-or-nothing save, at a path that was found not to lead to the
-  picture or the mask. That doesn't cover another program changing the folder in the meantime.
-- The branchless form of PNG's filters guesses what the plain form does.
+  picture or the mask. That's checked once, before the output folder is made and anything is carved,
+  so it doesn't cover a later change to the folder.
+- The fast formula for PNG's filters gives the same bytes as the plain one.
 
 **Where the proofs stop:**
 - They're about calls that return. That the command never panics is only tested.
 - They take it from Stet that a parallel loop gives what a plain one would.
-- A band measures details from its own copy of the rows above and below it. It's proved that carving
-  keeps those copies right. That they're right after reading, scaling, transposing or widening a
-  picture is only tested.
+- A seam is the cheapest only if each band of 14 rows has a true copy of the row above it and the row
+  below, since details are measured from those. It's proved that removing a seam keeps the copies
+  true. That they're true after reading, scaling, transposing or widening a picture is only tested.
 
 **Checked on every run,** with a panic before the picture is written:
 - Each picture has a color and a bit of the mask for every pixel of its width and height, and those
@@ -171,12 +173,13 @@ Three more things are proved, outside the carver:
 
 The command can read only the picture, the mask and the output folder, and write only in that folder.
 
-**Only tested,** mostly against a plain version of the whole job:
+**Only tested,** mostly against a slow and simple version of the whole job:
 - All that surrounds the carver: reading its pixels out, transposing them to change the height,
   duplicating seams to grow, and sharing seams among sizes. So it's only tested that a subject is
   whole in the finished file, and that a size doesn't depend on the others.
-- That an obstacle that's foreseen is the one that carving would run into, and that the other order
-  is skipped only where it wouldn't help. Those tests' pictures have up to four bands each way.
+- That a size that's called prevented without being carved gets the explanation that carving would
+  give, and that changing the height first is skipped only where it wouldn't help. Those tests'
+  pictures are at most 45 pixels each way.
 - With `--scale`: the nine scales, a scaled pixel's color, which try is used or explained, and the
   lines that are printed.
 - Which names are accepted, and that a name's file is the same as that size's without a name.
