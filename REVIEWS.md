@@ -1,5 +1,65 @@
 # Reviews
 
+## 2027-01-08, a second look, of 79bb72d
+One bug, in the size of the files. It loses no data and gives no wrong picture. The code is the same
+as in the review below, so that review's two bugs are still open.
+
+### Bug
+**A diagonal gradient with faint gray grain comes out up to 53% over zlib's level 6.**
+
+With the helpers in test/file_sizes.py:
+
+    sky = painted(1920, 1080, lambda x, y: (40 + (x + y) // 20,) * 3)
+    expect_near_level_6("sky", rewritten(with_gray_grain(sky, specks(5000))))
+
+- *Right answer:* at most 32,779 bytes. Level 6 makes 28,504 of the same filtered rows, and README.md
+  promises at most 15% more for a screen-sized painting with gray grain, "faint or strong". One speck
+  in 5,000 is a strength that README.md names.
+- *What it did:* 43,570 bytes, which is 53% more. The pixels are right.
+- It breaks the same promise as bug 2 below, but this grain doesn't repeat, and the miss isn't narrow.
+  Five of six slanting gradients missed it. Here are three, where s is x + y and divisions are rounded
+  down:
+
+| Color | Size | A speck in 5,000 | In 1,000 | In 200 | In 40 |
+|-|-|-|-|-|-|
+| Gray, 40 + s/20 | 1920x1080 | +53% | +28% | +12% | +9% |
+| (10 + s/40, 30 + s/40, 90 + s/40) | 3840x2160 | +38% | +19% | +8% | +10% |
+| (20 + s/60, 30 + s/45, 200 - s/35) | 3840x2160 | +29% | +29% | +25% | +6% |
+
+The largest loss was 165 KB in one file. With no grain at all, these three are 29% to 67% over, but
+nothing is promised about that. Black with a brushed grain, in streaks 8 pixels long, was 17% over.
+
+### Gaps for the owner to decide
+README.md or NOTES.md names the first three.
+- **An original that's moved into the output folder during a run can be overwritten.** I started
+  `art.png art=1080x1920 5000x5000 --out sizes` on an 8K picture, and moved art.png into sizes a second
+  later. The phone size replaced it, with exit code 0. The same happens if the folder is swapped for a
+  link to the original's. Rule 5 makes no exception for this.
+- **Colors that are hidden under full transparency can cost the subject.** A plain red subject, 40 wide,
+  stood on a transparent background with random colors left in it. From 100x40 to 64x40 with no mask,
+  it was cut to 4, and the empty space was kept. With black under the transparency it stayed whole,
+  though the two pictures look the same.
+- **A gray picture loses its ICC profile without a word,** so one with an unusual tone curve would be
+  shown lighter or darker.
+- **Without `--scale`, memory grows with the number of different widths.** 50 widths took 1.1 GB from
+  4K and 2.5 GB from 8K. From 4K, 200 strips under 300 pixels high took 5.5 GB, or 6.1 GB on one thread.
+  With `--scale` those took 0.2 GB. Nothing is saved until all are made, so running out costs them all.
+- **A malformed profile or gamma is copied into the output** if its chunk's checksum is right, as with an
+  empty gAMA or an iCCP of four letters. The exit code is 0, and the pixels are unaffected.
+
+### What I tried, and found right
+- Carving and growing with sides of 70,000 to 500,000, also with the most detail that a pixel can have.
+  The pixels agreed with a separate model.
+- 500 files of 6 to 14 MB of pixels, nearly all inflated on several threads, with every zlib strategy,
+  small windows, flushes, and pixels that are themselves a deflate stream. Of 2,000 damaged copies,
+  all were refused but one, which gave the same picture.
+- 1,500 random lists of sizes, together and one at a time. The bytes, lines and exit codes agreed, and
+  a picture that had lost its last translucent pixel was written as RGB.
+- About 80 odd command lines and paths, 20,000 names at once, a folder or a pipe at an output's name,
+  signals, the picture emptied or the folder removed during a run, and exit code 102 under a memory limit.
+- A dozen screens from 15 kinds of 4K picture and with eight masks, with `--scale` and without. The
+  slowest took 11 seconds. More threads than cores, and a busy machine, caused no stall.
+
 ## 2027-01-08, of d259fdf
 Two bugs, and neither loses data or gives a wrong picture.
 
