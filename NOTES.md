@@ -14,7 +14,8 @@
 3. I get the same file, byte for byte, at any thread count, whichever other sizes I ask for with it.
 4. Every size that I ask for is written with exactly those dimensions, or I'm told that protection
    prevents it, unless the whole run is refused. One size that's prevented doesn't cost me the others.
-5. My original and my mask are never overwritten, and no picture is left half written.
+5. My original and my mask are never overwritten, even if I move them while the sizes are being
+   carved, and no picture is left half written.
 6. A damaged file is refused with a reason, and never becomes a wrong picture.
 7. A size that's too large is refused before any carving, and my output folder is left as it was.
 8. Scaling keeps my subject whole and in proportion. Both sides get the same scale, to within a

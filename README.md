@@ -39,6 +39,13 @@ checks still go by the original.
 It exits with 0 if every size was written, 1 if protection prevented one, 2 for a bad argument or
 input, and 3 if a file couldn't be written.
 
+A size is never saved over the picture or the mask. If it would be from the start, the run is
+refused. If one of them is moved to a size's place during the run, or the output folder becomes a
+link to theirs, that write fails and no more sizes are written. This has two limits:
+- The command looks just before each save, so it misses a move that comes while that file is being
+  written.
+- A copy counts as another file, and can be replaced. A move from another disk makes a copy.
+
 On four cores, a dozen sizes of a grainy 3840x2160 landscape take about 1 second and 400 MB, and one
 phone size 0.3 seconds and 100 MB. From 7680x4320 they take about 3.3 seconds and 800 MB, or 1.8
 seconds and 260 MB.
@@ -154,9 +161,9 @@ Three more things are proved, outside the carver:
 - No file is read if a size has more pixels than the limit. Nothing is carved and no folder is made
   if a size would grow past the limit on the way. The two checks refuse no other size. The limit's
   value, which size is named, and the exit code are only tested.
-- A file is only written by an all-or-nothing save, at a path that was found not to lead to the
-  picture or the mask. That's checked once, before the output folder is made and anything is carved,
-  so it doesn't cover a later change to the folder.
+- A file is only written by an all-or-nothing save. Each save has its own look at its path just
+  before, and goes on only if what's there is neither the file that was opened as the picture nor
+  the mask's. The exit code when it is one of them is only tested.
 - The fast formula for PNG's filters gives the same bytes as the plain one.
 
 **Where the proofs stop:**

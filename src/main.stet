@@ -18,6 +18,9 @@ import ./wallpaper { Viewed, Wallpaper }
 claim never uses files except [files.read, io.make_folders, io.save]
 claim before io.save(_, _, _) inside run { true }
 
+// Each save has its own look at what it would replace.
+claim before io.save(path, _, _) inside save { io.stat(path) called }
+
 // Reshapes a PNG wallpaper for other screens by seam carving. A SIZE is written as 1920x1080.
 // To save it as NAME.png, write NAME=WIDTHxHEIGHT, as in phone=1080x1920.
 data Options {
@@ -50,6 +53,10 @@ table Exit     | code: u8 {
 
 type Refusal { message: Text }
 
+Refusal is Shown {
+  fn text(self) -> Text { @message }
+}
+
 fn unreadable(file: cli.File, problem: chunks.Problem) -> Refusal {
   Refusal { message: "can't read {file.text()}: {problem.message}" }
 }
@@ -74,13 +81,29 @@ fn accepted<T: Owned>(file: cli.File, take result: Decoded<T>) -> Picture<T> {
   }
 }
 
+// The picture or the mask. It's known by its `identity`, since its path may change. It's kept open,
+// or a new file could get that identity once this one is removed.
+type Input { name: cli.File, identity: io.Stat, file: io.File }
+
+// Returns a file's bytes, and adds it to `inputs`.
+fn read_input(name: cli.File, edit inputs: List<Input>) -> List<u8> {
+  file = io.open(name.path())
+  (identity, bytes) = (file.stat(), file.read_all())
+  inputs.push(Input { name, identity, file })
+  bytes
+}
+
 // Decodes the picture and the mask side by side. If both are bad, the picture's fault is reported.
-fn read_inputs(picture: cli.File, mask: cli.File?) -> (Picture<List<Column>>, List<List<u16>>) {
+fn read_inputs(
+  picture: cli.File,
+  mask: cli.File?,
+  edit inputs: List<Input>,
+) -> (Picture<List<Column>>, List<List<u16>>) {
   threads = cores.count()
-  var picture_file = io.read(picture.path())
+  var picture_file = read_input(picture, edit inputs)
   given =
     mask else return (accepted(picture, decoded(picture_file, band => copy band, threads)), [])
-  var mask_file = io.read(given.path()) catch error {
+  var mask_file = read_input(given, edit inputs) catch error {
     _ = accepted(picture, decoded(picture_file, band => copy band, threads))
     fail error
   }
@@ -108,21 +131,19 @@ fn read_inputs(picture: cli.File, mask: cli.File?) -> (Picture<List<Column>>, Li
 
 fn output_path(folder: Path, output: Output) -> Path { "{folder}/{output.file_name()}" }
 
-// Each output's path has been found not to lead to this input.
-spec fn is_spared(input: cli.File, folder: Path, to_write: [Output]) -> Bool {
-  every output in to_write {
-    io.is_same_file(input.path(), output_path(folder, output)) returned false
+// `found` is what's at the output's path.
+fn refuse_to_overwrite(inputs: [Input], output: Output, found: io.Stat?) {
+  there = found else return
+  if inputs.first_where(input => input.identity.is_same_file(there)) is some(input) {
+    fail Refusal { message: "writing {output} would overwrite {input.name.text()}" }
   }
 }
 
-fn refuse_to_overwrite(input: cli.File, folder: Path, to_write: [Output]) {
-  claim if succeeds { is_spared(input, folder, to_write) }
-
-  for output in to_write {
-    if io.is_same_file(input.path(), output_path(folder, output)) {
-      fail Refusal { message: "writing {output} would overwrite {input.text()}" }
-    }
-  }
+// An input may have been moved here since the run began.
+fn save(inputs: [Input], folder: Path, output: Output, file: [u8]) {
+  path = output_path(folder, output)
+  refuse_to_overwrite(inputs, output, io.stat(path))
+  io.save(path, file)
 }
 
 fn too_large(size: Dimensions) -> Refusal {
@@ -130,24 +151,27 @@ fn too_large(size: Dimensions) -> Refusal {
 }
 
 // Everything that can be refused is checked here, before the slow work. Returns the wallpaper, its
-// color space and the output for each file.
-fn prepare(options: Options) -> (Wallpaper, List<u8>, List<Output>) {
+// color space, the output for each file, and the files that were read.
+fn prepare(options: Options) -> (Wallpaper, List<u8>, List<Output>, List<Input>) {
   to_write = outputs.one_per_file(options.wanted) catch outputs.Clash { first, second } {
     fail Refusal { message: "{first} and {second} would both be saved as {first.file_name()}" }
   }
 
   sizes = to_write.map(output => output.size)
   if sizes.first_where(size => size.is_too_large()) is some(size) { fail too_large(size) }
-  (picture, painted) = read_inputs(options.picture, options.protect)
+  var inputs = List<Input>()
+  (picture, painted) = read_inputs(options.picture, options.protect, edit inputs)
   original = Wallpaper.of(picture.height, take picture.bands, painted)
   start = original.size()
   if sizes.first_where(size => size.is_too_large_on_the_way(start)) is some(size) {
     fail too_large(size)
   }
 
-  refuse_to_overwrite(options.picture, options.out.path(), to_write)
-  if options.protect is some(mask) { refuse_to_overwrite(mask, options.out.path(), to_write) }
-  (original, picture.color_space, to_write)
+  for output in to_write {
+    refuse_to_overwrite(inputs, output, io.stat(output_path(options.out.path(), output)))
+  }
+
+  (original, picture.color_space, to_write, inputs)
 }
 
 // `scaled_to` is the try that it was carved from, if the picture was scaled.
@@ -165,6 +189,7 @@ fn write_sizes(
   to_write: [Output],
   is_scaled: Bool,
   folder: Path,
+  inputs: [Input],
 ) -> Bool {
   proved require every output in to_write { is_affordable(picture.size(), output.size) }
 
@@ -172,6 +197,7 @@ fn write_sizes(
 
   // A size is carved once, however many names it has.
   sizes = Set.of(to_write.map(output => output.size)).keys()
+  prove every size in sizes { is_affordable(picture.size(), size) }
   outcomes = if is_scaled {
     tries.reshape_scaled(picture, sizes, cores.count(), (turned, start) => {
       finish(turned, color_space, start)
@@ -187,7 +213,7 @@ fn write_sizes(
     match outcomes[output.size] {
       :made(finished) => {
         if finished.size != output.size { panic("a picture has the wrong size") }
-        io.save(output_path(folder, output), finished.file)
+        save(inputs, folder, output, finished.file)
         if finished.scaled_to is some(start) { announce("{output} from {start}") }
       }
       :prevented(obstacle) => {
@@ -228,10 +254,19 @@ fn main() -> u8 {
   run(options)
 }
 
+spec fn is_identified(name: cli.File) -> Bool {
+  any io.File.stat(file) returned _ { file.name == name.path().display() }
+}
+
 fn run(options: Options) -> u8 {
-  claim before io.save(output, _, _) {
-    io.is_same_file(options.picture.path(), output) returned false
-      and if options.protect is some(mask) { io.is_same_file(mask.path(), output) returned false }
+  // The picture and the mask have been opened and identified, and neither is what a save replaces.
+  claim before io.save(path, _, _) {
+    is_identified(options.picture)
+      and (if options.protect is some(mask) { is_identified(mask) })
+      and last io.stat(path) returned found
+      and every io.File.stat(_) returned input {
+        if found is some(there) { there.device != input.device or there.inode != input.inode }
+      }
   }
 
   // A picture is only saved in the output folder, under a file name that was asked for.
@@ -240,7 +275,7 @@ fn run(options: Options) -> u8 {
   }
 
   // No file is read if one picture would replace another.
-  claim before io.read(_, _) {
+  claim before io.open(_) {
     every a in options.wanted, b in options.wanted {
       if a.file_name() == b.file_name() { a.size == b.size }
     }
@@ -248,28 +283,23 @@ fn run(options: Options) -> u8 {
 
   // No file is read if a size has too many pixels, and no folder is made until all sizes have
   // passed.
-  claim before io.read(_, _) {
+  claim before io.open(_) {
     every output in options.wanted { output.size.width * output.size.height <= max_pixels }
   }
 
   claim before io.make_folders(_, _) {
-    any prepare(_) returned (start, _, _) {
+    any prepare(_) returned (start, _, _, _) {
       every output in options.wanted { is_affordable(start.size(), output.size) }
     }
   }
 
-  (picture, color_space, to_write) = prepare(options) catch e {
-    return match e {
-      Refusal(refusal) => report(:bad_input, refusal.message)
-      io.Error(error) => report(:bad_input, "{error}")
-    }
+  (picture, color_space, to_write, inputs) = prepare(options) catch e {
+    return report(:bad_input, "{e}")
   }
 
   folder = options.out.path()
   prove every output in to_write { options.wanted.has(output) }
-  prove is_spared(options.picture, folder, to_write)
-  prove if options.protect is some(mask) { is_spared(mask, folder, to_write) }
-  made_all = write_sizes(picture, color_space, to_write, options.scale, folder) catch e {
+  made_all = write_sizes(picture, color_space, to_write, options.scale, folder, inputs) catch e {
     return report(:write_failed, "{e}")
   }
 
