@@ -1,5 +1,5 @@
 #!/usr/bin/env python3
-"""Neither input is overwritten when an output leads to it by another name."""
+"""An input may be reached through a link, and isn't overwritten when an output leads to it."""
 import os
 import subprocess
 from pathlib import Path
@@ -26,3 +26,29 @@ for size, folder, exit_code in [
     result = subprocess.run([os.environ["PROGRAM"], *arguments], capture_output=True)
     assert result.returncode == exit_code, (size, folder, result)
     assert all(path.read_bytes() == contents for path, contents in inputs.items())
+
+
+def run(arguments, folder="theme"):
+    command = [os.environ["PROGRAM"], *arguments.split()]
+    result = subprocess.run(command, cwd=folder, capture_output=True, text=True)
+    return result.returncode, result.stdout, result.stderr
+
+
+def made(arguments):
+    result = run(f"{arguments} 30x30 --out .")
+    assert result == (0, "", ""), (arguments, result)
+    contents = Path("theme/30x30.png").read_bytes()
+    os.remove("theme/30x30.png")
+    return contents
+
+
+os.mkdir("paintings")
+os.mkdir("theme")
+pictures.write("paintings/dusk.png", pictures.grainy(40, 40))
+painting = Path("paintings/dusk.png").read_bytes()
+os.symlink("../paintings/dusk.png", "theme/art.png")
+os.symlink("../paintings", "theme/src")
+assert made("art.png") == made("src/dusk.png") == made("../paintings/dusk.png")
+assert run("art.png art=30x30 --out .") == (2, "", "wallpapers: writing art=30x30 would overwrite art.png\n")
+assert os.readlink("theme/art.png") == "../paintings/dusk.png"
+assert Path("paintings/dusk.png").read_bytes() == painting
