@@ -1,5 +1,6 @@
 #!/usr/bin/env python3
 """An input may be reached through a link, and isn't overwritten when an output leads to it."""
+import itertools
 import os
 import subprocess
 from pathlib import Path
@@ -34,8 +35,8 @@ def run(arguments, folder="theme"):
     return result.returncode, result.stdout, result.stderr
 
 
-def made(arguments):
-    result = run(f"{arguments} 30x30 --out .")
+def made(arguments, folder="."):
+    result = run(f"{arguments} 30x30 --out {folder}")
     assert result == (0, "", ""), (arguments, result)
     contents = Path("theme/30x30.png").read_bytes()
     os.remove("theme/30x30.png")
@@ -51,4 +52,50 @@ os.symlink("../paintings", "theme/src")
 assert made("art.png") == made("src/dusk.png") == made("../paintings/dusk.png")
 assert run("art.png art=30x30 --out .") == (2, "", "wallpapers: writing art=30x30 would overwrite art.png\n")
 assert os.readlink("theme/art.png") == "../paintings/dusk.png"
+assert Path("paintings/dusk.png").read_bytes() == painting
+
+# However the inputs and the output folder are reached, the file is the same.
+pictures.write("paintings/mask.png", pictures.mask(40, 40, range(25), range(25)))
+os.mkdir("theme/inner")
+os.symlink("theme", "current")
+routes = ["../paintings/{}.png", "src/{}.png", "../current/src/{}.png"]
+for link, target in [
+    ("relative-{}.png", "../paintings/{}.png"),
+    ("absolute-{}.png", os.path.abspath("paintings/{}.png")),
+    ("chained-{}.png", "relative-{}.png"),
+    ("inner/{}.png", "../src/{}.png"),
+]:
+    routes.append(link)
+    for name in ("dusk", "mask"):
+        os.symlink(target.format(name), "theme/" + link.format(name))
+expected = made("../paintings/dusk.png -p ../paintings/mask.png")
+for picture, mask, folder in itertools.product(routes, routes, [".", "../current"]):
+    assert made(f"{picture.format('dusk')} -p {mask.format('mask')}", folder) == expected
+
+# Wherever a link at an output's name leads, it stops the run, with one line that says why.
+Path("theme/older.png").write_text("older")
+Path("older.png").write_text("older")
+is_link = "can't write lock=35x35: lock.png is a link"
+for target, exit_code, reason in [
+    ("../paintings/dusk.png", 2, "writing lock=35x35 would overwrite art.png"),
+    ("chained-mask.png", 2, "writing lock=35x35 would overwrite src/mask.png"),
+    ("../older.png", 2, is_link),
+    ("../missing.png", 2, is_link),
+    (os.path.abspath("older.png"), 2, is_link),
+    ("src", 2, is_link),
+    ("lock.png", 2, is_link),
+    ("older.png", 3, is_link),
+    ("missing.png", 3, is_link),
+    (os.path.abspath("theme/older.png"), 3, is_link),
+    ("inner", 3, is_link),
+]:
+    os.symlink(target, "theme/lock.png")
+    result = run("art.png a=30x30 lock=35x35 b=30x30 -p src/mask.png --out .")
+    assert result == (exit_code, "", f"wallpapers: {reason}\n"), (target, result)
+    assert os.path.exists("theme/a.png") == (exit_code == 3) and not os.path.exists("theme/b.png")
+    assert os.readlink("theme/lock.png") == target
+    os.remove("theme/lock.png")
+    Path("theme/a.png").unlink(missing_ok=True)
+assert Path("older.png").read_text() == Path("theme/older.png").read_text() == "older"
+assert not os.path.exists("missing.png") and not os.path.exists("theme/missing.png")
 assert Path("paintings/dusk.png").read_bytes() == painting
