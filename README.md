@@ -46,6 +46,9 @@ link to theirs, that write fails and no more sizes are written. This has two lim
   written.
 - A copy counts as another file, and can be replaced. A move from another disk makes a copy.
 
+The picture and the mask may be links, or be in linked folders. A link at a size's own file name
+stops the run.
+
 On four cores, a dozen sizes of a grainy 3840x2160 landscape take about 1 second and 400 MB, and one
 phone size 0.3 seconds and 100 MB. From 7680x4320 they take about 3.3 seconds and 800 MB, or 1.8
 seconds and 260 MB.
@@ -157,10 +160,11 @@ These are proved about names, in src/outputs.stet and src/main.stet:
   Otherwise the list of files to write has each one that was asked for, once, with its size. That
   each then gets its picture, in order, is only tested.
 
-Three more things are proved, outside the carver:
+Four more things are proved, outside the carver:
 - No file is read if a size has more pixels than the limit. Nothing is carved and no folder is made
   if a size would grow past the limit on the way. The two checks refuse no other size. The limit's
   value, which size is named, and the exit code are only tested.
+- No file's contents are read but the picture's and the mask's.
 - A file is only written by an all-or-nothing save. Each save has its own look at its path just
   before, and goes on only if what's there is neither the file that was opened as the picture nor
   the mask's. The exit code when it is one of them is only tested.
@@ -178,7 +182,8 @@ Three more things are proved, outside the carver:
   are the requested ones.
 - It has as many protected pixels as the picture had when it was read, or as its scaled copy had.
 
-The command can read only the picture, the mask and the output folder, and write only in that folder.
+The command can write only in the output folder, which Stet's runtime enforces. It has permission to
+read anywhere, since an input may be a link to any place.
 
 **Only tested,** mostly against a slow and simple version of the whole job:
 - All that surrounds the carver: reading its pixels out, transposing them to change the height,
@@ -195,4 +200,5 @@ The command can read only the picture, the mask and the output folder, and write
 - How large the files are. The times were measured by hand, also to see that a size with several
   names is carved once.
 - Reading and writing PNG, which pixels a mask's file protects, and refusing damaged files.
-- That a link to an input is recognized, and a crash or a full disk leaves no half-written picture.
+- That a linked input is read, that a link at an output's name stops the run, and that a crash or a
+  full disk leaves no half-written picture.

@@ -1,6 +1,7 @@
 // The command: it reads the files, has the picture reshaped, and writes each size.
 import cli
 import cores
+import file_details
 import io
 import parallel
 import system
@@ -14,12 +15,25 @@ import ./reshape { Obstacle }
 import ./tries
 import ./wallpaper { Viewed, Wallpaper }
 
-// A file is only written by `io.save`, which leaves it whole or as it was.
-claim never uses files except [files.read, io.make_folders, io.save]
+// A file is only written by `io.save`, which leaves it whole or as it was. It's only read through
+// `io.open`, since the other calls just say what's at a path.
+claim never uses files except [
+  io.make_folders,
+  io.save,
+  io.open,
+  io.File.read_all,
+  io.File.stat,
+  io.stat,
+  io.stat_no_follow,
+  io.is_within,
+  file_details.link_target,
+]
+
+claim before io.open(_) inside run { true }
 claim before io.save(_, _, _) inside run { true }
 
 // Each save has its own look at what it would replace.
-claim before io.save(path, _, _) inside save { io.stat(path) called }
+claim before io.save(path, _, _) inside save { io.stat_no_follow(path) called }
 
 // Reshapes a PNG wallpaper for other screens by seam carving. A SIZE is written as 1920x1080.
 // To save it as NAME.png, write NAME=WIDTHxHEIGHT, as in phone=1080x1920.
@@ -139,10 +153,36 @@ fn refuse_to_overwrite(inputs: [Input], output: Output, found: io.Stat?) {
   }
 }
 
-// An input may have been moved here since the run began.
+fn linked(output: Output) -> Refusal {
+  Refusal { message: "can't write {output}: {output.file_name()} is a link" }
+}
+
+// Refuses an output whose path leads to an input, or is a link out of the folder. Only this follows
+// such a link, and just to see where it leads.
+fn check_path(inputs: [Input], folder: Path, output: Output) {
+  path = output_path(folder, output).any_links()
+  found = io.stat_no_follow(path) catch io.Error { reason: :not_folder, .. } { none }
+  if found?.kind is some(:link) {
+    refuse_to_overwrite(inputs, output, io.stat(path) catch _ { none })
+    if leads_out(path, folder) { fail linked(output) }
+  } else {
+    refuse_to_overwrite(inputs, output, found)
+  }
+}
+
+// `is_within` doesn't follow a link to nothing, and fails on a loop.
+fn leads_out(link: Path, folder: Path) -> Bool {
+  (file_details.link_target(link).starts_with("../") or not io.is_within(link, folder)) catch _ {
+    true
+  }
+}
+
+// An input may have been moved here since `check_path` looked.
 fn save(inputs: [Input], folder: Path, output: Output, file: [u8]) {
   path = output_path(folder, output)
-  refuse_to_overwrite(inputs, output, io.stat(path))
+  found = io.stat_no_follow(path)
+  if found?.kind is some(:link) { fail linked(output) }
+  refuse_to_overwrite(inputs, output, found)
   io.save(path, file)
 }
 
@@ -167,10 +207,7 @@ fn prepare(options: Options) -> (Wallpaper, List<u8>, List<Output>, List<Input>)
     fail too_large(size)
   }
 
-  for output in to_write {
-    refuse_to_overwrite(inputs, output, io.stat(output_path(options.out.path(), output)))
-  }
-
+  for output in to_write { check_path(inputs, options.out.path(), output) }
   (original, picture.color_space, to_write, inputs)
 }
 
@@ -263,7 +300,7 @@ fn run(options: Options) -> u8 {
   claim before io.save(path, _, _) {
     is_identified(options.picture)
       and (if options.protect is some(mask) { is_identified(mask) })
-      and last io.stat(path) returned found
+      and last io.stat_no_follow(path) returned found
       and every io.File.stat(_) returned input {
         if found is some(there) { there.device != input.device or there.inode != input.inode }
       }
@@ -272,6 +309,12 @@ fn run(options: Options) -> u8 {
   // A picture is only saved in the output folder, under a file name that was asked for.
   claim before io.save(path, _, _) {
     any output in options.wanted { identical(path, output_path(options.out.path(), output)) }
+  }
+
+  // No file is read but the picture and the mask.
+  claim before io.open(path) {
+    identical(path, options.picture.path())
+      or (options.protect is some(mask) and identical(path, mask.path()))
   }
 
   // No file is read if one picture would replace another.
