@@ -120,6 +120,29 @@ test "the color space is carried over" with scenarios {
   })
 }
 
+test "damaged color data is refused, and isn't copied into the sizes" with scenarios {
+  gamma = u32(45_455).be_bytes().list()
+  (kind, body, is_late) =
+    each(("gAMA", List<u8>(), false), ("iCCP", "abcd".bytes.list(), false), ("gAMA", gamma, true))
+  with_tool(() => {
+    write_file("in.png", with_chunk(kind, body, is_late))
+    result = run_command("in.png 4x4 -o out")
+    expect result.exit_code == 2 and result.stderr.contains("color")
+
+    // There's no folder in this file's way.
+    write_file("out", "")
+    write_file("in.png", with_chunk("gAMA", gamma, is_late: false))
+    expect run_command("in.png 4x4 -o .") == CommandResult {}
+    expect written("4x4.png").color_space == plain.chunk("gAMA", gamma)
+  })
+}
+
+// Returns the original with one more chunk, before its pixels or after them.
+fn with_chunk(kind: Str, body: [u8], is_late: Bool) -> List<u8> {
+  at = if is_late { original.size - 12 } else { 33 }
+  concat([original[..at], plain.chunk(kind, body), original[at..]])
+}
+
 test "bad input is refused with a reason" with scenarios {
   with_tool(() => {
     write_file("text.png", "hello")

@@ -235,6 +235,12 @@ pub fn to_zlib(bytes: [u8], piece_size: Int = 1 << 19) -> List<u8> {
   stream + deflate.stream_end(zlib.adler32(1, bytes))
 }
 
+pub fn chunk(kind: Str, body: [u8]) -> List<u8> {
+  var bytes = List<u8>()
+  chunks.put(edit bytes, kind, body)
+  bytes
+}
+
 // Returns a PNG file that's one row high. Each pixel lists its samples, and `extra` is whole
 // chunks.
 pub fn row_png(color_type: u8, depth: Int, pixels: [List<Int>], extra: [u8] = []) -> List<u8> {
