@@ -119,8 +119,9 @@ test "chunks that disagree are refused" {
   expect read_png(resized(each(0, 10, 12, 500_000), each(9, 500_000))) fails Problem.damaged
   expect read_png(resized(500_001, 9)) fails Problem.too_large
   expect read_png(
-    rewritten(indexed_2, "PLTE", (edit body) => body.truncate(each(3, 9, 10)))
+    rewritten(indexed_2, "PLTE", (edit body) => body.truncate(9))
   ) fails Problem.damaged
+  expect_refused_for_color(rewritten(indexed_2, "PLTE", (edit body) => body.truncate(each(3, 10))))
 }
 
 // Adds a chunk after the header.
@@ -131,9 +132,45 @@ fn with_chunk(file: [u8], kind: Str, body: [u8]) -> List<u8> {
   out
 }
 
+// Its name and a zero come before the compression method and the data.
+const profile = concat(["Display", [0, 0], "data"])
+
 test "a color profile is kept, unless it's for gray" {
-  expect read_png(with_chunk(rgb_16, "iCCP", "profile")).color_space.contains("profile")
-  expect read_png(with_chunk(gray_4, "iCCP", "profile")).color_space.is_empty()
+  expect read_png(with_chunk(rgb_16, "iCCP", profile)).color_space == plain.chunk("iCCP", profile)
+  expect read_png(with_chunk(gray_4, "iCCP", profile)).color_space.is_empty()
+}
+
+fn expect_refused_for_color(file: [u8]) {
+  reason = {
+    _ = read_png(file)
+    "it was read"
+  } catch Problem(problem) {
+    problem.message
+  }
+
+  expect reason.contains("color")
+}
+
+// These are the lengths in PNG's third edition.
+test "color data is carried over at its own length, and refused at any other" {
+  (kind, length) = each(("gAMA", 4), ("cHRM", 32), ("sRGB", 1), ("cICP", 4))
+  body = List.filled(each(0..70), u8(1))
+  file = with_chunk(each(gray_1, rgb_16), kind, body)
+  if body.size == length {
+    expect read_png(file).color_space == plain.chunk(kind, body)
+  } else {
+    expect_refused_for_color(file)
+  }
+}
+
+test "a profile needs a name of 1 to 79 bytes, and then a zero, a method and some data" {
+  (name, rest) = (List.filled(each(0, 1, 4, 79, 80, 200), u8('n')), each(0..6))
+  file = with_chunk(each(gray_1, rgb_16), "iCCP", name + [u8(0), 0, 120, 0, 0][..rest])
+  if 1 <= name.size <= 79 and rest >= 3 {
+    _ = read_png(file)
+  } else {
+    expect_refused_for_color(file)
+  }
 }
 
 test "an unknown chunk that matters is refused" {
@@ -159,21 +196,30 @@ fn with_late_chunk(file: [u8], kind: Str, body: [u8]) -> List<u8> {
 
 test "a second palette or gamma, or a late one, is refused" {
   (light, dark) = (u32(100_000).be_bytes(), u32(45_455).be_bytes())
-  expect read_png(with_late_chunk(indexed_2, "PLTE", [u8(0); 12])) fails Problem.damaged
-  expect read_png(with_late_chunk(gray_1, "tRNS", [0, 0])) fails Problem.damaged
-  expect read_png(with_late_chunk(gray_1, "gAMA", light)) fails Problem.damaged
-  expect read_png(with_chunk(with_chunk(gray_1, "gAMA", light), "gAMA", dark)) fails Problem.damaged
+  expect_refused_for_color(with_late_chunk(indexed_2, "PLTE", [u8(0); 12]))
+  expect_refused_for_color(with_late_chunk(gray_1, "tRNS", [0, 0]))
+  expect_refused_for_color(with_late_chunk(gray_1, "gAMA", light))
+  expect_refused_for_color(with_chunk(with_chunk(gray_1, "gAMA", light), "gAMA", dark))
 }
 
 // The parts of a picture with one pixel. Each has one value, which fills its body.
 type Part = color_space(u8) | palette(u8) | alpha(u8) | pixels
+
+fn color_chunk(kind: Str, value: u8) -> List<u8> {
+  match kind {
+    "iCCP" => plain.chunk(kind, profile + [value])
+    "cHRM" => plain.chunk(kind, [value; 32])
+    "sRGB" => plain.chunk(kind, [value])
+    else => plain.chunk(kind, [value; 4])
+  }
+}
 
 fn file_of(parts: [Part], color_kind: Str) -> List<u8> {
   var file = copy chunks.signature[..]
   chunks.put(edit file, "IHDR", [0, 0, 0, 1, 0, 0, 0, 1, 8, 3, 0, 0, 0])
   for part in parts {
     match part {
-      :color_space(value) => chunks.put(edit file, color_kind, [value])
+      :color_space(value) => file.append(color_chunk(color_kind, value))
       :palette(gray) => chunks.put(edit file, "PLTE", [gray; 3])
       :alpha(alpha) => chunks.put(edit file, "tRNS", [alpha])
       :pixels => chunks.put(edit file, "IDAT", to_zlib([0, 0]))
@@ -202,14 +248,13 @@ test "however its chunks are moved or repeated, it's read only if it has one mea
     [:color_space(space), :palette(gray), :pixels] => (some(space), gray, 255)
     [:color_space(space), :palette(gray), :alpha(alpha), :pixels] => (some(space), gray, alpha)
     else => {
-      expect read_png(file) fails Problem.damaged
+      expect_refused_for_color(file)
       return
     }
   }
 
   (space, gray, alpha) = meaning
-  var color_space = List<u8>()
-  if space is some(value) { chunks.put(edit color_space, color_kind, [value]) }
+  color_space = space.map(value => color_chunk(color_kind, value)) else []
   picture = read_png(file)
   expect picture.colors.at(0, 0).le_bytes() == [gray, gray, gray, alpha]
   expect picture.color_space == color_space
