@@ -69,6 +69,8 @@ that's used. Rule 3 holds with it or without.
   is at most 2% larger than those alone would make it.
 - The color profile and gamma are carried over, apart from a gray picture's ICC profile. Other
   metadata is dropped.
-- A file counts as damaged if its palette, transparency or color space is out of PNG's order, or is
-  given twice with different contents.
+- A picture or a mask counts as damaged if its palette, transparency or color space is out of PNG's
+  order, or is given twice with different contents. So does one whose gAMA, cHRM, sRGB or cICP hasn't
+  the length that PNG prescribes, or whose profile lacks a name of 1 to 79 bytes, or data after its
+  compression method. The reason then has the word "color". What's inside them isn't checked.
 - The color of a fully transparent pixel counts as detail.

@@ -5,6 +5,9 @@ pub table Problem | message: Str {
   not_png         | "it isn't a PNG file"
   cut_short       | "it's cut short"
   damaged         | "it's damaged"
+  color_malformed | "it's damaged: its color data is malformed"
+  color_misplaced | "it's damaged: its color data is out of order"
+  color_repeated  | "it's damaged: its color data is given twice, with different contents"
   unsupported     | "it uses a PNG extension that isn't supported"
   too_large       | "it's more than 500000 pixels wide or high"
 }

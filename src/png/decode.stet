@@ -77,6 +77,17 @@ table may_follow(later: Role, earlier: Role) -> Bool {
   _            | _             => true
 }
 
+fn is_sound_color_space(kind: Str, body: [u8]) -> Bool {
+  match kind {
+    "sRGB" => body.size == 1
+    "gAMA" | "cICP" => body.size == 4
+    "cHRM" => body.size == 32
+
+    // A profile has a name, a zero, a byte for its compression method, and then its data.
+    else => body.cut(0) is (name, some(rest)) and 1 <= name.size <= 79 and rest.size > 1
+  }
+}
+
 fn read_chunks(file: [u8]) -> (Format, List<u8>) {
   all = chunks.split(file)
   var format = read_header(all.first() else fail Problem.damaged), color_space = List<u8>()
@@ -91,12 +102,14 @@ fn read_chunks(file: [u8]) -> (Format, List<u8>) {
     // A chunk that contradicts an earlier one, or is out of order, leaves the colors in doubt.
     if firsts.first_where(((_, first)) => first.kind == chunk.kind) is some((_, first)) {
       if role is :pixels or chunk.body == first.body { continue }
-      fail Problem.damaged
+      fail Problem.color_repeated
     }
 
-    if not firsts.all(((earlier, _)) => may_follow(role, earlier)) { fail Problem.damaged }
+    if not firsts.all(((earlier, _)) => may_follow(role, earlier)) { fail Problem.color_misplaced }
     firsts.push((role, chunk))
     match role {
+      :color_space if not is_sound_color_space(kind, chunk.body) => fail Problem.color_malformed
+
       // A gray profile would be wrong for the RGB pictures that are written.
       :color_space if kind == "iCCP" and format.layout is :gray | :gray_alpha => {}
       :color_space => chunks.put(edit color_space, chunk.kind, chunk.body)
@@ -137,18 +150,18 @@ inline fn color_of(red: u8, green: u8, blue: u8, alpha: u8) -> Color {
 }
 
 fn Format.read_palette(edit self, body: [u8]) {
-  if body.size % 3 != 0 { fail Problem.damaged }
+  if body.size % 3 != 0 { fail Problem.color_malformed }
   @palette = body.chunks(3).map(entry => color_of(entry[0], entry[1], entry[2], 255))
 }
 
 fn Format.read_transparency(edit self, body: [u8]) {
   match @layout {
     :indexed => for i, alpha in body {
-      edit entry = @palette.get(i) else fail Problem.damaged
+      edit entry = @palette.get(i) else fail Problem.color_malformed
       entry = (entry & 0xff_ffff) | (u32(alpha) << 24)
     }
     :gray | :rgb => {
-      if body.size != 2 * @layout.channels { fail Problem.damaged }
+      if body.size != 2 * @layout.channels { fail Problem.color_malformed }
 
       // Each has 16 bits, of which only the lowest `depth` count.
       var samples = [0; 3]
