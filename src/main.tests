@@ -110,6 +110,33 @@ test "a mask of any kind protects just what's painted" (seed: u32, kind: MaskKin
   })
 }
 
+fn png_of(width: Int, height: Int, color: fn(Int, Int) -> u32) -> List<u8> {
+  cells = List.filled_by(width * height, i => color(i % width, i / width))
+  plain.to_png(plain.Grid { width, height, cells }, [])
+}
+
+test "paint that's hidden under full transparency doesn't cost the subject" with scenarios {
+  red: u32 = 0xff00_00ff
+  flags = each("", "--scale")
+  with_tool(() => {
+    write_file("in.png", png_of(100, 40, (x, y) => {
+      if 30 <= x <= 69 { red } else if (x + y) % 2 == 1 { 0x00ff_ffff } else { 0 }
+    }))
+
+    expect run_command("in.png 64x40 -o out {flags}").exit_code == 0
+    expect written("out/64x40.png")
+      == plain.read_png(png_of(64, 40, (x, _) => if 12 <= x <= 51 { red } else { 0 }))
+  })
+}
+
+test "a pixel that scaling makes fully transparent is black" with scenarios {
+  with_tool(() => {
+    write_file("in.png", png_of(3, 3, (x, y) => if (x, y) == (1, 1) { 0x0132_64c8 } else { 0 }))
+    expect run_command("in.png 1x1 --scale -o out").exit_code == 0
+    expect written("out/1x1.png").colors.cells == [0]
+  })
+}
+
 test "the color space is carried over" with scenarios {
   var color_space = List<u8>()
   chunks.put(edit color_space, "sRGB", [0])
