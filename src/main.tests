@@ -137,6 +137,68 @@ test "a pixel that scaling makes fully transparent is black" with scenarios {
   })
 }
 
+test "pictures that look the same give the same files, which hide no color" (
+  seed: u32,
+  is_scaled: Bool,
+  is_masked: Bool,
+) with scenarios {
+  var rng = random.new(seed), erased = if is_masked { with_subject() } else { copy rows }
+  for edit row in erased {
+    for edit pixel in row {
+      pixel.color = (u32.wrap(rng.next()) >> 8) | ([u32(0), 0, 0, 1, 255][rng.below(5)] << 24)
+    }
+  }
+
+  clean = erased.map(row => row.map(pixel => pixel.as_seen()))
+  (width, height) = (4 + rng.below(7), 3 + rng.below(6))
+  flags = "{if is_scaled { "-s" } else { "" }} {if is_masked { "-p mask.png" } else { "" }}"
+  source = if is_scaled { plain.chosen_try(clean, width, height) } else { some(clean) }
+  with_tool(() => {
+    for (picture, folder) in [(erased, "out"), (clean, "clean")] {
+      write_file("in.png", plain.to_png(plain.to_grid(picture), []))
+      expect run_command("in.png {width}x{height} -o {folder} {flags}").exit_code == 0
+    }
+
+    name = "{width}x{height}.png"
+    expect saved("out/{name}") == saved("clean/{name}")
+    expect written("out/{name}").colors.cells.all(color => color == 0 or color >= 1 << 24)
+    expect_written(source else panic("protection allows this size"), width, height)
+  })
+}
+
+test "in any kind of file, just a pixel whose alpha rounds to 0 loses its color" with scenarios {
+  palette = plain.chunk("PLTE", [9; 6]) + plain.chunk("tRNS", [0, 1])
+  (file, faint) = each(
+    (plain.row_png(0, 8, [[8], [9]], plain.chunk("tRNS", [0, 8])), 0xff09_0909),
+    (
+      plain.row_png(
+        2,
+        16,
+        [[999; 3].list(), [0, 0, 0]],
+        plain.chunk("tRNS", [u8(3), 231].repeat(3)),
+      ),
+      0xff00_0000,
+    ),
+    (plain.row_png(3, 1, [[0], [1]], palette), 0x0109_0909),
+    (plain.row_png(4, 8, [[9, 0], [9, 1]]), 0x0109_0909),
+    (plain.row_png(4, 16, [[65_535, 128], [65_535, 129]]), 0x01ff_ffff),
+    (plain.row_png(6, 16, [[999, 0, 0, 128], [999, 0, 0, 129]]), 0x0100_0004),
+  )
+
+  with_tool(() => {
+    write_file("in.png", file)
+    expect run_command("in.png 2x1 -o out") == CommandResult {}
+    expect written("out/2x1.png").colors.cells == [0, u32(faint)]
+  })
+}
+
+test "a fully transparent pixel can still be protected" with scenarios {
+  with_tool(() => {
+    write_file("in.png", png_of(8, 6, (_, _) => 0x00ff_ffff))
+    expect run_command("in.png 3x6 -p mask.png -o out").exit_code == 1
+  })
+}
+
 test "the color space is carried over" with scenarios {
   var color_space = List<u8>()
   chunks.put(edit color_space, "sRGB", [0])

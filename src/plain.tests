@@ -14,6 +14,11 @@ import ./wallpaper { Viewed, Wallpaper }
 pub data Pixel { color: u32, is_protected: Bool = false }
 pub type Rows = List<List<Pixel>>
 
+// A fully transparent pixel counts as transparent black.
+pub fn Pixel.as_seen(self) -> Pixel {
+  if @color.le_bytes()[3] == 0 { Pixel { ..self, color: 0 } } else { self }
+}
+
 pub fn detail(rows: Rows, x: Int, y: Int) -> Int {
   own = rows[y][x].color.le_bytes()
   var total = 0

@@ -222,6 +222,8 @@ inline fn term_of(color: Color, term: Int) -> u32 {
 
 // Colors are weighted by alpha, so that hidden ones leave no fringe, unless all of them are hidden.
 inline fn average(sums: [u64; terms], area: Int) -> Color {
+  claim result == 0 or result >> 24 > 0
+
   opacity = Int(sums[alpha])
   var color = u32(rounded_quotient(opacity, area)) << 24
   for k in 0..3 {
