@@ -26,6 +26,10 @@
 10. A name changes nothing in the picture. Its file is, byte for byte, the one that I'd get for that
     size without a name.
 11. No name puts a file anywhere but directly in my output folder.
+12. Two pictures that differ only in the colors of fully transparent pixels give the same files, byte
+    for byte.
+13. A picture that an earlier version accepted, with sound color data and no fully transparent pixel,
+    gives the same pixels as it did then.
 
 With `--scale`, the rules about seams and protected pixels, here and below, are about the scaled copy
 that's used. Rule 3 holds with it or without.
@@ -73,4 +77,3 @@ that's used. Rule 3 holds with it or without.
   order, or is given twice with different contents. So does one whose gAMA, cHRM, sRGB or cICP hasn't
   the length that PNG prescribes, or whose profile lacks a name of 1 to 79 bytes, or data after its
   compression method. The reason then has the word "color". What's inside them isn't checked.
-- The color of a fully transparent pixel counts as detail.

@@ -22,6 +22,9 @@ limits the threads. If protection prevents a size, the command says so and write
 
     wallpapers: protection prevents strip=500x1920: at 800x2160, every top-to-bottom seam crosses a protected pixel
 
+A fully transparent pixel counts as transparent black, and is written so, whatever paint was left
+under it. That goes by its alpha after rounding to 8 bits. It can still be protected.
+
 Paint a thin slanting stroke at least two pixels thick. Pixels that touch only at a corner are
 separate subjects, so a seam can pass between them and squash a thinner stroke upright.
 
@@ -72,8 +75,8 @@ The last is slow because each subject fits a phone by itself, so only carving sh
   scales go in equal steps from the larger of the two down to the smaller. Each gives a *try*: the
   picture's sides times that scale, rounded, and at least 1. Halves always round up.
 - A try's pixel is the average of what it covers, by area, with no gamma, and is rounded once. Its
-  colors are weighted by alpha too, unless all that it covers is fully transparent. It's protected if
-  it covers any part of a protected pixel.
+  colors are weighted by alpha too, and if its alpha rounds to 0, it's transparent black. It's
+  protected if it covers any part of a protected pixel.
 - A try is *crowded* if it's wider than the size, and one of its connected protected areas is more
   than three quarters of the size's width. The same goes for its height.
 - The uncrowded tries come first, and then the crowded ones, each largest first. The first that
@@ -160,7 +163,7 @@ These are proved about names, in src/outputs.stet and src/main.stet:
   Otherwise the list of files to write has each one that was asked for, once, with its size. That
   each then gets its picture, in order, is only tested.
 
-Four more things are proved, outside the carver:
+Five more things are proved, outside the carver:
 - No file is read if a size has more pixels than the limit. Nothing is carved and no folder is made
   if a size would grow past the limit on the way. The two checks refuse no other size. The limit's
   value, which size is named, and the exit code are only tested.
@@ -168,6 +171,9 @@ Four more things are proved, outside the carver:
 - A file is only written by an all-or-nothing save. Each save has its own look at its path just
   before, and goes on only if what's there is neither the file that was opened as the picture nor
   the mask's. The exit code when it is one of them is only tested.
+- The step that clears hidden colors makes each fully transparent pixel black and changes no other,
+  and averaging for `--scale` makes no hidden color. That every picture goes through that step, so
+  that hidden colors never change a file, is only tested.
 - The fast formula for PNG's filters gives the same bytes as the plain one.
 
 **Where the proofs stop:**

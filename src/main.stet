@@ -88,6 +88,10 @@ fn decoded<T: Owned>(
   })
 }
 
+fn decoded_picture(take file: List<u8>, threads: Int) -> Decoded<List<Column>> {
+  decoded(file, band => wallpaper.as_seen(band), threads)
+}
+
 fn accepted<T: Owned>(file: cli.File, take result: Decoded<T>) -> Picture<T> {
   match take result {
     :decoded(picture) => picture
@@ -115,16 +119,15 @@ fn read_inputs(
 ) -> (Picture<List<Column>>, List<List<u16>>) {
   threads = cores.count()
   var picture_file = read_input(picture, edit inputs)
-  given =
-    mask else return (accepted(picture, decoded(picture_file, band => copy band, threads)), [])
+  given = mask else return (accepted(picture, decoded_picture(picture_file, threads)), [])
   var mask_file = read_input(given, edit inputs) catch error {
-    _ = accepted(picture, decoded(picture_file, band => copy band, threads))
+    _ = accepted(picture, decoded_picture(picture_file, threads))
     fail error
   }
 
   // The mask is rounded up, or its faintest paint would become black or transparent.
   (colors, paint) = parallel.both_complete(
-    () => decoded(picture_file.take(), band => copy band, threads),
+    () => decoded_picture(picture_file.take(), threads),
     () => decoded(mask_file.take(), band => wallpaper.painted_lanes(band), 1, :up),
   )
 

@@ -127,20 +127,19 @@ fn parts_covered(from: Int, to: Int) -> List<Map<Int, Int>> {
 // Each pixel comes with its area.
 fn averaged(covered: [(Pixel, Int)]) -> Pixel {
   parts = covered.map(((pixel, area)) => (pixel.color.le_bytes(), area))
-  is_hidden = parts.all(((bytes, _)) => bytes[3] == 0)
   var color: u32 = 0
   for channel in 0..4 {
     var total = 0, weights = 0
     for (bytes, area) in parts {
-      weight = if channel == 3 or is_hidden { area } else { area * bytes[3] }
+      weight = if channel == 3 { area } else { area * bytes[3] }
       total += weight * bytes[channel]
       weights += weight
     }
 
-    color |= u32(nearest(total, weights)) << (8 * channel)
+    if weights > 0 { color |= u32(nearest(total, weights)) << (8 * channel) }
   }
 
-  Pixel { color, is_protected: covered.any(((pixel, _)) => pixel.is_protected) }
+  Pixel { color, is_protected: covered.any(((pixel, _)) => pixel.is_protected) }.as_seen()
 }
 
 pub fn scaled(rows: Rows, width: Int, height: Int) -> Rows {
@@ -281,14 +280,14 @@ pub fn Sample.rows(self, width: Int, height: Int) -> Rows {
   var rng = random.new(@seed)
   List.filled_by(height, y => List.filled_by(width, x => Pixel {
     color: match @texture {
-      :noise => u32.wrap(rng.next())
-      :two_tones => u32(rng.below(2))
+      :noise => Pixel { color: u32.wrap(rng.next()) }.as_seen().color
+      :two_tones => 0xff00_0000 + u32(rng.below(2))
       :landscape => if 2 * y + x % 17 < height {
         u32(0xffd0_4000 + 0x100 * (y / 3 % 100) + x / 7 % 200)
       } else {
         0xff20_8020 + (u32.wrap(rng.next()) & 0x07_0f07)
       }
-      :specks => if rng.below(12) == 0 { u32(rng.below(200)) } else { 0 }
+      :specks => 0xff00_0000 + if rng.below(12) == 0 { u32(rng.below(200)) } else { 0 }
     },
     is_protected: match @protection {
       :nothing => false

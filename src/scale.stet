@@ -153,9 +153,8 @@ fn merged_columns(mask: [u16], across: Axis) -> List<u16> {
   })
 }
 
-// What's summed for each pixel: its red, green, blue and alpha, and then the first three times
-// alpha.
-const terms = 7
+// What's summed for each pixel: its red, green and blue, each times its alpha, and then its alpha.
+const terms = 4
 const alpha = 3
 
 // A new pixel has as many units as the picture has pixels, so no sum comes near wrapping. Guards
@@ -216,19 +215,19 @@ inline fn sums_across(colors: [Column], x: Int, columns: Span, across: Axis) -> 
 }
 
 inline fn term_of(color: Color, term: Int) -> u32 {
-  part = (color >> (8 * (term % 4))) & 0xff
-  if term <= alpha { part } else { part * (color >> 24) }
+  part = (color >> (8 * term)) & 0xff
+  if term == alpha { part } else { part * (color >> 24) }
 }
 
-// Colors are weighted by alpha, so that hidden ones leave no fringe, unless all of them are hidden.
+// Colors are weighted by alpha, so that transparent pixels leave no dark fringe.
 inline fn average(sums: [u64; terms], area: Int) -> Color {
   claim result == 0 or result >> 24 > 0
 
   opacity = Int(sums[alpha])
   var color = u32(rounded_quotient(opacity, area)) << 24
+  if color == 0 { return 0 }
   for k in 0..3 {
-    (total, weight) = if opacity == 0 { (Int(sums[k]), area) } else { (Int(sums[4 + k]), opacity) }
-    color |= u32(rounded_quotient(total, weight)) << (8 * k)
+    color |= u32(rounded_quotient(Int(sums[k]), opacity)) << (8 * k)
   }
 
   color

@@ -24,11 +24,12 @@ test "it's rounded only once" {
   expect scaled_rows(grays([[0, 1], [0, 0]]), 1, 1) == grays([[0]])
 }
 
-test "hidden colors count only where all are hidden" {
+test "hidden colors don't count, and a pixel whose alpha rounds to 0 has none" {
   (red, expected) = each(
     (rgba(255, 0, 0, 255), rgba(255, 0, 0, 64)),
-    (rgba(255, 0, 0, 1), rgba(255, 0, 0, 0)),
-    (rgba(255, 0, 0, 0), rgba(64, 0, 191, 0)),
+    (rgba(255, 0, 0, 2), rgba(255, 0, 0, 1)),
+    (rgba(255, 0, 0, 1), rgba(0, 0, 0, 0)),
+    (rgba(255, 0, 0, 0), rgba(0, 0, 0, 0)),
   )
 
   hidden = rgba(0, 0, 255, 0)
@@ -60,7 +61,7 @@ test "it makes what the plain version does, in every lane" (
       match opacity {
         :kept => {}
         :opaque => pixel.color |= 0xff00_0000
-        :mostly_hidden => if rng.below(8) > 0 { pixel.color &= 0xff_ffff }
+        :mostly_hidden => if rng.below(8) > 0 { pixel.color = 0 }
       }
     }
   }

@@ -39,6 +39,17 @@ pub spec fn Wallpaper.cells(self) -> Picture {
   Picture { width: @width, rows: range_list(0, @height).map(y => @row(y)) }
 }
 
+// Returns a band's colors with each fully transparent one as transparent black, so that what can't
+// be seen isn't detail.
+pub simd fn as_seen(band: [Column]) -> List<Column> {
+  claim result.size == band.size
+  claim every x in 0..band.size, lane in 0..16 {
+    result[x][lane] == if band[x][lane] < 1 << 24 { 0 } else { band[x][lane] }
+  }
+
+  band.map(colors => column_of(lane => if colors[lane] >> 24 == 0 { 0 } else { colors[lane] }))
+}
+
 // A mask protects whatever is painted at all, so the soft edge of a brush counts.
 pub fn is_painted(color: Color) -> Bool { (color >> 24 != 0) & ((color & 0xff_ffff) != 0) }
 
