@@ -1,11 +1,10 @@
 #!/usr/bin/env python3
 """A painting with gray grain is at most 15% over zlib's level 6, and one without hasn't grown."""
 import os
-import random
-import zlib
-from math import exp, sin
+from math import sin
 
 import pictures
+from grain import bell, even, expect_near_level_6, rewritten, specks, with_gray_grain
 
 
 def painted(width, height, color):
@@ -22,45 +21,6 @@ def landscape(x, y):
 def waves(x, y):
     """Short repeats here are mostly chance, and taking them would make the file 5% larger."""
     return (int(128 + 50 * sin(x / n + sin(y / 41)) + 30 * sin(y / n + sin(x / 13))) for n in (29, 43, 61))
-
-
-# A kind of grain has a weight for each amount that it may add to a pixel.
-def even(most):
-    return {amount: 1 for amount in range(-most, most + 1)}
-
-
-def bell(spread):
-    return {amount: exp(-(amount / spread) ** 2 / 2) for amount in range(-40, 41)}
-
-
-def specks(one_in):
-    return {-1: 1, 0: 2 * (one_in - 1), 1: 1}
-
-
-def with_gray_grain(rows, weights):
-    """The painting has to leave room for the grain, since a whole row is added at once."""
-    rng, size, least = random.Random(1), len(rows[0]), min(weights)
-    raised = [bytes([amount - least]) * 3 for amount in weights]
-    offset = least * int.from_bytes(b"\1" * size, "big")
-    grains = (b"".join(rng.choices(raised, weights.values(), k=size // 3)) for _ in rows)
-    return [
-        (int.from_bytes(row, "big") + int.from_bytes(grain, "big") + offset).to_bytes(size, "big")
-        for row, grain in zip(rows, grains)
-    ]
-
-
-def rewritten(rows):
-    """Has the command write a picture at its own size, and returns the path."""
-    size = f"{len(rows[0]) // 3}x{len(rows)}"
-    pictures.write("in.png", rows)
-    pictures.run(f"in.png {size} --out out")
-    return f"out/{size}.png"
-
-
-def expect_near_level_6(name, path):
-    over = os.path.getsize(path) / len(zlib.compress(pictures.read_lines(path)[2], 6)) - 1
-    print(f"{name}: {over:+.0%}")
-    assert over <= 0.15, f"{name} is {over:.0%} over level 6"
 
 
 ramp = painted(1920, 1080, lambda x, y: (40 + x // 12, 40 + y // 8, 120))
