@@ -85,31 +85,53 @@ simd fn find_long_runs(bytes: [u8]) -> List<Run> {
 // for a while, but slowly, since strong grain has few.
 simd fn find_all_runs(bytes: [u8]) -> List<Run> {
   (short, middle, long) = (links_for(bytes, 3), links_for(bytes, 6), links_for(bytes, long_key))
-  var runs = List<Run>(), start = 0, at = 1
+  var runs = List<Run>(), start = 0, at = 1, recent = 1
   while at + 32 <= bytes.size {
-    // The longer keys are only tried where the short one repeats.
+    // The others are only tried where the short key repeats.
     nearest = distance_for(short[at])
     same = (bytes.load_le64(at) ^ bytes.load_le64(at - nearest)).trailing_zeros() / 8
-    var best = Match { length: same, distance: nearest }
-    if best.length >= 3 {
-      best = better(best, match_at(bytes, at, distance_for(middle[at])))
-      best = better(best, best_in_chain(bytes, at, long))
-    }
-
-    if best.length < shortest_match {
+    if same < shortest_match {
       at += min(1 + ((at - start) >> 3), 16)
       continue
     }
 
-    (end, distance) = (at + best.length, best.distance)
-    earliest = max(max(start, distance), end - longest_match)
-    while at > earliest and bytes[at - 1] == bytes[at - 1 - distance] { at -= 1 }
-    runs.push(Run { literals: u32(at - start), length: u16(end - at), distance: u16(distance) })
+    var best = Match { length: same, distance: nearest }
+    best = better(best, match_at(bytes, at, distance_for(middle[at])))
+
+    // A pattern, such as a slanting gradient's steps, often goes on after a speck.
+    best = better(best, match_at(bytes, at, recent))
+    best = best_in_chain(bytes, at, long, best)
+    if best.length >= long_key {
+      best = better(best, match_past_end(bytes, at, long, best))
+      recent = best.distance
+    }
+
+    end = at + best.length
+    add_match(edit runs, bytes, start, at, best)
     (start, at) = (end, end)
   }
 
   runs.push(Run { literals: u32(bytes.size - start), length: 0, distance: 0 })
   runs
+}
+
+// Adds a match that was found at `at`, when the runs so far end at `start`. It may really begin
+// earlier, and it replaces the last run's match if that would leave too little of it for a match.
+inline fn add_match(edit runs: List<Run>, bytes: [u8], start: Int, at: Int, found: Match) {
+  (end, distance) = (at + found.length, found.distance)
+  last = runs.last() else Run { literals: 0, length: 0, distance: 0 }
+  last_start = start - last.length
+  earliest = max(max(last_start, distance), end - longest_match)
+  var first = at, from = start
+  while first > earliest and bytes[first - 1] == bytes[first - 1 - distance] { first -= 1 }
+  if first < start and first - last_start < shortest_match {
+    from = last_start - last.literals
+    _ = runs.pop()
+  } else {
+    first = max(first, start)
+  }
+
+  runs.push(Run { literals: u32(first - from), length: u16(end - first), distance: u16(distance) })
 }
 
 const link_bits = 14
@@ -146,26 +168,45 @@ inline fn match_at(bytes: [u8], at: Int, distance: Int) -> Match {
 // A byte that's repeated saves about 4 bits, and each doubling of the distance costs one.
 inline fn Match.saving(self) -> Int { 4 * @length - @distance.bit_width() }
 
-inline fn better(near: Match, far: Match) -> Match {
-  if (far.length > near.length) & (far.saving() > near.saving()) { far } else { near }
+inline fn better(known: Match, other: Match) -> Match {
+  if (other.length >= known.length) & (other.saving() > known.saving()) { other } else { known }
 }
 
 const long_key = 12
-const most_tries = 16
+const least_tries = 16
 
 // Follows the links from place to place. In faint grain many begin alike, and the latest is seldom
-// the best.
-inline fn best_in_chain(bytes: [u8], at: Int, links: [u16]) -> Match {
-  var tried = match_at(bytes, at, distance_for(links[at])), best = tried
-  for _ in 1..most_tries {
-    if not (long_key <= tried.length < longest_match) { break }
-    distance = tried.distance + links[at - tried.distance]
+// the best. A longer match leaves fewer places to search from, so it pays for more tries.
+inline fn best_in_chain(bytes: [u8], at: Int, links: [u16], known: Match) -> Match {
+  var distance = distance_for(links[at]), tries = 1
+  var best = better(known, match_at(bytes, at, distance))
+  while has_key(bytes, at, distance) and tries < least_tries + best.length / 2 {
+    (distance, tries) = (distance + links[at - distance], tries + 1)
     if distance > farthest_match { break }
-    tried = match_at(bytes, at, distance)
-    best = better(best, tried)
+
+    // To be better, a farther match has to be longer. Few have even the last word of that.
+    needed = best.length + Int(distance >= best.distance)
+    if needed > longest_match or at + needed > bytes.size { break }
+    if has_word(bytes, at + max(needed - 8, 0), distance) {
+      best = better(best, match_at(bytes, at, distance))
+    }
   }
 
   best
+}
+
+inline fn has_word(bytes: [u8], at: Int, distance: Int) -> Bool {
+  bytes.load_le64(at) == bytes.load_le64(at - distance)
+}
+
+inline fn has_key(bytes: [u8], at: Int, distance: Int) -> Bool {
+  has_word(bytes, at, distance) & has_word(bytes, at + long_key - 8, distance)
+}
+
+// A longer match has to have the byte that ended this one, so try where that key was last seen.
+inline fn match_past_end(bytes: [u8], at: Int, links: [u16], found: Match) -> Match {
+  link = links.get(at + found.length + 1 - long_key) else 0
+  match_at(bytes, at, min(distance_for(link), at))
 }
 
 // For each number, the position of the last range that starts at or before it.

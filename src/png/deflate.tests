@@ -34,6 +34,15 @@ test "each search finds only true repeats, and covers every byte" (seed: u32, le
   expect_true_repeats(bytes)
 }
 
+// Its matches are long and overlap, so one often replaces the one before.
+test "also in a pattern with specks, up to its last byte" (seed: u32) {
+  var rng = random.new(seed), period = List.filled(1 + rng.below(300), u8(0))
+  for _ in 0..rng.below(6) { period[rng.below(period.size)] = 1 }
+  var bytes = period.repeat(1 + rng.below(12))
+  for _ in 0..rng.below(20) { bytes[rng.below(bytes.size)] = u8(rng.below(3)) }
+  expect_true_repeats(bytes)
+}
+
 test "also past the places that 16 bits can tell apart" {
   var rng = random.new(1)
   grain = gray_grain(edit rng, 22_000, each(3, 200))
