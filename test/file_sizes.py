@@ -50,3 +50,7 @@ for name, color, bytes_before in [
     assert size <= 1.02 * bytes_before, f"{name} grew from {bytes_before} bytes to {size}"
     for grain, weights in GRAINS.items():
         expect_near_level_6(f"{name} with {grain}", rewritten(with_gray_grain(painting, weights)))
+
+# These files are so small that their headers count.
+night = with_gray_grain([bytes(3 * 1280)] * 720, {0: 50_000, 1: 1})
+expect_near_level_6("black with a speck in 50,000", rewritten(night))

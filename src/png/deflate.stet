@@ -366,9 +366,9 @@ const longest_header_code = 7
 // The code lengths have a code of their own, since a piece with little grain is only a few hundred
 // bytes.
 fn put_block_header(edit out: Writer, literals: Code, distances: Code) {
-  lengths = literals.lengths + distances.lengths
+  items = header_items(literals.lengths + distances.lengths)
   var counts = [0; 19]
-  for length in lengths { counts[length] += 1 }
+  for (symbol, _) in items { counts[symbol] += 1 }
   header = Code.new(code_lengths(counts, longest_header_code))
 
   out.put(0b100, 3)
@@ -376,7 +376,27 @@ fn put_block_header(edit out: Writer, literals: Code, distances: Code) {
   out.put(distances.lengths.size - 1, 5)
   out.put(zlib.header_order.size - 4, 4)
   for symbol in zlib.header_order { out.put(header.lengths[symbol], 3) }
-  for length in lengths { header.put(edit out, length) }
+  for (symbol, count) in items {
+    header.put(edit out, symbol)
+    if symbol == many_zeros { out.put(count - 11, 7) }
+  }
+}
+
+// This symbol stands for 11 to 138 lengths of 0.
+const many_zeros = 18
+
+// Returns a header's symbols, each with the number of lengths that it stands for.
+fn header_items(lengths: [CodeLength]) -> List<(Int, Int)> {
+  var items = List<(Int, Int)>(), at = 0
+  while at < lengths.size {
+    next = lengths[at..].first_items(138)
+    zeros = next.find_where(length => length != 0) else next.size
+    item = if zeros >= 11 { (many_zeros, zeros) } else { (Int(next[0]), 1) }
+    items.push(item)
+    at += item.1
+  }
+
+  items
 }
 
 type CodeLength = u8 where it <= longest_code

@@ -84,6 +84,13 @@ test "a long run shrinks to almost nothing" {
   expect inflate(to_zlib(zeros), zeros.size) == zeros
 }
 
+test "a header has one item for each run of 11 to 138 unused symbols" {
+  (zeros, items) = each((10, 12), (11, 3), (138, 3), (139, 4), (149, 4), (300, 5))
+  lengths = List<CodeLength>.filled_by(zeros + 2, i => if 1 <= i <= zeros { 0 } else { 3 })
+  expect header_items(lengths).size == items
+  expect header_items(lengths).sum(((_, count)) => count) == lengths.size
+}
+
 test "a code is complete and short enough, however lopsided the counts" {
   counts = each(List.filled_by(40, i => 1 << i), [0, 0, 0], [0, 0, 5], [5, 0, 0])
   longest = each(longest_code, longest_header_code)
