@@ -1,12 +1,7 @@
 # Notes
 
 ## Open questions
-- **What if two different sizes would get one file,** as with `phone=1080x1920 phone=1170x2532`, or
-  `800x600=640x480 800x600`? One would replace the other (rule 4), so the whole run is refused, with
-  exit code 2, before any file is read.
-- **Is `-phone=1080x1920` a bad name, or `-p` with the mask `hone=1080x1920`?** An argument that has
-  one dash in front, and `=` and a size at the end, is taken for a bad name. A mask or a folder that's
-  really called that needs a space after `-p` or `-o`. With two dashes, it's an option.
+None.
 
 ## Rules that must always hold
 1. A pixel that I protected is never removed, and my protected subject is never stretched or bent.
@@ -58,6 +53,11 @@ that's used. Rule 3 holds with it or without.
   of the folder, the whole run is refused. Otherwise it's a failed write, once its turn comes.
 - A size that's listed twice for one file is written once, and its line has the first spelling. That
   includes `800x600 800x600=800x600`. After a failed write, no more sizes are written.
+- Two different sizes for one file, as in `800x600=640x480 800x600`, refuse the whole run before any
+  file is read.
+- An argument that has one dash in front, and `=` and a size at the end, such as `-phone=1080x1920`,
+  is a bad name. A mask or a folder that's really called that needs a space after `-p` or `-o`. With
+  two dashes, it's an option.
 - A size that's too large is reported without its name.
 - If `--scale`'s lines can't be printed, as after `| head -1` or on a full disk, the sizes are all
   still written, and the exit code is about them alone. Each lost line is reported on standard error,

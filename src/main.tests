@@ -544,3 +544,18 @@ test "a name that begins with a dash is refused, and isn't taken for an option" 
     }
   })
 }
+
+test "a shared file or a dashed name is refused, and what only looks like one isn't"
+    with scenarios {
+  not_png = failure(2, "can't read art.png: it isn't a PNG file")
+  with_tool(() => {
+    write_file("art.png", "This is only text.\n")
+    expect run_command("art.png phone=1080x1920 1366x768 phone=1170x2532 --out sizes")
+      == failure(2, "phone=1080x1920 and phone=1170x2532 would both be saved as phone.png")
+    expect run_command("art.png 800x600=640x480 800x600 --out sizes")
+      == failure(2, "800x600=640x480 and 800x600 would both be saved as 800x600.png")
+    expect run_command("art.png 800x600 800x600=800x600 --out sizes") == not_png
+    expect run_command("art.png 1366x768 -phone=1080x1920 --out sizes") == refused_as_bad_size()
+    expect run_command("art.png 1366x768 -o old=800x600") == not_png
+  })
+}
