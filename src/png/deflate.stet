@@ -139,8 +139,8 @@ const link_bits = 14
 // For each place, returns how far back its next `key_size` bytes were last seen. That's only a
 // guess, since it goes by a hash and wraps at 16 bits, but it never leads to before the start.
 inline fn links_for(bytes: [u8], key_size: Int) -> List<u16> {
-  var links = List.filled(max(bytes.size - 16, 0), u16(0)), latest = [u16(0); 1 << link_bits]
-  for at, edit link in links {
+  var latest = [u16(0); 1 << link_bits]
+  List.filled_by(max(bytes.size - 16, 0), at => {
     key = if key_size <= 8 {
       bytes.load_le64(at) <<% (64 - 8 * key_size)
     } else {
@@ -148,10 +148,8 @@ inline fn links_for(bytes: [u8], key_size: Int) -> List<u16> {
     }
 
     slot = Int((key *% mixer) >> (64 - link_bits))
-    link = u16.wrap(at) -% replace(edit latest[slot], u16.wrap(at))
-  }
-
-  links
+    u16.wrap(at) -% replace(edit latest[slot], u16.wrap(at))
+  })
 }
 
 // In place of a link that's out of reach, it's worth trying a run of one byte.
@@ -173,7 +171,7 @@ inline fn better(known: Match, other: Match) -> Match {
 }
 
 const long_key = 12
-const least_tries = 16
+const least_tries = 8
 
 // Follows the links from place to place. In faint grain many begin alike, and the latest is seldom
 // the best. A longer match leaves fewer places to search from, so it pays for more tries.
