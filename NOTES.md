@@ -68,8 +68,8 @@ that's used. Rule 3 holds with it or without.
 - PNG is the only format that's read or written.
 - Output has 8 bits for each channel, and is RGB, or RGBA if a pixel isn't opaque. A 16-bit picture
   is rounded, and an animated PNG gives its still picture.
-- Small files come before speed, and there's no option for that. A dozen sizes from 4K may take up to
-  three times as long as they would with only repeats of 16 bytes or more. A picture without grain
+- Small files come before speed, and there's no option for that. A dozen screens from 4K may take up
+  to 3.75 times as long as they would with only repeats of 16 bytes or more. A picture without grain
   is at most 2% larger than those alone would make it.
 - The color profile and gamma are carried over, apart from a gray picture's ICC profile. Other
   metadata is dropped.

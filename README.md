@@ -85,18 +85,23 @@ The last is slow because each subject fits a phone by itself, so only carving sh
 ## How large the files are
 That dozen comes to 40 MB, and the landscape at its own size to 6.2 MB. A screen-sized painting with
 gray grain, faint or strong, is at most 15% larger than zlib's level 6 makes the same filtered rows.
-These were measured by test/file_sizes.py:
+These were measured by test/file_sizes.py and test/gradients.py:
 
 | Picture | Against level 6 |
 |-|-|
-| A 1920x1080 gradient, with gray grain of up to 1, 3 and 8 levels | 4%, 5% and 8% smaller |
-| Three 1280x720 paintings, with anything from one speck in 5,000 pixels to 40 levels | from 8% smaller to 9% larger |
+| A 1920x1080 gradient, with gray grain of up to 1, 3 and 8 levels | 5%, 5% and 8% smaller |
+| Three 1280x720 paintings, with anything from one speck in 5,000 pixels to 40 levels | from 13% smaller to 7% larger |
+| 32 slanting gradients, with specks, fine grain or tiled grain | from 47% smaller to 4% larger |
+| Black, with one speck in 50,000 pixels | 10% larger |
+
+No kind of gray grain is known to miss the promise. Of about 1,000 more pictures that were measured
+by hand, also with brushed grain, the worst was 13% larger: a colored diagonal with a speck in 200.
 
 The writer searches each piece of a file twice, for repeats of 3 bytes or more and for only those of
 16 or more, and keeps what's smaller (src/png/deflate.stet). With only the long ones, that dozen would
 be 68 MB and take 0.7 seconds. For other 4K pictures, the short ones make a dozen screens take up to
-1.7 times as long. Sizes that are all nearly 4K need little carving, so those take 2 to 3 times as
-long, and the most with colored grain.
+1.7 times as long. Sizes that are all nearly 4K need little carving, so those take 3 to 4 times as
+long.
 
 ## Which seams it takes
 - A pixel's detail is the sum of its differences from its four neighbors, in red, green, blue and
