@@ -162,8 +162,7 @@ the scaled copy.
 These are proved about names, in src/outputs.stet and src/main.stet:
 - A picture is only saved for a size that was asked for, and its file's name can't lead to another
   folder: it's never empty, never begins with a dot, and has no slash or backslash. It's only tested
-  that the name is NAME.png or WIDTHxHEIGHT.png, that it's joined to the output folder's path, and
-  that a link with that name isn't followed.
+  that the name is NAME.png or WIDTHxHEIGHT.png, and that it's joined to the output folder's path.
 - No file is read if two different sizes would get one file, and that check refuses nothing else.
   Otherwise the list of files to write has each one that was asked for, once, with its size. That
   each then gets its picture, in order, is only tested.
@@ -174,8 +173,8 @@ Five more things are proved, outside the carver:
   value, which size is named, and the exit code are only tested.
 - No file's contents are read but the picture's and the mask's.
 - A file is only written by an all-or-nothing save. Each save has its own look at its path just
-  before, and goes on only if what's there is neither the file that was opened as the picture nor
-  the mask's. The exit code when it is one of them is only tested.
+  before, and goes on only if what's there isn't a link, or the file that was opened as the picture
+  or the mask. The exit code when it is one of those is only tested.
 - The step that clears hidden colors makes each fully transparent pixel black and changes no other,
   and averaging for `--scale` makes no hidden color. That every picture goes through that step, so
   that hidden colors never change a file, is only tested.

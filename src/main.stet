@@ -299,11 +299,13 @@ spec fn is_identified(name: cli.File) -> Bool {
 }
 
 fn run(options: Options) -> u8 {
-  // The picture and the mask have been opened and identified, and neither is what a save replaces.
+  // The picture and the mask have been opened and identified, and a save replaces neither of them,
+  // nor a link, which might lead to one.
   claim before io.save(path, _, _) {
     is_identified(options.picture)
       and (if options.protect is some(mask) { is_identified(mask) })
       and last io.stat_no_follow(path) returned found
+      and found?.kind is not some(:link)
       and every io.File.stat(_) returned input {
         if found is some(there) { there.device != input.device or there.inode != input.inode }
       }
