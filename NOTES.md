@@ -50,7 +50,8 @@ that's used. Rule 3 holds with it or without.
   older picture in the file of a size that's now prevented is left alone.
 - All sizes are made first, and then saved in the order given, so a Ctrl-C before that costs them all.
 - A link at an output's name is neither written through nor replaced. If it leads to an input or out
-  of the folder, the whole run is refused. Otherwise it's a failed write, once its turn comes.
+  of the folder, the whole run is refused. Otherwise it's a failed write, once its turn comes. A link
+  to a missing file counts as leading out only if it begins with `../`.
 - A size that's listed twice for one file is written once, and its line has the first spelling. That
   includes `800x600 800x600=800x600`. After a failed write, no more sizes are written.
 - Two different sizes for one file, as in `800x600=640x480 800x600`, refuse the whole run before any
