@@ -559,3 +559,43 @@ test "a shared file or a dashed name is refused, and what only looks like one is
     expect run_command("art.png 1366x768 -o old=800x600") == not_png
   })
 }
+
+test "of several mistakes, the one that's checked first is reported" with scenarios {
+  not_png = failure(2, "can't read art.png: it isn't a PNG file")
+  with_tool(() => {
+    write_file("art.png", "This is only text.\n")
+    expect run_command("art.png 800x600 --protect a.png -p b.png --out sizes")
+      == failure(2, "--protect was given twice (see --help)")
+    expect run_command("art.png 800x600 --threads 0 --out sizes")
+      == failure(2, "--threads must be at least 1 (see --help)")
+    expect run_command("art.png 800x600") == failure(2, "--out is needed (see --help)")
+    expect run_command("art.png wall=20000x20000 wall=800x600 --out sizes")
+      == failure(2, "wall=20000x20000 and wall=800x600 would both be saved as wall.png")
+    expect run_command("art.png 0800x600 800x600=640x480 --out sizes")
+      == failure(2, "800x600 and 800x600=640x480 would both be saved as 800x600.png")
+    expect run_command("art.png phone=1080x1920 phone=01080x1920 -s --scale --out sizes") == not_png
+    expect run_command("art.png 800x600 --protect missing.png --out sizes") == not_png
+
+    write_file("short.png", original[..20])
+    expect run_command("art.png 800x600 --protect short.png --out sizes") == not_png
+    expect run_command("in.png 800x600 --protect short.png --out sizes")
+      == failure(2, "can't read short.png: it's cut short")
+    expect run_command("in.png 800x600 --protect missing.png --out sizes")
+      == failure(2, "\"missing.png\": no such file or folder")
+  })
+}
+
+test "a failed write outranks a prevented size, and both are reported in order" with scenarios {
+  with_tool(() => {
+    write_file("in.png", white_png(8, 6))
+    write_file("out/a.png/in-the-way", "")
+    result = run_command("in.png 4x6 own=8x6 a=8x6 b=8x6 --protect in.png --out out")
+    expect (result.exit_code, result.stdout) == (3, "")
+    [prevented, failed] = result.stderr.lines() else panic("it said {result.stderr}")
+    expect prevented
+      == "wallpapers: protection prevents 4x6: at 8x6, every top-to-bottom seam crosses a protected pixel"
+    expect failed.contains("a.png")
+    expect written("out/own.png") == written("in.png")
+    expect read_file_bytes("out/4x6.png") is none and read_file_bytes("out/b.png") is none
+  })
+}
