@@ -3,13 +3,10 @@ import cli
 import cores
 import file_details
 import io
-import parallel
 import system
-import ./columns { Column }
+import ./artwork { Artwork, PngFile }
 import ./dimensions { Dimensions, is_affordable, max_pixels }
 import ./outputs { Output }
-import ./png/chunks
-import ./png/decode { Picture, Rounding }
 import ./png/encode
 import ./reshape { Obstacle }
 import ./tries
@@ -71,79 +68,29 @@ Refusal is Shown {
   fn text(self) -> Text { @message }
 }
 
-fn unreadable(file: cli.File, problem: chunks.Problem) -> Refusal {
-  Refusal { message: "can't read {file.text()}: {problem.message}" }
-}
-
-type Decoded<T> = decoded(Picture<T>) | refused(chunks.Problem)
-
-fn decoded<T: Owned>(
-  take file: List<u8>,
-  keep: pure fn([Column]) -> T,
-  threads: Int,
-  rounding: Rounding = :nearest,
-) -> Decoded<T> {
-  :decoded(decode.decode(file, keep, threads, rounding) catch chunks.Problem(problem) {
-    return :refused(problem)
-  })
-}
-
-fn decoded_picture(take file: List<u8>, threads: Int) -> Decoded<List<Column>> {
-  decoded(file, band => wallpaper.as_seen(band), threads)
-}
-
-fn accepted<T: Owned>(file: cli.File, take result: Decoded<T>) -> Picture<T> {
-  match take result {
-    :decoded(picture) => picture
-    :refused(problem) => fail unreadable(file, problem)
-  }
-}
-
 // The picture or the mask. It's known by its `identity`, since its path may change. It's kept open,
 // or a new file could get that identity once this one is removed.
 type Input { name: cli.File, identity: io.Stat, file: io.File }
 
-// Returns a file's bytes, and adds it to `inputs`.
-fn read_input(name: cli.File, edit inputs: List<Input>) -> List<u8> {
+// Returns a file's contents, and adds it to `inputs`.
+fn read_input(name: cli.File, edit inputs: List<Input>) -> PngFile {
   file = io.open(name.path())
   (identity, bytes) = (file.stat(), file.read_all())
   inputs.push(Input { name, identity, file })
-  bytes
+  PngFile { name: name.text(), bytes }
 }
 
-// Decodes the picture and the mask side by side. If both are bad, the picture's fault is reported.
-fn read_inputs(
-  picture: cli.File,
-  mask: cli.File?,
-  edit inputs: List<Input>,
-) -> (Picture<List<Column>>, List<List<u16>>) {
+fn read_artwork(picture: cli.File, mask: cli.File?, edit inputs: List<Input>) -> Artwork {
   threads = cores.count()
-  var picture_file = read_input(picture, edit inputs)
-  given = mask else return (accepted(picture, decoded_picture(picture_file, threads)), [])
-  var mask_file = read_input(given, edit inputs) catch error {
-    _ = accepted(picture, decoded_picture(picture_file, threads))
+  picture_file = read_input(picture, edit inputs)
+  given = mask else return Artwork.unmasked(picture_file, threads)
+  mask_file = read_input(given, edit inputs) catch error {
+    // If the picture is bad too, that's the fault to report.
+    _ = Artwork.unmasked(picture_file, threads)
     fail error
   }
 
-  // The mask is rounded up, or its faintest paint would become black or transparent.
-  (colors, paint) = parallel.both_complete(
-    () => decoded_picture(picture_file.take(), threads),
-    () => decoded(mask_file.take(), band => wallpaper.painted_lanes(band), 1, :up),
-  )
-
-  (colored, painted) = (accepted(picture, colors), accepted(given, paint))
-  size = Dimensions { width: colored.width, height: colored.height }
-  mask_size = Dimensions { width: painted.width, height: painted.height }
-  if mask_size != size {
-    fail Refusal { message: "the mask is {mask_size}, but the picture is {size}" }
-  }
-
-  // A mask that was painted in black would otherwise let the subject be carved without a word.
-  if painted.bands.all(band => band.all(lanes => lanes == 0)) {
-    fail Refusal { message: "the mask protects nothing, since it's all black or transparent" }
-  }
-
-  (colored, take painted.bands)
+  Artwork.masked(picture_file, mask_file, threads)
 }
 
 fn output_path(folder: Path, output: Output) -> Path { "{folder}/{output.file_name()}" }
@@ -203,15 +150,14 @@ fn prepare(options: Options) -> (Wallpaper, List<u8>, List<Output>, List<Input>)
   sizes = to_write.map(output => output.size)
   if sizes.first_where(size => size.is_too_large()) is some(size) { fail too_large(size) }
   var inputs = List<Input>()
-  (picture, painted) = read_inputs(options.picture, options.protect, edit inputs)
-  original = Wallpaper.of(picture.height, take picture.bands, painted)
-  start = original.size()
+  artwork = read_artwork(options.picture, options.protect, edit inputs)
+  start = artwork.picture.size()
   if sizes.first_where(size => size.is_too_large_on_the_way(start)) is some(size) {
     fail too_large(size)
   }
 
   for output in to_write { check_path(inputs, options.out.path(), output) }
-  (original, picture.color_space, to_write, inputs)
+  (take artwork.picture, artwork.color_space, to_write, inputs)
 }
 
 // `scaled_to` is the try that it was carved from, if the picture was scaled.

@@ -4,6 +4,7 @@ import server/scenarios {
   CommandResult, check_all_or_nothing, check_concurrent, read_file_bytes, run_command, write_file,
 }
 import ./plain { Sample }
+import ./png/chunks
 
 const rows = Sample { seed: 3, texture: :noise, protection: :nothing }.rows(8, 6)
 const original = plain.to_png(plain.to_grid(rows), [])
