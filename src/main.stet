@@ -12,6 +12,8 @@ import ./reshape { Obstacle }
 import ./tries
 import ./wallpaper { Viewed, Wallpaper }
 
+part main/files
+
 // A file is only written by `io.save`, which leaves it whole or as it was. It's only read through
 // `io.open`, since the other calls just say what's at a path.
 claim never uses files except [
@@ -26,11 +28,13 @@ claim never uses files except [
   file_details.link_target,
 ]
 
+// These two say that no file is opened or saved outside `run`, so its claims cover the whole
+// program. Their blocks have nothing to add to `inside run`.
 claim before io.open(_) inside run { true }
 claim before io.save(_, _, _) inside run { true }
 
 // Each save has its own look at what it would replace.
-claim before io.save(path, _, _) inside save { io.stat_no_follow(path) called }
+claim before io.save(path, _, _) inside Destination.save { io.stat_no_follow(path) called }
 
 // Reshapes a PNG wallpaper for other screens by seam carving. A SIZE is written as 1920x1080.
 // To save it as NAME.png, write NAME=WIDTHxHEIGHT, as in phone=1080x1920.
@@ -68,81 +72,13 @@ Refusal is Shown {
   fn text(self) -> Text { @message }
 }
 
-// The picture or the mask. It's known by its `identity`, since its path may change. It's kept open,
-// or a new file could get that identity once this one is removed.
-type Input { name: cli.File, identity: io.Stat, file: io.File }
-
-// Returns a file's contents, and adds it to `inputs`.
-fn read_input(name: cli.File, edit inputs: List<Input>) -> PngFile {
-  file = io.open(name.path())
-  (identity, bytes) = (file.stat(), file.read_all())
-  inputs.push(Input { name, identity, file })
-  PngFile { name: name.text(), bytes }
-}
-
-fn read_artwork(picture: cli.File, mask: cli.File?, edit inputs: List<Input>) -> Artwork {
-  threads = cores.count()
-  picture_file = read_input(picture, edit inputs)
-  given = mask else return Artwork.unmasked(picture_file, threads)
-  mask_file = read_input(given, edit inputs) catch error {
-    // If the picture is bad too, that's the fault to report.
-    _ = Artwork.unmasked(picture_file, threads)
-    fail error
-  }
-
-  Artwork.masked(picture_file, mask_file, threads)
-}
-
-fn output_path(folder: Path, output: Output) -> Path { "{folder}/{output.file_name()}" }
-
-// `found` is what's at the output's path.
-fn refuse_to_overwrite(inputs: [Input], output: Output, found: io.Stat?) {
-  there = found else return
-  if inputs.first_where(input => input.identity.is_same_file(there)) is some(input) {
-    fail Refusal { message: "writing {output} would overwrite {input.name.text()}" }
-  }
-}
-
-fn linked(output: Output) -> Refusal {
-  Refusal { message: "can't write {output}: {output.file_name()} is a link" }
-}
-
-// Refuses an output whose path leads to an input, or is a link out of the folder. Only this follows
-// such a link, and just to see where it leads.
-fn check_path(inputs: [Input], folder: Path, output: Output) {
-  path = output_path(folder, output).any_links()
-  found = io.stat_no_follow(path) catch io.Error { reason: :not_folder, .. } { none }
-  if found?.kind is some(:link) {
-    refuse_to_overwrite(inputs, output, io.stat(path) catch _ { none })
-    if leads_out(path, folder) { fail linked(output) }
-  } else {
-    refuse_to_overwrite(inputs, output, found)
-  }
-}
-
-// `is_within` doesn't follow a link to nothing, and fails on a loop.
-fn leads_out(link: Path, folder: Path) -> Bool {
-  (file_details.link_target(link).starts_with("../") or not io.is_within(link, folder)) catch _ {
-    true
-  }
-}
-
-// An input may have been moved here since `check_path` looked.
-fn save(inputs: [Input], folder: Path, output: Output, file: [u8]) {
-  path = output_path(folder, output)
-  found = io.stat_no_follow(path)
-  if found?.kind is some(:link) { fail linked(output) }
-  refuse_to_overwrite(inputs, output, found)
-  io.save(path, file)
-}
-
 fn too_large(size: Dimensions) -> Refusal {
   Refusal { message: "{size} is too large: making it needs more than {max_pixels} pixels" }
 }
 
 // Everything that can be refused is checked here, before the slow work. Returns the wallpaper, its
-// color space, the output for each file, and the files that were read.
-fn prepare(options: Options) -> (Wallpaper, List<u8>, List<Output>, List<Input>) {
+// color space, the output for each file, and where to save them.
+fn prepare(options: Options) -> (Wallpaper, List<u8>, List<Output>, Destination) {
   to_write = outputs.one_per_file(options.wanted) catch outputs.Clash { first, second } {
     fail Refusal { message: "{first} and {second} would both be saved as {first.file_name()}" }
   }
@@ -156,8 +92,9 @@ fn prepare(options: Options) -> (Wallpaper, List<u8>, List<Output>, List<Input>)
     fail too_large(size)
   }
 
-  for output in to_write { check_path(inputs, options.out.path(), output) }
-  (take artwork.picture, artwork.color_space, to_write, inputs)
+  destination = Destination { folder: options.out.path(), inputs }
+  for output in to_write { destination.check_ahead(output) }
+  (take artwork.picture, artwork.color_space, to_write, destination)
 }
 
 // `scaled_to` is the try that it was carved from, if the picture was scaled.
@@ -174,12 +111,11 @@ fn write_sizes(
   color_space: [u8],
   to_write: [Output],
   is_scaled: Bool,
-  folder: Path,
-  inputs: [Input],
+  destination: Destination,
 ) -> Bool {
   proved require every output in to_write { is_affordable(picture.size(), output.size) }
 
-  io.make_folders(folder)
+  io.make_folders(destination.folder)
 
   // A size is carved once, however many names it has.
   sizes = Set.of(to_write.map(output => output.size)).keys()
@@ -199,7 +135,7 @@ fn write_sizes(
     match outcomes[output.size] {
       :made(finished) => {
         if finished.size != output.size { panic("a picture has the wrong size") }
-        save(inputs, folder, output, finished.file)
+        destination.save(output, finished.file)
         if finished.scaled_to is some(start) { announce("{output} from {start}") }
       }
       :prevented(obstacle) => {
@@ -287,13 +223,12 @@ fn run(options: Options) -> u8 {
     }
   }
 
-  (picture, color_space, to_write, inputs) = prepare(options) catch e {
+  (picture, color_space, to_write, destination) = prepare(options) catch e {
     return report(:bad_input, "{e}")
   }
 
-  folder = options.out.path()
   prove every output in to_write { options.wanted.has(output) }
-  made_all = write_sizes(picture, color_space, to_write, options.scale, folder, inputs) catch e {
+  made_all = write_sizes(picture, color_space, to_write, options.scale, destination) catch e {
     return report(:write_failed, "{e}")
   }
 
