@@ -1,4 +1,4 @@
-// The command: it reads the files, has the picture reshaped, and writes each size.
+// The command: its options, the order of its steps, and what it reports.
 import cli
 import cores
 import file_details
@@ -7,10 +7,8 @@ import system
 import ./artwork { Artwork, PngFile }
 import ./dimensions { Dimensions, is_affordable, max_pixels }
 import ./outputs { Output }
-import ./png/encode
 import ./reshape { Obstacle }
-import ./tries
-import ./wallpaper { Viewed, Wallpaper }
+import ./sizes
 
 part main/files
 
@@ -64,103 +62,6 @@ table Exit     | code: u8 {
   prevented    | 1
   bad_input    | 2
   write_failed | 3
-}
-
-type Refusal { message: Text }
-
-Refusal is Shown {
-  fn text(self) -> Text { @message }
-}
-
-fn too_large(size: Dimensions) -> Refusal {
-  Refusal { message: "{size} is too large: making it needs more than {max_pixels} pixels" }
-}
-
-// Everything that can be refused is checked here, before the slow work. Returns the wallpaper, its
-// color space, the output for each file, and where to save them.
-fn prepare(options: Options) -> (Wallpaper, List<u8>, List<Output>, Destination) {
-  to_write = outputs.one_per_file(options.wanted) catch outputs.Clash { first, second } {
-    fail Refusal { message: "{first} and {second} would both be saved as {first.file_name()}" }
-  }
-
-  sizes = to_write.map(output => output.size)
-  if sizes.first_where(size => size.is_too_large()) is some(size) { fail too_large(size) }
-  var inputs = List<Input>()
-  artwork = read_artwork(options.picture, options.protect, edit inputs)
-  start = artwork.picture.size()
-  if sizes.first_where(size => size.is_too_large_on_the_way(start)) is some(size) {
-    fail too_large(size)
-  }
-
-  destination = Destination { folder: options.out.path(), inputs }
-  for output in to_write { destination.check_ahead(output) }
-  (take artwork.picture, artwork.color_space, to_write, destination)
-}
-
-// `scaled_to` is the try that it was carved from, if the picture was scaled.
-type Finished { size: Dimensions, scaled_to: Dimensions?, file: List<u8> }
-
-fn finish(turned: Viewed, color_space: [u8], scaled_to: Dimensions?) -> Finished {
-  size = Dimensions { width: turned.height, height: turned.width }
-  Finished { size, scaled_to, file: encode.encode(turned, color_space) }
-}
-
-// Returns false if protection prevented some size.
-fn write_sizes(
-  take picture: Wallpaper,
-  color_space: [u8],
-  to_write: [Output],
-  is_scaled: Bool,
-  destination: Destination,
-) -> Bool {
-  proved require every output in to_write { is_affordable(picture.size(), output.size) }
-
-  io.make_folders(destination.folder)
-
-  // A size is carved once, however many names it has.
-  sizes = Set.of(to_write.map(output => output.size)).keys()
-  prove every size in sizes { is_affordable(picture.size(), size) }
-  outcomes = if is_scaled {
-    tries.reshape_scaled(picture, sizes, cores.count(), (turned, start) => {
-      finish(turned, color_space, start)
-    })
-  } else {
-    reshape.reshape(picture, proof_only(picture.size()), sizes, cores.count(), turned => {
-      finish(turned, color_space, none)
-    })
-  }
-
-  var made_all = true
-  for output in to_write {
-    match outcomes[output.size] {
-      :made(finished) => {
-        if finished.size != output.size { panic("a picture has the wrong size") }
-        destination.save(output, finished.file)
-        if finished.scaled_to is some(start) { announce("{output} from {start}") }
-      }
-      :prevented(obstacle) => {
-        _ = report(:prevented, explanation(output, obstacle))
-        made_all = false
-      }
-    }
-  }
-
-  made_all
-}
-
-// Unlike a plain print, this doesn't end the run after `| head`, which would cost the later sizes.
-fn announce(line: Str) {
-  io.write_stdout("{line}\n") catch e {
-    if e.reason is not :closed { _ = report(:done, "can't print \"{line}\": {e.unquoted()}") }
-  }
-}
-
-fn explanation(output: Output, obstacle: Obstacle) -> Text {
-  "protection prevents {output}: at {obstacle.at}, every {obstacle.direction.words} seam crosses a protected pixel"
-}
-
-fn report(exit: Exit, message: Str) -> u8 {
-  io.report(exit.code, "wallpapers: {system.unquoted_line(message)}")
 }
 
 fn main() -> u8 {
@@ -218,19 +119,83 @@ fn run(options: Options) -> u8 {
   }
 
   claim before io.make_folders(_, _) {
-    any prepare(_) returned (start, _, _, _) {
-      every output in options.wanted { is_affordable(start.size(), output.size) }
+    any prepare(_) returned job {
+      every output in options.wanted { is_affordable(job.artwork.picture.size(), output.size) }
     }
   }
 
-  (picture, color_space, to_write, destination) = prepare(options) catch e {
-    return report(:bad_input, "{e}")
+  job = prepare(options) catch e { return report(:bad_input, "{e}") }
+  prove every output in job.to_write { options.wanted.has(output) }
+  exit = job.carry_out() catch e { return report(:write_failed, "{e}") }
+  exit.code
+}
+
+// A run that has passed every check. `to_write` has one output for each file.
+type Job { artwork: Artwork, to_write: List<Output>, is_scaled: Bool, destination: Destination }
+
+type TooLarge { size: Dimensions }
+
+TooLarge is Shown {
+  fn text(self) -> Text {
+    "{@size} is too large: making it needs more than {max_pixels} pixels"
+  }
+}
+
+// Everything that can be refused is checked here, before the slow work.
+fn prepare(options: Options) -> Job {
+  to_write = outputs.one_per_file(options.wanted)
+  wanted = to_write.map(output => output.size)
+  if wanted.first_where(size => size.is_too_large()) is some(size) { fail TooLarge { size } }
+
+  var inputs = List<Input>()
+  artwork = read_artwork(options.picture, options.protect, edit inputs)
+  original = artwork.picture.size()
+  if wanted.first_where(size => size.is_too_large_on_the_way(original)) is some(size) {
+    fail TooLarge { size }
   }
 
-  prove every output in to_write { options.wanted.has(output) }
-  made_all = write_sizes(picture, color_space, to_write, options.scale, destination) catch e {
-    return report(:write_failed, "{e}")
+  destination = Destination { folder: options.out.path(), inputs }
+  for output in to_write { destination.check_ahead(output) }
+  Job { artwork, to_write, is_scaled: options.scale, destination }
+}
+
+// Makes all the sizes, and then saves or explains each in turn. It stops at a write that fails.
+fn Job.carry_out(take self) -> Exit {
+  proved require every output in @to_write { is_affordable(@artwork.picture.size(), output.size) }
+
+  io.make_folders(@destination.folder)
+  wanted = @to_write.map(output => output.size)
+  outcomes = sizes.make(take @artwork, wanted, @is_scaled, cores.count())
+
+  var exit = Exit.done
+  for output in @to_write {
+    match outcomes[output.size] {
+      :made(finished) => {
+        if finished.size != output.size { panic("a picture has the wrong size") }
+        @destination.save(output, finished.file)
+        if finished.scaled_to is some(try_size) { announce("{output} from {try_size}") }
+      }
+      :prevented(obstacle) => {
+        _ = report(:prevented, explanation(output, obstacle))
+        exit = :prevented
+      }
+    }
   }
 
-  if made_all { Exit.done.code } else { Exit.prevented.code }
+  exit
+}
+
+// Unlike a plain print, this doesn't end the run after `| head`, which would cost the later sizes.
+fn announce(line: Str) {
+  io.write_stdout("{line}\n") catch e {
+    if e.reason is not :closed { _ = report(:done, "can't print \"{line}\": {e.unquoted()}") }
+  }
+}
+
+fn explanation(output: Output, obstacle: Obstacle) -> Text {
+  "protection prevents {output}: at {obstacle.at}, every {obstacle.direction.words} seam crosses a protected pixel"
+}
+
+fn report(exit: Exit, message: Str) -> u8 {
+  io.report(exit.code, "wallpapers: {system.unquoted_line(message)}")
 }

@@ -50,6 +50,10 @@ pub fn has_dashed_name(arguments: [Str]) -> Bool {
 // Two outputs of different sizes would be saved in one file.
 pub data Clash { first: Output, second: Output }
 
+pub Clash is Shown {
+  fn text(self) -> Text { "{@first} and {@second} would both be saved as {@first.file_name()}" }
+}
+
 // Each output that's wanted has its file among those that are kept, with the same size.
 spec fn covers(kept: [Output], wanted: [Output]) -> Bool {
   every output in wanted {
