@@ -51,7 +51,9 @@ pub fn has_dashed_name(arguments: [Str]) -> Bool {
 pub data Clash { first: Output, second: Output }
 
 pub Clash is Shown {
-  fn text(self) -> Text { "{@first} and {@second} would both be saved as {@first.file_name()}" }
+  fn text(self) -> Text {
+    "{@first} and {@second} would both be saved as {@first.file_name()}"
+  }
 }
 
 // Each output that's wanted has its file among those that are kept, with the same size.

@@ -1,6 +1,7 @@
 // What reading and writing a zlib stream have in common (RFC 1950 and RFC 1951).
 
 pub const longest_code = 15
+pub const longest_match = 258
 pub const farthest_match = 32_768
 pub const end_of_block = 256
 pub const first_length_symbol = 257
@@ -10,7 +11,9 @@ pub const distance_symbols = 30
 // A symbol stands for the numbers from `base` up, and `extra_bits` more bits say which.
 pub data Range { base: u16, extra_bits: u8 }
 
-pub const length_ranges: List<Range> = ranges(3, 28, 4) + [Range { base: 258, extra_bits: 0 }]
+pub const length_ranges: List<Range> =
+  ranges(3, 28, 4) + [Range { base: longest_match, extra_bits: 0 }]
+
 pub const distance_ranges: List<Range> = ranges(1, distance_symbols, 2)
 
 // After two groups of symbols with no extra bits, each group has one more.
@@ -24,6 +27,9 @@ fn ranges(first_base: Int, count: Int, group: Int) -> List<Range> {
 
   all
 }
+
+// A header has 3 bits for the length of each of its own codes.
+pub const longest_header_code = 7
 
 // The order in which a block's header lists the lengths of the code for its code lengths.
 pub const header_order = [16, 17, 18, 0, 8, 7, 9, 6, 10, 5, 11, 4, 12, 3, 13, 2, 14, 1, 15]
