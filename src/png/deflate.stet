@@ -2,7 +2,7 @@
 // end.
 import cursor/low_bits { Writer }
 import ./codes { Code, CodeLength }
-import ./repeats { Run, find_all_runs, find_long_runs }
+import ./repeats { Sequence }
 import ./zlib {
   Range, distance_ranges, end_of_block, farthest_match, first_length_symbol, length_ranges,
   longest_match,
@@ -40,8 +40,8 @@ pub fn compress_piece(bytes: [u8], edit stream: List<u8>) {
   require bytes.size <= 1 << 30
 
   // Without gray grain, short repeats may be only chance, and then they cost more than they save.
-  var piece = piece_for(bytes, plan_for(bytes, find_long_runs(bytes)))
-  all = plan_for(bytes, find_all_runs(bytes))
+  var piece = piece_for(bytes, plan_for(bytes, repeats.find_long(bytes)))
+  all = plan_for(bytes, repeats.find_all(bytes))
   if all.estimated_bits < 8 * piece.size {
     other = piece_for(bytes, all)
     if other.size < piece.size { piece = other }
@@ -50,11 +50,12 @@ pub fn compress_piece(bytes: [u8], edit stream: List<u8>) {
   stream.extend(piece)
 }
 
-// How to write some bytes. The estimate leaves out the header, and goes by a sample of long runs.
-type Plan { runs: List<Run>, literals: Code, distances: Code, estimated_bits: Int }
+// How to write some bytes. The estimate leaves out the header, and goes by a sample where there are
+// many literals together.
+type Plan { sequences: List<Sequence>, literals: Code, distances: Code, estimated_bits: Int }
 
 fn piece_for(bytes: [u8], plan: Plan) -> List<u8> {
-  (runs, literals, distances) = (plan.runs, plan.literals, plan.distances)
+  (sequences, literals, distances) = (plan.sequences, plan.literals, plan.distances)
   var head = Writer.new()
   put_block_header(edit head, literals, distances)
   var stream = head.out
@@ -63,7 +64,8 @@ fn piece_for(bytes: [u8], plan: Plan) -> List<u8> {
   var at = stream.size, word = head.buffer, count = head.pending
   stream.grow_by(2 * bytes.size + 32, 0)
   low_bits.flush_bytes(edit stream, edit at, edit word, edit count)
-  (at, word, count) = put_runs(bytes, runs, literals, distances, edit stream, at, word, count)
+  (at, word, count) =
+    put_sequences(bytes, sequences, literals, distances, edit stream, at, word, count)
   stream.truncate(at)
 
   var tail = Writer.append_to(stream.take())
@@ -74,9 +76,9 @@ fn piece_for(bytes: [u8], plan: Plan) -> List<u8> {
 }
 
 // Writes at `start`, after some bits that are waiting. Returns the same three for what comes next.
-simd fn put_runs(
+simd fn put_sequences(
   bytes: [u8],
-  runs: [Run],
+  sequences: [Sequence],
   literals: Code,
   distances: Code,
   edit out: [u8],
@@ -86,8 +88,8 @@ simd fn put_runs(
 ) -> (Int, u64, Int) {
   var from = 0, at = start, word = waiting, count = waiting_count
   (byte_codes, lengths) = (literals.codes[..256], literals.lengths[..256])
-  for run in runs {
-    plain = bytes[from..from + run.literals]
+  for sequence in sequences {
+    plain = bytes[from..from + sequence.literals]
     whole = plain.size.round_down(4)
     for i in 0..whole by 4 {
       var group: u64 = 0, size = 0
@@ -106,13 +108,15 @@ simd fn put_runs(
     }
 
     put_bits(edit out, edit at, edit word, edit count, rest, rest_size)
-    from += Int(run.literals) + run.length
-    if run.length == 0 { continue }
+    from += Int(sequence.literals) + sequence.length
+    if sequence.length == 0 { continue }
 
-    (length, distance) = (Int(length_symbols[run.length]), Int(distance_symbols[run.distance]))
+    (length, distance) =
+      (Int(length_symbols[sequence.length]), Int(distance_symbols[sequence.distance]))
     (first, first_size) =
-      literals.in_range(first_length_symbol + length, length_ranges[length], run.length)
-    (second, second_size) = distances.in_range(distance, distance_ranges[distance], run.distance)
+      literals.in_range(first_length_symbol + length, length_ranges[length], sequence.length)
+    (second, second_size) =
+      distances.in_range(distance, distance_ranges[distance], sequence.distance)
     put_bits(
       edit out,
       edit at,
@@ -139,25 +143,25 @@ inline fn put_bits(
   low_bits.flush_bytes(edit out, edit at, edit word, edit count)
 }
 
-// In a long run of literals, only one block in this many is counted.
+// Where there are many literals together, only one group in this many is counted.
 const sampled = 8
-const block_size = 64
+const group_size = 64
 
-fn plan_for(bytes: [u8], take runs: List<Run>) -> Plan {
+fn plan_for(bytes: [u8], take sequences: List<Sequence>) -> Plan {
   var literals = [0; zlib.literal_symbols], distances = [0; zlib.distance_symbols], at = 0
   var tallies = [[u32(0); 256]; 4], skipped_any = false
-  for run in runs {
-    var plain = bytes[at..at + run.literals]
-    while plain.size >= sampled * block_size {
-      for i, byte in plain[..block_size] { tallies[i % 4][byte] += sampled }
-      (plain, skipped_any) = (plain[sampled * block_size..], true)
+  for sequence in sequences {
+    var plain = bytes[at..at + sequence.literals]
+    while plain.size >= sampled * group_size {
+      for i, byte in plain[..group_size] { tallies[i % 4][byte] += sampled }
+      (plain, skipped_any) = (plain[sampled * group_size..], true)
     }
 
     for i, byte in plain { tallies[i % 4][byte] += 1 }
-    at += Int(run.literals) + run.length
-    if run.length == 0 { continue }
-    literals[first_length_symbol + Int(length_symbols[run.length])] += 1
-    distances[distance_symbols[run.distance]] += 1
+    at += Int(sequence.literals) + sequence.length
+    if sequence.length == 0 { continue }
+    literals[first_length_symbol + Int(length_symbols[sequence.length])] += 1
+    distances[distance_symbols[sequence.distance]] += 1
   }
 
   // Any byte may be among those that weren't counted, so then each needs a code.
@@ -169,7 +173,7 @@ fn plan_for(bytes: [u8], take runs: List<Run>) -> Plan {
   (literal_code, distance_code) = (Code.new(literals), Code.new(distances))
   estimated_bits = literal_code.bits_for(literals, length_ranges)
     + distance_code.bits_for(distances, distance_ranges)
-  Plan { runs, literals: literal_code, distances: distance_code, estimated_bits }
+  Plan { sequences, literals: literal_code, distances: distance_code, estimated_bits }
 }
 
 // The code lengths have a code of their own, since a piece with little grain is only a few hundred

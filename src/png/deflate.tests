@@ -5,9 +5,9 @@ import ./inflate { inflate }
 
 type PieceSize = Int where 1 <= it <= 2000
 
-test "what's compressed reads back the same" (runs: List<(List<u8>, u8)>, piece_size: PieceSize) {
+test "what's compressed reads back the same" (parts: List<(List<u8>, u8)>, piece_size: PieceSize) {
   set_time_limit(120s)
-  bytes = runs.flat_map(((part, times)) => part.repeat(Int(times) % 40))
+  bytes = parts.flat_map(((part, times)) => part.repeat(Int(times) % 40))
   expect inflate(to_zlib(bytes, piece_size), bytes.size) == bytes
 }
 
@@ -27,7 +27,7 @@ test "gray grain costs much less than three times its levels' bits" {
 test "a plan's estimate is its piece's size, less the header" {
   var rng = random.new(1)
   bytes = gray_grain(edit rng, 10_000, each(2, 16, 256))
-  plan = plan_for(bytes, find_all_runs(bytes))
+  plan = plan_for(bytes, repeats.find_all(bytes))
   expect 0 < piece_for(bytes, plan).size - plan.estimated_bits / 8 < 200
 }
 

@@ -30,14 +30,14 @@ test "also past the places that 16 bits can tell apart" {
 }
 
 fn expect_true_repeats(bytes: [u8]) {
-  for runs in [find_all_runs(bytes), find_long_runs(bytes)] {
+  for sequences in [find_all(bytes), find_long(bytes)] {
     var at = 0
-    for run in runs {
-      at += run.literals
-      if run.length == 0 { continue }
-      expect 3 <= run.length <= 258 and 1 <= run.distance <= 32_768
-      expect bytes[at..][..run.length] == bytes[at - run.distance..][..run.length]
-      at += run.length
+    for sequence in sequences {
+      at += sequence.literals
+      if sequence.length == 0 { continue }
+      expect 3 <= sequence.length <= 258 and 1 <= sequence.distance <= 32_768
+      expect bytes[at..][..sequence.length] == bytes[at - sequence.distance..][..sequence.length]
+      at += sequence.length
     }
 
     expect at == bytes.size
