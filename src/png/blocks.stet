@@ -2,7 +2,7 @@
 import cursor/low_bits
 import ../columns { load, store }
 import ./huffman { Decoder, block_end, literal, ranged, ranged_value }
-import ./zlib { first_length_symbol }
+import ./zlib { Shorthand, first_length_symbol }
 
 pub data Corrupt {}
 
@@ -102,7 +102,7 @@ fn Reader.use_codes(edit self, lengths: [u8], literal_count: Int) {
 fn read_lengths(edit input: Bits) -> (List<u8>, Int) {
   literal_count = input.read(5) + first_length_symbol
   total = literal_count + input.read(5) + 1
-  var header_lengths = [u8(0); 19], header = Decoder.new<128>()
+  var header_lengths = [u8(0); zlib.header_symbols], header = Decoder.new<128>()
   for symbol in zlib.header_order[..input.read(4) + 4] {
     header_lengths[symbol] = u8(input.read(3))
   }
@@ -113,11 +113,12 @@ fn read_lengths(edit input: Bits) -> (List<u8>, Int) {
     entry = header.find_short(input.peek())
     if entry == 0 { fail Corrupt {} }
     input.position += entry & 0xff
-    match entry >> 16 {
-      16 => lengths.grow_by(input.read(2) + 3, lengths.last() else fail Corrupt {})
-      17 => lengths.grow_by(input.read(3) + 3, 0)
-      18 => lengths.grow_by(input.read(7) + 11, 0)
-      length => lengths.push(u8(length))
+    symbol = Int(entry >> 16)
+    if Shorthand.of(symbol) is some(shorthand) {
+      length = if shorthand is :same_again { lengths.last() else fail Corrupt {} } else { 0 }
+      lengths.grow_by(shorthand.least + input.read(shorthand.extra_bits), length)
+    } else {
+      lengths.push(u8(symbol))
     }
   }
 

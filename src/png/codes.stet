@@ -2,14 +2,15 @@
 import cursor/low_bits { Writer }
 import ./zlib { Range }
 
-// Four of its codes fit in a word, after the 7 bits that may be waiting there.
-pub const longest_code = 14
+// That's one less than the format allows, so that four codes fit in a word, after the 7 bits that
+// may be waiting there.
+const longest_written_code = 14
 
-pub type CodeLength = u8 where it <= longest_code
+pub type CodeLength = u8 where it <= longest_written_code
 pub type Code { pub readonly lengths: List<CodeLength>, pub readonly codes: List<u16> }
 
 // Returns a code for symbols that occur this often.
-pub fn Code.new(counts: [Int], longest: Int = longest_code) -> Code {
+pub fn Code.new(counts: [Int], longest: Int = longest_written_code) -> Code {
   lengths = code_lengths(counts, longest)
   codes = zlib.codes_for(lengths) else panic("a Huffman tree has room for its leaves")
   Code { lengths: lengths.map(length => CodeLength(length)), codes }

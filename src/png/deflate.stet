@@ -60,7 +60,7 @@ fn piece_for(bytes: [u8], plan: Plan) -> List<u8> {
   put_block_header(edit head, literals, distances)
   var stream = head.out
 
-  // No byte takes more than 14 bits, alone or in a match.
+  // No byte takes more than two bytes, alone or in a match.
   var at = stream.size, word = head.buffer, count = head.pending
   stream.grow_by(2 * bytes.size + 32, 0)
   low_bits.flush_bytes(edit stream, edit at, edit word, edit count)
@@ -92,13 +92,13 @@ simd fn put_sequences(
     plain = bytes[from..from + sequence.literals]
     whole = plain.size.round_down(4)
     for i in 0..whole by 4 {
-      var group: u64 = 0, size = 0
+      var four: u64 = 0, size = 0
       for k in 0..4 {
-        group |= u64(byte_codes[plain[i + k]]) << size
+        four |= u64(byte_codes[plain[i + k]]) << size
         size += lengths[plain[i + k]]
       }
 
-      put_bits(edit out, edit at, edit word, edit count, group, size)
+      put_bits(edit out, edit at, edit word, edit count, four, size)
     }
 
     var rest: u64 = 0, rest_size = 0
@@ -180,7 +180,7 @@ fn plan_for(bytes: [u8], take sequences: List<Sequence>) -> Plan {
 // bytes.
 fn put_block_header(edit out: Writer, literals: Code, distances: Code) {
   items = header_items(literals.lengths + distances.lengths)
-  var counts = [0; 19]
+  var counts = [0; zlib.header_symbols]
   for (symbol, _) in items { counts[symbol] += 1 }
   header = Code.new(counts, zlib.longest_header_code)
 
@@ -191,20 +191,20 @@ fn put_block_header(edit out: Writer, literals: Code, distances: Code) {
   for symbol in zlib.header_order { out.put(header.lengths[symbol], 3) }
   for (symbol, count) in items {
     header.put(edit out, symbol)
-    if symbol == many_zeros { out.put(count - 11, 7) }
+    if symbol == many_zeros.symbol { out.put(count - many_zeros.least, many_zeros.extra_bits) }
   }
 }
 
-// This symbol stands for 11 to 138 lengths of 0.
-const many_zeros = 18
+// This is the only shorthand that's written.
+const many_zeros = zlib.Shorthand.many_zeros
 
 // Returns a header's symbols, each with the number of lengths that it stands for.
 fn header_items(lengths: [CodeLength]) -> List<(Int, Int)> {
   var items = List<(Int, Int)>(), at = 0
   while at < lengths.size {
-    next = lengths[at..].first_items(138)
+    next = lengths[at..].first_items(many_zeros.most())
     zeros = next.find_where(length => length != 0) else next.size
-    item = if zeros >= 11 { (many_zeros, zeros) } else { (Int(next[0]), 1) }
+    item = if zeros >= many_zeros.least { (many_zeros.symbol, zeros) } else { (Int(next[0]), 1) }
     items.push(item)
     at += item.1
   }

@@ -29,7 +29,8 @@ pub const literal_alphabet = List<Entry>.filled_by(288, symbol => {
 pub const distance_alphabet =
   List<Entry>.filled_by(32, symbol => range_entry(distance_ranges, symbol))
 
-pub const header_alphabet = List<Entry>.filled_by(19, symbol => ranged | (u32(symbol) << 16))
+pub const header_alphabet =
+  List<Entry>.filled_by(zlib.header_symbols, symbol => ranged | (u32(symbol) << 16))
 
 fn range_entry(ranges: [zlib.Range], symbol: Int) -> Entry {
   range = ranges.get(symbol) else return 0

@@ -28,6 +28,23 @@ fn ranges(first_base: Int, count: Int, group: Int) -> List<Range> {
   all
 }
 
+// A block's header lists the lengths of its codes. Each of its symbols is one length, apart from
+// these, which stand for at least `least` equal ones. `extra_bits` more bits say how many more.
+pub table Shorthand | symbol: Int | least: Int | extra_bits: Int {
+  same_again        | 16          | 3          | 2
+  few_zeros         | 17          | 3          | 3
+  many_zeros        | 18          | 11         | 7
+}
+
+pub const header_symbols = 19
+
+pub fn Shorthand.most(self) -> Int { @least + (1 << @extra_bits) - 1 }
+
+// Returns none for a symbol that's just a length.
+pub inline fn Shorthand.of(symbol: Int) -> Shorthand? {
+  Shorthand.all.first_where(shorthand => shorthand.symbol == symbol)
+}
+
 // A header has 3 bits for the length of each of its own codes.
 pub const longest_header_code = 7
 
@@ -86,7 +103,7 @@ pub simd fn adler32(earlier: u32, bytes: [u8]) -> u32 {
   (u32(high % modulus) << 16) | u32(low % modulus)
 }
 
-// Returns the checksum of two runs of bytes, one after the other, given each one's.
+// Returns the checksum of two lists of bytes, one after the other, given each one's.
 pub fn adler32_joined(first: u32, second: u32, second_size: Size) -> u32 {
   added = Int(first & 0xffff) + modulus - 1
   low = (added + (second & 0xffff)) % modulus
