@@ -6,8 +6,8 @@ import io
 import system
 import ./artwork { Artwork, PngFile }
 import ./dimensions { Dimensions, is_affordable, max_pixels }
+import ./obstacle { Obstacle }
 import ./outputs { Output }
-import ./reshape { Obstacle }
 import ./sizes
 
 part main/files

@@ -1,17 +1,11 @@
 // Makes a wallpaper at each requested size.
 import parallel
-import ./areas { Areas }
+import ./areas
 import ./dimensions { Dimensions, Side, is_affordable }
+import ./obstacle { Obstacle }
+import ./shortcuts
 import ./wallpaper { Viewed, Wallpaper }
 import ./widths { Resizer }
-
-pub table Direction | words: Str {
-  vertical          | "top-to-bottom"
-  horizontal        | "left-to-right"
-}
-
-// The picture had got to this size when every seam in one direction crossed a protected pixel.
-pub data Obstacle { at: Dimensions, direction: Direction }
 
 pub type Outcome<T> = made(T) | prevented(Obstacle)
 
@@ -31,31 +25,18 @@ pub fn reshape<T: Owned>(
   proved require picture.size().fits_in(unscaled)
   proved require every size in sizes { is_affordable(unscaled, size) }
 
-  protected_count = picture.with_view(view => view.protected_count())
   subjects = areas.measure(picture)
-  start = picture.size()
-  to_carve = sizes.filter(size => foreseen_obstacle(subjects, start, size) is none)
-  may_retry = to_carve.filter(size => may_need_other_order(subjects, start, size))
-  original = if may_retry.is_empty() { none } else { some(picture.duplicate()) }
-  var outcomes =
-    width_first(picture, to_carve, threads, turned => finish(checked(turned, protected_count)))
-  for size in sizes {
-    if foreseen_obstacle(subjects, start, size) is some(obstacle) {
-      outcomes[size] = :prevented(obstacle)
-    }
-  }
+  routes = Map.of(sizes, size => (size, shortcuts.route_for(subjects, picture.size(), size)))
+  to_carve = sizes.filter(size => routes[size] is not :foreseen(_))
+  may_retry = sizes.filter(size => routes[size] is :either_order)
 
-  retries = may_retry.filter(size => outcomes[size] is :prevented(_)).map(size => size.transposed())
-  if not retries.is_empty() and original is some(kept) {
-    retried = width_first(
-      kept.transposed(),
-      retries,
-      threads,
-      upright => upright.transposed().with_view(turned => finish(checked(turned, protected_count))),
-    )
-    for size, outcome in take retried {
-      if outcome is :made(_) { outcomes[size.transposed()] = outcome }
-    }
+  protected_count = picture.with_view(view => view.protected_count())
+  var outcomes = carve(picture, to_carve, may_retry, threads, turned => {
+    finish(checked(turned, protected_count))
+  })
+
+  for size, route in routes {
+    if route is :foreseen(obstacle) { outcomes[size] = :prevented(obstacle) }
   }
 
   outcomes
@@ -67,42 +48,48 @@ fn checked(picture: Viewed, protected_count: Int) -> read Viewed {
   picture
 }
 
-// With just one protected area, a straight seam is allowed for as long as there's a column or a row
-// beside it, and after that none is. So where carving would stop is known without carving.
-fn foreseen_obstacle(subjects: Areas, start: Dimensions, size: Dimensions) -> Obstacle? {
-  if subjects.count != 1 { return none }
-  if is_stopped(start.width, size.width, subjects.widest) {
-    Obstacle {
-      at: Dimensions { width: subjects.widest, height: start.height },
-      direction: :vertical,
-    }
-  } else if is_stopped(start.height, size.height, subjects.tallest) {
-    Obstacle {
-      at: Dimensions { width: size.width, height: subjects.tallest },
-      direction: :horizontal,
-    }
-  } else {
-    none
+// Carves each size with its width first. One that's prevented, and is among `may_retry`, is then
+// carved with its height first. If that's prevented too, the first obstacle is the one that's kept.
+fn carve<T: Owned>(
+  take picture: Wallpaper,
+  sizes: [Dimensions],
+  may_retry: [Dimensions],
+  threads: Int,
+  finish: pure fn(Viewed) -> T,
+) -> Map<Dimensions, Outcome<T>> {
+  if may_retry.is_empty() { return width_first(picture, sizes, threads, finish) }
+
+  spare = picture.duplicate()
+  var outcomes = width_first(picture, sizes, threads, finish)
+  retries = may_retry.filter(size => outcomes[size] is :prevented(_))
+  for (size, made) in take height_first(spare, retries, threads, finish) {
+    outcomes[size] = :made(made)
   }
+
+  outcomes
 }
 
-// Whatever other areas there are, one of them stops this size in both orders.
-pub fn is_ruled_out(subjects: Areas, start: Dimensions, size: Dimensions) -> Bool {
-  is_stopped(start.width, size.width, subjects.widest)
-    or is_stopped(start.height, size.height, subjects.tallest)
-}
+// Returns just the sizes that this order reaches.
+fn height_first<T: Owned>(
+  picture: Wallpaper,
+  sizes: [Dimensions],
+  threads: Int,
+  finish: pure fn(Viewed) -> T,
+) -> List<(Dimensions, T)> {
+  var reached = List<(Dimensions, T)>()
+  if sizes.is_empty() { return reached }
+  outcomes = width_first(
+    picture.transposed(),
+    sizes.map(size => size.transposed()),
+    threads,
+    upright => upright.transposed().with_view(finish),
+  )
 
-fn is_stopped(from: Side, to: Side, subject: Int) -> Bool {
-  to < subject or (subject == from and to > from)
-}
+  for size, outcome in take outcomes {
+    if take outcome is :made(made) { reached.push((size.transposed(), made)) }
+  }
 
-// The order can only matter between separate areas, and no order makes room for one that's too big.
-fn may_need_other_order(subjects: Areas, start: Dimensions, size: Dimensions) -> Bool {
-  subjects.count > 1
-    and size.width != start.width
-    and size.height != start.height
-    and size.width >= subjects.widest
-    and size.height >= subjects.tallest
+  reached
 }
 
 // Sizes share the work on their widths. As soon as a width is reached, its heights are a job of

@@ -160,7 +160,7 @@ fn expect_shortcuts_change_nothing(rows: plain.Rows) {
   start = Dimensions { width: rows[0].size, height: rows.size }
   for size in sizes {
     expect (size, actual[size]) == (size, expected[size])
-    if is_ruled_out(subjects, start, size) { expect expected[size] is :prevented(_) }
+    if shortcuts.is_ruled_out(subjects, start, size) { expect expected[size] is :prevented(_) }
   }
 }
 

@@ -4,6 +4,7 @@ import ./areas { Areas }
 import ./dimensions { Dimensions, Side, is_affordable }
 import ./reshape { Outcome }
 import ./scale { rounded_quotient }
+import ./shortcuts
 import ./wallpaper { Viewed, Wallpaper }
 
 // Does what `reshape.reshape` does, with each size's first try that reaches it. `finish` is also
@@ -104,7 +105,7 @@ type Prospect = roomy | crowded | ruled_out
 fn prospect_of(picture: Wallpaper, start: Dimensions, size: Dimensions) -> Prospect {
   mask = scale.scaled_mask(picture, start)
   subjects = areas.measure_mask(mask.map(band => band[..]))
-  if reshape.is_ruled_out(subjects, start, size) { return :ruled_out }
+  if shortcuts.is_ruled_out(subjects, start, size) { return :ruled_out }
   if is_crowded(subjects, start, size) { :crowded } else { :roomy }
 }
 

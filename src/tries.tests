@@ -1,6 +1,6 @@
 import random
+import ./obstacle { Obstacle }
 import ./plain { Sample }
-import ./reshape { Obstacle }
 
 fn sized(text: Str) -> Dimensions { Dimensions.read(text) else panic("{text} isn't a size") }
 
