@@ -20,24 +20,25 @@ pub spec fn Dimensions.fits_in(self, other: Dimensions) -> Bool {
 
 pub fn Dimensions.is_too_large(self) -> Bool { @width * @height > max_pixels }
 
-// Either side may change first, so one that grows counts with the other as it was at the start.
-pub fn Dimensions.is_too_large_on_the_way(self, start: Dimensions) -> Bool {
-  (@width > start.width and @width * start.height > max_pixels)
-    or (@height > start.height and @height * start.width > max_pixels)
+// Either side may change first, so one that grows counts with the other as it is in the original.
+pub fn Dimensions.is_too_large_on_the_way(self, original: Dimensions) -> Bool {
+  (@width > original.width and @width * original.height > max_pixels)
+    or (@height > original.height and @height * original.width > max_pixels)
 }
 
 // The size is within the limit. So is the picture after either of its sides has changed, unless
-// it's no larger than it was at the start.
-pub spec fn is_affordable(start: Dimensions, size: Dimensions) -> Bool {
-  room = max(max_pixels, start.width * start.height)
+// it's no larger than the original.
+pub spec fn is_affordable(original: Dimensions, size: Dimensions) -> Bool {
+  room = max(max_pixels, original.width * original.height)
   size.width * size.height <= max_pixels
-    and size.width * start.height <= room
-    and start.width * size.height <= room
+    and size.width * original.height <= room
+    and original.width * size.height <= room
 }
 
 // The two checks refuse just the sizes that they have to.
-claim every start: Dimensions, size: Dimensions {
-  is_affordable(start, size) == not (size.is_too_large() or size.is_too_large_on_the_way(start))
+claim every original: Dimensions, size: Dimensions {
+  is_affordable(original, size)
+    == not (size.is_too_large() or size.is_too_large_on_the_way(original))
 }
 
 pub Dimensions is Shown {

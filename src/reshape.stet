@@ -31,8 +31,8 @@ pub fn reshape<T: Owned>(
   may_retry = sizes.filter(size => routes[size] is :either_order)
 
   protected_count = picture.with_view(view => view.protected_count())
-  var outcomes = carve(picture, to_carve, may_retry, threads, turned => {
-    finish(checked(turned, protected_count))
+  var outcomes = carve(picture, to_carve, may_retry, threads, transposed => {
+    finish(checked(transposed, protected_count))
   })
 
   for size, route in routes {
@@ -112,7 +112,7 @@ fn width_first<T: Owned>(
     (edit agenda) => agenda.jobs.pop(),
     (take job) => match take job {
       :next_width(resizer) => next_width<T>(resizer, sizes, height)
-      :heights(turned) => Agenda { jobs: [], outcomes: with_heights(turned, sizes, finish) }
+      :heights(transposed) => Agenda { jobs: [], outcomes: with_heights(transposed, sizes, finish) }
     },
     (edit agenda, take more) => {
       agenda.jobs.append(take more.jobs)
@@ -129,7 +129,7 @@ fn next_width<T: Owned>(take resizer: Resizer, sizes: [Dimensions], height: Side
   var more = Agenda<T> { jobs: [] }
   (width, attempt) = resizer.next(view => view.transposed()) else return more
   match take attempt {
-    :made(turned) => more.jobs.push(:heights(turned))
+    :made(transposed) => more.jobs.push(:heights(transposed))
     :stuck(stuck_width) => for size in sizes.filter(size => size.width == width) {
       at = Dimensions { width: stuck_width, height }
       more.outcomes.push((size, :prevented(Obstacle { at, direction: :vertical })))
@@ -142,13 +142,13 @@ fn next_width<T: Owned>(take resizer: Resizer, sizes: [Dimensions], height: Side
 }
 
 fn with_heights<T: Owned>(
-  take turned: Wallpaper,
+  take transposed: Wallpaper,
   sizes: [Dimensions],
   finish: pure fn(Viewed) -> T,
 ) -> List<(Dimensions, Outcome<T>)> {
-  width = turned.height
+  width = transposed.height
   heights = sizes.filter(size => size.width == width).map(size => size.height)
-  var resizer = Resizer.new(turned, heights), outcomes = List<(Dimensions, Outcome<T>)>()
+  var resizer = Resizer.new(transposed, heights), outcomes = List<(Dimensions, Outcome<T>)>()
   loop {
     (height, attempt) = resizer.next(finish) else break
     outcome: Outcome<T> = match take attempt {

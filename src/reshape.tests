@@ -8,7 +8,7 @@ type Targets = List<(Target, Target)> where it.size <= 4
 
 fn outcomes_for(rows: plain.Rows, sizes: [Dimensions]) -> Map<Dimensions, Outcome<Wallpaper>> {
   picture = plain.to_wallpaper(rows)
-  reshape(picture, proof_only(picture.size()), sizes, 4, turned => turned.transposed())
+  reshape(picture, proof_only(picture.size()), sizes, 4, transposed => transposed.transposed())
 }
 
 test "each size is what the plain version makes of it alone" (
@@ -109,7 +109,7 @@ test "an obstacle that's foreseen is the one that carving runs into" (
   }
 
   size = Dimensions { width: target.0, height: target.1 }
-  carved = width_first(plain.to_wallpaper(rows), [size], 1, turned => turned.transposed())
+  carved = width_first(plain.to_wallpaper(rows), [size], 1, transposed => transposed.transposed())
   expect outcome_for(rows, size.width, size.height) == carved[size]
   expect (carved[size] is :made(_)) == (plain.reshape(rows, size.width, size.height) is not none)
 }
@@ -130,7 +130,8 @@ fn paint_area(edit rows: plain.Rows, edit rng: random.Rng, strokes: Int) {
 
 // What carving in both orders gives, with nothing foreseen or skipped.
 fn without_shortcuts(rows: plain.Rows, sizes: [Dimensions]) -> Map<Dimensions, Outcome<Wallpaper>> {
-  var outcomes = width_first(plain.to_wallpaper(rows), sizes, 1, turned => turned.transposed())
+  var outcomes =
+    width_first(plain.to_wallpaper(rows), sizes, 1, transposed => transposed.transposed())
   retried = width_first(
     plain.to_wallpaper(plain.transposed(rows)),
     sizes.filter(size => outcomes[size] is :prevented(_)).map(size => size.transposed()),
@@ -157,10 +158,10 @@ fn expect_shortcuts_change_nothing(rows: plain.Rows) {
   })
 
   (actual, expected) = (outcomes_for(rows, sizes), without_shortcuts(rows, sizes))
-  start = Dimensions { width: rows[0].size, height: rows.size }
+  original = Dimensions { width: rows[0].size, height: rows.size }
   for size in sizes {
     expect (size, actual[size]) == (size, expected[size])
-    if shortcuts.is_ruled_out(subjects, start, size) { expect expected[size] is :prevented(_) }
+    if shortcuts.is_ruled_out(subjects, original, size) { expect expected[size] is :prevented(_) }
   }
 }
 
@@ -246,7 +247,7 @@ test "and at exactly the tallest one's height" {
   // Narrowed first, the bars end up in one column, and no left-to-right seam gets past both.
   rows = with_boxes(40, 30, [(span(0, 1), span(0, 16)), (span(39, 40), span(14, 30))])
   size = Dimensions { width: 2, height: 16 }
-  first = width_first(plain.to_wallpaper(rows), [size], 1, turned => turned.transposed())
+  first = width_first(plain.to_wallpaper(rows), [size], 1, transposed => transposed.transposed())
   expect first[size] is :prevented(_)
   expect outcome_for(rows, 2, 16) == without_shortcuts(rows, [size])[size]
   expect outcome_for(rows, 2, 16) is :made(_)

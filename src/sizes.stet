@@ -21,17 +21,17 @@ pub fn make(
   Artwork { picture, color_space } = take artwork
   sizes = Set.of(wanted).keys()
   if is_scaled {
-    tries.reshape_scaled(picture, sizes, threads, (turned, start) => {
-      finish(turned, color_space, start)
+    tries.reshape_scaled(picture, sizes, threads, (transposed, try_size) => {
+      finish(transposed, color_space, try_size)
     })
   } else {
-    reshape.reshape(picture, proof_only(picture.size()), sizes, threads, turned => {
-      finish(turned, color_space, none)
+    reshape.reshape(picture, proof_only(picture.size()), sizes, threads, transposed => {
+      finish(transposed, color_space, none)
     })
   }
 }
 
-fn finish(turned: Viewed, color_space: [u8], scaled_to: Dimensions?) -> Finished {
-  size = Dimensions { width: turned.height, height: turned.width }
-  Finished { size, scaled_to, file: encode.encode(turned, color_space) }
+fn finish(transposed: Viewed, color_space: [u8], scaled_to: Dimensions?) -> Finished {
+  size = Dimensions { width: transposed.height, height: transposed.width }
+  Finished { size, scaled_to, file: encode.encode(transposed, color_space) }
 }

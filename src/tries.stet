@@ -21,27 +21,32 @@ pub fn reshape_scaled<T: Owned>(
   plans = Set.of(sizes).keys().map(size => plan_for(picture, size))
   prove every plan in plans { plan.suits(picture.size()) }
   var outcomes = Map<Dimensions, Outcome<T>>()
-  for turn in 0..=steps {
-    waiting =
-      plans.filter(plan => turn < plan.order.size and outcomes.get(plan.size) is not some(:made(_)))
 
-    prove every plan in waiting { plan.suits(picture.size()) and turn < plan.order.size }
+  // Each size gets the try at this rank in its order, until one reaches it.
+  for rank in 0..=steps {
+    waiting =
+      plans.filter(plan => rank < plan.order.size and outcomes.get(plan.size) is not some(:made(_)))
+
+    prove every plan in waiting { plan.suits(picture.size()) and rank < plan.order.size }
 
     // Sizes with the same try share its seams. Only one scaled copy is kept at a time.
-    for start, group in waiting.group_by(plan => plan.order[turn]) {
-      prove every plan in group { plan.suits(picture.size()) and plan.order.get(turn) == start }
-      prove group[0].order[turn] == start
+    for try_size, group in waiting.group_by(plan => plan.order[rank]) {
+      prove every plan in group {
+        plan.suits(picture.size()) and plan.order.get(rank) == try_size
+      }
+
+      prove group[0].order[rank] == try_size
       var tried = reshape.reshape(
-        scale.scaled(picture, start),
+        scale.scaled(picture, try_size),
         proof_only(picture.size()),
         group.map(plan => plan.size),
         threads,
-        turned => finish(turned, start),
+        transposed => finish(transposed, try_size),
       )
 
       for plan in group {
         outcome = tried.swap_remove(plan.size) else panic("every size has an outcome")
-        if outcome is :made(_) or start == plan.largest { outcomes[plan.size] = outcome }
+        if outcome is :made(_) or try_size == plan.largest { outcomes[plan.size] = outcome }
       }
     }
   }
@@ -54,10 +59,10 @@ const steps = 8
 type Step = Int where 0 <= it <= steps
 
 // It enlarges neither side, and some one scale gives each of them to within a pixel.
-spec fn is_in_proportion(start: Dimensions, original: Dimensions) -> Bool {
-  start.fits_in(original)
-    and (start.width - 1) * original.height < (start.height + 1) * original.width
-    and (start.height - 1) * original.width < (start.width + 1) * original.height
+spec fn is_in_proportion(try_size: Dimensions, original: Dimensions) -> Bool {
+  try_size.fits_in(original)
+    and (try_size.width - 1) * original.height < (try_size.height + 1) * original.width
+    and (try_size.height - 1) * original.width < (try_size.width + 1) * original.height
 }
 
 // The size has the original's exact shape, and is no larger.
@@ -67,9 +72,9 @@ spec fn is_miniature(size: Dimensions, original: Dimensions) -> Bool {
 
 // Returns a size's tries, largest first.
 fn tries_for(original: Dimensions, size: Dimensions) -> List<Dimensions> {
-  claim result.size > 0, every start in result { is_in_proportion(start, original) }
+  claim result.size > 0, every try_size in result { is_in_proportion(try_size, original) }
   claim if is_miniature(size, original) {
-    every start in result { start == size }
+    every try_size in result { try_size == size }
   }
 
   var tries = List.filled_by(steps + 1, step => try_at(original, size, step))
@@ -92,44 +97,45 @@ fn try_at(original: Dimensions, size: Dimensions, step: Step) -> Dimensions {
   }
 }
 
-// Would the subjects of a try of size `start` leave too little room around them?
-fn is_crowded(subjects: Areas, start: Dimensions, size: Dimensions) -> Bool {
-  crowds(start.width, size.width, subjects.widest)
-    or crowds(start.height, size.height, subjects.tallest)
+// Would the subjects of a try leave too little room around them?
+fn is_crowded(subjects: Areas, try_size: Dimensions, size: Dimensions) -> Bool {
+  crowds(try_size.width, size.width, subjects.widest)
+    or crowds(try_size.height, size.height, subjects.tallest)
 }
 
 fn crowds(from: Side, to: Side, subject: Int) -> Bool { from > to and 4 * subject > 3 * to }
 
 type Prospect = roomy | crowded | ruled_out
 
-fn prospect_of(picture: Wallpaper, start: Dimensions, size: Dimensions) -> Prospect {
-  mask = scale.scaled_mask(picture, start)
+fn prospect_of(picture: Wallpaper, try_size: Dimensions, size: Dimensions) -> Prospect {
+  mask = scale.scaled_mask(picture, try_size)
   subjects = areas.measure_mask(mask.map(band => band[..]))
-  if shortcuts.is_ruled_out(subjects, start, size) { return :ruled_out }
-  if is_crowded(subjects, start, size) { :crowded } else { :roomy }
+  if shortcuts.is_ruled_out(subjects, try_size, size) { return :ruled_out }
+  if is_crowded(subjects, try_size, size) { :crowded } else { :roomy }
 }
 
 // `order` has the tries to carve until one reaches the size. If none does, `largest` explains why.
 data Plan { size: Dimensions, largest: Dimensions, order: List<Dimensions> }
 
 spec fn Plan.suits(self, original: Dimensions) -> Bool {
-  is_affordable(original, @size) and every start in @order { is_in_proportion(start, original) }
+  is_affordable(original, @size)
+    and every try_size in @order { is_in_proportion(try_size, original) }
 }
 
 // Only the mask is scaled for this, so a try that isn't carved costs little.
 fn plan_for(picture: Wallpaper, size: Dimensions) -> Plan {
   claim result.size == size, result.order.has(result.largest)
-  claim every start in result.order { is_in_proportion(start, picture.size()) }
+  claim every try_size in result.order { is_in_proportion(try_size, picture.size()) }
   claim if is_miniature(size, picture.size()) {
-    every start in result.order { start == size }
+    every try_size in result.order { try_size == size }
   }
 
   tries = tries_for(picture.size(), size)
-  prospects = parallel.map(tries, start => prospect_of(picture, start, size))
+  prospects = parallel.map(tries, try_size => prospect_of(picture, try_size, size))
   var order = List<Dimensions>()
   for wanted in [Prospect.roomy, Prospect.crowded] {
-    for i, start in tries {
-      if prospects[i] == wanted { order.push(start) }
+    for i, try_size in tries {
+      if prospects[i] == wanted { order.push(try_size) }
     }
   }
 

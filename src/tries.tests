@@ -40,8 +40,8 @@ fn with_boxes(width: Int, height: Int, boxes: [[Int; 4]]) -> plain.Rows {
 // It also makes sure that heights are treated as widths are.
 fn order_for(rows: plain.Rows, size: Str) -> Text {
   order = plan_for(plain.to_wallpaper(rows), sized(size)).order
-  turned = plan_for(plain.to_wallpaper(plain.transposed(rows)), sized(size).transposed()).order
-  expect turned.map(start => start.transposed()) == order
+  other_way = plan_for(plain.to_wallpaper(plain.transposed(rows)), sized(size).transposed()).order
+  expect other_way.map(try_size => try_size.transposed()) == order
   listed(order)
 }
 
@@ -69,12 +69,12 @@ test "of the tries that a subject rules out, only the largest is carved, and las
   expect order_for(with_boxes(32, 16, [[0, 31, 6, 7]]), "4x8") == "4x2 16x8"
 }
 
-data Made { start: Dimensions, picture: Wallpaper }
+data Made { try_size: Dimensions, picture: Wallpaper }
 
 fn outcomes_for(rows: plain.Rows, sizes: [Dimensions]) -> Map<Dimensions, Outcome<Made>> {
-  reshape_scaled(plain.to_wallpaper(rows), sizes, 4, (turned, start) => Made {
-    start,
-    picture: turned.transposed(),
+  reshape_scaled(plain.to_wallpaper(rows), sizes, 4, (transposed, try_size) => Made {
+    try_size,
+    picture: transposed.transposed(),
   })
 }
 
@@ -106,13 +106,13 @@ fn expect_plain_outcomes(rows: plain.Rows, sizes: [Dimensions]) {
   for size in sizes {
     if plain.chosen_try(rows, size.width, size.height) is some(chosen) {
       made = plain.reshape(chosen, size.width, size.height) else panic("that's why it was chosen")
-      start = Dimensions { width: chosen[0].size, height: chosen.size }
-      expect outcomes[size] == :made(Made { start, picture: plain.to_wallpaper(made) })
+      try_size = Dimensions { width: chosen[0].size, height: chosen.size }
+      expect outcomes[size] == :made(Made { try_size, picture: plain.to_wallpaper(made) })
     } else {
       (width, height) = plain.tries(rows[0].size, rows.size, size.width, size.height)[0]
       largest = plain.to_wallpaper(plain.scaled(rows, width, height))
-      today = reshape.reshape(largest, proof_only(largest.size()), [size], 1, _ => true)
-      :prevented(obstacle) = today[size] else panic("no try reaches this size")
+      carved = reshape.reshape(largest, proof_only(largest.size()), [size], 1, _ => true)
+      :prevented(obstacle) = carved[size] else panic("no try reaches this size")
       expect outcomes[size] == :prevented(obstacle)
     }
   }
@@ -135,7 +135,7 @@ test "a try that only carving shows to be stuck gives way to the next" {
   // Each subject is narrow, but together they're too wide at first.
   rows = with_boxes(64, 32, [[4, 15, 8, 23], [24, 35, 8, 23], [44, 55, 8, 23]])
   expect plan_for(plain.to_wallpaper(rows), sized("16x32")).order[0] == sized("64x32")
-  expect outcome_for(rows, sized("16x32")) is :made(made) and made.start.width < 32
+  expect outcome_for(rows, sized("16x32")) is :made(made) and made.try_size.width < 32
   expect_plain_outcomes(rows, [sized("16x32"), sized("40x32")])
 }
 
@@ -165,7 +165,7 @@ test "a size of the picture's own shape is just the scaled copy, whatever is pro
   rows = sample.rows(shape.0 * large, shape.1 * large)
   size = Dimensions { width: shape.0 * small, height: shape.1 * small }
   expect outcome_for(rows, size)
-    == :made(Made { start: size, picture: scale.scaled(plain.to_wallpaper(rows), size) })
+    == :made(Made { try_size: size, picture: scale.scaled(plain.to_wallpaper(rows), size) })
 }
 
 type Large = Int where 8 <= it <= 60
@@ -180,15 +180,15 @@ test "a subject comes through whole and in proportion" (
   size = Dimensions { width: target.0, height: target.1 }
   :made(made) = outcome_for(rows, size) else return
   expect made.picture.size() == size
-  expect (made.start.width * height - made.start.height * width).abs() < width + height
+  expect (made.try_size.width * height - made.try_size.height * width).abs() < width + height
 
   // The scaled pixels that reach into the box are still together, and have their colors.
   top = rows.find_where(row => row.any(pixel => pixel.is_protected)) else panic("there's a box")
   left = rows[top].find_where(pixel => pixel.is_protected) else panic("it's in this row")
   right = left + rows[top].count(pixel => pixel.is_protected)
   bottom = top + rows.count(row => row[left].is_protected)
-  (w, h) = (made.start.width, made.start.height)
-  subject = plain.to_rows(scale.scaled(plain.to_wallpaper(rows), made.start))[
+  (w, h) = (made.try_size.width, made.try_size.height)
+  subject = plain.to_rows(scale.scaled(plain.to_wallpaper(rows), made.try_size))[
     top * h / height..(bottom * h).ceil_div(height)
   ].map(row => copy row[left * w / width..(right * w).ceil_div(width)])
   result = plain.to_rows(made.picture)

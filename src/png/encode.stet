@@ -19,16 +19,16 @@ type Piece { chunk: List<u8>, checksum: u32, size: Size }
 // channel only if some pixel needs one. `color_space` is whole chunks.
 //
 // Pieces are made apart. Their size is fixed, so the file is the same at any thread count.
-pub fn encode(turned: Viewed, color_space: [u8], piece_bytes: Int = 1 << 19) -> List<u8> {
+pub fn encode(transposed: Viewed, color_space: [u8], piece_bytes: Int = 1 << 19) -> List<u8> {
   var kind = rgb
-  pieces = pieces_of(turned, 3, piece_bytes) catch NotOpaque(_) {
+  pieces = pieces_of(transposed, 3, piece_bytes) catch NotOpaque(_) {
     kind = rgb_alpha
-    pieces_of(turned, 4, piece_bytes) catch _ { panic("four channels hold any color") }
+    pieces_of(transposed, 4, piece_bytes) catch _ { panic("four channels hold any color") }
   }
 
   var header = List<u8>(), file = copy chunks.signature[..]
-  header.put_be32(u32(turned.height))
-  header.put_be32(u32(turned.width))
+  header.put_be32(u32(transposed.height))
+  header.put_be32(u32(transposed.width))
   header.extend([8, kind, 0, 0, 0])
   chunks.put(edit file, "IHDR", header)
   file.extend(color_space)
@@ -45,10 +45,15 @@ pub fn encode(turned: Viewed, color_space: [u8], piece_bytes: Int = 1 << 19) -> 
   file
 }
 
-fn pieces_of(turned: Viewed, channels: Int, piece_bytes: Int) -> List<Piece> {
-  rows = piece_bytes.ceil_div(turned.height * channels)
-  parallel.filled_by(turned.width.ceil_div(rows), number => {
-    lines = filtered_lines(turned, number * rows, min((number + 1) * rows, turned.width), channels)
+fn pieces_of(transposed: Viewed, channels: Int, piece_bytes: Int) -> List<Piece> {
+  rows = piece_bytes.ceil_div(transposed.height * channels)
+  parallel.filled_by(transposed.width.ceil_div(rows), number => {
+    lines = filtered_lines(
+      transposed,
+      number * rows,
+      min((number + 1) * rows, transposed.width),
+      channels,
+    )
     var body = if number == 0 { deflate.stream_header.list() } else { List<u8>() }
     var chunk = List<u8>()
     deflate.compress_piece(lines, edit body)
@@ -59,14 +64,14 @@ fn pieces_of(turned: Viewed, channels: Int, piece_bytes: Int) -> List<Piece> {
 }
 
 // A line is the number of a filter, and then a row's bytes as that filter leaves them.
-fn filtered_lines(turned: Viewed, first: Int, end: Int, channels: Int) -> List<u8> {
-  row_size = turned.height * channels
+fn filtered_lines(transposed: Viewed, first: Int, end: Int, channels: Int) -> List<u8> {
+  row_size = transposed.height * channels
   stride = row_size + 2 * padding
 
   // It has the row above the first too, which is all zeros at the top of the picture.
   var rows = List.filled((end - first + 1) * stride, u8(0))
   skipped = Int(first == 0)
-  pack(turned, first - 1 + skipped, end, channels, edit rows[skipped * stride..], stride)
+  pack(transposed, first - 1 + skipped, end, channels, edit rows[skipped * stride..], stride)
 
   // Each line overwrites rows that are finished with.
   var line = List.filled(row_size + padding, u8(0))
@@ -83,11 +88,18 @@ fn filtered_lines(turned: Viewed, first: Int, end: Int, channels: Int) -> List<u
 }
 
 // Writes the bytes of some rows, each after its padding.
-simd fn pack(turned: Viewed, first: Int, end: Int, channels: Int, edit rows: [u8], stride: Int) {
+simd fn pack(
+  transposed: Viewed,
+  first: Int,
+  end: Int,
+  channels: Int,
+  edit rows: [u8],
+  stride: Int,
+) {
   var least_color = [u32.max_value(); 16]
-  for number, band in turned.bands {
-    if turned.bands.get(number + 3) is some(farther) { farther.slots.prefetch(first) }
-    later = turned.bands[min(number + 1, turned.bands.size - 1)]
+  for number, band in transposed.bands {
+    if transposed.bands.get(number + 3) is some(farther) { farther.slots.prefetch(first) }
+    later = transposed.bands[min(number + 1, transposed.bands.size - 1)]
     for i, slot in band.slots[first..end] {
       later.colors.prefetch(later.slots[first + i])
       colors = band.upright(band.colors[slot])
