@@ -1,4 +1,5 @@
 import random
+import ./banded
 import ./plain
 
 type Small = Int where 1 <= it <= 31
@@ -21,7 +22,7 @@ test "it finds the areas that a flood fill does" (seed: u32, width: Small, heigh
     is_protected: rng.below(100) < percent,
   }))
 
-  actual = measure(plain.to_wallpaper(rows))
+  actual = measure(banded.to_wallpaper(rows))
   for i in 0..width * height {
     var found = List<(Int, Int)>()
     flood(edit rows, i % width, i / width, edit found)

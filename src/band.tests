@@ -1,5 +1,7 @@
 import random
-import ./plain { Sample }
+import ./banded
+import ./plain
+import ./samples { Sample }
 
 type Width = Int where 1 <= it <= 40
 type SmallChunks = Int where 1 <= it <= 5
@@ -11,7 +13,7 @@ fn expect_same(band: Band, rows: plain.Rows) {
   window.unpack()
   slots = band.slots()
   view = band.view(slots)
-  expect plain.viewed_pixels(view) == plain.to_pixels(rows, 1)
+  expect banded.viewed_pixels(view) == banded.to_pixels(rows, 1)
   for row in 0..band_rows {
     y = band_rows + row
     for x, detail in window.details_in(if band.is_flipped { band_rows - 1 - row } else { row }) {
@@ -31,7 +33,7 @@ test "whichever seams are removed, it has what's left of the pixels, and their d
   original = copy rows
   var origins = rows.map(_ => List.filled_by(width, x => x))
   options = Options { chunk_bits, seams_to_keep: width }
-  var band = Band.new(plain.to_pixels(rows, 1), band_rows, is_flipped, false, options)
+  var band = Band.new(banded.to_pixels(rows, 1), band_rows, is_flipped, false, options)
   var costs = List.filled_by(width + 16, x => u32(x))
   _ = band.set_costs(Span { start: 0, end: width }, costs)
   expect_same(band, rows)
@@ -64,13 +66,13 @@ test "whichever seams are removed, it has what's left of the pixels, and their d
         .map(color => plain.Pixel { color }),
     )
 
-    expect band.widened().colors == plain.to_pixels(wider, 1).colors
+    expect band.widened().colors == banded.to_pixels(wider, 1).colors
   }
 }
 
 test "it says which costs changed" (changes: List<u8>, chunk_bits: SmallChunks) {
   rows = Sample { seed: 0, texture: :specks, protection: :nothing }.rows(60, 1)
-  var band = Band.new(plain.to_pixels(rows, 0), 1, true, true, Options { chunk_bits })
+  var band = Band.new(banded.to_pixels(rows, 0), 1, true, true, Options { chunk_bits })
   var costs = List.filled(50 + 16, u32(0))
   costs[50..].fill(9)
   xs = changes.map(change => 5 + Int(change) % 50)

@@ -1,11 +1,13 @@
-import ./plain { Sample, TestLayout }
+import ./banded { TestLayout }
+import ./plain
+import ./samples { Sample }
 
 type Width = Int where 1 <= it <= 40
 type Height = Int where 1 <= it <= 60
 type Few = Int where 1 <= it <= 6
 
 fn carver_for(rows: plain.Rows, options: Options) -> Carver {
-  Carver.new(plain.to_wallpaper(rows), options)
+  Carver.new(banded.to_wallpaper(rows), options)
 }
 
 // Takes a seam, and returns its x in each row.
@@ -89,5 +91,5 @@ test "wherever the middle moves, the seams stay the same" {
     plain.remove_seam(edit rows, seam else return)
   }
 
-  expect carver.widened() == plain.to_wallpaper(plain.toward_width(original, 72))
+  expect carver.widened() == banded.to_wallpaper(plain.toward_width(original, 72))
 }

@@ -1,4 +1,6 @@
-import ./plain { Sample, TestLayout }
+import ./banded { TestLayout }
+import ./plain
+import ./samples { Sample }
 import ./seams
 
 type Width = Int where 1 <= it <= 40
@@ -8,7 +10,7 @@ type Bands = Int where 1 <= it <= 3
 fn table_for(rows: plain.Rows, layout: TestLayout) -> CostTable {
   options = layout.options()
   bands = List.filled_by(rows.size / band_rows, number => {
-    Band.new(plain.to_pixels(rows, number), band_rows, false, number == 0, options.band)
+    Band.new(banded.to_pixels(rows, number), band_rows, false, number == 0, options.band)
   })
 
   CostTable.new(bands, rows[0].size, options.pitch)

@@ -3,11 +3,13 @@ import random
 import server/scenarios {
   CommandResult, check_all_or_nothing, check_concurrent, read_file_bytes, run_command, write_file,
 }
-import ./plain { Sample }
+import ./plain
 import ./png/chunks
+import ./png/fixtures { Decoded, Grid, chunk, read_png, row_png, to_grid, to_png }
+import ./samples { Sample }
 
 const rows = Sample { seed: 3, texture: :noise, protection: :nothing }.rows(8, 6)
-const original = plain.to_png(plain.to_grid(rows), [])
+const original = to_png(to_grid(rows), [])
 
 fn is_in_subject(x: Int, y: Int) -> Bool { 2 <= x < 6 and 1 <= y < 4 }
 
@@ -18,7 +20,7 @@ fn mask_of(width: Int, height: Int, paint: u32) -> List<u8> {
     0
   })
 
-  plain.to_png(plain.Grid { width, height, cells }, [])
+  to_png(Grid { width, height, cells }, [])
 }
 
 fn with_tool(scene: fn()) {
@@ -26,13 +28,13 @@ fn with_tool(scene: fn()) {
   scenarios.run(main, autostart: false, files: [("in.png", original), ("mask.png", mask)], scene)
 }
 
-fn written(path: Str) -> plain.Decoded {
-  plain.read_png(read_file_bytes(path) else panic("{path} is missing"))
+fn written(path: Str) -> Decoded {
+  read_png(read_file_bytes(path) else panic("{path} is missing"))
 }
 
 fn expect_written(source: plain.Rows, width: Int, height: Int) {
   expected = plain.reshape(source, width, height) else panic("protection allows this size")
-  expect written("out/{width}x{height}.png").colors == plain.to_grid(expected)
+  expect written("out/{width}x{height}.png").colors == to_grid(expected)
 }
 
 fn failure(exit_code: u8, message: Str) -> CommandResult {
@@ -66,8 +68,8 @@ test "sizes that protection prevents are explained, and the others are written" 
 
 test "faint paint in a 16-bit mask protects" with scenarios {
   with_tool(() => {
-    write_file("in.png", plain.row_png(0, 8, [[10], [10], [10], [200]]))
-    write_file("mask.png", plain.row_png(0, 16, [[0], [1], [128], [65_535]]))
+    write_file("in.png", row_png(0, 8, [[10], [10], [10], [200]]))
+    write_file("mask.png", row_png(0, 16, [[0], [1], [128], [65_535]]))
     expect run_command("in.png 2x1 -p mask.png -o out") == failure(
       1,
       "protection prevents 2x1: at 3x1, every top-to-bottom seam crosses a protected pixel",
@@ -102,8 +104,8 @@ test "a mask of any kind protects just what's painted" (seed: u32, kind: MaskKin
 
   with_tool(() => {
     // A pixel's gray says where it was.
-    write_file("in.png", plain.row_png(0, 8, List.filled_by(12, x => [x].list())))
-    write_file("mask.png", plain.row_png(kind.color_type, depth, mask, palette))
+    write_file("in.png", row_png(0, 8, List.filled_by(12, x => [x].list())))
+    write_file("mask.png", row_png(kind.color_type, depth, mask, palette))
     result = run_command("in.png {painted.size}x1 {max(painted.size - 1, 1)}x1 -p mask.png -o out")
     expect result.exit_code == u8(Int(painted.size > 1))
     expect written("out/{painted.size}x1.png").colors.cells.map(color => Int(color & 0xff))
@@ -113,7 +115,7 @@ test "a mask of any kind protects just what's painted" (seed: u32, kind: MaskKin
 
 fn png_of(width: Int, height: Int, color: fn(Int, Int) -> u32) -> List<u8> {
   cells = List.filled_by(width * height, i => color(i % width, i / width))
-  plain.to_png(plain.Grid { width, height, cells }, [])
+  to_png(Grid { width, height, cells }, [])
 }
 
 test "paint that's hidden under full transparency doesn't cost the subject" with scenarios {
@@ -126,7 +128,7 @@ test "paint that's hidden under full transparency doesn't cost the subject" with
 
     expect run_command("in.png 64x40 -o out {flags}").exit_code == 0
     expect written("out/64x40.png")
-      == plain.read_png(png_of(64, 40, (x, _) => if 12 <= x <= 51 { red } else { 0 }))
+      == read_png(png_of(64, 40, (x, _) => if 12 <= x <= 51 { red } else { 0 }))
   })
 }
 
@@ -156,7 +158,7 @@ test "pictures that look the same give the same files, which hide no color" (
   source = if is_scaled { plain.chosen_try(clean, width, height) } else { some(clean) }
   with_tool(() => {
     for (picture, folder) in [(erased, "out"), (clean, "clean")] {
-      write_file("in.png", plain.to_png(plain.to_grid(picture), []))
+      write_file("in.png", to_png(to_grid(picture), []))
       expect run_command("in.png {width}x{height} -o {folder} {flags}").exit_code == 0
     }
 
@@ -168,22 +170,17 @@ test "pictures that look the same give the same files, which hide no color" (
 }
 
 test "in any kind of file, just a pixel whose alpha rounds to 0 loses its color" with scenarios {
-  palette = plain.chunk("PLTE", [9; 6]) + plain.chunk("tRNS", [0, 1])
+  palette = chunk("PLTE", [9; 6]) + chunk("tRNS", [0, 1])
   (file, faint) = each(
-    (plain.row_png(0, 8, [[8], [9]], plain.chunk("tRNS", [0, 8])), 0xff09_0909),
+    (row_png(0, 8, [[8], [9]], chunk("tRNS", [0, 8])), 0xff09_0909),
     (
-      plain.row_png(
-        2,
-        16,
-        [[999; 3].list(), [0, 0, 0]],
-        plain.chunk("tRNS", [u8(3), 231].repeat(3)),
-      ),
+      row_png(2, 16, [[999; 3].list(), [0, 0, 0]], chunk("tRNS", [u8(3), 231].repeat(3))),
       0xff00_0000,
     ),
-    (plain.row_png(3, 1, [[0], [1]], palette), 0x0109_0909),
-    (plain.row_png(4, 8, [[9, 0], [9, 1]]), 0x0109_0909),
-    (plain.row_png(4, 16, [[65_535, 128], [65_535, 129]]), 0x01ff_ffff),
-    (plain.row_png(6, 16, [[999, 0, 0, 128], [999, 0, 0, 129]]), 0x0100_0004),
+    (row_png(3, 1, [[0], [1]], palette), 0x0109_0909),
+    (row_png(4, 8, [[9, 0], [9, 1]]), 0x0109_0909),
+    (row_png(4, 16, [[65_535, 128], [65_535, 129]]), 0x01ff_ffff),
+    (row_png(6, 16, [[999, 0, 0, 128], [999, 0, 0, 129]]), 0x0100_0004),
   )
 
   with_tool(() => {
@@ -204,7 +201,7 @@ test "the color space is carried over" with scenarios {
   var color_space = List<u8>()
   chunks.put(edit color_space, "sRGB", [0])
   with_tool(() => {
-    write_file("in.png", plain.to_png(plain.to_grid(rows), color_space))
+    write_file("in.png", to_png(to_grid(rows), color_space))
     expect run_command("in.png 4x4 -o out") == CommandResult {}
     expect written("out/4x4.png").color_space == color_space
   })
@@ -223,14 +220,14 @@ test "damaged color data is refused, and isn't copied into the sizes" with scena
     write_file("out", "")
     write_file("in.png", with_chunk("gAMA", gamma, is_late: false))
     expect run_command("in.png 4x4 -o .") == CommandResult {}
-    expect written("4x4.png").color_space == plain.chunk("gAMA", gamma)
+    expect written("4x4.png").color_space == chunk("gAMA", gamma)
   })
 }
 
 // Returns the original with one more chunk, before its pixels or after them.
 fn with_chunk(kind: Str, body: [u8], is_late: Bool) -> List<u8> {
   at = if is_late { original.size - 12 } else { 33 }
-  concat([original[..at], plain.chunk(kind, body), original[at..]])
+  concat([original[..at], chunk(kind, body), original[at..]])
 }
 
 test "bad input is refused with a reason" with scenarios {
@@ -282,7 +279,7 @@ test "a size of too many pixels is refused before any file is read" with scenari
 }
 
 fn white_png(width: Int, height: Int) -> List<u8> {
-  plain.to_png(plain.Grid { width, height, cells: List.filled(width * height, 0xffff_ffff) }, [])
+  to_png(Grid { width, height, cells: List.filled(width * height, 0xffff_ffff) }, [])
 }
 
 // The picture is its own mask, so a size within the limit is prevented without any carving.
@@ -305,9 +302,9 @@ test "so is one that passes the limit on the way, whatever the mask protects" wi
 
 test "a second mask is refused, and doesn't replace the first" with scenarios {
   with_tool(() => {
-    write_file("in.png", plain.row_png(0, 8, [[10], [200]]))
-    write_file("left.png", plain.row_png(0, 8, [[255], [0]]))
-    write_file("right.png", plain.row_png(0, 8, [[0], [255]]))
+    write_file("in.png", row_png(0, 8, [[10], [200]]))
+    write_file("left.png", row_png(0, 8, [[255], [0]]))
+    write_file("right.png", row_png(0, 8, [[0], [255]]))
     expect run_command("in.png 1x1 --protect left.png --protect right.png -o out")
       == failure(2, "--protect was given twice (see --help)")
     expect read_file_bytes("out/1x1.png") is none
@@ -329,7 +326,7 @@ test "an older picture is replaced, unless its size is now prevented" with scena
     for path in ["3x6.png", "8x6.png"] { write_file(path, "older") }
     expect run_command("in.png 3x6 8x6 -p mask.png -o .").exit_code == 1
     expect read_file_bytes("3x6.png") == "older".bytes.list()
-    expect written("8x6.png").colors == plain.to_grid(rows)
+    expect written("8x6.png").colors == to_grid(rows)
   })
 }
 
@@ -412,7 +409,7 @@ test "scaling carries the color space over" with scenarios {
   var color_space = List<u8>()
   chunks.put(edit color_space, "sRGB", [0])
   with_tool(() => {
-    write_file("in.png", plain.to_png(plain.to_grid(rows), color_space))
+    write_file("in.png", to_png(to_grid(rows), color_space))
     expect run_command("in.png 4x4 -s -o out").exit_code == 0
     expect written("out/4x4.png").color_space == color_space
   })

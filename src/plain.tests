@@ -1,15 +1,5 @@
-// Seam carving in the slow and obvious way, for tests to compare with, and pictures to try it on.
-// It's written from README.md, and shares no logic with the program.
-import random
-import ./band
-import ./carver
-import ./columns { Pixels, View }
-import ./png/chunks
-import ./png/decode
-import ./png/deflate
-import ./png/encode
-import ./png/zlib
-import ./wallpaper { Viewed, Wallpaper }
+// Seam carving in the slow and obvious way, for tests to compare with. It's written from README.md,
+// and imports nothing, so that it shares no logic with the program.
 
 pub data Pixel { color: u32, is_protected: Bool = false }
 pub type Rows = List<List<Pixel>>
@@ -201,142 +191,4 @@ pub fn chosen_try(rows: Rows, width: Int, height: Int) -> Rows? {
   }
 
   none
-}
-
-pub fn to_wallpaper(rows: Rows) -> Wallpaper {
-  bands = List.filled_by(rows.size.ceil_div(14), number => to_pixels(rows, number))
-  Wallpaper { width: rows[0].size, height: rows.size, bands }
-}
-
-pub fn to_rows(picture: Wallpaper) -> Rows {
-  List.filled_by(picture.height, y => List.filled_by(picture.width, x => Pixel {
-    color: picture.bands[y / 14].colors[x][y % 14 + 1],
-    is_protected: ((picture.bands[y / 14].protected[x] >> (y % 14 + 1)) & 1) == 1,
-  }))
-}
-
-// A picture's colors, row by row.
-pub data Grid { width: Int, height: Int, cells: List<u32> }
-
-pub fn Grid.row(self, y: Int) -> [u32] { @cells.chunk(y, @width) }
-pub fn Grid.at(self, x: Int, y: Int) -> u32 { @row(y)[x] }
-
-pub fn to_grid(rows: Rows) -> Grid {
-  Grid { width: rows[0].size, height: rows.size, cells: rows.flatten().map(pixel => pixel.color) }
-}
-
-pub fn to_png(colors: Grid, color_space: [u8], piece_bytes: Int = 1 << 19) -> List<u8> {
-  columns = List.filled_by(colors.width, x => List.filled_by(colors.height, y => Pixel {
-    color: colors.at(x, y),
-  }))
-
-  to_wallpaper(columns).with_view(view => encode.encode(view, color_space, piece_bytes))
-}
-
-pub fn to_zlib(bytes: [u8], piece_size: Int = 1 << 19) -> List<u8> {
-  var stream = deflate.stream_header.list()
-  for piece in bytes.chunks(piece_size) { deflate.compress_piece(piece, edit stream) }
-  stream + deflate.stream_end(zlib.adler32(1, bytes))
-}
-
-pub fn chunk(kind: Str, body: [u8]) -> List<u8> {
-  var bytes = List<u8>()
-  chunks.put(edit bytes, kind, body)
-  bytes
-}
-
-// Returns a PNG file that's one row high. Each pixel lists its samples, and `extra` is whole
-// chunks.
-pub fn row_png(color_type: u8, depth: Int, pixels: [List<Int>], extra: [u8] = []) -> List<u8> {
-  bits =
-    pixels.flatten().flat_map(sample => List.filled_by(depth, i => (sample >> (depth - 1 - i)) & 1))
-  var line = List.filled(1 + bits.size.ceil_div(8), u8(0)), file = copy chunks.signature[..]
-  for i, bit in bits { line[1 + i / 8] |= u8(bit << (7 - i % 8)) }
-  size = concat([u32(pixels.size).be_bytes(), u32(1).be_bytes()])
-  chunks.put(edit file, "IHDR", size + [u8(depth), color_type, 0, 0, 0])
-  file.extend(extra)
-  chunks.put(edit file, "IDAT", to_zlib(line))
-  chunks.put(edit file, "IEND", [])
-  file
-}
-
-pub data Decoded { colors: Grid, color_space: List<u8> }
-
-// Reads a PNG file, and makes sure that the lanes outside each band's rows are right too.
-pub fn read_png(file: [u8]) -> Decoded {
-  picture = decode.decode(copy file, band => copy band)
-  whole = Wallpaper.of(picture.height, picture.bands, [])
-  if whole != to_wallpaper(to_rows(whole)) { panic("a band's outer lanes are wrong") }
-  Decoded { colors: to_grid(to_rows(whole)), color_space: picture.color_space }
-}
-
-// Noise has few ties, two tones have many, and in a flat picture with specks most changes die out.
-// A landscape has a smooth sky over hills with grain.
-pub type Texture = noise | two_tones | specks | landscape
-pub type Protection = nothing | scattered | dense
-pub data Sample { seed: u32, texture: Texture, protection: Protection }
-
-pub fn Sample.rows(self, width: Int, height: Int) -> Rows {
-  var rng = random.new(@seed)
-  List.filled_by(height, y => List.filled_by(width, x => Pixel {
-    color: match @texture {
-      :noise => Pixel { color: u32.wrap(rng.next()) }.as_seen().color
-      :two_tones => 0xff00_0000 + u32(rng.below(2))
-      :landscape => if 2 * y + x % 17 < height {
-        u32(0xffd0_4000 + 0x100 * (y / 3 % 100) + x / 7 % 200)
-      } else {
-        0xff20_8020 + (u32.wrap(rng.next()) & 0x07_0f07)
-      }
-      :specks => 0xff00_0000 + if rng.below(12) == 0 { u32(rng.below(200)) } else { 0 }
-    },
-    is_protected: match @protection {
-      :nothing => false
-      :scattered => rng.below(20) == 0
-      :dense => rng.below(4) == 0
-    },
-  }))
-}
-
-// Narrow trapezoids and tiny chunks put many edges in a small picture.
-pub table TestLayout | pitch: Int | chunk_bits: Int {
-  tiny               | 16         | 1
-  small              | 19         | 3
-  one_strip          | 100        | 6
-}
-
-pub fn TestLayout.options(self) -> carver.Options {
-  carver.Options {
-    band: band.Options { chunk_bits: @chunk_bits },
-    pitch: @pitch,
-    seams_per_balance: 3,
-  }
-}
-
-// Returns band `number` of a picture.
-pub fn to_pixels(rows: Rows, number: Int) -> Pixels {
-  var colors = List.filled(rows[0].size, [u32(0); 16]), protected = List.filled(colors.size, u16(0))
-  for lane in 0..16 {
-    y = 14 * number + lane - 1
-    for x, pixel in rows[y.clamp(0, rows.size - 1)] {
-      colors[x][lane] = pixel.color
-      if pixel.is_protected and 1 <= lane <= 14 and y < rows.size { protected[x] |= u16(1) << lane }
-    }
-  }
-
-  Pixels { colors, protected }
-}
-
-pub fn viewed_pixels(view: View) -> Pixels {
-  Pixels {
-    colors: view.slots.map(slot => view.upright(view.colors[slot])),
-    protected: List.filled_by(view.slots.size, x => view.protected_at(x)),
-  }
-}
-
-pub fn viewed_wallpaper(view: Viewed) -> Wallpaper {
-  Wallpaper {
-    width: view.width,
-    height: view.height,
-    bands: view.bands.map(band => viewed_pixels(band)),
-  }
 }

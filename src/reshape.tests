@@ -1,5 +1,8 @@
 import random
-import ./plain { Pixel, Sample }
+import ./banded
+import ./plain { Pixel }
+import ./png/fixtures { to_grid }
+import ./samples { Sample }
 import ./tiling { Span }
 
 type Small = Int where 1 <= it <= 9
@@ -7,7 +10,7 @@ type Target = Int where 1 <= it <= 15
 type Targets = List<(Target, Target)> where it.size <= 4
 
 fn outcomes_for(rows: plain.Rows, sizes: [Dimensions]) -> Map<Dimensions, Outcome<Wallpaper>> {
-  picture = plain.to_wallpaper(rows)
+  picture = banded.to_wallpaper(rows)
   reshape(picture, proof_only(picture.size()), sizes, 4, transposed => transposed.transposed())
 }
 
@@ -22,7 +25,7 @@ test "each size is what the plain version makes of it alone" (
   outcomes = outcomes_for(rows, sizes)
   for size in sizes {
     match plain.reshape(rows, size.width, size.height) {
-      some(expected) => expect outcomes[size] == :made(plain.to_wallpaper(expected))
+      some(expected) => expect outcomes[size] == :made(banded.to_wallpaper(expected))
       none => expect outcomes[size] is :prevented(_)
     }
   }
@@ -58,7 +61,7 @@ test "a protected subject comes through whole, at any size with room for it" (
     return
   }
 
-  result = plain.to_grid(plain.to_rows(picture))
+  result = to_grid(banded.to_rows(picture))
   expect (result.width, result.height) == (width, height)
   corner = result.cells.find(subject[0][0]) else panic("the subject's corner is gone")
   for y, colors in subject {
@@ -109,7 +112,7 @@ test "an obstacle that's foreseen is the one that carving runs into" (
   }
 
   size = Dimensions { width: target.0, height: target.1 }
-  carved = width_first(plain.to_wallpaper(rows), [size], 1, transposed => transposed.transposed())
+  carved = width_first(banded.to_wallpaper(rows), [size], 1, transposed => transposed.transposed())
   expect outcome_for(rows, size.width, size.height) == carved[size]
   expect (carved[size] is :made(_)) == (plain.reshape(rows, size.width, size.height) is not none)
 }
@@ -131,12 +134,12 @@ fn paint_area(edit rows: plain.Rows, edit rng: random.Rng, strokes: Int) {
 // What carving in both orders gives, with nothing foreseen or skipped.
 fn without_shortcuts(rows: plain.Rows, sizes: [Dimensions]) -> Map<Dimensions, Outcome<Wallpaper>> {
   var outcomes =
-    width_first(plain.to_wallpaper(rows), sizes, 1, transposed => transposed.transposed())
+    width_first(banded.to_wallpaper(rows), sizes, 1, transposed => transposed.transposed())
   retried = width_first(
-    plain.to_wallpaper(plain.transposed(rows)),
+    banded.to_wallpaper(plain.transposed(rows)),
     sizes.filter(size => outcomes[size] is :prevented(_)).map(size => size.transposed()),
     1,
-    upright => plain.viewed_wallpaper(upright),
+    upright => banded.viewed_wallpaper(upright),
   )
 
   for size, outcome in retried {
@@ -152,7 +155,7 @@ fn sides_near(side: Side, subject: Int) -> List<Side> {
 }
 
 fn expect_shortcuts_change_nothing(rows: plain.Rows) {
-  subjects = areas.measure(plain.to_wallpaper(rows))
+  subjects = areas.measure(banded.to_wallpaper(rows))
   sizes = sides_near(rows[0].size, subjects.widest).flat_map(width => {
     sides_near(rows.size, subjects.tallest).map(height => Dimensions { width, height })
   })
@@ -200,7 +203,7 @@ test "a picture of several bands each way is what the plain version makes of it"
   paint_area(edit rows, edit rng, rng.below(8))
   outcome = outcome_for(rows, width + steps.0, height + steps.1)
   match plain.reshape(rows, width + steps.0, height + steps.1) {
-    some(expected) => expect outcome == :made(plain.to_wallpaper(expected))
+    some(expected) => expect outcome == :made(banded.to_wallpaper(expected))
     none => expect outcome is :prevented(_)
   }
 }
@@ -240,14 +243,14 @@ test "the other order is tried at exactly the widest area's width" {
   rows = with_boxes(20, 30, [(span(0, 19), span(0, 8)), (span(1, 20), span(22, 30))])
   expect outcome_for(rows, 19, 30) is :prevented(_)
   made = plain.reshape(rows, 19, 40) else panic("the height can go first")
-  expect outcome_for(rows, 19, 40) == :made(plain.to_wallpaper(made))
+  expect outcome_for(rows, 19, 40) == :made(banded.to_wallpaper(made))
 }
 
 test "and at exactly the tallest one's height" {
   // Narrowed first, the bars end up in one column, and no left-to-right seam gets past both.
   rows = with_boxes(40, 30, [(span(0, 1), span(0, 16)), (span(39, 40), span(14, 30))])
   size = Dimensions { width: 2, height: 16 }
-  first = width_first(plain.to_wallpaper(rows), [size], 1, transposed => transposed.transposed())
+  first = width_first(banded.to_wallpaper(rows), [size], 1, transposed => transposed.transposed())
   expect first[size] is :prevented(_)
   expect outcome_for(rows, 2, 16) == without_shortcuts(rows, [size])[size]
   expect outcome_for(rows, 2, 16) is :made(_)
@@ -282,7 +285,7 @@ test "a subject of any shape isn't bent, across bands and the middle" (
   }
 
   expect (picture.width, picture.height) == target
-  expect subject_of(plain.to_rows(picture)) == before
+  expect subject_of(banded.to_rows(picture)) == before
 }
 
 data Placed { x: Int, y: Int, color: u32 }

@@ -1,8 +1,10 @@
 import random
-import ./plain { Pixel, Sample }
+import ./banded
+import ./plain { Pixel }
+import ./samples { Sample }
 
 fn scaled_rows(rows: plain.Rows, width: Side, height: Side) -> plain.Rows {
-  plain.to_rows(scaled(plain.to_wallpaper(rows), Dimensions { width, height }))
+  banded.to_rows(scaled(banded.to_wallpaper(rows), Dimensions { width, height }))
 }
 
 fn rgba(red: u32, green: u32, blue: u32, opacity: u32) -> Pixel {
@@ -67,9 +69,9 @@ test "it makes what the plain version does, in every lane" (
   }
 
   size = Dimensions { width: min(widths.0, widths.1), height: min(heights.0, heights.1) }
-  expected = plain.to_wallpaper(plain.scaled(rows, size.width, size.height))
-  expect scaled(plain.to_wallpaper(rows), size) == expected
-  expect scaled_mask(plain.to_wallpaper(rows), size) == expected.bands.map(band => band.protected)
+  expected = banded.to_wallpaper(plain.scaled(rows, size.width, size.height))
+  expect scaled(banded.to_wallpaper(rows), size) == expected
+  expect scaled_mask(banded.to_wallpaper(rows), size) == expected.bands.map(band => band.protected)
 }
 
 test "white stays white where a sum needs more than 32 bits" {

@@ -1,6 +1,8 @@
 import random
+import ./banded
 import ./obstacle { Obstacle }
-import ./plain { Sample }
+import ./plain
+import ./samples { Sample }
 
 fn sized(text: Str) -> Dimensions { Dimensions.read(text) else panic("{text} isn't a size") }
 
@@ -39,8 +41,8 @@ fn with_boxes(width: Int, height: Int, boxes: [[Int; 4]]) -> plain.Rows {
 
 // It also makes sure that heights are treated as widths are.
 fn order_for(rows: plain.Rows, size: Str) -> Text {
-  order = plan_for(plain.to_wallpaper(rows), sized(size)).order
-  other_way = plan_for(plain.to_wallpaper(plain.transposed(rows)), sized(size).transposed()).order
+  order = plan_for(banded.to_wallpaper(rows), sized(size)).order
+  other_way = plan_for(banded.to_wallpaper(plain.transposed(rows)), sized(size).transposed()).order
   expect other_way.map(try_size => try_size.transposed()) == order
   listed(order)
 }
@@ -72,7 +74,7 @@ test "of the tries that a subject rules out, only the largest is carved, and las
 data Made { try_size: Dimensions, picture: Wallpaper }
 
 fn outcomes_for(rows: plain.Rows, sizes: [Dimensions]) -> Map<Dimensions, Outcome<Made>> {
-  reshape_scaled(plain.to_wallpaper(rows), sizes, 4, (transposed, try_size) => Made {
+  reshape_scaled(banded.to_wallpaper(rows), sizes, 4, (transposed, try_size) => Made {
     try_size,
     picture: transposed.transposed(),
   })
@@ -107,10 +109,10 @@ fn expect_plain_outcomes(rows: plain.Rows, sizes: [Dimensions]) {
     if plain.chosen_try(rows, size.width, size.height) is some(chosen) {
       made = plain.reshape(chosen, size.width, size.height) else panic("that's why it was chosen")
       try_size = Dimensions { width: chosen[0].size, height: chosen.size }
-      expect outcomes[size] == :made(Made { try_size, picture: plain.to_wallpaper(made) })
+      expect outcomes[size] == :made(Made { try_size, picture: banded.to_wallpaper(made) })
     } else {
       (width, height) = plain.tries(rows[0].size, rows.size, size.width, size.height)[0]
-      largest = plain.to_wallpaper(plain.scaled(rows, width, height))
+      largest = banded.to_wallpaper(plain.scaled(rows, width, height))
       carved = reshape.reshape(largest, proof_only(largest.size()), [size], 1, _ => true)
       :prevented(obstacle) = carved[size] else panic("no try reaches this size")
       expect outcomes[size] == :prevented(obstacle)
@@ -134,7 +136,7 @@ test "each size is what the plain version makes of it alone" (
 test "a try that only carving shows to be stuck gives way to the next" {
   // Each subject is narrow, but together they're too wide at first.
   rows = with_boxes(64, 32, [[4, 15, 8, 23], [24, 35, 8, 23], [44, 55, 8, 23]])
-  expect plan_for(plain.to_wallpaper(rows), sized("16x32")).order[0] == sized("64x32")
+  expect plan_for(banded.to_wallpaper(rows), sized("16x32")).order[0] == sized("64x32")
   expect outcome_for(rows, sized("16x32")) is :made(made) and made.try_size.width < 32
   expect_plain_outcomes(rows, [sized("16x32"), sized("40x32")])
 }
@@ -165,7 +167,7 @@ test "a size of the picture's own shape is just the scaled copy, whatever is pro
   rows = sample.rows(shape.0 * large, shape.1 * large)
   size = Dimensions { width: shape.0 * small, height: shape.1 * small }
   expect outcome_for(rows, size)
-    == :made(Made { try_size: size, picture: scale.scaled(plain.to_wallpaper(rows), size) })
+    == :made(Made { try_size: size, picture: scale.scaled(banded.to_wallpaper(rows), size) })
 }
 
 type Large = Int where 8 <= it <= 60
@@ -188,10 +190,10 @@ test "a subject comes through whole and in proportion" (
   right = left + rows[top].count(pixel => pixel.is_protected)
   bottom = top + rows.count(row => row[left].is_protected)
   (w, h) = (made.try_size.width, made.try_size.height)
-  subject = plain.to_rows(scale.scaled(plain.to_wallpaper(rows), made.try_size))[
+  subject = banded.to_rows(scale.scaled(banded.to_wallpaper(rows), made.try_size))[
     top * h / height..(bottom * h).ceil_div(height)
   ].map(row => copy row[left * w / width..(right * w).ceil_div(width)])
-  result = plain.to_rows(made.picture)
+  result = banded.to_rows(made.picture)
   corner = result.flatten().find_where(pixel => pixel.is_protected) else panic("it's gone")
   for y, row in subject {
     expect result[corner / size.width + y][corner % size.width..][..row.size] == row

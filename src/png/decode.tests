@@ -1,7 +1,7 @@
 // The samples were written by another encoder. They're 11 by 9, their rows use each filter in turn,
 // and they store the numbers that `stored` returns.
 import random
-import ../plain { read_png, to_zlib }
+import ./fixtures { chunk, read_png, row_png, to_zlib }
 
 const gray_1: [u8] = embed "samples/gray-1-interlaced.png"
 const gray_4: [u8] = embed "samples/gray-4-keyed.png"
@@ -55,7 +55,7 @@ test "it reads every layout" {
 test "a transparent white may be written with all 16 bits set" {
   var key = List<u8>()
   chunks.put(edit key, "tRNS", [0xff, 0xff])
-  expect read_png(plain.row_png(0, 8, [[0], [255]], key)).colors.cells == [0xff00_0000, 0x00ff_ffff]
+  expect read_png(row_png(0, 8, [[0], [255]], key)).colors.cells == [0xff00_0000, 0x00ff_ffff]
 }
 
 test "at any depth, just the pixels with a transparent color's low bits are transparent" (
@@ -70,7 +70,7 @@ test "at any depth, just the pixels with a transparent color's low bits are tran
   var pixels =
     List.filled(1 + channels * depth, key[..channels].map(sample => Int(sample) % (1 << depth)))
   for bit, edit pixel in pixels[1..] { pixel[bit / depth] ^= 1 << (bit % depth) }
-  for x, color in read_png(plain.row_png(u8(color_type), depth, pixels, extra)).colors.cells {
+  for x, color in read_png(row_png(u8(color_type), depth, pixels, extra)).colors.cells {
     expect color >> 24 == if x == 0 { 0 } else { 255 }
   }
 }
@@ -136,7 +136,7 @@ fn with_chunk(file: [u8], kind: Str, body: [u8]) -> List<u8> {
 const profile = concat(["Display", [0, 0], "data"])
 
 test "a color profile is kept, unless it's for gray" {
-  expect read_png(with_chunk(rgb_16, "iCCP", profile)).color_space == plain.chunk("iCCP", profile)
+  expect read_png(with_chunk(rgb_16, "iCCP", profile)).color_space == chunk("iCCP", profile)
   expect read_png(with_chunk(gray_4, "iCCP", profile)).color_space.is_empty()
 }
 
@@ -157,7 +157,7 @@ test "color data is carried over at its own length, and refused at any other" {
   body = List.filled(each(0..70), u8(1))
   file = with_chunk(each(gray_1, rgb_16), kind, body)
   if body.size == length {
-    expect read_png(file).color_space == plain.chunk(kind, body)
+    expect read_png(file).color_space == chunk(kind, body)
   } else {
     expect_refused_for_color(file)
   }
@@ -207,10 +207,10 @@ type Part = color_space(u8) | palette(u8) | alpha(u8) | pixels
 
 fn color_chunk(kind: Str, value: u8) -> List<u8> {
   match kind {
-    "iCCP" => plain.chunk(kind, profile + [value])
-    "cHRM" => plain.chunk(kind, [value; 32])
-    "sRGB" => plain.chunk(kind, [value])
-    else => plain.chunk(kind, [value; 4])
+    "iCCP" => chunk(kind, profile + [value])
+    "cHRM" => chunk(kind, [value; 32])
+    "sRGB" => chunk(kind, [value])
+    else => chunk(kind, [value; 4])
   }
 }
 

@@ -1,6 +1,5 @@
 import random
-import ../plain { to_zlib }
-import ./fixtures { gray_grain }
+import ./fixtures { gray_grain, to_zlib }
 import ./inflate { inflate }
 
 type PieceSize = Int where 1 <= it <= 2000

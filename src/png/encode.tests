@@ -1,5 +1,5 @@
 import random
-import ../plain { Decoded, Grid, read_png, to_png }
+import ./fixtures { Decoded, Grid, read_png, to_png }
 
 type Width = Int where 1 <= it <= 20
 type Height = Int where 1 <= it <= 70

@@ -1,7 +1,7 @@
 // These streams were made by zlib itself.
 import codec
 import random
-import ../plain { to_zlib }
+import ./fixtures { to_zlib }
 
 fn from_hex(digits: Str) -> List<u8> { codec.from_hex(digits) else panic("that isn't hex") }
 

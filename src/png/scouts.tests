@@ -1,5 +1,5 @@
 import random
-import ../plain { to_zlib }
+import ./fixtures { to_zlib }
 
 test "each scout finds where the one before it stops" {
   var rng = random.new(1)
