@@ -4,8 +4,7 @@ import server/scenarios {
   CommandResult, check_all_or_nothing, check_concurrent, read_file_bytes, run_command, write_file,
 }
 import ./plain
-import ./png/chunks
-import ./png/fixtures { Decoded, Grid, chunk, read_png, row_png, to_grid, to_png }
+import ./png/fixtures { Decoded, Grid, chunk, read_png, row_png, to_grid, to_png, with_chunk }
 import ./samples { Sample }
 
 const rows = Sample { seed: 3, texture: :noise, protection: :nothing }.rows(8, 6)
@@ -86,11 +85,13 @@ table MaskKind | color_type: u8 | colors: Int | has_alpha: Bool | depths: List<I
 }
 
 test "a mask of any kind protects just what's painted" (seed: u32, kind: MaskKind) with scenarios {
-  var rng = random.new(seed), palette = List<u8>()
+  var rng = random.new(seed)
   depth = kind.depths[rng.below(kind.depths.size)]
   channels = kind.colors + Int(kind.has_alpha)
-  if kind is :indexed {
-    chunks.put(edit palette, "PLTE", List.filled_by(3 << depth, i => u8(i / 3)))
+  palette = if kind is :indexed {
+    chunk("PLTE", List.filled_by(3 << depth, i => u8(i / 3)))
+  } else {
+    []
   }
 
   // Faint samples are as likely as strong ones. The first pixel is always painted.
@@ -198,8 +199,7 @@ test "a fully transparent pixel can still be protected" with scenarios {
 }
 
 test "the color space is carried over" with scenarios {
-  var color_space = List<u8>()
-  chunks.put(edit color_space, "sRGB", [0])
+  color_space = chunk("sRGB", [0])
   with_tool(() => {
     write_file("in.png", to_png(to_grid(rows), color_space))
     expect run_command("in.png 4x4 -o out") == CommandResult {}
@@ -209,25 +209,23 @@ test "the color space is carried over" with scenarios {
 
 test "damaged color data is refused, and isn't copied into the sizes" with scenarios {
   gamma = u32(45_455).be_bytes().list()
-  (kind, body, is_late) =
-    each(("gAMA", List<u8>(), false), ("iCCP", "abcd".bytes.list(), false), ("gAMA", gamma, true))
+  damaged = each(
+    with_chunk(original, "gAMA", []),
+    with_chunk(original, "iCCP", "abcd"),
+    with_chunk(original, "gAMA", gamma, :late),
+  )
+
   with_tool(() => {
-    write_file("in.png", with_chunk(kind, body, is_late))
+    write_file("in.png", damaged)
     result = run_command("in.png 4x4 -o out")
     expect result.exit_code == 2 and result.stderr.contains("color")
 
     // There's no folder in this file's way.
     write_file("out", "")
-    write_file("in.png", with_chunk("gAMA", gamma, is_late: false))
+    write_file("in.png", with_chunk(original, "gAMA", gamma))
     expect run_command("in.png 4x4 -o .") == CommandResult {}
     expect written("4x4.png").color_space == chunk("gAMA", gamma)
   })
-}
-
-// Returns the original with one more chunk, before its pixels or after them.
-fn with_chunk(kind: Str, body: [u8], is_late: Bool) -> List<u8> {
-  at = if is_late { original.size - 12 } else { 33 }
-  concat([original[..at], chunk(kind, body), original[at..]])
 }
 
 test "bad input is refused with a reason" with scenarios {
@@ -406,8 +404,7 @@ test "nor does a size that couldn't be saved" with scenarios {
 }
 
 test "scaling carries the color space over" with scenarios {
-  var color_space = List<u8>()
-  chunks.put(edit color_space, "sRGB", [0])
+  color_space = chunk("sRGB", [0])
   with_tool(() => {
     write_file("in.png", to_png(to_grid(rows), color_space))
     expect run_command("in.png 4x4 -s -o out").exit_code == 0

@@ -2,8 +2,7 @@ import random
 import ./banded
 import ./plain { Pixel }
 import ./png/fixtures { to_grid }
-import ./samples { Sample }
-import ./tiling { Span }
+import ./samples { Sample, noise, span, with_boxes }
 
 type Small = Int where 1 <= it <= 9
 type Target = Int where 1 <= it <= 15
@@ -99,7 +98,7 @@ test "an obstacle that's foreseen is the one that carving runs into" (
 ) {
   // A random walk paints one area, of any shape.
   var rng = random.new(seed)
-  var rows = Sample { seed, texture: :noise, protection: :nothing }.rows(width, height)
+  var rows = noise(seed, width, height)
   var x = rng.below(width), y = rng.below(height)
   for _ in 0..=rng.below(40) {
     rows[y][x].is_protected = true
@@ -208,31 +207,19 @@ test "a picture of several bands each way is what the plain version makes of it"
   }
 }
 
-fn with_boxes(width: Int, height: Int, boxes: [(Span, Span)]) -> plain.Rows {
-  var rows = Sample { seed: 1, texture: :noise, protection: :nothing }.rows(width, height)
-  for (columns, lines) in boxes {
-    for edit row in rows[lines.start..lines.end] {
-      for edit pixel in row[columns.start..columns.end] { pixel.is_protected = true }
-    }
-  }
-
-  rows
-}
-
-fn span(start: Int, end: Int) -> Span { Span { start, end } }
-
 test "two areas that touch only at a corner, where bands meet, are separate" {
   // Together they span the width, but a seam can pass between them, once.
   y = each(13, 14, 15, 28)
   (upper, lower) = each((span(0, 10), span(10, 20)), (span(10, 20), span(0, 10)))
-  rows = with_boxes(20, 40, [(upper, span(y - 5, y)), (lower, span(y, y + 5))])
+  rows = with_boxes(noise(1, 20, 40), [(upper, span(y - 5, y)), (lower, span(y, y + 5))])
   expect outcome_for(rows, 19, 40) is :made(_)
   expect_shortcuts_change_nothing(rows)
 }
 
 test "two that share an edge there are one" {
   y = each(13, 14, 15, 28)
-  rows = with_boxes(20, 40, [(span(0, 11), span(y - 5, y)), (span(10, 20), span(y, y + 5))])
+  rows =
+    with_boxes(noise(1, 20, 40), [(span(0, 11), span(y - 5, y)), (span(10, 20), span(y, y + 5))])
   expect outcome_for(rows, each(19, 21), 40)
     == :prevented(Obstacle { at: Dimensions { width: 20, height: 40 }, direction: :vertical })
   expect_shortcuts_change_nothing(rows)
@@ -240,7 +227,7 @@ test "two that share an edge there are one" {
 
 test "the other order is tried at exactly the widest area's width" {
   // A seam needs more rows to get from the right of the upper bar to the left of the lower.
-  rows = with_boxes(20, 30, [(span(0, 19), span(0, 8)), (span(1, 20), span(22, 30))])
+  rows = with_boxes(noise(1, 20, 30), [(span(0, 19), span(0, 8)), (span(1, 20), span(22, 30))])
   expect outcome_for(rows, 19, 30) is :prevented(_)
   made = plain.reshape(rows, 19, 40) else panic("the height can go first")
   expect outcome_for(rows, 19, 40) == :made(banded.to_wallpaper(made))
@@ -248,7 +235,7 @@ test "the other order is tried at exactly the widest area's width" {
 
 test "and at exactly the tallest one's height" {
   // Narrowed first, the bars end up in one column, and no left-to-right seam gets past both.
-  rows = with_boxes(40, 30, [(span(0, 1), span(0, 16)), (span(39, 40), span(14, 30))])
+  rows = with_boxes(noise(1, 40, 30), [(span(0, 1), span(0, 16)), (span(39, 40), span(14, 30))])
   size = Dimensions { width: 2, height: 16 }
   first = width_first(banded.to_wallpaper(rows), [size], 1, transposed => transposed.transposed())
   expect first[size] is :prevented(_)

@@ -1,6 +1,7 @@
 // Pictures for tests to try.
 import random
 import ./plain { Pixel, Rows }
+import ./tiling { Span }
 
 // Noise has few ties, two tones have many, and in a flat picture with specks most changes die out.
 // A landscape has a smooth sky over hills with grain.
@@ -27,4 +28,27 @@ pub fn Sample.rows(self, width: Int, height: Int) -> Rows {
       :dense => rng.below(4) == 0
     },
   }))
+}
+
+// Returns noise with nothing protected.
+pub fn noise(seed: u32, width: Int, height: Int) -> Rows {
+  Sample { seed, texture: :noise, protection: :nothing }.rows(width, height)
+}
+
+pub fn black(width: Int, height: Int) -> Rows {
+  List.filled(height, List.filled(width, Pixel { color: 0xff00_0000 }))
+}
+
+// Like any range, it stops before `end`.
+pub fn span(start: Int, end: Int) -> Span { Span { start, end } }
+
+// Protects some boxes. Each has its columns, and then its rows.
+pub fn with_boxes(take rows: Rows, boxes: [(Span, Span)]) -> Rows {
+  for (columns, lines) in boxes {
+    for edit row in rows[lines.start..lines.end] {
+      for edit pixel in row[columns.start..columns.end] { pixel.is_protected = true }
+    }
+  }
+
+  rows
 }

@@ -2,7 +2,8 @@ import random
 import ./banded
 import ./obstacle { Obstacle }
 import ./plain
-import ./samples { Sample }
+import ./samples { Sample, black, span, with_boxes }
+import ./tiling { Span }
 
 fn sized(text: Str) -> Dimensions { Dimensions.read(text) else panic("{text} isn't a size") }
 
@@ -31,14 +32,6 @@ test "the tries are the plain version's" (original: Dimensions, size: Dimensions
     == plain.tries(original.width, original.height, size.width, size.height)
 }
 
-// Returns a black picture. A box is its first and last protected column, and then the same rows.
-fn with_boxes(width: Int, height: Int, boxes: [[Int; 4]]) -> plain.Rows {
-  List.filled_by(height, y => List.filled_by(width, x => plain.Pixel {
-    color: 0xff00_0000,
-    is_protected: boxes.any(box => box[0] <= x <= box[1] and box[2] <= y <= box[3]),
-  }))
-}
-
 // It also makes sure that heights are treated as widths are.
 fn order_for(rows: plain.Rows, size: Str) -> Text {
   order = plan_for(banded.to_wallpaper(rows), sized(size)).order
@@ -47,28 +40,32 @@ fn order_for(rows: plain.Rows, size: Str) -> Text {
   listed(order)
 }
 
+// Returns the order for 4x8, from a 32x16 picture whose subjects are in its four middle rows.
+fn order_with(subjects: [Span]) -> Text {
+  order_for(with_boxes(black(32, 16), subjects.map(columns => (columns, span(6, 10)))), "4x8")
+}
+
 // The subject is 4 wide in the try that comes last. At 4x2 it fills the height, so that can't grow.
 test "a subject may take exactly three quarters, and crowded tries come last" {
-  expect order_for(with_boxes(32, 16, [[10, 15, 6, 9]]), "4x8")
-    == "16x8 13x7 12x6 10x5 9x4 7x4 6x3 15x7"
-  expect order_for(with_boxes(32, 16, [[11, 16, 6, 9]]), "4x8")
-    == "15x7 13x7 12x6 10x5 9x4 7x4 6x3 16x8"
+  expect order_with([span(10, 16)]) == "16x8 13x7 12x6 10x5 9x4 7x4 6x3 15x7"
+  expect order_with([span(11, 17)]) == "15x7 13x7 12x6 10x5 9x4 7x4 6x3 16x8"
 }
 
 test "each area is measured by itself, once it's scaled" {
-  expect order_for(with_boxes(32, 16, [[8, 11, 6, 9], [14, 17, 6, 9]]), "4x8").starts_with("16x8")
+  expect order_with([span(8, 12), span(14, 18)]).starts_with("16x8")
 
   // At 16x8, the gap between these is gone.
-  joined = order_for(with_boxes(32, 16, [[8, 10, 6, 9], [12, 15, 6, 9]]), "4x8")
+  joined = order_with([span(8, 11), span(12, 16)])
   expect not joined.starts_with("16x8") and joined.contains("16x8")
 }
 
 test "a try that's no wider than the size isn't crowded by a wide subject" {
-  expect order_for(with_boxes(16, 32, [[0, 13, 0, 1]]), "8x4").starts_with("8x16")
+  expect order_for(with_boxes(black(16, 32), [(span(0, 14), span(0, 2))]), "8x4")
+    .starts_with("8x16")
 }
 
 test "of the tries that a subject rules out, only the largest is carved, and last" {
-  expect order_for(with_boxes(32, 16, [[0, 31, 6, 7]]), "4x8") == "4x2 16x8"
+  expect order_for(with_boxes(black(32, 16), [(span(0, 32), span(6, 8))]), "4x8") == "4x2 16x8"
 }
 
 data Made { try_size: Dimensions, picture: Wallpaper }
@@ -91,16 +88,13 @@ type BoxCount = Int where 0 <= it <= 4
 
 fn with_subjects(sample: Sample, width: Int, height: Int, count: Int) -> plain.Rows {
   var rng = random.new(sample.seed)
-  var rows = Sample { ..sample, protection: :nothing }.rows(width, height)
-  for _ in 0..count {
+  boxes = List.filled_by(count, _ => {
     (left, top) = (rng.below(width), rng.below(height))
     (right, bottom) = (left + rng.below(width - left), top + rng.below(height - top))
-    for edit row in rows[top..=bottom] {
-      for edit pixel in row[left..=right] { pixel.is_protected = true }
-    }
-  }
+    (span(left, right + 1), span(top, bottom + 1))
+  })
 
-  rows
+  with_boxes(Sample { ..sample, protection: :nothing }.rows(width, height), boxes)
 }
 
 fn expect_plain_outcomes(rows: plain.Rows, sizes: [Dimensions]) {
@@ -135,7 +129,11 @@ test "each size is what the plain version makes of it alone" (
 
 test "a try that only carving shows to be stuck gives way to the next" {
   // Each subject is narrow, but together they're too wide at first.
-  rows = with_boxes(64, 32, [[4, 15, 8, 23], [24, 35, 8, 23], [44, 55, 8, 23]])
+  rows = with_boxes(black(64, 32), [
+    (span(4, 16), span(8, 24)),
+    (span(24, 36), span(8, 24)),
+    (span(44, 56), span(8, 24)),
+  ])
   expect plan_for(banded.to_wallpaper(rows), sized("16x32")).order[0] == sized("64x32")
   expect outcome_for(rows, sized("16x32")) is :made(made) and made.try_size.width < 32
   expect_plain_outcomes(rows, [sized("16x32"), sized("40x32")])
@@ -143,14 +141,18 @@ test "a try that only carving shows to be stuck gives way to the next" {
 
 test "the largest try is the one that's explained, though others were carved" {
   // They're too wide together in the larger tries, and in the smaller they fill the height.
-  rows = with_boxes(32, 32, [[0, 5, 2, 29], [12, 17, 2, 29], [24, 29, 2, 29]])
+  rows = with_boxes(black(32, 32), [
+    (span(0, 6), span(2, 30)),
+    (span(12, 18), span(2, 30)),
+    (span(24, 30), span(2, 30)),
+  ])
   expect order_for(rows, "8x32") == "32x32 26x26 23x23 20x20 17x17 29x29"
   expect outcome_for(rows, sized("8x32"))
     == :prevented(Obstacle { at: sized("18x32"), direction: :vertical })
 }
 
 test "and also when it was ruled out" {
-  rows = with_boxes(32, 16, [[0, 11, 0, 15], [16, 23, 0, 15]])
+  rows = with_boxes(black(32, 16), [(span(0, 12), span(0, 16)), (span(16, 24), span(0, 16))])
   expect outcome_for(rows, sized("4x8"))
     == :prevented(Obstacle { at: sized("10x8"), direction: :vertical })
 }

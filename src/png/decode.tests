@@ -1,7 +1,7 @@
 // The samples were written by another encoder. They're 11 by 9, their rows use each filter in turn,
 // and they store the numbers that `stored` returns.
 import random
-import ./fixtures { chunk, read_png, row_png, to_zlib }
+import ./fixtures { chunk, framed, read_png, row_png, to_zlib, with_chunk }
 
 const gray_1: [u8] = embed "samples/gray-1-interlaced.png"
 const gray_4: [u8] = embed "samples/gray-4-keyed.png"
@@ -53,8 +53,7 @@ test "it reads every layout" {
 }
 
 test "a transparent white may be written with all 16 bits set" {
-  var key = List<u8>()
-  chunks.put(edit key, "tRNS", [0xff, 0xff])
+  key = chunk("tRNS", [0xff, 0xff])
   expect read_png(row_png(0, 8, [[0], [255]], key)).colors.cells == [0xff00_0000, 0x00ff_ffff]
 }
 
@@ -63,8 +62,7 @@ test "at any depth, just the pixels with a transparent color's low bits are tran
 ) {
   (color_type, channels, depth) =
     each((0, 1, 1), (0, 1, 2), (0, 1, 4), (0, 1, 8), (0, 1, 16), (2, 3, 8), (2, 3, 16))
-  var extra = List<u8>()
-  chunks.put(edit extra, "tRNS", key[..channels].flat_map(sample => sample.be_bytes().list()))
+  extra = chunk("tRNS", key[..channels].flat_map(sample => sample.be_bytes().list()))
 
   // Each pixel after the first differs from it in one bit.
   var pixels =
@@ -76,9 +74,7 @@ test "at any depth, just the pixels with a transparent color's low bits are tran
 }
 
 test "it keeps the color space, and no other chunk" {
-  var expected = List<u8>()
-  chunks.put(edit expected, "sRGB", [0])
-  expect read_png(rgb_8).color_space == expected
+  expect read_png(rgb_8).color_space == chunk("sRGB", [0])
 }
 
 test "a file that's cut short or has any byte changed is refused" {
@@ -97,15 +93,11 @@ test "a file that's cut short or has any byte changed is refused" {
 
 // Changes a chunk's body, and gives it the right checksum.
 fn rewritten(file: [u8], kind: Str, change: fn(edit List<u8>)) -> List<u8> {
-  var out = copy chunks.signature[..]
-  for chunk in chunks.split(file) {
-    var body = copy chunk.body
-    if chunk.kind == kind.bytes { change(edit body) }
-    chunks.put(edit out, chunk.kind, body)
-  }
-
-  chunks.put(edit out, "IEND", [])
-  out
+  framed(chunks.split(file).flat_map(original => {
+    var body = copy original.body
+    if original.kind == kind.bytes { change(edit body) }
+    chunk(original.kind, body)
+  }))
 }
 
 fn resized(width: u32, height: u32) -> List<u8> {
@@ -122,14 +114,6 @@ test "chunks that disagree are refused" {
     rewritten(indexed_2, "PLTE", (edit body) => body.truncate(9))
   ) fails Problem.damaged
   expect_refused_for_color(rewritten(indexed_2, "PLTE", (edit body) => body.truncate(each(3, 10))))
-}
-
-// Adds a chunk after the header.
-fn with_chunk(file: [u8], kind: Str, body: [u8]) -> List<u8> {
-  var out = copy file[..33]
-  chunks.put(edit out, kind, body)
-  out.extend(file[33..])
-  out
 }
 
 // Its name and a zero come before the compression method and the data.
@@ -182,23 +166,14 @@ test "a file has to begin with its header, and name its chunks in letters" {
   expect read_png(concat([signature, end])) fails Problem.damaged
   expect read_png(concat([signature, header, end])) fails Problem.damaged
   expect read_png(concat([signature, rgb_8[33..]])) fails Problem.damaged
-  var misnamed = copy rgb_8[..33]
-  chunks.put(edit misnamed, ['a', 0xff, 0xff, 0xff], [])
-  expect read_png(misnamed + rgb_8[33..]) fails Problem.damaged
-}
-
-// Adds a chunk after the pixels.
-fn with_late_chunk(file: [u8], kind: Str, body: [u8]) -> List<u8> {
-  var out = copy file[..file.size - 12]
-  chunks.put(edit out, kind, body)
-  out + file.last_items(12)
+  expect read_png(with_chunk(rgb_8, ['a', 0xff, 0xff, 0xff], [])) fails Problem.damaged
 }
 
 test "a second palette or gamma, or a late one, is refused" {
   (light, dark) = (u32(100_000).be_bytes(), u32(45_455).be_bytes())
-  expect_refused_for_color(with_late_chunk(indexed_2, "PLTE", [u8(0); 12]))
-  expect_refused_for_color(with_late_chunk(gray_1, "tRNS", [0, 0]))
-  expect_refused_for_color(with_late_chunk(gray_1, "gAMA", light))
+  expect_refused_for_color(with_chunk(indexed_2, "PLTE", [u8(0); 12], :late))
+  expect_refused_for_color(with_chunk(gray_1, "tRNS", [0, 0], :late))
+  expect_refused_for_color(with_chunk(gray_1, "gAMA", light, :late))
   expect_refused_for_color(with_chunk(with_chunk(gray_1, "gAMA", light), "gAMA", dark))
 }
 
@@ -215,19 +190,15 @@ fn color_chunk(kind: Str, value: u8) -> List<u8> {
 }
 
 fn file_of(parts: [Part], color_kind: Str) -> List<u8> {
-  var file = copy chunks.signature[..]
-  chunks.put(edit file, "IHDR", [0, 0, 0, 1, 0, 0, 0, 1, 8, 3, 0, 0, 0])
-  for part in parts {
-    match part {
-      :color_space(value) => file.append(color_chunk(color_kind, value))
-      :palette(gray) => chunks.put(edit file, "PLTE", [gray; 3])
-      :alpha(alpha) => chunks.put(edit file, "tRNS", [alpha])
-      :pixels => chunks.put(edit file, "IDAT", to_zlib([0, 0]))
-    }
-  }
+  header = chunk("IHDR", [0, 0, 0, 1, 0, 0, 0, 1, 8, 3, 0, 0, 0])
+  rest = parts.flat_map(part => match part {
+    :color_space(value) => color_chunk(color_kind, value)
+    :palette(gray) => chunk("PLTE", [gray; 3])
+    :alpha(alpha) => chunk("tRNS", [alpha])
+    :pixels => chunk("IDAT", to_zlib([0, 0]))
+  })
 
-  chunks.put(edit file, "IEND", [])
-  file
+  framed(header + rest)
 }
 
 test "however its chunks are moved or repeated, it's read only if it has one meaning" (seed: u32) {

@@ -1,5 +1,5 @@
 import random
-import ./fixtures { Decoded, Grid, read_png, to_png }
+import ./fixtures { Decoded, Grid, chunk, read_png, to_png }
 
 type Width = Int where 1 <= it <= 20
 type Height = Int where 1 <= it <= 70
@@ -12,8 +12,7 @@ test "a picture reads back the same" (seed: u32, width: Width, height: Height, i
     (grain + u32(i) * 0x0101) | alpha
   })
 
-  var color_space = List<u8>()
-  chunks.put(edit color_space, "sRGB", [0])
+  color_space = chunk("sRGB", [0])
   colors = Grid { width, height, cells }
   file = to_png(colors, color_space, 1 + rng.below(4 * cells.size))
   expect read_png(file) == Decoded { colors, color_space }

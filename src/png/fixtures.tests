@@ -34,10 +34,27 @@ pub fn to_zlib(bytes: [u8], piece_size: Int = 1 << 19) -> List<u8> {
   stream + deflate.stream_end(zlib.adler32(1, bytes))
 }
 
-pub fn chunk(kind: Str, body: [u8]) -> List<u8> {
+pub fn chunk(kind: [u8], body: [u8]) -> List<u8> {
   var bytes = List<u8>()
   chunks.put(edit bytes, kind, body)
   bytes
+}
+
+// Puts the signature before some whole chunks, and the last chunk after them.
+pub fn framed(contents: [u8]) -> List<u8> {
+  concat([chunks.signature, contents, chunk("IEND", [])])
+}
+
+// A chunk goes just after the header, or just before the end.
+pub type Place = early | late
+
+pub fn with_chunk(file: [u8], kind: [u8], body: [u8], place: Place = :early) -> List<u8> {
+  at = match place {
+    :early => 33
+    :late => file.size - 12
+  }
+
+  concat([file[..at], chunk(kind, body), file[at..]])
 }
 
 // Returns a PNG file that's one row high. Each pixel lists its samples, and `extra` is whole
@@ -45,14 +62,11 @@ pub fn chunk(kind: Str, body: [u8]) -> List<u8> {
 pub fn row_png(color_type: u8, depth: Int, pixels: [List<Int>], extra: [u8] = []) -> List<u8> {
   bits =
     pixels.flatten().flat_map(sample => List.filled_by(depth, i => (sample >> (depth - 1 - i)) & 1))
-  var line = List.filled(1 + bits.size.ceil_div(8), u8(0)), file = copy chunks.signature[..]
+  var line = List.filled(1 + bits.size.ceil_div(8), u8(0))
   for i, bit in bits { line[1 + i / 8] |= u8(bit << (7 - i % 8)) }
   size = concat([u32(pixels.size).be_bytes(), u32(1).be_bytes()])
-  chunks.put(edit file, "IHDR", size + [u8(depth), color_type, 0, 0, 0])
-  file.extend(extra)
-  chunks.put(edit file, "IDAT", to_zlib(line))
-  chunks.put(edit file, "IEND", [])
-  file
+  header = chunk("IHDR", size + [u8(depth), color_type, 0, 0, 0])
+  framed(concat([header, extra, chunk("IDAT", to_zlib(line))]))
 }
 
 pub data Decoded { colors: Grid, color_space: List<u8> }
