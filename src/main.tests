@@ -5,39 +5,61 @@ import server/scenarios {
 }
 import ./plain
 import ./png/fixtures { Decoded, Grid, chunk, read_png, row_png, to_grid, to_png, with_chunk }
-import ./samples { Sample }
+import ./samples { noise, span, with_boxes }
 
-const rows = Sample { seed: 3, texture: :noise, protection: :nothing }.rows(8, 6)
+const red: u32 = 0xff00_00ff
+const white: u32 = 0xffff_ffff
+const black: u32 = 0xff00_0000
+
+// What in.png has, and the same with the subject that mask.png protects.
+const rows = noise(3, 8, 6)
+const protected_rows = with_boxes(rows, [(span(2, 6), span(1, 4))])
 const original = to_png(to_grid(rows), [])
 
-fn is_in_subject(x: Int, y: Int) -> Bool { 2 <= x < 6 and 1 <= y < 4 }
-
-fn mask_of(width: Int, height: Int, paint: u32) -> List<u8> {
-  cells = List<u32>.filled_by(width * height, i => if is_in_subject(i % width, i / width) {
-    paint
-  } else {
-    0
-  })
-
+fn png_of(width: Int, height: Int, color: fn(Int, Int) -> u32) -> List<u8> {
+  cells = List.filled_by(width * height, i => color(i % width, i / width))
   to_png(Grid { width, height, cells }, [])
 }
 
-fn with_tool(scene: fn()) {
-  mask = mask_of(8, 6, 0xff00_00ff)
-  scenarios.run(main, autostart: false, files: [("in.png", original), ("mask.png", mask)], scene)
+// A mask's color, if it has `paint` over the subject and is transparent elsewhere.
+fn on_subject(paint: u32, x: Int, y: Int) -> u32 {
+  if protected_rows[y][x].is_protected { paint } else { 0 }
 }
 
-fn written(path: Str) -> Decoded {
-  read_png(read_file_bytes(path) else panic("{path} is missing"))
+// The machine has in.png, mask.png, and an art.png that isn't a picture.
+fn with_tool(scene: fn()) {
+  mask = png_of(8, 6, (x, y) => on_subject(red, x, y))
+  files = [
+    ("in.png", original[..]),
+    ("mask.png", mask[..]),
+    ("art.png", "This is only text.\n".bytes),
+  ]
+  scenarios.run(main, autostart: false, files: files, scene)
 }
+
+fn saved(path: Str) -> List<u8> { read_file_bytes(path) else panic("{path} is missing") }
+
+fn saved_png(path: Str) -> Decoded { read_png(saved(path)) }
 
 fn expect_written(source: plain.Rows, width: Int, height: Int) {
   expected = plain.reshape(source, width, height) else panic("protection allows this size")
-  expect written("out/{width}x{height}.png").colors == to_grid(expected)
+  expect saved_png("out/{width}x{height}.png").colors == to_grid(expected)
 }
 
 fn failure(exit_code: u8, message: Str) -> CommandResult {
   CommandResult { exit_code, stderr: "wallpapers: {message}\n" }
+}
+
+// A run on art.png ends like this if its arguments pass. Any other end comes before it's decoded.
+const not_png = failure(2, "can't read art.png: it isn't a PNG file")
+
+const refused_as_bad_size = failure(
+  2,
+  "SIZE must be WIDTHxHEIGHT, with each from 1 to 500000, or NAME=WIDTHxHEIGHT, where NAME has 1 to 64 of a-z, 0-9, - and _, and begins with a letter or a digit (see --help)",
+)
+
+fn refused_as_too_large(size: Str) -> CommandResult {
+  failure(2, "{size} is too large: making it needs more than 268435456 pixels")
 }
 
 test "every size is written" with scenarios {
@@ -50,7 +72,6 @@ test "every size is written" with scenarios {
 }
 
 test "sizes that protection prevents are explained, and the others are written" with scenarios {
-  protected = with_subject()
   with_tool(() => {
     result = run_command("in.png 3x6 4x3 6x2 12x5 --protect mask.png --out out")
     expect result.exit_code == 1
@@ -59,8 +80,8 @@ test "sizes that protection prevents are explained, and the others are written" 
       "wallpapers: protection prevents 6x2: at 6x3, every left-to-right seam crosses a protected pixel",
     ]
 
-    expect_written(protected, 4, 3)
-    expect_written(protected, 12, 5)
+    expect_written(protected_rows, 4, 3)
+    expect_written(protected_rows, 12, 5)
     expect read_file_bytes("out/3x6.png") is none and read_file_bytes("out/6x2.png") is none
   })
 }
@@ -109,18 +130,12 @@ test "a mask of any kind protects just what's painted" (seed: u32, kind: MaskKin
     write_file("mask.png", row_png(kind.color_type, depth, mask, palette))
     result = run_command("in.png {painted.size}x1 {max(painted.size - 1, 1)}x1 -p mask.png -o out")
     expect result.exit_code == u8(Int(painted.size > 1))
-    expect written("out/{painted.size}x1.png").colors.cells.map(color => Int(color & 0xff))
+    expect saved_png("out/{painted.size}x1.png").colors.cells.map(color => Int(color & 0xff))
       == painted
   })
 }
 
-fn png_of(width: Int, height: Int, color: fn(Int, Int) -> u32) -> List<u8> {
-  cells = List.filled_by(width * height, i => color(i % width, i / width))
-  to_png(Grid { width, height, cells }, [])
-}
-
 test "paint that's hidden under full transparency doesn't cost the subject" with scenarios {
-  red: u32 = 0xff00_00ff
   flags = each("", "--scale")
   with_tool(() => {
     write_file("in.png", png_of(100, 40, (x, y) => {
@@ -128,7 +143,7 @@ test "paint that's hidden under full transparency doesn't cost the subject" with
     }))
 
     expect run_command("in.png 64x40 -o out {flags}").exit_code == 0
-    expect written("out/64x40.png")
+    expect saved_png("out/64x40.png")
       == read_png(png_of(64, 40, (x, _) => if 12 <= x <= 51 { red } else { 0 }))
   })
 }
@@ -137,7 +152,7 @@ test "a pixel that scaling makes fully transparent is black" with scenarios {
   with_tool(() => {
     write_file("in.png", png_of(3, 3, (x, y) => if (x, y) == (1, 1) { 0x0132_64c8 } else { 0 }))
     expect run_command("in.png 1x1 --scale -o out").exit_code == 0
-    expect written("out/1x1.png").colors.cells == [0]
+    expect saved_png("out/1x1.png").colors.cells == [0]
   })
 }
 
@@ -146,7 +161,7 @@ test "pictures that look the same give the same files, which hide no color" (
   is_scaled: Bool,
   is_masked: Bool,
 ) with scenarios {
-  var rng = random.new(seed), erased = if is_masked { with_subject() } else { copy rows }
+  var rng = random.new(seed), erased = if is_masked { copy protected_rows } else { copy rows }
   for edit row in erased {
     for edit pixel in row {
       pixel.color = (u32.wrap(rng.next()) >> 8) | ([u32(0), 0, 0, 1, 255][rng.below(5)] << 24)
@@ -165,7 +180,7 @@ test "pictures that look the same give the same files, which hide no color" (
 
     name = "{width}x{height}.png"
     expect saved("out/{name}") == saved("clean/{name}")
-    expect written("out/{name}").colors.cells.all(color => color == 0 or color >= 1 << 24)
+    expect saved_png("out/{name}").colors.cells.all(color => color == 0 or color >= 1 << 24)
     expect_written(source else panic("protection allows this size"), width, height)
   })
 }
@@ -187,7 +202,7 @@ test "in any kind of file, just a pixel whose alpha rounds to 0 loses its color"
   with_tool(() => {
     write_file("in.png", file)
     expect run_command("in.png 2x1 -o out") == CommandResult {}
-    expect written("out/2x1.png").colors.cells == [0, u32(faint)]
+    expect saved_png("out/2x1.png").colors.cells == [0, u32(faint)]
   })
 }
 
@@ -203,7 +218,7 @@ test "the color space is carried over" with scenarios {
   with_tool(() => {
     write_file("in.png", to_png(to_grid(rows), color_space))
     expect run_command("in.png 4x4 -o out") == CommandResult {}
-    expect written("out/4x4.png").color_space == color_space
+    expect saved_png("out/4x4.png").color_space == color_space
   })
 }
 
@@ -224,15 +239,15 @@ test "damaged color data is refused, and isn't copied into the sizes" with scena
     write_file("out", "")
     write_file("in.png", with_chunk(original, "gAMA", gamma))
     expect run_command("in.png 4x4 -o .") == CommandResult {}
-    expect written("4x4.png").color_space == chunk("gAMA", gamma)
+    expect saved_png("4x4.png").color_space == chunk("gAMA", gamma)
   })
 }
 
 test "bad input is refused with a reason" with scenarios {
   with_tool(() => {
     write_file("text.png", "hello")
-    write_file("small.png", mask_of(7, 6, 0xffff_ffff))
-    write_file("black.png", mask_of(8, 6, 0xff00_0000))
+    write_file("small.png", png_of(7, 6, (x, y) => on_subject(white, x, y)))
+    write_file("black.png", png_of(8, 6, (x, y) => on_subject(black, x, y)))
     expect run_command("x.png 4x4 -o out") == failure(2, "\"x.png\": no such file or folder")
     expect run_command("text.png 4x4 -o out")
       == failure(2, "can't read text.png: it isn't a PNG file")
@@ -248,13 +263,8 @@ test "bad input is refused with a reason" with scenarios {
   })
 }
 
-fn refused_as_too_large(size: Str) -> CommandResult {
-  failure(2, "{size} is too large: making it needs more than 268435456 pixels")
-}
-
 test "a size of too many pixels is refused before any file is read" with scenarios {
   with_tool(() => {
-    write_file("art.png", "This is only text.\n")
     for (sizes, named) in [
       ("1920x1080 192000x108000", "192000x108000"),
       ("16385x16384", "16385x16384"),
@@ -267,8 +277,7 @@ test "a size of too many pixels is refused before any file is read" with scenari
     }
 
     for size in ["16384x16384", "500000x536"] {
-      expect run_command("art.png {size} --out sizes")
-        == failure(2, "can't read art.png: it isn't a PNG file")
+      expect run_command("art.png {size} --out sizes") == not_png
     }
 
     expect run_command("art.png 16385x16384 500001x1000 --out sizes").stderr
@@ -276,15 +285,11 @@ test "a size of too many pixels is refused before any file is read" with scenari
   })
 }
 
-fn white_png(width: Int, height: Int) -> List<u8> {
-  to_png(Grid { width, height, cells: List.filled(width * height, 0xffff_ffff) }, [])
-}
-
 // The picture is its own mask, so a size within the limit is prevented without any carving.
 test "so is one that passes the limit on the way, whatever the mask protects" with scenarios {
   with_tool(() => {
-    write_file("tall.png", white_png(1, 16_384))
-    write_file("wide.png", white_png(16_384, 1))
+    write_file("tall.png", png_of(1, 16_384, (_, _) => white))
+    write_file("wide.png", png_of(16_384, 1, (_, _) => white))
     (tall, wide) = ("tall.png -p tall.png -o .", "wide.png -p wide.png -o .")
     expect run_command("{tall} 16384x1").exit_code == 1
     expect run_command("{wide} 1x16384").exit_code == 1
@@ -324,7 +329,7 @@ test "an older picture is replaced, unless its size is now prevented" with scena
     for path in ["3x6.png", "8x6.png"] { write_file(path, "older") }
     expect run_command("in.png 3x6 8x6 -p mask.png -o .").exit_code == 1
     expect read_file_bytes("3x6.png") == "older".bytes.list()
-    expect written("8x6.png").colors == to_grid(rows)
+    expect saved_png("8x6.png").colors == to_grid(rows)
   })
 }
 
@@ -349,16 +354,6 @@ test "two runs that write one picture act as if one ran after the other" with sc
   with_tool(() => check_concurrent("in.png 5x5 -o out", "in.png 5x5 -o out -p mask.png"))
 }
 
-// Returns `rows` with what mask.png protects.
-fn with_subject() -> plain.Rows {
-  var protected = copy rows
-  for y, edit row in protected {
-    for x, edit pixel in row { pixel.is_protected = is_in_subject(x, y) }
-  }
-
-  protected
-}
-
 test "with --scale, each size that's written gets one line with its try" with scenarios {
   with_tool(() => {
     expect run_command("in.png 4x3 3x6 20x3 4x3 --scale --out out")
@@ -373,8 +368,8 @@ test "the mask has the original's size, and is scaled with it" with scenarios {
   with_tool(() => {
     expect run_command("-s in.png 3x6 -p mask.png -o out")
       == CommandResult { stdout: "3x6 from 4x3\n" }
-    expect_written(plain.scaled(with_subject(), 4, 3), 3, 6)
-    write_file("small.png", mask_of(4, 3, 0xffff_ffff))
+    expect_written(plain.scaled(protected_rows, 4, 3), 3, 6)
+    write_file("small.png", png_of(4, 3, (x, y) => on_subject(white, x, y)))
     expect run_command("-s in.png 4x3 -p small.png -o out")
       == failure(2, "the mask is 4x3, but the picture is 8x6")
   })
@@ -382,7 +377,7 @@ test "the mask has the original's size, and is scaled with it" with scenarios {
 
 test "a size that no try reaches is explained by the largest, and gets no line" with scenarios {
   with_tool(() => {
-    write_file("in.png", white_png(8, 6))
+    write_file("in.png", png_of(8, 6, (_, _) => white))
     expect run_command("in.png 2x3 4x3 -s -p in.png -o out") == CommandResult {
       ..failure(
         1,
@@ -391,7 +386,7 @@ test "a size that no try reaches is explained by the largest, and gets no line" 
       stdout: "4x3 from 4x3\n",
     }
 
-    expect read_file_bytes("out/2x3.png") is none and written("out/4x3.png").colors.width == 4
+    expect read_file_bytes("out/2x3.png") is none and saved_png("out/4x3.png").colors.width == 4
   })
 }
 
@@ -408,15 +403,13 @@ test "scaling carries the color space over" with scenarios {
   with_tool(() => {
     write_file("in.png", to_png(to_grid(rows), color_space))
     expect run_command("in.png 4x4 -s -o out").exit_code == 0
-    expect written("out/4x4.png").color_space == color_space
+    expect saved_png("out/4x4.png").color_space == color_space
   })
 }
 
 test "--scale takes no value, is in the help, and changes no refusal" with scenarios {
   with_tool(() => {
-    write_file("art.png", "This is only text.\n")
-    write_file("tall.png", white_png(1, 16_384))
-    not_png = failure(2, "can't read art.png: it isn't a PNG file")
+    write_file("tall.png", png_of(1, 16_384, (_, _) => white))
     expect run_command("art.png 1920x1080 --scale --out sizes") == not_png
     expect run_command("-s art.png 1080x1920 -o sizes") == not_png
     expect run_command("art.png --scale 1920x1080 192000x108000 --out sizes")
@@ -436,8 +429,6 @@ test "--scale takes no value, is in the help, and changes no refusal" with scena
   })
 }
 
-fn saved(path: Str) -> List<u8> { read_file_bytes(path) else panic("{path} is missing") }
-
 test "a name changes where a size is saved, and nothing in the picture" with scenarios {
   flags = each("", "-s", "-p mask.png", "-s -p mask.png")
   with_tool(() => {
@@ -454,7 +445,7 @@ test "a name changes where a size is saved, and nothing in the picture" with sce
 test "each file gets one line or one explanation, in the order given" with scenarios {
   why = "at 4x3, every top-to-bottom seam crosses a protected pixel"
   with_tool(() => {
-    write_file("in.png", white_png(8, 6))
+    write_file("in.png", png_of(8, 6, (_, _) => white))
     sizes = "lock=4x3 b=2x3 8x6 4x3 2x3 home=4x3 lock=4x3 b=2x3 a=2x3 4x3=4x3"
     result = run_command("in.png {sizes} -s -p in.png -o out")
     expect result.exit_code == 1
@@ -470,23 +461,14 @@ test "each file gets one line or one explanation, in the order given" with scena
   })
 }
 
-fn refused_as_bad_size() -> CommandResult {
-  failure(
-    2,
-    "SIZE must be WIDTHxHEIGHT, with each from 1 to 500000, or NAME=WIDTHxHEIGHT, where NAME has 1 to 64 of a-z, 0-9, - and _, and begins with a letter or a digit (see --help)",
-  )
-}
-
 test "names are in the help, and a bad one is refused before any file is read" with scenarios {
   longest = "n".repeat(64)
   with_tool(() => {
-    write_file("art.png", "This is only text.\n")
     sizes = "phone=1080x1920 1366x768 4k_dusk-2=3840x2160 {longest}=800x600"
-    expect run_command("art.png {sizes} --out sizes")
-      == failure(2, "can't read art.png: it isn't a PNG file")
+    expect run_command("art.png {sizes} --out sizes") == not_png
     for name in ["../phone", "{longest}n", "", "/phone", "a/b", "..", "phone.png", "Phone", "_a"] {
-      expect run_command("art.png {name}=1080x1920 --out sizes") == refused_as_bad_size()
-      expect run_command("art.png 1366x768 {name}=1080x1920 --out sizes") == refused_as_bad_size()
+      expect run_command("art.png {name}=1080x1920 --out sizes") == refused_as_bad_size
+      expect run_command("art.png 1366x768 {name}=1080x1920 --out sizes") == refused_as_bad_size
     }
 
     expect run_command("art.png phone=1080x1920 wall=20000x20000 --out sizes")
@@ -522,9 +504,9 @@ test "a name can't overwrite an input, and frees its size's own file" with scena
 test "a name that begins with a dash is refused, and isn't taken for an option" with scenarios {
   with_tool(() => {
     for name in ["-phone", "-old", "-desk", "-home", "-4k", "-"] {
-      expect run_command("in.png 4x4 {name}=5x5 -o out") == refused_as_bad_size()
-      expect run_command("in.png 4x4 {name}=5x5") == refused_as_bad_size()
-      expect run_command("-o out -- in.png {name}=5x5") == refused_as_bad_size()
+      expect run_command("in.png 4x4 {name}=5x5 -o out") == refused_as_bad_size
+      expect run_command("in.png 4x4 {name}=5x5") == refused_as_bad_size
+      expect run_command("-o out -- in.png {name}=5x5") == refused_as_bad_size
     }
 
     write_file("-in=5x5", original)
@@ -535,30 +517,26 @@ test "a name that begins with a dash is refused, and isn't taken for an option" 
       ("-o out -- -in=5x5 4x4", "out"),
     ] {
       expect run_command(arguments) == CommandResult {}
-      expect written("{folder}/4x4.png").colors.width == 4
+      expect saved_png("{folder}/4x4.png").colors.width == 4
     }
   })
 }
 
 test "a shared file or a dashed name is refused, and what only looks like one isn't"
     with scenarios {
-  not_png = failure(2, "can't read art.png: it isn't a PNG file")
   with_tool(() => {
-    write_file("art.png", "This is only text.\n")
     expect run_command("art.png phone=1080x1920 1366x768 phone=1170x2532 --out sizes")
       == failure(2, "phone=1080x1920 and phone=1170x2532 would both be saved as phone.png")
     expect run_command("art.png 800x600=640x480 800x600 --out sizes")
       == failure(2, "800x600=640x480 and 800x600 would both be saved as 800x600.png")
     expect run_command("art.png 800x600 800x600=800x600 --out sizes") == not_png
-    expect run_command("art.png 1366x768 -phone=1080x1920 --out sizes") == refused_as_bad_size()
+    expect run_command("art.png 1366x768 -phone=1080x1920 --out sizes") == refused_as_bad_size
     expect run_command("art.png 1366x768 -o old=800x600") == not_png
   })
 }
 
 test "of several mistakes, the one that's checked first is reported" with scenarios {
-  not_png = failure(2, "can't read art.png: it isn't a PNG file")
   with_tool(() => {
-    write_file("art.png", "This is only text.\n")
     expect run_command("art.png 800x600 --protect a.png -p b.png --out sizes")
       == failure(2, "--protect was given twice (see --help)")
     expect run_command("art.png 800x600 --threads 0 --out sizes")
@@ -582,7 +560,7 @@ test "of several mistakes, the one that's checked first is reported" with scenar
 
 test "a failed write outranks a prevented size, and both are reported in order" with scenarios {
   with_tool(() => {
-    write_file("in.png", white_png(8, 6))
+    write_file("in.png", png_of(8, 6, (_, _) => white))
     write_file("out/a.png/in-the-way", "")
     result = run_command("in.png 4x6 own=8x6 a=8x6 b=8x6 --protect in.png --out out")
     expect (result.exit_code, result.stdout) == (3, "")
@@ -590,7 +568,7 @@ test "a failed write outranks a prevented size, and both are reported in order" 
     expect prevented
       == "wallpapers: protection prevents 4x6: at 8x6, every top-to-bottom seam crosses a protected pixel"
     expect failed.contains("a.png")
-    expect written("out/own.png") == written("in.png")
+    expect saved_png("out/own.png") == saved_png("in.png")
     expect read_file_bytes("out/4x6.png") is none and read_file_bytes("out/b.png") is none
   })
 }
