@@ -62,6 +62,8 @@ fn refused_as_too_large(size: Str) -> CommandResult {
   failure(2, "{size} is too large: making it needs more than 268435456 pixels")
 }
 
+// Making sizes
+
 test "every size is written" with scenarios {
   with_tool(() => {
     expect run_command("in.png 5x6 8x6 20x3 1x1 5x9 5x6 --out out -j 2") == CommandResult {}
@@ -85,6 +87,158 @@ test "sizes that protection prevents are explained, and the others are written" 
     expect read_file_bytes("out/3x6.png") is none and read_file_bytes("out/6x2.png") is none
   })
 }
+
+// With --scale
+
+test "with --scale, each size that's written gets one line with its try" with scenarios {
+  with_tool(() => {
+    expect run_command("in.png 4x3 3x6 20x3 4x3 --scale --out out")
+      == CommandResult { stdout: "4x3 from 4x3\n3x6 from 8x6\n20x3 from 8x6\n" }
+    expect_written(plain.scaled(rows, 4, 3), 4, 3)
+    expect_written(rows, 3, 6)
+    expect_written(rows, 20, 3)
+  })
+}
+
+test "the mask has the original's size, and is scaled with it" with scenarios {
+  with_tool(() => {
+    expect run_command("-s in.png 3x6 -p mask.png -o out")
+      == CommandResult { stdout: "3x6 from 4x3\n" }
+    expect_written(plain.scaled(protected_rows, 4, 3), 3, 6)
+    write_file("small.png", png_of(4, 3, (x, y) => on_subject(white, x, y)))
+    expect run_command("-s in.png 4x3 -p small.png -o out")
+      == failure(2, "the mask is 4x3, but the picture is 8x6")
+  })
+}
+
+test "a size that no try reaches is explained by the largest, and gets no line" with scenarios {
+  with_tool(() => {
+    write_file("in.png", png_of(8, 6, (_, _) => white))
+    expect run_command("in.png 2x3 4x3 -s -p in.png -o out") == CommandResult {
+      ..failure(
+        1,
+        "protection prevents 2x3: at 4x3, every top-to-bottom seam crosses a protected pixel",
+      ),
+      stdout: "4x3 from 4x3\n",
+    }
+
+    expect read_file_bytes("out/2x3.png") is none and saved_png("out/4x3.png").colors.width == 4
+  })
+}
+
+test "nor does a size that couldn't be saved" with scenarios {
+  with_tool(() => {
+    write_file("out/5x5.png/in-the-way", "")
+    result = run_command("in.png 4x3 5x5 6x6 -s -o out")
+    expect (result.exit_code, result.stdout) == (3, "4x3 from 4x3\n")
+  })
+}
+
+// Names
+
+test "a name changes where a size is saved, and nothing in the picture" with scenarios {
+  flags = each("", "-s", "-p mask.png", "-s -p mask.png")
+  with_tool(() => {
+    expect run_command("in.png 5x4 7x9 6x5 -o plain {flags}").exit_code == 0
+    expect run_command("in.png lock=5x4 7x9 home=5x4 5x4=6x5 -o out {flags}").exit_code == 0
+    for (name, size) in [("lock", "5x4"), ("7x9", "7x9"), ("home", "5x4"), ("5x4", "6x5")] {
+      expect saved("out/{name}.png") == saved("plain/{size}.png")
+    }
+
+    expect read_file_bytes("out/6x5.png") is none
+  })
+}
+
+test "each file gets one line or one explanation, in the order given" with scenarios {
+  why = "at 4x3, every top-to-bottom seam crosses a protected pixel"
+  with_tool(() => {
+    write_file("in.png", png_of(8, 6, (_, _) => white))
+    sizes = "lock=4x3 b=2x3 8x6 4x3 2x3 home=4x3 lock=4x3 b=2x3 a=2x3 4x3=4x3"
+    result = run_command("in.png {sizes} -s -p in.png -o out")
+    expect result.exit_code == 1
+    expect result.stdout.lines()
+      == ["lock=4x3 from 4x3", "8x6 from 8x6", "4x3 from 4x3", "home=4x3 from 4x3"]
+    expect result.stderr.lines() == [
+      "wallpapers: protection prevents b=2x3: {why}",
+      "wallpapers: protection prevents 2x3: {why}",
+      "wallpapers: protection prevents a=2x3: {why}",
+    ]
+
+    expect read_file_bytes("out/a.png") is none and read_file_bytes("out/b.png") is none
+  })
+}
+
+test "two sizes for one file are refused before any file is read" with scenarios {
+  with_tool(() => {
+    expect run_command("missing.png a=4x4 5x5 a=6x6 -o out")
+      == failure(2, "a=4x4 and a=6x6 would both be saved as a.png")
+    expect run_command("in.png 4x4=5x5 4x4 -o out")
+      == failure(2, "4x4=5x5 and 4x4 would both be saved as 4x4.png")
+    expect read_file_bytes("out/4x4.png") is none
+
+    for (wanted, first, second, file) in [
+      ("phone=1080x1920 1366x768 phone=1170x2532", "phone=1080x1920", "phone=1170x2532", "phone"),
+      ("800x600=640x480 800x600", "800x600=640x480", "800x600", "800x600"),
+      ("0800x600 800x600=640x480", "800x600", "800x600=640x480", "800x600"),
+      ("wall=20000x20000 wall=800x600", "wall=20000x20000", "wall=800x600", "wall"),
+    ] {
+      expect run_command("art.png {wanted} --out sizes")
+        == failure(2, "{first} and {second} would both be saved as {file}.png")
+    }
+  })
+}
+
+test "one size that's given twice for a file isn't refused" with scenarios {
+  with_tool(() => {
+    expect run_command("art.png 800x600 800x600=800x600 --out sizes") == not_png
+    expect run_command("art.png phone=1080x1920 phone=01080x1920 -s --scale --out sizes") == not_png
+  })
+}
+
+test "a bad name is refused before any file is read" with scenarios {
+  longest = "n".repeat(64)
+  with_tool(() => {
+    sizes = "phone=1080x1920 1366x768 4k_dusk-2=3840x2160 {longest}=800x600"
+    expect run_command("art.png {sizes} --out sizes") == not_png
+    for name in ["../phone", "{longest}n", "", "/phone", "a/b", "..", "phone.png", "Phone", "_a"] {
+      expect run_command("art.png {name}=1080x1920 --out sizes") == refused_as_bad_size
+      expect run_command("art.png 1366x768 {name}=1080x1920 --out sizes") == refused_as_bad_size
+    }
+
+    expect run_command("art.png phone=1080x1920 wall=20000x20000 --out sizes")
+      == refused_as_too_large("20000x20000")
+  })
+}
+
+test "a name that begins with a dash is refused, and isn't taken for an option" with scenarios {
+  with_tool(() => {
+    for name in ["-phone", "-old", "-desk", "-home", "-4k", "-"] {
+      expect run_command("in.png 4x4 {name}=5x5 -o out") == refused_as_bad_size
+      expect run_command("in.png 4x4 {name}=5x5") == refused_as_bad_size
+      expect run_command("-o out -- in.png {name}=5x5") == refused_as_bad_size
+    }
+
+    expect run_command("art.png 1366x768 -phone=1080x1920 --out sizes") == refused_as_bad_size
+  })
+}
+
+test "a path that only looks like a dashed name is accepted" with scenarios {
+  with_tool(() => {
+    expect run_command("art.png 1366x768 -o old=800x600") == not_png
+    write_file("-in=5x5", original)
+    for (arguments, folder) in [
+      ("in.png 4x4 -o a=5x5", "a=5x5"),
+      ("in.png 4x4 --out=5x5", "5x5"),
+      ("in.png 4x4 -oa=b", "a=b"),
+      ("-o out -- -in=5x5 4x4", "out"),
+    ] {
+      expect run_command(arguments) == CommandResult {}
+      expect saved_png("{folder}/4x4.png").colors.width == 4
+    }
+  })
+}
+
+// Masks
 
 test "faint paint in a 16-bit mask protects" with scenarios {
   with_tool(() => {
@@ -134,6 +288,26 @@ test "a mask of any kind protects just what's painted" (seed: u32, kind: MaskKin
       == painted
   })
 }
+
+test "a fully transparent pixel can still be protected" with scenarios {
+  with_tool(() => {
+    write_file("in.png", png_of(8, 6, (_, _) => 0x00ff_ffff))
+    expect run_command("in.png 3x6 -p mask.png -o out").exit_code == 1
+  })
+}
+
+test "a second mask is refused, and doesn't replace the first" with scenarios {
+  with_tool(() => {
+    write_file("in.png", row_png(0, 8, [[10], [200]]))
+    write_file("left.png", row_png(0, 8, [[255], [0]]))
+    write_file("right.png", row_png(0, 8, [[0], [255]]))
+    expect run_command("in.png 1x1 --protect left.png --protect right.png -o out")
+      == failure(2, "--protect was given twice (see --help)")
+    expect read_file_bytes("out/1x1.png") is none
+  })
+}
+
+// Transparency
 
 test "paint that's hidden under full transparency doesn't cost the subject" with scenarios {
   flags = each("", "--scale")
@@ -206,18 +380,22 @@ test "in any kind of file, just a pixel whose alpha rounds to 0 loses its color"
   })
 }
 
-test "a fully transparent pixel can still be protected" with scenarios {
-  with_tool(() => {
-    write_file("in.png", png_of(8, 6, (_, _) => 0x00ff_ffff))
-    expect run_command("in.png 3x6 -p mask.png -o out").exit_code == 1
-  })
-}
+// Color spaces
 
 test "the color space is carried over" with scenarios {
   color_space = chunk("sRGB", [0])
   with_tool(() => {
     write_file("in.png", to_png(to_grid(rows), color_space))
     expect run_command("in.png 4x4 -o out") == CommandResult {}
+    expect saved_png("out/4x4.png").color_space == color_space
+  })
+}
+
+test "scaling carries the color space over" with scenarios {
+  color_space = chunk("sRGB", [0])
+  with_tool(() => {
+    write_file("in.png", to_png(to_grid(rows), color_space))
+    expect run_command("in.png 4x4 -s -o out").exit_code == 0
     expect saved_png("out/4x4.png").color_space == color_space
   })
 }
@@ -243,6 +421,33 @@ test "damaged color data is refused, and isn't copied into the sizes" with scena
   })
 }
 
+// Options and refusals
+
+test "the help has --scale and names" with scenarios {
+  with_tool(() => {
+    help = run_command("--help").stdout
+    expect help.contains("-s, --scale") and help.contains("NAME=WIDTHxHEIGHT")
+  })
+}
+
+test "--scale takes no value, and a second one changes nothing" with scenarios {
+  with_tool(() => {
+    expect run_command("in.png 4x4 --scale=2 -o out")
+      == failure(2, "--scale doesn't take a value (see --help)")
+    expect run_command("in.png 4x3 -s --scale -o out") == CommandResult { stdout: "4x3 from 4x3\n" }
+  })
+}
+
+test "a bad option is refused before any file is read" with scenarios {
+  with_tool(() => {
+    expect run_command("art.png 800x600 --protect a.png -p b.png --out sizes")
+      == failure(2, "--protect was given twice (see --help)")
+    expect run_command("art.png 800x600 --threads 0 --out sizes")
+      == failure(2, "--threads must be at least 1 (see --help)")
+    expect run_command("art.png 800x600") == failure(2, "--out is needed (see --help)")
+  })
+}
+
 test "bad input is refused with a reason" with scenarios {
   with_tool(() => {
     write_file("text.png", "hello")
@@ -260,6 +465,18 @@ test "bad input is refused with a reason" with scenarios {
     }
 
     expect read_file_bytes("out/4x4.png") is none
+  })
+}
+
+test "if the picture and the mask are both bad, the picture's fault is reported" with scenarios {
+  with_tool(() => {
+    write_file("short.png", original[..20])
+    expect run_command("art.png 800x600 --protect missing.png --out sizes") == not_png
+    expect run_command("art.png 800x600 --protect short.png --out sizes") == not_png
+    expect run_command("in.png 800x600 --protect short.png --out sizes")
+      == failure(2, "can't read short.png: it's cut short")
+    expect run_command("in.png 800x600 --protect missing.png --out sizes")
+      == failure(2, "\"missing.png\": no such file or folder")
   })
 }
 
@@ -303,16 +520,21 @@ test "so is one that passes the limit on the way, whatever the mask protects" wi
   })
 }
 
-test "a second mask is refused, and doesn't replace the first" with scenarios {
+test "--scale changes no refusal" with scenarios {
   with_tool(() => {
-    write_file("in.png", row_png(0, 8, [[10], [200]]))
-    write_file("left.png", row_png(0, 8, [[255], [0]]))
-    write_file("right.png", row_png(0, 8, [[0], [255]]))
-    expect run_command("in.png 1x1 --protect left.png --protect right.png -o out")
-      == failure(2, "--protect was given twice (see --help)")
-    expect read_file_bytes("out/1x1.png") is none
+    write_file("tall.png", png_of(1, 16_384, (_, _) => white))
+    expect run_command("art.png 1920x1080 --scale --out sizes") == not_png
+    expect run_command("-s art.png 1080x1920 -o sizes") == not_png
+    expect run_command("art.png --scale 1920x1080 192000x108000 --out sizes")
+      == refused_as_too_large("192000x108000")
+    expect run_command("tall.png 16385x1 --scale --out sizes") == refused_as_too_large("16385x1")
+    expect run_command("missing.png 1366x768 --scale --out sizes")
+      == failure(2, "\"missing.png\": no such file or folder")
+    expect run_command("art.png 1920x0 --scale --out sizes") == refused_as_bad_size
   })
 }
+
+// Saving
 
 test "neither input is overwritten" with scenarios {
   with_tool(() => {
@@ -321,6 +543,20 @@ test "neither input is overwritten" with scenarios {
     expect run_command("4x4.png 5x5 4x4 -o .") == refusal
     expect run_command("in.png 4x4 -p 4x4.png -o .") == refusal
     expect read_file_bytes("4x4.png") == original
+  })
+}
+
+test "a name can't overwrite an input, and frees its size's own file" with scenarios {
+  with_tool(() => {
+    expect run_command("in.png a=4x4 in=4x4 -o .")
+      == failure(2, "writing in=4x4 would overwrite in.png")
+    expect run_command("in.png mask=5x5 -p mask.png -o .")
+      == failure(2, "writing mask=5x5 would overwrite mask.png")
+    expect saved("in.png") == original and read_file_bytes("a.png") is none
+
+    write_file("4x4.png", original)
+    expect run_command("4x4.png a=4x4 -o .") == CommandResult {}
+    expect saved("4x4.png") == original
   })
 }
 
@@ -342,222 +578,6 @@ test "after a failed write, no more sizes are written" with scenarios {
   })
 }
 
-test "a folder that can't be made is reported" with scenarios {
-  with_tool(() => { expect run_command("in.png 4x4 -o mask.png").exit_code == 3 })
-}
-
-test "whatever fails, a picture is whole or absent" with scenarios {
-  with_tool(() => check_all_or_nothing("in.png 5x5 -o ."))
-}
-
-test "two runs that write one picture act as if one ran after the other" with scenarios {
-  with_tool(() => check_concurrent("in.png 5x5 -o out", "in.png 5x5 -o out -p mask.png"))
-}
-
-test "with --scale, each size that's written gets one line with its try" with scenarios {
-  with_tool(() => {
-    expect run_command("in.png 4x3 3x6 20x3 4x3 --scale --out out")
-      == CommandResult { stdout: "4x3 from 4x3\n3x6 from 8x6\n20x3 from 8x6\n" }
-    expect_written(plain.scaled(rows, 4, 3), 4, 3)
-    expect_written(rows, 3, 6)
-    expect_written(rows, 20, 3)
-  })
-}
-
-test "the mask has the original's size, and is scaled with it" with scenarios {
-  with_tool(() => {
-    expect run_command("-s in.png 3x6 -p mask.png -o out")
-      == CommandResult { stdout: "3x6 from 4x3\n" }
-    expect_written(plain.scaled(protected_rows, 4, 3), 3, 6)
-    write_file("small.png", png_of(4, 3, (x, y) => on_subject(white, x, y)))
-    expect run_command("-s in.png 4x3 -p small.png -o out")
-      == failure(2, "the mask is 4x3, but the picture is 8x6")
-  })
-}
-
-test "a size that no try reaches is explained by the largest, and gets no line" with scenarios {
-  with_tool(() => {
-    write_file("in.png", png_of(8, 6, (_, _) => white))
-    expect run_command("in.png 2x3 4x3 -s -p in.png -o out") == CommandResult {
-      ..failure(
-        1,
-        "protection prevents 2x3: at 4x3, every top-to-bottom seam crosses a protected pixel",
-      ),
-      stdout: "4x3 from 4x3\n",
-    }
-
-    expect read_file_bytes("out/2x3.png") is none and saved_png("out/4x3.png").colors.width == 4
-  })
-}
-
-test "nor does a size that couldn't be saved" with scenarios {
-  with_tool(() => {
-    write_file("out/5x5.png/in-the-way", "")
-    result = run_command("in.png 4x3 5x5 6x6 -s -o out")
-    expect (result.exit_code, result.stdout) == (3, "4x3 from 4x3\n")
-  })
-}
-
-test "scaling carries the color space over" with scenarios {
-  color_space = chunk("sRGB", [0])
-  with_tool(() => {
-    write_file("in.png", to_png(to_grid(rows), color_space))
-    expect run_command("in.png 4x4 -s -o out").exit_code == 0
-    expect saved_png("out/4x4.png").color_space == color_space
-  })
-}
-
-test "--scale takes no value, is in the help, and changes no refusal" with scenarios {
-  with_tool(() => {
-    write_file("tall.png", png_of(1, 16_384, (_, _) => white))
-    expect run_command("art.png 1920x1080 --scale --out sizes") == not_png
-    expect run_command("-s art.png 1080x1920 -o sizes") == not_png
-    expect run_command("art.png --scale 1920x1080 192000x108000 --out sizes")
-      == refused_as_too_large("192000x108000")
-    expect run_command("tall.png 16385x1 --scale --out sizes") == refused_as_too_large("16385x1")
-    expect run_command("missing.png 1366x768 --scale --out sizes")
-      == failure(2, "\"missing.png\": no such file or folder")
-    expect run_command("in.png 4x4 --scale=2 -o out")
-      == failure(2, "--scale doesn't take a value (see --help)")
-    expect run_command("in.png 4x3 -s --scale -o out") == CommandResult { stdout: "4x3 from 4x3\n" }
-
-    no_height = run_command("art.png 1920x0 --scale --out sizes")
-    expect no_height.exit_code == 2
-      and no_height.stdout == ""
-      and no_height.stderr.contains("WIDTHxHEIGHT")
-    expect run_command("--help").stdout.contains("-s, --scale")
-  })
-}
-
-test "a name changes where a size is saved, and nothing in the picture" with scenarios {
-  flags = each("", "-s", "-p mask.png", "-s -p mask.png")
-  with_tool(() => {
-    expect run_command("in.png 5x4 7x9 6x5 -o plain {flags}").exit_code == 0
-    expect run_command("in.png lock=5x4 7x9 home=5x4 5x4=6x5 -o out {flags}").exit_code == 0
-    for (name, size) in [("lock", "5x4"), ("7x9", "7x9"), ("home", "5x4"), ("5x4", "6x5")] {
-      expect saved("out/{name}.png") == saved("plain/{size}.png")
-    }
-
-    expect read_file_bytes("out/6x5.png") is none
-  })
-}
-
-test "each file gets one line or one explanation, in the order given" with scenarios {
-  why = "at 4x3, every top-to-bottom seam crosses a protected pixel"
-  with_tool(() => {
-    write_file("in.png", png_of(8, 6, (_, _) => white))
-    sizes = "lock=4x3 b=2x3 8x6 4x3 2x3 home=4x3 lock=4x3 b=2x3 a=2x3 4x3=4x3"
-    result = run_command("in.png {sizes} -s -p in.png -o out")
-    expect result.exit_code == 1
-    expect result.stdout.lines()
-      == ["lock=4x3 from 4x3", "8x6 from 8x6", "4x3 from 4x3", "home=4x3 from 4x3"]
-    expect result.stderr.lines() == [
-      "wallpapers: protection prevents b=2x3: {why}",
-      "wallpapers: protection prevents 2x3: {why}",
-      "wallpapers: protection prevents a=2x3: {why}",
-    ]
-
-    expect read_file_bytes("out/a.png") is none and read_file_bytes("out/b.png") is none
-  })
-}
-
-test "names are in the help, and a bad one is refused before any file is read" with scenarios {
-  longest = "n".repeat(64)
-  with_tool(() => {
-    sizes = "phone=1080x1920 1366x768 4k_dusk-2=3840x2160 {longest}=800x600"
-    expect run_command("art.png {sizes} --out sizes") == not_png
-    for name in ["../phone", "{longest}n", "", "/phone", "a/b", "..", "phone.png", "Phone", "_a"] {
-      expect run_command("art.png {name}=1080x1920 --out sizes") == refused_as_bad_size
-      expect run_command("art.png 1366x768 {name}=1080x1920 --out sizes") == refused_as_bad_size
-    }
-
-    expect run_command("art.png phone=1080x1920 wall=20000x20000 --out sizes")
-      == refused_as_too_large("20000x20000")
-    expect run_command("--help").stdout.contains("NAME=WIDTHxHEIGHT")
-  })
-}
-
-test "two sizes for one file are refused before any file is read" with scenarios {
-  with_tool(() => {
-    expect run_command("missing.png a=4x4 5x5 a=6x6 -o out")
-      == failure(2, "a=4x4 and a=6x6 would both be saved as a.png")
-    expect run_command("in.png 4x4=5x5 4x4 -o out")
-      == failure(2, "4x4=5x5 and 4x4 would both be saved as 4x4.png")
-    expect read_file_bytes("out/4x4.png") is none
-  })
-}
-
-test "a name can't overwrite an input, and frees its size's own file" with scenarios {
-  with_tool(() => {
-    expect run_command("in.png a=4x4 in=4x4 -o .")
-      == failure(2, "writing in=4x4 would overwrite in.png")
-    expect run_command("in.png mask=5x5 -p mask.png -o .")
-      == failure(2, "writing mask=5x5 would overwrite mask.png")
-    expect saved("in.png") == original and read_file_bytes("a.png") is none
-
-    write_file("4x4.png", original)
-    expect run_command("4x4.png a=4x4 -o .") == CommandResult {}
-    expect saved("4x4.png") == original
-  })
-}
-
-test "a name that begins with a dash is refused, and isn't taken for an option" with scenarios {
-  with_tool(() => {
-    for name in ["-phone", "-old", "-desk", "-home", "-4k", "-"] {
-      expect run_command("in.png 4x4 {name}=5x5 -o out") == refused_as_bad_size
-      expect run_command("in.png 4x4 {name}=5x5") == refused_as_bad_size
-      expect run_command("-o out -- in.png {name}=5x5") == refused_as_bad_size
-    }
-
-    write_file("-in=5x5", original)
-    for (arguments, folder) in [
-      ("in.png 4x4 -o a=5x5", "a=5x5"),
-      ("in.png 4x4 --out=5x5", "5x5"),
-      ("in.png 4x4 -oa=b", "a=b"),
-      ("-o out -- -in=5x5 4x4", "out"),
-    ] {
-      expect run_command(arguments) == CommandResult {}
-      expect saved_png("{folder}/4x4.png").colors.width == 4
-    }
-  })
-}
-
-test "a shared file or a dashed name is refused, and what only looks like one isn't"
-    with scenarios {
-  with_tool(() => {
-    expect run_command("art.png phone=1080x1920 1366x768 phone=1170x2532 --out sizes")
-      == failure(2, "phone=1080x1920 and phone=1170x2532 would both be saved as phone.png")
-    expect run_command("art.png 800x600=640x480 800x600 --out sizes")
-      == failure(2, "800x600=640x480 and 800x600 would both be saved as 800x600.png")
-    expect run_command("art.png 800x600 800x600=800x600 --out sizes") == not_png
-    expect run_command("art.png 1366x768 -phone=1080x1920 --out sizes") == refused_as_bad_size
-    expect run_command("art.png 1366x768 -o old=800x600") == not_png
-  })
-}
-
-test "of several mistakes, the one that's checked first is reported" with scenarios {
-  with_tool(() => {
-    expect run_command("art.png 800x600 --protect a.png -p b.png --out sizes")
-      == failure(2, "--protect was given twice (see --help)")
-    expect run_command("art.png 800x600 --threads 0 --out sizes")
-      == failure(2, "--threads must be at least 1 (see --help)")
-    expect run_command("art.png 800x600") == failure(2, "--out is needed (see --help)")
-    expect run_command("art.png wall=20000x20000 wall=800x600 --out sizes")
-      == failure(2, "wall=20000x20000 and wall=800x600 would both be saved as wall.png")
-    expect run_command("art.png 0800x600 800x600=640x480 --out sizes")
-      == failure(2, "800x600 and 800x600=640x480 would both be saved as 800x600.png")
-    expect run_command("art.png phone=1080x1920 phone=01080x1920 -s --scale --out sizes") == not_png
-    expect run_command("art.png 800x600 --protect missing.png --out sizes") == not_png
-
-    write_file("short.png", original[..20])
-    expect run_command("art.png 800x600 --protect short.png --out sizes") == not_png
-    expect run_command("in.png 800x600 --protect short.png --out sizes")
-      == failure(2, "can't read short.png: it's cut short")
-    expect run_command("in.png 800x600 --protect missing.png --out sizes")
-      == failure(2, "\"missing.png\": no such file or folder")
-  })
-}
-
 test "a failed write outranks a prevented size, and both are reported in order" with scenarios {
   with_tool(() => {
     write_file("in.png", png_of(8, 6, (_, _) => white))
@@ -571,4 +591,16 @@ test "a failed write outranks a prevented size, and both are reported in order" 
     expect saved_png("out/own.png") == saved_png("in.png")
     expect read_file_bytes("out/4x6.png") is none and read_file_bytes("out/b.png") is none
   })
+}
+
+test "a folder that can't be made is reported" with scenarios {
+  with_tool(() => { expect run_command("in.png 4x4 -o mask.png").exit_code == 3 })
+}
+
+test "whatever fails, a picture is whole or absent" with scenarios {
+  with_tool(() => check_all_or_nothing("in.png 5x5 -o ."))
+}
+
+test "two runs that write one picture act as if one ran after the other" with scenarios {
+  with_tool(() => check_concurrent("in.png 5x5 -o out", "in.png 5x5 -o out -p mask.png"))
 }
