@@ -5,6 +5,7 @@ import random
 import zlib
 from math import exp
 
+import command
 import pictures
 
 
@@ -39,7 +40,7 @@ def rewritten(rows):
     """Has the command write a picture at its own size, and returns the path."""
     size = f"{len(rows[0]) // 3}x{len(rows)}"
     pictures.write("in.png", rows)
-    pictures.run(f"in.png {size} --out out")
+    command.expect_success(f"in.png {size} --out out")
     return f"out/{size}.png"
 
 

@@ -1,8 +1,8 @@
 #!/usr/bin/env python3
 """Makes a dozen screens from a 4K wallpaper, and tries the limits on a size."""
 import os
-import subprocess
 
+import command
 import pictures
 
 SCREENS = """1920x1080 2560x1440 2560x1600 3440x1440 5120x1440 1920x1200
@@ -10,17 +10,16 @@ SCREENS = """1920x1080 2560x1440 2560x1600 3440x1440 5120x1440 1920x1200
 
 
 def expect_sizes(picture, sizes, options=""):
-    pictures.run(f"{picture} {sizes} --out out {options}")
+    command.expect_success(f"{picture} {sizes} --out out {options}")
     for size in sizes.split():
         width, height, _ = pictures.read_lines(f"out/{size}.png")
         assert f"{width}x{height}" == size
 
 
 def expect_too_large(picture, sizes, named):
-    command = [os.environ["PROGRAM"], picture, *sizes.split(), "--out", "refused"]
-    result = subprocess.run(command, capture_output=True, text=True, timeout=10)
+    result = command.run(f"{picture} {sizes} --out refused", timeout=10)
     message = f"wallpapers: {named} is too large: making it needs more than 268435456 pixels\n"
-    assert (result.returncode, result.stdout, result.stderr) == (2, "", message), result
+    assert result == (2, "", message), result
     assert not os.path.exists("refused")
 
 
@@ -45,5 +44,5 @@ expect_sizes("tall.png", "1x500000 5x500000 3x499990")
 row = b"".join((x * 2654435761 % 2 ** 24).to_bytes(3, "big") for x in range(80_000))
 pictures.write("long.png", [row])
 pictures.write("mask.png", pictures.mask(80_000, 1, range(7, 80_000, 8), range(1)))
-pictures.run("long.png 10000x1 --protect mask.png --out out")
+command.expect_success("long.png 10000x1 --protect mask.png --out out")
 assert pictures.read("out/10000x1.png") == [b"".join(row[3 * x:3 * x + 3] for x in range(7, 80_000, 8))]

@@ -2,9 +2,9 @@
 """An input may be reached through a link, and isn't overwritten when an output leads to it."""
 import itertools
 import os
-import subprocess
 from pathlib import Path
 
+import command
 import pictures
 
 os.mkdir("art")
@@ -23,20 +23,13 @@ for size, folder, exit_code in [
     ("6x6", "art", 2),
     ("8x8", "missing/../art", 3),  # This would lead to the input if that folder were made.
 ]:
-    arguments = ["art/8x8.png", size, "--protect", "art/9x9.png", "--out", folder]
-    result = subprocess.run([os.environ["PROGRAM"], *arguments], capture_output=True)
-    assert result.returncode == exit_code, (size, folder, result)
+    result = command.run(f"art/8x8.png {size} --protect art/9x9.png --out {folder}")
+    assert result.exit_code == exit_code, (size, folder, result)
     assert all(path.read_bytes() == contents for path, contents in inputs.items())
 
 
-def run(arguments, folder="theme"):
-    command = [os.environ["PROGRAM"], *arguments.split()]
-    result = subprocess.run(command, cwd=folder, capture_output=True, text=True)
-    return result.returncode, result.stdout, result.stderr
-
-
 def made(arguments, folder="."):
-    result = run(f"{arguments} 30x30 --out {folder}")
+    result = command.run(f"{arguments} 30x30 --out {folder}", folder="theme")
     assert result == (0, "", ""), (arguments, result)
     contents = Path("theme/30x30.png").read_bytes()
     os.remove("theme/30x30.png")
@@ -50,7 +43,7 @@ painting = Path("paintings/dusk.png").read_bytes()
 os.symlink("../paintings/dusk.png", "theme/art.png")
 os.symlink("../paintings", "theme/src")
 assert made("art.png") == made("src/dusk.png") == made("../paintings/dusk.png")
-assert run("art.png art=30x30 --out .") == (2, "", "wallpapers: writing art=30x30 would overwrite art.png\n")
+assert command.run("art.png art=30x30 --out .", folder="theme") == (2, "", "wallpapers: writing art=30x30 would overwrite art.png\n")
 assert os.readlink("theme/art.png") == "../paintings/dusk.png"
 assert Path("paintings/dusk.png").read_bytes() == painting
 
@@ -90,7 +83,7 @@ for target, exit_code, reason in [
     ("inner", 3, is_link),
 ]:
     os.symlink(target, "theme/lock.png")
-    result = run("art.png a=30x30 lock=35x35 b=30x30 -p src/mask.png --out .")
+    result = command.run("art.png a=30x30 lock=35x35 b=30x30 -p src/mask.png --out .", folder="theme")
     assert result == (exit_code, "", f"wallpapers: {reason}\n"), (target, result)
     assert os.path.exists("theme/a.png") == (exit_code == 3) and not os.path.exists("theme/b.png")
     assert os.readlink("theme/lock.png") == target

@@ -3,32 +3,26 @@
 import itertools
 import os
 import shutil
-import subprocess
 import tempfile
 import time
 from pathlib import Path
 
+import command
 import pictures
 
 
-def start(arguments, stdout=subprocess.PIPE):
-    command = [os.environ["PROGRAM"], *arguments.split()]
-    return subprocess.Popen(command, stdout=stdout, stderr=subprocess.PIPE, text=True)
-
-
-def wait_for(path, run):
+def wait_for(path, process):
     while not os.path.exists(path):
-        assert run.poll() is None, run.communicate()
+        assert process.poll() is None, command.finish(process)
         time.sleep(0.001)
 
 
 pictures.write("art.png", pictures.grainy(1920, 1200))
 original = Path("art.png").read_bytes()
-run = start("art.png 5000x5000 art=1080x1920 tv=1920x1080 --out sizes")
-wait_for("sizes", run)
+process = command.start("art.png 5000x5000 art=1080x1920 tv=1920x1080 --out sizes")
+wait_for("sizes", process)
 os.rename("art.png", "sizes/art.png")
-assert run.communicate() == ("", "wallpapers: writing art=1080x1920 would overwrite art.png\n")
-assert run.returncode == 3
+assert command.finish(process) == (3, "", "wallpapers: writing art=1080x1920 would overwrite art.png\n")
 assert sorted(os.listdir("sizes")) == ["5000x5000.png", "art.png"]
 assert Path("sizes/art.png").read_bytes() == original
 
@@ -42,13 +36,14 @@ def run_with_change(sizes, change):
             os.write(writer, b".")
     except BlockingIOError:
         os.set_blocking(writer, True)
-    run = start(f"mine/art.png first=9x9 {sizes} --scale --protect mine/mask.png --out out", writer)
+    process = command.start(
+        f"mine/art.png first=9x9 {sizes} --scale --protect mine/mask.png --out out", stdout=writer)
     os.close(writer)
-    wait_for("out/first.png", run)
+    wait_for("out/first.png", process)
     change()
     with open(reader, "rb") as lines:
         lines.read()
-    return run.communicate()[1], run.returncode
+    return command.finish(process)
 
 
 def in_new_folder(scratch=os.getcwd()):
@@ -96,7 +91,7 @@ for change, name, between in itertools.product(
     original = Path(f"mine/{name}.png").read_bytes()
     result = run_with_change(f"{between} {name}=7x7 last=6x6", lambda: change(name))
     assert Path(f"out/{name}.png").read_bytes() == original, (change, name, result)
-    assert result == (f"wallpapers: writing {name}=7x7 would overwrite mine/{name}.png\n", 3), result
+    assert result == (3, None, f"wallpapers: writing {name}=7x7 would overwrite mine/{name}.png\n"), result
     assert os.path.exists("out/second.png") == bool(between) and not os.path.exists("out/last.png")
 
 
@@ -116,5 +111,5 @@ def move_beside(name):
 
 for change, name in itertools.product([copy, remove_and_write, move_beside], ["art", "mask"]):
     in_new_folder()
-    assert run_with_change(f"{name}=7x7", lambda: change(name)) == ("", 0), (change, name)
+    assert run_with_change(f"{name}=7x7", lambda: change(name)) == (0, None, ""), (change, name)
     assert pictures.read_lines(f"out/{name}.png")[:2] == (7, 7)

@@ -1,14 +1,7 @@
-"""What the scripts share: a PNG reader and writer of their own, and a way to run the command."""
-import os
+"""What the scripts share: a PNG reader and writer of their own, and some pictures."""
 import random
 import struct
-import subprocess
 import zlib
-
-
-def run(arguments, cores=None):
-    settings = dict(os.environ, **({"STET_CORES": str(cores)} if cores else {}))
-    subprocess.run([os.environ["PROGRAM"], *arguments.split()], env=settings, check=True)
 
 
 def write(path, rows):

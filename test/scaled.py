@@ -1,22 +1,18 @@
 #!/usr/bin/env python3
 """With --scale, screen-sized pictures get the right tries, and the same files on any threads."""
 import os
-import subprocess
 from pathlib import Path
 
+import command
 import pictures
 
-
-def run(arguments, stdout=subprocess.PIPE):
-    command = [os.environ["PROGRAM"], "-s", *arguments.split()]
-    settings = dict(os.environ, STET_CORES="8")
-    result = subprocess.run(command, env=settings, stdout=stdout, stderr=subprocess.PIPE, text=True)
-    return result.returncode, result.stdout, result.stderr
+# With this many, -j decides how many threads there are, on any machine.
+CORES = 8
 
 
 def expect_lines(arguments, *lines):
-    result = run(f"{arguments} --out out")
-    assert result == (0, "".join(f"{line}\n" for line in lines), ""), result
+    result = command.run(f"-s {arguments} --out out", cores=CORES)
+    assert result == (0, command.lines(*lines), ""), result
     for line in lines:
         size = line.split()[0]
         width, height, _ = pictures.read_lines(f"out/{size}.png")
@@ -32,10 +28,10 @@ expect_lines("small.png 4x8 -p mask.png", "4x8 from 15x7")
 # A line that can't be printed costs no size.
 reader, writer = os.pipe()
 os.close(reader)
-assert run("small.png 16x8 8x4 --out closed", stdout=writer) == (0, None, "")
+assert command.run("-s small.png 16x8 8x4 --out closed", cores=CORES, stdout=writer) == (0, None, "")
 assert sorted(os.listdir("closed")) == ["16x8.png", "8x4.png"]
 with open("/dev/full", "w") as full:
-    code, _, errors = run("small.png 16x8 8x4 --out full", stdout=full)
+    code, _, errors = command.run("-s small.png 16x8 8x4 --out full", cores=CORES, stdout=full)
 assert code == 0 and [line.split(": ")[1] for line in errors.splitlines()] == [
     "can't print \"16x8 from 16x8\"", "can't print \"8x4 from 8x4\""], errors
 assert sorted(os.listdir("full")) == ["16x8.png", "8x4.png"]
@@ -45,20 +41,20 @@ expect_lines(
     "4k.png 1920x1080 1366x768 1080x1920 5120x1440 1920x1080",
     "1920x1080 from 1920x1080", "1366x768 from 1366x768", "1080x1920 from 3413x1920",
     "5120x1440 from 3840x2160")
-pictures.run("4k.png 5120x1440 --out unscaled")
+command.expect_success("4k.png 5120x1440 --out unscaled")
 assert Path("out/5120x1440.png").read_bytes() == Path("unscaled/5120x1440.png").read_bytes()
 
 pictures.write("mask.png", pictures.mask(3840, 2160, range(1000, 2800), range(500, 1700)))
 expect_lines("4k.png 1080x1920 -p mask.png", "1080x1920 from 1663x936")
 for threads, others in ((1, "1920x1080"), (2, "1080x1919 1081x1920"), (3, "1663x936"), (8, "")):
-    assert run(f"4k.png {others} 1080x1920 -p mask.png -o {threads} -j {threads}")[0] == 0
+    command.expect_success(f"-s 4k.png {others} 1080x1920 -p mask.png -o {threads} -j {threads}", cores=CORES)
     assert Path(f"{threads}/1080x1920.png").read_bytes() == Path("out/1080x1920.png").read_bytes()
 
 pictures.write("mask.png", pictures.mask(3840, 2160, range(1000, 2100), range(2160)))
 expect_lines("4k.png 1080x1920 -p mask.png", "1080x1920 from 3413x1920")
 
 pictures.write("mask.png", pictures.mask(3840, 2160, range(1000, 2800), range(2160)))
-assert run("4k.png 1080x1920 1920x1080 -p mask.png --out prevented") == (
+assert command.run("-s 4k.png 1080x1920 1920x1080 -p mask.png --out prevented", cores=CORES) == (
     1, "1920x1080 from 1920x1080\n",
     "wallpapers: protection prevents 1080x1920: at 1601x1920, "
     "every top-to-bottom seam crosses a protected pixel\n")

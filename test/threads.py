@@ -2,6 +2,7 @@
 """On real threads, the command removes the right seams, and its files never depend on their count."""
 from pathlib import Path
 
+import command
 import pictures
 
 
@@ -27,7 +28,7 @@ def pixels(rows):
 
 source = pictures.grainy(1100, 140)
 pictures.write("wide.png", source)
-pictures.run("wide.png 1092x140 --out out", cores=4)
+command.expect_success("wide.png 1092x140 --out out", cores=4)
 expected = pixels(source)
 for _ in range(8):
     remove_cheapest_seam(expected)
@@ -39,7 +40,7 @@ pictures.write("mask.png", pictures.mask(1600, 900, range(480, 700), range(300, 
 sizes = ["220x200", "900x900", "1600x500", "2500x1000"]
 files = []
 for threads in (1, 2, 3, 8):
-    pictures.run(f"in.png {' '.join(sizes)} --protect mask.png --out {threads} --threads {threads}", cores=8)
+    command.expect_success(f"in.png {' '.join(sizes)} --protect mask.png --out {threads} --threads {threads}", cores=8)
     files.append([Path(f"{threads}/{size}.png").read_bytes() for size in sizes])
     assert files[-1] == files[0], f"{threads} threads made other pictures than one did"
 
