@@ -1,10 +1,19 @@
 """How the scripts start the built command, which $PROGRAM names."""
 import os
 import subprocess
+import tempfile
 from collections import namedtuple
+
+# The empty folder that the script was started in.
+SCRATCH = os.getcwd()
 
 # `stdout` is None if it was sent elsewhere.
 Result = namedtuple("Result", "exit_code stdout stderr")
+
+
+def enter_new_folder():
+    """Keeps the files of one case from the next."""
+    os.chdir(tempfile.mkdtemp(dir=SCRATCH))
 
 
 def start(arguments, folder=None, cores=None, stdout=subprocess.PIPE):

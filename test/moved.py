@@ -3,7 +3,6 @@
 import itertools
 import os
 import shutil
-import tempfile
 import time
 from pathlib import Path
 
@@ -46,8 +45,8 @@ def run_with_change(sizes, change):
     return command.finish(process)
 
 
-def in_new_folder(scratch=os.getcwd()):
-    os.chdir(tempfile.mkdtemp(dir=scratch))
+def in_new_folder():
+    command.enter_new_folder()
     os.mkdir("mine")
     pictures.write("mine/art.png", pictures.grainy(20, 20))
     pictures.write("mine/mask.png", pictures.mask(20, 20, range(4), range(4)))

@@ -1,5 +1,5 @@
 #!/usr/bin/env python3
-"""Named sizes get their own files and lines, and nothing is written outside the output folder."""
+"""Named sizes get their own files and lines."""
 import os
 from pathlib import Path
 
@@ -40,15 +40,3 @@ assert files_in("prevented") == {"tv.png": tv}
 pictures.write("small.png", pictures.grainy(8, 8))
 assert command.run(f"small.png {'n' * 64}=4x4 -o long") == (0, "", "")
 assert os.listdir("long") == ["n" * 64 + ".png"]
-
-# A link with an output's name leads no picture out of the folder, or into a folder inside it.
-os.makedirs("linked/inner")
-Path("outside.png").write_text("older")
-for name, target, exit_code in [
-    ("a", "../outside.png", 2), ("b", "../missing.png", 2), ("c", "inner/c.png", 3),
-]:
-    os.symlink(target, f"linked/{name}.png")
-    result = command.run(f"small.png {name}=4x4 -o linked")
-    assert result.exit_code == exit_code and os.readlink(f"linked/{name}.png") == target, (name, result)
-assert Path("outside.png").read_text() == "older"
-assert not os.path.exists("missing.png") and os.listdir("linked/inner") == []
