@@ -56,7 +56,6 @@ that's used. Rule 3 holds with it or without.
   still written, and the exit code is about them alone. Each lost line is reported on standard error,
   unless the reader had stopped reading.
 - A run that's killed while it saves may leave a hidden temporary file in the output folder.
-- PNG is the only format that's read or written.
 - Output has 8 bits for each channel, and is RGB, or RGBA if a pixel isn't opaque. A 16-bit picture
   is rounded, and an animated PNG gives its still picture.
 - Small files come before speed, and there's no option for that. A dozen screens from 4K may take up
